@@ -1,0 +1,6 @@
+// Why a request wasn't carried out. The reply is `ERR` and the name of the case.
+pub type Refusal =
+  | malformed  // The line isn't part of the protocol.
+  | no_volume  // No volume has that name.
+  | exists     // A volume already has that name.
+  | too_many   // The server has as many volumes as it may.

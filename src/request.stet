@@ -1,0 +1,32 @@
+// Parses the line that begins a request.
+import ./shape { BlockCount, BlockSize, Name, Shape }
+
+pub type Command = create(Shape) | status
+
+pub data Request { volume: Name, command: Command }
+
+pub fn parse(line: [u8]) -> Request? {
+  words = (try line.utf8()).words().list()
+  [verb, volume, ..] = words else return none
+  Request { volume: try Name.of(volume), command: try parse_command(verb, words[2..]) }
+}
+
+fn parse_command(verb: Str, arguments: [Str]) -> Command? {
+  match (verb, arguments) {
+    ("CREATE", [blocks, block_size]) => :create(try parse_shape(blocks, block_size))
+    ("STATUS", []) => :status
+    else => none
+  }
+}
+
+fn parse_shape(blocks: Str, block_size: Str) -> Shape? {
+  Shape {
+    blocks: try BlockCount.of(try blocks.parse_digits(10)),
+    block_size: try BlockSize.of(try block_size.parse_digits(10)),
+  }
+}
+
+expect parse("CREATE web 1048576 1048576") is not none
+expect parse("CREATE web 1048577 512") is none
+expect parse("CREATE web 8 0") is none
+expect parse("STATUS a/b") is none

@@ -1,0 +1,19 @@
+#!/usr/bin/env python3
+"""Runs the built server on real sockets and a real disk. The test runner sets PROGRAM and PORT."""
+import os
+import socket
+import subprocess
+
+PROGRAM = os.environ["PROGRAM"]
+PORT = int(os.environ["PORT"])
+
+server = subprocess.Popen([PROGRAM, "--listen", f"127.0.0.1:{PORT}"], stdout=subprocess.PIPE)
+try:
+    assert server.stdout.readline().startswith(b"listening")
+    client = socket.create_connection(("127.0.0.1", PORT), timeout=60)
+    client.sendall(b"CREATE web 8 2\n")
+    assert client.recv(99) == b"OK\n"
+    server.terminate()
+    assert server.wait(30) == 0
+finally:
+    server.kill()

@@ -1,12 +1,15 @@
 // mirrors --listen HOST:PORT
 //
-// Keeps one copy of each mirrored volume, in the folder that DATA names.
+// Keeps one copy of each mirrored volume, in the folder that DATA names. TOKENS lists who may
+// connect.
 import cli
 import net
 import system
 import tasks
+import server/config
 import server/listener
 import server/saved_state
+import ./access
 import ./state { database }
 import ./talk
 
@@ -14,13 +17,13 @@ data Options is cli.Cli {
   listen: net.Address,  // where clients and the other mirror connect
 }
 
-fn serve(address: net.Address) {
+fn serve(address: net.Address, tokens: config.Tokens) {
   has_listened = listener.serve(
     address.host,
     address.port,
     talk.options,
     port => Console.line("listening on {address.line_with_port(port)}"),
-    connection => talk.handle_connection(edit connection),
+    connection => talk.handle_connection(edit connection, tokens),
     talk.send_goodbye,
   )
   if not has_listened { tasks.quit(1) }
@@ -31,5 +34,8 @@ fn serve(address: net.Address) {
 fn main() {
   system.private_file_modes()  // so that this machine's other users can't read the volumes
   options = cli.read<Options>("mirrors")
-  with saved_state.Store = database.open() { database.upkeep().run(() => serve(options.listen)) }
+  tokens = access.read_tokens()
+  with saved_state.Store = database.open() {
+    database.upkeep().run(() => serve(options.listen, tokens))
+  }
 }

@@ -1,11 +1,22 @@
 // These tests run the real main on a simulated network, disk and clock.
 import tasks
-import server/scenarios { checkpoint, power_loss, send_sigterm, start, write_bytes }
+import server/scenarios {
+  checkpoint, connect_to, power_loss, run_command, send_sigterm, start, write_bytes,
+}
 
 with scenarios
 
+// Each role's token is its name and this ending.
+const token_ending = "-0123456789abcdef"
+
+const tokens: Text =
+  "TOKENS=operator-ann:operator{token_ending},client:client{token_ending},peer:peer{token_ending}"
+
 fn with_server(scenario: fn()) {
-  scenarios.run(main, settings: ["--listen", "127.0.0.1:8090"], scenario)
+  scenarios.run(main, settings: [tokens, "--listen", "127.0.0.1:8090"], () => {
+    sign_everyone_in()
+    scenario()
+  })
 }
 
 // Sends a request on the named connection, which stays open. Returns the reply, which is empty if
@@ -14,13 +25,57 @@ fn send(connection: Str, request: Str) -> Text {
   write_bytes(connection, "{request}\n", 10s).bytes().utf8_lossy().trim_end()
 }
 
+// Opens a new connection, whose name is a role with or without a label, as in "client-2".
+fn sign_in(connection: Str) {
+  role = connection.cut('-').0
+  connect_to(connection, 8090)
+  expect send(connection, "AUTH {role}{token_ending}") == "OK {role}"
+}
+
+fn sign_everyone_in() {
+  for role in ["operator", "client", "peer"] { sign_in(role) }
+}
+
+fn crash_and_restart() {
+  power_loss()
+  start([])
+  sign_everyone_in()
+}
+
 // ## Connections
+
+test "a stranger is turned away" {
+  with_server(() => {
+    first_line = each("AUTH guess", "AUTH", "STATUS web")
+    reply = write_bytes("stranger", "{first_line}\nCREATE web 8 2\n", 1s)
+    expect reply.bytes() == "ERR denied\n" and reply.is_closed()
+    expect send("operator", "STATUS web") == "ERR no_volume"
+  })
+}
+
+test "each role may run only its own commands" {
+  with_server(() => {
+    owners = [("CREATE web 8 2", "operator")]
+    for (request, owner) in owners {
+      for role in ["operator", "client", "peer"] {
+        sign_in(role)
+        expect (send(role, request) != "ERR denied") == (role == owner)
+      }
+    }
+  })
+}
+
+test "a token whose name isn't a role stops the server from starting" {
+  scenarios.run(main, autostart: false, () => {
+    expect run_command("TOKENS=admin:a{token_ending} --listen 127.0.0.1:8090").exit_code == 2
+  })
+}
 
 test "a line that isn't a command closes the connection, and later lines aren't run" {
   with_server(() => {
     reply = write_bytes("operator", "HELLO\nCREATE web 8 2\n", 1s)
     expect reply.bytes() == "ERR malformed\n" and reply.is_closed()
-    expect send("operator", "STATUS web") == "ERR no_volume"
+    expect send("client", "STATUS web") == "ERR no_volume"
   })
 }
 
@@ -38,12 +93,12 @@ test "a shutdown doesn't wait for an idle client" {
 
 test "a volume is created once, even by two operators at a time, and survives a power failure" {
   with_server(() => {
+    for i in 0..2 { sign_in("operator-{i}") }
     replies =
       simulate(only: [], () => tasks.map_index(2, i => send("operator-{i}", "CREATE web 8 2")))
     expect replies.sorted() == ["ERR exists", "OK"]
 
-    power_loss()
-    start([])
+    crash_and_restart()
     expect send("operator", "STATUS web").starts_with("OK blocks=8 block_size=2")
   })
 }

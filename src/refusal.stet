@@ -1,6 +1,7 @@
 // Why a request wasn't carried out. The reply is `ERR` and the name of the case.
 pub type Refusal =
   | malformed  // The line isn't part of the protocol.
+  | denied     // The token is wrong, or its role may not do this.
   | no_volume  // No volume has that name.
   | exists     // A volume already has that name.
   | too_many   // The server has as many volumes as it may.

@@ -1,6 +1,8 @@
 // Parses the line that begins a request.
 import ./shape { BlockCount, BlockSize, Name, Shape }
 
+pub const max_line_size = 4_096
+
 pub type Command = create(Shape) | status
 
 pub data Request { volume: Name, command: Command }

@@ -29,7 +29,8 @@ pub fn sign_in(edit connection: listener.Connection, tokens: config.Tokens) -> R
 }
 
 pub table may_run(role: Role, command: Command) -> Bool {
-  _         | :status    => true
-  :operator | :create(_) => true
-  _         | _          => false
+  _         | :status                           => true
+  :operator | :create(_) or :promote or :demote => true
+  :client   | :read(_, _) or :write(_, _)       => true
+  _         | _                                 => false
 }

@@ -8,7 +8,9 @@ import system
 import tasks
 import server/config
 import server/listener
+import server/rules
 import server/saved_state
+import server/saved_state_disk
 import ./access
 import ./state { database }
 import ./talk
@@ -18,6 +20,11 @@ data Options is cli.Cli {
 }
 
 fn serve(address: net.Address, tokens: config.Tokens) {
+  database.change(rules.no_caller(), (state, tx) => {
+    tx.allow_when_full()
+    state.end_all_turns()
+  })
+
   has_listened = listener.serve(
     address.host,
     address.port,
@@ -35,7 +42,7 @@ fn main() {
   system.private_file_modes()  // so that this machine's other users can't read the volumes
   options = cli.read<Options>("mirrors")
   tokens = access.read_tokens()
-  with saved_state.Store = database.open() {
+  with saved_state.Store = saved_state_disk.open(database) {
     database.upkeep().run(() => serve(options.listen, tokens))
   }
 }

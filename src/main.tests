@@ -55,7 +55,13 @@ test "a stranger is turned away" {
 
 test "each role may run only its own commands" {
   with_server(() => {
-    owners = [("CREATE web 8 2", "operator")]
+    owners = [
+      ("CREATE web 8 2", "operator"),
+      ("PROMOTE web", "operator"),
+      ("DEMOTE web", "operator"),
+      ("READ web 0 2", "client"),
+      ("WRITE web 0 2\nab", "client"),
+    ]
     for (request, owner) in owners {
       for role in ["operator", "client", "peer"] {
         sign_in(role)
@@ -100,5 +106,82 @@ test "a volume is created once, even by two operators at a time, and survives a 
 
     crash_and_restart()
     expect send("operator", "STATUS web").starts_with("OK blocks=8 block_size=2")
+  })
+}
+
+// ## Live reads and writes
+
+// Makes the volume "web", of eight 2-byte blocks, and makes this copy the active one.
+fn create_active_volume() {
+  for request in ["CREATE web 8 2", "PROMOTE web"] { expect send("operator", request) == "OK" }
+}
+
+fn write(first: Int, bytes: Str) -> Text {
+  send("client", "WRITE web {first} {bytes.size}\n{bytes}")
+}
+
+// Returns the whole volume with a dot for each zero, or else the error.
+fn contents() -> Text {
+  send("client", "READ web 0 16").trim_prefix("OK 16\n").replace("\0", ".")
+}
+
+// Returns one field of the volume's status.
+fn status(field: Str) -> Text {
+  reply = send("operator", "STATUS web")
+  word = reply.words().first_where(word => word.starts_with("{field}=")) else return reply
+  word.trim_prefix("{field}=")
+}
+
+test "only the active copy takes writes, and a restart ends its turn" {
+  with_server(() => {
+    create_active_volume()
+    expect write(1, "aabb") == "OK"
+    expect send("operator", "DEMOTE web") == "OK"
+    expect write(1, "xx") == "ERR standby"
+    expect send("operator", "PROMOTE web") == "OK"
+    expect write(7, "cc") == "OK"
+
+    crash_and_restart()
+    expect write(1, "xx") == "ERR standby"
+    expect contents() == "..aabb........cc"
+    expect status("history").split(',').count() == 2
+  })
+}
+
+test "reads and writes cover whole blocks inside the volume" {
+  with_server(() => {
+    create_active_volume()
+    expect write(0, "abc") == "ERR unaligned"
+    expect write(0, "") == "ERR unaligned"
+    expect write(7, "aabb") == "ERR out_of_range"
+    expect send("client", "READ web 8 2") == "ERR out_of_range"
+    expect send("client", "WRITE mail 0 2\nab") == "ERR no_volume"
+    expect status("history") == "-"
+  })
+}
+
+test "clients that write at once are all counted, and their writes aren't mixed" {
+  with_server(() => {
+    create_active_volume()
+    for i in 0..3 { sign_in("client-{i}") }
+    replies = simulate(only: [], () => {
+      tasks.map_index(3, i => send("client-{i}", "WRITE web 0 4\n{i}{i}{i}{i}"))
+    })
+
+    expect replies == ["OK", "OK", "OK"]
+    expect status("history").ends_with(":3")
+    expect contents().first_bytes(4) is "0000" | "1111" | "2222"
+  })
+}
+
+test "whatever fails, a confirmed write is kept, and the history counts a write that's kept" {
+  with_server(() => {
+    create_active_volume()
+    reply = simulate(() => write(0, "aabb"))
+
+    sign_everyone_in()
+    was_saved = contents() == "aabb............" and status("history").ends_with(":1")
+    was_dropped = contents() == "................" and status("history") == "-"
+    expect was_saved or (was_dropped and reply != "OK")
   })
 }

@@ -1,7 +1,10 @@
 // Why a request wasn't carried out. The reply is `ERR` and the name of the case.
 pub type Refusal =
-  | malformed  // The line isn't part of the protocol.
-  | denied     // The token is wrong, or its role may not do this.
-  | no_volume  // No volume has that name.
-  | exists     // A volume already has that name.
-  | too_many   // The server has as many volumes as it may.
+  | malformed     // The line isn't part of the protocol.
+  | denied        // The token is wrong, or its role may not do this.
+  | no_volume     // No volume has that name.
+  | exists        // A volume already has that name.
+  | too_many      // The server has as many volumes as it may.
+  | unaligned     // The size isn't a whole number of blocks.
+  | out_of_range  // A block is past the end of the volume.
+  | standby       // Only the active copy takes writes.

@@ -1,9 +1,17 @@
 // Parses the line that begins a request.
-import ./shape { BlockCount, BlockSize, Name, Shape }
+import ./shape { BlockCount, BlockNumber, BlockSize, Name, Shape }
 
 pub const max_line_size = 4_096
 
-pub type Command = create(Shape) | status
+pub type ByteCount = Int where 0 <= it <= 4 << 20
+
+pub type Command =
+  | create(Shape)
+  | status
+  | promote
+  | demote
+  | read(first: BlockNumber, size: ByteCount)
+  | write(first: BlockNumber, size: ByteCount)
 
 pub data Request { volume: Name, command: Command }
 
@@ -17,9 +25,17 @@ fn parse_command(verb: Str, arguments: [Str]) -> Command? {
   match (verb, arguments) {
     ("CREATE", [blocks, block_size]) => :create(try parse_shape(blocks, block_size))
     ("STATUS", []) => :status
+    ("PROMOTE", []) => :promote
+    ("DEMOTE", []) => :demote
+    ("READ", [first, size]) => :read(try parse_block(first), try parse_size(size))
+    ("WRITE", [first, size]) => :write(try parse_block(first), try parse_size(size))
     else => none
   }
 }
+
+fn parse_block(word: Str) -> BlockNumber? { BlockNumber.of(try word.parse_digits(10)) }
+
+fn parse_size(word: Str) -> ByteCount? { ByteCount.of(try word.parse_digits(10)) }
 
 fn parse_shape(blocks: Str, block_size: Str) -> Shape? {
   Shape {

@@ -1,13 +1,22 @@
 // The stored data, and the rules that every change to it has to follow.
 import server/saved_state
 import server/store
+import ./history { TurnId }
 import ./mirror { Mirror }
 import ./refusal { Refusal }
-import ./shape { Name, Shape }
+import ./shape { BlockNumber, Name, Shape }
 
 const max_volumes = 10_000
 
-pub type State { mirrors: store.Table<Name, Mirror> = store.Table(max_rows: max_volumes) }
+type BlockKey = (Name, Int)
+
+data Block { bytes: List<u8> }
+
+pub type State {
+  mirrors: store.Table<Name, Mirror> = store.Table(max_rows: max_volumes),
+  // A block that has no row is all zeros.
+  blocks: store.Table<BlockKey, Block, store.OnDisk> = store.Table(),
+}
 
 pub State is store.Tables
 
@@ -17,6 +26,8 @@ pub State is saved_state.Stored {
   fn rules(_before: State, _after: State, edit _tx: saved_state.Tx) {}
 }
 
+// ## Volumes
+
 pub fn State.mirror(self, volume: Name) -> Mirror {
   @mirrors.get(volume) else fail Refusal.no_volume
 }
@@ -25,4 +36,50 @@ pub fn State.create(edit self, volume: Name, shape: Shape) {
   if @mirrors.has(volume) { fail Refusal.exists }
   if @mirrors.size() >= max_volumes { fail Refusal.too_many }
   @mirrors.insert(volume, Mirror(shape))
+}
+
+fn State.update(edit self, volume: Name, change: fn(edit Mirror) fails Refusal) {
+  var mirror = @mirror(volume)
+  change(edit mirror)
+  @mirrors.put(volume, mirror)
+}
+
+pub fn State.promote(edit self, volume: Name, new_turn: TurnId) {
+  @update(volume, mirror => mirror.promote(new_turn))
+}
+
+pub fn State.demote(edit self, volume: Name) { @update(volume, mirror => mirror.demote()) }
+
+// No turn outlasts a restart. The other copy may have taken over meanwhile, and a copy that was
+// restored from a backup would give the turn's numbers to different writes.
+pub fn State.end_all_turns(edit self) {
+  for volume in @mirrors.all().keys() {
+    if @mirror(volume).is_active() { @demote(volume) }
+  }
+}
+
+// ## Live reads and writes
+
+pub fn State.read_blocks(self, volume: Name, first: BlockNumber, size: Size) -> List<u8> {
+  mirror = @mirror(volume)
+  region = mirror.shape.region(first, size)
+  var bytes = List<u8>()
+  for number in region.first..region.end {
+    match @blocks.get((volume, number)) {
+      some(block) => bytes.extend(block.bytes)
+      none => bytes.grow_by(mirror.shape.block_size, 0)
+    }
+  }
+
+  bytes
+}
+
+pub fn State.write(edit self, volume: Name, first: BlockNumber, bytes: [u8]) {
+  shape = @mirror(volume).shape
+  region = shape.region(first, bytes.size)
+  @update(volume, mirror => mirror.count_write())
+  for number in region.first..region.end {
+    start = (number - first) * shape.block_size
+    @blocks.put((volume, number), Block { bytes: bytes[start..start + shape.block_size] })
+  }
 }

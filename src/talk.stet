@@ -4,10 +4,13 @@ import net
 import server/config
 import server/listener
 import server/rules
+import server/saved_state
 import ./access { Role }
+import ./live
 import ./refusal { Refusal }
 import ./request { Request }
-import ./state { database }
+import ./shape { Name }
+import ./state { database, State }
 
 pub const options: listener.Options = listener.Options { idle_timeout: 5m, shutdown_timeout: 4s }
 
@@ -21,11 +24,15 @@ pub fn handle_connection(edit connection: listener.Connection, tokens: config.To
   loop {
     connection.mark_idle()  // A shutdown doesn't wait for a connection that is between requests.
     line = connection.read_line(request.max_line_size)
+    if line.is_empty() { continue }  // A client may put a line break after a write's bytes.
     respond(edit connection, role, line) catch e {
       match e {
-        // The client may be speaking another protocol, so its later lines mustn't run as commands.
-        Refusal(:malformed) => return connection.send("ERR malformed\n")
-        Refusal(reason) => connection.send("ERR {reason.name}\n")
+        Refusal(reason) => {
+          connection.send("ERR {reason.name}\n")
+
+          // What follows may be a block's bytes or another protocol, and mustn't run as commands.
+          if reason is :malformed | :denied { return }
+        }
         listener.EndReason(reason) => fail reason
         error.Error(failure) => {
           Log.line("can't use the store: {failure}")
@@ -40,15 +47,24 @@ fn respond(edit connection: listener.Connection, role: Role, line: [u8]) {
   Request { volume, command } = request.parse(line) else fail Refusal.malformed
   if not access.may_run(role, command) { fail Refusal.denied }
   match command {
-    :create(shape) => {
-      database.change(rules.no_caller(), (state, _) => state.create(volume, shape))
-      connection.send("OK\n")
-    }
-    :status => {
-      shape = database.state().mirror(volume).shape
-      connection.send("OK blocks={shape.blocks} block_size={shape.block_size}\n")
-    }
+    :create(shape) => save(edit connection, (state, _) => state.create(volume, shape))
+    :status => connection.send("OK {status(volume)}\n")
+    :promote => save(edit connection, (state, tx) => state.promote(volume, tx.new_id()))
+    :demote => save(edit connection, (state, _) => state.demote(volume))
+    :read(first, size) => live.serve_read(edit connection, volume, first, size)
+    :write(first, size) => live.serve_write(edit connection, volume, first, size)
   }
+}
+
+fn save(edit connection: listener.Connection, change: saved_state.Edit<State, (), Refusal>) {
+  database.change(rules.no_caller(), change)
+  connection.send("OK\n")
+}
+
+fn status(volume: Name) -> Text {
+  mirror = database.state().mirror(volume)
+  "blocks={mirror.shape.blocks} block_size={mirror.shape.block_size} "
+    + "active={mirror.is_active()} history={mirror.history}"
 }
 
 pub fn send_goodbye(socket: net.Conn, reason: listener.EndReason) {

@@ -1,0 +1,62 @@
+// A copy's history of turns as the active copy.
+//
+// A volume's writes are numbered from 1, and the numbers go on from one turn to the next. Only one
+// copy writes in a turn, and no turn's id is used twice, so an id and a number name one state of
+// the volume wherever they're seen.
+import server/store
+
+// An older turn is forgotten. A copy that is that far behind then counts as being in conflict.
+pub const max_turns = 256
+
+pub type TurnId = Text where 1 <= it.size <= 32 and it.bytes.all(c => c.is_letter() or c.is_digit())
+pub type WriteNumber = Int where it >= 0
+
+// The volume as it was just after one write.
+pub data Version { turn: TurnId, write: WriteNumber }
+
+pub Version is store.Row
+
+// A new volume, which is all zeros.
+pub const blank: Version = Version { turn: "blank", write: 0 }
+
+pub type History {
+  // The last version of each turn that had a write, oldest first.
+  pub readonly turns: List<Version> = [],
+}
+
+pub History is store.Row
+
+pub fn History.new() -> History { History {} }
+
+pub fn History.latest(self) -> Version { @turns.last() else blank }
+
+// Whether this copy has been through that version, and so has all the writes that led to it.
+pub fn History.includes(self, version: Version) -> Bool {
+  claim result
+    == (version == blank
+      or any last in @turns { last.turn == version.turn and last.write >= version.write })
+
+  version == blank or @turns.any(last => last.turn == version.turn and last.write >= version.write)
+}
+
+pub fn History.add_write(edit self, turn: TurnId) {
+  claim @latest().turn == turn and @latest().write == old @latest().write + 1
+  claim @includes(old @latest())
+
+  next = Version { turn, write: @latest().write + 1 }
+  if @turns.last()?.turn == turn { _ = @turns.pop() }
+  if @turns.size >= max_turns { _ = @turns.remove(0) }
+  @turns.push(next)
+}
+
+// ## As text, such as "a:3,b:7"
+
+pub Version is Shown {
+  fn text(self) -> Text { "{@turn}:{@write}" }
+}
+
+pub History is Shown {
+  fn text(self) -> Text {
+    if @turns.is_empty() { "-" } else { @turns.map(last => "{last}").join(",") }
+  }
+}

@@ -145,6 +145,7 @@ test "only the active copy takes writes, and a restart ends its turn" {
     expect write(1, "xx") == "ERR standby"
     expect contents() == "..aabb........cc"
     expect status("history").split(',').count() == 2
+    expect status("changed") == "1-2,7"
   })
 }
 
@@ -174,7 +175,7 @@ test "clients that write at once are all counted, and their writes aren't mixed"
   })
 }
 
-test "whatever fails, a confirmed write is kept, and the history counts a write that's kept" {
+test "whatever fails, a confirmed write is kept, and a kept one is in the history and the map" {
   with_server(() => {
     create_active_volume()
     reply = simulate(() => write(0, "aabb"))
@@ -183,5 +184,6 @@ test "whatever fails, a confirmed write is kept, and the history counts a write 
     was_saved = contents() == "aabb............" and status("history").ends_with(":1")
     was_dropped = contents() == "................" and status("history") == "-"
     expect was_saved or (was_dropped and reply != "OK")
+    expect status("changed") == if was_saved { "0-1" } else { "-" }
   })
 }

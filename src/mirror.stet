@@ -1,13 +1,15 @@
 // What this server knows about its copy of one volume, and the rules for changing it. Other modules
 // can't write its fields, and each method makes its own checks.
 import server/store
-import ./history { History, TurnId }
+import ./history { blank, History, TurnId, Version }
 import ./refusal { Refusal }
 import ./shape { Shape }
 
 pub type Mirror {
   pub readonly shape: Shape,
   pub readonly history: History = History(),
+  // The latest version that the other copy is known to have reached.
+  pub readonly agreed: Version = blank,
   // The turn that it's taking as the active copy, or none if it's on standby.
   pub readonly turn: TurnId? = none,
 }

@@ -1,9 +1,11 @@
 // The stored data, and the rules that every change to it has to follow.
+import bitset { BitSet }
 import server/saved_state
 import server/store
-import ./history { TurnId }
+import ./history { TurnId, Version, WriteNumber }
 import ./mirror { Mirror }
 import ./refusal { Refusal }
+import ./report { Report }
 import ./shape { BlockNumber, Name, Shape }
 
 const max_volumes = 10_000
@@ -12,10 +14,19 @@ type BlockKey = (Name, Int)
 
 data Block { bytes: List<u8> }
 
+// The number of the version in which a block last changed here.
+data Stamp { write: WriteNumber }
+data StampIndexes { by_write: store.Index<(Name, Int)> }
+
+StampIndexes is store.Indexes<BlockKey, Stamp> {
+  fn add_keys(edit self, key: BlockKey, stamp: Stamp) { @by_write.add((key.0, stamp.write)) }
+}
+
 pub type State {
   mirrors: store.Table<Name, Mirror> = store.Table(max_rows: max_volumes),
   // A block that has no row is all zeros.
   blocks: store.Table<BlockKey, Block, store.OnDisk> = store.Table(),
+  stamps: store.Table<BlockKey, Stamp, store.OnDisk, StampIndexes> = store.Table(),
 }
 
 pub State is store.Tables
@@ -78,8 +89,32 @@ pub fn State.write(edit self, volume: Name, first: BlockNumber, bytes: [u8]) {
   shape = @mirror(volume).shape
   region = shape.region(first, bytes.size)
   @update(volume, mirror => mirror.count_write())
+  stamp = Stamp { write: @mirror(volume).history.latest().write }
   for number in region.first..region.end {
     start = (number - first) * shape.block_size
     @blocks.put((volume, number), Block { bytes: bytes[start..start + shape.block_size] })
+    @stamps.put((volume, number), stamp)
   }
+}
+
+// ## Reports
+
+pub fn State.report(self, volume: Name) -> Report {
+  mirror = @mirror(volume)
+  Report {
+    shape: mirror.shape,
+    is_active: mirror.is_active(),
+    history: mirror.history,
+    agreed: mirror.agreed,
+    changed: @changed_since(volume, mirror.agreed),
+  }
+}
+
+fn State.changed_since(self, volume: Name, version: Version) -> BitSet {
+  var changed = BitSet.new()
+  for row in @stamps.all_by(it => it.by_write).under(volume).from((volume, version.write + 1)) {
+    changed.add(row.key().1)
+  }
+
+  changed
 }

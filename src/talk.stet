@@ -5,11 +5,11 @@ import server/config
 import server/listener
 import server/rules
 import server/saved_state
+import server/store
 import ./access { Role }
 import ./live
 import ./refusal { Refusal }
 import ./request { Request }
-import ./shape { Name }
 import ./state { database, State }
 
 pub const options: listener.Options = listener.Options { idle_timeout: 5m, shutdown_timeout: 4s }
@@ -48,7 +48,10 @@ fn respond(edit connection: listener.Connection, role: Role, line: [u8]) {
   if not access.may_run(role, command) { fail Refusal.denied }
   match command {
     :create(shape) => save(edit connection, (state, _) => state.create(volume, shape))
-    :status => connection.send("OK {status(volume)}\n")
+    :status => {
+      report = store.read_state(database.state(), state => state.report(volume))
+      connection.send("OK {report.line()}\n")
+    }
     :promote => save(edit connection, (state, tx) => state.promote(volume, tx.new_id()))
     :demote => save(edit connection, (state, _) => state.demote(volume))
     :read(first, size) => live.serve_read(edit connection, volume, first, size)
@@ -59,12 +62,6 @@ fn respond(edit connection: listener.Connection, role: Role, line: [u8]) {
 fn save(edit connection: listener.Connection, change: saved_state.Edit<State, (), Refusal>) {
   database.change(rules.no_caller(), change)
   connection.send("OK\n")
-}
-
-fn status(volume: Name) -> Text {
-  mirror = database.state().mirror(volume)
-  "blocks={mirror.shape.blocks} block_size={mirror.shape.block_size} "
-    + "active={mirror.is_active()} history={mirror.history}"
 }
 
 pub fn send_goodbye(socket: net.Conn, reason: listener.EndReason) {

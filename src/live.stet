@@ -2,28 +2,46 @@
 import server/listener
 import server/rules
 import server/store
-import ./request { ByteCount }
-import ./shape { BlockNumber, Name }
+import ./refusal { Refusal }
+import ./shape { BatchLimit, BlockNumber, max_batch_bytes, Name }
 import ./state { database }
 
 pub fn serve_read(
   edit connection: listener.Connection,
   volume: Name,
   first: BlockNumber,
-  size: ByteCount,
+  size: Size,
 ) {
+  if size > max_batch_bytes { fail Refusal.too_large }
   connection.reserve_memory(3 * size)
   bytes = store.read_state(database.state(), state => state.read_blocks(volume, first, size))
   connection.send(concat(["OK {bytes.size}\n", bytes, "\n"]))
 }
 
+// Saves the bytes in pieces as they arrive, so a write can be as long as the volume.
 pub fn serve_write(
   edit connection: listener.Connection,
   volume: Name,
   first: BlockNumber,
-  size: ByteCount,
+  size: Size,
+  limit: BatchLimit,
 ) {
-  bytes = connection.read_exact(size)
-  database.change(rules.no_caller(), (state, _) => state.write(volume, first, bytes))
+  var unread: Int = size
+  {
+    shape = database.state().mirror(volume).shape
+    region = shape.region(first, size)
+    piece_size = shape.blocks_per_batch(limit) * shape.block_size
+    while unread > 0 {
+      at = region.end - unread / shape.block_size
+      piece = connection.read_exact(min(unread, piece_size))
+      unread -= piece.size
+      database.change(rules.no_caller(), (state, _) => state.write_piece(volume, region, at, piece))
+    }
+  } catch Refusal(reason) {
+    // The rest of the bytes mustn't be read as commands.
+    while unread > 0 { unread -= connection.read_some(min(unread, 1 << 16)).size }
+    fail reason
+  }
+
   connection.send("OK\n")
 }

@@ -1,4 +1,4 @@
-// mirrors --listen HOST:PORT
+// mirrors --listen HOST:PORT [--batch BLOCKS]
 //
 // Keeps one copy of each mirrored volume, in the folder that DATA names. TOKENS lists who may
 // connect.
@@ -6,20 +6,21 @@ import cli
 import net
 import system
 import tasks
-import server/config
 import server/listener
 import server/rules
 import server/saved_state
 import server/saved_state_disk
 import ./access
+import ./shape { BatchLimit, max_batch_blocks }
 import ./state { database }
 import ./talk
 
 data Options is cli.Cli {
-  listen: net.Address,  // where clients and the other mirror connect
+  listen: net.Address,                   // where clients and the other mirror connect
+  batch: BatchLimit = max_batch_blocks,  // the most blocks to send or save at once
 }
 
-fn serve(address: net.Address, tokens: config.Tokens) {
+fn serve(address: net.Address, talk_settings: talk.Settings) {
   database.change(rules.no_caller(), (state, tx) => {
     tx.allow_when_full()
     state.end_all_turns()
@@ -30,7 +31,7 @@ fn serve(address: net.Address, tokens: config.Tokens) {
     address.port,
     talk.options,
     port => Console.line("listening on {address.line_with_port(port)}"),
-    connection => talk.handle_connection(edit connection, tokens),
+    connection => talk.handle_connection(edit connection, talk_settings),
     talk.send_goodbye,
   )
   if not has_listened { tasks.quit(1) }
@@ -41,8 +42,8 @@ fn serve(address: net.Address, tokens: config.Tokens) {
 fn main() {
   system.private_file_modes()  // so that this machine's other users can't read the volumes
   options = cli.read<Options>("mirrors")
-  tokens = access.read_tokens()
+  talk_settings = talk.Settings { tokens: access.read_tokens(), batch: options.batch }
   with saved_state.Store = saved_state_disk.open(database) {
-    database.upkeep().run(() => serve(options.listen, tokens))
+    database.upkeep().run(() => serve(options.listen, talk_settings))
   }
 }

@@ -12,8 +12,9 @@ const token_ending = "-0123456789abcdef"
 const tokens: Text =
   "TOKENS=operator-ann:operator{token_ending},client:client{token_ending},peer:peer{token_ending}"
 
+// The server saves and sends two blocks at a time.
 fn with_server(scenario: fn()) {
-  scenarios.run(main, settings: [tokens, "--listen", "127.0.0.1:8090"], () => {
+  scenarios.run(main, settings: [tokens, "--listen", "127.0.0.1:8090", "--batch", "2"], () => {
     sign_everyone_in()
     scenario()
   })
@@ -156,6 +157,7 @@ test "reads and writes cover whole blocks inside the volume" {
     expect write(0, "") == "ERR unaligned"
     expect write(7, "aabb") == "ERR out_of_range"
     expect send("client", "READ web 8 2") == "ERR out_of_range"
+    expect send("client", "READ web 0 4194306") == "ERR too_large"
     expect send("client", "WRITE mail 0 2\nab") == "ERR no_volume"
     expect status("history") == "-"
   })
@@ -185,5 +187,30 @@ test "whatever fails, a confirmed write is kept, and a kept one is in the histor
     was_dropped = contents() == "................" and status("history") == "-"
     expect was_saved or (was_dropped and reply != "OK")
     expect status("changed") == if was_saved { "0-1" } else { "-" }
+  })
+}
+
+test "a long write is saved in pieces, and a crash leaves its region on record" {
+  with_server(() => {
+    create_active_volume()
+    expect send("client", "WRITE web 1 10\naabbc") == ""
+
+    crash_and_restart()
+    expect contents() == "..aabb.........."
+    expect status("changed") == "1-2" and status("writing") == "1-5"
+
+    expect send("operator", "PROMOTE web") == "OK"
+    expect write(1, "aabbccddee") == "OK"
+    expect contents() == "..aabbccddee...." and status("writing") == "-"
+  })
+}
+
+test "the bytes of a write that's refused partway aren't run as commands" {
+  with_server(() => {
+    create_active_volume()
+    expect send("client", "WRITE web 0 16\naabbcc") == ""
+    expect send("operator", "DEMOTE web") == "OK"
+    expect send("client", "\nSTATUS x") == "ERR standby"
+    expect contents() == "aabb............"
   })
 }

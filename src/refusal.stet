@@ -7,4 +7,5 @@ pub type Refusal =
   | too_many      // The server has as many volumes as it may.
   | unaligned     // The size isn't a whole number of blocks.
   | out_of_range  // A block is past the end of the volume.
+  | too_large     // A read asks for more than a batch of bytes.
   | standby       // Only the active copy takes writes.

@@ -10,6 +10,7 @@ pub data Report {
   history: History,
   agreed: Version,  // the latest version that the other copy is known to have reached
   changed: BitSet,  // the blocks that were written since then
+  writing: BitSet,  // the regions of writes that never finished, as after a crash
 }
 
 pub fn Report.line(self) -> Text {
@@ -20,6 +21,7 @@ pub fn Report.line(self) -> Text {
     "history={@history}",
     "agreed={@agreed}",
     "changed={block_map.text(@changed)}",
+    "writing={block_map.text(@writing)}",
   ]
 
   fields.join(" ")

@@ -3,15 +3,13 @@ import ./shape { BlockCount, BlockNumber, BlockSize, Name, Shape }
 
 pub const max_line_size = 4_096
 
-pub type ByteCount = Int where 0 <= it <= 4 << 20
-
 pub type Command =
   | create(Shape)
   | status
   | promote
   | demote
-  | read(first: BlockNumber, size: ByteCount)
-  | write(first: BlockNumber, size: ByteCount)
+  | read(first: BlockNumber, size: Size)
+  | write(first: BlockNumber, size: Size)
 
 pub data Request { volume: Name, command: Command }
 
@@ -35,7 +33,7 @@ fn parse_command(verb: Str, arguments: [Str]) -> Command? {
 
 fn parse_block(word: Str) -> BlockNumber? { BlockNumber.of(try word.parse_digits(10)) }
 
-fn parse_size(word: Str) -> ByteCount? { ByteCount.of(try word.parse_digits(10)) }
+fn parse_size(word: Str) -> Size? { Size.of(try word.parse_digits(10)) }
 
 fn parse_shape(blocks: Str, block_size: Str) -> Shape? {
   Shape {

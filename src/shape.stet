@@ -4,14 +4,23 @@ import ./refusal { Refusal }
 pub const max_blocks = 1 << 20
 pub const max_block_size = 1 << 20
 
+// The most that's saved in one change, be it a piece of a long write or a batch of repair blocks.
+pub const max_batch_blocks = 4_096
+pub const max_batch_bytes = 4 << 20
+
 const name_bytes = ascii_set_where(c => c.is_letter() or c.is_digit() or c is '-' | '_' | '.')
 
 pub type Name = Text where 1 <= it.size <= 64 and it.bytes.all(c => name_bytes.has(c))
 pub type BlockCount = Int where 1 <= it <= max_blocks
 pub type BlockNumber = Int where 0 <= it < max_blocks
 pub type BlockSize = Int where 1 <= it <= max_block_size
+pub type BatchLimit = Int where 1 <= it <= max_batch_blocks
 
 pub data Shape { blocks: BlockCount, block_size: BlockSize }
+
+pub fn Shape.blocks_per_batch(self, limit: BatchLimit) -> BatchLimit {
+  min(limit, max_batch_bytes / @block_size)
+}
 
 // The blocks from `first` up to `end`, which isn't included.
 pub data Region { first: BlockNumber, end: BlockCount } where first < end

@@ -6,7 +6,7 @@ import ./history { TurnId, Version, WriteNumber }
 import ./mirror { Mirror }
 import ./refusal { Refusal }
 import ./report { Report }
-import ./shape { BlockNumber, Name, Shape }
+import ./shape { BlockNumber, Name, Region, Shape }
 
 const max_volumes = 10_000
 
@@ -14,7 +14,7 @@ type BlockKey = (Name, Int)
 
 data Block { bytes: List<u8> }
 
-// The number of the version in which a block last changed here.
+// The number of the version in which a block or a region last changed here.
 data Stamp { write: WriteNumber }
 data StampIndexes { by_write: store.Index<(Name, Int)> }
 
@@ -27,6 +27,8 @@ pub type State {
   // A block that has no row is all zeros.
   blocks: store.Table<BlockKey, Block, store.OnDisk> = store.Table(),
   stamps: store.Table<BlockKey, Stamp, store.OnDisk, StampIndexes> = store.Table(),
+  // The regions, by their first block and their end, of writes that have begun and not finished.
+  writing: store.Table<(Name, Int, Int), Stamp> = store.Table(),
 }
 
 pub State is store.Tables
@@ -85,28 +87,36 @@ pub fn State.read_blocks(self, volume: Name, first: BlockNumber, size: Size) -> 
   bytes
 }
 
-pub fn State.write(edit self, volume: Name, first: BlockNumber, bytes: [u8]) {
+// Saves one piece of a write to `region`. The region is remembered until its last piece is saved.
+pub fn State.write_piece(edit self, volume: Name, region: Region, first: BlockNumber, bytes: [u8]) {
   shape = @mirror(volume).shape
-  region = shape.region(first, bytes.size)
+  piece = shape.region(first, bytes.size)
   @update(volume, mirror => mirror.count_write())
   stamp = Stamp { write: @mirror(volume).history.latest().write }
-  for number in region.first..region.end {
+  for number in piece.first..piece.end {
     start = (number - first) * shape.block_size
     @blocks.put((volume, number), Block { bytes: bytes[start..start + shape.block_size] })
     @stamps.put((volume, number), stamp)
   }
+
+  key: (Name, Int, Int) = (volume, region.first, region.end)
+  if piece.end < region.end { @writing.put(key, stamp) } else { @writing.remove(key) }
 }
 
 // ## Reports
 
 pub fn State.report(self, volume: Name) -> Report {
   mirror = @mirror(volume)
+  var writing = BitSet.new()
+  for (_, first, end) in @writing.all().under(volume).keys() { _ = writing.add_range(first, end) }
+
   Report {
     shape: mirror.shape,
     is_active: mirror.is_active(),
     history: mirror.history,
     agreed: mirror.agreed,
     changed: @changed_since(volume, mirror.agreed),
+    writing,
   }
 }
 

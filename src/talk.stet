@@ -10,13 +10,16 @@ import ./access { Role }
 import ./live
 import ./refusal { Refusal }
 import ./request { Request }
+import ./shape { BatchLimit }
 import ./state { database, State }
+
+pub data Settings { tokens: config.Tokens, batch: BatchLimit }
 
 pub const options: listener.Options = listener.Options { idle_timeout: 5m, shutdown_timeout: 4s }
 
-pub fn handle_connection(edit connection: listener.Connection, tokens: config.Tokens) {
+pub fn handle_connection(edit connection: listener.Connection, settings: Settings) {
   connection.mark_idle()
-  role = access.sign_in(edit connection, tokens) catch Refusal(reason) {
+  role = access.sign_in(edit connection, settings.tokens) catch Refusal(reason) {
     return connection.send("ERR {reason.name}\n")
   }
 
@@ -25,7 +28,7 @@ pub fn handle_connection(edit connection: listener.Connection, tokens: config.To
     connection.mark_idle()  // A shutdown doesn't wait for a connection that is between requests.
     line = connection.read_line(request.max_line_size)
     if line.is_empty() { continue }  // A client may put a line break after a write's bytes.
-    respond(edit connection, role, line) catch e {
+    respond(edit connection, settings, role, line) catch e {
       match e {
         Refusal(reason) => {
           connection.send("ERR {reason.name}\n")
@@ -43,7 +46,7 @@ pub fn handle_connection(edit connection: listener.Connection, tokens: config.To
   }
 }
 
-fn respond(edit connection: listener.Connection, role: Role, line: [u8]) {
+fn respond(edit connection: listener.Connection, settings: Settings, role: Role, line: [u8]) {
   Request { volume, command } = request.parse(line) else fail Refusal.malformed
   if not access.may_run(role, command) { fail Refusal.denied }
   match command {
@@ -55,7 +58,7 @@ fn respond(edit connection: listener.Connection, role: Role, line: [u8]) {
     :promote => save(edit connection, (state, tx) => state.promote(volume, tx.new_id()))
     :demote => save(edit connection, (state, _) => state.demote(volume))
     :read(first, size) => live.serve_read(edit connection, volume, first, size)
-    :write(first, size) => live.serve_write(edit connection, volume, first, size)
+    :write(first, size) => live.serve_write(edit connection, volume, first, size, settings.batch)
   }
 }
 

@@ -1,6 +1,13 @@
-// A set of blocks as text: ascending ranges such as "0-3,7", or "-" for no blocks.
+// Sets of blocks. As text, a set is ascending ranges such as "0-3,7", or "-" if it's empty.
 import bitset { BitSet }
 import ./shape { BlockCount }
+
+// Unlike with BitSet's own is_empty, a proof knows what this returns.
+pub fn is_empty(blocks: BitSet) -> Bool {
+  claim result == every block: Size { not blocks.has(block) }
+
+  blocks.first_from(0) is none
+}
 
 pub fn text(blocks: BitSet) -> Text {
   var ranges = ""

@@ -60,3 +60,21 @@ pub History is Shown {
     if @turns.is_empty() { "-" } else { @turns.map(last => "{last}").join(",") }
   }
 }
+
+pub fn parse_version(text: Str) -> Version? {
+  (turn, write) = text.cut(':')
+  Version { turn: try TurnId.of(turn), write: try WriteNumber.of(try (try write).parse_digits(10)) }
+}
+
+pub fn parse(text: Str) -> History? {
+  var history = History()
+  if text == "-" { return history }
+  for part in text.split(',') {
+    last = try parse_version(part)
+    if history.turns.size >= max_turns or last.write <= history.latest().write { return none }
+    if history.turns.any(earlier => earlier.turn == last.turn) { return none }
+    history.turns.push(last)
+  }
+
+  history
+}

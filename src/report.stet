@@ -11,7 +11,28 @@ pub data Report {
   agreed: Version,  // the latest version that the other copy is known to have reached
   changed: BitSet,  // the blocks that were written since then
   writing: BitSet,  // the regions of writes that never finished, as after a crash
+  missing: BitSet,  // the blocks that a repair has yet to bring
 }
+
+// Whether it isn't partway through a repair.
+pub fn Report.is_whole(self) -> Bool { block_map.is_empty(@missing) }
+
+// Whether every block is as its history says.
+pub fn Report.is_intact(self) -> Bool { @is_whole() and block_map.is_empty(@writing) }
+
+pub fn Report.has_writes_of(self, other: Report) -> Bool {
+  @history.includes(other.history.latest())
+}
+
+// The blocks that may not be as they were in the agreed version.
+pub fn Report.suspect_blocks(self) -> BitSet {
+  var blocks = @changed
+  blocks.add_all(@writing)
+  blocks.add_all(@missing)
+  blocks
+}
+
+// ## As text
 
 pub fn Report.line(self) -> Text {
   fields = [
@@ -22,7 +43,33 @@ pub fn Report.line(self) -> Text {
     "agreed={@agreed}",
     "changed={block_map.text(@changed)}",
     "writing={block_map.text(@writing)}",
+    "missing={block_map.text(@missing)}",
   ]
 
   fields.join(" ")
+}
+
+pub fn parse(words: [Str]) -> Report? {
+  [blocks, block_size, active, turns, agreed, changed, writing, missing] = words else return none
+  size =
+    try shape.parse(try blocks.strip_prefix("blocks="), try block_size.strip_prefix("block_size="))
+  report = Report {
+    shape: size,
+    is_active: try parse_bool(try active.strip_prefix("active=")),
+    history: try history.parse(try turns.strip_prefix("history=")),
+    agreed: try history.parse_version(try agreed.strip_prefix("agreed=")),
+    changed: try block_map.parse(try changed.strip_prefix("changed="), size.blocks),
+    writing: try block_map.parse(try writing.strip_prefix("writing="), size.blocks),
+    missing: try block_map.parse(try missing.strip_prefix("missing="), size.blocks),
+  }
+
+  if not report.history.includes(report.agreed) { return none }
+  if report.is_active and not report.is_whole() { return none }
+  report
+}
+
+table parse_bool(word: Str) -> Bool? {
+  "true"  => true
+  "false" => false
+  else    => none
 }

@@ -1,5 +1,5 @@
 // Parses the line that begins a request.
-import ./shape { BlockCount, BlockNumber, BlockSize, Name, Shape }
+import ./shape { BlockNumber, Name, Shape }
 
 pub const max_line_size = 4_096
 
@@ -21,7 +21,7 @@ pub fn parse(line: [u8]) -> Request? {
 
 fn parse_command(verb: Str, arguments: [Str]) -> Command? {
   match (verb, arguments) {
-    ("CREATE", [blocks, block_size]) => :create(try parse_shape(blocks, block_size))
+    ("CREATE", [blocks, block_size]) => :create(try shape.parse(blocks, block_size))
     ("STATUS", []) => :status
     ("PROMOTE", []) => :promote
     ("DEMOTE", []) => :demote
@@ -34,13 +34,6 @@ fn parse_command(verb: Str, arguments: [Str]) -> Command? {
 fn parse_block(word: Str) -> BlockNumber? { BlockNumber.of(try word.parse_digits(10)) }
 
 fn parse_size(word: Str) -> Size? { Size.of(try word.parse_digits(10)) }
-
-fn parse_shape(blocks: Str, block_size: Str) -> Shape? {
-  Shape {
-    blocks: try BlockCount.of(try blocks.parse_digits(10)),
-    block_size: try BlockSize.of(try block_size.parse_digits(10)),
-  }
-}
 
 expect parse("CREATE web 1048576 1048576") is not none
 expect parse("CREATE web 1048577 512") is none

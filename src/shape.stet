@@ -32,3 +32,10 @@ pub fn Shape.region(self, first: BlockNumber, size: Size) -> Region {
   if end > @blocks { fail Refusal.out_of_range }
   Region { first, end }
 }
+
+pub fn parse(blocks: Str, block_size: Str) -> Shape? {
+  Shape {
+    blocks: try BlockCount.of(try blocks.parse_digits(10)),
+    block_size: try BlockSize.of(try block_size.parse_digits(10)),
+  }
+}

@@ -117,6 +117,7 @@ pub fn State.report(self, volume: Name) -> Report {
     agreed: mirror.agreed,
     changed: @changed_since(volume, mirror.agreed),
     writing,
+    missing: BitSet.new(),
   }
 }
 

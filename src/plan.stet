@@ -1,0 +1,98 @@
+// Compares two copies' reports, and decides which way to copy and which blocks.
+import bitset { BitSet }
+import ./refusal { Refusal }
+import ./report { Report }
+
+pub type Side = server | caller
+pub type Scope = partial | full
+pub data Plan { source: Side, scope: Scope, blocks: BitSet }
+
+// Returns none if there's nothing to copy, and fails if an operator has to step in.
+pub fn decide(server: Report, caller: Report) -> Plan? fails Refusal {
+  claim if succeeds and result is some(plan) {
+    source = if plan.source is :server { server } else { caller }
+    target = if plan.source is :server { caller } else { server }
+    does_no_harm(source, target) and lists_what_may_differ(plan, source, target)
+  }
+
+  // A conflict always stops.
+  claim if not server.has_writes_of(caller) and not caller.has_writes_of(server) { fails }
+
+  // Nothing else stops a copy that does no harm.
+  claim if does_no_harm(server, caller) or does_no_harm(caller, server) { succeeds }
+  claim (succeeds and result is none) == (server.shape == caller.shape and are_same(server, caller))
+
+  if server.shape != caller.shape { fail Refusal.other_shape }
+  if are_same(server, caller) { return none }
+
+  source = choose_source(server, caller)
+  if maps_reach_back(server, caller) {
+    var blocks = server.suspect_blocks()
+    blocks.add_all(caller.suspect_blocks())
+    Plan { source, scope: :partial, blocks }
+  } else {
+    Plan { source, scope: :full, blocks: BitSet.new().complement(server.shape.blocks) }
+  }
+}
+
+spec fn does_no_harm(source: Report, target: Report) -> Bool {
+  source.shape == target.shape
+    and (every block: Size { not source.missing.has(block) })
+    and not target.is_active
+    and source.history.includes(target.history.latest())
+}
+
+spec fn lists_what_may_differ(plan: Plan, a: Report, b: Report) -> Bool {
+  if a.history.includes(b.agreed) and b.history.includes(a.agreed) {
+    plan.scope is :partial and every block: Int {
+      plan.blocks.has(block) == (mentions(a, block) or mentions(b, block))
+    }
+  } else {
+    plan.scope is :full
+      and every block: Int { plan.blocks.has(block) == (0 <= block < a.shape.blocks) }
+  }
+}
+
+spec fn mentions(report: Report, block: Int) -> Bool {
+  report.changed.has(block) or report.writing.has(block) or report.missing.has(block)
+}
+
+fn are_same(a: Report, b: Report) -> Bool {
+  a.has_writes_of(b) and b.has_writes_of(a) and a.is_intact() and b.is_intact()
+}
+
+// Whether `source` is fit to replace `target`, once that's on standby.
+fn can_replace(source: Report, target: Report) -> Bool {
+  source.is_whole() and source.has_writes_of(target)
+}
+
+fn choose_source(server: Report, caller: Report) -> Side {
+  source: Side = match (can_replace(server, caller), can_replace(caller, server)) {
+    (true, false) => :server
+    (false, true) => :caller
+    (true, true) => break_tie(server, caller)
+    (false, false) => {
+      fail if server.is_whole() and caller.is_whole() {
+        Refusal.conflict
+      } else {
+        Refusal.half_repaired
+      }
+    }
+  }
+
+  target_is_active = if source is :server { caller.is_active } else { server.is_active }
+  if target_is_active { fail Refusal.active }
+  source
+}
+
+// Both copies have every confirmed write, and they may differ only where one was cut off.
+fn break_tie(server: Report, caller: Report) -> Side {
+  if caller.is_active or (caller.is_intact() and not server.is_active) { :caller } else { :server }
+}
+
+// A map lists the changes since its copy's agreed version. So the two maps cover every difference
+// only if both copies have been through both of those versions. A blank disk or an old backup
+// hasn't.
+fn maps_reach_back(a: Report, b: Report) -> Bool {
+  a.history.includes(b.agreed) and b.history.includes(a.agreed)
+}

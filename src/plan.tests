@@ -1,0 +1,67 @@
+import ./block_map
+
+// The report of a blank copy on standby, but for these fields.
+fn copy_with(fields: Str) -> Report {
+  defaults =
+    "blocks=8 block_size=2 active=false history=- agreed=blank:0 changed=- writing=- missing=-"
+  words = defaults.words().map(default => {
+    fields.words().first_where(field => field.cut('=').0 == default.cut('=').0) else default
+  })
+
+  report.parse(words) else panic("the test's report is malformed")
+}
+
+fn outcome(server: Str, caller: Str) -> Text {
+  decision = decide(copy_with(server), copy_with(caller)) catch reason { return reason.name }
+  plan = decision else return "same"
+  "{plan.source.name} {plan.scope.name} {block_map.text(plan.blocks)}"
+}
+
+const behind = "history=a:2 agreed=a:2"
+const ahead = "history=a:5 agreed=a:2 changed=1,3"
+const forked = "history=a:2,b:5 agreed=a:2 changed=3,6"
+
+test "copies with the same writes need nothing" {
+  expect outcome("", "") == "same"
+  expect outcome("{behind} active=true", behind) == "same"
+  expect outcome(ahead, "history=a:5 agreed=a:5") == "same"  // The last reply was lost.
+}
+
+test "the copy that's ahead sends what it changed" {
+  expect outcome(ahead, behind) == "server partial 1,3"
+  expect outcome(behind, "{forked} active=true") == "caller partial 3,6"
+}
+
+test "the regions that either copy was writing are copied too" {
+  expect outcome("{ahead} writing=0-1", "{behind} writing=6-7") == "server partial 0-1,3,6-7"
+}
+
+test "between equals, the active copy is the source, or else the one that didn't crash" {
+  crashed = "{behind} writing=4-5"
+  expect outcome(crashed, behind) == "caller partial 4-5"
+  expect outcome(behind, crashed) == "server partial 4-5"
+  expect outcome("{crashed} active=true", behind) == "server partial 4-5"
+  expect outcome(behind, "{crashed} active=true") == "caller partial 4-5"
+}
+
+test "a blank disk or an old backup gets a full copy" {
+  expect outcome(ahead, "") == "server full 0-7"
+  expect outcome("history=a:1 agreed=a:1", ahead) == "caller full 0-7"
+}
+
+test "writes on both copies are a conflict, however many there are and wherever they went" {
+  expect outcome(ahead, forked) == "conflict"
+  expect outcome("history=a:3 agreed=a:2 changed=0", forked) == "conflict"
+  expect outcome(ahead, "history=unrelated:1 changed=7") == "conflict"
+}
+
+test "a half-repaired copy is never the source, even if it's ahead" {
+  half = "history=a:5 agreed=a:5 missing=3"
+  expect outcome(half, "history=a:5 agreed=a:5") == "caller partial 3"
+  expect outcome(half, each(behind, forked, half, "")) == "half_repaired"
+}
+
+test "an active copy isn't overwritten, and nor is one of another size" {
+  expect outcome(ahead, "{behind} active=true") == "active"
+  expect outcome(ahead, each("blocks=9", "block_size=4")) == "other_shape"
+}

@@ -1,0 +1,20 @@
+const sample =
+  "blocks=8 block_size=2 active=true history=a:2,b:5 agreed=b:3 changed=1,3 writing=4-7 missing=-"
+
+expect parse(sample.words().list())?.line() == sample
+
+test "a report that can't be true is malformed" {
+  (right, wrong) = each(
+    ("a:2,b:5", "a:5,b:5"),
+    ("a:2,b:5", "b:2,b:5"),
+    ("a:2,b:5", "a:0,b:5"),
+    ("agreed=b:3", "agreed=b:6"),
+    ("agreed=b:3", "agreed=c:3"),
+    ("4-7", "4-8"),
+    ("missing=-", "missing=0"),
+    ("missing=-", ""),
+    ("changed", "writing"),
+    ("true", "yes"),
+  )
+  expect parse(sample.replace(right, wrong).words().list()) is none
+}

@@ -1,6 +1,9 @@
 // What this server knows about its copy of one volume, and the rules for changing it. Other modules
 // can't write its fields, and each method makes its own checks.
+import bitset { BitSet }
 import server/store
+import ./batch { Batch }
+import ./block_map
 import ./history { blank, History, TurnId, Version }
 import ./refusal { Refusal }
 import ./shape { Shape }
@@ -12,7 +15,12 @@ pub type Mirror {
   pub readonly agreed: Version = blank,
   // The turn that it's taking as the active copy, or none if it's on standby.
   pub readonly turn: TurnId? = none,
+  // The blocks that a repair has yet to bring. All the others are as the history says.
+  pub readonly missing: BitSet = BitSet.new(),
+  pub readonly batches_taken: Int = 0,
 }
+  // A half-repaired copy is never the active one.
+  claim @turn is none or block_map.is_empty(@missing)
 
 pub Mirror is store.Row
 
@@ -20,9 +28,19 @@ pub fn Mirror.new(shape: Shape) -> Mirror { Mirror { shape } }
 
 pub fn Mirror.is_active(self) -> Bool { @turn is not none }
 
+pub fn Mirror.is_whole(self) -> Bool { block_map.is_empty(@missing) }
+
+// Where a copy stood at one moment. Each write and each batch gives it a mark that it never had.
+pub data Mark { version: Version, batches_taken: Int }
+
+pub fn Mirror.mark(self) -> Mark {
+  Mark { version: @history.latest(), batches_taken: @batches_taken }
+}
+
 // ## Live writes
 
 pub fn Mirror.promote(edit self, new_turn: TurnId) {
+  if not @is_whole() { fail Refusal.half_repaired }
   if not @is_active() { @turn = new_turn }
 }
 
@@ -35,4 +53,46 @@ pub fn Mirror.count_write(edit self) {
 
   turn = @turn else fail Refusal.standby
   @history.add_write(turn)
+}
+
+// ## Repairs
+
+// Whether it may be overwritten from a copy with that history, by a plan that was made at `seen`.
+pub spec fn Mirror.may_take(self, source: History, seen: Mark) -> Bool {
+  @turn is none
+    and seen.version == @history.latest()
+    and seen.batches_taken == @batches_taken
+    and source.includes(@history.latest())
+}
+
+pub fn Mirror.take_batch(edit self, arrived: Batch, seen: Mark, planned: BitSet) {
+  claim succeeds == (old self).may_take(arrived.history, seen)
+
+  // A block is missing from when it's known to differ until a batch brings it.
+  claim if succeeds {
+    every block: Int {
+      @missing.has(block)
+        == (((old @missing).has(block) or planned.has(block) or arrived.changed.has(block))
+          and not arrived.blocks.has(block))
+    }
+  }
+
+  // No other batch that was planned before this one landed can follow it.
+  claim if succeeds { @batches_taken > seen.batches_taken }
+
+  if @is_active() { fail Refusal.active }
+  if @mark() != seen { fail Refusal.stale }
+  if not arrived.history.includes(@history.latest()) { fail Refusal.conflict }
+
+  @history = arrived.history
+  @agreed = arrived.history.latest()
+  @missing.add_all(planned)
+  @missing.add_all(arrived.changed)
+  @missing.remove_all(arrived.blocks)
+  @batches_taken += 1
+}
+
+// News of an older version is ignored, since this copy's map may not reach back that far.
+pub fn Mirror.agree(edit self, version: Version) {
+  if @history.includes(version) and version.write > @agreed.write { @agreed = version }
 }

@@ -13,3 +13,4 @@ pub type Refusal =
   | conflict       // Each copy has writes that the other lacks.
   | half_repaired  // A copy that's partway through a repair can't be used.
   | active         // The copy that would be overwritten is taking writes.
+  | stale          // A copy has moved on since the plan was made, so the two have to meet again.

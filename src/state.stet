@@ -1,12 +1,15 @@
 // The stored data, and the rules that every change to it has to follow.
+part repair
+
 import bitset { BitSet }
 import server/saved_state
 import server/store
+import ./batch { Batch }
 import ./history { TurnId, Version, WriteNumber }
-import ./mirror { Mirror }
+import ./mirror { Mark, Mirror }
 import ./refusal { Refusal }
 import ./report { Report }
-import ./shape { BlockNumber, Name, Region, Shape }
+import ./shape { BatchLimit, BlockNumber, Name, Region, Shape }
 
 const max_volumes = 10_000
 
@@ -14,7 +17,7 @@ type BlockKey = (Name, Int)
 
 data Block { bytes: List<u8> }
 
-// The number of the version in which a block or a region last changed here.
+// The number of the live write that last changed a block or a region.
 data Stamp { write: WriteNumber }
 data StampIndexes { by_write: store.Index<(Name, Int)> }
 
@@ -36,13 +39,28 @@ pub State is store.Tables
 pub const database = saved_state.Database<State>.new()
 
 pub State is saved_state.Stored {
-  fn rules(_before: State, _after: State, edit _tx: saved_state.Tx) {}
+  // This runs after every change, and nothing is saved if a rule is broken.
+  fn rules(before: State, after: State, edit tx: saved_state.Tx) {
+    keeps_writes = after.mirrors.all_changes(before.mirrors, (_, was, now) => {
+      earlier = was else return true
+      now is some(later) and later.history.includes(earlier.history.latest())
+    })
+
+    kept = tx.keeps_rule("a copy's history never loses a write", keeps_writes)
+    proved require kept
+  }
 }
 
 // ## Volumes
 
 pub fn State.mirror(self, volume: Name) -> Mirror {
   @mirrors.get(volume) else fail Refusal.no_volume
+}
+
+fn State.whole_mirror(self, volume: Name) -> Mirror {
+  mirror = @mirror(volume)
+  if not mirror.is_whole() { fail Refusal.half_repaired }
+  mirror
 }
 
 pub fn State.create(edit self, volume: Name, shape: Shape) {
@@ -67,6 +85,10 @@ pub fn State.demote(edit self, volume: Name) { @update(volume, mirror => mirror.
 // restored from a backup would give the turn's numbers to different writes.
 pub fn State.end_all_turns(edit self) {
   for volume in @mirrors.all().keys() {
+    invariant every name: Name {
+      @mirrors.row(name)?.history == (old @mirrors).row(name)?.history
+    }
+
     if @mirror(volume).is_active() { @demote(volume) }
   }
 }
@@ -74,7 +96,9 @@ pub fn State.end_all_turns(edit self) {
 // ## Live reads and writes
 
 pub fn State.read_blocks(self, volume: Name, first: BlockNumber, size: Size) -> List<u8> {
-  mirror = @mirror(volume)
+  claim if succeeds { @mirrors.row(volume) is some(source) and source.is_whole() }
+
+  mirror = @whole_mirror(volume)
   region = mirror.shape.region(first, size)
   var bytes = List<u8>()
   for number in region.first..region.end {
@@ -117,7 +141,7 @@ pub fn State.report(self, volume: Name) -> Report {
     agreed: mirror.agreed,
     changed: @changed_since(volume, mirror.agreed),
     writing,
-    missing: BitSet.new(),
+    missing: mirror.missing,
   }
 }
 

@@ -32,5 +32,6 @@ pub table may_run(role: Role, command: Command) -> Bool {
   _         | :status                           => true
   :operator | :create(_) or :promote or :demote => true
   :client   | :read(_, _) or :write(_, _)       => true
+  :peer     | :meet(_)                          => true
   _         | _                                 => false
 }

@@ -1,6 +1,8 @@
 // One step of a repair. All of a batch is read from the source at one moment.
 import bitset { BitSet }
+import ./block_map
 import ./history { History }
+import ./shape { max_batch_blocks, Shape }
 
 pub data Batch {
   history: History,  // the source's history at that moment
@@ -8,4 +10,45 @@ pub data Batch {
   blocks: BitSet,    // the blocks that this batch repairs
   zeros: BitSet,     // those of them that are all zeros
   bytes: List<u8>,   // the contents of the others, in order
+}
+
+// ## As a line of text, which the bytes follow
+
+pub fn Batch.header(self) -> Text {
+  fields = [
+    "history={@history}",
+    "changed={block_map.text(@changed)}",
+    "blocks={block_map.text(@blocks)}",
+    "zeros={block_map.text(@zeros)}",
+  ]
+
+  fields.join(" ")
+}
+
+// Returns a batch that doesn't have its bytes yet.
+pub fn parse_header(header: Str, shape: Shape) -> Batch? {
+  [turns, changed, blocks, zeros] = header.words().list() else return none
+  batch = Batch {
+    history: try history.parse(try turns.strip_prefix("history=")),
+    changed: try block_map.parse(try changed.strip_prefix("changed="), shape.blocks),
+    blocks: try block_map.parse(try blocks.strip_prefix("blocks="), shape.blocks),
+    zeros: try block_map.parse(try zeros.strip_prefix("zeros="), shape.blocks),
+    bytes: [],
+  }
+
+  if batch.blocks.count() > shape.blocks_per_batch(max_batch_blocks) { return none }
+  if not batch.blocks.has_all(batch.zeros) { return none }
+  batch
+}
+
+pub fn Batch.expected_size(self, shape: Shape) -> Int {
+  (@blocks.count() - @zeros.count()) * shape.block_size
+}
+
+test "a header reads back, unless it's too large or its zeros aren't among its blocks" {
+  shape = Shape { blocks: 8, block_size: 1 << 20 }
+  header = "history=a:2 changed=7 blocks=0-3 zeros=2"
+  expect parse_header(header, shape)?.header() == header
+  expect parse_header(header, shape)?.expected_size(shape) == 3 << 20
+  expect parse_header(header.replace("0-3", each("0-4", "0-1")), shape) is none
 }

@@ -62,6 +62,7 @@ test "each role may run only its own commands" {
       ("DEMOTE web", "operator"),
       ("READ web 0 2", "client"),
       ("WRITE web 0 2\nab", "client"),
+      (meet_request(blank_copy), "peer"),
     ]
     for (request, owner) in owners {
       for role in ["operator", "client", "peer"] {
@@ -212,5 +213,120 @@ test "the bytes of a write that's refused partway aren't run as commands" {
     expect send("operator", "DEMOTE web") == "OK"
     expect send("client", "\nSTATUS x") == "ERR standby"
     expect contents() == "aabb............"
+  })
+}
+
+// ## Meetings, with the test as the caller
+
+const blank_copy = "history=- agreed=blank:0 changed=- writing=- missing=-"
+const written_copy = "history=a:1 agreed=blank:0 changed=0-3 writing=- missing=-"
+
+fn meet_request(fields: Str) -> Text { "MEET web blocks=8 block_size=2 active=false {fields}" }
+
+fn meet(fields: Str, connection: Str = "peer") -> Text { send(connection, meet_request(fields)) }
+
+fn send_batch(fields: Str, bytes: Str, connection: Str = "peer") -> Text {
+  write_bytes(connection, "BATCH {fields} zeros=-\n{bytes}", 10s).bytes().utf8_lossy().trim_end()
+}
+
+test "a caller that's behind gets the changes, its crash region, and the writes made meanwhile" {
+  with_server(() => {
+    create_active_volume()
+    expect write(1, "aabb") == "OK"
+    turn = status("history").cut(':').0
+    expect meet(blank_copy.replace("writing=-", "writing=7"))
+      == "OK source=server copy=partial blocks=1-2,7\n"
+        + "BATCH history={turn}:1 changed=- blocks=1-2 zeros=-\naabb"
+
+    expect write(1, "XX") == "OK"
+    expect send("peer", "OK") == "BATCH history={turn}:2 changed=1 blocks=1,7 zeros=7\nXX"
+    expect status("agreed") == "{turn}:1" and status("changed") == "1"
+    expect send("peer", "OK") == ""
+    expect status("agreed") == "{turn}:2" and status("changed") == "-"
+    expect meet(blank_copy).starts_with("OK source=server copy=full blocks=0-7\n")
+  })
+}
+
+test "a repair resumes after a power failure, and until it ends the copy can't be used" {
+  with_server(() => {
+    expect send("operator", "CREATE web 8 2") == "OK"
+    expect meet(written_copy) == "OK source=caller copy=partial blocks=0-3"
+    expect send_batch("history=a:1 changed=- blocks=0-1", "aabb") == "OK"
+
+    crash_and_restart()
+    expect contents() == "ERR half_repaired"
+    expect send("operator", "PROMOTE web") == "ERR half_repaired"
+    expect meet(blank_copy) == "ERR half_repaired"
+
+    repaired = "history=a:1 agreed=a:1 changed=- writing=- missing=-"
+    expect meet(repaired) == "OK source=caller copy=partial blocks=2-3"
+    expect send_batch("history=a:1 changed=- blocks=2-3", "ccdd") == "OK"
+    expect contents() == "aabbccdd........"
+    expect meet(repaired) == "OK same"
+  })
+}
+
+test "conflicting histories stop, and are logged for an operator" {
+  with_server(() => {
+    create_active_volume()
+    expect write(0, "XX") == "OK"
+    expect send("operator", "DEMOTE web") == "OK"
+    since = checkpoint()
+    expect meet(written_copy) == "ERR conflict"
+    expect since.was_logged("volume web needs an operator: conflict")
+    expect send_batch("history=a:1 changed=- blocks=0-1", "aabb") == "ERR malformed"
+    expect contents() == "XX.............."
+  })
+}
+
+test "a batch that's older than the one before it is refused" {
+  with_server(() => {
+    expect send("operator", "CREATE web 8 2") == "OK"
+    expect meet(written_copy).starts_with("OK source=caller")
+    expect send_batch("history=a:2 changed=0 blocks=0-1", "XXbb") == "OK"
+    expect send_batch("history=a:1 changed=- blocks=0-3", "aabbccdd") == "ERR conflict"
+    expect status("missing") == "2-3"
+  })
+}
+
+test "when two meetings send batches at once, only one lands" {
+  with_server(() => {
+    expect send("operator", "CREATE web 8 2") == "OK"
+    for caller in ["peer-old", "peer-new"] {
+      sign_in(caller)
+      expect meet(written_copy, caller).starts_with("OK source=caller")
+    }
+
+    replies = simulate(
+      only: [],
+      () => tasks.all(
+        () => send_batch("history=a:1 changed=- blocks=0-3", "aabbccdd", "peer-old"),
+        () => send_batch("history=a:2 changed=0 blocks=0-3", "XXbbccdd", "peer-new"),
+      ),
+    )
+
+    expect (replies, status("history"), contents()) is (
+      ("OK", "ERR stale"),
+      "a:1",
+      "aabbccdd........",
+    ) | (("ERR stale", "OK"), "a:2", "XXbbccdd........")
+  })
+}
+
+test "whatever fails, a confirmed batch is kept, and the repair can be finished" {
+  with_server(() => {
+    expect send("operator", "CREATE web 8 2") == "OK"
+    expect meet(written_copy).starts_with("OK source=caller")
+    reply = simulate(() => send_batch("history=a:1 changed=- blocks=0-1", "aabb"))
+
+    sign_everyone_in()
+    if status("history") == "-" {
+      expect reply != "OK" and contents() == "................"
+      return
+    }
+
+    expect meet("history=a:1 agreed=a:1 changed=- writing=- missing=-").ends_with("blocks=2-3")
+    expect send_batch("history=a:1 changed=- blocks=2-3", "ccdd") == "OK"
+    expect contents() == "aabbccdd........"
   })
 }

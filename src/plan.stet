@@ -1,5 +1,6 @@
 // Compares two copies' reports, and decides which way to copy and which blocks.
 import bitset { BitSet }
+import ./block_map
 import ./refusal { Refusal }
 import ./report { Report }
 
@@ -95,4 +96,11 @@ fn break_tie(server: Report, caller: Report) -> Side {
 // hasn't.
 fn maps_reach_back(a: Report, b: Report) -> Bool {
   a.history.includes(b.agreed) and b.history.includes(a.agreed)
+}
+
+// ## As text
+
+pub fn line(decision: Plan?) -> Text {
+  plan = decision else return "same"
+  "source={plan.source.name} copy={plan.scope.name} blocks={block_map.text(plan.blocks)}"
 }

@@ -34,6 +34,10 @@ pub fn Report.suspect_blocks(self) -> BitSet {
 
 // ## As text
 
+// The longest line that mirrors exchange. It has a history and three maps, and a map takes under
+// six bytes a block.
+pub const max_line_size = 64 * history.max_turns + 3 * 6 * shape.max_blocks
+
 pub fn Report.line(self) -> Text {
   fields = [
     "blocks={@shape.blocks}",

@@ -1,4 +1,5 @@
 // Parses the line that begins a request.
+import ./report { Report }
 import ./shape { BlockNumber, Name, Shape }
 
 pub const max_line_size = 4_096
@@ -10,6 +11,7 @@ pub type Command =
   | demote
   | read(first: BlockNumber, size: Size)
   | write(first: BlockNumber, size: Size)
+  | meet(Report)
 
 pub data Request { volume: Name, command: Command }
 
@@ -27,6 +29,7 @@ fn parse_command(verb: Str, arguments: [Str]) -> Command? {
     ("DEMOTE", []) => :demote
     ("READ", [first, size]) => :read(try parse_block(first), try parse_size(size))
     ("WRITE", [first, size]) => :write(try parse_block(first), try parse_size(size))
+    ("MEET", _) => :meet(try report.parse(arguments))
     else => none
   }
 }

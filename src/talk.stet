@@ -8,7 +8,9 @@ import server/saved_state
 import server/store
 import ./access { Role }
 import ./live
+import ./meeting
 import ./refusal { Refusal }
+import ./report
 import ./request { Request }
 import ./shape { BatchLimit }
 import ./state { database, State }
@@ -24,9 +26,10 @@ pub fn handle_connection(edit connection: listener.Connection, settings: Setting
   }
 
   connection.send("OK {role.name}\n")
+  max_line_size = if role is :peer { report.max_line_size } else { request.max_line_size }
   loop {
     connection.mark_idle()  // A shutdown doesn't wait for a connection that is between requests.
-    line = connection.read_line(request.max_line_size)
+    line = connection.read_line(max_line_size)
     if line.is_empty() { continue }  // A client may put a line break after a write's bytes.
     respond(edit connection, settings, role, line) catch e {
       match e {
@@ -59,6 +62,7 @@ fn respond(edit connection: listener.Connection, settings: Settings, role: Role,
     :demote => save(edit connection, (state, _) => state.demote(volume))
     :read(first, size) => live.serve_read(edit connection, volume, first, size)
     :write(first, size) => live.serve_write(edit connection, volume, first, size, settings.batch)
+    :meet(caller) => meeting.answer(edit connection, volume, caller, settings.batch)
   }
 }
 

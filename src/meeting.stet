@@ -1,0 +1,108 @@
+// The conversation between two mirrors. The caller presents its report, and the server answers with
+// a plan. Then the source, whichever that is, sends batches, and the target confirms each one.
+import bitset { BitSet }
+import server/listener
+import server/rules
+import server/store
+import ./batch
+import ./history { Version }
+import ./mirror { Mark }
+import ./plan { Plan, Side }
+import ./refusal { Refusal }
+import ./report { Report }
+import ./shape { BatchLimit, max_batch_bytes, Name }
+import ./state { database, Receiver, Sender }
+
+// This server's copy, as it was when the meeting began.
+type OwnCopy { volume: Name, report: Report, mark: Mark }
+
+fn OwnCopy.new(volume: Name) -> OwnCopy {
+  store.read_state(database.state(), state => {
+    OwnCopy { volume, report: state.report(volume), mark: state.mirror(volume).mark() }
+  })
+}
+
+// Answers a caller's MEET.
+pub fn answer(
+  edit connection: listener.Connection,
+  volume: Name,
+  caller: Report,
+  limit: BatchLimit,
+) {
+  own = OwnCopy(volume)
+  decision = plan.decide(own.report, caller) catch reason {
+    Log.line("volume {volume} needs an operator: {reason.name}")
+    fail reason
+  }
+
+  connection.send("OK {plan.line(decision)}\n")
+  _ = carry_out(edit connection, own, :server, decision, limit)
+}
+
+// Returns how many blocks crossed.
+fn carry_out(
+  edit connection: listener.Connection,
+  own: OwnCopy,
+  side: Side,
+  decision: Plan?,
+  limit: BatchLimit,
+) -> Int {
+  Plan { source, blocks, .. } = decision else {
+    agree(own.volume, own.mark.version)
+    return 0
+  }
+
+  if source == side {
+    send_batches(edit connection, own, blocks, limit)
+  } else {
+    receive_batches(edit connection, own, blocks)
+  }
+}
+
+fn send_batches(
+  edit connection: listener.Connection,
+  own: OwnCopy,
+  planned: BitSet,
+  limit: BatchLimit,
+) -> Int {
+  var sender = Sender(own.volume, own.mark, planned), crossed = 0
+  loop {
+    connection.reserve_memory(3 * max_batch_bytes)
+    next = store.read_state(database.state(), state => state.next_batch(sender, limit))
+    connection.send(concat(["BATCH {next.header()}\n", next.bytes]))
+    if read_message(edit connection, "OK") != "" { fail Refusal.malformed }
+
+    agree(own.volume, next.history.latest())
+    sender.confirm(next)
+    crossed += next.blocks.count()
+    if sender.pending.is_empty() { return crossed }
+  }
+}
+
+fn receive_batches(edit connection: listener.Connection, own: OwnCopy, planned: BitSet) -> Int {
+  shape = own.report.shape
+  var receiver = Receiver(own.volume, own.mark, planned), crossed = 0
+  loop {
+    header = read_message(edit connection, "BATCH")
+    var next = batch.parse_header(header, shape) else fail Refusal.malformed
+    next.bytes = connection.read_exact(next.expected_size(shape))
+    receiver = database.change(rules.no_caller(), (state, _) => state.take_batch(receiver, next))
+
+    connection.send("OK\n")
+    connection.flush()
+    crossed += next.blocks.count()
+    if receiver.pending.is_empty() { return crossed }
+  }
+}
+
+fn agree(volume: Name, version: Version) {
+  database.change(rules.no_caller(), (state, _) => state.agree(volume, version))
+}
+
+// Reads a line that has to begin with the word `expected`, and returns the rest of it.
+fn read_message(edit connection: listener.Connection, expected: Str) -> Text {
+  line = connection.read_line(report.max_line_size).into_text() else fail Refusal.malformed
+  (word, rest) = line.cut(' ')
+  if word != expected { fail Refusal.malformed }
+  rest else ""
+}

@@ -29,9 +29,9 @@ pub fn sign_in(edit connection: listener.Connection, tokens: config.Tokens) -> R
 }
 
 pub table may_run(role: Role, command: Command) -> Bool {
-  _         | :status                           => true
-  :operator | :create(_) or :promote or :demote => true
-  :client   | :read(_, _) or :write(_, _)       => true
-  :peer     | :meet(_)                          => true
-  _         | _                                 => false
+  _         | :status                     => true
+  :operator | :create(_) or :promote or :demote or :sync => true
+  :client   | :read(_, _) or :write(_, _) => true
+  :peer     | :meet(_)                    => true
+  _         | _                           => false
 }

@@ -1,9 +1,10 @@
-// mirrors --listen HOST:PORT [--batch BLOCKS]
+// mirrors --listen HOST:PORT [--peer HOST:PORT] [--batch BLOCKS]
 //
 // Keeps one copy of each mirrored volume, in the folder that DATA names. TOKENS lists who may
-// connect.
+// connect, and PEER_TOKEN is what this server shows the other mirror.
 import cli
 import net
+import settings
 import system
 import tasks
 import server/listener
@@ -11,12 +12,14 @@ import server/rules
 import server/saved_state
 import server/saved_state_disk
 import ./access
+import ./peer { Peer }
 import ./shape { BatchLimit, max_batch_blocks }
 import ./state { database }
 import ./talk
 
 data Options is cli.Cli {
   listen: net.Address,                   // where clients and the other mirror connect
+  peer: settings.Peer?,                  // the other mirror, which SYNC calls
   batch: BatchLimit = max_batch_blocks,  // the most blocks to send or save at once
 }
 
@@ -39,10 +42,15 @@ fn serve(address: net.Address, talk_settings: talk.Settings) {
 
 // The exit code is 2 for a bad setting, 3 if the data is in use, 4 if it's damaged, and 1 for any
 // other failure.
-fn main() {
+pub fn main() {
   system.private_file_modes()  // so that this machine's other users can't read the volumes
   options = cli.read<Options>("mirrors")
-  talk_settings = talk.Settings { tokens: access.read_tokens(), batch: options.batch }
+  talk_settings = talk.Settings {
+    tokens: access.read_tokens(),
+    batch: options.batch,
+    peer: options.peer.map(address => Peer(address)),
+  }
+
   with saved_state.Store = saved_state_disk.open(database) {
     database.upkeep().run(() => serve(options.listen, talk_settings))
   }

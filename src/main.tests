@@ -60,6 +60,7 @@ test "each role may run only its own commands" {
       ("CREATE web 8 2", "operator"),
       ("PROMOTE web", "operator"),
       ("DEMOTE web", "operator"),
+      ("SYNC web", "operator"),
       ("READ web 0 2", "client"),
       ("WRITE web 0 2\nab", "client"),
       (meet_request(blank_copy), "peer"),

@@ -7,7 +7,7 @@ import server/store
 import ./batch
 import ./history { Version }
 import ./mirror { Mark }
-import ./plan { Plan, Side }
+import ./plan { Plan, Scope }
 import ./refusal { Refusal }
 import ./report { Report }
 import ./shape { BatchLimit, max_batch_bytes, Name }
@@ -36,29 +36,34 @@ pub fn answer(
   }
 
   connection.send("OK {plan.line(decision)}\n")
-  _ = carry_out(edit connection, own, :server, decision, limit)
+  Plan { source, blocks, .. } = decision else return agree(volume, own.mark.version)
+  _ = match source {
+    :server => send_batches(edit connection, own, blocks, limit)
+    :caller => receive_batches(edit connection, own, blocks)
+  }
+}
+
+pub type Outcome = same | sent(blocks: Int, scope: Scope) | received(blocks: Int, scope: Scope)
+
+// Sends a MEET to the other mirror, and sees its plan through.
+pub fn call(edit connection: listener.Connection, volume: Name, limit: BatchLimit) -> Outcome {
+  own = OwnCopy(volume)
+  connection.send("MEET {volume} {own.report.line()}\n")
+  reply = read_message(edit connection, "OK")
+  if reply == "same" {
+    agree(volume, own.mark.version)
+    return :same
+  }
+
+  Plan { source, scope, blocks } = plan.parse(reply, own.report.shape) else fail Refusal.malformed
+  if not blocks.has_all(own.report.suspect_blocks()) { fail Refusal.malformed }
+  match source {
+    :caller => :sent(send_batches(edit connection, own, blocks, limit), scope)
+    :server => :received(receive_batches(edit connection, own, blocks), scope)
+  }
 }
 
 // Returns how many blocks crossed.
-fn carry_out(
-  edit connection: listener.Connection,
-  own: OwnCopy,
-  side: Side,
-  decision: Plan?,
-  limit: BatchLimit,
-) -> Int {
-  Plan { source, blocks, .. } = decision else {
-    agree(own.volume, own.mark.version)
-    return 0
-  }
-
-  if source == side {
-    send_batches(edit connection, own, blocks, limit)
-  } else {
-    receive_batches(edit connection, own, blocks)
-  }
-}
-
 fn send_batches(
   edit connection: listener.Connection,
   own: OwnCopy,
@@ -79,6 +84,7 @@ fn send_batches(
   }
 }
 
+// Returns how many blocks crossed.
 fn receive_batches(edit connection: listener.Connection, own: OwnCopy, planned: BitSet) -> Int {
   shape = own.report.shape
   var receiver = Receiver(own.volume, own.mark, planned), crossed = 0
@@ -99,10 +105,12 @@ fn agree(volume: Name, version: Version) {
   database.change(rules.no_caller(), (state, _) => state.agree(volume, version))
 }
 
-// Reads a line that has to begin with the word `expected`, and returns the rest of it.
-fn read_message(edit connection: listener.Connection, expected: Str) -> Text {
+// Reads a line that has to begin with the word `expected`, and returns the rest of it. If the
+// other mirror sent a refusal instead, this fails with that.
+pub fn read_message(edit connection: listener.Connection, expected: Str) -> Text {
   line = connection.read_line(report.max_line_size).into_text() else fail Refusal.malformed
   (word, rest) = line.cut(' ')
+  if word == "ERR" { fail Refusal.from_name(rest else "") else Refusal.malformed }
   if word != expected { fail Refusal.malformed }
   rest else ""
 }

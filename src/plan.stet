@@ -3,6 +3,7 @@ import bitset { BitSet }
 import ./block_map
 import ./refusal { Refusal }
 import ./report { Report }
+import ./shape { Shape }
 
 pub type Side = server | caller
 pub type Scope = partial | full
@@ -103,4 +104,14 @@ fn maps_reach_back(a: Report, b: Report) -> Bool {
 pub fn line(decision: Plan?) -> Text {
   plan = decision else return "same"
   "source={plan.source.name} copy={plan.scope.name} blocks={block_map.text(plan.blocks)}"
+}
+
+// Reads any line but "same".
+pub fn parse(text: Str, shape: Shape) -> Plan? {
+  [source, scope, blocks] = text.words().list() else return none
+  Plan {
+    source: try Side.from_name(try source.strip_prefix("source=")),
+    scope: try Scope.from_name(try scope.strip_prefix("copy=")),
+    blocks: try block_map.parse(try blocks.strip_prefix("blocks="), shape.blocks),
+  }
 }

@@ -9,6 +9,7 @@ pub type Command =
   | status
   | promote
   | demote
+  | sync
   | read(first: BlockNumber, size: Size)
   | write(first: BlockNumber, size: Size)
   | meet(Report)
@@ -27,6 +28,7 @@ fn parse_command(verb: Str, arguments: [Str]) -> Command? {
     ("STATUS", []) => :status
     ("PROMOTE", []) => :promote
     ("DEMOTE", []) => :demote
+    ("SYNC", []) => :sync
     ("READ", [first, size]) => :read(try parse_block(first), try parse_size(size))
     ("WRITE", [first, size]) => :write(try parse_block(first), try parse_size(size))
     ("MEET", _) => :meet(try report.parse(arguments))

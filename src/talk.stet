@@ -9,13 +9,14 @@ import server/store
 import ./access { Role }
 import ./live
 import ./meeting
+import ./peer { Peer }
 import ./refusal { Refusal }
 import ./report
 import ./request { Request }
-import ./shape { BatchLimit }
+import ./shape { BatchLimit, Name }
 import ./state { database, State }
 
-pub data Settings { tokens: config.Tokens, batch: BatchLimit }
+pub data Settings { tokens: config.Tokens, batch: BatchLimit, peer: Peer? }
 
 pub const options: listener.Options = listener.Options { idle_timeout: 5m, shutdown_timeout: 4s }
 
@@ -60,6 +61,7 @@ fn respond(edit connection: listener.Connection, settings: Settings, role: Role,
     }
     :promote => save(edit connection, (state, tx) => state.promote(volume, tx.new_id()))
     :demote => save(edit connection, (state, _) => state.demote(volume))
+    :sync => sync(edit connection, volume, settings)
     :read(first, size) => live.serve_read(edit connection, volume, first, size)
     :write(first, size) => live.serve_write(edit connection, volume, first, size, settings.batch)
     :meet(caller) => meeting.answer(edit connection, volume, caller, settings.batch)
@@ -69,6 +71,16 @@ fn respond(edit connection: listener.Connection, settings: Settings, role: Role,
 fn save(edit connection: listener.Connection, change: saved_state.Edit<State, (), Refusal>) {
   database.change(rules.no_caller(), change)
   connection.send("OK\n")
+}
+
+fn sync(edit connection: listener.Connection, volume: Name, settings: Settings) {
+  other = settings.peer else fail Refusal.no_peer
+  connection.flush()  // Earlier replies shouldn't wait for a long repair.
+  connection.send(match other.sync(volume, settings.batch) {
+    :same => "OK same\n"
+    :sent(blocks, scope) => "OK sent={blocks} copy={scope.name}\n"
+    :received(blocks, scope) => "OK received={blocks} copy={scope.name}\n"
+  })
 }
 
 pub fn send_goodbye(socket: net.Conn, reason: listener.EndReason) {

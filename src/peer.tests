@@ -1,0 +1,130 @@
+// These tests run two real servers, east and west, on simulated machines.
+import server/scenarios { heal_network, host, partition, wait }
+import ./main as program
+
+with scenarios
+
+const token_ending = "-0123456789abcdef"
+
+// Both have the volume "web", of eight 2-byte blocks, and send two blocks at a time. East is
+// active.
+fn with_two_mirrors(scenario: fn()) {
+  scenarios.run(program.main, autostart: false, () => {
+    tokens = ["operator", "client", "peer"].map(role => "{role}:{role}{token_ending}").join(",")
+    for (machine, other) in [("east", "west"), ("west", "east")] {
+      host(machine).start_service(
+        "TOKENS={tokens} PEER_TOKEN=peer{token_ending} --listen 0.0.0.0:8090 --peer {other}:8090 --batch 2"
+      )
+      expect operate(machine, "CREATE web 8 2") == "OK"
+    }
+
+    expect operate("east", "PROMOTE web") == "OK"
+    scenario()
+  })
+}
+
+// Sends one request from the server's own machine, and returns the last line of the reply.
+fn ask(machine: Str, role: Str, request: Str) -> Text {
+  host(machine).run_function(() => {
+    {
+      socket = tasks.limit_waits(5s, () => net.connect("127.0.0.1", 8090))
+      var connection = listener.wrap_outgoing(socket.id(), 10m)
+      connection.send("AUTH {role}{token_ending}\n{request}\n")
+      _ = connection.read_line(99)
+      var reply = connection.read_line(999)
+      if reply == "OK 16" { reply = connection.read_line(999) }
+      reply.utf8_lossy()
+    } catch _ {
+      "no reply"
+    }
+  })
+}
+
+fn operate(machine: Str, request: Str) -> Text { ask(machine, "operator", request) }
+
+fn write(machine: Str, first: Int, bytes: Str) -> Text {
+  ask(machine, "client", "WRITE web {first} {bytes.size}\n{bytes}")
+}
+
+fn contents(machine: Str) -> Text { ask(machine, "client", "READ web 0 16").replace("\0", ".") }
+
+test "the copy that's ahead is the source, whichever one calls" {
+  with_two_mirrors(() => {
+    caller = each("east", "west")
+    expect write("east", 1, "aabbcc") == "OK"
+    expect operate(caller, "SYNC web")
+      == "OK {if caller == "east" { "sent" } else { "received" }}=3 copy=partial"
+    expect contents("west") == "..aabbcc........"
+    expect operate(caller, "SYNC web") == "OK same"
+
+    expect operate("west", "PROMOTE web") == "OK" and write("west", 2, "XX") == "OK"
+    expect operate(caller, "SYNC web") == "ERR active"
+    expect operate("east", "DEMOTE web") == "OK"
+    expect operate(caller, "SYNC web").ends_with("=1 copy=partial")
+    expect contents("east") == "..aaXXcc........"
+  })
+}
+
+test "writes on both sides of an outage are both left alone" {
+  with_two_mirrors(() => {
+    partition([host("west")])
+    expect write("east", 0, "aa") == "OK"
+    expect operate("east", "SYNC web") == "ERR peer_failed"
+    expect operate("west", "PROMOTE web") == "OK" and write("west", 7, "XX") == "OK"
+
+    heal_network()
+    for machine in ["east", "west"] { expect operate(machine, "DEMOTE web") == "OK" }
+    for machine in ["east", "west"] { expect operate(machine, "SYNC web") == "ERR conflict" }
+    expect contents("east") == "aa.............." and contents("west") == "..............XX"
+  })
+}
+
+test "both mirrors can call at once while a client writes" {
+  with_two_mirrors(() => {
+    expect write("east", 0, "aabbccdd") == "OK"
+    (from_east, from_west, written) = simulate(
+      only: [],
+      () => tasks.all(
+        () => operate("east", "SYNC web"),
+        () => operate("west", "SYNC web"),
+        () => write("east", 0, "XX"),
+      ),
+    )
+
+    expect written == "OK" and (from_east.starts_with("OK") or from_west.starts_with("OK"))
+    expect contents("west") is "aabbccdd........" | "XXbbccdd........"
+    expect operate("east", "SYNC web").starts_with("OK")
+    expect contents("west") == "XXbbccdd........"
+  })
+}
+
+test "whatever fails during a repair, no mixture is ever read, and the next one finishes it" {
+  with_two_mirrors(() => {
+    caller = each("east", "west")
+    expect write("east", 0, "aabbccdd") == "OK"
+    reply = simulate(() => operate(caller, "SYNC web"))
+
+    if reply.starts_with("OK") { expect contents("west") == "aabbccdd........" }
+    expect contents("west") is "................" | "ERR half_repaired" | "aabbccdd........"
+    expect operate(caller, "SYNC web").starts_with("OK")
+    for machine in ["east", "west"] { expect contents(machine) == "aabbccdd........" }
+  })
+}
+
+test "a repair finishes though a broken meeting's batch is still being saved" {
+  with_two_mirrors(() => {
+    expect write("east", 0, "aabbccdd") == "OK"
+    host("west").set_disk_fault(:slow(3s))
+    _ = tasks.all(
+      () => operate("east", "SYNC web"),
+      () => {
+        wait(500ms)
+        host("east").kill()
+        host("east").start()
+      },
+    )
+
+    expect operate("east", "SYNC web") == "OK sent=4 copy=partial"
+    expect contents("west") == "aabbccdd........"
+  })
+}

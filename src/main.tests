@@ -61,6 +61,8 @@ test "each role may run only its own commands" {
       ("PROMOTE web", "operator"),
       ("DEMOTE web", "operator"),
       ("SYNC web", "operator"),
+      ("DISCARD web blank:0", "operator"),
+      ("KEEP web", "operator"),
       ("READ web 0 2", "client"),
       ("WRITE web 0 2\nab", "client"),
       (meet_request(blank_copy), "peer"),
@@ -222,7 +224,9 @@ test "the bytes of a write that's refused partway aren't run as commands" {
 const blank_copy = "history=- agreed=blank:0 changed=- writing=- missing=-"
 const written_copy = "history=a:1 agreed=blank:0 changed=0-3 writing=- missing=-"
 
-fn meet_request(fields: Str) -> Text { "MEET web blocks=8 block_size=2 active=false {fields}" }
+fn meet_request(fields: Str) -> Text {
+  "MEET web blocks=8 block_size=2 active=false discards=false {fields}"
+}
 
 fn meet(fields: Str, connection: Str = "peer") -> Text { send(connection, meet_request(fields)) }
 

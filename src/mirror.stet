@@ -18,9 +18,13 @@ pub type Mirror {
   // The blocks that a repair has yet to bring. All the others are as the history says.
   pub readonly missing: BitSet = BitSet.new(),
   pub readonly batches_taken: Int = 0,
+  // Whether an operator chose to give up its writes, should they conflict with the other copy's.
+  pub readonly discards: Bool = false,
 }
   // A half-repaired copy is never the active one.
   claim @turn is none or block_map.is_empty(@missing)
+  // So that a choice to discard can't cover a write that came after it.
+  claim @turn is none or not @discards
 
 pub Mirror is store.Row
 
@@ -42,6 +46,7 @@ pub fn Mirror.mark(self) -> Mark {
 pub fn Mirror.promote(edit self, new_turn: TurnId) {
   if not @is_whole() { fail Refusal.half_repaired }
   if not @is_active() { @turn = new_turn }
+  @discards = false
 }
 
 pub fn Mirror.demote(edit self) { @turn = none }
@@ -55,6 +60,19 @@ pub fn Mirror.count_write(edit self) {
   @history.add_write(turn)
 }
 
+// ## The operator's choice
+
+// The operator names the version that they looked at, so they can't give up writes unseen.
+pub fn Mirror.discard(edit self, seen: Version) {
+  claim succeeds == (not old @is_active() and seen == old @history.latest())
+
+  if @is_active() { fail Refusal.active }
+  if seen != @history.latest() { fail Refusal.stale }
+  @discards = true
+}
+
+pub fn Mirror.keep(edit self) { @discards = false }
+
 // ## Repairs
 
 // Whether it may be overwritten from a copy with that history, by a plan that was made at `seen`.
@@ -62,7 +80,7 @@ pub spec fn Mirror.may_take(self, source: History, seen: Mark) -> Bool {
   @turn is none
     and seen.version == @history.latest()
     and seen.batches_taken == @batches_taken
-    and source.includes(@history.latest())
+    and (source.includes(@history.latest()) or @discards)
 }
 
 pub fn Mirror.take_batch(edit self, arrived: Batch, seen: Mark, planned: BitSet) {
@@ -80,9 +98,12 @@ pub fn Mirror.take_batch(edit self, arrived: Batch, seen: Mark, planned: BitSet)
   // No other batch that was planned before this one landed can follow it.
   claim if succeeds { @batches_taken > seen.batches_taken }
 
+  // A choice is used once.
+  claim if succeeds { not @discards }
+
   if @is_active() { fail Refusal.active }
   if @mark() != seen { fail Refusal.stale }
-  if not arrived.history.includes(@history.latest()) { fail Refusal.conflict }
+  if not arrived.history.includes(@history.latest()) and not @discards { fail Refusal.conflict }
 
   @history = arrived.history
   @agreed = arrived.history.latest()
@@ -90,9 +111,11 @@ pub fn Mirror.take_batch(edit self, arrived: Batch, seen: Mark, planned: BitSet)
   @missing.add_all(arrived.changed)
   @missing.remove_all(arrived.blocks)
   @batches_taken += 1
+  @discards = false
 }
 
 // News of an older version is ignored, since this copy's map may not reach back that far.
 pub fn Mirror.agree(edit self, version: Version) {
   if @history.includes(version) and version.write > @agreed.write { @agreed = version }
+  @discards = false  // There was no conflict, and the choice wasn't meant for a later one.
 }

@@ -48,6 +48,11 @@ fn write(machine: Str, first: Int, bytes: Str) -> Text {
 
 fn contents(machine: Str) -> Text { ask(machine, "client", "READ web 0 16").replace("\0", ".") }
 
+fn latest_version(machine: Str) -> Text {
+  rest = operate(machine, "STATUS web").cut_text("history=").1 else panic("no history")
+  rest.cut(' ').0.split(',').last() else panic("no version")
+}
+
 test "the copy that's ahead is the source, whichever one calls" {
   with_two_mirrors(() => {
     caller = each("east", "west")
@@ -65,7 +70,7 @@ test "the copy that's ahead is the source, whichever one calls" {
   })
 }
 
-test "writes on both sides of an outage are both left alone" {
+test "writes on both sides of an outage are left alone until an operator chooses" {
   with_two_mirrors(() => {
     partition([host("west")])
     expect write("east", 0, "aa") == "OK"
@@ -76,6 +81,22 @@ test "writes on both sides of an outage are both left alone" {
     for machine in ["east", "west"] { expect operate(machine, "DEMOTE web") == "OK" }
     for machine in ["east", "west"] { expect operate(machine, "SYNC web") == "ERR conflict" }
     expect contents("east") == "aa.............." and contents("west") == "..............XX"
+
+    // A choice doesn't cover a later write, and it can be taken back.
+    choice = "DISCARD web {latest_version("west")}"
+    expect operate("west", choice) == "OK"
+    expect operate("west", "PROMOTE web") == "OK" and write("west", 6, "YY") == "OK"
+    expect operate("west", choice) == "ERR active"
+    expect operate("west", "DEMOTE web") == "OK"
+    expect operate("west", choice) == "ERR stale"
+    expect operate("east", "SYNC web") == "ERR conflict"
+    expect operate("west", "DISCARD web {latest_version("west")}") == "OK"
+    expect operate("west", "KEEP web") == "OK"
+    expect operate("east", "SYNC web") == "ERR conflict"
+
+    expect operate("west", "DISCARD web {latest_version("west")}") == "OK"
+    expect operate(each("east", "west"), "SYNC web").ends_with("=3 copy=partial")
+    for machine in ["east", "west"] { expect contents(machine) == "aa.............." }
   })
 }
 

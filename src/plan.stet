@@ -17,8 +17,10 @@ pub fn decide(server: Report, caller: Report) -> Plan? fails Refusal {
     does_no_harm(source, target) and lists_what_may_differ(plan, source, target)
   }
 
-  // A conflict always stops.
-  claim if not server.has_writes_of(caller) and not caller.has_writes_of(server) { fails }
+  // A conflict stops, unless an operator has chosen exactly one copy to lose.
+  claim if not server.has_writes_of(caller) and not caller.has_writes_of(server) {
+    fails or server.discards != caller.discards
+  }
 
   // Nothing else stops a copy that does no harm.
   claim if does_no_harm(server, caller) or does_no_harm(caller, server) { succeeds }
@@ -41,7 +43,8 @@ spec fn does_no_harm(source: Report, target: Report) -> Bool {
   source.shape == target.shape
     and (every block: Size { not source.missing.has(block) })
     and not target.is_active
-    and source.history.includes(target.history.latest())
+    and (source.history.includes(target.history.latest())
+      or (target.discards and not source.discards))
 }
 
 spec fn lists_what_may_differ(plan: Plan, a: Report, b: Report) -> Bool {
@@ -73,18 +76,22 @@ fn choose_source(server: Report, caller: Report) -> Side {
     (true, false) => :server
     (false, true) => :caller
     (true, true) => break_tie(server, caller)
-    (false, false) => {
-      fail if server.is_whole() and caller.is_whole() {
-        Refusal.conflict
-      } else {
-        Refusal.half_repaired
-      }
-    }
+    (false, false) => operators_choice(server, caller)
   }
 
   target_is_active = if source is :server { caller.is_active } else { server.is_active }
   if target_is_active { fail Refusal.active }
   source
+}
+
+// Neither copy can replace the other without a loss.
+fn operators_choice(server: Report, caller: Report) -> Side {
+  match (server.discards, caller.discards) {
+    (false, true) if server.is_whole() => :server
+    (true, false) if caller.is_whole() => :caller
+    _ if server.is_whole() and caller.is_whole() => fail Refusal.conflict
+    else => fail Refusal.half_repaired
+  }
 }
 
 // Both copies have every confirmed write, and they may differ only where one was cut off.

@@ -2,8 +2,8 @@ import ./block_map
 
 // The report of a blank copy on standby, but for these fields.
 fn copy_with(fields: Str) -> Report {
-  defaults =
-    "blocks=8 block_size=2 active=false history=- agreed=blank:0 changed=- writing=- missing=-"
+  defaults = "blocks=8 block_size=2 active=false discards=false "
+    + "history=- agreed=blank:0 changed=- writing=- missing=-"
   words = defaults.words().map(default => {
     fields.words().first_where(field => field.cut('=').0 == default.cut('=').0) else default
   })
@@ -64,4 +64,21 @@ test "a half-repaired copy is never the source, even if it's ahead" {
 test "an active copy isn't overwritten, and nor is one of another size" {
   expect outcome(ahead, "{behind} active=true") == "active"
   expect outcome(ahead, each("blocks=9", "block_size=4")) == "other_shape"
+}
+
+test "an operator's choice settles a conflict, and the loser's own changes are undone" {
+  expect outcome(ahead, "{forked} discards=true") == "server partial 1,3,6"
+  expect outcome("{ahead} discards=true", forked) == "caller partial 1,3,6"
+  expect outcome("{ahead} discards=true", "history=unrelated:1 changed=7") == "caller full 0-7"
+  expect outcome("{ahead} discards=true", "{forked} discards=true") == "conflict"
+}
+
+test "a choice gives up nothing if there's no conflict" {
+  expect outcome("{ahead} discards=true", behind) == "server partial 1,3"
+}
+
+test "a half-repaired copy can be given up, but no choice makes it the source" {
+  half = "history=a:5 agreed=a:5 missing=3"
+  expect outcome("{half} discards=true", behind) == "caller full 0-7"
+  expect outcome(half, "{behind} discards=true") == "half_repaired"
 }

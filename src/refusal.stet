@@ -13,7 +13,7 @@ pub type Refusal =
   | conflict  // Each copy has writes that the other lacks.
   | half_repaired  // A copy that's partway through a repair can't be used.
   | active  // The copy that would be overwritten is taking writes.
-  | stale  // A copy has moved on since the plan was made, so the two have to meet again.
+  | stale  // The copy has changed since the plan or the choice was made.
   | no_peer  // The server was started without --peer.
   | peer_failed  // The call to the other mirror failed, perhaps partway. The log says why.
   | down  // The server is overloaded or its disk failed. A change may still have been saved.

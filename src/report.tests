@@ -1,5 +1,5 @@
-const sample =
-  "blocks=8 block_size=2 active=true history=a:2,b:5 agreed=b:3 changed=1,3 writing=4-7 missing=-"
+const sample: Text = "blocks=8 block_size=2 active=true discards=false "
+  + "history=a:2,b:5 agreed=b:3 changed=1,3 writing=4-7 missing=-"
 
 expect parse(sample.words().list())?.line() == sample
 

@@ -1,4 +1,5 @@
 // Parses the line that begins a request.
+import ./history { Version }
 import ./report { Report }
 import ./shape { BlockNumber, Name, Shape }
 
@@ -10,6 +11,8 @@ pub type Command =
   | promote
   | demote
   | sync
+  | discard(Version)
+  | keep
   | read(first: BlockNumber, size: Size)
   | write(first: BlockNumber, size: Size)
   | meet(Report)
@@ -29,6 +32,8 @@ fn parse_command(verb: Str, arguments: [Str]) -> Command? {
     ("PROMOTE", []) => :promote
     ("DEMOTE", []) => :demote
     ("SYNC", []) => :sync
+    ("DISCARD", [version]) => :discard(try history.parse_version(version))
+    ("KEEP", []) => :keep
     ("READ", [first, size]) => :read(try parse_block(first), try parse_size(size))
     ("WRITE", [first, size]) => :write(try parse_block(first), try parse_size(size))
     ("MEET", _) => :meet(try report.parse(arguments))

@@ -43,10 +43,10 @@ pub State is saved_state.Stored {
   fn rules(before: State, after: State, edit tx: saved_state.Tx) {
     keeps_writes = after.mirrors.all_changes(before.mirrors, (_, was, now) => {
       earlier = was else return true
-      now is some(later) and later.history.includes(earlier.history.latest())
+      now is some(later) and (later.history.includes(earlier.history.latest()) or earlier.discards)
     })
 
-    kept = tx.keeps_rule("a copy's history never loses a write", keeps_writes)
+    kept = tx.keeps_rule("a history loses a write only by an operator's choice", keeps_writes)
     proved require kept
   }
 }
@@ -80,6 +80,12 @@ pub fn State.promote(edit self, volume: Name, new_turn: TurnId) {
 }
 
 pub fn State.demote(edit self, volume: Name) { @update(volume, mirror => mirror.demote()) }
+
+pub fn State.discard(edit self, volume: Name, seen: Version) {
+  @update(volume, mirror => mirror.discard(seen))
+}
+
+pub fn State.keep(edit self, volume: Name) { @update(volume, mirror => mirror.keep()) }
 
 // No turn outlasts a restart. The other copy may have taken over meanwhile, and a copy that was
 // restored from a backup would give the turn's numbers to different writes.
@@ -137,6 +143,7 @@ pub fn State.report(self, volume: Name) -> Report {
   Report {
     shape: mirror.shape,
     is_active: mirror.is_active(),
+    discards: mirror.discards,
     history: mirror.history,
     agreed: mirror.agreed,
     changed: @changed_since(volume, mirror.agreed),

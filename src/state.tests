@@ -1,4 +1,5 @@
 // These tests repair one State from another, with no network or disk.
+import random
 import ./block_map
 import ./plan
 
@@ -96,4 +97,172 @@ test "a delayed batch doesn't replace a write that the target took meanwhile" {
   target.demote("web")
   expect target.take_batch(link.receiver, delayed) fails :stale
   expect target.contents() == "X....."
+}
+
+test "once a source has itself been repaired, its old meeting sends and settles nothing" {
+  var (east, west) = ahead_and_behind()
+  var link = meet(east, west)
+  slow = meet(east, west)
+  for _ in 0..2 { link.send_two_blocks(edit east, edit west) }
+
+  east.demote("web")
+  west.promote("web", "b")
+  west.write(5, "X")
+  link = meet(west, east)
+  link.send_two_blocks(edit west, edit east)
+
+  expect east.next_batch(slow.sender, 2) fails :stale
+  east.agree("web", Version { turn: "a", write: 1 })
+  expect east.report("web").agreed == Version { turn: "b", write: 2 }
+}
+
+test "a repair leaves no changed blocks, crash regions or choice behind on either copy" {
+  var (east, west) = ahead_and_behind()
+  west.promote("web", "b")
+  for _ in 0..3 { west.write_piece("web", Region { first: 4, end: 6 }, 4, "X") }
+  east.write_piece("web", Region { first: 0, end: 2 }, 0, "Y")
+  west.demote("web")
+  west.discard("web", Version { turn: "b", write: 3 })
+
+  var link = meet(east, west)
+  for _ in 0..3 { link.send_two_blocks(edit east, edit west) }
+  settled = "discards=false history=a:2 agreed=a:2 changed=- writing=- missing=-"
+  expect east.report("web").line().ends_with(settled)
+  expect west.report("web").line().ends_with(settled) and west.contents() == "Ybcd.."
+}
+
+// ## Long random stories, checked against a model
+//
+// The model knows nothing of turns, maps or marks. For each copy it keeps every write that the copy
+// should hold, in order.
+
+data ModelWrite { id: Int, block: Int }
+
+type Machine { state: State, log: List<ModelWrite> = [], was_given_up: Bool = false }
+
+fn letter(id: Int) -> u8 { u8('A' + id % 50) }
+
+fn begins_with(log: [ModelWrite], start: [ModelWrite]) -> Bool {
+  log.first_items(start.size) == start
+}
+
+fn Machine.is_whole(self) -> Bool { @state.mirror("web").is_whole() }
+
+fn Machine.holds_its_log(self) -> Bool {
+  var expected = List.filled(6, u8(0))
+  for write in @log { expected[write.block] = letter(write.id) }
+  @state.read_blocks("web", 0, 6) == expected
+}
+
+fn Machine.give_up(edit self) {
+  @state.discard("web", @state.mirror("web").history.latest())
+  @was_given_up = true
+}
+
+// A batch is read, saved and confirmed in separate steps, so anything can happen between them.
+type Transit = idle | read(Batch, List<ModelWrite>) | saved(Batch)
+type Meeting { source: Int, link: Link, transit: Transit = :idle }
+type Story { machines: List<Machine>, backups: List<Machine>, meetings: List<Meeting> = [] }
+
+fn Story.meet(edit self, server: Int) {
+  ours = @machines[server]
+  theirs = @machines[1 - server]
+  decision = plan.decide(ours.state.report("web"), theirs.state.report("web")) catch :conflict {
+    expect not begins_with(ours.log, theirs.log) and not begins_with(theirs.log, ours.log)
+    return
+  }
+
+  chosen = decision else {
+    expect ours.log == theirs.log and ours.is_whole() and theirs.is_whole()
+    return
+  }
+
+  source = if chosen.source is :server { server } else { 1 - server }
+  expect @machines[source].is_whole()
+  link = Link(@machines[source].state, @machines[1 - source].state, chosen.blocks)
+  @meetings.push(Meeting { source, link })
+}
+
+// Takes a meeting's next step. A refusal ends the meeting.
+fn Story.advance(edit self, which: Int) {
+  var meeting = @meetings.remove(which)
+  match copy meeting.transit {
+    :idle => {
+      source = @machines[meeting.source]
+      meeting.transit = :read(source.state.next_batch(meeting.link.sender, 2), source.log)
+    }
+    :read(sent, log) => {
+      edit target = @machines[1 - meeting.source]
+      meeting.link.receiver = target.state.take_batch(meeting.link.receiver, sent)
+      expect begins_with(log, target.log) or target.was_given_up
+      target.log = log
+      target.was_given_up = false
+      meeting.transit = :saved(sent)
+    }
+    :saved(sent) => {
+      @machines[meeting.source].state.agree("web", sent.history.latest())
+      meeting.link.sender.confirm(sent)
+      expect meeting.link.sender.pending.list() == meeting.link.receiver.pending.list()
+      if meeting.link.sender.pending.is_empty() { return }
+      meeting.transit = :idle
+    }
+  }
+
+  @meetings.push(meeting)
+}
+
+fn Story.take_step(edit self, id: Int, edit rng: random.Rng) {
+  at = rng.below(2)
+  edit machine = @machines[at]
+  match rng.below(40) {
+    0..=2 => {
+      machine.state.promote("web", "turn{id}")
+      machine.was_given_up = false
+    }
+    3..=5 => machine.state.demote("web")
+    6..=13 => {
+      // If the region is longer than this piece, the write is never finished.
+      block = rng.below(6)
+      region = Region { first: block, end: if rng.below(4) == 0 { 6 } else { block + 1 } }
+      machine.state.write_piece("web", region, block, [letter(id)])
+      machine.log.push(ModelWrite { id, block })
+    }
+    14..=15 => machine.give_up()
+    16 => @backups[at] = copy machine
+    17 => {
+      // The machine starts again from a backup of either copy, which may be blank.
+      machine = copy @backups[rng.below(2)]
+      machine.state.end_all_turns()
+      @meetings.clear()
+    }
+    18 => _ = @meetings.pop()
+    19..=22 => @meet(at)
+    else => if not @meetings.is_empty() { @advance(rng.below(@meetings.size)) }
+  }
+}
+
+test "no story loses a write that wasn't given up, and the copies can always be reunited" (
+  seed: Int,
+) {
+  blanks = List.filled(2, Machine { state: new_copy() })
+  var story = Story { machines: copy blanks, backups: blanks }, rng = random.new(seed)
+  for id in 0..400 {
+    story.take_step(id, edit rng) catch Refusal(_) {}
+    for machine in story.machines { expect not machine.is_whole() or machine.holds_its_log() }
+  }
+
+  // Only a restored backup can leave both copies half-repaired.
+  winner = story.machines.find_where(machine => machine.is_whole()) else return
+  log = story.machines[winner].log
+  story.meetings.clear()
+  for edit machine in story.machines { machine.state.demote("web") }
+  story.machines[winner].state.keep("web")
+  story.machines[1 - winner].give_up()
+  story.meet(winner)
+  while not story.meetings.is_empty() { story.advance(0) }
+
+  expect story.machines[0].log == story.machines[1].log
+  for machine in story.machines {
+    expect begins_with(machine.log, log) and machine.holds_its_log()
+  }
 }

@@ -2,7 +2,7 @@
 import bitset { BitSet }
 import ./block_map
 import ./history { History }
-import ./shape { max_batch_blocks, Shape }
+import ./shape { max_batch_blocks, max_batch_bytes, Shape }
 
 pub data Batch {
   history: History,  // the source's history at that moment
@@ -36,8 +36,9 @@ pub fn parse_header(header: Str, shape: Shape) -> Batch? {
     bytes: [],
   }
 
-  if batch.blocks.count() > shape.blocks_per_batch(max_batch_blocks) { return none }
+  if batch.blocks.count() > max_batch_blocks { return none }
   if not batch.blocks.has_all(batch.zeros) { return none }
+  if batch.expected_size(shape) > max_batch_bytes { return none }
   batch
 }
 
@@ -46,9 +47,10 @@ pub fn Batch.expected_size(self, shape: Shape) -> Int {
 }
 
 test "a header reads back, unless it's too large or its zeros aren't among its blocks" {
-  shape = Shape { blocks: 8, block_size: 1 << 20 }
-  header = "history=a:2 changed=7 blocks=0-3 zeros=2"
+  shape = Shape { blocks: 5_000, block_size: 1 << 19 }
+  header = "history=a:2 changed=7 blocks=0-8 zeros=2"
   expect parse_header(header, shape)?.header() == header
-  expect parse_header(header, shape)?.expected_size(shape) == 3 << 20
-  expect parse_header(header.replace("0-3", each("0-4", "0-1")), shape) is none
+  expect parse_header(header, shape)?.expected_size(shape) == 4 << 20
+  expect parse_header(header.replace("0-8", each("0-9", "0-1")), shape) is none
+  expect parse_header("history=- changed=- blocks=0-4096 zeros=0-4096", shape) is none
 }

@@ -30,7 +30,7 @@ pub fn serve_write(
   {
     shape = database.state().mirror(volume).shape
     region = shape.region(first, size)
-    piece_size = shape.blocks_per_batch(limit) * shape.block_size
+    piece_size = min(limit, max_batch_bytes / shape.block_size) * shape.block_size
     while unread > 0 {
       at = region.end - unread / shape.block_size
       piece = connection.read_exact(min(unread, piece_size))

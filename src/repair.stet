@@ -30,9 +30,10 @@ pub fn State.next_batch(self, sender: Sender, limit: BatchLimit) -> Batch {
   pending.add_all(changed)
 
   var blocks = BitSet.new(), zeros = BitSet.new(), bytes = List<u8>()
-  var room: Int = mirror.shape.blocks_per_batch(limit)
+  var room: Int = limit
   for number in pending.iter() {
-    if room == 0 { break }
+    // Blocks of zeros take no bytes, so a full copy passes quickly over what was never written.
+    if room == 0 or bytes.size + mirror.shape.block_size > max_batch_bytes { break }
     room -= 1
     blocks.add(number)
     match @blocks.get((sender.volume, number)) {

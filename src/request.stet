@@ -45,7 +45,8 @@ fn parse_block(word: Str) -> BlockNumber? { BlockNumber.of(try word.parse_digits
 
 fn parse_size(word: Str) -> Size? { Size.of(try word.parse_digits(10)) }
 
-expect parse("CREATE web 1048576 1048576") is not none
+expect parse("CREATE web 1048576 524288") is not none
+expect parse("CREATE web 8 524289") is none
 expect parse("CREATE web 1048577 512") is none
 expect parse("CREATE web 8 0") is none
 expect parse("STATUS a/b") is none

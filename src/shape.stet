@@ -1,8 +1,9 @@
 // The name and the size of a volume, and regions inside it.
 import ./refusal { Refusal }
 
+// A block is one row of the store, and so is a map of missing blocks. Both stay under 1 MB.
 pub const max_blocks = 1 << 20
-pub const max_block_size = 1 << 20
+pub const max_block_size = 512 << 10
 
 // The most that's saved in one change, be it a piece of a long write or a batch of repair blocks.
 pub const max_batch_blocks = 4_096
@@ -17,10 +18,6 @@ pub type BlockSize = Int where 1 <= it <= max_block_size
 pub type BatchLimit = Int where 1 <= it <= max_batch_blocks
 
 pub data Shape { blocks: BlockCount, block_size: BlockSize }
-
-pub fn Shape.blocks_per_batch(self, limit: BatchLimit) -> BatchLimit {
-  min(limit, max_batch_bytes / @block_size)
-}
 
 // The blocks from `first` up to `end`, which isn't included.
 pub data Region { first: BlockNumber, end: BlockCount } where first < end

@@ -9,7 +9,7 @@ import ./history { TurnId, Version, WriteNumber }
 import ./mirror { Mark, Mirror }
 import ./refusal { Refusal }
 import ./report { Report }
-import ./shape { BatchLimit, BlockNumber, Name, Region, Shape }
+import ./shape { BatchLimit, BlockNumber, max_batch_bytes, Name, Region, Shape }
 
 const max_volumes = 10_000
 

@@ -1,22 +1,159 @@
 #!/usr/bin/env python3
-"""Runs the built server on real sockets and a real disk. The test runner sets PROGRAM and PORT."""
+"""Runs two built servers on real sockets and a real disk. The test runner sets PROGRAM and PORT."""
 import os
+import random
 import socket
 import subprocess
+import time
 
 PROGRAM = os.environ["PROGRAM"]
 PORT = int(os.environ["PORT"])
+TOKENS = {role: os.urandom(16).hex() for role in ("operator", "client", "peer")}
+MAX_BLOCKS = MIB = 1 << 20
+MAX_BLOCK_SIZE = 512 << 10
 
-os.environ["TOKENS"] = "operator:0123456789abcdef"
-server = subprocess.Popen([PROGRAM, "--listen", f"127.0.0.1:{PORT}"], stdout=subprocess.PIPE)
-try:
-    assert server.stdout.readline().startswith(b"listening")
-    client = socket.create_connection(("127.0.0.1", PORT), timeout=60)
-    client.sendall(b"AUTH 0123456789abcdef\n")
-    assert client.recv(99) == b"OK operator\n"
-    client.sendall(b"CREATE web 8 2\n")
-    assert client.recv(99) == b"OK\n"
-    server.terminate()
-    assert server.wait(30) == 0
-finally:
-    server.kill()
+
+class Connection:
+    def __init__(self, port, role):
+        self.stream = socket.create_connection(("127.0.0.1", port), timeout=300).makefile("rwb")
+        self.expect(f"AUTH {TOKENS[role]}", f"OK {role}")
+
+    def send(self, line, data=b""):
+        self.stream.write(line.encode() + b"\n" + data)
+        self.stream.flush()
+
+    def reply(self):
+        return self.stream.readline().decode().strip()
+
+    def expect(self, line, expected="OK", data=b""):
+        self.send(line, data)
+        reply = self.reply()
+        assert reply == expected, f"{line[:80]} gave {reply[:200]}"
+
+
+class Server:
+    def __init__(self, name, port, peer_port):
+        self.name, self.port, self.peer_port = name, port, peer_port
+        self.process = None
+
+    def __enter__(self):
+        return self
+
+    def __exit__(self, *_):
+        if self.process:
+            self.kill()
+
+    def start(self):
+        tokens = ",".join(f"{role}:{token}" for role, token in TOKENS.items())
+        self.process = subprocess.Popen(
+            [PROGRAM, "--listen", f"127.0.0.1:{self.port}", "--peer", f"127.0.0.1:{self.peer_port}"],
+            env=dict(os.environ, DATA=self.name, TOKENS=tokens, PEER_TOKEN=TOKENS["peer"]),
+            stdout=subprocess.PIPE,
+        )
+        assert self.process.stdout.readline().startswith(b"listening")
+        self.operator = Connection(self.port, "operator")
+        self.client = Connection(self.port, "client")
+
+    def kill(self):
+        self.process.kill()
+        self.process.wait()
+
+    def write(self, volume, first, data):
+        self.client.expect(f"WRITE {volume} {first} {len(data)}", data=data)
+
+    def read(self, volume, first, size):
+        self.client.expect(f"READ {volume} {first} {size}", f"OK {size}")
+        return self.client.stream.read(size + 1)[:-1]
+
+    def status(self, volume):
+        self.client.send(f"STATUS {volume}")
+        return dict(field.split("=") for field in self.client.reply().split()[1:])
+
+
+def create(east, west, volume, blocks, block_size):
+    for server in (east, west):
+        server.operator.expect(f"CREATE {volume} {blocks} {block_size}")
+    east.operator.expect(f"PROMOTE {volume}")
+
+
+def repair_survives_a_kill_while_writes_continue(east, west):
+    blocks, size = 16384, 4096
+    create(east, west, "web", blocks, size)
+    image = bytearray(os.urandom(blocks * size))
+    east.write("web", 0, image)
+
+    def scribble():
+        block, data = random.randrange(blocks), os.urandom(size)
+        east.write("web", block, data)
+        image[block * size : (block + 1) * size] = data
+
+    west.operator.send("SYNC web")
+    while west.status("web")["history"] == "-":
+        scribble()
+    west.kill()
+    west.start()
+
+    east.operator.send("SYNC web")
+    for _ in range(200):
+        scribble()
+    assert east.operator.reply().startswith("OK")
+    east.operator.send("SYNC web")
+    assert east.operator.reply().startswith("OK")
+    assert b"".join(west.read("web", first, 4 * MIB) for first in range(0, blocks, 1024)) == image
+
+
+def largest_volume_is_repaired_at_its_far_end(east, west):
+    create(east, west, "huge", MAX_BLOCKS, MAX_BLOCK_SIZE)
+    data = os.urandom(8 * MIB)
+    east.write("huge", MAX_BLOCKS - 16, data)
+    west.operator.expect("SYNC huge", "OK received=16 copy=partial")
+    assert west.read("huge", MAX_BLOCKS - 8, 4 * MIB) == data[4 * MIB :]
+
+
+def longest_report_gets_its_plan(east, west):
+    create(east, west, "ragged", MAX_BLOCKS, 512)
+    ranges = ",".join(f"{first}-{first + 1}" for first in range(0, MAX_BLOCKS - 1, 3))
+    history = ",".join(f"{turn:032}:{(1 << 62) + turn}" for turn in range(256))
+    Connection(west.port, "peer").expect(
+        f"MEET ragged blocks={MAX_BLOCKS} block_size=512 active=false discards=false"
+        f" history={history} agreed=blank:0 changed={ranges} writing={ranges} missing=-",
+        f"OK source=caller copy=partial blocks={ranges}",
+    )
+    Connection(west.port, "peer").expect(
+        f"MEET ragged blocks={MAX_BLOCKS} block_size=512 active=false discards=true"
+        f" history={history} agreed=blank:0 changed={ranges} writing={ranges} missing={ranges}",
+        f"OK source=server copy=partial blocks={ranges}",
+    )
+
+
+def new_disk_gets_a_full_copy_of_the_largest_volume(east, west):
+    west.kill()
+    west.name = "new-disk"
+    west.start()
+    west.operator.expect(f"CREATE huge {MAX_BLOCKS} {MAX_BLOCK_SIZE}")
+    west.operator.expect("SYNC huge", f"OK received={MAX_BLOCKS} copy=full")
+    first = MAX_BLOCKS - 20
+    assert west.read("huge", first, 4 * MIB) == east.read("huge", first, 4 * MIB)
+
+
+def run(*checks):
+    with Server("east", PORT, PORT + 1) as east, Server("west", PORT + 1, PORT) as west:
+        east.start()
+        west.start()
+        for check in checks:
+            began = time.monotonic()
+            check(east, west)
+            print(f"{check.__name__}: {time.monotonic() - began:.1f} s", flush=True)
+
+        for server in (east, west):
+            server.process.terminate()
+            assert server.process.wait(30) == 0
+
+
+if __name__ == "__main__":
+    run(
+        repair_survives_a_kill_while_writes_continue,
+        largest_volume_is_repaired_at_its_far_end,
+        longest_report_gets_its_plan,
+        new_disk_gets_a_full_copy_of_the_largest_volume,
+    )

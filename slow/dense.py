@@ -1,0 +1,41 @@
+#!/usr/bin/env python3
+"""Writes every block of a 4 GiB volume, and repairs the other copy from it.
+
+Run this in an empty folder with 25 GB free, and set PROGRAM and PORT as for test/run.py.
+"""
+import os
+import sys
+
+sys.path.insert(0, os.path.join(os.path.dirname(__file__), "..", "test"))
+from run import MAX_BLOCKS, MIB, create, run
+
+PATTERN = os.urandom(4 * MIB)
+
+
+def piece(first):
+    return first.to_bytes(4, "big") + PATTERN[4:]
+
+
+def one_write_fills_the_volume(east, west):
+    create(east, west, "dense", MAX_BLOCKS, 4096)
+    east.client.send(f"WRITE dense 0 {MAX_BLOCKS * 4096}")
+    for first in range(0, MAX_BLOCKS, 1024):
+        east.client.stream.write(piece(first))
+    east.client.stream.flush()
+    assert east.client.reply() == "OK"
+
+
+def map_has_every_block(east, west):
+    assert east.status("dense")["changed"] == f"0-{MAX_BLOCKS - 1}"
+
+
+def every_block_crosses(east, west):
+    east.operator.expect("SYNC dense", f"OK sent={MAX_BLOCKS} copy=partial")
+
+
+def repaired_copy_reads_back(east, west):
+    for first in range(0, MAX_BLOCKS, 1024):
+        assert west.read("dense", first, 4 * MIB) == piece(first)
+
+
+run(one_write_fills_the_volume, map_has_every_block, every_block_crosses, repaired_copy_reads_back)

@@ -24,7 +24,8 @@ pub fn sign_in(edit connection: listener.Connection, tokens: config.Tokens) -> R
   ["AUTH", token] = line.words().list() else fail Refusal.denied
   match auth_throttle.verify_token_text(connection.socket, token, tokens) {
     :valid(name) => role_of(name) else panic("read_tokens checked the names")
-    :invalid | :try_later => fail Refusal.denied
+    :invalid => fail Refusal.denied
+    :try_later => fail Refusal.down
   }
 }
 

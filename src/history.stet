@@ -8,6 +8,9 @@ import server/store
 // An older turn is forgotten. A copy that is that far behind then counts as being in conflict.
 pub const max_turns = 256
 
+// A larger number from outside could leave no room to count this copy's own writes.
+const max_parsed_write = 1 << 62
+
 pub type TurnId = Text where 1 <= it.size <= 32 and it.bytes.all(c => c.is_letter() or c.is_digit())
 pub type WriteNumber = Int where it >= 0
 
@@ -62,8 +65,10 @@ pub History is Shown {
 }
 
 pub fn parse_version(text: Str) -> Version? {
-  (turn, write) = text.cut(':')
-  Version { turn: try TurnId.of(turn), write: try WriteNumber.of(try (try write).parse_digits(10)) }
+  (turn, digits) = text.cut(':')
+  write = try WriteNumber.of(try (try digits).parse_digits(10))
+  if write > max_parsed_write { return none }
+  Version { turn: try TurnId.of(turn), write }
 }
 
 pub fn parse(text: Str) -> History? {

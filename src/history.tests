@@ -8,6 +8,7 @@ fn history_of(turns: [Str]) -> History {
 
 expect "{history_of([])}" == "-"
 expect "{history_of(["a", "a", "b"])}" == "a:2,b:3"
+expect parse_version(each("a", ":1", "a:-1", "a b:1", "a:{Int.max_value()}")) is none
 
 test "a history includes another's latest version exactly when its writes begin with the other's" {
   // Each copy saw some of turn a, and then had a turn of its own.

@@ -59,6 +59,7 @@ fn respond(edit connection: listener.Connection, settings: Settings, role: Role,
       report = store.read_state(database.state(), state => state.report(volume))
       connection.send("OK {report.line()}\n")
     }
+    // allow(slow-guard): the check of a turn's id reads only 32 bytes.
     :promote => save(edit connection, (state, tx) => state.promote(volume, tx.new_id()))
     :demote => save(edit connection, (state, _) => state.demote(volume))
     :sync => sync(edit connection, volume, settings)

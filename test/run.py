@@ -113,7 +113,7 @@ def largest_volume_is_repaired_at_its_far_end(east, west):
 def longest_report_gets_its_plan(east, west):
     create(east, west, "ragged", MAX_BLOCKS, 512)
     ranges = ",".join(f"{first}-{first + 1}" for first in range(0, MAX_BLOCKS - 1, 3))
-    history = ",".join(f"{turn:032}:{(1 << 62) + turn}" for turn in range(256))
+    history = ",".join(f"{turn:032}:{(1 << 62) - 255 + turn}" for turn in range(256))
     Connection(west.port, "peer").expect(
         f"MEET ragged blocks={MAX_BLOCKS} block_size=512 active=false discards=false"
         f" history={history} agreed=blank:0 changed={ranges} writing={ranges} missing=-",

@@ -31,7 +31,8 @@ pub fn sign_in(edit connection: listener.Connection, tokens: config.Tokens) -> R
 
 pub table may_run(role: Role, command: Command) -> Bool {
   _         | :status                     => true
-  :operator | :create(_) or :promote or :demote or :sync => true
+  :operator | :create(_) or :sync         => true
+  :operator | :promote or :demote         => true
   :operator | :discard(_) or :keep        => true
   :client   | :read(_, _) or :write(_, _) => true
   :peer     | :meet(_)                    => true

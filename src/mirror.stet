@@ -25,6 +25,8 @@ pub type Mirror {
   claim @turn is none or block_map.is_empty(@missing)
   // So that a choice to discard can't cover a write that came after it.
   claim @turn is none or not @discards
+  // Nothing else makes that choice.
+  claim every method except [discard] { old @discards or not @discards }
 
 pub Mirror is store.Row
 

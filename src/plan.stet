@@ -43,8 +43,14 @@ spec fn does_no_harm(source: Report, target: Report) -> Bool {
   source.shape == target.shape
     and (every block: Size { not source.missing.has(block) })
     and not target.is_active
-    and (source.history.includes(target.history.latest())
-      or (target.discards and not source.discards))
+    and (source.history.includes(target.history.latest()) or is_chosen_loss(source, target))
+}
+
+// An operator chose the target to lose, and copying the other way wouldn't have kept every write.
+spec fn is_chosen_loss(source: Report, target: Report) -> Bool {
+  target.discards
+    and not source.discards
+    and not (target.is_whole() and target.history.includes(source.history.latest()))
 }
 
 spec fn lists_what_may_differ(plan: Plan, a: Report, b: Report) -> Bool {

@@ -119,6 +119,14 @@ pub fn State.read_blocks(self, volume: Name, first: BlockNumber, size: Size) -> 
 
 // Saves one piece of a write to `region`. The region is remembered until its last piece is saved.
 pub fn State.write_piece(edit self, volume: Name, region: Region, first: BlockNumber, bytes: [u8]) {
+  // Every live write moves the copy's mark, so no batch that was planned before it can land on it.
+  claim if succeeds {
+    (old @mirrors).row(volume) is some(was)
+      and @mirrors.row(volume) is some(now)
+      and was.is_active()
+      and now.history.latest().write > was.history.latest().write
+  }
+
   shape = @mirror(volume).shape
   piece = shape.region(first, bytes.size)
   @update(volume, mirror => mirror.count_write())

@@ -12,3 +12,13 @@
 3. A half-repaired copy is never chosen as the source.
 4. When a repair finishes, the repaired copy has exactly what the source had when it sent the last batch.
 5. A write or a batch that was confirmed survives a crash, and a repair goes on from there.
+
+## Other rules
+- A turn with no writes leaves no trace, so a promotion alone never causes a conflict. Writes on both copies do, even to different blocks.
+- A server doesn't ask its peer before a `PROMOTE`, since the peer may be down. Promoting an active copy, or demoting a standby, changes nothing.
+- A choice to discard is used only if neither copy can replace the other without a loss. It ends with a `PROMOTE`, or with any meeting that succeeds. If both copies are chosen, they still stop.
+- A half-repaired copy that's ahead of the only whole one needs a `DISCARD` too, since it may hold writes that the whole one lacks.
+- If the histories are equal and there are crash regions, the source is the active copy, or else the one that didn't crash, or else the one that was called.
+- A history keeps its latest 256 turns. A copy that's further behind than that counts as being in conflict.
+- If two meetings repair a copy at once, the first batch to land wins, and the other meeting gets `ERR stale`. `SYNC` meets up to three times before it says so, and counts only its last meeting's blocks.
+- Live writes aren't slowed for a repair, so it finishes only once its batches outpace them.

@@ -1,2 +1,110 @@
 # Mirrors Meet Again
-A TCP server that keeps one copy of a mirrored volume, and reunites it with the other after an outage.
+A TCP server that keeps one copy of a mirrored volume, and reunites it with the other after an outage. Run one on each of two machines. When they meet, they work out which copy is ahead and which blocks may differ, and send those in resumable batches while the active copy goes on taking writes. If both took writes, they stop for an operator.
+
+Writes cross only when the mirrors meet, so send `SYNC` as often as you need the standby to catch up.
+
+## Try it
+`stet build` writes the server to tmp/main. Then, in bash:
+
+```bash
+export TOKENS=operator:operator-example-token,client:client-example-token,peer:peer-example-token
+export PEER_TOKEN=peer-example-token
+DATA=tmp/east tmp/main --listen 127.0.0.1:7001 --peer 127.0.0.1:7002 &
+DATA=tmp/west tmp/main --listen 127.0.0.1:7002 --peer 127.0.0.1:7001 &
+sleep 2
+
+ask() (  # ask PORT ROLE REQUEST [LINES OF REPLY]
+  exec 3<> "/dev/tcp/127.0.0.1/$1"
+  printf 'AUTH %s-example-token\n%b\n' "$2" "$3" >&3
+  read -r <&3 && head -n "${4:-1}" <&3
+)
+
+# During an outage, both copies are made active, and both take a write.
+for port in 7001 7002; do
+  ask $port operator 'CREATE web 8 4'
+  ask $port operator 'PROMOTE web'
+done
+ask 7001 client 'WRITE web 0 4\neast'
+ask 7002 client 'WRITE web 0 8\nwestwest'
+ask 7001 operator 'SYNC web'               # ERR conflict
+
+# The operator gives up west's writes.
+ask 7002 operator 'DEMOTE web'
+version=$(ask 7002 operator 'STATUS web' | sed 's/ agreed=.*//; s/.*[=,]//')
+ask 7002 operator "DISCARD web $version"
+ask 7001 operator 'SYNC web'               # OK sent=2 copy=partial
+ask 7002 client 'READ web 0 4' 2           # OK 4, and then east
+kill $(jobs -p)
+```
+
+| Setting | Meaning |
+|-|-|
+| `--listen HOST:PORT` | Where clients and the other mirror connect |
+| `--peer HOST:PORT`, `PEER_TOKEN` | The mirror that `SYNC` calls, and the token to show it |
+| `--batch BLOCKS` | The most blocks to send at once, or to save of one write. The default and the limit are 4,096, and a batch never holds over 4 MiB |
+| `TOKENS` | `name:token` pairs. A name is a role, with or without a label, as in `operator-ann`. Make each real token from 16 random bytes |
+| `DATA` | The data folder, `data` by default |
+
+Nothing is encrypted, and a token covers every volume, so keep the servers on the hosting team's private network. A server holds up to 10,000 volumes, each of up to 1,048,576 blocks of up to 512 KiB. Volumes can't be resized or removed.
+
+## Commands
+A request is a line of words, and the first is `AUTH token`. The reply is `OK …` or `ERR word`, and src/refusal.stet explains each word. The connection closes after `malformed`, `denied` or `down`.
+
+| Role | Request | What it does |
+|-|-|-|
+| any | `STATUS volume` | Returns this copy's report (below) |
+| client | `READ volume block size` | Returns `OK size`, and then that many bytes and a line break. The size is whole blocks, up to 4 MiB |
+| client | `WRITE volume block size`, and the bytes | Writes whole blocks to the active copy. A write that's longer than a batch is saved in pieces, so a crash or a refusal can leave part of it |
+| operator | `CREATE volume blocks block_size` | Makes a copy of all zeros, on standby. Send it to both mirrors |
+| operator | `PROMOTE volume`, `DEMOTE volume` | Begins or ends a turn as the active copy. **A restart ends the turn too** |
+| operator | `SYNC volume` | Meets the peer, and waits for the repair. Returns `OK same`, or `OK sent=N` or `OK received=N` with `copy=partial` or `copy=full`. If it's cut off, send it again to resume |
+| operator | `DISCARD volume version` | Chooses this standby copy to lose a conflict. The version has to be the last in its history |
+| operator | `KEEP volume` | Takes that choice back |
+
+## How mirrors meet
+Any program with a peer's token can be the caller. It presents its report:
+
+    MEET web blocks=8 block_size=2 active=true discards=false history=a:2,b:5 agreed=a:2 changed=1,3 writing=6-7 missing=-
+
+| Field | Meaning |
+|-|-|
+| `history` | The last *version* of each turn that had a write, oldest first. A version is the turn's unique id and a write's number, which goes on rising from turn to turn. A new volume is at `blank:0` |
+| `agreed` | The latest version that the other copy is known to have reached |
+| `changed` | The blocks written since then, as ascending ranges, or `-` for none |
+| `writing` | The regions of writes that never finished |
+| `missing` | The blocks that a repair has yet to bring. A copy with any is half-repaired |
+
+The server answers `OK same`, an `ERR`, or a plan. The source is the whole copy whose history includes the other's latest version. The copy is partial, of the blocks that either report lists, if each history includes the other's agreed version. Otherwise it's full, as for a new disk or an old backup.
+
+    OK source=caller copy=partial blocks=1,3,6-7
+
+The source then sends batches, and the target answers each with `OK` once it's on disk, until no block is left.
+
+    BATCH history=a:2,b:6 changed=0 blocks=0-1,3,6-7 zeros=7
+
+A batch is read at one moment, and `history` is the source's at that moment. `changed` is what the source wrote since its report or its previous batch, and is added to the plan. The bytes of `blocks`, apart from `zeros`, follow the line directly. The target is untouched until the first batch, so a repair that fits in one never leaves it half-repaired.
+
+## What's proved
+These are about the decision and about what a server records of its copy. They take the other mirror's report and batches at their word.
+- **No loss without a choice.** No plan overwrites a copy whose latest write the source's history lacks, unless that copy alone was chosen to lose. No change to the store drops a copy's latest write from its history without that choice. A choice names the current version, can't stand while the copy is active, and ends with the first batch.
+- **No repair over a newer write.** An active copy takes no batch. Nor does one whose version or count of batches has moved since the meeting last saw it, and every write and every batch moves one of those. The only batch that can take a copy back in time is one that an operator's choice allows.
+- **No half-repaired source.** A copy that lists missing blocks is never a plan's source, and is never active. No batch and no read comes from it. A block that's planned, or that the source says it rewrote, stays listed until a batch brings it.
+- **The right blocks.** A partial plan has exactly the blocks that the two reports list, and a full one has them all. The decision doesn't stop for an operator if a whole copy can replace a standby of its size without a loss.
+
+The rule about the store is also checked after every change.
+
+## What's only tested
+- That the maps list every block that differs, and a finished repair leaves the same bytes in both copies. Random stories of writes, conflicts, delayed batches and restored backups are checked against a model.
+- That confirmed writes and batches survive crashes, power cuts and disk faults, and that repairs resume. One and two servers are run under simulated faults.
+- The protocol, the roles, and that each command calls the right function.
+- The largest sizes, by test/run.py and slow/dense.py. On four cores, a full 4 GiB volume crossed in 47 s, with each server under 200 MB.
+
+## The code
+| In src/ | Job |
+|-|-|
+| history, block_map, shape, report, batch | The values that mirrors exchange, and their text |
+| plan | The decision |
+| mirror | One copy's record, and the rules for changing it |
+| state, repair | The stored tables, and the two ends of a repair. Nothing here uses the network |
+| request, access, talk, live | A connection, and its commands |
+| meeting, peer | The conversation between mirrors |

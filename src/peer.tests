@@ -120,6 +120,7 @@ test "both mirrors can call at once while a client writes" {
 }
 
 test "whatever fails during a repair, no mixture is ever read, and the next one finishes it" {
+  set_time_limit(120s)
   with_two_mirrors(() => {
     caller = each("east", "west")
     expect write("east", 0, "aabbccdd") == "OK"

@@ -110,6 +110,12 @@ def largest_volume_is_repaired_at_its_far_end(east, west):
     assert west.read("huge", MAX_BLOCKS - 8, 4 * MIB) == data[4 * MIB :]
 
 
+def one_read_covers_the_most_blocks(east, west):
+    create(east, west, "fine", MAX_BLOCKS, 4)
+    east.write("fine", MAX_BLOCKS - 1, b"last")
+    assert east.read("fine", 0, 4 * MIB) == bytes(4 * MIB - 4) + b"last"
+
+
 def longest_report_gets_its_plan(east, west):
     create(east, west, "ragged", MAX_BLOCKS, 512)
     ranges = ",".join(f"{first}-{first + 1}" for first in range(0, MAX_BLOCKS - 1, 3))
@@ -154,6 +160,7 @@ if __name__ == "__main__":
     run(
         repair_survives_a_kill_while_writes_continue,
         largest_volume_is_repaired_at_its_far_end,
+        one_read_covers_the_most_blocks,
         longest_report_gets_its_plan,
         new_disk_gets_a_full_copy_of_the_largest_volume,
     )

@@ -23,12 +23,21 @@ data Options is cli.Cli {
   batch: BatchLimit = max_batch_blocks,  // the most blocks to send or save at once
 }
 
-fn serve(address: net.Address, talk_settings: talk.Settings) {
-  database.change(rules.no_caller(), (state, tx) => {
-    tx.allow_when_full()
-    state.end_all_turns()
-  })
+fn end_all_turns() {
+  var is_done = false
+  while not is_done {
+    is_done = database.change(rules.no_caller(), (state, tx) => {
+      tx.allow_when_full()
+      state.end_turns()
+    })
+  }
+}
 
+fn serve(address: net.Address, talk_settings: talk.Settings) {
+  // Nobody is served until every copy is on standby.
+  claim before listener.serve { state.State.end_turns returned true }
+
+  end_all_turns()
   has_listened = listener.serve(
     address.host,
     address.port,

@@ -154,6 +154,17 @@ test "only the active copy takes writes, and a restart ends its turn" {
   })
 }
 
+test "a restart ends the turn of every volume, even if that takes several changes" {
+  with_server(() => {
+    for i in 0..300 {
+      expect send("operator", "CREATE v{i} 8 2\nPROMOTE v{i}") == "OK\nOK"
+    }
+
+    crash_and_restart()
+    for i in 0..300 { expect send("client", "WRITE v{i} 0 2\nab") == "ERR standby" }
+  })
+}
+
 test "reads and writes cover whole blocks inside the volume" {
   with_server(() => {
     create_active_volume()

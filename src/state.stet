@@ -13,6 +13,9 @@ import ./shape { BatchLimit, BlockNumber, max_batch_bytes, Name, Region, Shape }
 
 const max_volumes = 10_000
 
+// A change may write 64 MiB, and a mirror's row takes up to about 140 KB.
+const max_mirrors_per_change = 256
+
 type BlockKey = (Name, Int)
 
 data Block { bytes: List<u8> }
@@ -89,14 +92,33 @@ pub fn State.keep(edit self, volume: Name) { @update(volume, mirror => mirror.ke
 
 // No turn outlasts a restart. The other copy may have taken over meanwhile, and a copy that was
 // restored from a backup would give the turn's numbers to different writes.
-pub fn State.end_all_turns(edit self) {
-  for volume in @mirrors.all().keys() {
+//
+// Ends up to `limit` turns, and returns whether that was all of them.
+pub fn State.end_turns(edit self, limit: Size = max_mirrors_per_change) -> Bool {
+  claim if succeeds and result {
+    every name: Name {
+      if @mirrors.row(name) is some(mirror) { not mirror.is_active() }
+    }
+  }
+
+  var room = limit
+  volumes = @mirrors.all().keys()
+  for done, volume in volumes {
     invariant every name: Name {
       @mirrors.row(name)?.history == (old @mirrors).row(name)?.history
     }
 
-    if @mirror(volume).is_active() { @demote(volume) }
+    invariant every i in 0..done {
+      if @mirrors.row(volumes[i]) is some(mirror) { not mirror.is_active() }
+    }
+
+    if @mirrors.read(volume, mirror => mirror.is_active()) != true { continue }
+    if room == 0 { return false }
+    room -= 1
+    @demote(volume)
   }
+
+  true
 }
 
 // ## Live reads and writes

@@ -131,6 +131,20 @@ test "a repair leaves no changed blocks, crash regions or choice behind on eithe
   expect west.report("web").line().ends_with(settled) and west.contents() == "Ybcd.."
 }
 
+test "turns are ended a few at a time, until none is left" {
+  var state = State {}
+  volumes: List<Name> = ["a", "b", "c", "d", "e"]
+  for volume in volumes {
+    state.create(volume, Shape { blocks: 6, block_size: 1 })
+    if volume != "b" { state.promote(volume, "turn") }
+  }
+
+  expect not state.end_turns(3)
+  expect volumes.filter(volume => state.report(volume).is_active) == ["e"]
+  expect state.end_turns(3)
+  expect not state.report("e").is_active
+}
+
 // ## Long random stories, checked against a model
 //
 // The model knows nothing of turns, maps or marks. For each copy it keeps every write that the copy
@@ -232,7 +246,7 @@ fn Story.take_step(edit self, id: Int, edit rng: random.Rng) {
     17 => {
       // The machine starts again from a backup of either copy, which may be blank.
       machine = copy @backups[rng.below(2)]
-      machine.state.end_all_turns()
+      expect machine.state.end_turns()
       @meetings.clear()
     }
     18 => _ = @meetings.pop()

@@ -11,6 +11,7 @@ PORT = int(os.environ["PORT"])
 TOKENS = {role: os.urandom(16).hex() for role in ("operator", "client", "peer")}
 MAX_BLOCKS = MIB = 1 << 20
 MAX_BLOCK_SIZE = 512 << 10
+LONGEST_HISTORY = ",".join(f"{turn:032}:{(1 << 62) - 255 + turn}" for turn in range(256))
 
 
 class Connection:
@@ -119,15 +120,14 @@ def one_read_covers_the_most_blocks(east, west):
 def longest_report_gets_its_plan(east, west):
     create(east, west, "ragged", MAX_BLOCKS, 512)
     ranges = ",".join(f"{first}-{first + 1}" for first in range(0, MAX_BLOCKS - 1, 3))
-    history = ",".join(f"{turn:032}:{(1 << 62) - 255 + turn}" for turn in range(256))
     Connection(west.port, "peer").expect(
         f"MEET ragged blocks={MAX_BLOCKS} block_size=512 active=false discards=false"
-        f" history={history} agreed=blank:0 changed={ranges} writing={ranges} missing=-",
+        f" history={LONGEST_HISTORY} agreed=blank:0 changed={ranges} writing={ranges} missing=-",
         f"OK source=caller copy=partial blocks={ranges}",
     )
     Connection(west.port, "peer").expect(
         f"MEET ragged blocks={MAX_BLOCKS} block_size=512 active=false discards=true"
-        f" history={history} agreed=blank:0 changed={ranges} writing={ranges} missing={ranges}",
+        f" history={LONGEST_HISTORY} agreed=blank:0 changed={ranges} writing={ranges} missing={ranges}",
         f"OK source=server copy=partial blocks={ranges}",
     )
 

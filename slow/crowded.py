@@ -1,0 +1,34 @@
+#!/usr/bin/env python3
+"""Restarts a server that has the most volumes, each of them active and with the longest history.
+
+Run this in an empty folder, and set PROGRAM and PORT as for test/run.py.
+"""
+import os
+import sys
+
+sys.path.insert(0, os.path.join(os.path.dirname(__file__), "..", "test"))
+from run import LONGEST_HISTORY, Connection, run
+
+MAX_VOLUMES = 10_000
+
+
+def restart_ends_the_most_turns_with_the_longest_histories(east, west):
+    peer = Connection(west.port, "peer")
+    volumes = [f"v{number}" for number in range(MAX_VOLUMES)]
+    for volume in volumes:
+        west.operator.expect(f"CREATE {volume} 1 1")
+        peer.expect(
+            f"MEET {volume} blocks=1 block_size=1 active=false discards=false"
+            f" history={LONGEST_HISTORY} agreed=blank:0 changed=- writing=- missing=-",
+            "OK source=caller copy=partial blocks=-",
+        )
+        peer.expect(f"BATCH history={LONGEST_HISTORY} changed=- blocks=- zeros=-")
+        west.operator.expect(f"PROMOTE {volume}")
+    west.operator.expect("CREATE one-more 1 1", "ERR too_many")
+
+    west.kill()
+    west.start()
+    assert all(west.status(volume)["active"] == "false" for volume in volumes)
+
+
+run(restart_ends_the_most_turns_with_the_longest_histories)

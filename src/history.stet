@@ -26,6 +26,8 @@ pub type History {
   // The last version of each turn that had a write, oldest first.
   pub readonly turns: List<Version> = [],
 }
+  claim @turns.size <= max_turns
+  claim every i in 1..@turns.size { @turns[i - 1].write < @turns[i].write }
 
 pub History is store.Row
 
@@ -40,6 +42,11 @@ pub fn History.includes(self, version: Version) -> Bool {
       or any last in @turns { last.turn == version.turn and last.write >= version.write })
 
   version == blank or @turns.any(last => last.turn == version.turn and last.write >= version.write)
+}
+
+// Whether it includes that version, or the version is older than any turn that it has room for.
+pub fn History.may_have_seen(self, version: Version) -> Bool {
+  @includes(version) or (@turns.size == max_turns and version.write < @turns[0].write)
 }
 
 pub fn History.add_write(edit self, turn: TurnId) {

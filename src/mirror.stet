@@ -21,6 +21,8 @@ pub type Mirror {
   // Whether an operator chose to give up its writes, should they conflict with the other copy's.
   pub readonly discards: Bool = false,
 }
+  // The other mirror wouldn't read its report otherwise.
+  claim @history.may_have_seen(@agreed)
   // A half-repaired copy is never the active one.
   claim @turn is none or block_map.is_empty(@missing)
   // So that a choice to discard can't cover a write that came after it.

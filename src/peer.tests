@@ -100,6 +100,23 @@ test "writes on both sides of an outage are left alone until an operator chooses
   })
 }
 
+test "a copy that has forgotten the last agreed turn is in conflict, whichever one calls" {
+  with_two_mirrors(() => {
+    caller = each("east", "west")
+    expect write("east", 0, "aa") == "OK" and operate("east", "SYNC web").starts_with("OK")
+    for _ in 0..256 {
+      for request in ["DEMOTE web", "PROMOTE web"] { expect operate("east", request) == "OK" }
+      expect write("east", 1, "bb") == "OK"
+    }
+
+    expect operate(caller, "SYNC web") == "ERR conflict"
+    expect operate("west", "DISCARD web {latest_version("west")}") == "OK"
+    expect operate(caller, "SYNC web").ends_with("=8 copy=full")
+    expect contents("west") == "aabb............"
+    expect operate(caller, "SYNC web") == "OK same"
+  })
+}
+
 test "both mirrors can call at once while a client writes" {
   with_two_mirrors(() => {
     expect write("east", 0, "aabbccdd") == "OK"

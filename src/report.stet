@@ -71,7 +71,7 @@ pub fn parse(words: [Str]) -> Report? {
     missing: try block_map.parse(try missing.strip_prefix("missing="), size.blocks),
   }
 
-  if not report.history.includes(report.agreed) { return none }
+  if not report.history.may_have_seen(report.agreed) { return none }
   if report.is_active and not report.is_whole() { return none }
   report
 }

@@ -18,3 +18,10 @@ test "a report that can't be true is malformed" {
   )
   expect parse(sample.replace(right, wrong).words().list()) is none
 }
+
+test "only a full history may have forgotten the agreed version, and only if that's older" {
+  (turn_count, agreed_write) = (each(255, 256), each(9, 10))
+  turns = List.filled_by(turn_count, i => "t{i}:{10 + i}").join(",")
+  line = sample.replace("a:2,b:5", turns).replace("b:3", "gone:{agreed_write}")
+  expect (parse(line.words().list()) is not none) == (turn_count == 256 and agreed_write == 9)
+}

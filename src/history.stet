@@ -8,8 +8,8 @@ import server/store
 // An older turn is forgotten. A copy that is that far behind then counts as being in conflict.
 pub const max_turns = 256
 
-// A larger number from outside could leave no room to count this copy's own writes.
-const max_parsed_write = 1 << 62
+// No larger number is read from outside, so no write may be given one.
+pub const max_write = 1 << 62
 
 pub type TurnId = Text where 1 <= it.size <= 32 and it.bytes.all(c => c.is_letter() or c.is_digit())
 pub type WriteNumber = Int where it >= 0
@@ -74,7 +74,7 @@ pub History is Shown {
 pub fn parse_version(text: Str) -> Version? {
   (turn, digits) = text.cut(':')
   write = try WriteNumber.of(try (try digits).parse_digits(10))
-  if write > max_parsed_write { return none }
+  if write > max_write { return none }
   Version { turn: try TurnId.of(turn), write }
 }
 

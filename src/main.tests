@@ -305,6 +305,21 @@ test "a batch that's older than the one before it is refused" {
   })
 }
 
+test "a write is refused if the other mirror couldn't read its number" {
+  with_server(() => {
+    history = "history=a:{(1 << 62) - 1}"
+    expect send("operator", "CREATE web 8 2") == "OK"
+    expect meet(written_copy.replace("history=a:1", history)).starts_with("OK source=caller")
+    expect send_batch("{history} changed=- blocks=0-3", "aabbccdd") == "OK"
+
+    expect send("operator", "PROMOTE web") == "OK"
+    expect write(0, "XX") == "OK"
+    expect write(1, "YY") == "ERR too_many" and contents() == "XXbbccdd........"
+    own_report = send("operator", "STATUS web").trim_prefix("OK ")
+    expect send("peer", "MEET web {own_report}") == "OK same"
+  })
+}
+
 test "when two meetings send batches at once, only one lands" {
   with_server(() => {
     expect send("operator", "CREATE web 8 2") == "OK"

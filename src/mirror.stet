@@ -4,7 +4,7 @@ import bitset { BitSet }
 import server/store
 import ./batch { Batch }
 import ./block_map
-import ./history { blank, History, TurnId, Version }
+import ./history { blank, History, max_write, TurnId, Version }
 import ./refusal { Refusal }
 import ./shape { Shape }
 
@@ -57,10 +57,11 @@ pub fn Mirror.demote(edit self) { @turn = none }
 
 pub fn Mirror.count_write(edit self) {
   // Only the active copy takes writes, and its history counts every one.
-  claim succeeds == old @is_active()
+  claim succeeds == (old @is_active() and old @history.latest().write < 1 << 62)
   claim if succeeds { @history.latest().write == old @history.latest().write + 1 }
 
   turn = @turn else fail Refusal.standby
+  if @history.latest().write >= max_write { fail Refusal.too_many }
   @history.add_write(turn)
 }
 

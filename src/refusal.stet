@@ -4,7 +4,7 @@ pub type Refusal =
   | denied  // The token is wrong, or its role may not do this.
   | no_volume  // No volume has that name.
   | exists  // A volume already has that name.
-  | too_many  // The server has as many volumes as it may.
+  | too_many  // The server has as many volumes as it may, or the volume as many writes.
   | unaligned  // The size isn't a whole number of blocks.
   | out_of_range  // A block is past the end of the volume.
   | too_large  // A read asks for more than a batch of bytes.

@@ -33,7 +33,11 @@ pub History is store.Row
 
 pub fn History.new() -> History { History {} }
 
-pub fn History.latest(self) -> Version { @turns.last() else blank }
+pub fn History.latest(self) -> Version {
+  claim if @turns.is_empty() { result == blank } else { result == @turns[@turns.size - 1] }
+
+  @turns.last() else blank
+}
 
 // Whether this copy has been through that version, and so has all the writes that led to it.
 pub fn History.includes(self, version: Version) -> Bool {

@@ -18,13 +18,13 @@ pub fn decide(server: Report, caller: Report) -> Plan? fails Refusal {
   }
 
   // A conflict stops, unless an operator has chosen exactly one copy to lose.
-  claim if not server.has_writes_of(caller) and not caller.has_writes_of(server) {
+  claim if not has_reached(server, caller) and not has_reached(caller, server) {
     fails or server.discards != caller.discards
   }
 
   // Nothing else stops a copy that does no harm.
   claim if does_no_harm(server, caller) or does_no_harm(caller, server) { succeeds }
-  claim (succeeds and result is none) == (server.shape == caller.shape and are_same(server, caller))
+  claim (succeeds and result is none) == have_nothing_to_copy(server, caller)
 
   if server.shape != caller.shape { fail Refusal.other_shape }
   if are_same(server, caller) { return none }
@@ -39,18 +39,37 @@ pub fn decide(server: Report, caller: Report) -> Plan? fails Refusal {
   }
 }
 
+// These spec functions call none of the helpers that `decide` does, so that a slip in one of those
+// can't change the claims too. `History.includes` and `History.latest` have claims of their own.
+spec fn has_reached(ahead: Report, behind: Report) -> Bool {
+  ahead.history.includes(behind.history.latest())
+}
+
+spec fn lacks_no_block(report: Report) -> Bool {
+  every block: Size { not report.missing.has(block) }
+}
+
+spec fn have_nothing_to_copy(a: Report, b: Report) -> Bool {
+  a.shape == b.shape
+    and has_reached(a, b)
+    and has_reached(b, a)
+    and lacks_no_block(a)
+    and lacks_no_block(b)
+    and every block: Size { not a.writing.has(block) and not b.writing.has(block) }
+}
+
 spec fn does_no_harm(source: Report, target: Report) -> Bool {
   source.shape == target.shape
-    and (every block: Size { not source.missing.has(block) })
+    and lacks_no_block(source)
     and not target.is_active
-    and (source.history.includes(target.history.latest()) or is_chosen_loss(source, target))
+    and (has_reached(source, target) or is_chosen_loss(source, target))
 }
 
 // An operator chose the target to lose, and copying the other way wouldn't have kept every write.
 spec fn is_chosen_loss(source: Report, target: Report) -> Bool {
   target.discards
     and not source.discards
-    and not (target.is_whole() and target.history.includes(source.history.latest()))
+    and not (lacks_no_block(target) and has_reached(target, source))
 }
 
 spec fn lists_what_may_differ(plan: Plan, a: Report, b: Report) -> Bool {

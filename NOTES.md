@@ -21,5 +21,6 @@
 - If the histories are equal and there are crash regions, the source is the active copy, or else the one that didn't crash, or else the one that was called.
 - A history keeps its latest 256 turns. A copy that's further behind than that counts as being in conflict.
 - Write numbers stop at 2^62, which only a caller's made-up history could reach. A write after that gets `ERR too_many`.
+- `SYNC` gets `ERR peer_failed` if the peer's plan leaves out a block that this copy reported, or if the peer answers `OK same` though this copy has crash regions or missing blocks.
 - If two meetings repair a copy at once, the first batch to land wins, and the other meeting gets `ERR stale`. `SYNC` meets up to three times before it says so, and counts only its last meeting's blocks.
 - Live writes aren't slowed for a repair, so it finishes only once its batches outpace them.

@@ -1,7 +1,7 @@
 // These tests run the real main on a simulated network, disk and clock.
 import tasks
 import server/scenarios {
-  checkpoint, connect_to, power_loss, run_command, send_sigterm, start, write_bytes,
+  checkpoint, connect_to, listen_at, power_loss, run_command, send_sigterm, start, write_bytes,
 }
 
 with scenarios
@@ -359,5 +359,85 @@ test "whatever fails, a confirmed batch is kept, and the repair can be finished"
     expect meet("history=a:1 agreed=a:1 changed=- writing=- missing=-").ends_with("blocks=2-3")
     expect send_batch("history=a:1 changed=- blocks=2-3", "ccdd") == "OK"
     expect contents() == "aabbccdd........"
+  })
+}
+
+// ## Meetings, with the test as the mirror that's called
+
+fn with_calling_server(scenario: fn()) {
+  flags: List<Text> = ["--listen", "127.0.0.1:8090", "--batch", "2", "--peer", "127.0.0.1:9000"]
+  scenarios.run(main, settings: [tokens, "PEER_TOKEN=secret"] + flags, () => {
+    sign_everyone_in()
+    scenario()
+  })
+}
+
+// Sends a SYNC, and gives this answer to the server's MEET. Returns what the server sends next.
+fn sync_and_answer(answer: Str) -> Text {
+  listen_at("called", 9000)
+  expect send("operator", "SYNC web") == ""
+  expect receive("called") == "AUTH secret"
+  expect send("called", "OK peer") == send("client", "STATUS web").replace("OK", "MEET web")
+  send("called", answer)
+}
+
+fn receive(connection: Str) -> Text {
+  write_bytes(connection, "", 1s).bytes().utf8_lossy().trim_end()
+}
+
+// Leaves the copy on standby, with block 3 in just this one of its maps.
+fn list_block_3_as(map: Str) {
+  create_active_volume()
+  if map == "changed" { expect write(3, "XX") == "OK" }
+  if map == "writing" { expect send("client", "WRITE web 1 6\nXXXX") == "" }
+  crash_and_restart()
+  if map == "missing" {
+    expect meet(written_copy).starts_with("OK source=caller")
+    expect send_batch("history=a:1 changed=- blocks=0-2", "aabbcc") == "OK"
+  }
+
+  expect status(map).ends_with("3")
+}
+
+test "the caller refuses a plan that leaves out a block of its own report" {
+  with_calling_server(() => {
+    list_block_3_as(each("changed", "writing", "missing"))
+    report = send("client", "STATUS web")
+    expect sync_and_answer("OK source={each("caller", "server")} copy=partial blocks=0-2,4-7") == ""
+    expect receive("operator") == "ERR peer_failed"
+    expect send("client", "STATUS web") == report
+  })
+}
+
+test "a caller that crashed or is half-repaired doesn't believe that the copies are the same" {
+  with_calling_server(() => {
+    list_block_3_as(each("writing", "missing"))
+    report = send("client", "STATUS web")
+    expect sync_and_answer("OK same") == "" and receive("operator") == "ERR peer_failed"
+    expect send("client", "STATUS web") == report
+  })
+}
+
+test "the source keeps its map until the target confirms a batch" {
+  with_calling_server(() => {
+    (answer, reply) = each(("ERR active", "ERR active"), ("OK but", "ERR peer_failed"))
+    list_block_3_as("changed")
+    expect sync_and_answer("OK source=caller copy=partial blocks=3").ends_with("zeros=-\nXX")
+    expect send("called", answer) == "" and receive("operator") == reply
+    expect status("agreed") == "blank:0" and status("changed") == "3"
+  })
+}
+
+test "a SYNC meets three times before it says that the plan is stale" {
+  with_calling_server(() => {
+    create_active_volume()
+    for i in 0..3 { listen_at("called-{i}", 9000) }
+    expect send("operator", "SYNC web") == ""
+    for i in 0..3 {
+      expect receive("called-{i}") == "AUTH secret"
+      expect send("called-{i}", "OK peer\nERR stale").starts_with("MEET web")
+    }
+
+    expect receive("operator") == "ERR stale"
   })
 }

@@ -11,7 +11,7 @@ import ./plan { Plan, Scope }
 import ./refusal { Refusal }
 import ./report { Report }
 import ./shape { BatchLimit, max_batch_bytes, Name }
-import ./state { database, Receiver, Sender }
+import ./state { database, Receiver, Sender, State }
 
 // This server's copy, as it was when the meeting began.
 type OwnCopy { volume: Name, report: Report, mark: Mark }
@@ -22,6 +22,15 @@ fn OwnCopy.new(volume: Name) -> OwnCopy {
   })
 }
 
+spec fn OwnCopy.is_covered_by(self, planned: BitSet) -> Bool {
+  every block in 0..@report.shape.blocks {
+    if plan.mentions(@report, block) { planned.has(block) }
+  }
+}
+
+// Either of these ends a choice to discard.
+spec fn has_recorded_meeting() -> Bool { State.agree returned _ or State.take_batch returned _ }
+
 // Answers a caller's MEET.
 pub fn answer(
   edit connection: listener.Connection,
@@ -29,6 +38,8 @@ pub fn answer(
   caller: Report,
   limit: BatchLimit,
 ) {
+  claim if succeeds { has_recorded_meeting() }
+
   own = OwnCopy(volume)
   decision = plan.decide(own.report, caller) catch reason {
     Log.line("volume {volume} needs an operator: {reason.name}")
@@ -47,10 +58,13 @@ pub type Outcome = same | sent(blocks: Int, scope: Scope) | received(blocks: Int
 
 // Sends a MEET to the other mirror, and sees its plan through.
 pub fn call(edit connection: listener.Connection, volume: Name, limit: BatchLimit) -> Outcome {
+  claim if succeeds { has_recorded_meeting() }
+
   own = OwnCopy(volume)
   connection.send("MEET {volume} {own.report.line()}\n")
   reply = read_message(edit connection, "OK")
   if reply == "same" {
+    if not own.report.is_intact() { fail Refusal.malformed }
     agree(volume, own.mark.version)
     return :same
   }
@@ -70,6 +84,8 @@ fn send_batches(
   planned: BitSet,
   limit: BatchLimit,
 ) -> Int {
+  proved require own.is_covered_by(planned)
+
   var sender = Sender(own.volume, own.mark, planned), crossed = 0
   loop {
     connection.reserve_memory(3 * max_batch_bytes)
@@ -86,6 +102,8 @@ fn send_batches(
 
 // Returns how many blocks crossed.
 fn receive_batches(edit connection: listener.Connection, own: OwnCopy, planned: BitSet) -> Int {
+  proved require own.is_covered_by(planned)
+
   shape = own.report.shape
   var receiver = Receiver(own.volume, own.mark, planned), crossed = 0
   loop {

@@ -100,6 +100,18 @@ test "writes on both sides of an outage are left alone until an operator chooses
   })
 }
 
+test "a meeting that finds nothing to copy ends either copy's choice to discard" {
+  with_two_mirrors(() => {
+    expect operate("east", "DEMOTE web") == "OK"
+    for machine in ["east", "west"] { expect operate(machine, "DISCARD web blank:0") == "OK" }
+
+    expect operate("east", "SYNC web") == "OK same"
+    for machine in ["east", "west"] {
+      expect operate(machine, "STATUS web").contains("discards=false")
+    }
+  })
+}
+
 test "a copy that has forgotten the last agreed turn is in conflict, whichever one calls" {
   with_two_mirrors(() => {
     caller = each("east", "west")

@@ -83,7 +83,7 @@ spec fn lists_what_may_differ(plan: Plan, a: Report, b: Report) -> Bool {
   }
 }
 
-spec fn mentions(report: Report, block: Int) -> Bool {
+pub spec fn mentions(report: Report, block: Int) -> Bool {
   report.changed.has(block) or report.writing.has(block) or report.missing.has(block)
 }
 

@@ -2,7 +2,7 @@
 import bitset { BitSet }
 import ./block_map
 import ./history { History }
-import ./shape { max_batch_blocks, max_batch_bytes, Shape }
+import ./shape { Block, is_cut_from, max_batch_blocks, max_batch_bytes, Shape }
 
 pub data Batch {
   history: History,  // the source's history at that moment
@@ -10,6 +10,47 @@ pub data Batch {
   blocks: BitSet,    // the blocks that this batch repairs
   zeros: BitSet,     // those of them that are all zeros
   bytes: List<u8>,   // the contents of the others, in order
+}
+
+// Where that block's bytes begin.
+pub spec fn Batch.offset(self, number: Int, size: Int) -> Int {
+  range_list(0, number).sum(earlier => if @has_bytes_for(earlier) { size } else { 0 })
+}
+
+spec fn Batch.has_bytes_for(self, number: Int) -> Bool {
+  0 <= number <= Int.max_value() and @blocks.has(number) and not @zeros.has(number)
+}
+
+// Whether that's what the batch has for one of its blocks. None stands for zeros.
+pub spec fn Batch.gives(self, number: Int, block: Block?, size: Int) -> Bool {
+  if @zeros.has(number) {
+    block is none
+  } else {
+    is_cut_from(block, @bytes, @offset(number, size), size)
+  }
+}
+
+// Whether it has no block from `end` on, and no bytes but those of its blocks.
+pub spec fn Batch.stops_before(self, end: Int, size: Int) -> Bool {
+  end >= 0 and @bytes.size == @offset(end, size) and every number: Int {
+    if @blocks.has(number) or @zeros.has(number) { 0 <= number < end }
+  }
+}
+
+pub fn Batch.add_block(edit self, number: Size, block: Block?) {
+  @blocks.add(number)
+  match block {
+    some(stored) => @bytes.extend(stored.bytes)
+    none => _ = @zeros.add(number)
+  }
+}
+
+pub proof fn offsets_agree(a: Batch, b: Batch, end: Int, size: Int) {
+  require every number: Int {
+    if number < end { a.has_bytes_for(number) == b.has_bytes_for(number) }
+  }
+
+  claim a.offset(end, size) == b.offset(end, size)
 }
 
 // ## As a line of text, which the bytes follow

@@ -5,6 +5,19 @@
 // simply goes back on the list, and the next meeting resumes a repair from the target's report.
 part of state
 
+// Whether each of the batch's blocks is the same in this copy.
+spec fn State.matches(self, volume: Name, sent: Batch, size: Int) -> Bool {
+  every number: Int {
+    if sent.blocks.has(number) { sent.gives(number, @blocks.row((volume, number)), size) }
+  }
+}
+
+spec fn State.has_blocks_of_size(self, volume: Name, size: Int) -> Bool {
+  every number: Int {
+    if @blocks.row((volume, number)) is some(block) { block.bytes.size == size }
+  }
+}
+
 // What the source remembers during one meeting.
 pub type Sender {
   volume: Name,
@@ -22,6 +35,13 @@ pub fn State.next_batch(self, sender: Sender, limit: BatchLimit) -> Batch {
     @mirrors.row(sender.volume) is some(source) and source.is_whole()
   }
 
+  // It has this copy's history and bytes as they are now.
+  claim if succeeds and @mirrors.row(sender.volume) is some(source) {
+    size = source.shape.block_size
+    result.history == source.history
+      and if @has_blocks_of_size(sender.volume, size) { @matches(sender.volume, result, size) }
+  }
+
   mirror = @whole_mirror(sender.volume)
   if mirror.batches_taken != sender.mark.batches_taken { fail Refusal.stale }
 
@@ -29,20 +49,38 @@ pub fn State.next_batch(self, sender: Sender, limit: BatchLimit) -> Batch {
   var pending = sender.pending
   pending.add_all(changed)
 
-  var blocks = BitSet.new(), zeros = BitSet.new(), bytes = List<u8>()
-  var room: Int = limit
-  for number in pending.iter() {
-    // Blocks of zeros take no bytes, so a full copy passes quickly over what was never written.
-    if room == 0 or bytes.size + mirror.shape.block_size > max_batch_bytes { break }
-    room -= 1
-    blocks.add(number)
-    match @blocks.get((sender.volume, number)) {
-      some(block) => bytes.extend(block.bytes)
-      none => _ = zeros.add(number)
-    }
+  size = mirror.shape.block_size
+  var next = Batch {
+    history: mirror.history,
+    changed,
+    blocks: BitSet.new(),
+    zeros: BitSet.new(),
+    bytes: [],
   }
 
-  Batch { history: mirror.history, changed, blocks, zeros, bytes }
+  var room: Int = limit, from = 0
+  while pending.first_from(from) is some(number) {
+    invariant if @has_blocks_of_size(sender.volume, size) { next.stops_before(from, size) }
+    invariant if @has_blocks_of_size(sender.volume, size) { @matches(sender.volume, next, size) }
+
+    // Blocks of zeros take no bytes, so a full copy passes quickly over what was never written.
+    if room == 0 or next.bytes.size + size > max_batch_bytes { break }
+    spec shorter = next
+    prove if next.stops_before(from, size) { next.offset(from, size) == next.offset(number, size) }
+    next.add_block(number, @blocks.get((sender.volume, number)))
+    prove every earlier: Int {
+      if earlier <= number { next.offset(earlier, size) == shorter.offset(earlier, size) }
+    } by {
+      batch.offsets_agree(next, shorter, earlier, size)
+    }
+
+    prove next.offset(number + 1, size)
+      == next.offset(number, size) + if next.zeros.has(number) { 0 } else { size }
+    room -= 1
+    from = number + 1
+  }
+
+  next
 }
 
 // Call this once the target has saved the batch.
@@ -90,8 +128,28 @@ pub fn State.take_batch(edit self, receiver: Receiver, arrived: Batch) -> Receiv
 }
 
 fn State.save_repair_blocks(edit self, volume: Name, shape: Shape, arrived: Batch) {
-  var start = 0
-  for number in arrived.blocks.iter() {
+  claim every key: BlockKey {
+    if key.0 == volume and arrived.blocks.has(key.1) {
+      arrived.gives(key.1, @blocks.row(key), shape.block_size) and @stamps.row(key) is none
+    } else {
+      @blocks.row(key) == (old @blocks).row(key) and @stamps.row(key) == (old @stamps).row(key)
+    }
+  }
+
+  var start = 0, from = 0
+  while arrived.blocks.first_from(from) is some(number) {
+    invariant from >= 0
+    invariant start == arrived.offset(from, shape.block_size)
+    invariant every key: BlockKey {
+      if key.0 == volume and arrived.blocks.has(key.1) and key.1 < from {
+        arrived.gives(key.1, @blocks.row(key), shape.block_size) and @stamps.row(key) is none
+      } else {
+        @blocks.row(key) == (old @blocks).row(key) and @stamps.row(key) == (old @stamps).row(key)
+      }
+    }
+
+    prove arrived.offset(from, shape.block_size) == arrived.offset(number, shape.block_size)
+    from = number + 1
     @stamps.remove((volume, number))
     if arrived.zeros.has(number) {
       @blocks.remove((volume, number))

@@ -19,6 +19,14 @@ pub type BatchLimit = Int where 1 <= it <= max_batch_blocks
 
 pub data Shape { blocks: BlockCount, block_size: BlockSize }
 
+pub data Block { bytes: List<u8> }
+
+pub spec fn is_cut_from(row: Block?, bytes: [u8], start: Int, size: Int) -> Bool {
+  row is some(block)
+    and 0 <= start <= start + size <= bytes.size
+    and block.bytes == bytes[start..start + size]
+}
+
 // The blocks from `first` up to `end`, which isn't included.
 pub data Region { first: BlockNumber, end: BlockCount } where first < end
 

@@ -9,7 +9,9 @@ import ./history { TurnId, Version, WriteNumber }
 import ./mirror { Mark, Mirror }
 import ./refusal { Refusal }
 import ./report { Report }
-import ./shape { BatchLimit, BlockNumber, max_batch_bytes, max_blocks, Name, Region, Shape }
+import ./shape {
+  BatchLimit, Block, BlockNumber, is_cut_from, max_batch_bytes, max_blocks, Name, Region, Shape,
+}
 
 const max_volumes = 10_000
 
@@ -17,8 +19,6 @@ const max_volumes = 10_000
 const max_mirrors_per_change = 256
 
 type BlockKey = (Name, Int)
-
-data Block { bytes: List<u8> }
 
 // The number of the live write that last changed a block or a region.
 data Stamp { write: WriteNumber }
@@ -213,12 +213,6 @@ spec fn State.has_written(
       @blocks.row(key) == before.blocks.row(key) and @stamps.row(key) == before.stamps.row(key)
     }
   }
-}
-
-spec fn is_cut_from(row: Block?, bytes: [u8], start: Int, size: Int) -> Bool {
-  row is some(block)
-    and 0 <= start <= start + size <= bytes.size
-    and block.bytes == bytes[start..start + size]
 }
 
 // ## Reports

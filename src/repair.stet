@@ -159,3 +159,56 @@ fn State.save_repair_blocks(edit self, volume: Name, shape: Shape, arrived: Batc
     }
   }
 }
+
+// ## Both ends together
+
+// One step of a repair, as a meeting takes it but for the network. Only proofs and tests call this.
+pub fn send_one_batch(
+  source: State,
+  edit sender: Sender,
+  edit target: State,
+  edit receiver: Receiver,
+  limit: BatchLimit,
+) -> Batch {
+  require sender.volume == receiver.volume
+
+  // If every block that differed was in the plan or in the batch's list of new writes, then every
+  // block that still differs is listed as missing. So once none is, the two copies are the same.
+  claim if succeeds
+      and source.mirrors.row(sender.volume) is some(sent)
+      and target.mirrors.row(sender.volume) is some(repaired) {
+    volume = sender.volume
+    repaired.history == sent.history
+      and if repaired.shape == sent.shape
+          and source.has_blocks_of_size(volume, sent.shape.block_size) {
+            every number: Int {
+              was_listed = (old receiver).pending.has(number) or result.changed.has(number)
+              if was_listed or have_same_block(source, old target, (volume, number)) {
+                repaired.missing.has(number) or have_same_block(source, target, (volume, number))
+              }
+            }
+          }
+  }
+
+  // The target goes on until nothing is missing, and the source for as long as the target does.
+  claim if succeeds
+      and (old target).mirrors.row(sender.volume) is some(was)
+      and target.mirrors.row(sender.volume) is some(repaired) {
+    every number: Int {
+      receiver.pending.has(number) == repaired.missing.has(number)
+        and if (old sender).pending.has(number)
+            == ((old receiver).pending.has(number) or was.missing.has(number)) {
+              sender.pending.has(number) == receiver.pending.has(number)
+            }
+    }
+  }
+
+  next = source.next_batch(sender, limit)
+  receiver = target.take_batch(receiver, next)
+  sender.confirm(next)
+  next
+}
+
+spec fn have_same_block(a: State, b: State, key: BlockKey) -> Bool {
+  a.blocks.row(key) == b.blocks.row(key)
+}

@@ -42,9 +42,7 @@ fn meet(source: State, target: State) -> Link {
 }
 
 fn Link.send_two_blocks(edit self, edit source: State, edit target: State) {
-  sent = source.next_batch(@sender, 2)
-  @receiver = target.take_batch(@receiver, sent)
-  @sender.confirm(sent)
+  sent = send_one_batch(source, edit @sender, edit target, edit @receiver, 2)
   source.agree("web", sent.history.latest())
 }
 

@@ -53,6 +53,10 @@ pub fn History.may_have_seen(self, version: Version) -> Bool {
   @includes(version) or (@turns.size == max_turns and version.write < @turns[0].write)
 }
 
+pub proof fn latest_is_greatest(history: History) {
+  claim every last in history.turns { last.write <= history.latest().write }
+}
+
 pub fn History.add_write(edit self, turn: TurnId) {
   claim @latest().turn == turn and @latest().write == old @latest().write + 1
   claim @includes(old @latest())

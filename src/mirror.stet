@@ -59,7 +59,9 @@ pub fn Mirror.count_write(edit self) {
   // Only the active copy takes writes, and its history counts every one.
   claim succeeds == (old @is_active() and old @history.latest().write < 1 << 62)
   claim if succeeds { @history.latest().write == old @history.latest().write + 1 }
+  claim if succeeds { @history.latest().write > @agreed.write }
 
+  proof history.latest_is_greatest(@history)
   turn = @turn else fail Refusal.standby
   if @history.latest().write >= max_write { fail Refusal.too_many }
   @history.add_write(turn)

@@ -93,8 +93,9 @@ pub fn Sender.confirm(edit self, sent: Batch) {
 // Records that the other copy has reached a version, which shortens this one's map.
 pub fn State.agree(edit self, volume: Name, version: Version) {
   @update(volume, mirror => mirror.agree(version))
+  agreed = @mirror(volume).agreed
   for (key, stamp) in @writing.all().under(volume).to_list() {
-    if stamp.write <= version.write { @writing.remove(key) }
+    if stamp.write <= agreed.write { @writing.remove(key) }
   }
 }
 

@@ -1,5 +1,5 @@
-// The stored data, and the rules that every change to it has to follow.
-part repair
+// The stored data, and the changes that commands make to it.
+part repair, store_rules
 
 import bitset { BitSet }
 import server/saved_state
@@ -40,19 +40,6 @@ pub type State {
 pub State is store.Tables
 
 pub const database = saved_state.Database<State>.new()
-
-pub State is saved_state.Stored {
-  // This runs after every change, and nothing is saved if a rule is broken.
-  fn rules(before: State, after: State, edit tx: saved_state.Tx) {
-    keeps_writes = after.mirrors.all_changes(before.mirrors, (_, was, now) => {
-      earlier = was else return true
-      now is some(later) and (later.history.includes(earlier.history.latest()) or earlier.discards)
-    })
-
-    kept = tx.keeps_rule("a history loses a write only by an operator's choice", keeps_writes)
-    proved require kept
-  }
-}
 
 // ## Volumes
 
@@ -105,7 +92,10 @@ pub fn State.end_turns(edit self, limit: Size = max_mirrors_per_change) -> Bool 
   volumes = @mirrors.all().keys()
   for done, volume in volumes {
     invariant every name: Name {
-      @mirrors.row(name)?.history == (old @mirrors).row(name)?.history
+      (was, now) = ((old @mirrors).row(name), @mirrors.row(name))
+      now?.history == was?.history
+        and now?.shape == was?.shape
+        and identical(now?.missing, was?.missing)
     }
 
     invariant every i in 0..done {

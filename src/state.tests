@@ -129,6 +129,51 @@ test "a repair leaves no changed blocks, crash regions or choice behind on eithe
   expect west.report("web").line().ends_with(settled) and west.contents() == "Ybcd.."
 }
 
+test "a crash region stays until the other copy is known to have its write" {
+  var (east, _) = ahead_and_behind()
+  east.write_piece("web", Region { first: 4, end: 6 }, 4, "X")
+  east.agree("web", each(Version { turn: "a", write: 1 }, Version { turn: "discarded", write: 9 }))
+  expect block_map.text(east.report("web").writing) == "4-5"
+
+  east.agree("web", Version { turn: "a", write: 2 })
+  expect east.report("web").writing.is_empty()
+}
+
+test "the volumes on either side of one that's repaired take no part in it" {
+  var (east, west) = ahead_and_behind()
+  other: Name = each("we", "web2")
+  east.add_crashed_volume(other)
+  west.add_crashed_volume(other)
+  before = east.report(other).line()
+  expect before.ends_with("changed=3-4 writing=3-5 missing=-")
+
+  var link = meet(east, west)
+  expect block_map.text(link.sender.pending) == "0-3"
+  for _ in 0..2 { link.send_two_blocks(edit east, edit west) }
+  for state in [east, west] {
+    expect state.contents() == "abcd.."
+    expect state.report(other).line() == before and state.read_blocks(other, 3, 2) == "XY"
+  }
+}
+
+fn State.add_crashed_volume(edit self, volume: Name) {
+  @create(volume, Shape { blocks: 6, block_size: 1 })
+  @promote(volume, "b")
+  @write_piece(volume, Region { first: 3, end: 6 }, 3, "XY")
+}
+
+test "the store refuses a change that drops a write, unless an operator chose that" {
+  var (before, _) = ahead_and_behind()
+  was_chosen = each(false, true)
+  before.demote("web")
+  if was_chosen { before.discard("web", Version { turn: "a", write: 1 }) }
+
+  var after = copy before, tx = saved_state.fake_tx("", Moment.epoch())
+  after.mirrors.put("web", new_copy().mirror("web"))
+  saved_state.run_rules(before, after, edit tx)
+  expect (tx.broken_rule is none) == was_chosen
+}
+
 test "turns are ended a few at a time, until none is left" {
   var state = State {}
   volumes: List<Name> = ["a", "b", "c", "d", "e"]

@@ -33,6 +33,11 @@ pub fn Report.suspect_blocks(self) -> BitSet {
   blocks
 }
 
+// A mirror reads no other report.
+pub fn Report.could_be_true(self) -> Bool {
+  @history.may_have_seen(@agreed) and (@is_whole() or not @is_active)
+}
+
 // ## As text
 
 // The longest line that mirrors exchange. It has a history and three maps, and a map takes under
@@ -71,8 +76,7 @@ pub fn parse(words: [Str]) -> Report? {
     missing: try block_map.parse(try missing.strip_prefix("missing="), size.blocks),
   }
 
-  if not report.history.may_have_seen(report.agreed) { return none }
-  if report.is_active and not report.is_whole() { return none }
+  if not report.could_be_true() { return none }
   report
 }
 

@@ -208,6 +208,26 @@ spec fn State.has_written(
 // ## Reports
 
 pub fn State.report(self, volume: Name) -> Report {
+  claim succeeds == (@mirrors.row(volume) is not none)
+  claim if succeeds and @mirrors.row(volume) is some(stored) {
+    result.shape == stored.shape
+      and result.is_active == (stored.turn is not none)
+      and result.discards == stored.discards
+      and result.history == stored.history
+      and result.agreed == stored.agreed
+      and identical(result.missing, stored.missing)
+  }
+
+  // A proof can't tell which rows an index on disk gives, so `changed_since` is only tested. So
+  // is `writing`, since it can't tell what `add_range` adds.
+  claim if succeeds {
+    any State.changed_since(_, name, since) returned changed {
+      name == volume and since == result.agreed and identical(changed, result.changed)
+    }
+  }
+
+  claim if succeeds { result.could_be_true() }
+
   mirror = @mirror(volume)
   var writing = BitSet.new()
   for (_, first, end) in @writing.all().under(volume).keys() { _ = writing.add_range(first, end) }

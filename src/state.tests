@@ -18,6 +18,11 @@ fn State.contents(self) -> Text { @read_blocks("web", 0, 6).utf8_lossy().replace
 
 fn State.missing(self) -> Text { block_map.text(@report("web").missing) }
 
+fn State.report_reads_back(self) -> Bool {
+  line = @report("web").line()
+  report.parse(line.words().list())?.line() == line
+}
+
 // An active copy that wrote "abcd", and a blank one.
 fn ahead_and_behind() -> (State, State) {
   var ahead = new_copy()
@@ -129,6 +134,16 @@ test "a repair leaves no changed blocks, crash regions or choice behind on eithe
   expect west.report("web").line().ends_with(settled) and west.contents() == "Ybcd.."
 }
 
+test "a report has the region of every write that's unfinished" {
+  var (east, _) = ahead_and_behind()
+  for (first, end) in [(0, 2), (1, 3), (2, 4), (4, 6)] {
+    east.write_piece("web", Region { first, end }, first, "X")
+  }
+
+  east.write_piece("web", Region { first: 2, end: 4 }, 3, "X")
+  expect block_map.text(east.report("web").writing) == "0-2,4-5"
+}
+
 test "a crash region stays until the other copy is known to have its write" {
   var (east, _) = ahead_and_behind()
   east.write_piece("web", Region { first: 4, end: 6 }, 4, "X")
@@ -174,6 +189,21 @@ test "the store refuses a change that drops a write, unless an operator chose th
   expect (tx.broken_rule is none) == was_chosen
 }
 
+test "a report reads back, however many turns came before and after the last agreement" {
+  var state = new_copy()
+  agreed_turn = each(0, 1, 255, 256, 257)
+  for turn in 1..=520 {
+    state.promote("web", "t{turn}")
+    for _ in 0..2 { state.write(turn % 6, "X") }
+    if turn == agreed_turn {
+      state.agree("web", Version { turn: "t{turn}", write: 2 * turn - 1 })
+    }
+
+    state.demote("web")
+    if turn - agreed_turn is 254..=258 { expect state.report_reads_back() }
+  }
+}
+
 test "turns are ended a few at a time, until none is left" {
   var state = State {}
   volumes: List<Name> = ["a", "b", "c", "d", "e"]
@@ -209,6 +239,13 @@ fn Machine.holds_its_log(self) -> Bool {
   var expected = List.filled(6, u8(0))
   for write in @log { expected[write.block] = letter(write.id) }
   @state.read_blocks("web", 0, 6) == expected
+}
+
+// A write's number is its place in the log, so the map is the blocks of the log's last writes.
+fn Machine.maps_its_log(self) -> Bool {
+  own = @state.report("web")
+  blocks = @log[own.agreed.write..].map(write => Size(write.block))
+  own.changed.list() == BitSet.of(blocks).list()
 }
 
 fn Machine.give_up(edit self) {
@@ -305,7 +342,10 @@ test "no story loses a write that wasn't given up, and the copies can always be 
   var story = Story { machines: copy blanks, backups: blanks }, rng = random.new(seed)
   for id in 0..400 {
     story.take_step(id, edit rng) catch Refusal(_) {}
-    for machine in story.machines { expect not machine.is_whole() or machine.holds_its_log() }
+    for machine in story.machines {
+      if machine.is_whole() { expect machine.holds_its_log() and machine.maps_its_log() }
+      expect machine.state.report_reads_back()
+    }
   }
 
   // Only a restored backup can leave both copies half-repaired.

@@ -16,6 +16,10 @@ import ./peer { Peer }
 import ./shape { BatchLimit, max_batch_blocks }
 import ./state { database }
 import ./talk
+import ./mirror
+
+// A choice to discard is made only in answer to a request.
+claim never uses mirror.Mirror.discard except [talk.respond]
 
 data Options is cli.Cli {
   listen: net.Address,                   // where clients and the other mirror connect

@@ -1,7 +1,8 @@
 // These tests run the real main on a simulated network, disk and clock.
 import tasks
 import server/scenarios {
-  checkpoint, connect_to, listen_at, power_loss, run_command, send_sigterm, start, write_bytes,
+  checkpoint, close, connect_to, listen_at, power_loss, run_command, send_sigterm, start,
+  write_bytes,
 }
 
 with scenarios
@@ -302,6 +303,24 @@ test "a batch that's older than the one before it is refused" {
     expect send_batch("history=a:2 changed=0 blocks=0-1", "XXbb") == "OK"
     expect send_batch("history=a:1 changed=- blocks=0-3", "aabbccdd") == "ERR conflict"
     expect status("missing") == "2-3"
+  })
+}
+
+test "a batch that's malformed or cut short leaves the copy untouched" {
+  with_server(() => {
+    (fields, reply) = each(
+      ("history=a:1 blocks=0-1", "ERR malformed"),
+      ("history=a:1 changed=8 blocks=0-1", "ERR malformed"),
+      ("history=a:1 changed=- blocks=7-8", "ERR malformed"),
+      ("history=a:1 changed=- blocks=0-2", ""),
+    )
+    expect send("operator", "CREATE web 8 2") == "OK"
+    expect meet(written_copy).starts_with("OK source=caller")
+    expect send_batch(fields, "aabb") == reply
+
+    close("peer")
+    expect send("operator", "STATUS web").ends_with(blank_copy)
+    expect contents() == "................"
   })
 }
 

@@ -112,10 +112,9 @@ pub fn Receiver.new(volume: Name, reported: Mark, planned: BitSet) -> Receiver {
 
 // Returns the receiver for the next batch.
 pub fn State.take_batch(edit self, receiver: Receiver, arrived: Batch) -> Receiver {
-  claim if succeeds {
-    (old @mirrors).row(receiver.volume) is some(target)
-      and target.may_take(arrived.history, receiver.mark)
-  }
+  claim succeeds
+    == ((old @mirrors).row(receiver.volume) is some(target)
+      and target.may_take(arrived.history, receiver.mark))
 
   volume = receiver.volume
   var mirror = @mirror(volume)

@@ -102,6 +102,20 @@ test "a delayed batch doesn't replace a write that the target took meanwhile" {
   expect target.contents() == "X....."
 }
 
+test "a delayed batch doesn't land once the choice to discard is taken back" {
+  var (source, target) = ahead_and_behind()
+  target.promote("web", "b")
+  target.write(0, "X")
+  target.demote("web")
+  target.discard("web", Version { turn: "b", write: 1 })
+  link = meet(source, target)
+  delayed = source.next_batch(link.sender, 2)
+
+  target.keep("web")
+  expect target.take_batch(link.receiver, delayed) fails :conflict
+  expect target.contents() == "X....."
+}
+
 test "once a source has itself been repaired, its old meeting sends and settles nothing" {
   var (east, west) = ahead_and_behind()
   var link = meet(east, west)

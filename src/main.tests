@@ -132,8 +132,8 @@ fn contents() -> Text {
 }
 
 // Returns one field of the volume's status.
-fn status(field: Str) -> Text {
-  reply = send("operator", "STATUS web")
+fn status(field: Str, connection: Str = "operator") -> Text {
+  reply = send(connection, "STATUS web")
   word = reply.words().first_where(word => word.starts_with("{field}=")) else return reply
   word.trim_prefix("{field}=")
 }
@@ -152,6 +152,17 @@ test "only the active copy takes writes, and a restart ends its turn" {
     expect contents() == "..aabb........cc"
     expect status("history").split(',').count() == 2
     expect status("changed") == "1-2,7"
+  })
+}
+
+test "promoting the active copy doesn't begin another turn" {
+  with_server(() => {
+    create_active_volume()
+    for _ in 0..2 {
+      expect write(0, "aa") == "OK" and send("operator", "PROMOTE web") == "OK"
+    }
+
+    expect status("history").split(',').count() == 1
   })
 }
 
@@ -261,6 +272,28 @@ test "a caller that's behind gets the changes, its crash region, and the writes 
     expect send("peer", "OK") == ""
     expect status("agreed") == "{turn}:2" and status("changed") == "-"
     expect meet(blank_copy).starts_with("OK source=server copy=full blocks=0-7\n")
+  })
+}
+
+test "the source goes on past its plan to send the writes made meanwhile" {
+  with_server(() => {
+    create_active_volume()
+    expect write(0, "aabbcc") == "OK"
+    expect meet(blank_copy).ends_with("blocks=0-1 zeros=-\naabb")
+    expect write(6, "XXYY") == "OK"
+    expect send("peer", "OK").ends_with("changed=6-7 blocks=2,6 zeros=-\nccXX")
+    expect send("peer", "OK").ends_with("changed=- blocks=7 zeros=-\nYY")
+  })
+}
+
+test "the target goes on past its plan to take the writes made meanwhile" {
+  with_server(() => {
+    expect send("operator", "CREATE web 8 2") == "OK"
+    expect meet(written_copy).starts_with("OK source=caller")
+    expect send_batch("history=a:2 changed=7 blocks=0-3", "aabbccdd") == "OK"
+    expect contents() == "ERR half_repaired"
+    expect send_batch("history=a:2 changed=- blocks=7", "XX") == "OK"
+    expect contents() == "aabbccdd......XX"
   })
 }
 
@@ -391,12 +424,17 @@ fn with_calling_server(scenario: fn()) {
   })
 }
 
-// Sends a SYNC, and gives this answer to the server's MEET. Returns what the server sends next.
-fn sync_and_answer(answer: Str) -> Text {
+// Sends a SYNC, and leaves the server waiting for the answer to its MEET.
+fn start_sync() {
   listen_at("called", 9000)
   expect send("operator", "SYNC web") == ""
   expect receive("called") == "AUTH secret"
   expect send("called", "OK peer") == send("client", "STATUS web").replace("OK", "MEET web")
+}
+
+// Returns what the server sends after that answer.
+fn sync_and_answer(answer: Str) -> Text {
+  start_sync()
   send("called", answer)
 }
 
@@ -444,6 +482,36 @@ test "the source keeps its map until the target confirms a batch" {
     expect sync_and_answer("OK source=caller copy=partial blocks=3").ends_with("zeros=-\nXX")
     expect send("called", answer) == "" and receive("operator") == reply
     expect status("agreed") == "blank:0" and status("changed") == "3"
+  })
+}
+
+test "a write that comes after the caller's report stays in its map, or else is sent" {
+  with_calling_server(() => {
+    create_active_volume()
+    start_sync()
+    expect write(0, "XX") == "OK"
+    expect send("called", "OK same") == "" and receive("operator") == "OK same"
+    expect status("changed") == "0"
+
+    start_sync()
+    expect write(5, "YY") == "OK"
+    sent = send("called", "OK source=caller copy=partial blocks=0")
+    expect sent.ends_with("changed=5 blocks=0,5 zeros=-\nXXYY")
+  })
+}
+
+test "a write that comes after the caller's report isn't overwritten by that meeting" {
+  with_calling_server(() => {
+    expect send("operator", "CREATE web 8 2") == "OK"
+    start_sync()
+    sign_in("operator-2")
+    expect send("operator-2", "PROMOTE web") == "OK" and write(5, "XX") == "OK"
+
+    // Even this choice isn't enough, since the plan was made without the write's block.
+    expect send("operator-2", "DEMOTE web\nDISCARD web {status("history", "client")}") == "OK\nOK"
+    expect send("called", "OK source=server copy=partial blocks=0") == ""
+    expect send_batch("history=a:1 changed=- blocks=0", "aa", "called") == ""
+    expect contents() == "..........XX...."
   })
 }
 

@@ -15,6 +15,7 @@ import ./state { database, Receiver, Sender, State }
 
 // This server's copy, as it was when the meeting began.
 type OwnCopy { volume: Name, report: Report, mark: Mark }
+  claim @mark.version == @report.history.latest()
 
 fn OwnCopy.new(volume: Name) -> OwnCopy {
   store.read_state(database.state(), state => {
@@ -39,6 +40,11 @@ pub fn answer(
   limit: BatchLimit,
 ) {
   claim if succeeds { has_recorded_meeting() }
+
+  // Without sending a batch, it never takes the caller to have a write that it didn't report.
+  claim before agree(_, version) {
+    caller.history.includes(version) or State.next_batch returned _
+  }
 
   own = OwnCopy(volume)
   decision = plan.decide(own.report, caller) catch reason {

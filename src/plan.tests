@@ -82,3 +82,10 @@ test "a half-repaired copy can be given up, but no choice makes it the source" {
   expect outcome("{half} discards=true", behind) == "caller full 0-7"
   expect outcome(half, "{behind} discards=true") == "half_repaired"
 }
+
+test "a plan reads back, unless it lacks a field or goes past the volume's end" {
+  shape = Shape { blocks: 8, block_size: 2 }
+  text = "source=caller copy=partial blocks=1,6-7"
+  expect line(parse(text, shape)) == text
+  expect parse(each(text.replace("6-7", "6-8"), text.replace("copy=partial", "")), shape) is none
+}

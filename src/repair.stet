@@ -74,8 +74,6 @@ pub fn State.next_batch(self, sender: Sender, limit: BatchLimit) -> Batch {
       batch.offsets_agree(next, shorter, earlier, size)
     }
 
-    prove next.offset(number + 1, size)
-      == next.offset(number, size) + if next.zeros.has(number) { 0 } else { size }
     room -= 1
     from = number + 1
   }

@@ -12,6 +12,9 @@
 3. A half-repaired copy is never chosen as the source.
 4. When a repair finishes, the repaired copy has exactly what the source had when it sent the last batch.
 5. A write or a batch that was confirmed survives a crash, and a repair goes on from there.
+6. A block changes only by a counted write or a permitted batch on its own volume, and a written block stays in the map until the other copy has it or lists it as missing, or a repair overwrites this copy.
+7. A report tells the truth about the stored copy, and the other mirror can read it.
+8. No turn outlasts a restart.
 
 ## Other rules
 - A turn with no writes leaves no trace, so a promotion alone never causes a conflict. Writes on both copies do, even to different blocks.

@@ -18,8 +18,10 @@ import ./state { database }
 import ./talk
 import ./mirror
 
-// A choice to discard is made only in answer to a request.
+// These happen only in answer to a request, where the role is checked.
 claim never uses mirror.Mirror.discard except [talk.respond]
+claim never uses mirror.Mirror.promote except [talk.respond]
+claim never uses mirror.Mirror.count_write except [talk.respond]
 
 data Options is cli.Cli {
   listen: net.Address,                   // where clients and the other mirror connect

@@ -9,6 +9,7 @@ import server/store
 import ./access { Role }
 import ./live
 import ./meeting
+import ./mirror { Mirror }
 import ./peer { Peer }
 import ./refusal { Refusal }
 import ./report
@@ -52,10 +53,10 @@ pub fn handle_connection(edit connection: listener.Connection, settings: Setting
 
 fn respond(edit connection: listener.Connection, settings: Settings, role: Role, line: [u8]) {
   // Only an operator chooses a copy to lose or makes one active, and only a client writes.
-  claim before State.discard { role is :operator }
-  claim before State.promote { role is :operator }
-  claim before State.write_piece { role is :client }
-  claim before State.take_batch { role is not :client }
+  claim before Mirror.discard { role is :operator }
+  claim before Mirror.promote { role is :operator }
+  claim before Mirror.count_write { role is :client }
+  claim before Mirror.take_batch { role is not :client }
 
   Request { volume, command } = request.parse(line) else fail Refusal.malformed
   if not access.may_run(role, command) { fail Refusal.denied }

@@ -528,3 +528,20 @@ test "a SYNC meets three times before it says that the plan is stale" {
     expect receive("operator") == "ERR stale"
   })
 }
+
+test "two crashed copies that call each other at once don't both end up half-repaired" {
+  with_calling_server(() => {
+    create_active_volume()
+    expect send("client", "WRITE web 1 10\naabb") == ""
+    crash_and_restart()
+
+    // The other copy came from a backup of this one, so each is the source when it's called.
+    history = "history={status("history")}"
+    start_sync()
+    expect meet("{history} agreed=blank:0 changed=1-2 writing=1-5 missing=-")
+      .starts_with("OK source=server copy=partial blocks=1-5\nBATCH")
+    expect send("called", "OK source=server copy=partial blocks=1-5") == ""
+    expect send_batch("{history} changed=- blocks=1-2", "aabb", "called") == ""
+    expect contents() == "..aabb.........."
+  })
+}

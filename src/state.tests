@@ -305,6 +305,7 @@ fn Story.advance(edit self, which: Int) {
       expect begins_with(log, target.log) or target.was_given_up
       target.log = log
       target.was_given_up = false
+      expect @machines[meeting.source].is_whole()  // Or nothing could finish this repair.
       meeting.transit = :saved(sent)
     }
     :saved(sent) => {
@@ -375,5 +376,28 @@ test "no story loses a write that wasn't given up, and the copies can always be 
   expect story.machines[0].log == story.machines[1].log
   for machine in story.machines {
     expect begins_with(machine.log, log) and machine.holds_its_log()
+  }
+}
+
+// With equal histories either copy can be the source, which the stories above seldom come to.
+test "however meetings between equals overlap, one copy is always whole" (seed: Int) {
+  var crashed = Machine { state: new_copy(), log: [ModelWrite { id: 0, block: 0 }] }
+  crashed.state.promote("web", "a")
+  crashed.state.write_piece("web", Region { first: 0, end: 6 }, 0, [letter(0)])
+  crashed.state.demote("web")
+
+  var story = Story { machines: List.filled(2, crashed), backups: [] }, rng = random.new(seed)
+  for id in 0..40 {
+    at = rng.below(2)
+    {
+      match rng.below(10) {
+        0 => story.machines[at].state.promote("web", "turn{id}")
+        1 => story.machines[at].state.demote("web")
+        2..=4 => story.meet(at)
+        else => if not story.meetings.is_empty() { story.advance(rng.below(story.meetings.size)) }
+      }
+    } catch Refusal(_) {}
+
+    expect story.machines.any(machine => machine.is_whole())
   }
 }

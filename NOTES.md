@@ -15,6 +15,7 @@
 6. A block changes only by a counted write or a permitted batch on its own volume, and a written block stays in the map until the other copy has it or lists it as missing, or a repair overwrites this copy.
 7. A report tells the truth about the stored copy, and the other mirror can read it.
 8. No turn outlasts a restart.
+9. No batch lands while its source is half-repaired, so repairs never use up the last whole copy.
 
 ## Other rules
 - A turn with no writes leaves no trace, so a promotion alone never causes a conflict. Writes on both copies do, even to different blocks.
@@ -25,5 +26,5 @@
 - A history keeps its latest 256 turns. A copy that's further behind than that counts as being in conflict.
 - Write numbers stop at 2^62, which only a caller's made-up history could reach. A write after that gets `ERR too_many`.
 - `SYNC` gets `ERR peer_failed` if the peer's plan leaves out a block that this copy reported, or if the peer answers `OK same` though this copy has crash regions or missing blocks.
-- If two meetings repair a copy at once, the first batch to land wins, and the other meeting gets `ERR stale`. `SYNC` meets up to three times before it says so, and counts only its last meeting's blocks.
+- If two meetings repair a copy at once, the first batch to land wins, and the other meeting gets `ERR stale`. If two meetings plan opposite repairs, a copy that has become a source refuses the other plan as stale too. `SYNC` meets up to three times before it says so, and counts only its last meeting's blocks.
 - Live writes aren't slowed for a repair, so it finishes only once its batches outpace them.

@@ -1,8 +1,8 @@
 // These tests run the real main on a simulated network, disk and clock.
 import tasks
 import server/scenarios {
-  checkpoint, close, connect_to, listen_at, power_loss, run_command, send_sigterm, start,
-  write_bytes,
+  checkpoint, close, connect_to, listen_at, power_loss, run_command, send_sigterm, set_disk_fault,
+  start, write_bytes,
 }
 
 with scenarios
@@ -540,6 +540,17 @@ test "two crashed copies that call each other at once don't both end up half-rep
     start_sync()
     expect meet("{history} agreed=blank:0 changed=1-2 writing=1-5 missing=-")
       .starts_with("OK source=server copy=partial blocks=1-5\nBATCH")
+
+    // The store rolls back after a failed sync, and mustn't forget that this copy is a source.
+    if each(false, true) {
+      sign_in("operator-2")
+      set_disk_fault(:error)
+      expect send("operator-2", "CREATE mail 8 2") == "ERR down"
+      set_disk_fault(:ok)
+      sign_in("operator-2")
+      expect send("operator-2", "CREATE news 8 2") == "OK"
+    }
+
     expect send("called", "OK source=server copy=partial blocks=1-5") == ""
     expect send_batch("{history} changed=- blocks=1-2", "aabb", "called") == ""
     expect contents() == "..aabb.........."

@@ -6,20 +6,19 @@ import server/rules
 import server/store
 import ./batch
 import ./history { Version }
-import ./mirror { Mark }
 import ./plan { Plan, Scope }
 import ./refusal { Refusal }
 import ./report { Report }
 import ./shape { BatchLimit, max_batch_bytes, Name }
-import ./state { database, Receiver, Sender, State }
+import ./state { database, Receiver, Standing, State }
 
 // This server's copy, as it was when the meeting began.
-type OwnCopy { volume: Name, report: Report, mark: Mark }
-  claim @mark.version == @report.history.latest()
+type OwnCopy { volume: Name, report: Report, standing: Standing }
+  claim @standing.mark.version == @report.history.latest()
 
 fn OwnCopy.new(volume: Name) -> OwnCopy {
   store.read_state(database.state(), state => {
-    OwnCopy { volume, report: state.report(volume), mark: state.mirror(volume).mark() }
+    OwnCopy { volume, report: state.report(volume), standing: state.standing(volume) }
   })
 }
 
@@ -53,7 +52,7 @@ pub fn answer(
   }
 
   connection.send("OK {plan.line(decision)}\n")
-  Plan { source, blocks, .. } = decision else return agree(volume, own.mark.version)
+  Plan { source, blocks, .. } = decision else return agree(volume, own.report.history.latest())
   _ = match source {
     :server => send_batches(edit connection, own, blocks, limit)
     :caller => receive_batches(edit connection, own, blocks)
@@ -71,7 +70,7 @@ pub fn call(edit connection: listener.Connection, volume: Name, limit: BatchLimi
   reply = read_message(edit connection, "OK")
   if reply == "same" {
     if not own.report.is_intact() { fail Refusal.malformed }
-    agree(volume, own.mark.version)
+    agree(volume, own.report.history.latest())
     return :same
   }
 
@@ -92,7 +91,11 @@ fn send_batches(
 ) -> Int {
   proved require own.is_covered_by(planned)
 
-  var sender = Sender(own.volume, own.mark, planned), crossed = 0
+  var crossed = 0
+  var sender = database.change(
+    rules.no_caller(),
+    (state, _) => state.begin_sending(own.volume, own.standing, planned),
+  )
   loop {
     connection.reserve_memory(3 * max_batch_bytes)
     next = store.read_state(database.state(), state => state.next_batch(sender, limit))
@@ -111,7 +114,7 @@ fn receive_batches(edit connection: listener.Connection, own: OwnCopy, planned: 
   proved require own.is_covered_by(planned)
 
   shape = own.report.shape
-  var receiver = Receiver(own.volume, own.mark, planned), crossed = 0
+  var receiver = Receiver(own.volume, own.standing, planned), crossed = 0
   loop {
     header = read_message(edit connection, "BATCH")
     var next = batch.parse_header(header, shape) else fail Refusal.malformed

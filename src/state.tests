@@ -33,17 +33,17 @@ fn ahead_and_behind() -> (State, State) {
 
 type Link { sender: Sender, receiver: Receiver }
 
-fn Link.new(source: State, target: State, planned: BitSet) -> Link {
+fn Link.new(edit source: State, target: State, planned: BitSet) -> Link {
   Link {
-    sender: Sender("web", source.mirror("web").mark(), planned),
-    receiver: Receiver("web", target.mirror("web").mark(), planned),
+    sender: source.begin_sending("web", source.standing("web"), planned),
+    receiver: Receiver("web", target.standing("web"), planned),
   }
 }
 
-fn meet(source: State, target: State) -> Link {
+fn meet(edit source: State, target: State) -> Link {
   chosen = plan.decide(source.report("web"), target.report("web")) else panic("they're the same")
   expect chosen.source == :server
-  Link(source, target, chosen.blocks)
+  Link(edit source, target, chosen.blocks)
 }
 
 fn Link.send_two_blocks(edit self, edit source: State, edit target: State) {
@@ -53,12 +53,12 @@ fn Link.send_two_blocks(edit self, edit source: State, edit target: State) {
 
 test "a repair resumes, and a block that's written after it crossed is sent again" {
   var (source, target) = ahead_and_behind()
-  var link = meet(source, target)
+  var link = meet(edit source, target)
   link.send_two_blocks(edit source, edit target)
   expect target.missing() == "2-3"
 
   source.write(0, "X")
-  link = meet(source, target)
+  link = meet(edit source, target)
   expect block_map.text(link.sender.pending) == "0,2-3"
   link.send_two_blocks(edit source, edit target)
   source.write(2, "Y")
@@ -69,21 +69,22 @@ test "a repair resumes, and a block that's written after it crossed is sent agai
 
 test "a half-repaired copy can't be read, promoted or copied from" {
   var (source, target) = ahead_and_behind()
-  var link = meet(source, target)
+  var link = meet(edit source, target)
   link.send_two_blocks(edit source, edit target)
 
   expect target.contents() fails :half_repaired
   expect target.promote("web", "b") fails :half_repaired
-  expect target.next_batch(Link(target, source, BitSet.of([0])).sender, 2) fails :half_repaired
+  backward = Link(edit target, source, BitSet.of([0]))
+  expect target.next_batch(backward.sender, 2) fails :half_repaired
 }
 
 test "a delayed batch doesn't replace a newer write that came in another meeting" {
   var (source, target) = ahead_and_behind()
-  slow = meet(source, target)
+  slow = meet(edit source, target)
   delayed = source.next_batch(slow.sender, 2)
 
   source.write(0, "X")
-  var fast = meet(source, target)
+  var fast = meet(edit source, target)
   for _ in 0..2 { fast.send_two_blocks(edit source, edit target) }
   expect target.take_batch(slow.receiver, delayed) fails :stale
   expect target.contents() == "Xbcd.."
@@ -91,7 +92,7 @@ test "a delayed batch doesn't replace a newer write that came in another meeting
 
 test "a delayed batch doesn't replace a write that the target took meanwhile" {
   var (source, target) = ahead_and_behind()
-  link = meet(source, target)
+  link = meet(edit source, target)
   delayed = source.next_batch(link.sender, 2)
 
   target.promote("web", "b")
@@ -108,7 +109,7 @@ test "a delayed batch doesn't land once the choice to discard is taken back" {
   target.write(0, "X")
   target.demote("web")
   target.discard("web", Version { turn: "b", write: 1 })
-  link = meet(source, target)
+  link = meet(edit source, target)
   delayed = source.next_batch(link.sender, 2)
 
   target.keep("web")
@@ -118,14 +119,14 @@ test "a delayed batch doesn't land once the choice to discard is taken back" {
 
 test "once a source has itself been repaired, its old meeting sends and settles nothing" {
   var (east, west) = ahead_and_behind()
-  var link = meet(east, west)
-  slow = meet(east, west)
+  var link = meet(edit east, west)
+  slow = meet(edit east, west)
   for _ in 0..2 { link.send_two_blocks(edit east, edit west) }
 
   east.demote("web")
   west.promote("web", "b")
   west.write(5, "X")
-  link = meet(west, east)
+  link = meet(edit west, east)
   link.send_two_blocks(edit west, edit east)
 
   expect east.next_batch(slow.sender, 2) fails :stale
@@ -141,7 +142,7 @@ test "a repair leaves no changed blocks, crash regions or choice behind on eithe
   west.demote("web")
   west.discard("web", Version { turn: "b", write: 3 })
 
-  var link = meet(east, west)
+  var link = meet(edit east, west)
   for _ in 0..3 { link.send_two_blocks(edit east, edit west) }
   settled = "discards=false history=a:2 agreed=a:2 changed=- writing=- missing=-"
   expect east.report("web").line().ends_with(settled)
@@ -176,7 +177,7 @@ test "the volumes on either side of one that's repaired take no part in it" {
   before = east.report(other).line()
   expect before.ends_with("changed=3-4 writing=3-5 missing=-")
 
-  var link = meet(east, west)
+  var link = meet(edit east, west)
   expect block_map.text(link.sender.pending) == "0-3"
   for _ in 0..2 { link.send_two_blocks(edit east, edit west) }
   for state in [east, west] {
@@ -267,9 +268,15 @@ fn Machine.give_up(edit self) {
   @was_given_up = true
 }
 
-// A batch is read, saved and confirmed in separate steps, so anything can happen between them.
-type Transit = idle | read(Batch, List<ModelWrite>) | saved(Batch)
-type Meeting { source: Int, link: Link, transit: Transit = :idle }
+// A repair begins, and each batch is read, saved and confirmed, in separate steps. So anything can
+// happen between them.
+type Transit =
+  | planned(reported: Standing)
+  | idle(Sender)
+  | read(Sender, Batch, List<ModelWrite>)
+  | saved(Sender, Batch)
+
+type Meeting { source: Int, receiver: Receiver, transit: Transit }
 type Story { machines: List<Machine>, backups: List<Machine>, meetings: List<Meeting> = [] }
 
 fn Story.meet(edit self, server: Int) {
@@ -287,33 +294,39 @@ fn Story.meet(edit self, server: Int) {
 
   source = if chosen.source is :server { server } else { 1 - server }
   expect @machines[source].is_whole()
-  link = Link(@machines[source].state, @machines[1 - source].state, chosen.blocks)
-  @meetings.push(Meeting { source, link })
+  standings = @machines.map(machine => machine.state.standing("web"))
+  receiver = Receiver("web", standings[1 - source], chosen.blocks)
+  @meetings.push(Meeting { source, receiver, transit: :planned(standings[source]) })
 }
 
 // Takes a meeting's next step. A refusal ends the meeting.
 fn Story.advance(edit self, which: Int) {
   var meeting = @meetings.remove(which)
   match copy meeting.transit {
-    :idle => {
-      source = @machines[meeting.source]
-      meeting.transit = :read(source.state.next_batch(meeting.link.sender, 2), source.log)
+    :planned(reported) => {
+      edit source = @machines[meeting.source]
+      meeting.transit = :idle(source.state.begin_sending("web", reported, meeting.receiver.pending))
     }
-    :read(sent, log) => {
+    :idle(sender) => {
+      source = @machines[meeting.source]
+      meeting.transit = :read(sender, source.state.next_batch(sender, 2), source.log)
+    }
+    :read(sender, sent, log) => {
       edit target = @machines[1 - meeting.source]
-      meeting.link.receiver = target.state.take_batch(meeting.link.receiver, sent)
+      meeting.receiver = target.state.take_batch(meeting.receiver, sent)
       expect begins_with(log, target.log) or target.was_given_up
       target.log = log
       target.was_given_up = false
       expect @machines[meeting.source].is_whole()  // Or nothing could finish this repair.
-      meeting.transit = :saved(sent)
+      meeting.transit = :saved(sender, sent)
     }
-    :saved(sent) => {
+    :saved(unconfirmed, sent) => {
       @machines[meeting.source].state.agree("web", sent.history.latest())
-      meeting.link.sender.confirm(sent)
-      expect meeting.link.sender.pending.list() == meeting.link.receiver.pending.list()
-      if meeting.link.sender.pending.is_empty() { return }
-      meeting.transit = :idle
+      var sender = copy unconfirmed
+      sender.confirm(sent)
+      expect sender.pending.list() == meeting.receiver.pending.list()
+      if sender.pending.is_empty() { return }
+      meeting.transit = :idle(sender)
     }
   }
 

@@ -179,3 +179,19 @@ test "a repair finishes though a broken meeting's batch is still being saved" {
     expect contents("west") == "aabbccdd........"
   })
 }
+
+// Uses up east's free space.
+fn fill_east_disk() {
+  expect write("east", 0, "aabbccddeeff") == "OK"
+  host("east").edit_disk(disk => disk.free_bytes = 0)
+  while write("east", 0, "aa") == "OK" {}
+}
+
+test "a copy whose disk is full can still hand over to the other" {
+  with_two_mirrors(() => {
+    fill_east_disk()
+    expect operate(each("east", "west"), "SYNC web").ends_with("=6 copy=partial")
+    expect operate("east", "DEMOTE web") == "OK" and operate("west", "PROMOTE web") == "OK"
+    expect write("west", 7, "XX") == "OK" and contents("west") == "aabbccddeeff..XX"
+  })
+}

@@ -195,3 +195,29 @@ test "a copy whose disk is full can still hand over to the other" {
     expect write("west", 7, "XX") == "OK" and contents("west") == "aabbccddeeff..XX"
   })
 }
+
+test "a full disk stops only the requests that bring blocks" {
+  with_two_mirrors(() => {
+    fill_east_disk()
+    choice = "DISCARD web {latest_version("east")}"
+    for request in ["DEMOTE web", choice, "KEEP web", "PROMOTE web", "CREATE mail 8 2"] {
+      expect operate("east", request) == "OK"
+    }
+
+    expect operate("east", "SYNC web") == "OK sent=6 copy=partial"
+    for machine in ["east", "west"] { expect operate(machine, "SYNC web") == "OK same" }
+    expect contents("east") == "aabbccddeeff...."
+  })
+}
+
+test "a source that can save nothing at all still finishes a repair" {
+  with_two_mirrors(() => {
+    expect write("east", 0, "aabbccddeeff") == "OK"
+    host("east").set_disk_fault(each(:full, :error))
+    expect write("east", 7, "XX") == "ERR down"
+
+    (caller, reply) = each(("east", "ERR down"), ("west", "OK received=6 copy=partial"))
+    expect operate(caller, "SYNC web") == reply
+    expect contents("west") == "aabbccddeeff...."
+  })
+}

@@ -8,13 +8,12 @@ import settings
 import system
 import tasks
 import server/listener
-import server/rules
 import server/saved_state
 import server/saved_state_disk
 import ./access
 import ./peer { Peer }
 import ./shape { BatchLimit, max_batch_blocks }
-import ./state { database }
+import ./state { change_records, database }
 import ./talk
 import ./mirror
 
@@ -31,12 +30,7 @@ data Options is cli.Cli {
 
 fn end_all_turns() {
   var is_done = false
-  while not is_done {
-    is_done = database.change(rules.no_caller(), (state, tx) => {
-      tx.allow_when_full()
-      state.end_turns()
-    })
-  }
+  while not is_done { is_done = change_records((state, _) => state.end_turns()) }
 }
 
 fn serve(address: net.Address, talk_settings: talk.Settings) {

@@ -1,6 +1,7 @@
 // The conversation between two mirrors. The caller presents its report, and the server answers with
 // a plan. Then the source, whichever that is, sends batches, and the target confirms each one.
 import bitset { BitSet }
+import error
 import server/listener
 import server/rules
 import server/store
@@ -10,7 +11,7 @@ import ./plan { Plan, Scope }
 import ./refusal { Refusal }
 import ./report { Report }
 import ./shape { BatchLimit, max_batch_bytes, Name }
-import ./state { database, Receiver, Standing, State }
+import ./state { change_records, database, Receiver, Standing, State }
 
 // This server's copy, as it was when the meeting began.
 type OwnCopy { volume: Name, report: Report, standing: Standing }
@@ -92,20 +93,22 @@ fn send_batches(
   proved require own.is_covered_by(planned)
 
   var crossed = 0
-  var sender = database.change(
-    rules.no_caller(),
-    (state, _) => state.begin_sending(own.volume, own.standing, planned),
-  )
+  var sender = change_records((state, _) => state.begin_sending(own.volume, own.standing, planned))
   loop {
     connection.reserve_memory(3 * max_batch_bytes)
     next = store.read_state(database.state(), state => state.next_batch(sender, limit))
     connection.send(concat(["BATCH {next.header()}\n", next.bytes]))
     if read_message(edit connection, "OK") != "" { fail Refusal.malformed }
 
-    agree(own.volume, next.history.latest())
     sender.confirm(next)
     crossed += next.blocks.count()
-    if sender.pending.is_empty() { return crossed }
+    is_done = sender.pending.is_empty()
+    agree(own.volume, next.history.latest()) catch error.Error(failure) {
+      // This only shortens the map, which isn't worth leaving the target half-repaired for.
+      if is_done { fail failure }
+    }
+
+    if is_done { return crossed }
   }
 }
 
@@ -129,7 +132,7 @@ fn receive_batches(edit connection: listener.Connection, own: OwnCopy, planned: 
 }
 
 fn agree(volume: Name, version: Version) {
-  database.change(rules.no_caller(), (state, _) => state.agree(volume, version))
+  change_records((state, _) => state.agree(volume, version))
 }
 
 // Reads a line that has to begin with the word `expected`, and returns the rest of it. If the

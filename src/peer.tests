@@ -210,14 +210,26 @@ test "a full disk stops only the requests that bring blocks" {
   })
 }
 
-test "a source that can save nothing at all still finishes a repair" {
+test "a source with no room at all still finishes a repair" {
   with_two_mirrors(() => {
     expect write("east", 0, "aabbccddeeff") == "OK"
-    host("east").set_disk_fault(each(:full, :error))
+    host("east").set_disk_fault(:full)
     expect write("east", 7, "XX") == "ERR down"
 
     (caller, reply) = each(("east", "ERR down"), ("west", "OK received=6 copy=partial"))
     expect operate(caller, "SYNC web") == reply
     expect contents("west") == "aabbccddeeff...."
+  })
+}
+
+test "a source whose syncs fail leaves the target as it was" {
+  with_two_mirrors(() => {
+    expect write("east", 0, "aabbccddeeff") == "OK"
+    host("east").set_disk_fault(:error)
+    expect write("east", 7, "XX") == "ERR down"
+
+    (caller, reply) = each(("east", "ERR down"), ("west", "ERR peer_failed"))
+    expect operate(caller, "SYNC web") == reply
+    expect contents("west") == "................"
   })
 }

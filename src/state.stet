@@ -2,6 +2,7 @@
 part repair, store_rules
 
 import bitset { BitSet }
+import server/rules
 import server/saved_state
 import server/store
 import ./batch { Batch }
@@ -43,6 +44,15 @@ pub type State {
 pub State is store.Tables
 
 pub const database = saved_state.Database<State>.new()
+
+// Makes a change that adds no blocks. It may use the room that the store holds back, so that a copy
+// whose disk is full can still hand over to the other.
+pub fn change_records<T: Copy + Owned>(change: saved_state.Edit<State, T, Refusal>) -> T {
+  database.change(rules.no_caller(), (state, tx) => {
+    tx.allow_when_full()
+    change(edit state, edit tx)
+  })
+}
 
 // ## Volumes
 

@@ -3,7 +3,6 @@ import error
 import net
 import server/config
 import server/listener
-import server/rules
 import server/saved_state
 import server/store
 import ./access { Role }
@@ -15,7 +14,7 @@ import ./refusal { Refusal }
 import ./report
 import ./request { Request }
 import ./shape { BatchLimit, Name }
-import ./state { database, State }
+import ./state { change_records, database, State }
 
 pub data Settings { tokens: config.Tokens, batch: BatchLimit, peer: Peer? }
 
@@ -82,7 +81,7 @@ fn respond(edit connection: listener.Connection, settings: Settings, role: Role,
 }
 
 fn save(edit connection: listener.Connection, change: saved_state.Edit<State, (), Refusal>) {
-  database.change(rules.no_caller(), change)
+  change_records(change)
   connection.send("OK\n")
 }
 

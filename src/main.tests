@@ -329,6 +329,20 @@ test "conflicting histories stop, and are logged for an operator" {
   })
 }
 
+test "a write isn't confirmed if its first piece was discarded while it stalled" {
+  with_server(() => {
+    create_active_volume()
+    expect send("client", "WRITE web 0 8\nXXXX") == ""
+    expect send("operator", "DEMOTE web\nDISCARD web {status("history")}") == "OK\nOK"
+    expect meet(written_copy).starts_with("OK source=caller")
+    expect send_batch("history=a:1 changed=- blocks=0-3", "aabbccdd") == "OK"
+    expect send("operator", "PROMOTE web") == "OK"
+
+    expect send("client", "XXX") == "ERR standby"  // The line break was a byte too.
+    expect contents() == "aabbccdd........"
+  })
+}
+
 test "a batch that's older than the one before it is refused" {
   with_server(() => {
     expect send("operator", "CREATE web 8 2") == "OK"

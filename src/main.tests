@@ -127,8 +127,8 @@ fn write(first: Int, bytes: Str) -> Text {
 }
 
 // Returns the whole volume with a dot for each zero, or else the error.
-fn contents() -> Text {
-  send("client", "READ web 0 16").trim_prefix("OK 16\n").replace("\0", ".")
+fn contents(connection: Str = "client") -> Text {
+  send(connection, "READ web 0 16").trim_prefix("OK 16\n").replace("\0", ".")
 }
 
 // Returns one field of the volume's status.
@@ -340,6 +340,40 @@ test "a write isn't confirmed if its first piece was discarded while it stalled"
 
     expect send("client", "XXX") == "ERR standby"  // The line break was a byte too.
     expect contents() == "aabbccdd........"
+  })
+}
+
+type Interruption = promote | demote | discard | repair
+
+fn interrupt(interruption: Interruption) {
+  match interruption {
+    :promote => _ = send("operator", "PROMOTE web")
+    :demote => _ = send("operator", "DEMOTE web")
+    :discard => _ = send("operator", "DISCARD web {status("history").replace("-", "blank:0")}")
+    :repair => if meet(written_copy).starts_with("OK source=caller") {
+      expect send_batch("history=a:1 changed=- blocks=0-3", "aabbccdd") == "OK"
+    }
+  }
+}
+
+test "whatever interrupts a write, it lands only in the turn that it began in" (
+  interruptions: [Interruption; 4],
+  has_saved_a_piece: Bool,
+) {
+  with_server(() => {
+    create_active_volume()
+    (start, rest) = if has_saved_a_piece { ("XXXX", "XXXX") } else { ("", "XXXXXXXX") }
+    expect write_bytes("client", "WRITE web 0 8\n{start}", 1s).bytes().is_empty()
+    for interruption in interruptions { interrupt(interruption) }
+
+    sign_in("client-2")
+    before = contents("client-2")
+    reply = send("client", rest)
+    if interruptions.has(:demote) {
+      expect reply == "ERR standby" and contents() == before
+    } else {
+      expect reply == "OK" and contents() == "XXXXXXXX........"
+    }
   })
 }
 

@@ -56,7 +56,7 @@ A request is a line of words, and the first is `AUTH token`. The reply is `OK â€
 |-|-|-|
 | any | `STATUS volume` | Returns this copy's report (below) |
 | client | `READ volume block size` | Returns `OK size`, and then that many bytes and a line break. The size is whole blocks, up to 4 MiB |
-| client | `WRITE volume block size`, and the bytes | Writes whole blocks to the active copy. A write that's longer than a batch is saved in pieces, so a crash or a refusal can leave part of it |
+| client | `WRITE volume block size`, and the bytes | Writes whole blocks to the active copy. A write that's longer than a batch is saved in pieces, so a crash or a refusal can leave part of it. It's refused if the turn ends before its last byte |
 | operator | `CREATE volume blocks block_size` | Makes a copy of all zeros, on standby. Send it to both mirrors |
 | operator | `PROMOTE volume`, `DEMOTE volume` | Begins or ends a turn as the active copy. **A restart ends the turn too** |
 | operator | `SYNC volume` | Meets the peer, and waits for the repair. Returns `OK same`, or `OK sent=N` or `OK received=N` with `copy=partial` or `copy=full`. If it's cut off, send it again to resume |

@@ -28,14 +28,19 @@ pub fn serve_write(
 ) {
   var unread: Int = size
   {
-    shape = database.state().mirror(volume).shape
+    mirror = database.state().mirror(volume)
+    shape = mirror.shape
     region = shape.region(first, size)
+    turn = mirror.turn else fail Refusal.standby
     piece_size = min(limit, max_batch_bytes / shape.block_size) * shape.block_size
     while unread > 0 {
       at = region.end - unread / shape.block_size
       piece = connection.read_exact(min(unread, piece_size))
       unread -= piece.size
-      database.change(rules.no_caller(), (state, _) => state.write_piece(volume, region, at, piece))
+      database.change(
+        rules.no_caller(),
+        (state, _) => state.write_piece(volume, turn, region, at, piece),
+      )
     }
   } catch Refusal(reason) {
     // The rest of the bytes mustn't be read as commands.

@@ -55,14 +55,16 @@ pub fn Mirror.promote(edit self, new_turn: TurnId) {
 
 pub fn Mirror.demote(edit self) { @turn = none }
 
-pub fn Mirror.count_write(edit self) {
+// `turn` is the one that the write began in. Between two turns, a repair may have undone its
+// earlier pieces or brought newer writes.
+pub fn Mirror.count_write(edit self, turn: TurnId) {
   // Only the active copy takes writes, and its history counts every one.
-  claim succeeds == (old @is_active() and old @history.latest().write < 1 << 62)
+  claim succeeds == (old @turn == some(turn) and old @history.latest().write < 1 << 62)
   claim if succeeds { @history.latest().write == old @history.latest().write + 1 }
   claim if succeeds { @history.latest().write > @agreed.write }
 
   proof history.latest_is_greatest(@history)
-  turn = @turn else fail Refusal.standby
+  if @turn != turn { fail Refusal.standby }
   if @history.latest().write >= max_write { fail Refusal.too_many }
   @history.add_write(turn)
 }

@@ -8,7 +8,7 @@ pub type Refusal =
   | unaligned  // The size isn't a whole number of blocks.
   | out_of_range  // A block is past the end of the volume.
   | too_large  // A read asks for more than a batch of bytes.
-  | standby  // Only the active copy takes writes.
+  | standby  // Only the active copy takes writes, and only in the turn that they began in.
   | other_shape  // The two copies differ in their number of blocks or in their block size.
   | conflict  // Each copy has writes that the other lacks.
   | half_repaired  // A copy that's partway through a repair can't be used.

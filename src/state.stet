@@ -159,13 +159,21 @@ pub fn State.read_blocks(self, volume: Name, first: BlockNumber, size: Size) -> 
   bytes
 }
 
-// Saves one piece of a write to `region`. The region is remembered until its last piece is saved.
-pub fn State.write_piece(edit self, volume: Name, region: Region, first: BlockNumber, bytes: [u8]) {
+// Saves one piece of a write to `region` that began in `turn`. The region is remembered until its
+// last piece is saved.
+pub fn State.write_piece(
+  edit self,
+  volume: Name,
+  turn: TurnId,
+  region: Region,
+  first: BlockNumber,
+  bytes: [u8],
+) {
   // Every live write moves the copy's mark, so no batch that was planned before it can land on it.
   claim if succeeds {
     (old @mirrors).row(volume) is some(was)
       and @mirrors.row(volume) is some(now)
-      and was.is_active()
+      and was.turn == some(turn)
       and now.history.latest().write > was.history.latest().write
   }
 
@@ -184,7 +192,7 @@ pub fn State.write_piece(edit self, volume: Name, region: Region, first: BlockNu
 
   shape = @mirror(volume).shape
   piece = shape.region(first, bytes.size)
-  @update(volume, mirror => mirror.count_write())
+  @update(volume, mirror => mirror.count_write(turn))
   stamp = Stamp { write: @mirror(volume).history.latest().write }
   for number in piece.first..piece.end {
     invariant @has_written(old self, volume, first, number - first, bytes)

@@ -10,8 +10,14 @@ fn new_copy() -> State {
   state
 }
 
+// Saves a piece in the copy's present turn.
+fn State.write_now(edit self, volume: Name, region: Region, first: BlockNumber, bytes: [u8]) {
+  turn = @mirror(volume).turn else fail Refusal.standby
+  @write_piece(volume, turn, region, first, bytes)
+}
+
 fn State.write(edit self, first: BlockNumber, bytes: [u8]) {
-  @write_piece("web", Region { first, end: first + bytes.size }, first, bytes)
+  @write_now("web", Region { first, end: first + bytes.size }, first, bytes)
 }
 
 fn State.contents(self) -> Text { @read_blocks("web", 0, 6).utf8_lossy().replace("\0", ".") }
@@ -137,8 +143,8 @@ test "once a source has itself been repaired, its old meeting sends and settles 
 test "a repair leaves no changed blocks, crash regions or choice behind on either copy" {
   var (east, west) = ahead_and_behind()
   west.promote("web", "b")
-  for _ in 0..3 { west.write_piece("web", Region { first: 4, end: 6 }, 4, "X") }
-  east.write_piece("web", Region { first: 0, end: 2 }, 0, "Y")
+  for _ in 0..3 { west.write_now("web", Region { first: 4, end: 6 }, 4, "X") }
+  east.write_now("web", Region { first: 0, end: 2 }, 0, "Y")
   west.demote("web")
   west.discard("web", Version { turn: "b", write: 3 })
 
@@ -152,16 +158,16 @@ test "a repair leaves no changed blocks, crash regions or choice behind on eithe
 test "a report has the region of every write that's unfinished" {
   var (east, _) = ahead_and_behind()
   for (first, end) in [(0, 2), (1, 3), (2, 4), (4, 6)] {
-    east.write_piece("web", Region { first, end }, first, "X")
+    east.write_now("web", Region { first, end }, first, "X")
   }
 
-  east.write_piece("web", Region { first: 2, end: 4 }, 3, "X")
+  east.write_now("web", Region { first: 2, end: 4 }, 3, "X")
   expect block_map.text(east.report("web").writing) == "0-2,4-5"
 }
 
 test "a crash region stays until the other copy is known to have its write" {
   var (east, _) = ahead_and_behind()
-  east.write_piece("web", Region { first: 4, end: 6 }, 4, "X")
+  east.write_now("web", Region { first: 4, end: 6 }, 4, "X")
   east.agree("web", each(Version { turn: "a", write: 1 }, Version { turn: "discarded", write: 9 }))
   expect block_map.text(east.report("web").writing) == "4-5"
 
@@ -189,7 +195,7 @@ test "the volumes on either side of one that's repaired take no part in it" {
 fn State.add_crashed_volume(edit self, volume: Name) {
   @create(volume, Shape { blocks: 6, block_size: 1 })
   @promote(volume, "b")
-  @write_piece(volume, Region { first: 3, end: 6 }, 3, "XY")
+  @write_now(volume, Region { first: 3, end: 6 }, 3, "XY")
 }
 
 test "the store refuses a change that drops a write, unless an operator chose that" {
@@ -346,7 +352,7 @@ fn Story.take_step(edit self, id: Int, edit rng: random.Rng) {
       // If the region is longer than this piece, the write is never finished.
       block = rng.below(6)
       region = Region { first: block, end: if rng.below(4) == 0 { 6 } else { block + 1 } }
-      machine.state.write_piece("web", region, block, [letter(id)])
+      machine.state.write_now("web", region, block, [letter(id)])
       machine.log.push(ModelWrite { id, block })
     }
     14..=15 => machine.give_up()
@@ -396,7 +402,7 @@ test "no story loses a write that wasn't given up, and the copies can always be 
 test "however meetings between equals overlap, one copy is always whole" (seed: Int) {
   var crashed = Machine { state: new_copy(), log: [ModelWrite { id: 0, block: 0 }] }
   crashed.state.promote("web", "a")
-  crashed.state.write_piece("web", Region { first: 0, end: 6 }, 0, [letter(0)])
+  crashed.state.write_now("web", Region { first: 0, end: 6 }, 0, [letter(0)])
   crashed.state.demote("web")
 
   var story = Story { machines: List.filled(2, crashed), backups: [] }, rng = random.new(seed)

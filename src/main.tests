@@ -329,6 +329,14 @@ test "conflicting histories stop, and are logged for an operator" {
   })
 }
 
+test "a caller whose map has a write that its history lacks isn't overwritten" {
+  with_server(() => {
+    create_active_volume()
+    expect write(0, "XX") == "OK"
+    expect meet(blank_copy.replace("changed=-", "changed=3")) == "ERR malformed"
+  })
+}
+
 test "a write isn't confirmed if its first piece was discarded while it stalled" {
   with_server(() => {
     create_active_volume()

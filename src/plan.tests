@@ -1,14 +1,18 @@
 import ./block_map
 
 // The report of a blank copy on standby, but for these fields.
-fn copy_with(fields: Str) -> Report {
+fn parse_copy(fields: Str) -> Report? {
   defaults = "blocks=8 block_size=2 active=false discards=false "
     + "history=- agreed=blank:0 changed=- writing=- missing=-"
   words = defaults.words().map(default => {
     fields.words().first_where(field => field.cut('=').0 == default.cut('=').0) else default
   })
 
-  report.parse(words) else panic("the test's report is malformed")
+  report.parse(words)
+}
+
+fn copy_with(fields: Str) -> Report {
+  parse_copy(fields) else panic("the test's report is malformed")
 }
 
 fn outcome(server: Str, caller: Str) -> Text {
@@ -81,6 +85,26 @@ test "a half-repaired copy can be given up, but no choice makes it the source" {
   half = "history=a:5 agreed=a:5 missing=3"
   expect outcome("{half} discards=true", behind) == "caller full 0-7"
   expect outcome(half, "{behind} discards=true") == "half_repaired"
+}
+
+test "no sign of a write in a report that's read is passed over" {
+  history = each("a:2", "a:2,b:3")
+  (changed, writing) = (each("-", "3", "3-4"), each("-", "3", "6"))
+  caller = "history={history} agreed=a:2 changed={changed} writing={writing}"
+  has_counted = history != "a:2"
+  has_finished = changed != "-" and changed != writing
+
+  // A crash can come between counting a write and marking it, but then its region is listed.
+  if parse_copy(caller) is none {
+    expect has_counted != has_finished and not (has_counted and writing != "-")
+    return
+  }
+
+  if has_counted or has_finished {
+    expect outcome(ahead, caller) == "conflict"
+    expect outcome(behind, caller).starts_with("caller")
+      and not outcome(behind, caller).ends_with("-")
+  }
 }
 
 test "a plan reads back, unless it lacks a field or goes past the volume's end" {

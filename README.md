@@ -76,6 +76,8 @@ Any program with a peer's token can be the caller. It presents its report:
 | `writing` | The regions of writes that never finished |
 | `missing` | The blocks that a repair has yet to bring. A copy with any is half-repaired |
 
+A report is malformed if its history goes past `agreed` and it lists no block, or if its history ends there and `changed` has a block that's in neither `writing` nor `missing`.
+
 The server answers `OK same`, an `ERR`, or a plan. The source is the whole copy whose history includes the other's latest version. The copy is partial, of the blocks that either report lists, if each history includes the other's agreed version. Otherwise it's full, as for a new disk or an old backup.
 
     OK source=caller copy=partial blocks=1,3,6-7
@@ -94,7 +96,7 @@ These are about the decision and about what a server stores. They take the other
 - **The right blocks.** A partial plan has exactly the blocks that the two reports list, and a full one has them all. The decision doesn't stop for an operator if a whole copy can replace a standby of its size without a loss. It finds nothing to copy exactly when the copies are of one size, each has the other's latest write, and neither lists a crash region or a missing block. Neither side begins a repair that leaves out a block of its own report.
 - **No block changes unnoticed.** In every change to the store, a block changes only if its volume is active and counts a write, which marks the block as changed, or is on standby and counts a batch. That mark stays until the volume's agreed version reaches it or the volume takes a batch. So does a crash region, unless the volume takes a write. Only a batch changes the list of missing blocks.
 - **The right bytes.** Each piece of a write puts its bytes in its own blocks and no others, and a read returns the stored bytes. A batch has the source's bytes, and the target saves each block in its place. If every block that differed was in the plan or among the batch's new writes, every block that still differs is listed as missing, so the copies are the same once none is.
-- **A true report.** Its size, history, agreed version, missing blocks and two flags are the stored ones, and they never contradict each other in a way that makes a mirror refuse the report. Gathering its `changed` and `writing` is only tested.
+- **A true report.** Its size, history, agreed version, missing blocks and two flags are the stored ones, and they never contradict each other. Gathering its `changed` and `writing`, and that those fit its history, is only tested.
 - **Turns and choices.** A server doesn't listen until it has ended every volume's turn. Only an operator's request can promote a copy or choose one to lose, and only a client's can write.
 
 The rule that a history loses a write only by a choice is also checked after every change.

@@ -19,10 +19,10 @@ def restart_ends_the_most_turns_with_the_longest_histories(east, west):
         west.operator.expect(f"CREATE {volume} 1 1")
         peer.expect(
             f"MEET {volume} blocks=1 block_size=1 active=false discards=false"
-            f" history={LONGEST_HISTORY} agreed=blank:0 changed=- writing=- missing=-",
-            "OK source=caller copy=partial blocks=-",
+            f" history={LONGEST_HISTORY} agreed=blank:0 changed=0 writing=- missing=-",
+            "OK source=caller copy=partial blocks=0",
         )
-        peer.expect(f"BATCH history={LONGEST_HISTORY} changed=- blocks=- zeros=-")
+        peer.expect(f"BATCH history={LONGEST_HISTORY} changed=- blocks=0 zeros=0")
         west.operator.expect(f"PROMOTE {volume}")
     west.operator.expect("CREATE one-more 1 1", "ERR too_many")
 

@@ -38,6 +38,16 @@ pub fn Report.could_be_true(self) -> Bool {
   @history.may_have_seen(@agreed) and (@is_whole() or not @is_active)
 }
 
+// The history decides whether a copy has new writes, and the maps where they are. If only one of
+// them showed a write, it could be lost unnoticed.
+fn Report.maps_fit_history(self) -> Bool {
+  if @history.latest() != @agreed { return not @suspect_blocks().is_empty() }
+
+  var unsettled = @writing
+  unsettled.add_all(@missing)
+  unsettled.has_all(@changed)
+}
+
 // ## As text
 
 // The longest line that mirrors exchange. It has a history and three maps, and a map takes under
@@ -76,7 +86,7 @@ pub fn parse(words: [Str]) -> Report? {
     missing: try block_map.parse(try missing.strip_prefix("missing="), size.blocks),
   }
 
-  if not report.could_be_true() { return none }
+  if not (report.could_be_true() and report.maps_fit_history()) { return none }
   report
 }
 

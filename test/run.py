@@ -44,11 +44,11 @@ class Server:
         if self.process:
             self.kill()
 
-    def start(self):
+    def start(self, **settings):
         tokens = ",".join(f"{role}:{token}" for role, token in TOKENS.items())
         self.process = subprocess.Popen(
             [PROGRAM, "--listen", f"127.0.0.1:{self.port}", "--peer", f"127.0.0.1:{self.peer_port}"],
-            env=dict(os.environ, DATA=self.name, TOKENS=tokens, PEER_TOKEN=TOKENS["peer"]),
+            env=dict(os.environ, DATA=self.name, TOKENS=tokens, PEER_TOKEN=TOKENS["peer"], **settings),
             stdout=subprocess.PIPE,
         )
         assert self.process.stdout.readline().startswith(b"listening")
@@ -142,6 +142,19 @@ def new_disk_gets_a_full_copy_of_the_largest_volume(east, west):
     assert west.read("huge", first, 4 * MIB) == east.read("huge", first, 4 * MIB)
 
 
+def small_machine_erases_more_discarded_blocks_than_it_could_hold(east, west):
+    west.kill()
+    west.start(STET_MEMORY="256M")
+    create(east, west, "lost", 1024, MAX_BLOCK_SIZE)
+    east.write("lost", 1023, os.urandom(MAX_BLOCK_SIZE))
+    west.operator.expect("PROMOTE lost")
+    west.write("lost", 0, os.urandom(4 * MIB) * 80)
+    west.operator.expect("DEMOTE lost")
+    west.operator.expect(f"DISCARD lost {west.status('lost')['history']}")
+    east.operator.expect("SYNC lost", "OK sent=641 copy=partial")
+    assert west.read("lost", 632, 4 * MIB) == bytes(4 * MIB)
+
+
 def run(*checks):
     with Server("east", PORT, PORT + 1) as east, Server("west", PORT + 1, PORT) as west:
         east.start()
@@ -163,4 +176,5 @@ if __name__ == "__main__":
         one_read_covers_the_most_blocks,
         longest_report_gets_its_plan,
         new_disk_gets_a_full_copy_of_the_largest_volume,
+        small_machine_erases_more_discarded_blocks_than_it_could_hold,
     )

@@ -155,6 +155,26 @@ def small_machine_erases_more_discarded_blocks_than_it_could_hold(east, west):
     assert west.read("lost", 632, 4 * MIB) == bytes(4 * MIB)
 
 
+def small_machine_takes_the_largest_batch_of_zeros_from_any_caller(east, west):
+    for size in (64 << 10, 300_000):
+        volume, written = f"lost-{size}", 256 * MIB // size
+        west.operator.expect(f"CREATE {volume} 4096 {size}")
+        west.operator.expect(f"PROMOTE {volume}")
+        west.write(volume, 0, os.urandom(size) * written)
+        west.operator.expect(f"DEMOTE {volume}")
+        west.operator.expect(f"DISCARD {volume} {west.status(volume)['history']}")
+
+        peer = Connection(west.port, "peer")
+        peer.expect(
+            f"MEET {volume} blocks=4096 block_size={size} active=true discards=false"
+            " history=a:1 agreed=a:1 changed=- writing=- missing=-",
+            "OK source=caller copy=full blocks=0-4095",
+        )
+        peer.expect("BATCH history=a:1 changed=- blocks=0-4095 zeros=1-4095", data=b"x" * size)
+        assert west.read(volume, 0, 2 * size) == b"x" * size + bytes(size)
+        assert west.read(volume, written - 1, size) == bytes(size)
+
+
 def run(*checks):
     with Server("east", PORT, PORT + 1) as east, Server("west", PORT + 1, PORT) as west:
         east.start()
@@ -177,4 +197,5 @@ if __name__ == "__main__":
         longest_report_gets_its_plan,
         new_disk_gets_a_full_copy_of_the_largest_volume,
         small_machine_erases_more_discarded_blocks_than_it_could_hold,
+        small_machine_takes_the_largest_batch_of_zeros_from_any_caller,
     )

@@ -41,13 +41,11 @@ kill $(jobs -p)
 |-|-|
 | `--listen HOST:PORT` | Where clients and the other mirror connect |
 | `--peer HOST:PORT`, `PEER_TOKEN` | The mirror that `SYNC` calls, and the token to show it |
-| `--batch BLOCKS` | The most blocks to send at once, or to save of one write. The default and the limit are 4,096, and a batch never holds over 4 MiB |
+| `--batch BLOCKS` | The most blocks to send at once, or to save of one write. The default and the limit are 4,096, and a batch never holds over 4 MiB, not counting blocks that were never written |
 | `TOKENS` | `name:token` pairs. A name is a role, with or without a label, as in `operator-ann`. Make each real token from 16 random bytes |
 | `DATA` | The data folder, `data` by default |
 
 Nothing is encrypted, and a token covers every volume, so keep the servers on the hosting team's private network. A server holds up to 10,000 volumes, each of up to 1,048,576 blocks of up to 512 KiB. Volumes can't be resized or removed.
-
-Blocks of zeros don't count toward a batch's 4 MiB, but the target holds each block that they erase in memory. After a `DISCARD`, that can come to `--batch` times the block size, or 2 GiB with the largest blocks. If the target can't spare that, give the source a smaller `--batch`.
 
 ## Commands
 A request is a line of words, and the first is `AUTH token`. The reply is `OK …` or `ERR word`, and src/refusal.stet explains each word. The connection closes after `malformed`, `denied` or `down`.
@@ -86,7 +84,7 @@ The source then sends batches, and the target answers each with `OK` once it's o
 
     BATCH history=a:2,b:6 changed=0 blocks=0-1,3,6-7 zeros=7
 
-A batch is read at one moment, and `history` is the source's at that moment. `changed` is what the source wrote since its report or its previous batch, and is added to the plan. The bytes of `blocks`, apart from `zeros`, follow the line directly. The target is untouched until the first batch, so a repair that fits in one never leaves it half-repaired.
+A batch is read at one moment, and `history` is the source's at that moment. `changed` is what the source wrote since its report or its previous batch, and is added to the plan. The bytes of `blocks`, apart from `zeros`, follow the line directly. The target is untouched until the first batch, so a repair that fits in one never leaves it half-repaired, unless its zeros erase over 32 MiB. Those are saved in several steps.
 
 ## What's proved
 These are about the decision and about what a server stores. They take the other mirror's report and batches at their word, and assume that Stet's store keeps the rows that it's given.
@@ -104,6 +102,7 @@ The rule that a history loses a write only by a choice is also checked after eve
 ## What's only tested
 - That a report or a batch gathers every marked block, that a report gathers every crash region, and that the two reports then list every block that differs. So it's only tested that a whole repair leaves the same bytes in both copies. Random stories of writes, conflicts, delayed batches and restored backups are checked against a model.
 - That a source moves its agreed version only as far as the target confirms, that a write in the middle of a meeting still crosses, and that a meeting which succeeds ends a choice on both copies.
+- That a batch which is saved in several steps has the same effect.
 - That reports, plans and batches read back from their text.
 - That confirmed writes and batches survive crashes, power cuts and disk faults, and that repairs resume. One and two servers are run under simulated faults.
 - The protocol, signing in, the other commands' roles, and that each command calls the right function.

@@ -10,7 +10,7 @@ import ./history { Version }
 import ./plan { Plan, Scope }
 import ./refusal { Refusal }
 import ./report { Report }
-import ./shape { BatchLimit, max_batch_bytes, Name }
+import ./shape { BatchLimit, max_batch_bytes, max_erased_bytes, Name }
 import ./state { change_records, database, Receiver, Standing, State }
 
 // This server's copy, as it was when the meeting began.
@@ -122,7 +122,13 @@ fn receive_batches(edit connection: listener.Connection, own: OwnCopy, planned: 
     header = read_message(edit connection, "BATCH")
     var next = batch.parse_header(header, shape) else fail Refusal.malformed
     next.bytes = connection.read_exact(next.expected_size(shape))
-    receiver = database.change(rules.no_caller(), (state, _) => state.take_batch(receiver, next))
+    parts = store.read_state(database.state(), state => {
+      state.split_batch(own.volume, next, max_erased_bytes / shape.block_size)
+    })
+
+    for part in parts {
+      receiver = database.change(rules.no_caller(), (state, _) => state.take_batch(receiver, part))
+    }
 
     connection.send("OK\n")
     connection.flush()

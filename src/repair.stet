@@ -123,6 +123,32 @@ pub fn Receiver.new(volume: Name, reported: Standing, planned: BitSet) -> Receiv
   Receiver { volume, seen: reported, pending: planned }
 }
 
+// Returns batches that together do what `arrived` does, and each erase at most `max_erased` stored
+// blocks. The first lists the others' blocks as changed, so they're missing until they're erased.
+pub fn State.split_batch(self, volume: Name, arrived: Batch, max_erased: Size) -> List<Batch> {
+  require max_erased > 0
+
+  var parts: List<Batch> = [arrived]
+  if arrived.zeros.count() <= max_erased { return parts }
+
+  erased = arrived.zeros.list().filter(number => @blocks.has((volume, number)))
+  for start in max_erased..erased.size by max_erased {
+    later = BitSet.of(erased[start..].first_items(max_erased))
+    parts[0].changed.add_all(later)
+    parts[0].blocks.remove_all(later)
+    parts[0].zeros.remove_all(later)
+    parts.push(Batch {
+      history: arrived.history,
+      changed: BitSet.new(),
+      blocks: later,
+      zeros: later,
+      bytes: [],
+    })
+  }
+
+  parts
+}
+
 // Returns the receiver for the next batch.
 pub fn State.take_batch(edit self, receiver: Receiver, arrived: Batch) -> Receiver {
   claim succeeds

@@ -9,6 +9,9 @@ pub const max_block_size = 512 << 10
 pub const max_batch_blocks = 4_096
 pub const max_batch_bytes = 4 << 20
 
+// A change holds the blocks that it erases in memory, and a batch's zeros can erase up to 2 GiB.
+pub const max_erased_bytes = 32 << 20
+
 const name_bytes = ascii_set_where(c => c.is_letter() or c.is_digit() or c is '-' | '_' | '.')
 
 pub type Name = Text where 1 <= it.size <= 64 and it.bytes.all(c => name_bytes.has(c))

@@ -73,6 +73,40 @@ test "a repair resumes, and a block that's written after it crossed is sent agai
   expect plan.decide(source.report("web"), target.report("web")) is none
 }
 
+test "a batch's parts do what it does, and each erases little and lists what's left" (
+  sent: [Bool; 6],
+  held: [Bool; 6],
+) {
+  var source = new_copy(), target = new_copy()
+  source.promote("web", "a")
+  target.promote("web", "b")
+  for block in 0..6 {
+    if sent[block] { source.write(block, "s") }
+    if held[block] { target.write(block, "t") }
+  }
+
+  target.demote("web")
+  target.discard("web", target.mirror("web").history.latest())
+  var link = Link(edit source, target, BitSet.new().complement(6))
+  max_erased = each(1, 2, 6)
+  parts = target.split_batch("web", source.next_batch(link.sender, 6), max_erased)
+  numbers = List.filled_by(6, block => Size(block))
+  erasures = numbers.count(block => held[block] and not sent[block])
+  expect parts.size == max(1, erasures.ceil_div(max_erased))
+
+  for part in parts {
+    expect part.zeros.list().count(block => held[block]) <= max_erased
+    link.receiver = target.take_batch(link.receiver, part)
+    differing = numbers.filter(block => {
+      target.blocks.get(("web", block)) != source.blocks.get(("web", block))
+    })
+
+    expect target.report("web").missing.list() == differing
+  }
+
+  expect target.contents() == source.contents()
+}
+
 test "a half-repaired copy can't be read, promoted or copied from" {
   var (source, target) = ahead_and_behind()
   var link = meet(edit source, target)

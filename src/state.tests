@@ -73,6 +73,17 @@ test "a repair resumes, and a block that's written after it crossed is sent agai
   expect plan.decide(source.report("web"), target.report("web")) is none
 }
 
+test "a repair finishes though its first blocks are written again after every batch" {
+  var (source, target) = ahead_and_behind()
+  var link = meet(edit source, target)
+  for _ in 0..3 {
+    source.write(0, "XY")
+    link.send_two_blocks(edit source, edit target)
+  }
+
+  expect target.missing() == "-" and target.contents() == "XYcd.."
+}
+
 test "a batch's parts do what it does, and each erases little and lists what's left" (
   sent: [Bool; 6],
   held: [Bool; 6],

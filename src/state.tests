@@ -84,6 +84,26 @@ test "a repair finishes though its first blocks are written again after every ba
   expect target.missing() == "-" and target.contents() == "XYcd.."
 }
 
+test "whichever blocks are busy, one pass sends them all, and one more batch can finish" (
+  is_busy: [Bool; 6],
+) {
+  var (source, target) = ahead_and_behind()
+  source.write(4, "ef")
+  var link = meet(edit source, target), crossed = BitSet.new()
+  for done in 0..4 {
+    if link.sender.pending.is_empty() { break }
+    if done == 3 { expect crossed.count() == 6 }
+    for block, busy in is_busy {
+      if busy { source.write(block, "{done}") }
+    }
+
+    sent = send_one_batch(source, edit link.sender, edit target, edit link.receiver, 2)
+    crossed.add_all(sent.blocks)
+  }
+
+  if is_busy.count(busy => busy) <= 2 { expect target.contents() == source.contents() }
+}
+
 test "a batch's parts do what it does, and each erases little and lists what's left" (
   sent: [Bool; 6],
   held: [Bool; 6],

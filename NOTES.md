@@ -28,4 +28,4 @@
 - `SYNC` gets `ERR peer_failed` if the peer's plan leaves out a block that this copy reported, or if the peer answers `OK same` though this copy has crash regions or missing blocks.
 - If two meetings repair a copy at once, the first batch to land wins, and the other meeting gets `ERR stale`. If two meetings plan opposite repairs, a copy that has become a source refuses the other plan as stale too. `SYNC` meets up to three times before it says so, and counts only its last meeting's blocks.
 - A full disk refuses writes and arriving batches, and other requests use the room that the store holds back. A source with no room at all still finishes a repair, though its own `SYNC` then says `ERR down`. One whose disk fails to sync begins no repair.
-- Live writes aren't slowed for a repair, so it finishes only once its batches outpace them.
+- Batches sweep the volume, so busy blocks don't hold up the others. But live writes aren't slowed for a repair, so it finishes only once all that's left fits in one batch.

@@ -32,6 +32,7 @@ pub type Sender {
   volume: Name,
   mark: Mark,  // where this copy stood at its report, or at the last batch that was confirmed
   pub readonly pending: BitSet,
+  last_sent: Size? = none,
 }
 
 // Two meetings can plan opposite repairs between equal copies. If both began, neither copy would be
@@ -73,7 +74,8 @@ pub fn State.next_batch(self, sender: Sender, limit: BatchLimit) -> Batch {
     bytes: [],
   }
 
-  var room: Int = limit, from = 0
+  var room: Int = limit
+  var from: Int = sender.next_start(pending, min(limit, max_batch_bytes / size))
   while pending.first_from(from) is some(number) {
     invariant if @has_blocks_of_size(sender.volume, size) { next.stops_before(from, size) }
     invariant if @has_blocks_of_size(sender.volume, size) { @matches(sender.volume, next, size) }
@@ -96,9 +98,17 @@ pub fn State.next_batch(self, sender: Sender, limit: BatchLimit) -> Batch {
   next
 }
 
+// Batches sweep the volume, so that blocks which keep being written don't hold up the others. But
+// if all that's left fits in one batch, that ends the repair.
+fn Sender.next_start(self, pending: BitSet, batch_blocks: Int) -> Size {
+  last = @last_sent else return 0
+  if pending.count() <= batch_blocks { 0 } else { pending.first_from(last + 1) else 0 }
+}
+
 // Call this once the target has saved the batch.
 pub fn Sender.confirm(edit self, sent: Batch) {
   @mark.version = sent.history.latest()
+  @last_sent = sent.blocks.last()
   @pending.add_all(sent.changed)
   @pending.remove_all(sent.blocks)
 }

@@ -190,6 +190,17 @@ test "reads and writes cover whole blocks inside the volume" {
   })
 }
 
+test "any block past the end is out of range, and the connection stays open" {
+  with_server(() => {
+    blocks = each(8, 1 << 20)
+    first = each(blocks, (1 << 20) + 1, 1 << 56)
+    expect send("operator", "CREATE web {blocks} 2\nPROMOTE web") == "OK\nOK"
+    expect send("client", "READ web {first} 2") == "ERR out_of_range"
+    expect write(first, "aa") == "ERR out_of_range"
+    expect write(blocks - 1, "aa") == "OK"
+  })
+}
+
 test "clients that write at once are all counted, and their writes aren't mixed" {
   with_server(() => {
     create_active_volume()

@@ -3,15 +3,10 @@ import server/listener
 import server/rules
 import server/store
 import ./refusal { Refusal }
-import ./shape { BatchLimit, BlockNumber, max_batch_bytes, Name }
+import ./shape { BatchLimit, max_batch_bytes, Name }
 import ./state { database }
 
-pub fn serve_read(
-  edit connection: listener.Connection,
-  volume: Name,
-  first: BlockNumber,
-  size: Size,
-) {
+pub fn serve_read(edit connection: listener.Connection, volume: Name, first: Size, size: Size) {
   if size > max_batch_bytes { fail Refusal.too_large }
   connection.reserve_memory(3 * size)
   bytes = store.read_state(database.state(), state => state.read_blocks(volume, first, size))
@@ -22,7 +17,7 @@ pub fn serve_read(
 pub fn serve_write(
   edit connection: listener.Connection,
   volume: Name,
-  first: BlockNumber,
+  first: Size,
   size: Size,
   limit: BatchLimit,
 ) {

@@ -1,7 +1,7 @@
 // Parses the line that begins a request.
 import ./history { Version }
 import ./report { Report }
-import ./shape { BlockNumber, Name, Shape }
+import ./shape { Name, Shape }
 
 pub const max_line_size = 4_096
 
@@ -13,8 +13,8 @@ pub type Command =
   | sync
   | discard(Version)
   | keep
-  | read(first: BlockNumber, size: Size)
-  | write(first: BlockNumber, size: Size)
+  | read(first: Size, size: Size)
+  | write(first: Size, size: Size)
   | meet(Report)
 
 pub data Request { volume: Name, command: Command }
@@ -34,14 +34,12 @@ fn parse_command(verb: Str, arguments: [Str]) -> Command? {
     ("SYNC", []) => :sync
     ("DISCARD", [version]) => :discard(try history.parse_version(version))
     ("KEEP", []) => :keep
-    ("READ", [first, size]) => :read(try parse_block(first), try parse_size(size))
-    ("WRITE", [first, size]) => :write(try parse_block(first), try parse_size(size))
+    ("READ", [first, size]) => :read(try parse_size(first), try parse_size(size))
+    ("WRITE", [first, size]) => :write(try parse_size(first), try parse_size(size))
     ("MEET", _) => :meet(try report.parse(arguments))
     else => none
   }
 }
-
-fn parse_block(word: Str) -> BlockNumber? { BlockNumber.of(try word.parse_digits(10)) }
 
 fn parse_size(word: Str) -> Size? { Size.of(try word.parse_digits(10)) }
 

@@ -34,7 +34,7 @@ pub spec fn is_cut_from(row: Block?, bytes: [u8], start: Int, size: Int) -> Bool
 pub data Region { first: BlockNumber, end: BlockCount } where first < end
 
 // The region that `size` bytes cover, if they start at the block `first`.
-pub fn Shape.region(self, first: BlockNumber, size: Size) -> Region {
+pub fn Shape.region(self, first: Size, size: Size) -> Region {
   if size == 0 or size % @block_size != 0 { fail Refusal.unaligned }
   end = first + size / @block_size
   if end > @blocks { fail Refusal.out_of_range }

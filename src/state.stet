@@ -134,7 +134,7 @@ spec fn State.block_bytes(self, volume: Name, number: Int, shape: Shape) -> [u8]
   }
 }
 
-pub fn State.read_blocks(self, volume: Name, first: BlockNumber, size: Size) -> List<u8> {
+pub fn State.read_blocks(self, volume: Name, first: Size, size: Size) -> List<u8> {
   claim if succeeds { @mirrors.row(volume) is some(source) and source.is_whole() }
 
   // It returns the blocks that were asked for, as they're stored.

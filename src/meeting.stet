@@ -5,7 +5,7 @@ import error
 import server/listener
 import server/rules
 import server/store
-import ./batch
+import ./batch { Batch }
 import ./history { Version }
 import ./plan { Plan, Scope }
 import ./refusal { Refusal }
@@ -102,13 +102,13 @@ fn send_batches(
 
     sender.confirm(next)
     crossed += next.blocks.count()
-    is_done = sender.pending.is_empty()
-    agree(own.volume, next.history.latest()) catch error.Error(failure) {
-      // This only shortens the map, which isn't worth leaving the target half-repaired for.
-      if is_done { fail failure }
+    if sender.pending.is_empty() {
+      agree(own.volume, next.history.latest())
+      return crossed
     }
 
-    if is_done { return crossed }
+    // This only shortens the map, which isn't worth leaving the target half-repaired for.
+    agree(own.volume, next.history.latest()) catch error.Error(_) {}
   }
 }
 
@@ -126,15 +126,18 @@ fn receive_batches(edit connection: listener.Connection, own: OwnCopy, planned: 
       state.split_batch(own.volume, next, max_erased_bytes / shape.block_size)
     })
 
-    for part in parts {
-      receiver = database.change(rules.no_caller(), (state, _) => state.take_batch(receiver, part))
-    }
+    receiver = take_batch(receiver, parts[0])
+    for erasure in parts[1..] { receiver = take_batch(receiver, erasure) }
 
     connection.send("OK\n")
     connection.flush()
     crossed += next.blocks.count()
     if receiver.pending.is_empty() { return crossed }
   }
+}
+
+fn take_batch(receiver: Receiver, arrived: Batch) -> Receiver {
+  database.change(rules.no_caller(), (state, _) => state.take_batch(receiver, arrived))
 }
 
 fn agree(volume: Name, version: Version) {

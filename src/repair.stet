@@ -137,6 +137,7 @@ pub fn Receiver.new(volume: Name, reported: Standing, planned: BitSet) -> Receiv
 // blocks. The first lists the others' blocks as changed, so they're missing until they're erased.
 pub fn State.split_batch(self, volume: Name, arrived: Batch, max_erased: Size) -> List<Batch> {
   require max_erased > 0
+  claim result.size > 0
 
   var parts: List<Batch> = [arrived]
   if arrived.zeros.count() <= max_erased { return parts }

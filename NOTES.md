@@ -1,6 +1,9 @@
 # Notes
 
 ## Open questions about the spec
+- **Should a choice to discard name the winner too?** Here it names only the loser's version, and waits for the next meeting. If the other copy is replaced first, as by a new disk that takes one write, the chosen copy loses everything to that one. Naming both would add a word to `DISCARD`.
+- **Should live writes be slowed so that a repair can finish?** Here they aren't. Clients that keep rewriting more than a batch, as fast as batches cross, keep the standby half-repaired until they ease off.
+- **Should a server notice that `--peer` is itself?** Here it can't, since a report doesn't say whose it is. Every `SYNC` then says `OK same`, though nothing is mirrored. Noticing would add a field to the protocol.
 - **Do new writes continue on both copies during a repair?** Here they continue on the source only. An active copy is never repaired, and a half-repaired one takes no reads or writes.
 - **Is a write that a crash cut off an "accepted" write?** Here only what a copy's history counts is accepted, so a caller has to count a write before it confirms it. The regions that it was writing are copied, but they aren't a conflict by themselves.
 - **Should each write reach the other copy before it's confirmed?** The spec is about reuniting copies, so here writes cross only when the two meet.
@@ -15,7 +18,8 @@
 6. A block changes only by a counted write or a permitted batch on its own volume, and a written block stays in the map until the other copy has it or lists it as missing, or a repair overwrites this copy.
 7. A report tells the truth about the stored copy, and the other mirror can read it.
 8. No turn outlasts a restart.
-9. No batch lands while its source is half-repaired, so repairs never use up the last whole copy.
+9. Repairs between the two copies never leave both half-repaired.
+10. A write lands only in the turn that it began in.
 
 ## Other rules
 - A turn with no writes leaves no trace, so a promotion alone never causes a conflict. Writes on both copies do, even to different blocks.
@@ -28,4 +32,4 @@
 - `SYNC` gets `ERR peer_failed` if the peer's plan leaves out a block that this copy reported, or if the peer answers `OK same` though this copy has crash regions or missing blocks.
 - If two meetings repair a copy at once, the first batch to land wins, and the other meeting gets `ERR stale`. If two meetings plan opposite repairs, a copy that has become a source refuses the other plan as stale too. `SYNC` meets up to three times before it says so, and counts only its last meeting's blocks.
 - A full disk refuses writes and arriving batches, and other requests use the room that the store holds back. A source with no room at all still finishes a repair, though its own `SYNC` then says `ERR down`. One whose disk fails to sync begins no repair.
-- Batches sweep the volume, so busy blocks don't hold up the others. But live writes aren't slowed for a repair, so it finishes only once all that's left fits in one batch.
+- Batches sweep the volume, so busy blocks don't hold up the others. A repair finishes once all that's left fits in one batch.

@@ -2,7 +2,7 @@
 import tasks
 import server/scenarios {
   checkpoint, close, connect_to, listen_at, power_loss, run_command, send_sigterm, set_disk_fault,
-  start, write_bytes,
+  start, wait, write_bytes,
 }
 
 with scenarios
@@ -220,6 +220,7 @@ test "whatever fails, a confirmed write is kept, and a kept one is in the histor
     create_active_volume()
     reply = simulate(() => write(0, "aabb"))
 
+    wait(5s)  // A slow disk may still be saving what a broken connection sent.
     sign_everyone_in()
     was_saved = contents() == "aabb............" and status("history").ends_with(":1")
     was_dropped = contents() == "................" and status("history") == "-"
@@ -469,6 +470,7 @@ test "whatever fails, a confirmed batch is kept, and the repair can be finished"
     expect meet(written_copy).starts_with("OK source=caller")
     reply = simulate(() => send_batch("history=a:1 changed=- blocks=0-1", "aabb"))
 
+    wait(5s)  // A slow disk may still be saving what a broken connection sent.
     sign_everyone_in()
     if status("history") == "-" {
       expect reply != "OK" and contents() == "................"

@@ -4,15 +4,11 @@
 - **Should a choice to discard name the winner too?** Here it names only the loser's version, and waits for the next meeting. If the other copy is replaced first, as by a new disk that takes one write, the chosen copy loses everything to that one. Naming both would add a word to `DISCARD`.
 - **Should live writes be slowed so that a repair can finish?** Here they aren't. Clients that keep rewriting more than a batch, as fast as batches cross, keep the standby half-repaired until they ease off.
 - **Should a server notice that `--peer` is itself?** Here it can't, since a report doesn't say whose it is. Every `SYNC` then says `OK same`, though nothing is mirrored. Noticing would add a field to the protocol.
-- **Do new writes continue on both copies during a repair?** Here they continue on the source only. An active copy is never repaired, and a half-repaired one takes no reads or writes.
-- **Is a write that a crash cut off an "accepted" write?** Here only what a copy's history counts is accepted, so a caller has to count a write before it confirms it. The regions that it was writing are copied, but they aren't a conflict by themselves.
-- **Should each write reach the other copy before it's confirmed?** The spec is about reuniting copies, so here writes cross only when the two meet.
-- **What if the source is lost for good halfway through a repair?** The spec says "never", so not even an operator can put the half-repaired copy to use. It has to be repaired from a whole copy, such as a restored backup.
 
 ## Rules that must always hold
 1. If both copies accepted writes since they last agreed, nothing is overwritten without an explicit choice.
 2. A repair block never replaces a newer live write.
-3. A half-repaired copy is never chosen as the source.
+3. A half-repaired copy is never chosen as the source, or put to use, even by an operator. If its source is lost for good, it has to be repaired from a whole copy, such as a restored backup.
 4. When a repair finishes, the repaired copy has exactly what the source had when it sent the last batch.
 5. A write or a batch that was confirmed survives a crash, and a repair goes on from there.
 6. A block changes only by a counted write or a permitted batch on its own volume, and a written block stays in the map until the other copy has it or lists it as missing, or a repair overwrites this copy.
@@ -22,6 +18,9 @@
 10. A write lands only in the turn that it began in.
 
 ## Other rules
+- Only the source takes writes during a repair. An active copy is never repaired, and a half-repaired one takes no reads or writes.
+- A crash region alone is no conflict, though it's copied. Only what a copy's history counts is an accepted write, so a caller has to count a write before it confirms it.
+- Writes cross only when the mirrors meet, so a write is confirmed before the other copy has it.
 - A turn with no writes leaves no trace, so a promotion alone never causes a conflict. Writes on both copies do, even to different blocks.
 - A server doesn't ask its peer before a `PROMOTE`, since the peer may be down. Promoting an active copy, or demoting a standby, changes nothing.
 - A choice to discard is used only if neither copy can replace the other without a loss. It ends with a `PROMOTE`, or with any meeting that succeeds. If both copies are chosen, they still stop.

@@ -1,4 +1,5 @@
 // These tests run two real servers, east and west, on simulated machines.
+import system
 import server/scenarios { heal_network, host, partition, wait }
 import ./main as program
 
@@ -6,19 +7,33 @@ with scenarios
 
 const token_ending = "-0123456789abcdef"
 
-// Both have the volume "web", of eight 2-byte blocks, and send two blocks at a time. East is
-// active.
-fn with_two_mirrors(scenario: fn()) {
+// The server sends two blocks at a time.
+fn start_server(machine: Str, peer: Str) {
+  tokens = ["operator", "client", "peer"].map(role => "{role}:{role}{token_ending}").join(",")
+  variables = "TOKENS={tokens} PEER_TOKEN=peer{token_ending}"
+  host(machine).start_service("{variables} --listen 0.0.0.0:8090 --peer {peer} --batch 2")
+}
+
+// Both have the volume "web", and east is active.
+fn with_volume(blocks: Int, block_size: Int, scenario: fn()) {
   scenarios.run(program.main, autostart: false, () => {
-    tokens = ["operator", "client", "peer"].map(role => "{role}:{role}{token_ending}").join(",")
     for (machine, other) in [("east", "west"), ("west", "east")] {
-      host(machine).start_service(
-        "TOKENS={tokens} PEER_TOKEN=peer{token_ending} --listen 0.0.0.0:8090 --peer {other}:8090 --batch 2"
-      )
-      expect operate(machine, "CREATE web 8 2") == "OK"
+      start_server(machine, "{other}:8090")
+      expect operate(machine, "CREATE web {blocks} {block_size}") == "OK"
     }
 
     expect operate("east", "PROMOTE web") == "OK"
+    scenario()
+  })
+}
+
+fn with_two_mirrors(scenario: fn()) { with_volume(8, 2, scenario) }
+
+// Both copies have "base" in each of eight blocks.
+fn with_synced_mirrors(scenario: fn()) {
+  with_volume(8, 4, () => {
+    expect write("east", 0, "base".repeat(8)) == "OK"
+    expect operate("east", "SYNC web") == "OK sent=8 copy=partial"
     scenario()
   })
 }
@@ -32,7 +47,10 @@ fn ask(machine: Str, role: Str, request: Str) -> Text {
       connection.send("AUTH {role}{token_ending}\n{request}\n")
       _ = connection.read_line(99)
       var reply = connection.read_line(999)
-      if reply == "OK 16" { reply = connection.read_line(999) }
+      if request.starts_with("READ") and reply.starts_with("OK") {
+        reply = connection.read_line(999)
+      }
+
       reply.utf8_lossy()
     } catch _ {
       "no reply"
@@ -46,7 +64,9 @@ fn write(machine: Str, first: Int, bytes: Str) -> Text {
   ask(machine, "client", "WRITE web {first} {bytes.size}\n{bytes}")
 }
 
-fn contents(machine: Str) -> Text { ask(machine, "client", "READ web 0 16").replace("\0", ".") }
+fn contents(machine: Str, size: Int = 16) -> Text {
+  ask(machine, "client", "READ web 0 {size}").replace("\0", ".")
+}
 
 fn latest_version(machine: Str) -> Text {
   rest = operate(machine, "STATUS web").cut_text("history=").1 else panic("no history")
@@ -97,6 +117,34 @@ test "writes on both sides of an outage are left alone until an operator chooses
     expect operate("west", "DISCARD web {latest_version("west")}") == "OK"
     expect operate(each("east", "west"), "SYNC web").ends_with("=3 copy=partial")
     for machine in ["east", "west"] { expect contents(machine) == "aa.............." }
+  })
+}
+
+// Each copy takes a write, and west is left on standby.
+fn make_conflict() {
+  expect operate("west", "PROMOTE web") == "OK"
+  expect write("east", 0, "east") == "OK" and write("west", 1, "west") == "OK"
+  expect operate("west", "DEMOTE web") == "OK"
+}
+
+test "a copy that was chosen to lose doesn't lose to the winner's new disk" {
+  with_synced_mirrors(() => {
+    make_conflict()
+    expect operate("west", "DISCARD web {latest_version("west")}") == "OK"
+    report = operate("west", "STATUS web")
+
+    host("east").kill()
+    host("east").edit_disk(disk => disk = system.FakeDisk.new())
+    host("east").start()
+    for request in ["CREATE web 8 4", "PROMOTE web"] { expect operate("east", request) == "OK" }
+    expect write("east", 7, "new!") == "OK"
+    for machine in ["east", "west"] { expect operate(machine, "SYNC web") == "ERR conflict" }
+    expect contents("west", 32) == "basewest" + "base".repeat(6)
+    expect operate("west", "STATUS web") == report
+
+    expect operate("west", "DISCARD web {latest_version("west")}") == "OK"
+    expect operate("east", "SYNC web") == "OK sent=8 copy=full"
+    expect contents("west", 32) == "....".repeat(7) + "new!"
   })
 }
 

@@ -22,6 +22,8 @@ fn State.write(edit self, first: BlockNumber, bytes: [u8]) {
 
 fn State.contents(self) -> Text { @read_blocks("web", 0, 6).utf8_lossy().replace("\0", ".") }
 
+fn State.latest(self) -> Version { @mirror("web").history.latest() }
+
 fn State.missing(self) -> Text { block_map.text(@report("web").missing) }
 
 fn State.report_reads_back(self) -> Bool {
@@ -117,7 +119,7 @@ test "a batch's parts do what it does, and each erases little and lists what's l
   }
 
   target.demote("web")
-  target.discard("web", target.mirror("web").history.latest())
+  target.discard("web", target.latest())
   var link = Link(edit source, target, BitSet.new().complement(6))
   max_erased = each(1, 2, 6)
   parts = target.split_batch("web", source.next_batch(link.sender, 6), max_erased)
@@ -311,7 +313,11 @@ test "turns are ended a few at a time, until none is left" {
 
 data ModelWrite { id: Int, block: Int }
 
-type Machine { state: State, log: List<ModelWrite> = [], was_given_up: Bool = false }
+type Machine {
+  state: State,
+  log: List<ModelWrite> = [],
+  given_up_to: List<ModelWrite>? = none,  // the log that an operator preferred to this one
+}
 
 fn letter(id: Int) -> u8 { u8('A' + id % 50) }
 
@@ -334,11 +340,6 @@ fn Machine.maps_its_log(self) -> Bool {
   own.changed.list() == BitSet.of(blocks).list()
 }
 
-fn Machine.give_up(edit self) {
-  @state.discard("web", @state.mirror("web").history.latest())
-  @was_given_up = true
-}
-
 // A repair begins, and each batch is read, saved and confirmed, in separate steps. So anything can
 // happen between them.
 type Transit =
@@ -349,6 +350,13 @@ type Transit =
 
 type Meeting { source: Int, receiver: Receiver, transit: Transit }
 type Story { machines: List<Machine>, backups: List<Machine>, meetings: List<Meeting> = [] }
+
+fn Story.give_up(edit self, at: Int) {
+  winner = copy @machines[1 - at]
+  edit loser = @machines[at]
+  loser.state.discard("web", loser.state.latest())
+  loser.given_up_to = winner.log
+}
 
 fn Story.meet(edit self, server: Int) {
   ours = @machines[server]
@@ -385,9 +393,10 @@ fn Story.advance(edit self, which: Int) {
     :read(sender, sent, log) => {
       edit target = @machines[1 - meeting.source]
       meeting.receiver = target.state.take_batch(meeting.receiver, sent)
-      expect begins_with(log, target.log) or target.was_given_up
+      expect begins_with(log, target.log)
+        or (target.given_up_to is some(chosen) and begins_with(log, chosen))
       target.log = log
-      target.was_given_up = false
+      target.given_up_to = none
       expect @machines[meeting.source].is_whole()  // Or nothing could finish this repair.
       meeting.transit = :saved(sender, sent)
     }
@@ -404,13 +413,12 @@ fn Story.advance(edit self, which: Int) {
   @meetings.push(meeting)
 }
 
-fn Story.take_step(edit self, id: Int, edit rng: random.Rng) {
-  at = rng.below(2)
+fn Story.take_step(edit self, id: Int, at: Int, edit rng: random.Rng) {
   edit machine = @machines[at]
   match rng.below(40) {
     0..=2 => {
       machine.state.promote("web", "turn{id}")
-      machine.was_given_up = false
+      machine.given_up_to = none
     }
     3..=5 => machine.state.demote("web")
     6..=13 => {
@@ -420,7 +428,7 @@ fn Story.take_step(edit self, id: Int, edit rng: random.Rng) {
       machine.state.write_now("web", region, block, [letter(id)])
       machine.log.push(ModelWrite { id, block })
     }
-    14..=15 => machine.give_up()
+    14..=15 => @give_up(at)
     16 => @backups[at] = copy machine
     17 => {
       // The machine starts again from a backup of either copy, which may be blank.
@@ -440,7 +448,7 @@ test "no story loses a write that wasn't given up, and the copies can always be 
   blanks = List.filled(2, Machine { state: new_copy() })
   var story = Story { machines: copy blanks, backups: blanks }, rng = random.new(seed)
   for id in 0..400 {
-    story.take_step(id, edit rng) catch Refusal(_) {}
+    story.take_step(id, rng.below(2), edit rng) catch Refusal(_) {}
     for machine in story.machines {
       if machine.is_whole() { expect machine.holds_its_log() and machine.maps_its_log() }
       expect machine.state.report_reads_back()
@@ -453,7 +461,7 @@ test "no story loses a write that wasn't given up, and the copies can always be 
   story.meetings.clear()
   for edit machine in story.machines { machine.state.demote("web") }
   story.machines[winner].state.keep("web")
-  story.machines[1 - winner].give_up()
+  story.give_up(1 - winner)
   story.meet(winner)
   while not story.meetings.is_empty() { story.advance(0) }
 
@@ -463,15 +471,36 @@ test "no story loses a write that wasn't given up, and the copies can always be 
   }
 }
 
+// A copy on standby that took one write, to the first block of that region.
+fn machine_that_wrote(id: Int, region: Region) -> Machine {
+  var machine = Machine { state: new_copy(), log: [ModelWrite { id, block: region.first }] }
+  machine.state.promote("web", "turn{id}")
+  machine.state.write_now("web", region, region.first, [letter(id)])
+  machine.state.demote("web")
+  machine
+}
+
+// In the stories above, a choice seldom stands for long.
+test "whatever becomes of the winner, the loser yields only to it or a later state of it" (
+  seed: Int,
+) {
+  var story = Story {
+    machines: List.filled_by(2, id => machine_that_wrote(id, Region { first: 0, end: 1 })),
+    backups: List.filled(2, Machine { state: new_copy() }),
+  }
+
+  var rng = random.new(seed)
+  story.give_up(1)
+  for id in 2..100 {
+    story.take_step(id, 0, edit rng) catch Refusal(_) {}
+  }
+}
+
 // With equal histories either copy can be the source, which the stories above seldom come to.
 test "however meetings between equals overlap, one copy is always whole" (seed: Int) {
-  var crashed = Machine { state: new_copy(), log: [ModelWrite { id: 0, block: 0 }] }
-  crashed.state.promote("web", "a")
-  crashed.state.write_now("web", Region { first: 0, end: 6 }, 0, [letter(0)])
-  crashed.state.demote("web")
-
+  crashed = machine_that_wrote(0, Region { first: 0, end: 6 })
   var story = Story { machines: List.filled(2, crashed), backups: [] }, rng = random.new(seed)
-  for id in 0..40 {
+  for id in 1..=40 {
     at = rng.below(2)
     {
       match rng.below(10) {

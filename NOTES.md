@@ -1,7 +1,6 @@
 # Notes
 
 ## Open questions about the spec
-- **Should a choice to discard name the winner too?** Here it names only the loser's version, and waits for the next meeting. If the other copy is replaced first, as by a new disk that takes one write, the chosen copy loses everything to that one. Naming both would add a word to `DISCARD`.
 - **Should live writes be slowed so that a repair can finish?** Here they aren't. Clients that keep rewriting more than a batch, as fast as batches cross, keep the standby half-repaired until they ease off.
 - **Should a server notice that `--peer` is itself?** Here it can't, since a report doesn't say whose it is. Every `SYNC` then says `OK same`, though nothing is mirrored. Noticing would add a field to the protocol.
 
@@ -16,6 +15,7 @@
 8. No turn outlasts a restart.
 9. Repairs between the two copies never leave both half-repaired.
 10. A write lands only in the turn that it began in.
+11. A copy's writes are given up only to the winner that the operator named, or a later state of it.
 
 ## Other rules
 - Only the source takes writes during a repair. An active copy is never repaired, and a half-repaired one takes no reads or writes.
@@ -23,10 +23,11 @@
 - Writes cross only when the mirrors meet, so a write is confirmed before the other copy has it.
 - A turn with no writes leaves no trace, so a promotion alone never causes a conflict. Writes on both copies do, even to different blocks.
 - A server doesn't ask its peer before a `PROMOTE`, since the peer may be down. Promoting an active copy, or demoting a standby, changes nothing.
-- A choice to discard is used only if neither copy can replace the other without a loss. It ends with a `PROMOTE`, or with any meeting that succeeds. If both copies are chosen, they still stop.
+- A choice to discard is used only if neither copy can replace the other without a loss. It ends with a `PROMOTE`, or with any meeting that succeeds, and a refusal leaves it standing. If both copies are chosen, they still stop, whatever they name.
+- A choice that an older build saved has no winner, and is dropped.
 - A half-repaired copy that's ahead of the only whole one needs a `DISCARD` too, since it may hold writes that the whole one lacks.
 - If the histories are equal and there are crash regions, the source is the active copy, or else the one that didn't crash, or else the one that was called.
-- A history keeps its latest 256 turns. A copy that's further behind than that counts as being in conflict.
+- A history keeps its latest 256 turns. A copy that's further behind than that counts as being in conflict, and a winner that's as old has to be named again.
 - Write numbers stop at 2^62, which only a caller's made-up history could reach. A write after that gets `ERR too_many`.
 - `SYNC` gets `ERR peer_failed` if the peer's plan leaves out a block that this copy reported, or if the peer answers `OK same` though this copy has crash regions or missing blocks.
 - If two meetings repair a copy at once, the first batch to land wins, and the other meeting gets `ERR stale`. If two meetings plan opposite repairs, a copy that has become a source refuses the other plan as stale too. `SYNC` meets up to three times before it says so, and counts only its last meeting's blocks.

@@ -28,10 +28,10 @@ ask 7001 client 'WRITE web 0 4\neast'
 ask 7002 client 'WRITE web 0 8\nwestwest'
 ask 7001 operator 'SYNC web'               # ERR conflict
 
-# The operator gives up west's writes.
+# The operator gives up west's writes, in favor of east's.
 ask 7002 operator 'DEMOTE web'
-version=$(ask 7002 operator 'STATUS web' | sed 's/ agreed=.*//; s/.*[=,]//')
-ask 7002 operator "DISCARD web $version"
+version() { ask "$1" operator 'STATUS web' | sed 's/ agreed=.*//; s/.*[=,]//'; }
+ask 7002 operator "DISCARD web $(version 7002) $(version 7001)"
 ask 7001 operator 'SYNC web'               # OK sent=2 copy=partial
 ask 7002 client 'READ web 0 4' 2           # OK 4, and then east
 kill $(jobs -p)
@@ -58,7 +58,7 @@ A request is a line of words, and the first is `AUTH token`. The reply is `OK â€
 | operator | `CREATE volume blocks block_size` | Makes a copy of all zeros, on standby. Send it to both mirrors |
 | operator | `PROMOTE volume`, `DEMOTE volume` | Begins or ends a turn as the active copy. **A restart ends the turn too** |
 | operator | `SYNC volume` | Meets the peer, and waits for the repair. Returns `OK same`, or `OK sent=N` or `OK received=N` with `copy=partial` or `copy=full`. If it's cut off, send it again to resume |
-| operator | `DISCARD volume version` | Chooses this standby copy to lose a conflict. The version has to be the last in its history |
+| operator | `DISCARD volume version winner` | Chooses this standby copy to lose a conflict, in place of any earlier choice. `version` has to be the last in its history, and `winner` is the other copy's, as you saw it. The peer isn't called. The choice yields only to a history that includes `winner`, so the winner may go on taking writes. **Every history includes `blank:0`,** so naming that lets any copy win |
 | operator | `KEEP volume` | Takes that choice back |
 
 ## How mirrors meet
@@ -68,6 +68,7 @@ Any program with a peer's token can be the caller. It presents its report:
 
 | Field | Meaning |
 |-|-|
+| `discards` | The winner that a `DISCARD` named, or else `false` |
 | `history` | The last *version* of each turn that had a write, oldest first. A version is the turn's unique id and a write's number, which goes on rising from turn to turn. A new volume is at `blank:0` |
 | `agreed` | The latest version that the other copy is known to have reached |
 | `changed` | The blocks written since then, as ascending ranges, or `-` for none |
@@ -88,13 +89,13 @@ A batch is read at one moment, and `history` is the source's at that moment. `ch
 
 ## What's proved
 These are about the decision and about what a server stores. They take the other mirror's report and batches at their word, and assume that Stet's store keeps the rows that it's given.
-- **No loss without a choice.** No plan overwrites a copy whose latest write the source's history lacks, unless that copy alone was chosen to lose. No change to the store drops a copy's latest write from its history without that choice. A choice names the current version, can't stand while the copy is active, and ends with the first batch.
+- **No loss without a choice.** No plan overwrites a copy whose latest write the source's history lacks, unless that copy alone was chosen to lose, and the source's history includes the winner that was named. No change to the store drops a copy's latest write from its history, unless the new history includes that winner. A choice names the current version, can't stand while the copy is active, outlasts a refused batch, and ends with the first that lands.
 - **No repair over a newer write.** An active copy takes no batch. Nor does one whose version or count of batches has moved since the meeting last saw it, and every write and every batch moves one of those. Nor does one that has become a source since then. The only batch that can take a copy back in time is one that an operator's choice allows.
 - **No half-repaired source.** A copy that lists missing blocks is never a plan's source, and is never active. No batch and no read comes from it. A block that's planned, or that the source says it rewrote, stays listed until a batch brings it.
 - **The right blocks.** A partial plan has exactly the blocks that the two reports list, and a full one has them all. The decision doesn't stop for an operator if a whole copy can replace a standby of its size without a loss. It finds nothing to copy exactly when the copies are of one size, each has the other's latest write, and neither lists a crash region or a missing block. Neither side begins a repair that leaves out a block of its own report.
 - **No block changes unnoticed.** In every change to the store, a block changes only if its volume is active and counts a write, which marks the block as changed, or is on standby and counts a batch. That mark stays until the volume's agreed version reaches it or the volume takes a batch. So does a crash region, unless the volume takes a write. Only a batch changes the list of missing blocks.
 - **The right bytes.** Each piece of a write puts its bytes in its own blocks and no others, and a read returns the stored bytes. A batch has the source's bytes, and the target saves each block in its place. If every block that differed was in the plan or among the batch's new writes, every block that still differs is listed as missing, so the copies are the same once none is.
-- **A true report.** Its size, history, agreed version, missing blocks and two flags are the stored ones. Gathering its `changed` and `writing`, and that the other mirror accepts it, are only tested.
+- **A true report.** Its size, history, agreed version, missing blocks, choice and whether it's active are the stored ones. Gathering its `changed` and `writing`, and that the other mirror accepts it, are only tested.
 - **Turns and choices.** A server doesn't listen until it has ended every volume's turn. Only an operator's request can promote a copy or choose one to lose, and only a client's can write.
 
 The rule that a history loses a write only by a choice is also checked after every change.

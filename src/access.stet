@@ -33,7 +33,7 @@ pub table may_run(role: Role, command: Command) -> Bool {
   _         | :status                     => true
   :operator | :create(_) or :sync         => true
   :operator | :promote or :demote         => true
-  :operator | :discard(_) or :keep        => true
+  :operator | :discard(_, _) or :keep     => true
   :client   | :read(_, _) or :write(_, _) => true
   :peer     | :meet(_)                    => true
   _         | _                           => false

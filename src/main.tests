@@ -62,7 +62,7 @@ test "each role may run only its own commands" {
       ("PROMOTE web", "operator"),
       ("DEMOTE web", "operator"),
       ("SYNC web", "operator"),
-      ("DISCARD web blank:0", "operator"),
+      ("DISCARD web blank:0 a:1", "operator"),
       ("KEEP web", "operator"),
       ("READ web 0 2", "client"),
       ("WRITE web 0 2\nab", "client"),
@@ -341,6 +341,25 @@ test "conflicting histories stop, and are logged for an operator" {
   })
 }
 
+test "a choice yields only to its winner, in the plan and again in the batch" {
+  with_server(() => {
+    create_active_volume()
+    expect write(0, "aa") == "OK" and meet(blank_copy).ends_with("aa") and send("peer", "OK") == ""
+    expect write(1, "XX") == "OK"
+    expect send("operator", "DEMOTE web\nDISCARD web {status("history")} a:5") == "OK\nOK"
+    report = send("operator", "STATUS web")
+
+    maps = "agreed=blank:0 changed=0 writing=- missing=-"
+    expect meet("history=a:4 {maps}") == "ERR conflict"
+    expect meet("history=a:5 {maps}") == "OK source=caller copy=full blocks=0-7"
+    expect send("peer", "BATCH history=a:4 changed=- blocks=0-7 zeros=0-7") == "ERR conflict"
+    expect send("operator", "STATUS web") == report and contents() == "aaXX............"
+
+    old_form = meet_request("history=a:5 {maps}").replace("discards=false", "discards=true")
+    expect send("peer", old_form) == "ERR malformed"
+  })
+}
+
 test "a caller whose map has a write that its history lacks isn't overwritten" {
   with_server(() => {
     create_active_volume()
@@ -353,7 +372,7 @@ test "a write isn't confirmed if its first piece was discarded while it stalled"
   with_server(() => {
     create_active_volume()
     expect send("client", "WRITE web 0 8\nXXXX") == ""
-    expect send("operator", "DEMOTE web\nDISCARD web {status("history")}") == "OK\nOK"
+    expect send("operator", "DEMOTE web\nDISCARD web {status("history")} a:1") == "OK\nOK"
     expect meet(written_copy).starts_with("OK source=caller")
     expect send_batch("history=a:1 changed=- blocks=0-3", "aabbccdd") == "OK"
     expect send("operator", "PROMOTE web") == "OK"
@@ -369,7 +388,7 @@ fn interrupt(interruption: Interruption) {
   match interruption {
     :promote => _ = send("operator", "PROMOTE web")
     :demote => _ = send("operator", "DEMOTE web")
-    :discard => _ = send("operator", "DISCARD web {status("history").replace("-", "blank:0")}")
+    :discard => _ = send("operator", "DISCARD web {status("history").replace("-", "blank:0")} a:1")
     :repair => if meet(written_copy).starts_with("OK source=caller") {
       expect send_batch("history=a:1 changed=- blocks=0-3", "aabbccdd") == "OK"
     }
@@ -577,7 +596,8 @@ test "a write that comes after the caller's report isn't overwritten by that mee
     expect send("operator-2", "PROMOTE web") == "OK" and write(5, "XX") == "OK"
 
     // Even this choice isn't enough, since the plan was made without the write's block.
-    expect send("operator-2", "DEMOTE web\nDISCARD web {status("history", "client")}") == "OK\nOK"
+    expect send("operator-2", "DEMOTE web\nDISCARD web {status("history", "client")} a:1")
+      == "OK\nOK"
     expect send("called", "OK source=server copy=partial blocks=0") == ""
     expect send_batch("history=a:1 changed=- blocks=0", "aa", "called") == ""
     expect contents() == "..........XX...."

@@ -18,19 +18,20 @@ pub type Mirror {
   // The blocks that a repair has yet to bring. All the others are as the history says.
   pub readonly missing: BitSet = BitSet.new(),
   pub readonly batches_taken: Int = 0,
-  // Whether an operator chose to give up its writes, should they conflict with the other copy's.
-  pub readonly discards: Bool = false,
+  // The winner that an operator chose to give up its writes to, should they conflict.
+  pub readonly yields_to: Version? = none,
 }
   // The other mirror wouldn't read its report otherwise.
   claim @history.may_have_seen(@agreed)
   // A half-repaired copy is never the active one.
   claim @turn is none or block_map.is_empty(@missing)
   // So that a choice to discard can't cover a write that came after it.
-  claim @turn is none or not @discards
-  // Nothing else makes that choice.
-  claim every method except [discard] { old @discards or not @discards }
+  claim @turn is none or @yields_to is none
+  // Nothing else makes that choice, or changes its winner.
+  claim every method except [discard] { @yields_to is none or @yields_to == old @yields_to }
 
-pub Mirror is store.Row
+// Older rows have a choice that names no winner, which is dropped.
+pub Mirror is store.Row { removed = ["discards"] }
 
 pub fn Mirror.new(shape: Shape) -> Mirror { Mirror { shape } }
 
@@ -50,7 +51,7 @@ pub fn Mirror.mark(self) -> Mark {
 pub fn Mirror.promote(edit self, new_turn: TurnId) {
   if not @is_whole() { fail Refusal.half_repaired }
   if not @is_active() { @turn = new_turn }
-  @discards = false
+  @yields_to = none
 }
 
 pub fn Mirror.demote(edit self) { @turn = none }
@@ -71,16 +72,18 @@ pub fn Mirror.count_write(edit self, turn: TurnId) {
 
 // ## The operator's choice
 
-// The operator names the version that they looked at, so they can't give up writes unseen.
-pub fn Mirror.discard(edit self, seen: Version) {
+// The operator names the versions that they looked at, so they can't give up writes unseen, or to a
+// copy that they haven't seen.
+pub fn Mirror.discard(edit self, seen: Version, winner: Version) {
   claim succeeds == (not old @is_active() and seen == old @history.latest())
+  claim if succeeds { @yields_to == some(winner) } else { @yields_to == old @yields_to }
 
   if @is_active() { fail Refusal.active }
   if seen != @history.latest() { fail Refusal.stale }
-  @discards = true
+  @yields_to = winner
 }
 
-pub fn Mirror.keep(edit self) { @discards = false }
+pub fn Mirror.keep(edit self) { @yields_to = none }
 
 // ## Repairs
 
@@ -89,7 +92,8 @@ pub spec fn Mirror.may_take(self, source: History, seen: Mark) -> Bool {
   @turn is none
     and seen.version == @history.latest()
     and seen.batches_taken == @batches_taken
-    and (source.includes(@history.latest()) or @discards)
+    and (source.includes(@history.latest())
+      or (@yields_to is some(winner) and source.includes(winner)))
 }
 
 pub fn Mirror.take_batch(edit self, arrived: Batch, seen: Mark, planned: BitSet) {
@@ -107,12 +111,15 @@ pub fn Mirror.take_batch(edit self, arrived: Batch, seen: Mark, planned: BitSet)
   // No other batch that was planned before this one landed can follow it.
   claim if succeeds { @batches_taken > seen.batches_taken }
 
-  // A choice is used once.
-  claim if succeeds { not @discards }
+  // A choice is used once, and a refusal leaves it standing.
+  claim if succeeds { @yields_to is none } else { @yields_to == old @yields_to }
 
   if @is_active() { fail Refusal.active }
   if @mark() != seen { fail Refusal.stale }
-  if not arrived.history.includes(@history.latest()) and not @discards { fail Refusal.conflict }
+  is_from_winner = @yields_to is some(winner) and arrived.history.includes(winner)
+  if not arrived.history.includes(@history.latest()) and not is_from_winner {
+    fail Refusal.conflict
+  }
 
   @history = arrived.history
   @agreed = arrived.history.latest()
@@ -120,11 +127,11 @@ pub fn Mirror.take_batch(edit self, arrived: Batch, seen: Mark, planned: BitSet)
   @missing.add_all(arrived.changed)
   @missing.remove_all(arrived.blocks)
   @batches_taken += 1
-  @discards = false
+  @yields_to = none
 }
 
 // News of an older version is ignored, since this copy's map may not reach back that far.
 pub fn Mirror.agree(edit self, version: Version) {
   if @history.includes(version) and version.write > @agreed.write { @agreed = version }
-  @discards = false  // There was no conflict, and the choice wasn't meant for a later one.
+  @yields_to = none  // There was no conflict, and the choice wasn't meant for a later one.
 }

@@ -46,9 +46,9 @@ fn ask(machine: Str, role: Str, request: Str) -> Text {
       var connection = listener.wrap_outgoing(socket.id(), 10m)
       connection.send("AUTH {role}{token_ending}\n{request}\n")
       _ = connection.read_line(99)
-      var reply = connection.read_line(999)
+      var reply = connection.read_line(1 << 16)
       if request.starts_with("READ") and reply.starts_with("OK") {
-        reply = connection.read_line(999)
+        reply = connection.read_line(1 << 16)
       }
 
       reply.utf8_lossy()
@@ -70,7 +70,12 @@ fn contents(machine: Str, size: Int = 16) -> Text {
 
 fn latest_version(machine: Str) -> Text {
   rest = operate(machine, "STATUS web").cut_text("history=").1 else panic("no history")
-  rest.cut(' ').0.split(',').last() else panic("no version")
+  last = rest.cut(' ').0.split(',').last() else panic("no version")
+  if last == "-" { "blank:0" } else { last }
+}
+
+fn discard_request(loser: Str, winner: Str) -> Text {
+  "DISCARD web {latest_version(loser)} {latest_version(winner)}"
 }
 
 test "the copy that's ahead is the source, whichever one calls" {
@@ -103,18 +108,18 @@ test "writes on both sides of an outage are left alone until an operator chooses
     expect contents("east") == "aa.............." and contents("west") == "..............XX"
 
     // A choice doesn't cover a later write, and it can be taken back.
-    choice = "DISCARD web {latest_version("west")}"
+    choice = discard_request("west", "east")
     expect operate("west", choice) == "OK"
     expect operate("west", "PROMOTE web") == "OK" and write("west", 6, "YY") == "OK"
     expect operate("west", choice) == "ERR active"
     expect operate("west", "DEMOTE web") == "OK"
     expect operate("west", choice) == "ERR stale"
     expect operate("east", "SYNC web") == "ERR conflict"
-    expect operate("west", "DISCARD web {latest_version("west")}") == "OK"
+    expect operate("west", discard_request("west", "east")) == "OK"
     expect operate("west", "KEEP web") == "OK"
     expect operate("east", "SYNC web") == "ERR conflict"
 
-    expect operate("west", "DISCARD web {latest_version("west")}") == "OK"
+    expect operate("west", discard_request("west", "east")) == "OK"
     expect operate(each("east", "west"), "SYNC web").ends_with("=3 copy=partial")
     for machine in ["east", "west"] { expect contents(machine) == "aa.............." }
   })
@@ -127,10 +132,28 @@ fn make_conflict() {
   expect operate("west", "DEMOTE web") == "OK"
 }
 
+test "a choice names its winner, outlasts a restart, and lets the winner go on writing" {
+  with_synced_mirrors(() => {
+    make_conflict()
+    expect operate("west", "DISCARD web {latest_version("west")}") == "ERR malformed"
+    expect operate("west", discard_request("west", "east")) == "OK"
+    if each(false, true) {
+      host("west").power_loss()
+      host("west").start()
+    }
+
+    expect operate("west", "STATUS web").contains(" discards={latest_version("east")} ")
+    expect write("east", 2, "more") == "OK"
+    expect operate("east", "SYNC web") == "OK sent=3 copy=partial"
+    expect contents("west", 12) == "eastbasemore"
+    expect operate("west", "STATUS web").contains(" discards=false ")
+  })
+}
+
 test "a copy that was chosen to lose doesn't lose to the winner's new disk" {
   with_synced_mirrors(() => {
     make_conflict()
-    expect operate("west", "DISCARD web {latest_version("west")}") == "OK"
+    expect operate("west", discard_request("west", "east")) == "OK"
     report = operate("west", "STATUS web")
 
     host("east").kill()
@@ -142,7 +165,7 @@ test "a copy that was chosen to lose doesn't lose to the winner's new disk" {
     expect contents("west", 32) == "basewest" + "base".repeat(6)
     expect operate("west", "STATUS web") == report
 
-    expect operate("west", "DISCARD web {latest_version("west")}") == "OK"
+    expect operate("west", discard_request("west", "east")) == "OK"
     expect operate("east", "SYNC web") == "OK sent=8 copy=full"
     expect contents("west", 32) == "....".repeat(7) + "new!"
   })
@@ -151,7 +174,9 @@ test "a copy that was chosen to lose doesn't lose to the winner's new disk" {
 test "a meeting that finds nothing to copy ends either copy's choice to discard" {
   with_two_mirrors(() => {
     expect operate("east", "DEMOTE web") == "OK"
-    for machine in ["east", "west"] { expect operate(machine, "DISCARD web blank:0") == "OK" }
+    for machine in ["east", "west"] {
+      expect operate(machine, "DISCARD web blank:0 blank:0") == "OK"
+    }
 
     expect operate("east", "SYNC web") == "OK same"
     for machine in ["east", "west"] {
@@ -170,7 +195,7 @@ test "a copy that has forgotten the last agreed turn is in conflict, whichever o
     }
 
     expect operate(caller, "SYNC web") == "ERR conflict"
-    expect operate("west", "DISCARD web {latest_version("west")}") == "OK"
+    expect operate("west", discard_request("west", "east")) == "OK"
     expect operate(caller, "SYNC web").ends_with("=8 copy=full")
     expect contents("west") == "aabb............"
     expect operate(caller, "SYNC web") == "OK same"
@@ -247,7 +272,7 @@ test "a copy whose disk is full can still hand over to the other" {
 test "a full disk stops only the requests that bring blocks" {
   with_two_mirrors(() => {
     fill_east_disk()
-    choice = "DISCARD web {latest_version("east")}"
+    choice = discard_request("east", "west")
     for request in ["DEMOTE web", choice, "KEEP web", "PROMOTE web", "CREATE mail 8 2"] {
       expect operate("east", request) == "OK"
     }

@@ -17,9 +17,9 @@ pub fn decide(server: Report, caller: Report) -> Plan? fails Refusal {
     does_no_harm(source, target) and lists_what_may_differ(plan, source, target)
   }
 
-  // A conflict stops, unless an operator has chosen exactly one copy to lose.
+  // A conflict stops, unless an operator has chosen exactly one copy to lose to the other.
   claim if not has_reached(server, caller) and not has_reached(caller, server) {
-    fails or server.discards != caller.discards
+    fails or is_chosen_loss(server, caller) or is_chosen_loss(caller, server)
   }
 
   // Nothing else stops a copy that does no harm.
@@ -65,10 +65,12 @@ spec fn does_no_harm(source: Report, target: Report) -> Bool {
     and (has_reached(source, target) or is_chosen_loss(source, target))
 }
 
-// An operator chose the target to lose, and copying the other way wouldn't have kept every write.
+// An operator chose the target to lose to this source, and copying the other way wouldn't have kept
+// every write.
 spec fn is_chosen_loss(source: Report, target: Report) -> Bool {
-  target.discards
-    and not source.discards
+  target.yields_to is some(winner)
+    and source.history.includes(winner)
+    and source.yields_to is none
     and not (lacks_no_block(target) and has_reached(target, source))
 }
 
@@ -111,9 +113,9 @@ fn choose_source(server: Report, caller: Report) -> Side {
 
 // Neither copy can replace the other without a loss.
 fn operators_choice(server: Report, caller: Report) -> Side {
-  match (server.discards, caller.discards) {
-    (false, true) if server.is_whole() => :server
-    (true, false) if caller.is_whole() => :caller
+  match (server.yields_to, caller.yields_to) {
+    (none, some(winner)) if server.is_whole() and server.history.includes(winner) => :server
+    (some(winner), none) if caller.is_whole() and caller.history.includes(winner) => :caller
     _ if server.is_whole() and caller.is_whole() => fail Refusal.conflict
     else => fail Refusal.half_repaired
   }

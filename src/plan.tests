@@ -71,20 +71,38 @@ test "an active copy isn't overwritten, and nor is one of another size" {
 }
 
 test "an operator's choice settles a conflict, and the loser's own changes are undone" {
-  expect outcome(ahead, "{forked} discards=true") == "server partial 1,3,6"
-  expect outcome("{ahead} discards=true", forked) == "caller partial 1,3,6"
-  expect outcome("{ahead} discards=true", "history=unrelated:1 changed=7") == "caller full 0-7"
-  expect outcome("{ahead} discards=true", "{forked} discards=true") == "conflict"
+  expect outcome(ahead, "{forked} discards=a:5") == "server partial 1,3,6"
+  expect outcome("{ahead} discards=b:5", forked) == "caller partial 1,3,6"
+  expect outcome("{ahead} discards=c:1", "history=c:1 changed=7") == "caller full 0-7"
+}
+
+test "a choice yields to any history that includes its winner" {
+  chosen = "{ahead} discards={each("b:3", "a:2", "blank:0")}"
+  expect outcome(chosen, forked) == "caller partial 1,3,6"
+  expect outcome(forked, chosen) == "server partial 1,3,6"
+}
+
+test "against any other history, the answer is as with no choice" {
+  loser = each(ahead, behind, "history=a:5 agreed=a:5 missing=3")
+  other = each(ahead, behind, forked, "{forked} missing=3", "")
+  chosen = "{loser} discards={each("b:6", "c:1", "blank:1")}"
+  expect outcome(chosen, other) == outcome(loser, other)
+  expect outcome(other, chosen) == outcome(other, loser)
+}
+
+test "two chosen copies in conflict stop, whatever they name" {
+  (ours, theirs) = (each("b:5", "c:1", "blank:0"), each("a:5", "c:1", "blank:0"))
+  expect outcome("{ahead} discards={ours}", "{forked} discards={theirs}") == "conflict"
 }
 
 test "a choice gives up nothing if there's no conflict" {
-  expect outcome("{ahead} discards=true", behind) == "server partial 1,3"
+  expect outcome("{ahead} discards=a:2", behind) == "server partial 1,3"
 }
 
 test "a half-repaired copy can be given up, but no choice makes it the source" {
   half = "history=a:5 agreed=a:5 missing=3"
-  expect outcome("{half} discards=true", behind) == "caller full 0-7"
-  expect outcome(half, "{behind} discards=true") == "half_repaired"
+  expect outcome("{half} discards=a:2", behind) == "caller full 0-7"
+  expect outcome(half, "{behind} discards=a:5") == "half_repaired"
 }
 
 test "no sign of a write in a report that's read is passed over" {

@@ -7,7 +7,7 @@ import ./shape { Shape }
 pub data Report {
   shape: Shape,
   is_active: Bool,
-  discards: Bool,  // whether an operator chose to give up its writes in a conflict
+  yields_to: Version?,  // the winner that an operator chose to give up its writes to
   history: History,
   agreed: Version,  // the latest version that the other copy is known to have reached
   changed: BitSet,  // the blocks that were written since then
@@ -59,7 +59,7 @@ pub fn Report.line(self) -> Text {
     "blocks={@shape.blocks}",
     "block_size={@shape.block_size}",
     "active={@is_active}",
-    "discards={@discards}",
+    "discards={choice_text(@yields_to)}",
     "history={@history}",
     "agreed={@agreed}",
     "changed={block_map.text(@changed)}",
@@ -70,15 +70,20 @@ pub fn Report.line(self) -> Text {
   fields.join(" ")
 }
 
+fn choice_text(yields_to: Version?) -> Text {
+  if yields_to is some(winner) { "{winner}" } else { "false" }
+}
+
 pub fn parse(words: [Str]) -> Report? {
   [blocks, block_size, active, discards, turns, agreed, changed, writing, missing] =
     words else return none
   size =
     try shape.parse(try blocks.strip_prefix("blocks="), try block_size.strip_prefix("block_size="))
+  choice = try discards.strip_prefix("discards=")
   report = Report {
     shape: size,
     is_active: try parse_bool(try active.strip_prefix("active=")),
-    discards: try parse_bool(try discards.strip_prefix("discards=")),
+    yields_to: if choice == "false" { none } else { try history.parse_version(choice) },
     history: try history.parse(try turns.strip_prefix("history=")),
     agreed: try history.parse_version(try agreed.strip_prefix("agreed=")),
     changed: try block_map.parse(try changed.strip_prefix("changed="), size.blocks),

@@ -3,6 +3,11 @@ const sample: Text = "blocks=8 block_size=2 active=true discards=false "
 
 expect parse(sample.words().list())?.line() == sample
 
+test "a choice reads back with its winner" {
+  line = sample.replace("active=true discards=false", "active=false discards=c:4")
+  expect parse(line.words().list())?.line() == line
+}
+
 test "a report that can't be true is malformed" {
   (right, wrong) = each(
     ("a:2,b:5", "a:5,b:5"),
@@ -15,6 +20,8 @@ test "a report that can't be true is malformed" {
     ("missing=-", ""),
     ("changed", "writing"),
     ("true", "yes"),
+    ("discards=false", "discards=true"),
+    ("discards=false", "discards=a"),
   )
   expect parse(sample.replace(right, wrong).words().list()) is none
 }

@@ -11,7 +11,7 @@ pub type Command =
   | promote
   | demote
   | sync
-  | discard(Version)
+  | discard(seen: Version, winner: Version)
   | keep
   | read(first: Size, size: Size)
   | write(first: Size, size: Size)
@@ -32,7 +32,8 @@ fn parse_command(verb: Str, arguments: [Str]) -> Command? {
     ("PROMOTE", []) => :promote
     ("DEMOTE", []) => :demote
     ("SYNC", []) => :sync
-    ("DISCARD", [version]) => :discard(try history.parse_version(version))
+    ("DISCARD", [seen, winner]) =>
+      :discard(try history.parse_version(seen), try history.parse_version(winner))
     ("KEEP", []) => :keep
     ("READ", [first, size]) => :read(try parse_size(first), try parse_size(size))
     ("WRITE", [first, size]) => :write(try parse_size(first), try parse_size(size))

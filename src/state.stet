@@ -84,8 +84,8 @@ pub fn State.promote(edit self, volume: Name, new_turn: TurnId) {
 
 pub fn State.demote(edit self, volume: Name) { @update(volume, mirror => mirror.demote()) }
 
-pub fn State.discard(edit self, volume: Name, seen: Version) {
-  @update(volume, mirror => mirror.discard(seen))
+pub fn State.discard(edit self, volume: Name, seen: Version, winner: Version) {
+  @update(volume, mirror => mirror.discard(seen, winner))
 }
 
 pub fn State.keep(edit self, volume: Name) { @update(volume, mirror => mirror.keep()) }
@@ -233,7 +233,7 @@ pub fn State.report(self, volume: Name) -> Report {
   claim if succeeds and @mirrors.row(volume) is some(stored) {
     result.shape == stored.shape
       and result.is_active == (stored.turn is not none)
-      and result.discards == stored.discards
+      and result.yields_to == stored.yields_to
       and result.history == stored.history
       and result.agreed == stored.agreed
       and identical(result.missing, stored.missing)
@@ -256,7 +256,7 @@ pub fn State.report(self, volume: Name) -> Report {
   Report {
     shape: mirror.shape,
     is_active: mirror.is_active(),
-    discards: mirror.discards,
+    yields_to: mirror.yields_to,
     history: mirror.history,
     agreed: mirror.agreed,
     changed: @changed_since(volume, mirror.agreed),

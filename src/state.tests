@@ -119,7 +119,7 @@ test "a batch's parts do what it does, and each erases little and lists what's l
   }
 
   target.demote("web")
-  target.discard("web", target.latest())
+  target.discard("web", target.latest(), source.latest())
   var link = Link(edit source, target, BitSet.new().complement(6))
   max_erased = each(1, 2, 6)
   parts = target.split_batch("web", source.next_batch(link.sender, 6), max_erased)
@@ -176,16 +176,21 @@ test "a delayed batch doesn't replace a write that the target took meanwhile" {
   expect target.contents() == "X....."
 }
 
-test "a delayed batch doesn't land once the choice to discard is taken back" {
+test "a delayed batch doesn't land once the choice to discard is taken back or replaced" {
   var (source, target) = ahead_and_behind()
   target.promote("web", "b")
   target.write(0, "X")
   target.demote("web")
-  target.discard("web", Version { turn: "b", write: 1 })
+  target.discard("web", target.latest(), source.latest())
   link = meet(edit source, target)
   delayed = source.next_batch(link.sender, 2)
 
-  target.keep("web")
+  if each(true, false) {
+    target.keep("web")
+  } else {
+    target.discard("web", target.latest(), Version { turn: "c", write: 1 })
+  }
+
   expect target.take_batch(link.receiver, delayed) fails :conflict
   expect target.contents() == "X....."
 }
@@ -213,7 +218,7 @@ test "a repair leaves no changed blocks, crash regions or choice behind on eithe
   for _ in 0..3 { west.write_now("web", Region { first: 4, end: 6 }, 4, "X") }
   east.write_now("web", Region { first: 0, end: 2 }, 0, "Y")
   west.demote("web")
-  west.discard("web", Version { turn: "b", write: 3 })
+  west.discard("web", west.latest(), east.latest())
 
   var link = meet(edit east, west)
   for _ in 0..3 { link.send_two_blocks(edit east, edit west) }
@@ -265,16 +270,16 @@ fn State.add_crashed_volume(edit self, volume: Name) {
   @write_now(volume, Region { first: 3, end: 6 }, 3, "XY")
 }
 
-test "the store refuses a change that drops a write, unless an operator chose that" {
+test "the store refuses a change that drops a write, unless it's for the chosen winner" {
   var (before, _) = ahead_and_behind()
-  was_chosen = each(false, true)
+  choice: Version? = each(none, some(history.blank), some(Version { turn: "b", write: 1 }))
   before.demote("web")
-  if was_chosen { before.discard("web", Version { turn: "a", write: 1 }) }
+  if choice is some(winner) { before.discard("web", before.latest(), winner) }
 
   var after = copy before, tx = saved_state.fake_tx("", Moment.epoch())
   after.mirrors.put("web", new_copy().mirror("web"))
   saved_state.run_rules(before, after, edit tx)
-  expect (tx.broken_rule is none) == was_chosen
+  expect (tx.broken_rule is none) == (choice == history.blank)
 }
 
 test "a report reads back, however many turns came before and after the last agreement" {
@@ -354,7 +359,7 @@ type Story { machines: List<Machine>, backups: List<Machine>, meetings: List<Mee
 fn Story.give_up(edit self, at: Int) {
   winner = copy @machines[1 - at]
   edit loser = @machines[at]
-  loser.state.discard("web", loser.state.latest())
+  loser.state.discard("web", loser.state.latest(), winner.state.latest())
   loser.given_up_to = winner.log
 }
 

@@ -6,7 +6,9 @@ pub State is saved_state.Stored {
   fn rules(before: State, after: State, edit tx: saved_state.Tx) {
     keeps_writes = after.mirrors.all_changes(before.mirrors, (_, was, now) => {
       earlier = was else return true
-      now is some(later) and (later.history.includes(earlier.history.latest()) or earlier.discards)
+      later = now else return false
+      later.history.includes(earlier.history.latest())
+        or (earlier.yields_to is some(winner) and later.history.includes(winner))
     })
 
     kept = tx.keeps_rule("a history loses a write only by an operator's choice", keeps_writes)

@@ -69,9 +69,11 @@ fn respond(edit connection: listener.Connection, settings: Settings, role: Role,
     :promote => save(edit connection, (state, tx) => state.promote(volume, tx.new_id()))
     :demote => save(edit connection, (state, _) => state.demote(volume))
     :sync => sync(edit connection, volume, settings)
-    :discard(seen) => save(edit connection, (state, tx) => {
-      state.discard(volume, seen)
-      tx.log_after_commit("an operator chose to discard volume {volume} at version {seen}")
+    :discard(seen, winner) => save(edit connection, (state, tx) => {
+      state.discard(volume, seen, winner)
+      tx.log_after_commit(
+        "an operator chose to discard volume {volume} at version {seen} for {winner}"
+      )
     })
     :keep => save(edit connection, (state, _) => state.keep(volume))
     :read(first, size) => live.serve_read(edit connection, volume, first, size)

@@ -126,7 +126,7 @@ def longest_report_gets_its_plan(east, west):
         f"OK source=caller copy=partial blocks={ranges}",
     )
     Connection(west.port, "peer").expect(
-        f"MEET ragged blocks={MAX_BLOCKS} block_size=512 active=false discards=true"
+        f"MEET ragged blocks={MAX_BLOCKS} block_size=512 active=false discards={'w' * 32}:{1 << 62}"
         f" history={LONGEST_HISTORY} agreed=blank:0 changed={ranges} writing={ranges} missing={ranges}",
         f"OK source=server copy=partial blocks={ranges}",
     )
@@ -150,7 +150,7 @@ def small_machine_erases_more_discarded_blocks_than_it_could_hold(east, west):
     west.operator.expect("PROMOTE lost")
     west.write("lost", 0, os.urandom(4 * MIB) * 80)
     west.operator.expect("DEMOTE lost")
-    west.operator.expect(f"DISCARD lost {west.status('lost')['history']}")
+    west.operator.expect(f"DISCARD lost {west.status('lost')['history']} {east.status('lost')['history']}")
     east.operator.expect("SYNC lost", "OK sent=641 copy=partial")
     assert west.read("lost", 632, 4 * MIB) == bytes(4 * MIB)
 
@@ -162,7 +162,7 @@ def small_machine_takes_the_largest_batch_of_zeros_from_any_caller(east, west):
         west.operator.expect(f"PROMOTE {volume}")
         west.write(volume, 0, os.urandom(size) * written)
         west.operator.expect(f"DEMOTE {volume}")
-        west.operator.expect(f"DISCARD {volume} {west.status(volume)['history']}")
+        west.operator.expect(f"DISCARD {volume} {west.status(volume)['history']} a:1")
 
         peer = Connection(west.port, "peer")
         peer.expect(

@@ -8,17 +8,16 @@ with scenarios
 const token_ending = "-0123456789abcdef"
 
 // The server sends two blocks at a time.
-fn start_server(machine: Str, peer: Str) {
+fn command_line(peer: Str) -> Text {
   tokens = ["operator", "client", "peer"].map(role => "{role}:{role}{token_ending}").join(",")
-  variables = "TOKENS={tokens} PEER_TOKEN=peer{token_ending}"
-  host(machine).start_service("{variables} --listen 0.0.0.0:8090 --peer {peer} --batch 2")
+  "TOKENS={tokens} PEER_TOKEN=peer{token_ending} --listen 0.0.0.0:8090 --peer {peer}:8090 --batch 2"
 }
 
 // Both have the volume "web", and east is active.
 fn with_volume(blocks: Int, block_size: Int, scenario: fn()) {
   scenarios.run(program.main, autostart: false, () => {
     for (machine, other) in [("east", "west"), ("west", "east")] {
-      start_server(machine, "{other}:8090")
+      host(machine).start_service(command_line(other))
       expect operate(machine, "CREATE web {blocks} {block_size}") == "OK"
     }
 
@@ -199,6 +198,22 @@ test "a copy that has forgotten the last agreed turn is in conflict, whichever o
     expect operate(caller, "SYNC web").ends_with("=8 copy=full")
     expect contents("west") == "aabb............"
     expect operate(caller, "SYNC web") == "OK same"
+  })
+}
+
+test "a server whose peer is itself says so, and keeps its changed blocks" {
+  with_synced_mirrors(() => {
+    host("east").kill()
+    _ = host("east").start_command(command_line(each("east", "127.0.0.1")))
+    wait(1s)
+    expect operate("east", "PROMOTE web") == "OK" and write("east", 2, "self") == "OK"
+    report = operate("east", "STATUS web")
+    expect operate("east", "SYNC web") == "ERR self_peer"
+    expect operate("east", "STATUS web") == report and report.contains(" changed=2 ")
+
+    host("east").kill()
+    host("east").start()
+    expect operate("east", "SYNC web") == "OK sent=1 copy=partial"
   })
 }
 

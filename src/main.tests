@@ -563,6 +563,21 @@ test "a caller that crashed or is half-repaired doesn't believe that the copies 
   })
 }
 
+test "whatever state a copy is in, a call that's relayed back to its server changes nothing" {
+  with_calling_server(() => {
+    list_block_3_as(each("changed", "writing", "missing"))
+    interrupt(each(:promote, :demote, :discard))
+    report = send("operator", "STATUS web")
+
+    // The relay passes on what it's sent, over a connection of its own.
+    listen_at("called", 9000)
+    expect send("operator", "SYNC web") == "" and receive("called") == "AUTH secret"
+    answer = send("peer", send("called", "OK peer"))
+    expect send("called", answer) == "" and receive("operator") == "ERR self_peer"
+    expect send("operator", "STATUS web") == report
+  })
+}
+
 test "the source keeps its map until the target confirms a batch" {
   with_calling_server(() => {
     (answer, reply) = each(("ERR active", "ERR active"), ("OK but", "ERR peer_failed"))

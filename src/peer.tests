@@ -217,6 +217,20 @@ test "a server whose peer is itself says so, and keeps its changed blocks" {
   })
 }
 
+test "a server that starts from a copy of the other's data is a different server" {
+  with_synced_mirrors(() => {
+    for machine in ["east", "west"] { host(machine).send_sigterm() }
+    files = host("east").edit_disk(disk => copy disk.files)
+    host("west").edit_disk(disk => {
+      disk = system.FakeDisk.new()
+      disk.files = files
+    })
+
+    for machine in ["east", "west"] { host(machine).start() }
+    for machine in ["east", "west"] { expect operate(machine, "SYNC web") == "OK same" }
+  })
+}
+
 test "both mirrors can call at once while a client writes" {
   with_two_mirrors(() => {
     expect write("east", 0, "aabbccdd") == "OK"

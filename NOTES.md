@@ -2,7 +2,6 @@
 
 ## Open questions about the spec
 - **Should live writes be slowed so that a repair can finish?** Here they aren't. Clients that keep rewriting more than a batch, as fast as batches cross, keep the standby half-repaired until they ease off.
-- **Should a server notice that `--peer` is itself?** Here it can't, since a report doesn't say whose it is. Every `SYNC` then says `OK same`, though nothing is mirrored. Noticing would add a field to the protocol.
 
 ## Rules that must always hold
 1. If both copies accepted writes since they last agreed, nothing is overwritten without an explicit choice.
@@ -16,6 +15,7 @@
 9. Repairs between the two copies never leave both half-repaired.
 10. A write lands only in the turn that it began in.
 11. A copy's writes are given up only to the winner that the operator named, or a later state of it.
+12. A server never takes itself for the other copy.
 
 ## Other rules
 - Only the source takes writes during a repair. An active copy is never repaired, and a half-repaired one takes no reads or writes.
@@ -30,6 +30,7 @@
 - A history keeps its latest 256 turns. A copy that's further behind than that counts as being in conflict, and a winner that's as old has to be named again.
 - Write numbers stop at 2^62, which only a caller's made-up history could reach. A write after that gets `ERR too_many`.
 - `SYNC` gets `ERR peer_failed` if the peer's plan leaves out a block that this copy reported, or if the peer answers `OK same` though this copy has crash regions or missing blocks.
+- A server that calls itself with a `PEER_TOKEN` that it doesn't accept gets no further than `AUTH`, so its `SYNC` says `ERR peer_failed`.
 - If two meetings repair a copy at once, the first batch to land wins, and the other meeting gets `ERR stale`. If two meetings plan opposite repairs, a copy that has become a source refuses the other plan as stale too. `SYNC` meets up to three times before it says so, and counts only its last meeting's blocks.
 - A full disk refuses writes and arriving batches, and other requests use the room that the store holds back. A source with no room at all still finishes a repair, though its own `SYNC` then says `ERR down`. One whose disk fails to sync begins no repair.
 - Batches sweep the volume, so busy blocks don't hold up the others. A repair finishes once all that's left fits in one batch.

@@ -77,6 +77,8 @@ Any program with a peer's token can be the caller. It presents its report:
 
 A report is malformed if its history goes past `agreed` and it lists no block, or if its history ends there and `changed` has a block that's in neither `writing` nor `missing`.
 
+A caller may end the line with `server=` and an id. A mirror sends one that it makes at random each time it starts. If its own comes back, by whatever address or relay, the `MEET` and the `SYNC` get `ERR self_peer`, and nothing changes. A build from before this field can't read it, so until both mirrors are upgraded, send `SYNC` to the older one.
+
 The server answers `OK same`, an `ERR`, or a plan. The source is the whole copy whose history includes the other's latest version. The copy is partial, of the blocks that either report lists, if each history includes the other's agreed version. Otherwise it's full, as for a new disk or an old backup.
 
     OK source=caller copy=partial blocks=1,3,6-7
@@ -96,6 +98,7 @@ These are about the decision and about what a server stores. They take the other
 - **No block changes unnoticed.** In every change to the store, a block changes only if its volume is active and counts a write, which marks the block as changed, or is on standby and counts a batch. That mark stays until the volume's agreed version reaches it or the volume takes a batch. So does a crash region, unless the volume takes a write. Only a batch changes the list of missing blocks.
 - **The right bytes.** Each piece of a write puts its bytes in its own blocks and no others, and a read returns the stored bytes. A batch has the source's bytes, and the target saves each block in its place. If every block that differed was in the plan or among the batch's new writes, every block that still differs is listed as missing, so the copies are the same once none is.
 - **A true report.** Its size, history, agreed version, missing blocks, choice and whether it's active are the stored ones. Gathering its `changed` and `writing`, and that the other mirror accepts it, are only tested.
+- **No meeting with itself.** A server meets no caller whose id it reads as its own. That its own calls carry that id is only tested.
 - **Turns and choices.** A server doesn't listen until it has ended every volume's turn. Only an operator's request can promote a copy or choose one to lose, and only a client's can write.
 
 The rule that a history loses a write only by a choice is also checked after every change.

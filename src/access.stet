@@ -35,6 +35,6 @@ pub table may_run(role: Role, command: Command) -> Bool {
   :operator | :promote or :demote         => true
   :operator | :discard(_, _) or :keep     => true
   :client   | :read(_, _) or :write(_, _) => true
-  :peer     | :meet(_)                    => true
+  :peer     | :meet(_, _)                 => true
   _         | _                           => false
 }

@@ -3,6 +3,7 @@
 // Keeps one copy of each mirrored volume, in the folder that DATA names. TOKENS lists who may
 // connect, and PEER_TOKEN is what this server shows the other mirror.
 import cli
+import codec
 import net
 import settings
 import system
@@ -58,6 +59,8 @@ pub fn main() {
     tokens: access.read_tokens(),
     batch: options.batch,
     peer: options.peer.map(address => Peer(address)),
+    // This isn't saved, since a server that starts from a copy of the data is a different one.
+    server_id: codec.hex(Random.bytes(16)),
   }
 
   with saved_state.Store = saved_state_disk.open(database) {

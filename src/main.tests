@@ -517,7 +517,8 @@ fn start_sync() {
   listen_at("called", 9000)
   expect send("operator", "SYNC web") == ""
   expect receive("called") == "AUTH secret"
-  expect send("called", "OK peer") == send("client", "STATUS web").replace("OK", "MEET web")
+  (report, id) = send("called", "OK peer").cut_text(" server=")
+  expect report == send("client", "STATUS web").replace("OK", "MEET web") and id?.size == 32
 }
 
 // Returns what the server sends after that answer.
@@ -572,7 +573,8 @@ test "whatever state a copy is in, a call that's relayed back to its server chan
     // The relay passes on what it's sent, over a connection of its own.
     listen_at("called", 9000)
     expect send("operator", "SYNC web") == "" and receive("called") == "AUTH secret"
-    answer = send("peer", send("called", "OK peer"))
+    sign_in("peer-relay")
+    answer = send("peer-relay", send("called", "OK peer"))
     expect send("called", answer) == "" and receive("operator") == "ERR self_peer"
     expect send("operator", "STATUS web") == report
   })

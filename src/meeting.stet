@@ -63,11 +63,16 @@ pub fn answer(
 pub type Outcome = same | sent(blocks: Int, scope: Scope) | received(blocks: Int, scope: Scope)
 
 // Sends a MEET to the other mirror, and sees its plan through.
-pub fn call(edit connection: listener.Connection, volume: Name, limit: BatchLimit) -> Outcome {
+pub fn call(
+  edit connection: listener.Connection,
+  volume: Name,
+  limit: BatchLimit,
+  own_id: Str,
+) -> Outcome {
   claim if succeeds { has_recorded_meeting() }
 
   own = OwnCopy(volume)
-  connection.send("MEET {volume} {own.report.line()}\n")
+  connection.send("MEET {volume} {own.report.line()} server={own_id}\n")
   reply = read_message(edit connection, "OK")
   if reply == "same" {
     if not own.report.is_intact() { fail Refusal.malformed }

@@ -21,15 +21,15 @@ pub fn Peer.new(address: settings.Peer) -> Peer {
 
 // A plan goes stale if a batch from another meeting lands first, such as one that a slow disk was
 // still saving when its connection broke. The mirrors then meet again, and go on from there.
-pub fn Peer.sync(self, volume: Name, limit: BatchLimit) -> meeting.Outcome {
+pub fn Peer.sync(self, volume: Name, limit: BatchLimit, own_id: Str) -> meeting.Outcome {
   for _ in 1..max_meetings {
-    return @meet(volume, limit) catch Refusal(:stale) { continue }
+    return @meet(volume, limit, own_id) catch Refusal(:stale) { continue }
   }
 
-  @meet(volume, limit)
+  @meet(volume, limit, own_id)
 }
 
-fn Peer.meet(self, volume: Name, limit: BatchLimit) -> meeting.Outcome {
+fn Peer.meet(self, volume: Name, limit: BatchLimit, own_id: Str) -> meeting.Outcome {
   socket = tasks.limit_waits(
     connect_timeout,
     () => net.connect(@address.host, @address.port),
@@ -42,7 +42,7 @@ fn Peer.meet(self, volume: Name, limit: BatchLimit) -> meeting.Outcome {
   {
     connection.send("AUTH {@token.expose()}\n")
     if meeting.read_message(edit connection, "OK") != "peer" { fail Refusal.denied }
-    meeting.call(edit connection, volume, limit)
+    meeting.call(edit connection, volume, limit, own_id)
   } catch e {
     // These are about the peer's connection, and mustn't be taken for the operator's.
     match e {

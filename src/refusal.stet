@@ -15,5 +15,6 @@ pub type Refusal =
   | active  // The copy that would be overwritten is taking writes.
   | stale  // The copy has changed since the plan or the choice was made.
   | no_peer  // The server was started without --peer.
+  | self_peer  // The call to the other mirror came back to the server that made it.
   | peer_failed  // The call to the other mirror failed, perhaps partway. The log says why.
   | down  // The server is overloaded or its disk failed. A change may still have been saved.

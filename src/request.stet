@@ -15,7 +15,7 @@ pub type Command =
   | keep
   | read(first: Size, size: Size)
   | write(first: Size, size: Size)
-  | meet(Report)
+  | meet(caller: Report, caller_id: Text?)
 
 pub data Request { volume: Name, command: Command }
 
@@ -37,8 +37,16 @@ fn parse_command(verb: Str, arguments: [Str]) -> Command? {
     ("KEEP", []) => :keep
     ("READ", [first, size]) => :read(try parse_size(first), try parse_size(size))
     ("WRITE", [first, size]) => :write(try parse_size(first), try parse_size(size))
-    ("MEET", _) => :meet(try report.parse(arguments))
+    ("MEET", _) => parse_meet(arguments)
     else => none
+  }
+}
+
+// The caller's id may follow its report.
+fn parse_meet(arguments: [Str]) -> Command? {
+  match (try arguments.last()).strip_prefix("server=") {
+    some(id) => :meet(try report.parse(arguments[..arguments.size - 1]), id)
+    none => :meet(try report.parse(arguments), none)
   }
 }
 

@@ -16,7 +16,7 @@ import ./request { Request }
 import ./shape { BatchLimit, Name }
 import ./state { change_records, database, State }
 
-pub data Settings { tokens: config.Tokens, batch: BatchLimit, peer: Peer? }
+pub data Settings { tokens: config.Tokens, batch: BatchLimit, peer: Peer?, server_id: Text }
 
 pub const options: listener.Options = listener.Options { idle_timeout: 5m, shutdown_timeout: 4s }
 
@@ -57,6 +57,13 @@ fn respond(edit connection: listener.Connection, settings: Settings, role: Role,
   claim before Mirror.count_write { role is :client }
   claim before Mirror.take_batch { role is not :client }
 
+  // A server never meets a caller that has its own id.
+  claim before meeting.answer {
+    every request.parse(_) returned parsed {
+      not (parsed?.command is some(:meet(_, some(id))) and id == settings.server_id)
+    }
+  }
+
   Request { volume, command } = request.parse(line) else fail Refusal.malformed
   if not access.may_run(role, command) { fail Refusal.denied }
   match command {
@@ -78,7 +85,10 @@ fn respond(edit connection: listener.Connection, settings: Settings, role: Role,
     :keep => save(edit connection, (state, _) => state.keep(volume))
     :read(first, size) => live.serve_read(edit connection, volume, first, size)
     :write(first, size) => live.serve_write(edit connection, volume, first, size, settings.batch)
-    :meet(caller) => meeting.answer(edit connection, volume, caller, settings.batch)
+    :meet(caller, caller_id) => {
+      if caller_id == settings.server_id { fail Refusal.self_peer }
+      meeting.answer(edit connection, volume, caller, settings.batch)
+    }
   }
 }
 
@@ -90,7 +100,7 @@ fn save(edit connection: listener.Connection, change: saved_state.Edit<State, ()
 fn sync(edit connection: listener.Connection, volume: Name, settings: Settings) {
   other = settings.peer else fail Refusal.no_peer
   connection.flush()  // Earlier replies shouldn't wait for a long repair.
-  connection.send(match other.sync(volume, settings.batch) {
+  connection.send(match other.sync(volume, settings.batch, settings.server_id) {
     :same => "OK same\n"
     :sent(blocks, scope) => "OK sent={blocks} copy={scope.name}\n"
     :received(blocks, scope) => "OK received={blocks} copy={scope.name}\n"

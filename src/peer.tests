@@ -324,14 +324,15 @@ test "a source with no room at all still finishes a repair" {
   })
 }
 
-test "a source whose syncs fail leaves the target as it was" {
-  with_two_mirrors(() => {
-    expect write("east", 0, "aabbccddeeff") == "OK"
+test "a source whose syncs fail still hands over its writes" {
+  with_synced_mirrors(() => {
+    for block in 0..6 { expect write("east", block, "east") == "OK" }
     host("east").set_disk_fault(:error)
-    expect write("east", 7, "XX") == "ERR down"
+    expect write("east", 7, "lost") == "ERR down"
 
-    (caller, reply) = each(("east", "ERR down"), ("west", "ERR peer_failed"))
+    (caller, reply) = each(("east", "ERR down"), ("west", "OK received=6 copy=partial"))
     expect operate(caller, "SYNC web") == reply
-    expect contents("west") == "................"
+    expect contents("west", 32) == "east".repeat(6) + "basebase"
+    expect operate("west", "PROMOTE web") == "OK"
   })
 }

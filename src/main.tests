@@ -1,8 +1,8 @@
 // These tests run the real main on a simulated network, disk and clock.
 import tasks
 import server/scenarios {
-  checkpoint, close, connect_to, listen_at, power_loss, run_command, send_sigterm, set_disk_fault,
-  start, wait, write_bytes,
+  checkpoint, close, connect_to, kill, listen_at, power_loss, run_command, send_sigterm,
+  set_disk_fault, start, wait, write_bytes,
 }
 
 with scenarios
@@ -660,5 +660,41 @@ test "two crashed copies that call each other at once don't both end up half-rep
     expect send("called", "OK source=server copy=partial blocks=1-5") == ""
     expect send_batch("{history} changed=- blocks=1-2", "aabb", "called") == ""
     expect contents() == "..aabb.........."
+  })
+}
+
+test "whatever the disk does while opposite repairs begin, a copy isn't both source and target" {
+  with_calling_server(() => {
+    create_active_volume()
+    expect send("client", "WRITE web 1 10\naabb") == ""
+    crash_and_restart()
+    history = "history={status("history")}"
+
+    // This copy is the target of the meeting that it answers, and the source of the one it calls.
+    start_sync()
+    expect meet("{history} agreed=blank:0 changed=1-2 writing=- missing=-")
+      == "OK source=caller copy=partial blocks=1-5"
+    var steps = [
+      ("peer", "BATCH {history} changed=- blocks=1-2 zeros=-\naabb"),
+      ("called", "OK source=caller copy=partial blocks=1-5\n"),
+    ]
+    if each(false, true) { steps.reverse() }
+
+    var replies = ""
+    for (connection, message) in steps {
+      set_disk_fault(each(:ok, :error, :full, :slow(3s)), optional: true)
+      replies += write_bytes(connection, message, 1s).bytes().utf8_lossy()
+    }
+
+    wait(10s)
+    replies += receive("called")
+
+    // Unlike a power failure, this keeps what was written and not synced.
+    kill()
+    set_disk_fault(:ok)
+    start([])
+    sign_everyone_in()
+    if replies.contains("BATCH") { expect contents() == "..aabb.........." }
+    if steps[0].0 == "called" { expect replies.contains("BATCH") }
   })
 }

@@ -336,3 +336,35 @@ test "a source whose syncs fail still hands over its writes" {
     expect operate("west", "PROMOTE web") == "OK"
   })
 }
+
+test "however and whenever a source's disk stops saving, the repair finishes" {
+  with_two_mirrors(() => {
+    expect write("east", 0, "aabbccddeeff") == "OK"
+    expect operate("east", each("PROMOTE web", "DEMOTE web")) == "OK"
+    host("east").set_disk_fault(each(:full, :error))
+    is_noticed_first = each(false, true)
+    if is_noticed_first { expect operate("east", "CREATE mail 8 2") == "ERR down" }
+    wait(each(0s, 2m))
+
+    (caller, reply) = each(("east", "ERR down"), ("west", "OK received=6 copy=partial"))
+    expect operate(caller, "SYNC web") == reply
+    expect contents("west") == "aabbccddeeff...."
+  })
+}
+
+test "a batch that once failed to sync doesn't stop a copy from handing over later writes" {
+  with_two_mirrors(() => {
+    expect write("east", 0, "aabbcc") == "OK"
+    host("west").set_disk_fault(:error)
+    expect operate("west", "SYNC web") == "ERR down"
+    host("west").set_disk_fault(:ok)
+    expect operate("west", "SYNC web") == "OK received=3 copy=partial"
+
+    expect operate("east", "DEMOTE web") == "OK" and operate("west", "PROMOTE web") == "OK"
+    expect write("west", 5, "XXYYZZ") == "OK"
+    host("west").set_disk_fault(:error)
+    expect write("west", 0, "--") == "ERR down"
+    expect operate("east", "SYNC web") == "OK received=3 copy=partial"
+    expect contents("east") == "aabbcc....XXYYZZ"
+  })
+}

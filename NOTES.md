@@ -32,5 +32,6 @@
 - `SYNC` gets `ERR peer_failed` if the peer's plan leaves out a block that this copy reported, or if the peer answers `OK same` though this copy has crash regions or missing blocks.
 - A server that calls itself with a `PEER_TOKEN` that it doesn't accept gets no further than `AUTH`, so its `SYNC` says `ERR peer_failed`.
 - If two meetings repair a copy at once, the first batch to land wins, and the other meeting gets `ERR stale`. If two meetings plan opposite repairs, a copy that has become a source refuses the other plan as stale too. `SYNC` meets up to three times before it says so, and counts only its last meeting's blocks.
-- A full disk refuses writes and arriving batches, and other requests use the room that the store holds back. A source with no room at all still finishes a repair, though its own `SYNC` then says `ERR down`. One whose disk fails to sync begins no repair.
+- A full disk refuses writes and arriving batches, and other requests use the room that the store holds back. A source with no room at all, or whose disk fails to sync, still finishes a repair, though its own `SYNC` then says `ERR down`.
+- Such a source begins no repair if the last batch or write that it tried to save on that volume was a batch that may have reached the disk. A restart could find it half-repaired.
 - Batches sweep the volume, so busy blocks don't hold up the others. A repair finishes once all that's left fits in one batch.

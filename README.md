@@ -92,7 +92,7 @@ A batch is read at one moment, and `history` is the source's at that moment. `ch
 ## What's proved
 These are about the decision and about what a server stores. They take the other mirror's report and batches at their word, and assume that Stet's store keeps the rows that it's given.
 - **No loss without a choice.** No plan overwrites a copy whose latest write the source's history lacks, unless that copy alone was chosen to lose, and the source's history includes the winner that was named. No change to the store drops a copy's latest write from its history, unless the new history includes that winner. A choice names the current version, can't stand while the copy is active, outlasts a refused batch, and ends with the first that lands.
-- **No repair over a newer write.** An active copy takes no batch. Nor does one whose version or count of batches has moved since the meeting last saw it, and every write and every batch moves one of those. Nor does one that has become a source since then. The only batch that can take a copy back in time is one that an operator's choice allows.
+- **No repair over a newer write.** An active copy takes no batch. Nor does one whose version or count of batches has moved since the meeting last saw it, and every write and every batch moves one of those. No batch is let in if its copy has been a source more times than the meeting saw, and a copy is counted as one before it reads a batch. The only batch that can take a copy back in time is one that an operator's choice allows.
 - **No half-repaired source.** A copy that lists missing blocks is never a plan's source, and is never active. No batch and no read comes from it. A block that's planned, or that the source says it rewrote, stays listed until a batch brings it.
 - **The right blocks.** A partial plan has exactly the blocks that the two reports list, and a full one has them all. The decision doesn't stop for an operator if a whole copy can replace a standby of its size without a loss. It finds nothing to copy exactly when the copies are of one size, each has the other's latest write, and neither lists a crash region or a missing block. Neither side begins a repair that leaves out a block of its own report.
 - **No block changes unnoticed.** In every change to the store, a block changes only if its volume is active and counts a write, which marks the block as changed, or is on standby and counts a batch. That mark stays until the volume's agreed version reaches it or the volume takes a batch. So does a crash region, unless the volume takes a write. Only a batch changes the list of missing blocks.
@@ -107,7 +107,8 @@ The rule that a history loses a write only by a choice is also checked after eve
 - That a report or a batch gathers every marked block, that a report gathers every crash region, and that the two reports then list every block that differs. So it's only tested that a whole repair leaves the same bytes in both copies. Random stories of writes, conflicts, delayed batches and restored backups are checked against a model.
 - That a source moves its agreed version only as far as the target confirms, that a write in the middle of a meeting still crosses, and that a meeting which succeeds ends a choice on both copies.
 - That a meeting puts the proved steps together rightly, and that a batch which is saved in several steps has the same effect.
-- That a repair ends, even with busy blocks or a full disk at the source, and that overlapping meetings never leave both copies half-repaired.
+- That a repair ends, even with busy blocks, or a source whose disk is full or fails to sync.
+- That overlapping meetings never leave both copies half-repaired, even if a batch is still being saved, or has failed to sync, when its copy becomes a source.
 - That a write's pieces add up to the write, and land only in the turn that it began in.
 - That reports, plans and batches read back from their text.
 - That confirmed writes and batches survive crashes, power cuts and disk faults, and that repairs resume. One and two servers are run under simulated faults.
@@ -124,3 +125,4 @@ The rule that a history loses a write only by a choice is also checked after eve
 | store_rules | What every change to those tables is proved to follow |
 | request, access, talk, live | A connection, and its commands |
 | meeting, peer | The conversation between mirrors |
+| direction | What keeps two repairs from going opposite ways |

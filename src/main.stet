@@ -12,6 +12,7 @@ import server/listener
 import server/saved_state
 import server/saved_state_disk
 import ./access
+import ./direction { Directions }
 import ./peer { Peer }
 import ./shape { BatchLimit, max_batch_blocks }
 import ./state { change_records, database }
@@ -22,6 +23,9 @@ import ./mirror
 claim never uses mirror.Mirror.discard except [talk.respond]
 claim never uses mirror.Mirror.promote except [talk.respond]
 claim never uses mirror.Mirror.count_write except [talk.respond]
+
+// No batch gets past the check that its copy hasn't become a source.
+claim never uses mirror.Mirror.take_batch except [direction.take_batch]
 
 data Options is cli.Cli {
   listen: net.Address,                   // where clients and the other mirror connect
@@ -63,7 +67,7 @@ pub fn main() {
     server_id: codec.hex(Random.bytes(16)),
   }
 
-  with saved_state.Store = saved_state_disk.open(database) {
+  with saved_state.Store = saved_state_disk.open(database), Directions = direction.new() {
     database.upkeep().run(() => serve(options.listen, talk_settings))
   }
 }

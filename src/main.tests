@@ -663,21 +663,26 @@ test "two crashed copies that call each other at once don't both end up half-rep
   })
 }
 
+// Plans two repairs between equal copies, and returns the connection and the message that begin
+// each. This copy is the target of the first, and the source of the second.
+fn plan_opposite_repairs() -> [(Text, Text); 2] {
+  create_active_volume()
+  expect send("client", "WRITE web 1 10\naabb") == ""
+  crash_and_restart()
+  history = "history={status("history")}"
+
+  start_sync()
+  expect meet("{history} agreed=blank:0 changed=1-2 writing=- missing=-")
+    == "OK source=caller copy=partial blocks=1-5"
+  [
+    ("peer", "BATCH {history} changed=- blocks=1-2 zeros=-\naabb"),
+    ("called", "OK source=caller copy=partial blocks=1-5\n"),
+  ]
+}
+
 test "whatever the disk does while opposite repairs begin, a copy isn't both source and target" {
   with_calling_server(() => {
-    create_active_volume()
-    expect send("client", "WRITE web 1 10\naabb") == ""
-    crash_and_restart()
-    history = "history={status("history")}"
-
-    // This copy is the target of the meeting that it answers, and the source of the one it calls.
-    start_sync()
-    expect meet("{history} agreed=blank:0 changed=1-2 writing=- missing=-")
-      == "OK source=caller copy=partial blocks=1-5"
-    var steps = [
-      ("peer", "BATCH {history} changed=- blocks=1-2 zeros=-\naabb"),
-      ("called", "OK source=caller copy=partial blocks=1-5\n"),
-    ]
+    var steps = plan_opposite_repairs()
     if each(false, true) { steps.reverse() }
 
     var replies = ""
@@ -696,5 +701,24 @@ test "whatever the disk does while opposite repairs begin, a copy isn't both sou
     sign_everyone_in()
     if replies.contains("BATCH") { expect contents() == "..aabb.........." }
     if steps[0].0 == "called" { expect replies.contains("BATCH") }
+  })
+}
+
+test "a source whose syncs fail refuses only while its disk may hold a batch that failed" {
+  with_calling_server(() => {
+    [as_target, as_source] = plan_opposite_repairs()
+    set_disk_fault(:error)
+
+    // Once the store knows of the fault, it doesn't write the batch at all.
+    (is_noticed_first, is_mended) = (each(false, true), each(false, true))
+    if is_noticed_first {
+      sign_in("operator-2")
+      expect send("operator-2", "CREATE mail 8 2") == "ERR down"
+    }
+
+    expect send(as_target.0, as_target.1) == "ERR down"
+    if is_mended { set_disk_fault(:ok) }
+    wait(5s)
+    expect send(as_source.0, as_source.1).starts_with("BATCH") == (is_noticed_first or is_mended)
   })
 }

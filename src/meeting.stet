@@ -3,23 +3,30 @@
 import bitset { BitSet }
 import error
 import server/listener
-import server/rules
 import server/store
-import ./batch { Batch }
+import ./batch
+import ./direction
 import ./history { Version }
+import ./mirror { Mark }
 import ./plan { Plan, Scope }
 import ./refusal { Refusal }
 import ./report { Report }
 import ./shape { BatchLimit, max_batch_bytes, max_erased_bytes, Name }
-import ./state { change_records, database, Receiver, Standing, State }
+import ./state { change_records, database, Receiver, State }
 
 // This server's copy, as it was when the meeting began.
-type OwnCopy { volume: Name, report: Report, standing: Standing }
-  claim @standing.mark.version == @report.history.latest()
+type OwnCopy { volume: Name, report: Report, mark: Mark, times_as_source: Int }
+  claim @mark.version == @report.history.latest()
 
 fn OwnCopy.new(volume: Name) -> OwnCopy {
+  times_as_source = direction.times_as_source(volume)
   store.read_state(database.state(), state => {
-    OwnCopy { volume, report: state.report(volume), standing: state.standing(volume) }
+    OwnCopy {
+      volume,
+      report: state.report(volume),
+      mark: state.mirror(volume).mark(),
+      times_as_source,
+    }
   })
 }
 
@@ -96,9 +103,10 @@ fn send_batches(
   limit: BatchLimit,
 ) -> Int {
   proved require own.is_covered_by(planned)
+  claim before State.next_batch { direction.become_source(own.volume, _) returned _ }
 
-  var crossed = 0
-  var sender = change_records((state, _) => state.begin_sending(own.volume, own.standing, planned))
+  direction.become_source(own.volume, own.mark)
+  var sender = database.state().begin_sending(own.volume, own.mark, planned), crossed = 0
   loop {
     connection.reserve_memory(3 * max_batch_bytes)
     next = store.read_state(database.state(), state => state.next_batch(sender, limit))
@@ -122,7 +130,7 @@ fn receive_batches(edit connection: listener.Connection, own: OwnCopy, planned: 
   proved require own.is_covered_by(planned)
 
   shape = own.report.shape
-  var receiver = Receiver(own.volume, own.standing, planned), crossed = 0
+  var receiver = Receiver(own.volume, own.mark, planned), crossed = 0
   loop {
     header = read_message(edit connection, "BATCH")
     var next = batch.parse_header(header, shape) else fail Refusal.malformed
@@ -131,18 +139,16 @@ fn receive_batches(edit connection: listener.Connection, own: OwnCopy, planned: 
       state.split_batch(own.volume, next, max_erased_bytes / shape.block_size)
     })
 
-    receiver = take_batch(receiver, parts[0])
-    for erasure in parts[1..] { receiver = take_batch(receiver, erasure) }
+    receiver = direction.take_batch(receiver, parts[0], own.times_as_source)
+    for erasure in parts[1..] {
+      receiver = direction.take_batch(receiver, erasure, own.times_as_source)
+    }
 
     connection.send("OK\n")
     connection.flush()
     crossed += next.blocks.count()
     if receiver.pending.is_empty() { return crossed }
   }
-}
-
-fn take_batch(receiver: Receiver, arrived: Batch) -> Receiver {
-  database.change(rules.no_caller(), (state, _) => state.take_batch(receiver, arrived))
 }
 
 fn agree(volume: Name, version: Version) {

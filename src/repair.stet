@@ -18,15 +18,6 @@ spec fn State.has_blocks_of_size(self, volume: Name, size: Int) -> Bool {
   }
 }
 
-// A plan can overwrite a copy only while this is as its meeting last saw it.
-pub data Standing { mark: Mark, times_as_source: Int }
-
-pub fn State.standing(self, volume: Name) -> Standing {
-  Standing { mark: @mirror(volume).mark(), times_as_source: @times_as_source(volume) }
-}
-
-fn State.times_as_source(self, volume: Name) -> Int { @sources.get(volume) else 0 }
-
 // What the source remembers during one meeting.
 pub type Sender {
   volume: Name,
@@ -35,14 +26,9 @@ pub type Sender {
   last_sent: Size? = none,
 }
 
-// Two meetings can plan opposite repairs between equal copies. If both began, neither copy would be
-// whole. So a source first outdates every plan that has it as the target.
-pub fn State.begin_sending(edit self, volume: Name, reported: Standing, planned: BitSet) -> Sender {
-  claim if succeeds { @times_as_source(volume) > old @times_as_source(volume) }
-
-  if @mirror(volume).batches_taken != reported.mark.batches_taken { fail Refusal.stale }
-  @sources.put(volume, @times_as_source(volume) + 1)
-  Sender { volume, mark: reported.mark, pending: planned }
+pub fn State.begin_sending(self, volume: Name, reported: Mark, planned: BitSet) -> Sender {
+  if @mirror(volume).batches_taken != reported.batches_taken { fail Refusal.stale }
+  Sender { volume, mark: reported, pending: planned }
 }
 
 pub fn State.next_batch(self, sender: Sender, limit: BatchLimit) -> Batch {
@@ -124,13 +110,13 @@ pub fn State.agree(edit self, volume: Name, version: Version) {
 
 // What the target remembers during one meeting.
 pub type Receiver {
-  volume: Name,
-  seen: Standing,  // where this copy stood at its report, or after its last batch
+  pub readonly volume: Name,
+  pub readonly mark: Mark,  // where this copy stood at its report, or after its last batch
   pub readonly pending: BitSet,
 }
 
-pub fn Receiver.new(volume: Name, reported: Standing, planned: BitSet) -> Receiver {
-  Receiver { volume, seen: reported, pending: planned }
+pub fn Receiver.new(volume: Name, reported: Mark, planned: BitSet) -> Receiver {
+  Receiver { volume, mark: reported, pending: planned }
 }
 
 // Returns batches that together do what `arrived` does, and each erase at most `max_erased` stored
@@ -164,19 +150,17 @@ pub fn State.split_batch(self, volume: Name, arrived: Batch, max_erased: Size) -
 pub fn State.take_batch(edit self, receiver: Receiver, arrived: Batch) -> Receiver {
   claim succeeds
     == ((old @mirrors).row(receiver.volume) is some(target)
-      and target.may_take(arrived.history, receiver.seen.mark)
-      and receiver.seen.times_as_source == old @times_as_source(receiver.volume))
+      and target.may_take(arrived.history, receiver.mark))
 
   volume = receiver.volume
   var mirror = @mirror(volume)
-  if @times_as_source(volume) != receiver.seen.times_as_source { fail Refusal.stale }
-  mirror.take_batch(arrived, receiver.seen.mark, receiver.pending)
+  mirror.take_batch(arrived, receiver.mark, receiver.pending)
   @save_repair_blocks(volume, mirror.shape, arrived)
   @mirrors.put(volume, mirror)
 
   // The plan had these regions, so now they're repaired or listed as missing.
   _ = @writing.remove_range(:under(volume))
-  Receiver { volume, seen: @standing(volume), pending: mirror.missing }
+  Receiver { volume, mark: mirror.mark(), pending: mirror.missing }
 }
 
 fn State.save_repair_blocks(edit self, volume: Name, shape: Shape, arrived: Batch) {

@@ -36,9 +36,6 @@ pub type State {
   stamps: store.Table<BlockKey, Stamp, store.OnDisk, StampIndexes> = store.Table(),
   // The regions, by their first block and their end, of writes that have begun and not finished.
   writing: store.Table<(Name, Int, Int), Stamp> = store.Table(),
-  // How many repairs each copy has begun as the source. No meeting outlasts a restart, so this
-  // isn't saved.
-  sources: store.Table<Name, Int, store.Unsaved> = store.Table(),
 }
 
 pub State is store.Tables

@@ -1,6 +1,7 @@
 // These tests repair one State from another, with no network or disk.
 import random
 import ./block_map
+import ./direction { Direction }
 import ./plan
 
 // Six blocks of one byte.
@@ -41,17 +42,17 @@ fn ahead_and_behind() -> (State, State) {
 
 type Link { sender: Sender, receiver: Receiver }
 
-fn Link.new(edit source: State, target: State, planned: BitSet) -> Link {
+fn Link.new(source: State, target: State, planned: BitSet) -> Link {
   Link {
-    sender: source.begin_sending("web", source.standing("web"), planned),
-    receiver: Receiver("web", target.standing("web"), planned),
+    sender: source.begin_sending("web", source.mirror("web").mark(), planned),
+    receiver: Receiver("web", target.mirror("web").mark(), planned),
   }
 }
 
-fn meet(edit source: State, target: State) -> Link {
+fn meet(source: State, target: State) -> Link {
   chosen = plan.decide(source.report("web"), target.report("web")) else panic("they're the same")
   expect chosen.source == :server
-  Link(edit source, target, chosen.blocks)
+  Link(source, target, chosen.blocks)
 }
 
 fn Link.send_two_blocks(edit self, edit source: State, edit target: State) {
@@ -61,12 +62,12 @@ fn Link.send_two_blocks(edit self, edit source: State, edit target: State) {
 
 test "a repair resumes, and a block that's written after it crossed is sent again" {
   var (source, target) = ahead_and_behind()
-  var link = meet(edit source, target)
+  var link = meet(source, target)
   link.send_two_blocks(edit source, edit target)
   expect target.missing() == "2-3"
 
   source.write(0, "X")
-  link = meet(edit source, target)
+  link = meet(source, target)
   expect block_map.text(link.sender.pending) == "0,2-3"
   link.send_two_blocks(edit source, edit target)
   source.write(2, "Y")
@@ -77,7 +78,7 @@ test "a repair resumes, and a block that's written after it crossed is sent agai
 
 test "a repair finishes though its first blocks are written again after every batch" {
   var (source, target) = ahead_and_behind()
-  var link = meet(edit source, target)
+  var link = meet(source, target)
   for _ in 0..3 {
     source.write(0, "XY")
     link.send_two_blocks(edit source, edit target)
@@ -91,7 +92,7 @@ test "whichever blocks are busy, one pass sends them all, and one more batch can
 ) {
   var (source, target) = ahead_and_behind()
   source.write(4, "ef")
-  var link = meet(edit source, target), crossed = BitSet.new()
+  var link = meet(source, target), crossed = BitSet.new()
   for done in 0..4 {
     if link.sender.pending.is_empty() { break }
     if done == 3 { expect crossed.count() == 6 }
@@ -120,7 +121,7 @@ test "a batch's parts do what it does, and each erases little and lists what's l
 
   target.demote("web")
   target.discard("web", target.latest(), source.latest())
-  var link = Link(edit source, target, BitSet.new().complement(6))
+  var link = Link(source, target, BitSet.new().complement(6))
   max_erased = each(1, 2, 6)
   parts = target.split_batch("web", source.next_batch(link.sender, 6), max_erased)
   numbers = List.filled_by(6, block => Size(block))
@@ -142,22 +143,22 @@ test "a batch's parts do what it does, and each erases little and lists what's l
 
 test "a half-repaired copy can't be read, promoted or copied from" {
   var (source, target) = ahead_and_behind()
-  var link = meet(edit source, target)
+  var link = meet(source, target)
   link.send_two_blocks(edit source, edit target)
 
   expect target.contents() fails :half_repaired
   expect target.promote("web", "b") fails :half_repaired
-  backward = Link(edit target, source, BitSet.of([0]))
+  backward = Link(target, source, BitSet.of([0]))
   expect target.next_batch(backward.sender, 2) fails :half_repaired
 }
 
 test "a delayed batch doesn't replace a newer write that came in another meeting" {
   var (source, target) = ahead_and_behind()
-  slow = meet(edit source, target)
+  slow = meet(source, target)
   delayed = source.next_batch(slow.sender, 2)
 
   source.write(0, "X")
-  var fast = meet(edit source, target)
+  var fast = meet(source, target)
   for _ in 0..2 { fast.send_two_blocks(edit source, edit target) }
   expect target.take_batch(slow.receiver, delayed) fails :stale
   expect target.contents() == "Xbcd.."
@@ -165,7 +166,7 @@ test "a delayed batch doesn't replace a newer write that came in another meeting
 
 test "a delayed batch doesn't replace a write that the target took meanwhile" {
   var (source, target) = ahead_and_behind()
-  link = meet(edit source, target)
+  link = meet(source, target)
   delayed = source.next_batch(link.sender, 2)
 
   target.promote("web", "b")
@@ -182,7 +183,7 @@ test "a delayed batch doesn't land once the choice to discard is taken back or r
   target.write(0, "X")
   target.demote("web")
   target.discard("web", target.latest(), source.latest())
-  link = meet(edit source, target)
+  link = meet(source, target)
   delayed = source.next_batch(link.sender, 2)
 
   if each(true, false) {
@@ -197,14 +198,14 @@ test "a delayed batch doesn't land once the choice to discard is taken back or r
 
 test "once a source has itself been repaired, its old meeting sends and settles nothing" {
   var (east, west) = ahead_and_behind()
-  var link = meet(edit east, west)
-  slow = meet(edit east, west)
+  var link = meet(east, west)
+  slow = meet(east, west)
   for _ in 0..2 { link.send_two_blocks(edit east, edit west) }
 
   east.demote("web")
   west.promote("web", "b")
   west.write(5, "X")
-  link = meet(edit west, east)
+  link = meet(west, east)
   link.send_two_blocks(edit west, edit east)
 
   expect east.next_batch(slow.sender, 2) fails :stale
@@ -220,7 +221,7 @@ test "a repair leaves no changed blocks, crash regions or choice behind on eithe
   west.demote("web")
   west.discard("web", west.latest(), east.latest())
 
-  var link = meet(edit east, west)
+  var link = meet(east, west)
   for _ in 0..3 { link.send_two_blocks(edit east, edit west) }
   settled = "discards=false history=a:2 agreed=a:2 changed=- writing=- missing=-"
   expect east.report("web").line().ends_with(settled)
@@ -255,7 +256,7 @@ test "the volumes on either side of one that's repaired take no part in it" {
   before = east.report(other).line()
   expect before.ends_with("changed=3-4 writing=3-5 missing=-")
 
-  var link = meet(edit east, west)
+  var link = meet(east, west)
   expect block_map.text(link.sender.pending) == "0-3"
   for _ in 0..2 { link.send_two_blocks(edit east, edit west) }
   for state in [east, west] {
@@ -320,6 +321,7 @@ data ModelWrite { id: Int, block: Int }
 
 type Machine {
   state: State,
+  direction: Direction = Direction(),
   log: List<ModelWrite> = [],
   given_up_to: List<ModelWrite>? = none,  // the log that an operator preferred to this one
 }
@@ -348,12 +350,12 @@ fn Machine.maps_its_log(self) -> Bool {
 // A repair begins, and each batch is read, saved and confirmed, in separate steps. So anything can
 // happen between them.
 type Transit =
-  | planned(reported: Standing)
+  | planned(reported: Mark)
   | idle(Sender)
   | read(Sender, Batch, List<ModelWrite>)
   | saved(Sender, Batch)
 
-type Meeting { source: Int, receiver: Receiver, transit: Transit }
+type Meeting { source: Int, receiver: Receiver, times_as_source: Int, transit: Transit }
 type Story { machines: List<Machine>, backups: List<Machine>, meetings: List<Meeting> = [] }
 
 fn Story.give_up(edit self, at: Int) {
@@ -378,9 +380,10 @@ fn Story.meet(edit self, server: Int) {
 
   source = if chosen.source is :server { server } else { 1 - server }
   expect @machines[source].is_whole()
-  standings = @machines.map(machine => machine.state.standing("web"))
-  receiver = Receiver("web", standings[1 - source], chosen.blocks)
-  @meetings.push(Meeting { source, receiver, transit: :planned(standings[source]) })
+  marks = @machines.map(machine => machine.state.mirror("web").mark())
+  receiver = Receiver("web", marks[1 - source], chosen.blocks)
+  times_as_source = @machines[1 - source].direction.times_as_source
+  @meetings.push(Meeting { source, receiver, times_as_source, transit: :planned(marks[source]) })
 }
 
 // Takes a meeting's next step. A refusal ends the meeting.
@@ -389,6 +392,7 @@ fn Story.advance(edit self, which: Int) {
   match copy meeting.transit {
     :planned(reported) => {
       edit source = @machines[meeting.source]
+      source.direction.count_source()
       meeting.transit = :idle(source.state.begin_sending("web", reported, meeting.receiver.pending))
     }
     :idle(sender) => {
@@ -397,6 +401,7 @@ fn Story.advance(edit self, which: Int) {
     }
     :read(sender, sent, log) => {
       edit target = @machines[1 - meeting.source]
+      target.direction.admit_batch(meeting.times_as_source)
       meeting.receiver = target.state.take_batch(meeting.receiver, sent)
       expect begins_with(log, target.log)
         or (target.given_up_to is some(chosen) and begins_with(log, chosen))

@@ -5,6 +5,7 @@ import random
 import socket
 import subprocess
 import time
+from concurrent.futures import ThreadPoolExecutor
 
 PROGRAM = os.environ["PROGRAM"]
 PORT = int(os.environ["PORT"])
@@ -103,6 +104,51 @@ def repair_survives_a_kill_while_writes_continue(east, west):
     assert b"".join(west.read("web", first, 4 * MIB) for first in range(0, blocks, 1024)) == image
 
 
+class BusyClients:
+    """Four clients that keep writing 1 MiB within a volume's first 32 MiB, for a minute at most."""
+
+    def __init__(self, server, volume):
+        self.server, self.volume = server, volume
+        self.deadline = time.monotonic() + 60
+
+    def __enter__(self):
+        pool = ThreadPoolExecutor(4)
+        self.clients = [pool.submit(self.keep_writing) for _ in range(4)]
+        return self
+
+    def __exit__(self, *_):
+        self.deadline = 0
+        for client in self.clients:
+            client.result()
+
+    def are_writing(self):
+        return time.monotonic() < self.deadline
+
+    def keep_writing(self):
+        client = Connection(self.server.port, "client")
+        while self.are_writing():
+            first = random.randint(0, 8192 - 256)
+            client.expect(f"WRITE {self.volume} {first} {MIB}", data=os.urandom(MIB))
+
+
+def repair_ends_while_busy_clients_write(east, west):
+    for caller in (east, west):
+        volume = f"vm-{caller.name}"
+        create(east, west, volume, 32768, 4096)
+        east.write(volume, 0, os.urandom(4 * MIB) * 32)
+        with BusyClients(east, volume) as clients:
+            caller.operator.send(f"SYNC {volume}")
+            reply = caller.operator.reply()
+            assert reply.startswith("OK") and clients.are_writing(), reply
+            assert int(reply.split()[1].split("=")[1]) <= 131072, reply
+            assert west.status(volume)["missing"] == "-"
+
+        caller.operator.send(f"SYNC {volume}")
+        assert caller.operator.reply().startswith("OK")
+        for first in range(0, 32768, 1024):
+            assert west.read(volume, first, 4 * MIB) == east.read(volume, first, 4 * MIB)
+
+
 def largest_volume_is_repaired_at_its_far_end(east, west):
     create(east, west, "huge", MAX_BLOCKS, MAX_BLOCK_SIZE)
     data = os.urandom(8 * MIB)
@@ -192,6 +238,7 @@ def run(*checks):
 if __name__ == "__main__":
     run(
         repair_survives_a_kill_while_writes_continue,
+        repair_ends_while_busy_clients_write,
         largest_volume_is_repaired_at_its_far_end,
         one_read_covers_the_most_blocks,
         longest_report_gets_its_plan,

@@ -1,4 +1,5 @@
 // These tests run two real servers, east and west, on simulated machines.
+import random
 import system
 import server/scenarios { heal_network, host, partition, wait }
 import ./main as program
@@ -366,5 +367,57 @@ test "a batch that once failed to sync doesn't stop a copy from handing over lat
     expect write("west", 0, "--") == "ERR down"
     expect operate("east", "SYNC web") == "OK received=3 copy=partial"
     expect contents("east") == "aabbcc....XXYYZZ"
+  })
+}
+
+// ## Busy clients
+
+type Flag { is_raised: Bool = false }
+
+fn Flag.set(edit self) { @is_raised = true }
+
+fn Flag.is_set(self) -> Bool { @is_raised }
+
+shared port Synced = Flag { set, is_set }
+
+type Few = Int where 1 <= it <= 4
+
+// Each client writes `blocks` at a time, at random or in order, to the first quarters of a volume.
+data Load { clients: Few, blocks: Few, quarters: Few, is_random: Bool }
+
+fn Load.write_until_synced(self, seed: Int) {
+  var rng = random.new(seed)
+  places = 8 * @quarters - @blocks + 1
+  for done in 0..1_000 {
+    if Synced.is_set() { return }
+    first = if @is_random { rng.below(places) } else { done * @blocks % places }
+    expect write("east", first, (done % 100).zero_pad(2).repeat(@blocks)) == "OK"
+    wait(5ms)
+  }
+
+  panic("the repair outlasted a client")
+}
+
+test "however clients write, a repair ends while they do, and every write is taken" (
+  load: Load,
+  does_source_call: Bool,
+) with Synced = Flag {} {
+  set_time_limit(120s)
+  with_volume(32, 2, () => {
+    expect write("east", 0, "aa".repeat(32)) == "OK"
+    host("west").set_disk_fault(:slow(30ms))
+    (reply, _) = tasks.all(
+      () => {
+        answer = operate(if does_source_call { "east" } else { "west" }, "SYNC web")
+        Synced.set()
+        answer
+      },
+      () => tasks.each_index(load.clients, client => load.write_until_synced(client)),
+    )
+
+    expect reply.split_in(ascii_set(" =")).get(2)?.to_int() is some(crossed) and crossed <= 4 * 32
+    expect operate("west", "STATUS web").ends_with("missing=-")
+    expect operate("east", "SYNC web").starts_with("OK")
+    expect contents("west", 64) == contents("east", 64)
   })
 }

@@ -1,7 +1,7 @@
 # Notes
 
 ## Open questions about the spec
-- **Should live writes be slowed so that a repair can finish?** Here they aren't. Clients that keep rewriting more than a batch, as fast as batches cross, keep the standby half-repaired until they ease off.
+None.
 
 ## Rules that must always hold
 1. If both copies accepted writes since they last agreed, nothing is overwritten without an explicit choice.
@@ -16,6 +16,7 @@
 10. A write lands only in the turn that it began in.
 11. A copy's writes are given up only to the winner that the operator named, or a later state of it.
 12. A server never takes itself for the other copy.
+13. Slowing a write never loses it, or lets it land outside the turn that it began in.
 
 ## Other rules
 - Only the source takes writes during a repair. An active copy is never repaired, and a half-repaired one takes no reads or writes.
@@ -35,3 +36,5 @@
 - A full disk refuses writes and arriving batches, and other requests use the room that the store holds back. A source with no room at all, or whose disk fails to sync, still finishes a repair, though its own `SYNC` then says `ERR down`.
 - Such a source begins no repair if the last batch or write that it tried to save on that volume was a batch that may have reached the disk. A restart could find it half-repaired.
 - Batches sweep the volume, so busy blocks don't hold up the others. A repair finishes once all that's left fits in one batch.
+- A write that's held for a repair gets `ERR standby` if its turn ends meanwhile. Requests behind it on the same connection wait for it, since replies come in order.
+- A stalled meeting can slow writes until it times out, which takes a minute at the caller, and up to five at the mirror that was called. Nothing is held once the last batch has been read.

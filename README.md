@@ -89,6 +89,11 @@ The source then sends batches, and the target answers each with `OK` once it's o
 
 A batch is read at one moment, and `history` is the source's at that moment. `changed` is what the source wrote since its report or its previous batch, and is added to the plan. The bytes of `blocks`, apart from `zeros`, follow the line directly. The target is untouched until the first batch, so a repair that fits in one never leaves it half-repaired, unless its zeros erase over 32 MiB. Those are saved in several steps.
 
+## Busy clients
+When a repair isn't gaining on the writes, the source slows that volume's writes. They may add one block to what the repair has left for every two that it sends, and a burst may add two batches more. Writes that stay within that aren't held. A piece of a write that doesn't waits until the repair has made room or the meeting has ended, but never for more than 1.5 s. It then goes ahead, and is refused only if its turn has ended meanwhile. Reads, operators' requests and other volumes aren't held.
+
+**The limit.** Each client can still land one piece every 1.5 s, where a piece is its write or one batch, whichever is smaller. A repair ends if batches cross at twice that total, and fewer than a batch of such blocks land while one crosses. For four clients that write 1 MiB at a time, that takes about 5.4 MiB/s. A slower link or more clients can keep the standby half-repaired until they ease off.
+
 ## What's proved
 These are about the decision and about what a server stores. They take the other mirror's report and batches at their word, and assume that Stet's store keeps the rows that it's given.
 - **No loss without a choice.** No plan overwrites a copy whose latest write the source's history lacks, unless that copy alone was chosen to lose, and the source's history includes the winner that was named. No change to the store drops a copy's latest write from its history, unless the new history includes that winner. A choice names the current version, can't stand while the copy is active, outlasts a refused batch, and ends with the first that lands.
@@ -98,6 +103,7 @@ These are about the decision and about what a server stores. They take the other
 - **No block changes unnoticed.** In every change to the store, a block changes only if its volume is active and counts a write, which marks the block as changed, or is on standby and counts a batch. That mark stays until the volume's agreed version reaches it or the volume takes a batch. So does a crash region, unless the volume takes a write. Only a batch changes the list of missing blocks.
 - **The right bytes.** Each piece of a write puts its bytes in its own blocks and no others, and a read returns the stored bytes. A batch has the source's bytes, and the target saves each block in its place. If every block that differed was in the plan or among the batch's new writes, every block that still differs is listed as missing, so the copies are the same once none is.
 - **A true report.** Its size, history, agreed version, missing blocks, choice and whether it's active are the stored ones. Gathering its `changed` and `writing`, and that the other mirror accepts it, are only tested.
+- **A bounded hold.** The wait for a repair lasts at most 2 s for each piece, and a piece is let through at once if its volume has no repair on record.
 - **No meeting with itself.** A server meets no caller whose id it reads as its own. That its own calls carry that id is only tested.
 - **Turns and choices.** A server doesn't listen until it has ended every volume's turn. Only an operator's request can promote a copy or choose one to lose, and only a client's can write.
 
@@ -107,7 +113,8 @@ The rule that a history loses a write only by a choice is also checked after eve
 - That a report or a batch gathers every marked block, that a report gathers every crash region, and that the two reports then list every block that differs. So it's only tested that a whole repair leaves the same bytes in both copies. Random stories of writes, conflicts, delayed batches and restored backups are checked against a model.
 - That a source moves its agreed version only as far as the target confirms, that a write in the middle of a meeting still crosses, and that a meeting which succeeds ends a choice on both copies.
 - That a meeting puts the proved steps together rightly, and that a batch which is saved in several steps has the same effect.
-- That a repair ends, even with busy blocks, or a source whose disk is full or fails to sync.
+- That slowing ends with its meeting, loses no write, and spares the writes that a repair outruns.
+- That a repair ends, even with busy clients, or a source whose disk is full or fails to sync.
 - That overlapping meetings never leave both copies half-repaired, even if a batch is still being saved, or has failed to sync, when its copy becomes a source.
 - That a write's pieces add up to the write, and land only in the turn that it began in.
 - That reports, plans and batches read back from their text.
@@ -126,3 +133,4 @@ The rule that a history loses a write only by a choice is also checked after eve
 | request, access, talk, live | A connection, and its commands |
 | meeting, peer | The conversation between mirrors |
 | direction | What keeps two repairs from going opposite ways |
+| pace | What slows writes for a repair |

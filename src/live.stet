@@ -2,8 +2,9 @@
 import server/listener
 import server/rules
 import server/store
+import ./pace
 import ./refusal { Refusal }
-import ./shape { BatchLimit, max_batch_bytes, Name }
+import ./shape { BatchLimit, max_batch_bytes, Name, Region }
 import ./state { database }
 
 pub fn serve_read(edit connection: listener.Connection, volume: Name, first: Size, size: Size) {
@@ -27,11 +28,12 @@ pub fn serve_write(
     shape = mirror.shape
     region = shape.region(first, size)
     turn = mirror.turn else fail Refusal.standby
-    piece_size = min(limit, max_batch_bytes / shape.block_size) * shape.block_size
+    piece_size = shape.batch_blocks(limit) * shape.block_size
     while unread > 0 {
       at = region.end - unread / shape.block_size
       piece = connection.read_exact(min(unread, piece_size))
       unread -= piece.size
+      wait_for_repairs(edit connection, volume, shape.region(at, piece.size))
       database.change(
         rules.no_caller(),
         (state, _) => state.write_piece(volume, turn, region, at, piece),
@@ -44,4 +46,10 @@ pub fn serve_write(
   }
 
   connection.send("OK\n")
+}
+
+fn wait_for_repairs(edit connection: listener.Connection, volume: Name, piece: Region) {
+  if pace.try_admit(volume, piece) { return }
+  connection.flush()  // Earlier replies shouldn't be held too.
+  pace.hold(volume, piece)
 }

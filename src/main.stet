@@ -13,6 +13,7 @@ import server/saved_state
 import server/saved_state_disk
 import ./access
 import ./direction { Directions }
+import ./pace { Paces }
 import ./peer { Peer }
 import ./shape { BatchLimit, max_batch_blocks }
 import ./state { change_records, database }
@@ -67,7 +68,9 @@ pub fn main() {
     server_id: codec.hex(Random.bytes(16)),
   }
 
-  with saved_state.Store = saved_state_disk.open(database), Directions = direction.new() {
+  with saved_state.Store = saved_state_disk.open(database),
+      Directions = direction.new(),
+      Paces = pace.new() {
     database.upkeep().run(() => serve(options.listen, talk_settings))
   }
 }

@@ -8,6 +8,7 @@ import ./batch
 import ./direction
 import ./history { Version }
 import ./mirror { Mark }
+import ./pace { Pacer }
 import ./plan { Plan, Scope }
 import ./refusal { Refusal }
 import ./report { Report }
@@ -107,9 +108,11 @@ fn send_batches(
 
   direction.become_source(own.volume, own.mark)
   var sender = database.state().begin_sending(own.volume, own.mark, planned), crossed = 0
+  pacer = Pacer(own.volume, own.report.shape.batch_blocks(limit))
   loop {
     connection.reserve_memory(3 * max_batch_bytes)
     next = store.read_state(database.state(), state => state.next_batch(sender, limit))
+    pacer.count_batch(next.blocks.count(), sender.pending_after(next))
     connection.send(concat(["BATCH {next.header()}\n", next.bytes]))
     if read_message(edit connection, "OK") != "" { fail Refusal.malformed }
 

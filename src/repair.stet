@@ -61,7 +61,7 @@ pub fn State.next_batch(self, sender: Sender, limit: BatchLimit) -> Batch {
   }
 
   var room: Int = limit
-  var from: Int = sender.next_start(pending, min(limit, max_batch_bytes / size))
+  var from: Int = sender.next_start(pending, mirror.shape.batch_blocks(limit))
   while pending.first_from(from) is some(number) {
     invariant if @has_blocks_of_size(sender.volume, size) { next.stops_before(from, size) }
     invariant if @has_blocks_of_size(sender.volume, size) { @matches(sender.volume, next, size) }
@@ -91,12 +91,19 @@ fn Sender.next_start(self, pending: BitSet, batch_blocks: Int) -> Size {
   if pending.count() <= batch_blocks { 0 } else { pending.first_from(last + 1) else 0 }
 }
 
+// The blocks that will be left once the target has that batch.
+pub fn Sender.pending_after(self, sent: Batch) -> BitSet {
+  var pending = @pending
+  pending.add_all(sent.changed)
+  pending.remove_all(sent.blocks)
+  pending
+}
+
 // Call this once the target has saved the batch.
 pub fn Sender.confirm(edit self, sent: Batch) {
   @mark.version = sent.history.latest()
   @last_sent = sent.blocks.last()
-  @pending.add_all(sent.changed)
-  @pending.remove_all(sent.blocks)
+  @pending = @pending_after(sent)
 }
 
 // Records that the other copy has reached a version, which shortens this one's map.

@@ -41,6 +41,11 @@ pub fn Shape.region(self, first: Size, size: Size) -> Region {
   Region { first, end }
 }
 
+// How many written blocks fit in a batch, or in a piece of a write.
+pub fn Shape.batch_blocks(self, limit: BatchLimit) -> BatchLimit {
+  min(limit, max_batch_bytes / @block_size)
+}
+
 pub fn parse(blocks: Str, block_size: Str) -> Shape? {
   Shape {
     blocks: try BlockCount.of(try blocks.parse_digits(10)),

@@ -23,8 +23,8 @@ fn with_server(scenario: fn()) {
 
 // Sends a request on the named connection, which stays open. Returns the reply, which is empty if
 // there wasn't one.
-fn send(connection: Str, request: Str) -> Text {
-  write_bytes(connection, "{request}\n", 10s).bytes().utf8_lossy().trim_end()
+fn send(connection: Str, request: Str, timeout: Duration = 10s) -> Text {
+  write_bytes(connection, "{request}\n", timeout).bytes().utf8_lossy().trim_end()
 }
 
 // Opens a new connection, whose name is a role with or without a label, as in "client-2".
@@ -499,6 +499,139 @@ test "whatever fails, a confirmed batch is kept, and the repair can be finished"
     expect meet("history=a:1 agreed=a:1 changed=- writing=- missing=-").ends_with("blocks=2-3")
     expect send_batch("history=a:1 changed=- blocks=2-3", "ccdd") == "OK"
     expect contents() == "aabbccdd........"
+  })
+}
+
+// ## Slowed writes
+
+// Returns the reply, which is empty if the write is held.
+fn write_at_once(first: Int, bytes: Str, connection: Str = "client") -> Text {
+  send(connection, "WRITE web {first} {bytes.size}\n{bytes}", 100ms)
+}
+
+// Leaves the caller with the first of four batches.
+fn begin_long_repair(connection: Str = "peer") {
+  expect meet(blank_copy.replace("writing=-", "writing=0-7"), connection).contains("BATCH")
+}
+
+// Writes each batch's blocks again as it crosses, until that's held. Returns the first of them.
+fn write_until_held(connection: Str = "peer") -> Int {
+  for first in [0, 2, 4, 6, 0, 2] {
+    if write_at_once(first, "XXXX") == "" { return first }
+    expect send(connection, "OK").starts_with("BATCH")
+  }
+
+  panic("no write was held")
+}
+
+test "if the peer stalls, every write is still taken within two seconds" {
+  with_server(() => {
+    create_active_volume()
+    for i in 0..4 { sign_in("client-{i}") }
+    begin_long_repair()
+    first = write_until_held()
+    expect write_bytes("client", "", 1.8s).bytes() == "OK\n"
+
+    for _ in 0..3 {
+      replies = tasks.map_index(4, i => send("client-{i}", "WRITE web {first} 4\nYYYY", 2s))
+      expect replies == ["OK", "OK", "OK", "OK"]
+    }
+
+    expect contents()[2 * first..].starts_with("YYYY")
+  })
+}
+
+test "only that volume's writes are held" {
+  with_server(() => {
+    create_active_volume()
+    sign_in("client-2")
+    begin_long_repair()
+    first = write_until_held()
+    expect send("operator", "CREATE mail 8 2\nPROMOTE mail", 100ms) == "OK\nOK"
+    expect send("client-2", "WRITE mail 0 16\n{"m".repeat(16)}", 100ms) == "OK"
+
+    // The read's reply doesn't wait for the write behind it.
+    expect send("client-2", "READ web 0 2\nWRITE web {first} 4\nYYYY", 100ms) == "OK 2\nXX"
+  })
+}
+
+type Ending = finished | cut | refused | malformed
+
+test "the slowing ends with the meeting, however that ends" {
+  with_server(() => {
+    create_active_volume()
+    begin_long_repair()
+    _ = write_until_held()
+    match each(Ending.all) {
+      :finished => while send("peer", "OK", 100ms) != "" {}
+      :cut => close("peer")
+      :refused => _ = send("peer", "ERR active")
+      :malformed => _ = send("peer", "NO")
+    }
+
+    expect write_bytes("client", "", 100ms).bytes() == "OK\n"
+    expect write_at_once(0, "Y".repeat(16)) == "OK"
+  })
+}
+
+test "the slowing ends when a stalled meeting times out" {
+  with_server(() => {
+    create_active_volume()
+    begin_long_repair()
+    _ = write_until_held()
+    wait(301s)
+    sign_in("client")
+    expect write_at_once(0, "Y".repeat(16)) == "OK"
+  })
+}
+
+test "one meeting's end doesn't stop another's slowing" {
+  with_server(() => {
+    create_active_volume()
+    sign_in("peer-2")
+    for connection in ["peer", "peer-2"] { begin_long_repair(connection) }
+    _ = write_until_held()
+    close("peer-2")
+    expect write_bytes("client", "", 100ms).bytes() == ""
+    close("peer")
+    expect write_bytes("client", "", 100ms).bytes() == "OK\n"
+  })
+}
+
+test "a held write doesn't land once its turn has ended" {
+  with_server(() => {
+    create_active_volume()
+    sign_in("client-2")
+    begin_long_repair()
+    _ = write_until_held()
+    before = contents("client-2")
+    expect send("operator", each("DEMOTE web", "DEMOTE web\nPROMOTE web")).ends_with("OK")
+    expect write_bytes("client", "", 2s).bytes() == "ERR standby\n" and contents() == before
+  })
+}
+
+test "writes that the repair outruns aren't held" {
+  with_server(() => {
+    expect send("operator", "CREATE web 64 2\nPROMOTE web") == "OK\nOK"
+    expect write(0, "aa".repeat(64)) == "OK"
+    var sent = send("peer", meet_request(blank_copy).replace("blocks=8", "blocks=64"))
+
+    // Either the same blocks after every batch, or each time one that has just crossed.
+    is_one_region = each(false, true)
+    for done in 0..32 {
+      expect sent.contains("BATCH")
+      reply = if is_one_region { write_at_once(0, "XXXXXX") } else { write_at_once(2 * done, "XX") }
+      expect reply == "OK"
+      sent = send("peer", "OK")
+    }
+  })
+}
+
+test "no write waits for a repair's last batch" {
+  with_server(() => {
+    create_active_volume()
+    expect write(0, "aa") == "OK" and meet(blank_copy).contains("BATCH")
+    expect write_at_once(0, "X".repeat(16)) == "OK"
   })
 }
 

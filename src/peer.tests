@@ -385,14 +385,14 @@ type Few = Int where 1 <= it <= 4
 // Each client writes `blocks` at a time, at random or in order, to the first quarters of a volume.
 data Load { clients: Few, blocks: Few, quarters: Few, is_random: Bool }
 
-fn Load.write_until_synced(self, seed: Int) {
+fn Load.write_until_synced(self, seed: Int, pause: Duration) {
   var rng = random.new(seed)
   places = 8 * @quarters - @blocks + 1
   for done in 0..1_000 {
     if Synced.is_set() { return }
     first = if @is_random { rng.below(places) } else { done * @blocks % places }
     expect write("east", first, (done % 100).zero_pad(2).repeat(@blocks)) == "OK"
-    wait(5ms)
+    wait(pause)
   }
 
   panic("the repair outlasted a client")
@@ -401,18 +401,25 @@ fn Load.write_until_synced(self, seed: Int) {
 test "however clients write, a repair ends while they do, and every write is taken" (
   load: Load,
   does_source_call: Bool,
+  is_at_limit: Bool,
 ) with Synced = Flag {} {
   set_time_limit(120s)
   with_volume(32, 2, () => {
     expect write("east", 0, "aa".repeat(32)) == "OK"
-    host("west").set_disk_fault(:slow(30ms))
+
+    // README.md gives the limit, which is two batches for each client in 1.5 s.
+    batch_time = if is_at_limit { 740ms / load.clients } else { 30ms }
+    host("west").set_disk_fault(:slow(batch_time))
     (reply, _) = tasks.all(
       () => {
         answer = operate(if does_source_call { "east" } else { "west" }, "SYNC web")
         Synced.set()
         answer
       },
-      () => tasks.each_index(load.clients, client => load.write_until_synced(client)),
+      () => tasks.each_index(
+        load.clients,
+        client => load.write_until_synced(client, batch_time / 6),
+      ),
     )
 
     expect reply.split_in(ascii_set(" =")).get(2)?.to_int() is some(crossed) and crossed <= 4 * 32

@@ -104,12 +104,19 @@ def repair_survives_a_kill_while_writes_continue(east, west):
     assert b"".join(west.read("web", first, 4 * MIB) for first in range(0, blocks, 1024)) == image
 
 
+def timed_write(client, volume, first, data):
+    began = time.monotonic()
+    client.expect(f"WRITE {volume} {first} {len(data)}", data=data)
+    return time.monotonic() - began
+
+
 class BusyClients:
     """Four clients that keep writing 1 MiB within a volume's first 32 MiB, for a minute at most."""
 
     def __init__(self, server, volume):
         self.server, self.volume = server, volume
         self.deadline = time.monotonic() + 60
+        self.waits = []
 
     def __enter__(self):
         pool = ThreadPoolExecutor(4)
@@ -128,7 +135,14 @@ class BusyClients:
         client = Connection(self.server.port, "client")
         while self.are_writing():
             first = random.randint(0, 8192 - 256)
-            client.expect(f"WRITE {self.volume} {first} {MIB}", data=os.urandom(MIB))
+            self.waits.append(timed_write(client, self.volume, first, os.urandom(MIB)))
+
+    def longest_of_next(self, count):
+        start = len(self.waits)
+        while len(self.waits) < start + count:
+            assert self.are_writing()
+            time.sleep(0.01)
+        return max(self.waits[start:])
 
 
 def repair_ends_while_busy_clients_write(east, west):

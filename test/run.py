@@ -186,7 +186,7 @@ def longest_report_gets_its_plan(east, west):
         f"OK source=caller copy=partial blocks={ranges}",
     )
     Connection(west.port, "peer").expect(
-        f"MEET ragged blocks={MAX_BLOCKS} block_size=512 active=false discards={'w' * 32}:{1 << 62}"
+        f"MEET ragged blocks={MAX_BLOCKS} block_size=512 active=false discards=blank:0"
         f" history={LONGEST_HISTORY} agreed=blank:0 changed={ranges} writing={ranges} missing={ranges}",
         f"OK source=server copy=partial blocks={ranges}",
     )

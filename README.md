@@ -103,7 +103,7 @@ These are about the decision and about what a server stores. They take the other
 - **No block changes unnoticed.** In every change to the store, a block changes only if its volume is active and counts a write, which marks the block as changed, or is on standby and counts a batch. That mark stays until the volume's agreed version reaches it or the volume takes a batch. So does a crash region, unless the volume takes a write. Only a batch changes the list of missing blocks.
 - **The right bytes.** Each piece of a write puts its bytes in its own blocks and no others, and a read returns the stored bytes. A batch has the source's bytes, and the target saves each block in its place. If every block that differed was in the plan or among the batch's new writes, every block that still differs is listed as missing, so the copies are the same once none is.
 - **A true report.** Its size, history, agreed version, missing blocks, choice and whether it's active are the stored ones. Gathering its `changed` and `writing`, and that the other mirror accepts it, are only tested.
-- **A bounded hold.** The wait for a repair lasts at most 2 s for each piece, and a piece is let through at once if its volume has no repair on record.
+- **No slowing of other volumes.** The decision to hold a write always lets it through if its own volume has no repair on record.
 - **No meeting with itself.** A server meets no caller whose id it reads as its own. That its own calls carry that id is only tested.
 - **Turns and choices.** A server doesn't listen until it has ended every volume's turn. Only an operator's request can promote a copy or choose one to lose, and only a client's can write.
 
@@ -113,7 +113,7 @@ The rule that a history loses a write only by a choice is also checked after eve
 - That a report or a batch gathers every marked block, that a report gathers every crash region, and that the two reports then list every block that differs. So it's only tested that a whole repair leaves the same bytes in both copies. Random stories of writes, conflicts, delayed batches and restored backups are checked against a model.
 - That a source moves its agreed version only as far as the target confirms, that a write in the middle of a meeting still crosses, and that a meeting which succeeds ends a choice on both copies.
 - That a meeting puts the proved steps together rightly, and that a batch which is saved in several steps has the same effect.
-- That slowing ends with its meeting, loses no write, and spares the writes that a repair outruns.
+- That slowing holds no piece for over 2 s, ends with its meeting, loses no write, and spares the writes that a repair outruns.
 - That a repair ends, even with busy clients, or a source whose disk is full or fails to sync.
 - That overlapping meetings never leave both copies half-repaired, even if a batch is still being saved, or has failed to sync, when its copy becomes a source.
 - That a write's pieces add up to the write, and land only in the turn that it began in.

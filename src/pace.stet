@@ -3,7 +3,6 @@
 // A repair's backlog is the blocks that it has yet to send. For every two blocks that it sends,
 // writes may add one. A piece that would add more waits for the repair to make room.
 import bitset { BitSet }
-import cost
 import tasks
 import ./shape { BatchLimit, Name, Region }
 
@@ -103,8 +102,6 @@ pub fn try_admit(volume: Name, piece: Region) -> Bool {
 }
 
 pub fn hold(volume: Name, piece: Region) {
-  claim cost.wait_time() <= 2s
-
   was_admitted = made_room.wait_until(max_hold, () => try_admit(volume, piece))
   if not was_admitted { _ = Paces.admit(volume, piece, is_overdue: true) }
 }

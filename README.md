@@ -97,7 +97,7 @@ When a repair isn't gaining on the writes, the source slows that volume's writes
 ## What's proved
 These are about the decision and about what a server stores. They take the other mirror's report and batches at their word, and assume that Stet's store keeps the rows that it's given.
 - **No loss without a choice.** No plan overwrites a copy whose latest write the source's history lacks, unless that copy alone was chosen to lose, and the source's history includes the winner that was named. No change to the store drops a copy's latest write from its history, unless the new history includes that winner. A choice names the current version, can't stand while the copy is active, outlasts a refused batch, and ends with the first that lands.
-- **No repair over a newer write.** An active copy takes no batch. Nor does one whose version or count of batches has moved since the meeting last saw it, and every write and every batch moves one of those. No batch is let in if its copy has been a source more times than the meeting saw, and a copy is counted as one before it reads a batch. The only batch that can take a copy back in time is one that an operator's choice allows.
+- **No repair over a newer write.** An active copy takes no batch. Nor does one whose version or count of batches has moved since the meeting last saw it, and every write and every batch moves one of those. No batch is let in if its copy has been a source more times than the meeting saw, and a copy is counted as one before it reads a batch. That meetings keep that count rightly is only tested. The only batch that can take a copy back in time is one that an operator's choice allows.
 - **No half-repaired source.** A copy that lists missing blocks is never a plan's source, and is never active. No batch and no read comes from it. A block that's planned, or that the source says it rewrote, stays listed until a batch brings it.
 - **The right blocks.** A partial plan has exactly the blocks that the two reports list, and a full one has them all. The decision doesn't stop for an operator if a whole copy can replace a standby of its size without a loss. It finds nothing to copy exactly when the copies are of one size, each has the other's latest write, and neither lists a crash region or a missing block. Neither side begins a repair that leaves out a block of its own report.
 - **No block changes unnoticed.** In every change to the store, a block changes only if its volume is active and counts a write, which marks the block as changed, or is on standby and counts a batch. That mark stays until the volume's agreed version reaches it or the volume takes a batch. So does a crash region, unless the volume takes a write. Only a batch changes the list of missing blocks.

@@ -53,18 +53,14 @@ pub fn new() -> ByVolume { ByVolume {} }
 fn ByVolume.get(self, volume: Name) -> Direction { @directions.get(volume) else Direction() }
 
 fn ByVolume.count_source(edit self, volume: Name) {
+  claim @get(volume).times_as_source > old @get(volume).times_as_source
+
   @directions.get_or_insert(volume, Direction()).count_source()
 }
 
-// A batch that's being saved. It's left in doubt unless it's settled.
-unique type Saving { volume: Name, mark: Mark } cleanup Directions.end_batch(volume, mark)
-
-fn Saving.settle(take self) {
-  Directions.end_batch(@volume, none)
-  @cancel_cleanup()
-}
-
 fn ByVolume.admit_batch(edit self, volume: Name, seen: Int) fails Refusal {
+  claim succeeds == (seen == old @get(volume).times_as_source)
+
   @directions.get_or_insert(volume, Direction()).admit_batch(seen)
 }
 
@@ -90,6 +86,14 @@ pub fn become_source(volume: Name, mark: Mark) {
   if Directions.get(volume).doubts.has(mark) {
     change_records((_, _) => {})
   }
+}
+
+// A batch that's being saved. It's left in doubt unless it's settled.
+unique type Saving { volume: Name, mark: Mark } cleanup Directions.end_batch(volume, mark)
+
+fn Saving.settle(take self) {
+  Directions.end_batch(@volume, none)
+  @cancel_cleanup()
 }
 
 // Saves a batch, unless the copy has been a source more than `seen` times.

@@ -1,15 +1,16 @@
 # Notes
 
 ## Open questions about the spec
-None.
+1. **May a `REVERT` add to `writing` in one more case?** The ticket's one exception is a batch with the fallback's own version. A source that's *behind* the fallback, which takes a `DISCARD`, forgets its crash regions in the same way, and the next repair could then leave the copies different. Rule 16 outranks an unchanged `STATUS`, so that meeting's blocks are listed too, unless the next repair would be a full one anyway.
+2. **Is a batch whose zeros erase over 32 MiB "a repair of one batch"?** It's saved in several steps, and a crash between them leaves the copy half-repaired. So it keeps a fallback, which takes time and room that it didn't before.
 
 ## Rules that must always hold
 1. If both copies accepted writes since they last agreed, nothing is overwritten without an explicit choice.
 2. A repair block never replaces a newer live write.
-3. A half-repaired copy is never chosen as the source, or put to use, even by an operator. If its source is lost for good, it has to be repaired from a whole copy, such as a restored backup.
+3. A half-repaired copy is never chosen as the source, or put to use, even by an operator. If its source is lost for good, it has to be reverted to its fallback, or repaired from a whole copy, such as a restored backup.
 4. When a repair finishes, the repaired copy has exactly what the source had when it sent the last batch.
-5. A write or a batch that was confirmed survives a crash, and a repair goes on from there.
-6. A block changes only by a counted write or a permitted batch on its own volume, and a written block stays in the map until the other copy has it or lists it as missing, or a repair overwrites this copy.
+5. A write or a batch that was confirmed survives a crash, and a repair goes on from there, unless an operator reverts it.
+6. A block changes only by a counted write, a permitted batch or a `REVERT` on its own volume, and a written block stays in the map until the other copy has it or lists it as missing, or a repair overwrites this copy.
 7. A report tells the truth about the stored copy, and the other mirror can read it.
 8. No turn outlasts a restart.
 9. Repairs between the two copies never leave both half-repaired.
@@ -17,6 +18,11 @@ None.
 11. A copy's writes are given up only to the winner that the operator named, or a later state of it.
 12. A server never takes itself for the other copy.
 13. Slowing a write never loses it, or lets it land outside the turn that it began in.
+14. A reverted copy has exactly the bytes that it had when it was last whole, never a mix of old and new.
+15. A copy goes back to its fallback only when an operator names it.
+16. After a `REVERT`, finished or cut off, the next repair that finishes leaves both copies the same.
+17. A batch that leaves a whole copy half-repaired keeps a fallback, or is refused. The fallback stays the same until the copy is whole again, or an operator releases it.
+18. No batch lands while a `REVERT` runs, or afterward if its meeting began before that ended.
 
 ## Other rules
 - Only the source takes writes during a repair. An active copy is never repaired, and a half-repaired one takes no reads or writes.
@@ -38,3 +44,7 @@ None.
 - Batches sweep the volume, so busy blocks don't hold up the others. A repair finishes once all that's left fits in one batch.
 - A write that's held for a repair gets `ERR standby` if its turn ends meanwhile. Requests behind it on the same connection wait for it, since replies come in order.
 - A stalled meeting can slow writes until it times out, which takes a minute at the caller, and up to five at the mirror that was called. Nothing is held once the last batch has been read.
+- A `REVERT` that's sent while another runs on that volume waits for it, and so gets `ERR no_fallback` if that one finishes. A `REVERT` goes on if its operator hangs up.
+- A `REVERT` that's cut off lists the blocks that it has put back as missing, and isn't taken up again by itself.
+- The blocks that a `REVERT` adds to `writing` include any that such a batch listed as `changed`. They stay there until a later meeting's batch is confirmed, even if they're written again.
+- A `RELEASE` is logged too.

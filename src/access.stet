@@ -30,7 +30,7 @@ pub fn sign_in(edit connection: listener.Connection, tokens: config.Tokens) -> R
 }
 
 pub table may_run(role: Role, command: Command) -> Bool {
-  _         | :status                     => true
+  _         | :status or :fallback        => true
   :operator | :create(_) or :sync         => true
   :operator | :promote or :demote         => true
   :operator | :discard(_, _) or :keep     => true

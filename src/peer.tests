@@ -2,7 +2,9 @@
 import random
 import system
 import server/scenarios { heal_network, host, partition, wait }
+import ./batch
 import ./main as program
+import ./shape { Shape }
 
 with scenarios
 
@@ -426,5 +428,83 @@ test "however clients write, a repair ends while they do, and every write is tak
     expect operate("west", "STATUS web").ends_with("missing=-")
     expect operate("east", "SYNC web").starts_with("OK")
     expect contents("west", 64) == contents("east", 64)
+  })
+}
+
+// ## Fallbacks
+
+// Presents the other machine's report, and returns once a repair is planned.
+fn open_meeting(socket: net.ConnId, report: Str) -> listener.Connection {
+  var connection = listener.wrap_outgoing(socket, 1m)
+  connection.send("AUTH peer{token_ending}\nMEET web {report.trim_prefix("OK ")}\n")
+  _ = connection.read_line(99)
+  expect connection.read_line(999).starts_with("OK source=")
+  connection
+}
+
+// Relays a repair from east, and hangs up just after east has had the confirmation of one batch.
+fn cut_sync() {
+  (east_report, west_report) = (operate("east", "STATUS web"), operate("west", "STATUS web"))
+  host("relay").run_function(() => {
+    to_east = tasks.limit_waits(5s, () => net.connect("east", 8090))
+    to_west = tasks.limit_waits(5s, () => net.connect("west", 8090))
+    var east = open_meeting(to_east.id(), west_report)
+    var west = open_meeting(to_west.id(), east_report)
+    header = meeting.read_message(edit east, "BATCH")
+    shape = Shape { blocks: 8, block_size: 4 }
+    size = batch.parse_header(header, shape)?.expected_size(shape) else panic("no batch")
+    west.send(concat(["BATCH {header}\n", east.read_exact(size)]))
+    expect west.read_line(99) == "OK"
+    east.send("OK\n")
+    _ = meeting.read_message(edit east, "BATCH")
+  })
+}
+
+// Returns the version that west had before.
+fn cut_repair() -> Text {
+  version = latest_version("west")
+  expect write("east", 0, "east".repeat(6)) == "OK"
+  cut_sync()
+  expect missing("west") == "2-5"
+  version
+}
+
+fn missing(machine: Str) -> Text {
+  operate(machine, "STATUS web").cut_text("missing=").1 else panic("no report")
+}
+
+fn fallback(machine: Str) -> Text { ask(machine, "client", "FALLBACK web") }
+
+test "a cut repair leaves a fallback, which outlasts a restart and doesn't make the copy usable" {
+  with_synced_mirrors(() => {
+    expect fallback("west") == "OK none"
+    base = cut_repair()
+    expect fallback("west") == "OK version={base} replaced=2"
+
+    if each(false, true) { host("west").kill() } else { host("west").power_loss() }
+    host("west").start()
+    expect fallback("west") == "OK version={base} replaced=2" and fallback("east") == "OK none"
+    expect contents("west") == "ERR half_repaired"
+    expect operate("west", "PROMOTE web") == "ERR half_repaired"
+    expect operate("west", "FALLBACK nope") == "ERR no_volume"
+  })
+}
+
+test "a fallback lasts through later meetings, and ends with the repair" {
+  with_synced_mirrors(() => {
+    base = cut_repair()
+    expect write("east", 0, "more") == "OK"
+    cut_sync()
+    expect missing("west") == "3-5" and fallback("west") == "OK version={base} replaced=3"
+
+    expect operate("east", "SYNC web") == "OK sent=3 copy=partial"
+    expect fallback("west") == "OK none"
+  })
+}
+
+test "a new copy's fallback is blank" {
+  with_volume(8, 4, () => {
+    _ = cut_repair()
+    expect fallback("west") == "OK version=blank:0 replaced=2"
   })
 }

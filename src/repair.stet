@@ -162,6 +162,7 @@ pub fn State.take_batch(edit self, receiver: Receiver, arrived: Batch) -> Receiv
   volume = receiver.volume
   var mirror = @mirror(volume)
   mirror.take_batch(arrived, receiver.mark, receiver.pending)
+  if mirror.is_whole() { @end_fallback(volume) } else { @keep_fallback(volume, arrived) }
   @save_repair_blocks(volume, mirror.shape, arrived)
   @mirrors.put(volume, mirror)
 

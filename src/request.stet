@@ -13,6 +13,7 @@ pub type Command =
   | sync
   | discard(seen: Version, winner: Version)
   | keep
+  | fallback
   | read(first: Size, size: Size)
   | write(first: Size, size: Size)
   | meet(caller: Report, caller_id: Text?)
@@ -35,6 +36,7 @@ fn parse_command(verb: Str, arguments: [Str]) -> Command? {
     ("DISCARD", [seen, winner]) =>
       :discard(try history.parse_version(seen), try history.parse_version(winner))
     ("KEEP", []) => :keep
+    ("FALLBACK", []) => :fallback
     ("READ", [first, size]) => :read(try parse_size(first), try parse_size(size))
     ("WRITE", [first, size]) => :write(try parse_size(first), try parse_size(size))
     ("MEET", _) => parse_meet(arguments)

@@ -1,5 +1,5 @@
 // The stored data, and the changes that commands make to it.
-part repair, store_rules
+part fallback, repair, store_rules
 
 import bitset { BitSet }
 import server/rules
@@ -36,6 +36,9 @@ pub type State {
   stamps: store.Table<BlockKey, Stamp, store.OnDisk, StampIndexes> = store.Table(),
   // The regions, by their first block and their end, of writes that have begun and not finished.
   writing: store.Table<(Name, Int, Int), Stamp> = store.Table(),
+  fallbacks: store.Table<Name, Fallback> = store.Table(),
+  // The blocks that fallbacks have set aside. A replaced block that has no row here was all zeros.
+  kept: store.Table<KeptKey, Kept, store.OnDisk> = store.Table(),
 }
 
 pub State is store.Tables

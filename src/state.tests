@@ -312,6 +312,43 @@ test "turns are ended a few at a time, until none is left" {
   expect not state.report("e").is_active
 }
 
+// ## Fallbacks
+
+// The target has "abcd", and the source has since written all six blocks.
+fn synced_and_rewritten() -> (State, State) {
+  var (source, target) = ahead_and_behind()
+  var link = meet(source, target)
+  for _ in 0..2 { link.send_two_blocks(edit source, edit target) }
+  source.write(0, "UVWXYZ")
+  (source, target)
+}
+
+test "only the stored blocks that were replaced take room, and the last batch sets none aside" {
+  var (source, target) = synced_and_rewritten()
+  expect target.kept.size() == 0
+  var link = meet(source, target)
+  link.send_two_blocks(edit source, edit target)
+  expect target.kept.size() == 2
+
+  source.write(0, "!")
+  link.send_two_blocks(edit source, edit target)
+  link.send_two_blocks(edit source, edit target)
+  expect target.missing() == "0" and target.fallback_summary("web")?.replaced == 6
+  link.send_two_blocks(edit source, edit target)
+  expect target.kept.all().map(row => row.value().block.bytes).join("".bytes) == "abcd".bytes
+}
+
+test "a copy that an older build left half-repaired gets no fallback for that repair" {
+  var (source, target) = synced_and_rewritten()
+  var link = meet(source, target)
+  link.send_two_blocks(edit source, edit target)
+  target.fallbacks.clear()
+  target.kept.clear()
+
+  link.send_two_blocks(edit source, edit target)
+  expect target.fallback_summary("web") is none and target.kept.size() == 0
+}
+
 // ## Long random stories, checked against a model
 //
 // The model knows nothing of turns, maps or marks. For each copy it keeps every write that the copy

@@ -83,6 +83,10 @@ fn respond(edit connection: listener.Connection, settings: Settings, role: Role,
       )
     })
     :keep => save(edit connection, (state, _) => state.keep(volume))
+    :fallback => connection.send(match database.state().fallback_summary(volume) {
+      some(summary) => "OK version={summary.version} replaced={summary.replaced}\n"
+      none => "OK none\n"
+    })
     :read(first, size) => live.serve_read(edit connection, volume, first, size)
     :write(first, size) => live.serve_write(edit connection, volume, first, size, settings.batch)
     :meet(caller, caller_id) => {

@@ -1,0 +1,64 @@
+// The whole copy that a half-repaired one can go back to.
+//
+// A batch sets aside each block that it's the first to replace. So the fallback is those blocks,
+// and all the others where they still are.
+part of state
+
+data Fallback {
+  mirror: Mirror,                  // the copy's record when it was last whole
+  writing: List<(Region, Stamp)>,  // its crash regions then
+  replaced: BitSet = BitSet.new(),
+}
+
+// Tells a volume's fallbacks apart, so that an earlier one's blocks are never taken for its own.
+fn Fallback.id(self) -> Int { @mirror.batches_taken }
+
+// A volume, its fallback's id and a block's number.
+type KeptKey = (Name, Int, Int)
+
+// What a block's rows were before a batch replaced them.
+data Kept { block: Block, stamp: Stamp? }
+
+pub data FallbackSummary { version: Version, replaced: Size }
+
+pub fn State.fallback_summary(self, volume: Name) -> FallbackSummary? {
+  if not @mirrors.has(volume) { fail Refusal.no_volume }
+  @fallbacks.read(volume, fallback => FallbackSummary {
+    version: fallback.mirror.history.latest(),
+    replaced: fallback.replaced.count(),
+  })
+}
+
+// ## Keeping it
+
+// Call this before saving a batch that leaves the copy half-repaired. One that already was, and has
+// no fallback, doesn't get one.
+fn State.keep_fallback(edit self, volume: Name, arrived: Batch) {
+  mirror = @mirror(volume)
+  var fallback = if mirror.is_whole() {
+    writing = @writing.all().under(volume).to_list()
+    Fallback {
+      mirror,
+      writing: writing.map((((_, first, end), stamp)) => (Region { first, end }, stamp)),
+    }
+  } else {
+    @fallbacks.get(volume) else return
+  }
+
+  var fresh = arrived.blocks
+  fresh.remove_all(fallback.replaced)
+  @set_aside(volume, fallback.id(), fresh)
+  fallback.replaced.add_all(fresh)
+  @fallbacks.put(volume, fallback)
+}
+
+fn State.set_aside(edit self, volume: Name, id: Int, numbers: BitSet) {
+  var from = 0
+  while numbers.first_from(from) is some(number) {
+    from = number + 1
+    block = @blocks.get((volume, number)) else continue
+    @kept.put((volume, id, number), Kept { block, stamp: @stamps.get((volume, number)) })
+  }
+}
+
+fn State.end_fallback(edit self, volume: Name) { @fallbacks.remove(volume) }

@@ -61,4 +61,28 @@ fn State.set_aside(edit self, volume: Name, id: Int, numbers: BitSet) {
   }
 }
 
-fn State.end_fallback(edit self, volume: Name) { @fallbacks.remove(volume) }
+// ## Freeing its room
+
+// The blocks before `from` have been removed, and a search needn't pass over them again.
+data Leftovers { from: Int = 0 }
+
+// Its blocks may be too many for one change, so they're removed later.
+fn State.end_fallback(edit self, volume: Name) {
+  id = @fallbacks.read(volume, fallback => fallback.id()) else return
+  @fallbacks.remove(volume)
+  @leftovers.put((volume, id), Leftovers {})
+}
+
+pub fn State.has_leftovers(self) -> Bool { @leftovers.size() > 0 }
+
+// Removes up to a batch of the blocks that ended fallbacks left.
+pub fn State.free_leftovers(edit self, limit: BatchLimit) {
+  [((volume, id), Leftovers { from })] = @leftovers.all().limit(1).to_list() else return
+  most = @mirror(volume).shape.batch_blocks(limit)
+  removed = @kept.remove_range(:between((volume, id, from), (volume, id, max_blocks)), most)
+  if removed.size == most and removed.last() is some(((_, _, last), _)) {
+    @leftovers.put((volume, id), Leftovers { from: last + 1 })
+  } else {
+    @leftovers.remove((volume, id))
+  }
+}

@@ -17,6 +17,7 @@ import ./pace { Paces }
 import ./peer { Peer }
 import ./shape { BatchLimit, max_batch_blocks }
 import ./state { change_records, database }
+import ./sweeper
 import ./talk
 import ./mirror
 
@@ -51,6 +52,7 @@ fn serve(address: net.Address, talk_settings: talk.Settings) {
     port => Console.line("listening on {address.line_with_port(port)}"),
     connection => talk.handle_connection(edit connection, talk_settings),
     talk.send_goodbye,
+    background: () => sweeper.run(talk_settings.batch),
   )
   if not has_listened { tasks.quit(1) }
 }

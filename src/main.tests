@@ -1,8 +1,8 @@
 // These tests run the real main on a simulated network, disk and clock.
 import tasks
 import server/scenarios {
-  checkpoint, close, connect_to, kill, listen_at, power_loss, run_command, send_sigterm,
-  set_disk_fault, start, wait, write_bytes,
+  checkpoint, close, connect_to, count_files_containing, day, kill, listen_at, power_loss,
+  run_command, send_sigterm, set_disk_fault, start, wait, write_bytes,
 }
 
 with scenarios
@@ -853,5 +853,35 @@ test "a source whose syncs fail refuses only while its disk may hold a batch tha
     if is_mended { set_disk_fault(:ok) }
     wait(5s)
     expect send(as_source.0, as_source.1).starts_with("BATCH") == (is_noticed_first or is_mended)
+  })
+}
+
+// ## Fallbacks
+
+test "a fallback's blocks leave the disk once the repair has ended, even across a restart" {
+  with_server(() => {
+    (old_block, new_block) = ("an-older-block-1", "a-newer-block-22")
+    meeting = meet_request(written_copy).replace("block_size=2", "block_size=16")
+    expect send("operator", "CREATE web 8 16") == "OK"
+    expect send("peer", meeting).starts_with("OK source=caller")
+    expect send_batch("history=a:1 changed=- blocks=0-3", old_block.repeat(4)) == "OK"
+    expect send("peer", meeting.replace("a:1", "a:2")).starts_with("OK source=caller")
+    expect send_batch("history=a:2 changed=4 blocks=0-3", new_block.repeat(4)) == "OK"
+
+    is_finished = each(false, true)
+    if is_finished {
+      set_disk_fault(:slow(1s))
+      expect send_batch("history=a:2 changed=- blocks=4", new_block) == "OK"
+    }
+
+    // With that slow disk, the power fails before all the blocks are removed.
+    if each(false, true) { power_loss() } else { send_sigterm() }
+    set_disk_fault(:ok, optional: true)
+    start([])
+    wait(1m)
+
+    // The store has rewritten its files by then.
+    wait(day)
+    expect (count_files_containing(old_block) == 0) == is_finished
   })
 }

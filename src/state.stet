@@ -39,6 +39,8 @@ pub type State {
   fallbacks: store.Table<Name, Fallback> = store.Table(),
   // The blocks that fallbacks have set aside. A replaced block that has no row here was all zeros.
   kept: store.Table<KeptKey, Kept, store.OnDisk> = store.Table(),
+  // The fallbacks, by volume and id, that have ended and may still have rows in `kept`.
+  leftovers: store.Table<(Name, Int), Leftovers> = store.Table(),
 }
 
 pub State is store.Tables

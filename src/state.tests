@@ -338,6 +338,25 @@ test "only the stored blocks that were replaced take room, and the last batch se
   expect target.kept.all().map(row => row.value().block.bytes).join("".bytes) == "abcd".bytes
 }
 
+test "an ended fallback's blocks are freed a few at a time, and a later one's are spared" {
+  var (source, target) = synced_and_rewritten()
+  var link = meet(source, target)
+  for _ in 0..3 { link.send_two_blocks(edit source, edit target) }
+  source.write(0, "123")
+  link = meet(source, target)
+  link.send_two_blocks(edit source, edit target)
+  expect target.kept.size() == 6
+
+  limit = each(1, 2, 3, 5)
+  while target.has_leftovers() {
+    before = target.kept.size()
+    target.free_leftovers(limit)
+    expect before - target.kept.size() <= limit
+  }
+
+  expect target.kept.all().map(row => row.value().block.bytes).join("".bytes) == "UV".bytes
+}
+
 test "a copy that an older build left half-repaired gets no fallback for that repair" {
   var (source, target) = synced_and_rewritten()
   var link = meet(source, target)

@@ -1,4 +1,4 @@
-// Keeps two repairs from going opposite ways at once.
+// Keeps two repairs from going opposite ways at once, and a repair from going against a REVERT.
 //
 // Two meetings can plan opposite repairs between equal copies. If both began, neither copy would be
 // whole. So a source first outdates every plan that has it as the target, and sees what became of
@@ -10,6 +10,7 @@ import error
 import tasks
 import server/rules
 import ./batch { Batch }
+import ./history { Version }
 import ./mirror { Mark }
 import ./refusal { Refusal }
 import ./shape { Name }
@@ -17,34 +18,57 @@ import ./state { change_records, database, Receiver }
 
 // One copy's part in repairs since the server started.
 pub type Direction {
-  pub readonly times_as_source: Int = 0,
+  // How many times it has become a source or ended a REVERT. Each outdates the plans before it.
+  pub readonly times_outdated: Int = 0,
+  reverts_running: Int = 0,
   batches_saving: Int = 0,
   // Where the copy stood whenever a batch failed, but may still have reached the disk.
   doubts: List<Mark> = [],
 }
-  claim every method { @times_as_source >= old @times_as_source }
+  claim every method { @times_outdated >= old @times_outdated }
 
 pub fn Direction.new() -> Direction { Direction {} }
 
 pub fn Direction.count_source(edit self) {
-  claim @times_as_source > old @times_as_source
+  claim @times_outdated > old @times_outdated
 
-  @times_as_source += 1
+  @times_outdated += 1
 }
 
-// `seen` is how many times it had been a source when the batch's meeting began.
-pub fn Direction.admit_batch(edit self, seen: Int) {
-  claim succeeds == (seen == old @times_as_source)
+pub fn Direction.begin_revert(edit self) {
+  claim @reverts_running == old @reverts_running + 1
 
-  if seen != @times_as_source { fail Refusal.stale }
+  @reverts_running += 1
+}
+
+// Even a REVERT that was cut off outdates the plans that were made while it ran.
+pub fn Direction.end_revert(edit self) {
+  claim @times_outdated > old @times_outdated
+
+  @reverts_running -= 1
+  @times_outdated += 1
+}
+
+// `seen` is its `times_outdated` when the batch's meeting began.
+pub fn Direction.admit_batch(edit self, seen: Int) {
+  claim succeeds == (seen == old @times_outdated and old @reverts_running == 0)
+
+  if seen != @times_outdated or @reverts_running != 0 { fail Refusal.stale }
   @batches_saving += 1
 }
 
 // ## Shared by all meetings
 
-const batch_ended = tasks.Notify.new()
+const work_ended = tasks.Notify.new()
 
-pub shared port Directions = ByVolume { get, count_source, admit_batch, end_batch }
+pub shared port Directions = ByVolume {
+  get,
+  count_source,
+  begin_revert,
+  end_revert,
+  admit_batch,
+  end_batch,
+}
 
 pub type ByVolume { directions: Map<Name, Direction> = Map() }
 
@@ -53,13 +77,27 @@ pub fn new() -> ByVolume { ByVolume {} }
 fn ByVolume.get(self, volume: Name) -> Direction { @directions.get(volume) else Direction() }
 
 fn ByVolume.count_source(edit self, volume: Name) {
-  claim @get(volume).times_as_source > old @get(volume).times_as_source
+  claim @get(volume).times_outdated > old @get(volume).times_outdated
 
   @directions.get_or_insert(volume, Direction()).count_source()
 }
 
+fn ByVolume.begin_revert(edit self, volume: Name) {
+  claim @get(volume).reverts_running == old @get(volume).reverts_running + 1
+
+  @directions.get_or_insert(volume, Direction()).begin_revert()
+}
+
+fn ByVolume.end_revert(edit self, volume: Name) {
+  claim @get(volume).times_outdated > old @get(volume).times_outdated
+
+  @directions.get_or_insert(volume, Direction()).end_revert()
+  work_ended.wake_all()
+}
+
 fn ByVolume.admit_batch(edit self, volume: Name, seen: Int) fails Refusal {
-  claim succeeds == (seen == old @get(volume).times_as_source)
+  claim succeeds
+    == (seen == old @get(volume).times_outdated and old @get(volume).reverts_running == 0)
 
   @directions.get_or_insert(volume, Direction()).admit_batch(seen)
 }
@@ -68,10 +106,16 @@ fn ByVolume.end_batch(edit self, volume: Name, doubt: Mark?) {
   edit direction = @directions.get_or_insert(volume, Direction())
   direction.batches_saving -= 1
   if doubt is some(mark) { direction.doubts.push_unique(mark) }
-  batch_ended.wake_all()
+  work_ended.wake_all()
 }
 
-pub fn times_as_source(volume: Name) -> Int { Directions.get(volume).times_as_source }
+pub fn times_outdated(volume: Name) -> Int { Directions.get(volume).times_outdated }
+
+fn wait_until(volume: Name, is_ready: nonblocking fn(Direction) -> Bool) {
+  if not work_ended.wait_until(forever, () => is_ready(Directions.get(volume))) {
+    fail Refusal.down
+  }
+}
 
 // Once this returns, no batch of an earlier plan can land on the copy that stands at `mark`, even
 // after a restart.
@@ -79,13 +123,25 @@ pub fn become_source(volume: Name, mark: Mark) {
   claim Directions.count_source(volume) called
 
   Directions.count_source(volume)
-  is_quiet = batch_ended.wait_until(forever, () => Directions.get(volume).batches_saving == 0)
-  if not is_quiet { fail Refusal.down }
+  wait_until(volume, direction => direction.batches_saving == 0)
 
   // The store takes a change only once it has kept or dropped the earlier ones for good.
   if Directions.get(volume).doubts.has(mark) {
     change_records((_, _) => {})
   }
+}
+
+// No batch is let in until this is dropped.
+pub unique type Reverting { volume: Name } cleanup Directions.end_revert(volume)
+
+// Waits for any other REVERT of the volume. One that's refused here outdates no plan.
+pub fn begin_revert(volume: Name, version: Version) -> Reverting {
+  wait_until(volume, direction => direction.reverts_running == 0)
+  database.state().check_fallback(volume, version)
+  Directions.begin_revert(volume)
+  reverting = Reverting { volume }
+  wait_until(volume, direction => direction.batches_saving == 0)
+  reverting
 }
 
 // A batch that's being saved. It's left in doubt unless it's settled.
@@ -96,7 +152,8 @@ fn Saving.settle(take self) {
   @cancel_cleanup()
 }
 
-// Saves a batch, unless the copy has been a source more than `seen` times.
+// Saves a batch, unless the copy is being reverted, or has outdated its plans more than `seen`
+// times.
 pub fn take_batch(receiver: Receiver, arrived: Batch, seen: Int) -> Receiver {
   claim before state.State.take_batch { Directions.admit_batch(receiver.volume, seen) returned _ }
 

@@ -61,6 +61,68 @@ fn State.set_aside(edit self, volume: Name, id: Int, numbers: BitSet) {
   }
 }
 
+// ## Going back to it
+
+// Fails unless the volume has a fallback at that version.
+pub fn State.check_fallback(self, volume: Name, version: Version) {
+  _ = @named_fallback(volume, version)
+}
+
+fn State.named_fallback(self, volume: Name, version: Version) -> Fallback {
+  if not @mirrors.has(volume) { fail Refusal.no_volume }
+  fallback = @fallbacks.get(volume) else fail Refusal.no_fallback
+  if fallback.mirror.history.latest() != version { fail Refusal.stale }
+  fallback
+}
+
+// Puts back up to a batch of blocks, and returns whether the copy is now its fallback again. Until
+// then it's half-repaired, and a repair could still finish it instead.
+pub fn State.revert_step(edit self, volume: Name, version: Version, limit: BatchLimit) -> Bool {
+  var fallback = @named_fallback(volume, version), mirror = @mirror(volume)
+  restored = @put_back(volume, fallback, limit)
+  fallback.replaced.remove_all(restored)
+  is_last = block_map.is_empty(fallback.replaced)
+  if is_last {
+    mirror.revert(fallback.mirror)
+    for (region, stamp) in fallback.writing {
+      @writing.put((volume, region.first, region.end), stamp)
+    }
+
+    @fallbacks.remove(volume)
+  } else {
+    mirror.undo_blocks(restored)
+    @fallbacks.put(volume, fallback)
+  }
+
+  @mirrors.put(volume, mirror)
+  is_last
+}
+
+// Returns the blocks that it put back. As in a batch, those that are only zeros take no bytes.
+fn State.put_back(edit self, volume: Name, fallback: Fallback, limit: BatchLimit) -> BitSet {
+  var restored = BitSet.new(), from = 0
+  var room: Int = limit, room_for_bytes: Int = fallback.mirror.shape.batch_blocks(limit)
+  while fallback.replaced.first_from(from) is some(number) {
+    if room == 0 or room_for_bytes == 0 { break }
+    key: BlockKey = (volume, number)
+    if @kept.get((volume, fallback.id(), number)) is some(Kept { block, stamp }) {
+      @blocks.put(key, block)
+      if stamp is some(written) { @stamps.put(key, written) }
+      @kept.remove((volume, fallback.id(), number))
+      room_for_bytes -= 1
+    } else if @blocks.has(key) {
+      @blocks.remove(key)
+      room_for_bytes -= 1
+    }
+
+    restored.add(number)
+    room -= 1
+    from = number + 1
+  }
+
+  restored
+}
+
 // ## Freeing its room
 
 // The blocks before `from` have been removed, and a search needn't pass over them again.

@@ -24,9 +24,11 @@ import ./mirror
 // These happen only in answer to a request, where the role is checked.
 claim never uses mirror.Mirror.discard except [talk.respond]
 claim never uses mirror.Mirror.promote except [talk.respond]
+claim never uses mirror.Mirror.undo_blocks except [talk.respond]
+claim never uses mirror.Mirror.revert except [talk.respond]
 claim never uses mirror.Mirror.count_write except [talk.respond]
 
-// No batch gets past the check that its copy hasn't become a source.
+// No batch gets past the check that its copy hasn't become a source, or been reverted.
 claim never uses mirror.Mirror.take_batch except [direction.take_batch]
 
 data Options is cli.Cli {

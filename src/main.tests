@@ -64,6 +64,7 @@ test "each role may run only its own commands" {
       ("SYNC web", "operator"),
       ("DISCARD web blank:0 a:1", "operator"),
       ("KEEP web", "operator"),
+      ("REVERT web blank:0", "operator"),
       ("READ web 0 2", "client"),
       ("WRITE web 0 2\nab", "client"),
       (meet_request(blank_copy), "peer"),

@@ -16,17 +16,17 @@ import ./shape { BatchLimit, max_batch_bytes, max_erased_bytes, Name }
 import ./state { change_records, database, Receiver, State }
 
 // This server's copy, as it was when the meeting began.
-type OwnCopy { volume: Name, report: Report, mark: Mark, times_as_source: Int }
+type OwnCopy { volume: Name, report: Report, mark: Mark, times_outdated: Int }
   claim @mark.version == @report.history.latest()
 
 fn OwnCopy.new(volume: Name) -> OwnCopy {
-  times_as_source = direction.times_as_source(volume)
+  times_outdated = direction.times_outdated(volume)
   store.read_state(database.state(), state => {
     OwnCopy {
       volume,
       report: state.report(volume),
       mark: state.mirror(volume).mark(),
-      times_as_source,
+      times_outdated,
     }
   })
 }
@@ -142,9 +142,9 @@ fn receive_batches(edit connection: listener.Connection, own: OwnCopy, planned: 
       state.split_batch(own.volume, next, max_erased_bytes / shape.block_size)
     })
 
-    receiver = direction.take_batch(receiver, parts[0], own.times_as_source)
+    receiver = direction.take_batch(receiver, parts[0], own.times_outdated)
     for erasure in parts[1..] {
-      receiver = direction.take_batch(receiver, erasure, own.times_as_source)
+      receiver = direction.take_batch(receiver, erasure, own.times_outdated)
     }
 
     connection.send("OK\n")

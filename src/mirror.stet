@@ -135,3 +135,26 @@ pub fn Mirror.agree(edit self, version: Version) {
   if @history.includes(version) and version.write > @agreed.write { @agreed = version }
   @yields_to = none  // There was no conflict, and the choice wasn't meant for a later one.
 }
+
+// ## Going back to a fallback
+//
+// Each step counts as a batch, so the copy never returns to a mark that it once had.
+
+// Those blocks have their old bytes again, so a repair would have to bring them once more.
+pub fn Mirror.undo_blocks(edit self, blocks: BitSet) {
+  require not @is_whole()
+
+  @missing.add_all(blocks)
+  @batches_taken += 1
+}
+
+// Call this once every block is as it was for that earlier record.
+pub fn Mirror.revert(edit self, earlier: Mirror) {
+  require not @is_whole()
+
+  @history = earlier.history
+  @agreed = earlier.agreed
+  @missing = BitSet.new()
+  @batches_taken += 1
+  @yields_to = none
+}

@@ -490,15 +490,22 @@ test "a cut repair leaves a fallback, which outlasts a restart and doesn't make 
   })
 }
 
-test "a fallback lasts through later meetings, and ends with the repair" {
+test "a fallback lasts through later meetings, and ends once the copy is whole" {
   with_synced_mirrors(() => {
     base = cut_repair()
     expect write("east", 0, "more") == "OK"
     cut_sync()
     expect missing("west") == "3-5" and fallback("west") == "OK version={base} replaced=3"
 
-    expect operate("east", "SYNC web") == "OK sent=3 copy=partial"
+    if each(false, true) {
+      expect operate("west", "REVERT web {base}") == "OK"
+      expect contents("west", 32) == "base".repeat(8)
+    } else {
+      expect operate("east", "SYNC web") == "OK sent=3 copy=partial"
+    }
+
     expect fallback("west") == "OK none"
+    expect operate("west", "REVERT web {base}") == "ERR no_fallback"
   })
 }
 
@@ -506,5 +513,67 @@ test "a new copy's fallback is blank" {
   with_volume(8, 4, () => {
     _ = cut_repair()
     expect fallback("west") == "OK version=blank:0 replaced=2"
+    expect operate("west", "REVERT web blank:0") == "OK"
+      and contents("west", 32) == "....".repeat(8)
+  })
+}
+
+test "a reverted copy is as it was before the repair, and the next one is a full one" {
+  with_synced_mirrors(() => {
+    report = operate("west", "STATUS web")
+    base = cut_repair()
+    if each(false, true) {
+      host("west").kill()
+      host("west").start()
+    }
+
+    since = scenarios.checkpoint()
+    expect operate("west", "REVERT web") == "ERR malformed"
+    expect operate("west", "REVERT nope {base}") == "ERR no_volume"
+    expect operate("west", "REVERT web blank:0") == "ERR stale" and missing("west") == "2-5"
+    expect not since.was_logged("chose to revert", host("west"))
+
+    expect operate("west", "REVERT web {base}") == "OK"
+    expect since.was_logged("an operator chose to revert volume", host("west"))
+    expect contents("west", 32) == "base".repeat(8) and operate("west", "STATUS web") == report
+
+    expect operate("east", "SYNC web") == "OK sent=8 copy=full"
+    expect contents("west", 32) == "east".repeat(6) + "basebase"
+  })
+}
+
+test "a reverted copy takes over from a dead source, and is in conflict with it later" {
+  with_synced_mirrors(() => {
+    base = cut_repair()
+    host("east").kill()
+    for request in ["REVERT web {base}", "PROMOTE web"] { expect operate("west", request) == "OK" }
+    expect write("west", 7, "west") == "OK"
+
+    host("east").start()
+    for machine in ["east", "west"] { expect operate(machine, "SYNC web") == "ERR conflict" }
+    expect contents("east", 32) == "east".repeat(6) + "basebase"
+    expect contents("west", 32) == "base".repeat(7) + "west"
+  })
+}
+
+test "reverting brings back the writes that a repair was discarding, and not the choice" {
+  with_synced_mirrors(() => {
+    base = latest_version("west")
+    expect write("east", 0, "east".repeat(6)) == "OK"
+    expect operate("west", "PROMOTE web") == "OK" and write("west", 1, "westwest") == "OK"
+    expect operate("west", "DEMOTE web") == "OK"
+    (own, report) = (latest_version("west"), operate("west", "STATUS web"))
+    expect operate("west", discard_request("west", "east")) == "OK"
+    cut_sync()
+    expect fallback("west") == "OK version={own} replaced=2"
+
+    if each(false, true) {
+      expect operate("west", discard_request("west", "east")) == "OK"
+    }
+
+    expect operate("west", "REVERT web {own}") == "OK"
+    expect contents("west") == "basewestwestbase" and operate("west", "STATUS web") == report
+    expect report.contains(" discards=false ") and report.contains(" agreed={base} changed=1-2 ")
+    expect operate("east", "SYNC web") == "ERR conflict"
   })
 }

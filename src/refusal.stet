@@ -13,7 +13,8 @@ pub type Refusal =
   | conflict  // Each copy has writes that the other lacks.
   | half_repaired  // A copy that's partway through a repair can't be used.
   | active  // The copy that would be overwritten is taking writes.
-  | stale  // The copy has changed since the plan or the choice was made.
+  | stale  // The copy has changed since the plan or the choice was made, or is being reverted.
+  | no_fallback  // The copy is whole, or kept nothing to go back to.
   | no_peer  // The server was started without --peer.
   | self_peer  // The call to the other mirror came back to the server that made it.
   | peer_failed  // The call to the other mirror failed, perhaps partway. The log says why.

@@ -14,6 +14,7 @@ pub type Command =
   | discard(seen: Version, winner: Version)
   | keep
   | fallback
+  | revert(Version)
   | read(first: Size, size: Size)
   | write(first: Size, size: Size)
   | meet(caller: Report, caller_id: Text?)
@@ -37,6 +38,7 @@ fn parse_command(verb: Str, arguments: [Str]) -> Command? {
       :discard(try history.parse_version(seen), try history.parse_version(winner))
     ("KEEP", []) => :keep
     ("FALLBACK", []) => :fallback
+    ("REVERT", [version]) => :revert(try history.parse_version(version))
     ("READ", [first, size]) => :read(try parse_size(first), try parse_size(size))
     ("WRITE", [first, size]) => :write(try parse_size(first), try parse_size(size))
     ("MEET", _) => parse_meet(arguments)

@@ -6,6 +6,7 @@ import server/rules
 import server/saved_state
 import server/store
 import ./batch { Batch }
+import ./block_map
 import ./history { TurnId, Version, WriteNumber }
 import ./mirror { Mark, Mirror }
 import ./refusal { Refusal }

@@ -1,6 +1,5 @@
 // These tests repair one State from another, with no network or disk.
 import random
-import ./block_map
 import ./direction { Direction }
 import ./plan
 
@@ -411,7 +410,7 @@ type Transit =
   | read(Sender, Batch, List<ModelWrite>)
   | saved(Sender, Batch)
 
-type Meeting { source: Int, receiver: Receiver, times_as_source: Int, transit: Transit }
+type Meeting { source: Int, receiver: Receiver, times_outdated: Int, transit: Transit }
 type Story { machines: List<Machine>, backups: List<Machine>, meetings: List<Meeting> = [] }
 
 fn Story.give_up(edit self, at: Int) {
@@ -438,8 +437,8 @@ fn Story.meet(edit self, server: Int) {
   expect @machines[source].is_whole()
   marks = @machines.map(machine => machine.state.mirror("web").mark())
   receiver = Receiver("web", marks[1 - source], chosen.blocks)
-  times_as_source = @machines[1 - source].direction.times_as_source
-  @meetings.push(Meeting { source, receiver, times_as_source, transit: :planned(marks[source]) })
+  times_outdated = @machines[1 - source].direction.times_outdated
+  @meetings.push(Meeting { source, receiver, times_outdated, transit: :planned(marks[source]) })
 }
 
 // Takes a meeting's next step. A refusal ends the meeting.
@@ -457,7 +456,7 @@ fn Story.advance(edit self, which: Int) {
     }
     :read(sender, sent, log) => {
       edit target = @machines[1 - meeting.source]
-      target.direction.admit_batch(meeting.times_as_source)
+      target.direction.admit_batch(meeting.times_outdated)
       meeting.receiver = target.state.take_batch(meeting.receiver, sent)
       expect begins_with(log, target.log)
         or (target.given_up_to is some(chosen) and begins_with(log, chosen))

@@ -4,11 +4,12 @@ part of state
 pub State is saved_state.Stored {
   // This runs after every change, and nothing is saved if the first rule is broken.
   fn rules(before: State, after: State, edit tx: saved_state.Tx) {
-    keeps_writes = after.mirrors.all_changes(before.mirrors, (_, was, now) => {
+    keeps_writes = after.mirrors.all_changes(before.mirrors, (volume, was, now) => {
       earlier = was else return true
       later = now else return false
       later.history.includes(earlier.history.latest())
         or (earlier.yields_to is some(winner) and later.history.includes(winner))
+        or before.fallbacks.get(volume)?.mirror.history == later.history
     })
 
     kept = tx.keeps_rule("a history loses a write only by an operator's choice", keeps_writes)

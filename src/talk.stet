@@ -3,9 +3,12 @@ import error
 import net
 import server/config
 import server/listener
+import server/rules
 import server/saved_state
 import server/store
 import ./access { Role }
+import ./direction
+import ./history { Version }
 import ./live
 import ./meeting
 import ./mirror { Mirror }
@@ -51,9 +54,12 @@ pub fn handle_connection(edit connection: listener.Connection, settings: Setting
 }
 
 fn respond(edit connection: listener.Connection, settings: Settings, role: Role, line: [u8]) {
-  // Only an operator chooses a copy to lose or makes one active, and only a client writes.
+  // Only an operator chooses a copy to lose, reverts one or makes one active, and only a client
+  // writes.
   claim before Mirror.discard { role is :operator }
   claim before Mirror.promote { role is :operator }
+  claim before Mirror.undo_blocks { role is :operator }
+  claim before Mirror.revert { role is :operator }
   claim before Mirror.count_write { role is :client }
   claim before Mirror.take_batch { role is not :client }
 
@@ -87,6 +93,11 @@ fn respond(edit connection: listener.Connection, settings: Settings, role: Role,
       some(summary) => "OK version={summary.version} replaced={summary.replaced}\n"
       none => "OK none\n"
     })
+    :revert(version) => {
+      connection.flush()  // Earlier replies shouldn't wait for a long one.
+      revert(volume, version, settings.batch)
+      connection.send("OK\n")
+    }
     :read(first, size) => live.serve_read(edit connection, volume, first, size)
     :write(first, size) => live.serve_write(edit connection, volume, first, size, settings.batch)
     :meet(caller, caller_id) => {
@@ -109,6 +120,20 @@ fn sync(edit connection: listener.Connection, volume: Name, settings: Settings) 
     :sent(blocks, scope) => "OK sent={blocks} copy={scope.name}\n"
     :received(blocks, scope) => "OK received={blocks} copy={scope.name}\n"
   })
+}
+
+// Each step is a change of its own, so other volumes' changes go on between them.
+fn revert(volume: Name, version: Version, limit: BatchLimit) {
+  reverting = direction.begin_revert(volume, version)
+  var is_done = database.change(rules.no_caller(), (state, tx) => {
+    tx.log_after_commit("an operator chose to revert volume {volume} to version {version}")
+    state.revert_step(volume, version, limit)
+  })
+
+  while not is_done {
+    is_done =
+      database.change(rules.no_caller(), (state, _) => state.revert_step(volume, version, limit))
+  }
 }
 
 pub fn send_goodbye(socket: net.Conn, reason: listener.EndReason) {

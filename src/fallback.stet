@@ -8,10 +8,22 @@ data Fallback {
   mirror: Mirror,                  // the copy's record when it was last whole
   writing: List<(Region, Stamp)>,  // its crash regions then
   replaced: BitSet = BitSet.new(),
+  // The blocks where a source may have had crash regions, which it has since left to this copy.
+  inherited: BitSet = BitSet.new(),
 }
 
 // Tells a volume's fallbacks apart, so that an earlier one's blocks are never taken for its own.
 fn Fallback.id(self) -> Int { @mirror.batches_taken }
+
+// A source forgets its crash regions once a batch is confirmed. That usually does no harm after a
+// REVERT, since the copy then lacks the version that the source agreed on, and is repaired in full.
+// This returns whether the two could still plan a partial repair, or find nothing to copy.
+fn Fallback.must_inherit_from(self, source: History) -> Bool {
+  source.latest() == @mirror.history.latest()
+    or (@mirror.history.includes(source.latest()) and source.includes(@mirror.agreed))
+}
+
+data Inherited { blocks: BitSet }
 
 // A volume, its fallback's id and a block's number.
 type KeptKey = (Name, Int, Int)
@@ -33,16 +45,22 @@ pub fn State.fallback_summary(self, volume: Name) -> FallbackSummary? {
 
 // Call this before saving a batch that leaves the copy half-repaired. One that already was, and has
 // no fallback, doesn't get one.
-fn State.keep_fallback(edit self, volume: Name, arrived: Batch) {
+fn State.keep_fallback(edit self, volume: Name, arrived: Batch, planned: BitSet) {
   mirror = @mirror(volume)
   var fallback = if mirror.is_whole() {
     writing = @writing.all().under(volume).to_list()
     Fallback {
       mirror,
       writing: writing.map((((_, first, end), stamp)) => (Region { first, end }, stamp)),
+      inherited: @inherited.get(volume)?.blocks else BitSet.new(),
     }
   } else {
     @fallbacks.get(volume) else return
+  }
+
+  if fallback.must_inherit_from(arrived.history) {
+    fallback.inherited.add_all(planned)
+    fallback.inherited.add_all(arrived.changed)
   }
 
   var fresh = arrived.blocks
@@ -86,6 +104,10 @@ pub fn State.revert_step(edit self, volume: Name, version: Version, limit: Batch
     mirror.revert(fallback.mirror)
     for (region, stamp) in fallback.writing {
       @writing.put((volume, region.first, region.end), stamp)
+    }
+
+    if not fallback.inherited.is_empty() {
+      @inherited.put(volume, Inherited { blocks: fallback.inherited })
     }
 
     @fallbacks.remove(volume)

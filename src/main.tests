@@ -1014,3 +1014,23 @@ test "of two REVERTs and a repair's last batch at once, exactly one makes the co
     }
   })
 }
+
+test "after a batch at its own version, a reverted copy lists the plan's blocks as crash regions" {
+  with_server(() => {
+    expect send("operator", "CREATE web 8 2") == "OK"
+    expect meet(written_copy.replace("0-3", "0-7")).starts_with("OK source=caller")
+    expect send_batch("history=a:1 changed=- blocks=0-7", "aa".repeat(8)) == "OK"
+
+    crashed = meet_request("history=a:1 agreed=a:1 changed=- writing=2-5 missing=-")
+      .replace("active=false", "active=true")
+    expect send("peer", crashed) == "OK source=caller copy=partial blocks=2-5"
+    expect send("peer", "BATCH history=a:1 changed=- blocks=2-3 zeros=2-3") == "OK"
+    expect send("operator", "REVERT web a:1") == "OK" and contents() == "aa".repeat(8)
+    expect send("operator", "STATUS web").ends_with("writing=2-5 missing=-")
+    expect send("peer", "BATCH history=a:1 changed=- blocks=4-5 zeros=4-5") == "ERR stale"
+
+    if each(false, true) { crash_and_restart() }
+    expect send("peer", crashed.replace("writing=2-5", "writing=-"))
+      == "OK source=caller copy=partial blocks=2-5"
+  })
+}

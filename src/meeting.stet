@@ -61,7 +61,7 @@ pub fn answer(
   }
 
   connection.send("OK {plan.line(decision)}\n")
-  Plan { source, blocks, .. } = decision else return agree(volume, own.report.history.latest())
+  Plan { source, blocks, .. } = decision else return agree(own, own.report.history.latest())
   _ = match source {
     :server => send_batches(edit connection, own, blocks, limit)
     :caller => receive_batches(edit connection, own, blocks)
@@ -84,7 +84,7 @@ pub fn call(
   reply = read_message(edit connection, "OK")
   if reply == "same" {
     if not own.report.is_intact() { fail Refusal.malformed }
-    agree(volume, own.report.history.latest())
+    agree(own, own.report.history.latest())
     return :same
   }
 
@@ -119,12 +119,12 @@ fn send_batches(
     sender.confirm(next)
     crossed += next.blocks.count()
     if sender.pending.is_empty() {
-      agree(own.volume, next.history.latest())
+      agree(own, next.history.latest())
       return crossed
     }
 
     // This only shortens the map, which isn't worth leaving the target half-repaired for.
-    agree(own.volume, next.history.latest()) catch error.Error(_) {}
+    agree(own, next.history.latest()) catch error.Error(_) {}
   }
 }
 
@@ -154,8 +154,8 @@ fn receive_batches(edit connection: listener.Connection, own: OwnCopy, planned: 
   }
 }
 
-fn agree(volume: Name, version: Version) {
-  change_records((state, _) => state.agree(volume, version))
+fn agree(own: OwnCopy, version: Version) {
+  change_records((state, _) => state.agree(own.volume, version, own.mark))
 }
 
 // Reads a line that has to begin with the word `expected`, and returns the rest of it. If the

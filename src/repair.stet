@@ -106,13 +106,17 @@ pub fn Sender.confirm(edit self, sent: Batch) {
   @pending = @pending_after(sent)
 }
 
-// Records that the other copy has reached a version, which shortens this one's map.
-pub fn State.agree(edit self, volume: Name, version: Version) {
+// Records that the other copy has reached a version, which shortens this one's map. `reported` is
+// where this copy stood when the meeting began.
+pub fn State.agree(edit self, volume: Name, version: Version, reported: Mark) {
   @update(volume, mirror => mirror.agree(version))
   agreed = @mirror(volume).agreed
   for (key, stamp) in @writing.all().under(volume).to_list() {
     if stamp.write <= agreed.write { @writing.remove(key) }
   }
+
+  // A meeting from before the REVERT didn't have these in its plan.
+  if @mirror(volume).batches_taken == reported.batches_taken { @inherited.remove(volume) }
 }
 
 // What the target remembers during one meeting.
@@ -162,12 +166,18 @@ pub fn State.take_batch(edit self, receiver: Receiver, arrived: Batch) -> Receiv
   volume = receiver.volume
   var mirror = @mirror(volume)
   mirror.take_batch(arrived, receiver.mark, receiver.pending)
-  if mirror.is_whole() { @end_fallback(volume) } else { @keep_fallback(volume, arrived) }
+  if mirror.is_whole() {
+    @end_fallback(volume)
+  } else {
+    @keep_fallback(volume, arrived, receiver.pending)
+  }
+
   @save_repair_blocks(volume, mirror.shape, arrived)
   @mirrors.put(volume, mirror)
 
   // The plan had these regions, so now they're repaired or listed as missing.
   _ = @writing.remove_range(:under(volume))
+  @inherited.remove(volume)
   Receiver { volume, mark: mirror.mark(), pending: mirror.missing }
 }
 

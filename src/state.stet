@@ -7,7 +7,7 @@ import server/saved_state
 import server/store
 import ./batch { Batch }
 import ./block_map
-import ./history { TurnId, Version, WriteNumber }
+import ./history { History, TurnId, Version, WriteNumber }
 import ./mirror { Mark, Mirror }
 import ./refusal { Refusal }
 import ./report { Report }
@@ -37,6 +37,9 @@ pub type State {
   stamps: store.Table<BlockKey, Stamp, store.OnDisk, StampIndexes> = store.Table(),
   // The regions, by their first block and their end, of writes that have begun and not finished.
   writing: store.Table<(Name, Int, Int), Stamp> = store.Table(),
+  // The other copy's crash regions, which a REVERT has left this one to report. They're a map, and
+  // not rows of `writing`, since a plan may have half a million ranges.
+  inherited: store.Table<Name, Inherited> = store.Table(),
   fallbacks: store.Table<Name, Fallback> = store.Table(),
   // The blocks that fallbacks have set aside. A replaced block that has no row here was all zeros.
   kept: store.Table<KeptKey, Kept, store.OnDisk> = store.Table(),
@@ -253,7 +256,7 @@ pub fn State.report(self, volume: Name) -> Report {
   claim if succeeds { result.could_be_true() }
 
   mirror = @mirror(volume)
-  var writing = BitSet.new()
+  var writing = @inherited.get(volume)?.blocks else BitSet.new()
   for (_, first, end) in @writing.all().under(volume).keys() { _ = writing.add_range(first, end) }
 
   Report {

@@ -20,6 +20,8 @@ fn State.write(edit self, first: BlockNumber, bytes: [u8]) {
   @write_now("web", Region { first, end: first + bytes.size }, first, bytes)
 }
 
+fn State.agree_now(edit self, version: Version) { @agree("web", version, @mirror("web").mark()) }
+
 fn State.contents(self) -> Text { @read_blocks("web", 0, 6).utf8_lossy().replace("\0", ".") }
 
 fn State.latest(self) -> Version { @mirror("web").history.latest() }
@@ -56,7 +58,7 @@ fn meet(source: State, target: State) -> Link {
 
 fn Link.send_two_blocks(edit self, edit source: State, edit target: State) {
   sent = send_one_batch(source, edit @sender, edit target, edit @receiver, 2)
-  source.agree("web", sent.history.latest())
+  source.agree("web", sent.history.latest(), @sender.mark)
 }
 
 test "a repair resumes, and a block that's written after it crossed is sent again" {
@@ -208,7 +210,7 @@ test "once a source has itself been repaired, its old meeting sends and settles 
   link.send_two_blocks(edit west, edit east)
 
   expect east.next_batch(slow.sender, 2) fails :stale
-  east.agree("web", Version { turn: "a", write: 1 })
+  east.agree("web", Version { turn: "a", write: 1 }, slow.sender.mark)
   expect east.report("web").agreed == Version { turn: "b", write: 2 }
 }
 
@@ -240,10 +242,10 @@ test "a report has the region of every write that's unfinished" {
 test "a crash region stays until the other copy is known to have its write" {
   var (east, _) = ahead_and_behind()
   east.write_now("web", Region { first: 4, end: 6 }, 4, "X")
-  east.agree("web", each(Version { turn: "a", write: 1 }, Version { turn: "discarded", write: 9 }))
+  east.agree_now(each(Version { turn: "a", write: 1 }, Version { turn: "discarded", write: 9 }))
   expect block_map.text(east.report("web").writing) == "4-5"
 
-  east.agree("web", Version { turn: "a", write: 2 })
+  east.agree_now(Version { turn: "a", write: 2 })
   expect east.report("web").writing.is_empty()
 }
 
@@ -289,7 +291,7 @@ test "a report reads back, however many turns came before and after the last agr
     state.promote("web", "t{turn}")
     for _ in 0..2 { state.write(turn % 6, "X") }
     if turn == agreed_turn {
-      state.agree("web", Version { turn: "t{turn}", write: 2 * turn - 1 })
+      state.agree_now(Version { turn: "t{turn}", write: 2 * turn - 1 })
     }
 
     state.demote("web")
@@ -365,6 +367,82 @@ test "a copy that an older build left half-repaired gets no fallback for that re
 
   link.send_two_blocks(edit source, edit target)
   expect target.fallback_summary("web") is none and target.kept.size() == 0
+}
+
+fn State.revert(edit self) {
+  version = @fallback_summary("web")?.version else panic("no fallback")
+  while not @revert_step("web", version, 2) {}
+}
+
+// A copy that another program keeps may have bytes in a crash region that its history doesn't
+// count.
+fn State.tear(edit self, region: Region) {
+  for number in region.first..region.end { @blocks.put(("web", number), Block { bytes: "?" }) }
+  @writing.put(("web", region.first, region.end), Stamp { write: @latest().write })
+}
+
+fn repair(edit source: State, edit target: State) {
+  var link = meet(source, target)
+  while not link.sender.pending.is_empty() { link.send_two_blocks(edit source, edit target) }
+}
+
+test "a reverted copy keeps the source's crash regions until a later meeting has them" {
+  var (source, target) = ahead_and_behind()
+  repair(edit source, edit target)
+  earlier = target.mirror("web").mark()
+  source.tear(Region { first: 2, end: 6 })
+  var link = meet(source, target)
+  link.send_two_blocks(edit source, edit target)
+  target.revert()
+  expect source.report("web").writing.is_empty() and target.contents() == "abcd.."
+
+  // Neither the end of an earlier meeting loses them, nor a second repair that's reverted.
+  target.agree("web", target.latest(), earlier)
+  expect block_map.text(target.report("web").writing) == "2-5"
+  var ahead = copy source
+  ahead.write(0, "X")
+  link = meet(ahead, target)
+  link.send_two_blocks(edit ahead, edit target)
+  target.revert()
+  expect block_map.text(target.report("web").writing) == "2-5"
+
+  if each(false, true) {
+    repair(edit source, edit target)
+  } else {
+    source.demote("web")
+    target.promote("web", "b")
+    repair(edit target, edit source)
+  }
+
+  expect target.contents() == source.contents()
+  expect plan.decide(source.report("web"), target.report("web")) is none
+}
+
+fn begin_discarding(edit source: State, edit target: State) {
+  target.discard("web", target.latest(), source.latest())
+  var link = meet(source, target)
+  link.send_two_blocks(edit source, edit target)
+}
+
+test "a reverted copy also keeps the crash regions of a source that's behind it" {
+  var (ahead, target) = ahead_and_behind()
+  repair(edit ahead, edit target)
+  var behind = copy ahead
+  behind.demote("web")
+  behind.tear(Region { first: 2, end: 6 })
+
+  // The target takes a write, and then loses a conflict. The winner is restored from a backup.
+  target.promote("web", "b")
+  target.write(0, "X")
+  target.demote("web")
+  ahead.write(0, "UVWXYZ")
+  begin_discarding(edit ahead, edit target)
+  begin_discarding(edit behind, edit target)
+  expect behind.report("web").writing.is_empty()
+
+  target.revert()
+  repair(edit target, edit behind)
+  expect behind.contents() == "Xbcd.."
 }
 
 // ## Long random stories, checked against a model
@@ -466,7 +544,7 @@ fn Story.advance(edit self, which: Int) {
       meeting.transit = :saved(sender, sent)
     }
     :saved(unconfirmed, sent) => {
-      @machines[meeting.source].state.agree("web", sent.history.latest())
+      @machines[meeting.source].state.agree("web", sent.history.latest(), unconfirmed.mark)
       var sender = copy unconfirmed
       sender.confirm(sent)
       expect sender.pending.list() == meeting.receiver.pending.list()

@@ -34,7 +34,7 @@ pub table may_run(role: Role, command: Command) -> Bool {
   :operator | :create(_) or :sync         => true
   :operator | :promote or :demote         => true
   :operator | :discard(_, _) or :keep     => true
-  :operator | :revert(_)                  => true
+  :operator | :revert(_) or :release(_)   => true
   :client   | :read(_, _) or :write(_, _) => true
   :peer     | :meet(_, _)                 => true
   _         | _                           => false

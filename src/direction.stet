@@ -9,6 +9,7 @@
 import error
 import tasks
 import server/rules
+import server/store
 import ./batch { Batch }
 import ./history { Version }
 import ./mirror { Mark }
@@ -22,6 +23,7 @@ pub type Direction {
   pub readonly times_outdated: Int = 0,
   reverts_running: Int = 0,
   batches_saving: Int = 0,
+  releases_saving: Int = 0,
   // Where the copy stood whenever a batch failed, but may still have reached the disk.
   doubts: List<Mark> = [],
 }
@@ -49,6 +51,13 @@ pub fn Direction.end_revert(edit self) {
   @times_outdated += 1
 }
 
+pub fn Direction.begin_release(edit self) {
+  claim succeeds == (old @reverts_running == 0)
+
+  if @reverts_running != 0 { fail Refusal.stale }
+  @releases_saving += 1
+}
+
 // `seen` is its `times_outdated` when the batch's meeting began.
 pub fn Direction.admit_batch(edit self, seen: Int) {
   claim succeeds == (seen == old @times_outdated and old @reverts_running == 0)
@@ -66,6 +75,8 @@ pub shared port Directions = ByVolume {
   count_source,
   begin_revert,
   end_revert,
+  begin_release,
+  end_release,
   admit_batch,
   end_batch,
 }
@@ -92,6 +103,15 @@ fn ByVolume.end_revert(edit self, volume: Name) {
   claim @get(volume).times_outdated > old @get(volume).times_outdated
 
   @directions.get_or_insert(volume, Direction()).end_revert()
+  work_ended.wake_all()
+}
+
+fn ByVolume.begin_release(edit self, volume: Name) fails Refusal {
+  @directions.get_or_insert(volume, Direction()).begin_release()
+}
+
+fn ByVolume.end_release(edit self, volume: Name) {
+  @directions.get_or_insert(volume, Direction()).releases_saving -= 1
   work_ended.wake_all()
 }
 
@@ -140,8 +160,17 @@ pub fn begin_revert(volume: Name, version: Version) -> Reverting {
   database.state().check_fallback(volume, version)
   Directions.begin_revert(volume)
   reverting = Reverting { volume }
-  wait_until(volume, direction => direction.batches_saving == 0)
+  wait_until(volume, direction => direction.batches_saving == 0 and direction.releases_saving == 0)
   reverting
+}
+
+// A REVERT waits until this is dropped, or it could lose its fallback after its first step.
+pub unique type Releasing { volume: Name } cleanup Directions.end_release(volume)
+
+pub fn begin_release(volume: Name) -> Releasing {
+  _ = database.state().mirror(volume)  // No record is kept for a volume that doesn't exist.
+  Directions.begin_release(volume)
+  Releasing { volume }
 }
 
 // A batch that's being saved. It's left in doubt unless it's settled.
@@ -159,10 +188,7 @@ pub fn take_batch(receiver: Receiver, arrived: Batch, seen: Int) -> Receiver {
 
   Directions.admit_batch(receiver.volume, seen)
   saving = Saving { volume: receiver.volume, mark: receiver.mark }
-  next = database.change(
-    rules.no_caller(),
-    (state, _) => state.take_batch(receiver, arrived),
-  ) catch e {
+  next = save_batch(receiver, arrived) catch e {
     is_in_doubt = e is error.Error(failure) and not failure.had_no_effect()
     if not is_in_doubt { saving.settle() }
     fail e
@@ -170,4 +196,12 @@ pub fn take_batch(receiver: Receiver, arrived: Batch, seen: Int) -> Receiver {
 
   saving.settle()
   next
+}
+
+fn save_batch(receiver: Receiver, arrived: Batch) -> Receiver {
+  if store.read_state(database.state(), state => state.could_keep_in_reserve(receiver, arrived)) {
+    database.change(rules.no_caller(), (state, _) => state.ask_for_room(receiver.volume))
+  }
+
+  database.change(rules.no_caller(), (state, _) => state.take_batch(receiver, arrived))
 }

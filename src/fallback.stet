@@ -79,6 +79,25 @@ fn State.set_aside(edit self, volume: Name, id: Int, numbers: BitSet) {
   }
 }
 
+// On a full disk, the store lets any change that removes a row use the room that it holds back. A
+// batch mustn't fill that with a fallback, since a RELEASE needs it. So if this is true, the batch
+// has to follow a change that calls `ask_for_room`. This refuses what `take_batch` would.
+pub fn State.could_keep_in_reserve(self, receiver: Receiver, arrived: Batch) -> Bool {
+  volume = receiver.volume
+  var mirror = @mirror(volume)
+  if not (mirror.is_whole() or @fallbacks.has(volume)) { return false }
+  mirror.take_batch(arrived, receiver.mark, receiver.pending)
+  if mirror.is_whole() { return false }
+
+  not arrived.zeros.is_empty()
+    or @writing.count_under(volume) > 0
+    or @inherited.has(volume)
+    or arrived.blocks.list().any(number => @stamps.has((volume, number)))
+}
+
+// Saves a row as it is, which a full disk refuses.
+pub fn State.ask_for_room(edit self, volume: Name) { @mirrors.put(volume, @mirror(volume)) }
+
 // ## Going back to it
 
 // Fails unless the volume has a fallback at that version.
@@ -149,6 +168,12 @@ fn State.put_back(edit self, volume: Name, fallback: Fallback, limit: BatchLimit
 
 // The blocks before `from` have been removed, and a search needn't pass over them again.
 data Leftovers { from: Int = 0 }
+
+// The copy stays half-repaired, so it keeps no new fallback until it has been whole.
+pub fn State.release(edit self, volume: Name, version: Version) {
+  @check_fallback(volume, version)
+  @end_fallback(volume)
+}
 
 // Its blocks may be too many for one change, so they're removed later.
 fn State.end_fallback(edit self, volume: Name) {

@@ -26,6 +26,7 @@ claim never uses mirror.Mirror.discard except [talk.respond]
 claim never uses mirror.Mirror.promote except [talk.respond]
 claim never uses mirror.Mirror.undo_blocks except [talk.respond]
 claim never uses mirror.Mirror.revert except [talk.respond]
+claim never uses state.State.release except [talk.respond]
 claim never uses mirror.Mirror.count_write except [talk.respond]
 
 // No batch gets past the check that its copy hasn't become a source, or been reverted.

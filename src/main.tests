@@ -1,4 +1,5 @@
 // These tests run the real main on a simulated network, disk and clock.
+import random
 import tasks
 import server/scenarios {
   checkpoint, close, connect_to, count_files_containing, day, kill, listen_at, power_loss,
@@ -66,6 +67,7 @@ test "each role may run only its own commands" {
       ("DISCARD web blank:0 a:1", "operator"),
       ("KEEP web", "operator"),
       ("REVERT web blank:0", "operator"),
+      ("RELEASE web blank:0", "operator"),
       ("READ web 0 2", "client"),
       ("WRITE web 0 2\nab", "client"),
       (meet_request(blank_copy), "peer"),
@@ -822,7 +824,7 @@ test "whatever the disk does while opposite repairs begin, a copy isn't both sou
 
     var replies = ""
     for (connection, message) in steps {
-      set_disk_fault(each(:ok, :error, :full, :slow(3s)), optional: true)
+      set_disk_fault(each(:ok, :error, :error_after(1), :full, :slow(3s)), optional: true)
       replies += write_bytes(connection, message, 1s).bytes().utf8_lossy()
     }
 
@@ -904,6 +906,7 @@ fn replace_six_blocks() -> Text {
 
 // Sends all that the plan asks for.
 fn finish_repair() {
+  sign_in("peer")
   plan = meet("history=a:2 agreed=a:2 changed=- writing=- missing=-")
   blocks = plan.cut_text("blocks=").1 else panic("no plan")
   count = block_map.parse(blocks, 8)?.count() else panic("no blocks")
@@ -971,6 +974,41 @@ test "a batch is stale during a REVERT, and later if its meeting began before th
   })
 }
 
+test "a RELEASE is stale while a REVERT runs, and works once that's cut off" {
+  with_server(() => {
+    _ = replace_six_blocks()
+    begin_slow_revert()
+    expect send("operator", "RELEASE web a:1") == "ERR stale"
+    set_disk_fault(:error)
+    wait(10s)
+    set_disk_fault(:ok)
+    expect receive("operator-slow") == "ERR down" and send("operator", "RELEASE web a:1") == "OK"
+
+    finish_repair()
+    expect contents() == "X".repeat(16)
+  })
+}
+
+test "of a REVERT and a RELEASE at once, one does all its work and the other none" {
+  with_server(() => {
+    _ = replace_six_blocks()
+    sign_in("operator-2")
+    replies = simulate(
+      only: [],
+      () => tasks.all(
+        () => send("operator", "REVERT web a:1"),
+        () => send("operator-2", "RELEASE web a:1"),
+      ),
+    )
+
+    if replies.0 == "OK" {
+      expect replies.1 is "ERR stale" | "ERR no_fallback" and contents() == "aabbccdd........"
+    } else {
+      expect replies == ("ERR no_fallback", "OK") and status("missing") == "6-7"
+    }
+  })
+}
+
 test "a REVERT that's refused outdates no meeting" {
   with_server(() => {
     _ = replace_six_blocks()
@@ -1032,5 +1070,59 @@ test "after a batch at its own version, a reverted copy lists the plan's blocks 
     if each(false, true) { crash_and_restart() }
     expect send("peer", crashed.replace("writing=2-5", "writing=-"))
       == "OK source=caller copy=partial blocks=2-5"
+  })
+}
+
+// Uses up the free space, and leaves the room that the store holds back.
+fn fill_disk() {
+  expect send("operator", "CREATE mail 1 2\nPROMOTE mail") == "OK\nOK"
+  scenarios.main_host().edit_disk(disk => disk.free_bytes = 0)
+  while send("client", "WRITE mail 0 2\nmm") == "OK" {}
+  sign_in("client")
+}
+
+test "whatever a batch would remove, a full disk refuses it if it has to keep a fallback" {
+  with_server(() => {
+    list_block_3_as(each("changed", "writing"))
+    own = status("history")
+    expect meet("history={own},b:9 agreed={own} changed=0-7 writing=- missing=-").starts_with("OK")
+    before = contents()
+    fill_disk()
+
+    batch = each("blocks=3 zeros=-\nbb", "blocks=7 zeros=-\nbb", "blocks=2-3 zeros=2-3")
+    expect send("peer", "BATCH history={own},b:9 changed=- {batch}") == "ERR down"
+    expect send("operator", "FALLBACK web") == "OK none" and contents() == before
+  })
+}
+
+// Sends 100 KB that can't be compressed, in place of each block from `first` on, until one is
+// refused. Returns the block that it stopped at.
+fn send_large_blocks(history: Str, first: Int, end: Int) -> Int {
+  sign_in("peer")
+  request = meet_request("history={history} agreed=blank:0 changed={first}-99 writing=- missing=-")
+  expect send("peer", request.replace("blocks=8 block_size=2", "blocks=100 block_size=100000"))
+    .starts_with("OK source=caller")
+  var rng = random.new(first + end)
+  for number in first..end {
+    header = "BATCH history={history} changed=- blocks={number} zeros=-\n"
+    bytes = List.filled_by(100_000, _ => u8(rng.below(256)))
+    if write_bytes("peer", concat([header, bytes]), 10s).bytes() != "OK\n" { return number }
+  }
+
+  end
+}
+
+test "a RELEASE lets a repair go on where there's no room for both" {
+  set_time_limit(120s)
+  with_server(() => {
+    expect send("operator", "CREATE web 100 100000") == "OK"
+    expect send_large_blocks("a:1", 0, 100) == 100 and send_large_blocks("a:2", 0, 75) == 75
+    wait(1m)
+    fill_disk()
+    expect send_large_blocks("a:2", 75, 100) == 75
+
+    expect send("operator", "RELEASE web a:1") == "OK"
+    wait(1m)
+    expect send_large_blocks("a:2", 75, 100) == 100 and status("missing") == "-"
   })
 }

@@ -577,3 +577,52 @@ test "reverting brings back the writes that a repair was discarding, and not the
     expect operate("east", "SYNC web") == "ERR conflict"
   })
 }
+
+test "a released copy stays half-repaired, and keeps no fallback until it has been whole" {
+  with_synced_mirrors(() => {
+    base = cut_repair()
+    expect operate("west", "RELEASE nope {base}") == "ERR no_volume"
+    expect operate("west", "RELEASE web blank:0") == "ERR stale"
+    expect fallback("west") == "OK version={base} replaced=2"
+    expect operate("west", "RELEASE web {base}") == "OK" and missing("west") == "2-5"
+    for verb in ["REVERT", "RELEASE"] {
+      expect operate("west", "{verb} web {base}") == "ERR no_fallback"
+    }
+
+    cut_sync()
+    expect fallback("west") == "OK none"
+    expect operate("east", "SYNC web") == "OK sent=2 copy=partial"
+    later = cut_repair()
+    expect fallback("west") == "OK version={later} replaced=2"
+    expect operate("west", "REVERT web {later}") == "OK"
+    expect contents("west", 32) == "east".repeat(6) + "basebase"
+  })
+}
+
+test "a full disk refuses even a batch of zeros that replaces blocks, but not a RELEASE" {
+  with_synced_mirrors(() => {
+    base = latest_version("west")
+    host("east").kill()
+    host("east").edit_disk(disk => disk = system.FakeDisk.new())
+    host("east").start()
+    for request in ["CREATE web 8 4", "PROMOTE web"] { expect operate("east", request) == "OK" }
+    expect write("east", 7, "new!") == "OK"
+    expect operate("west", discard_request("west", "east")) == "OK"
+    cut_sync()
+    expect missing("west") == "2-7"
+
+    for request in ["CREATE mail 1 2", "PROMOTE mail"] { expect operate("west", request) == "OK" }
+    host("west").edit_disk(disk => disk.free_bytes = 0)
+    while ask("west", "client", "WRITE mail 0 2\nmm") == "OK" {}
+
+    expect operate("east", "SYNC web") == "ERR peer_failed"
+    expect fallback("west") == "OK version={base} replaced=2"
+
+    if each(false, true) {
+      expect operate("west", "RELEASE web {base}") == "OK" and fallback("west") == "OK none"
+    } else {
+      expect operate("west", "REVERT web {base}") == "OK"
+      expect contents("west", 32) == "base".repeat(8)
+    }
+  })
+}

@@ -15,6 +15,7 @@ pub type Command =
   | keep
   | fallback
   | revert(Version)
+  | release(Version)
   | read(first: Size, size: Size)
   | write(first: Size, size: Size)
   | meet(caller: Report, caller_id: Text?)
@@ -39,6 +40,7 @@ fn parse_command(verb: Str, arguments: [Str]) -> Command? {
     ("KEEP", []) => :keep
     ("FALLBACK", []) => :fallback
     ("REVERT", [version]) => :revert(try history.parse_version(version))
+    ("RELEASE", [version]) => :release(try history.parse_version(version))
     ("READ", [first, size]) => :read(try parse_size(first), try parse_size(size))
     ("WRITE", [first, size]) => :write(try parse_size(first), try parse_size(size))
     ("MEET", _) => parse_meet(arguments)

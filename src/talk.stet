@@ -60,6 +60,7 @@ fn respond(edit connection: listener.Connection, settings: Settings, role: Role,
   claim before Mirror.promote { role is :operator }
   claim before Mirror.undo_blocks { role is :operator }
   claim before Mirror.revert { role is :operator }
+  claim before State.release { role is :operator }
   claim before Mirror.count_write { role is :client }
   claim before Mirror.take_batch { role is not :client }
 
@@ -97,6 +98,13 @@ fn respond(edit connection: listener.Connection, settings: Settings, role: Role,
       connection.flush()  // Earlier replies shouldn't wait for a long one.
       revert(volume, version, settings.batch)
       connection.send("OK\n")
+    }
+    :release(version) => {
+      releasing = direction.begin_release(volume)
+      save(edit connection, (state, tx) => {
+        state.release(volume, version)
+        tx.log_after_commit("an operator released volume {volume}'s fallback at version {version}")
+      })
     }
     :read(first, size) => live.serve_read(edit connection, volume, first, size)
     :write(first, size) => live.serve_write(edit connection, volume, first, size, settings.batch)

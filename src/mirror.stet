@@ -142,7 +142,7 @@ pub fn Mirror.agree(edit self, version: Version) {
 
 // Those blocks have their old bytes again, so a repair would have to bring them once more.
 pub fn Mirror.undo_blocks(edit self, blocks: BitSet) {
-  require not @is_whole()
+  require not @is_active()
 
   @missing.add_all(blocks)
   @batches_taken += 1
@@ -150,7 +150,7 @@ pub fn Mirror.undo_blocks(edit self, blocks: BitSet) {
 
 // Call this once every block is as it was for that earlier record.
 pub fn Mirror.revert(edit self, earlier: Mirror) {
-  require not @is_whole()
+  require not @is_active()
 
   @history = earlier.history
   @agreed = earlier.agreed

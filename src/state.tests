@@ -376,8 +376,8 @@ fn State.revert(edit self) {
 
 // A copy that another program keeps may have bytes in a crash region that its history doesn't
 // count.
-fn State.tear(edit self, region: Region) {
-  for number in region.first..region.end { @blocks.put(("web", number), Block { bytes: "?" }) }
+fn State.tear(edit self, region: Region, junk: u8) {
+  for number in region.first..region.end { @blocks.put(("web", number), Block { bytes: [junk] }) }
   @writing.put(("web", region.first, region.end), Stamp { write: @latest().write })
 }
 
@@ -390,7 +390,7 @@ test "a reverted copy keeps the source's crash regions until a later meeting has
   var (source, target) = ahead_and_behind()
   repair(edit source, edit target)
   earlier = target.mirror("web").mark()
-  source.tear(Region { first: 2, end: 6 })
+  source.tear(Region { first: 2, end: 6 }, '?')
   var link = meet(source, target)
   link.send_two_blocks(edit source, edit target)
   target.revert()
@@ -429,7 +429,7 @@ test "a reverted copy also keeps the crash regions of a source that's behind it"
   repair(edit ahead, edit target)
   var behind = copy ahead
   behind.demote("web")
-  behind.tear(Region { first: 2, end: 6 })
+  behind.tear(Region { first: 2, end: 6 }, '?')
 
   // The target takes a write, and then loses a conflict. The winner is restored from a backup.
   target.promote("web", "b")
@@ -457,7 +457,11 @@ type Machine {
   direction: Direction = Direction(),
   log: List<ModelWrite> = [],
   given_up_to: List<ModelWrite>? = none,  // the log that an operator preferred to this one
+  last_whole: ModelCopy? = none,          // what it was before a repair, unless that was released
+  is_reverting: Bool = false,
 }
+
+data ModelCopy { log: List<ModelWrite>, report: Report }
 
 fn letter(id: Int) -> u8 { u8('A' + id % 50) }
 
@@ -478,6 +482,52 @@ fn Machine.maps_its_log(self) -> Bool {
   own = @state.report("web")
   blocks = @log[own.agreed.write..].map(write => Size(write.block))
   own.changed.list() == BitSet.of(blocks).list()
+}
+
+fn Machine.has_its_fallback(self) -> Bool {
+  @state.fallback_summary("web")?.version.write == @last_whole?.log.size
+}
+
+// A REVERT's steps are separate too. One that's cut off ends early.
+fn Machine.revert_a_little(edit self, is_cut_off: Bool) {
+  was = copy @last_whole else return
+  version = @state.fallback_summary("web")?.version else panic("no fallback")
+  if not @is_reverting { @direction.begin_revert() }
+  is_done = @state.revert_step("web", version, 1)
+  @is_reverting = not (is_done or is_cut_off)
+  if not @is_reverting { @direction.end_revert() }
+  if not is_done { return }
+
+  expect @state.report("web").line() == Report { ..was.report, yields_to: none }.line()
+  @log = was.log
+  @given_up_to = none
+  @last_whole = none
+}
+
+fn Machine.release(edit self) {
+  version = @state.fallback_summary("web")?.version else return
+  if @is_reverting { return }
+  @state.release("web", version)
+  @last_whole = none
+}
+
+// Call this after a batch from a source with that log, with the machine as it was before.
+fn Machine.model_fallback(edit self, before: Machine, source: [ModelWrite], planned: BitSet) {
+  if before.is_whole() {
+    @last_whole = ModelCopy { log: before.log, report: before.state.report("web") }
+  }
+
+  if @is_whole() { @last_whole = none }
+  edit was = @last_whole else return
+  if begins_with(was.log, source) and source.size >= was.report.agreed.write {
+    was.report.writing.add_all(planned)
+  }
+}
+
+fn Machine.restart(edit self) {
+  expect @state.end_turns()
+  @direction = Direction()
+  @is_reverting = false
 }
 
 // A repair begins, and each batch is read, saved and confirmed, in separate steps. So anything can
@@ -535,7 +585,9 @@ fn Story.advance(edit self, which: Int) {
     :read(sender, sent, log) => {
       edit target = @machines[1 - meeting.source]
       target.direction.admit_batch(meeting.times_outdated)
+      (before, planned) = (copy target, copy meeting.receiver.pending)
       meeting.receiver = target.state.take_batch(meeting.receiver, sent)
+      target.model_fallback(before, log, planned)
       expect begins_with(log, target.log)
         or (target.given_up_to is some(chosen) and begins_with(log, chosen))
       target.log = log
@@ -558,7 +610,7 @@ fn Story.advance(edit self, which: Int) {
 
 fn Story.take_step(edit self, id: Int, at: Int, edit rng: random.Rng) {
   edit machine = @machines[at]
-  match rng.below(40) {
+  match rng.below(46) {
     0..=2 => {
       machine.state.promote("web", "turn{id}")
       machine.given_up_to = none
@@ -576,11 +628,13 @@ fn Story.take_step(edit self, id: Int, at: Int, edit rng: random.Rng) {
     17 => {
       // The machine starts again from a backup of either copy, which may be blank.
       machine = copy @backups[rng.below(2)]
-      expect machine.state.end_turns()
+      machine.restart()
       @meetings.clear()
     }
     18 => _ = @meetings.pop()
     19..=22 => @meet(at)
+    23..=25 => machine.revert_a_little(is_cut_off: rng.below(4) == 0)
+    26 => if rng.below(4) == 0 { machine.release() } else { machine.state.free_leftovers(1) }
     else => if not @meetings.is_empty() { @advance(rng.below(@meetings.size)) }
   }
 }
@@ -590,11 +644,11 @@ test "no story loses a write that wasn't given up, and the copies can always be 
 ) {
   blanks = List.filled(2, Machine { state: new_copy() })
   var story = Story { machines: copy blanks, backups: blanks }, rng = random.new(seed)
-  for id in 0..400 {
+  for id in 0..460 {
     story.take_step(id, rng.below(2), edit rng) catch Refusal(_) {}
     for machine in story.machines {
       if machine.is_whole() { expect machine.holds_its_log() and machine.maps_its_log() }
-      expect machine.state.report_reads_back()
+      expect machine.state.report_reads_back() and machine.has_its_fallback()
     }
   }
 
@@ -602,7 +656,7 @@ test "no story loses a write that wasn't given up, and the copies can always be 
   winner = story.machines.find_where(machine => machine.is_whole()) else return
   log = story.machines[winner].log
   story.meetings.clear()
-  for edit machine in story.machines { machine.state.demote("web") }
+  for edit machine in story.machines { machine.restart() }
   story.machines[winner].state.keep("web")
   story.give_up(1 - winner)
   story.meet(winner)
@@ -634,7 +688,7 @@ test "whatever becomes of the winner, the loser yields only to it or a later sta
 
   var rng = random.new(seed)
   story.give_up(1)
-  for id in 2..100 {
+  for id in 2..115 {
     story.take_step(id, 0, edit rng) catch Refusal(_) {}
   }
 }
@@ -655,5 +709,47 @@ test "however meetings between equals overlap, one copy is always whole" (seed: 
     } catch Refusal(_) {}
 
     expect story.machines.any(machine => machine.is_whole())
+  }
+}
+
+// In the stories above, few repairs are reverted, and no crash region has bytes of its own.
+test "however repairs are cut and reverted, the next that finishes leaves both copies the same" (
+  seed: Int,
+) {
+  var rng = random.new(seed), copies = [new_copy(), new_copy()]
+  for id in 0..60 {
+    at = rng.below(2)
+    copies.edit_two(at, 1 - at, (own, other) => {
+      own.take_rough_step(edit other, id, edit rng) catch Refusal(_) {}
+    })
+  }
+}
+
+fn State.take_rough_step(edit self, edit other: State, id: Int, edit rng: random.Rng) {
+  match rng.below(10) {
+    0 => {
+      @promote("web", "turn{id}")
+      @write(rng.below(4), [letter(id); 3])
+      @demote("web")
+    }
+    1 => if @mirror("web").is_whole() { @tear(Region { first: rng.below(3), end: 6 }, letter(id)) }
+    2 => @discard("web", @latest(), other.latest())
+    3..=5 => if @fallback_summary("web") is some(summary) {
+      _ = @revert_step("web", summary.version, 2)
+    }
+    else => {
+      chosen = plan.decide(@report("web"), other.report("web")) else {
+        expect @contents() == other.contents()
+        return
+      }
+
+      if chosen.source is :caller { return }
+      var link = Link(self, other, chosen.blocks)
+      for _ in 0..=rng.below(3) {
+        if not link.sender.pending.is_empty() { link.send_two_blocks(edit self, edit other) }
+      }
+
+      if link.sender.pending.is_empty() { expect @contents() == other.contents() }
+    }
   }
 }

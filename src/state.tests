@@ -727,12 +727,16 @@ test "however repairs are cut and reverted, the next that finishes leaves both c
 
 fn State.take_rough_step(edit self, edit other: State, id: Int, edit rng: random.Rng) {
   match rng.below(10) {
-    0 => {
+    0..=1 => {
+      // This copy takes over, so it's the source even if it only crashes.
+      other.demote("web")
       @promote("web", "turn{id}")
-      @write(rng.below(4), [letter(id); 3])
-      @demote("web")
+      if rng.below(2) == 0 {
+        @write(rng.below(4), [letter(id); 3])
+      } else {
+        @tear(Region { first: rng.below(3), end: 6 }, letter(id))
+      }
     }
-    1 => if @mirror("web").is_whole() { @tear(Region { first: rng.below(3), end: 6 }, letter(id)) }
     2 => @discard("web", @latest(), other.latest())
     3..=5 => if @fallback_summary("web") is some(summary) {
       _ = @revert_step("web", summary.version, 2)

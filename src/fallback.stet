@@ -79,15 +79,20 @@ fn State.set_aside(edit self, volume: Name, id: Int, numbers: BitSet) {
   }
 }
 
+// Whether that batch would leave the copy half-repaired, and with a fallback.
+pub fn State.would_keep(self, receiver: Receiver, arrived: Batch) -> Bool {
+  is_last = arrived.blocks.has_all(receiver.pending) and arrived.blocks.has_all(arrived.changed)
+  not is_last and (@mirror(receiver.volume).is_whole() or @fallbacks.has(receiver.volume))
+}
+
 // On a full disk, the store lets any change that removes a row use the room that it holds back. A
 // batch mustn't fill that with a fallback, since a RELEASE needs it. So if this is true, the batch
 // has to follow a change that calls `ask_for_room`. This refuses what `take_batch` would.
 pub fn State.could_keep_in_reserve(self, receiver: Receiver, arrived: Batch) -> Bool {
+  if not @would_keep(receiver, arrived) { return false }
   volume = receiver.volume
   var mirror = @mirror(volume)
-  if not (mirror.is_whole() or @fallbacks.has(volume)) { return false }
   mirror.take_batch(arrived, receiver.mark, receiver.pending)
-  if mirror.is_whole() { return false }
 
   not arrived.zeros.is_empty()
     or @writing.count_under(volume) > 0

@@ -4,7 +4,7 @@ import bitset { BitSet }
 import error
 import server/listener
 import server/store
-import ./batch
+import ./batch { Batch }
 import ./direction
 import ./history { Version }
 import ./mirror { Mark }
@@ -142,16 +142,35 @@ fn receive_batches(edit connection: listener.Connection, own: OwnCopy, planned: 
       state.split_batch(own.volume, next, max_erased_bytes / shape.block_size)
     })
 
-    receiver = direction.take_batch(receiver, parts[0], own.times_outdated)
-    for erasure in parts[1..] {
-      receiver = direction.take_batch(receiver, erasure, own.times_outdated)
-    }
+    receiver = save_part(own, receiver, parts[0])
+    for erasure in parts[1..] { receiver = save_part(own, receiver, erasure) }
 
     connection.send("OK\n")
     connection.flush()
     crossed += next.blocks.count()
     if receiver.pending.is_empty() { return crossed }
   }
+}
+
+// Setting a block aside takes as much memory as writing one, and far more than only erasing it. So
+// a part that keeps what it erases is split again.
+fn save_part(own: OwnCopy, receiver: Receiver, part: Batch) -> Receiver {
+  claim if succeeds { State.take_batch returned _ }
+
+  if not database.state().would_keep(receiver, part) {
+    return direction.take_batch(receiver, part, own.times_outdated)
+  }
+
+  pieces = store.read_state(database.state(), state => {
+    state.split_batch(own.volume, part, max_batch_bytes / own.report.shape.block_size)
+  })
+
+  var next = direction.take_batch(receiver, pieces[0], own.times_outdated)
+  for erasure in pieces[1..] {
+    next = direction.take_batch(next, erasure, own.times_outdated)
+  }
+
+  next
 }
 
 fn agree(own: OwnCopy, version: Version) {

@@ -31,6 +31,15 @@ type KeptKey = (Name, Int, Int)
 // What a block's rows were before a batch replaced them.
 data Kept { block: Block, stamp: Stamp? }
 
+// The block as it was when the copy was last whole, if it's whole now or has a fallback.
+spec fn State.whole_block(self, key: BlockKey) -> Block? {
+  if @fallbacks.row(key.0) is some(fallback) and fallback.replaced.has(key.1) {
+    @kept.row((key.0, fallback.id(), key.1))?.block
+  } else {
+    @blocks.row(key)
+  }
+}
+
 pub data FallbackSummary { version: Version, replaced: Size }
 
 pub fn State.fallback_summary(self, volume: Name) -> FallbackSummary? {
@@ -71,8 +80,32 @@ fn State.keep_fallback(edit self, volume: Name, arrived: Batch, planned: BitSet)
 }
 
 fn State.set_aside(edit self, volume: Name, id: Int, numbers: BitSet) {
+  claim every key: KeptKey {
+    if key.0 == volume
+        and key.1 == id
+        and numbers.has(key.2)
+        and @blocks.row((volume, key.2)) is not none {
+      @kept.row(key)?.block == @blocks.row((volume, key.2))
+    } else {
+      identical(@kept.row(key), (old @kept).row(key))
+    }
+  }
+
   var from = 0
   while numbers.first_from(from) is some(number) {
+    invariant from >= 0
+    invariant every key: KeptKey {
+      if key.0 == volume
+          and key.1 == id
+          and numbers.has(key.2)
+          and key.2 < from
+          and @blocks.row((volume, key.2)) is not none {
+        @kept.row(key)?.block == @blocks.row((volume, key.2))
+      } else {
+        identical(@kept.row(key), (old @kept).row(key))
+      }
+    }
+
     from = number + 1
     block = @blocks.get((volume, number)) else continue
     @kept.put((volume, id, number), Kept { block, stamp: @stamps.get((volume, number)) })
@@ -105,6 +138,12 @@ pub fn State.ask_for_room(edit self, volume: Name) { @mirrors.put(volume, @mirro
 
 // ## Going back to it
 
+spec fn State.has_fallback_at(self, volume: Name, version: Version) -> Bool {
+  @mirrors.row(volume) is not none
+    and @fallbacks.row(volume) is some(fallback)
+    and fallback.mirror.history.latest() == version
+}
+
 // Fails unless the volume has a fallback at that version.
 pub fn State.check_fallback(self, volume: Name, version: Version) {
   _ = @named_fallback(volume, version)
@@ -120,6 +159,33 @@ fn State.named_fallback(self, volume: Name, version: Version) -> Fallback {
 // Puts back up to a batch of blocks, and returns whether the copy is now its fallback again. Until
 // then it's half-repaired, and a repair could still finish it instead.
 pub fn State.revert_step(edit self, volume: Name, version: Version, limit: BatchLimit) -> Bool {
+  // Nothing but the fallback's own version is accepted.
+  claim succeeds == (old self).has_fallback_at(volume, version)
+
+  // In the end the copy is whole and on standby, with the fallback's history and every block of it.
+  claim if succeeds and result and (old @fallbacks).row(volume) is some(named) {
+    @mirrors.row(volume) is some(now)
+      and now.is_whole()
+      and now.turn is none
+      and now.yields_to is none
+      and now.history == named.mirror.history
+      and now.agreed == named.mirror.agreed
+      and every number: Int {
+        @blocks.row((volume, number)) == (old self).whole_block((volume, number))
+      }
+  }
+
+  // Until then it keeps its history, and lists every block that it lacked or has put back.
+  claim if succeeds and not result and (old @mirrors).row(volume) is some(was) {
+    @mirrors.row(volume) is some(now) and now.history == was.history and every number: Int {
+      now.missing.has(number)
+        or (not was.missing.has(number)
+          and @blocks.row((volume, number)) == (old @blocks).row((volume, number)))
+    }
+  }
+
+  claim if succeeds and (old self).is_valid() { @is_valid() and fallbacks_are_kept(old self, self) }
+
   var fallback = @named_fallback(volume, version), mirror = @mirror(volume)
   restored = @put_back(volume, fallback, limit)
   fallback.replaced.remove_all(restored)
@@ -146,9 +212,17 @@ pub fn State.revert_step(edit self, volume: Name, version: Version, limit: Batch
 
 // Returns the blocks that it put back. As in a batch, those that are only zeros take no bytes.
 fn State.put_back(edit self, volume: Name, fallback: Fallback, limit: BatchLimit) -> BitSet {
+  claim @has_put_back(old self, volume, fallback, result)
+
   var restored = BitSet.new(), from = 0
   var room: Int = limit, room_for_bytes: Int = fallback.mirror.shape.batch_blocks(limit)
   while fallback.replaced.first_from(from) is some(number) {
+    invariant from >= 0 and every done: Int {
+      if restored.has(done) { done < from }
+    }
+
+    invariant @has_put_back(old self, volume, fallback, restored)
+
     if room == 0 or room_for_bytes == 0 { break }
     key: BlockKey = (volume, number)
     if @kept.get((volume, fallback.id(), number)) is some(Kept { block, stamp }) {
@@ -169,6 +243,32 @@ fn State.put_back(edit self, volume: Name, fallback: Fallback, limit: BatchLimit
   restored
 }
 
+spec fn State.has_put_back(
+  self,
+  before: State,
+  volume: Name,
+  fallback: Fallback,
+  numbers: BitSet,
+) -> Bool {
+  (every number: Int {
+    if numbers.has(number) { fallback.replaced.has(number) }
+  })
+    and (every key: BlockKey {
+      if key.0 == volume and numbers.has(key.1) {
+        @blocks.row(key) == before.kept.row((volume, fallback.id(), key.1))?.block
+      } else {
+        @blocks.row(key) == before.blocks.row(key) and @stamps.row(key) == before.stamps.row(key)
+      }
+    })
+    and every key: KeptKey {
+      if key.0 == volume and key.1 == fallback.id() and numbers.has(key.2) {
+        @kept.row(key) is none
+      } else {
+        identical(@kept.row(key), before.kept.row(key))
+      }
+    }
+}
+
 // ## Freeing its room
 
 // The blocks before `from` have been removed, and a search needn't pass over them again.
@@ -176,6 +276,11 @@ data Leftovers { from: Int = 0 }
 
 // The copy stays half-repaired, so it keeps no new fallback until it has been whole.
 pub fn State.release(edit self, volume: Name, version: Version) {
+  // It drops the fallback that was named, and leaves the copy as it is.
+  claim succeeds == (old self).has_fallback_at(volume, version)
+  claim if succeeds { @fallbacks.row(volume) is none }
+  claim identical(@mirrors, old @mirrors) and identical(@blocks, old @blocks)
+
   @check_fallback(volume, version)
   @end_fallback(volume)
 }
@@ -191,10 +296,21 @@ pub fn State.has_leftovers(self) -> Bool { @leftovers.size() > 0 }
 
 // Removes up to a batch of the blocks that ended fallbacks left.
 pub fn State.free_leftovers(edit self, limit: BatchLimit) {
+  claim if succeeds and (old self).is_valid() { @is_valid() and fallbacks_are_kept(old self, self) }
+
   [((volume, id), Leftovers { from })] = @leftovers.all().limit(1).to_list() else return
   most = @mirror(volume).shape.batch_blocks(limit)
-  removed = @kept.remove_range(:between((volume, id, from), (volume, id, max_blocks)), most)
-  if removed.size == most and removed.last() is some(((_, _, last), _)) {
+  keys = @kept.all().under((volume, id)).from((volume, id, from)).limit(most).keys()
+  for (_, _, number) in keys {
+    invariant every key: KeptKey {
+      identical(@kept.row(key), (old @kept).row(key))
+        or (@kept.row(key) is none and key.0 == volume and key.1 == id)
+    }
+
+    @kept.remove((volume, id, number))
+  }
+
+  if keys.size == most and keys.last() is some((_, _, last)) {
     @leftovers.put((volume, id), Leftovers { from: last + 1 })
   } else {
     @leftovers.remove((volume, id))

@@ -163,6 +163,13 @@ pub fn State.take_batch(edit self, receiver: Receiver, arrived: Batch) -> Receiv
     == ((old @mirrors).row(receiver.volume) is some(target)
       and target.may_take(arrived.history, receiver.mark))
 
+  // A fallback lasts until the copy is whole.
+  claim if succeeds and (old @fallbacks).row(receiver.volume) is not none {
+    (@fallbacks.row(receiver.volume) is none) == (@mirrors.row(receiver.volume)?.is_whole() == true)
+  }
+
+  claim if succeeds and (old self).is_valid() { @is_valid() and fallbacks_are_kept(old self, self) }
+
   volume = receiver.volume
   var mirror = @mirror(volume)
   mirror.take_batch(arrived, receiver.mark, receiver.pending)

@@ -21,6 +21,7 @@ pub State is saved_state.Stored {
       proved require maps_lose_no_block(before, after)
       proved require crash_regions_are_kept(before, after)
       proved require missing_blocks_are_kept(before, after)
+      proved require if before.is_valid() { fallbacks_are_kept(before, after) }
       proved require if before.is_valid() { after.is_valid() }
     }
   }
@@ -35,7 +36,8 @@ spec fn counted_write(before: State, after: State, volume: Name) -> Bool {
     and now.history.latest().write > now.agreed.write
 }
 
-// The volume was on standby, and has counted a batch. The rule about histories says which it may.
+// The volume was on standby, and has counted a batch or a step of a REVERT. The rule about
+// histories says which it may.
 spec fn took_batch(before: State, after: State, volume: Name) -> Bool {
   before.mirrors.row(volume) is some(was)
     and after.mirrors.row(volume) is some(now)
@@ -86,8 +88,78 @@ spec fn missing_blocks_are_kept(before: State, after: State) -> Bool {
   }
 }
 
-// Each block belongs to a volume and has its block size. The claims about batches suppose that.
+spec fn fallbacks_are_kept(before: State, after: State) -> Bool {
+  fallbacks_begin_as_the_whole_copy(before, after) and fallbacks_keep_their_bytes(before, after)
+}
+
+// A copy gets a fallback exactly when it stops being whole, and that has the record that it had.
+spec fn fallbacks_begin_as_the_whole_copy(before: State, after: State) -> Bool {
+  every volume: Name {
+    if before.mirrors.row(volume) is some(was) and after.mirrors.row(volume) is some(now) {
+      if after.fallbacks.row(volume) is some(fallback) {
+        if before.fallbacks.row(volume) is some(earlier) {
+          identical(fallback.mirror, earlier.mirror)
+        } else {
+          was.is_whole() and identical(fallback.mirror, was)
+        }
+      } else {
+        now.is_whole() or not was.is_whole()
+      }
+    }
+  }
+}
+
+spec fn fallbacks_keep_their_bytes(before: State, after: State) -> Bool {
+  every key: BlockKey {
+    if after.fallbacks.row(key.0) is not none { after.whole_block(key) == before.whole_block(key) }
+  }
+}
+
 spec fn State.is_valid(self) -> Bool {
+  @has_valid_blocks()
+    and @has_valid_fallbacks()
+    and @has_valid_kept_blocks()
+    and @has_valid_leftovers()
+}
+
+// Only a half-repaired copy has one.
+spec fn State.has_valid_fallbacks(self) -> Bool {
+  every volume: Name {
+    if @fallbacks.row(volume) is some(fallback) {
+      @mirrors.row(volume) is some(mirror)
+        and not mirror.is_whole()
+        and fallback.id() < mirror.batches_taken
+    }
+  }
+}
+
+// A new fallback finds no row under its id, and one that's in use lists all of its own.
+spec fn State.has_valid_kept_blocks(self) -> Bool {
+  every key: KeptKey {
+    if @kept.row(key) is some(kept) {
+      @mirrors.row(key.0) is some(mirror)
+        and kept.block.bytes.size == mirror.shape.block_size
+        and key.1 < mirror.batches_taken
+        and if @fallbacks.row(key.0) is some(fallback) and fallback.id() == key.1 {
+          fallback.replaced.has(key.2)
+        }
+    }
+  }
+}
+
+// No fallback is ever in use under an id whose rows are being removed.
+spec fn State.has_valid_leftovers(self) -> Bool {
+  every key: (Name, Int) {
+    if @leftovers.row(key) is not none {
+      @mirrors.row(key.0) is some(mirror)
+        and key.1 < mirror.batches_taken
+        and @fallbacks.row(key.0)?.id() != key.1
+    }
+  }
+}
+
+// Each block belongs to a volume and has its block size. The claims about batches suppose that.
+spec fn State.has_valid_blocks(self) -> Bool {
   every key: BlockKey {
     if @blocks.row(key) is some(block) {
       @mirrors.row(key.0) is some(mirror) and block.bytes.size == mirror.shape.block_size

@@ -133,14 +133,18 @@ fn sync(edit connection: listener.Connection, volume: Name, settings: Settings) 
 // Each step is a change of its own, so other volumes' changes go on between them.
 fn revert(volume: Name, version: Version, limit: BatchLimit) {
   reverting = direction.begin_revert(volume, version)
-  var is_done = database.change(rules.no_caller(), (state, tx) => {
-    tx.log_after_commit("an operator chose to revert volume {volume} to version {version}")
-    state.revert_step(volume, version, limit)
-  })
+  var is_first = true
+  loop {
+    is_done = database.change(rules.no_caller(), (state, tx) => {
+      if is_first {
+        tx.log_after_commit("an operator chose to revert volume {volume} to version {version}")
+      }
 
-  while not is_done {
-    is_done =
-      database.change(rules.no_caller(), (state, _) => state.revert_step(volume, version, limit))
+      state.revert_step(volume, version, limit)
+    })
+
+    if is_done { return }
+    is_first = false
   }
 }
 

@@ -199,7 +199,7 @@ pub fn take_batch(receiver: Receiver, arrived: Batch, seen: Int) -> Receiver {
 }
 
 fn save_batch(receiver: Receiver, arrived: Batch) -> Receiver {
-  if store.read_state(database.state(), state => state.could_keep_in_reserve(receiver, arrived)) {
+  if store.read_state(database.state(), state => state.must_ask_for_room(receiver, arrived)) {
     database.change(rules.no_caller(), (state, _) => state.ask_for_room(receiver.volume))
   }
 

@@ -118,15 +118,20 @@ pub fn State.would_keep(self, receiver: Receiver, arrived: Batch) -> Bool {
   not is_last and (@mirror(receiver.volume).is_whole() or @fallbacks.has(receiver.volume))
 }
 
-// On a full disk, the store lets any change that removes a row use the room that it holds back. A
-// batch mustn't fill that with a fallback, since a RELEASE needs it. So if this is true, the batch
-// has to follow a change that calls `ask_for_room`. This refuses what `take_batch` would.
-pub fn State.could_keep_in_reserve(self, receiver: Receiver, arrived: Batch) -> Bool {
+// Whether the batch has to follow a change that calls `ask_for_room`. This refuses what
+// `take_batch` would.
+pub fn State.must_ask_for_room(self, receiver: Receiver, arrived: Batch) -> Bool {
   if not @would_keep(receiver, arrived) { return false }
   volume = receiver.volume
   var mirror = @mirror(volume)
   mirror.take_batch(arrived, receiver.mark, receiver.pending)
 
+  // With what it sets aside, this one could be larger than any batch. The store can't shorten its
+  // log during an unbroken run of those, which grew it to 16 GB in a repair of 4 GiB.
+  if 2 * arrived.bytes.size > max_batch_bytes { return true }
+
+  // On a full disk, the store lets any change that removes a row use the room that it holds back.
+  // A fallback mustn't fill that, since a RELEASE needs it.
   not arrived.zeros.is_empty()
     or @writing.count_under(volume) > 0
     or @inherited.has(volume)

@@ -1095,6 +1095,16 @@ test "whatever a batch would remove, a full disk refuses it if it has to keep a 
   })
 }
 
+test "a RELEASE works though it's the first change to find the disk full" {
+  with_server(() => {
+    _ = replace_six_blocks()
+    scenarios.main_host().edit_disk(disk => disk.free_bytes = 0)
+    expect send("operator", "RELEASE web a:1") == "OK"
+    crash_and_restart()
+    expect send("operator", "FALLBACK web") == "OK none" and status("missing") == "6-7"
+  })
+}
+
 // Sends 100 KB that can't be compressed, in place of each block from `first` on, until one is
 // refused. Returns the block that it stopped at.
 fn send_large_blocks(history: Str, first: Int, end: Int) -> Int {

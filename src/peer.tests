@@ -613,7 +613,10 @@ test "a full disk refuses even a batch of zeros that replaces blocks, but not a 
 
     for request in ["CREATE mail 1 2", "PROMOTE mail"] { expect operate("west", request) == "OK" }
     host("west").edit_disk(disk => disk.free_bytes = 0)
-    while ask("west", "client", "WRITE mail 0 2\nmm") == "OK" {}
+    is_noticed_first = each(false, true)
+    if is_noticed_first {
+      expect ask("west", "client", "WRITE mail 0 2\nmm") == "ERR down"
+    }
 
     expect operate("east", "SYNC web") == "ERR peer_failed"
     expect fallback("west") == "OK version={base} replaced=2"

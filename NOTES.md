@@ -3,6 +3,7 @@
 ## Open questions about the spec
 1. **May a `REVERT` add to `writing` in one more case?** The ticket's one exception is a batch with the fallback's own version. A source that's *behind* the fallback, which takes a `DISCARD`, forgets its crash regions in the same way, and the next repair could then leave the copies different. Rule 16 outranks an unchanged `STATUS`, so that meeting's blocks are listed too, unless the next repair would be a full one anyway.
 2. **Is a batch whose zeros erase over 32 MiB "a repair of one batch"?** It's saved in several steps, and a crash between them leaves the copy half-repaired. So it keeps a fallback, which takes time and room that it didn't before.
+3. **Does "about twice as long" cover a repair that mostly erases?** Its old blocks have to be written to the fallback, where before almost nothing was written, so it takes three to five times as long. Avoiding that would need every read and write to look up where its block is.
 
 ## Rules that must always hold
 1. If both copies accepted writes since they last agreed, nothing is overwritten without an explicit choice.
@@ -47,4 +48,5 @@
 - A `REVERT` that's sent while another runs on that volume waits for it, and so gets `ERR no_fallback` if that one finishes. A `REVERT` goes on if its operator hangs up.
 - A `REVERT` that's cut off lists the blocks that it has put back as missing, and isn't taken up again by itself.
 - The blocks that a `REVERT` adds to `writing` include any that such a batch listed as `changed`. They stay there until a later meeting's batch is confirmed, even if they're written again.
-- A `RELEASE` is logged too.
+- A `RELEASE` is logged too. It answers before the room is free.
+- A batch that keeps a fallback, and whose zeros erase over 4 MiB, is saved in several steps. So a crash or a refusal can leave part of it, with the rest listed as missing.

@@ -1,5 +1,5 @@
 # Mirrors Meet Again
-A TCP server that keeps one copy of a mirrored volume, and reunites it with the other after an outage. Run one on each of two machines. When they meet, they work out which copy is ahead and which blocks may differ, and send those in resumable batches while the active copy goes on taking writes. If both took writes, they stop for an operator.
+A TCP server that keeps one copy of a mirrored volume, and reunites it with the other after an outage. Run one on each of two machines. When they meet, they work out which copy is ahead and which blocks may differ, and send those in resumable batches while the active copy goes on taking writes. If both took writes, they stop for an operator. If the source dies partway, the standby can go back to the copy that it had.
 
 Writes cross only when the mirrors meet, so send `SYNC` as often as you need the standby to catch up.
 
@@ -41,7 +41,7 @@ kill $(jobs -p)
 |-|-|
 | `--listen HOST:PORT` | Where clients and the other mirror connect |
 | `--peer HOST:PORT`, `PEER_TOKEN` | The mirror that `SYNC` calls, and the token to show it |
-| `--batch BLOCKS` | The most blocks to send at once, or to save of one write. The default and the limit are 4,096, and a batch never holds over 4 MiB, not counting blocks that were never written |
+| `--batch BLOCKS` | The most blocks to send at once, or to save in one step of a write or a `REVERT`. The default and the limit are 4,096, and a batch never holds over 4 MiB, not counting blocks that were never written |
 | `TOKENS` | `name:token` pairs. A name is a role, with or without a label, as in `operator-ann`. Make each real token from 16 random bytes |
 | `DATA` | The data folder, `data` by default |
 
@@ -60,6 +60,9 @@ A request is a line of words, and the first is `AUTH token`. The reply is `OK â€
 | operator | `SYNC volume` | Meets the peer, and waits for the repair. Returns `OK same`, or `OK sent=N` or `OK received=N` with `copy=partial` or `copy=full`. If it's cut off, send it again to resume |
 | operator | `DISCARD volume version winner` | Chooses this standby copy to lose a conflict, in place of any earlier choice. `version` has to be the last in its history, and `winner` is the other copy's, as you saw it. The peer isn't called. The choice yields only to a history that includes `winner`, so the winner may go on taking writes. **Every history includes `blank:0`,** so naming that lets any copy win |
 | operator | `KEEP volume` | Takes that choice back |
+| any | `FALLBACK volume` | Returns `OK none`, or `OK version=V replaced=N`. V is the latest version of the whole copy that a half-repaired one can go back to, and N counts the different blocks that batches have brought since |
+| operator | `REVERT volume version` | Gives up what the repair brought, and makes the copy its fallback again, whole and on standby. `version` has to be V. The peer isn't called |
+| operator | `RELEASE volume version` | Drops the fallback, to make room for the repair. `version` has to be V. The copy stays half-repaired, and keeps no new fallback until it has been whole |
 
 ## How mirrors meet
 Any program with a peer's token can be the caller. It presents its report:
@@ -89,6 +92,25 @@ The source then sends batches, and the target answers each with `OK` once it's o
 
 A batch is read at one moment, and `history` is the source's at that moment. `changed` is what the source wrote since its report or its previous batch, and is added to the plan. The bytes of `blocks`, apart from `zeros`, follow the line directly. The target is untouched until the first batch, so a repair that fits in one never leaves it half-repaired, unless its zeros erase over 32 MiB. Those are saved in several steps.
 
+## If the source dies during a repair
+When a batch leaves a whole copy half-repaired, the server keeps that copy as its *fallback*. That stays the same through restarts and later meetings, until the copy is whole again. Nothing reverts by itself. With east gone for good, an operator sends this to west:
+
+    PROMOTE web       ERR half_repaired
+    FALLBACK web      OK version=a:7 replaced=2
+    REVERT web a:7    OK
+    PROMOTE web       OK
+
+West then has the bytes that it had at `a:7`, and lacks whatever east wrote later. If east does come back after west has taken a write, `SYNC` says `ERR conflict`, and a `DISCARD` chooses between them.
+
+- **Its report** is as before the repair, but with `discards=false`, so writes that the repair was discarding are back. If a batch came with the fallback's own version, `writing` also lists the blocks that its meeting planned, since the source may have forgotten those crash regions. So it does for a source that was behind the fallback, if it had reached the fallback's `agreed`.
+- **Later meetings** treat it as a restored backup, so the next repair may be a full one. A batch gets `ERR stale` while a `REVERT` runs, and afterward if its meeting began before that ended. So does a `RELEASE` while it runs.
+- **If a `REVERT` is cut off,** the copy is either reverted, or still half-repaired with the same fallback and perhaps a lower N. Send it again, or `SYNC` instead.
+- **There's no fallback** for a repair that a build from before this feature began, and such a build can't open the data while it holds one.
+
+**Room.** A fallback takes the room of the written blocks that were replaced, and a batch is refused if there's none to keep them. Once it ends, the store gives that room back in the background, usually within a minute or two. `RELEASE` works on a full disk. A small `REVERT` does too, but for a large one **have 1.5 times N blocks free,** besides the room that the store holds back. With less it may stop with `ERR down`, and goes on from there when it's sent again.
+
+**Time.** A repair that's saved in one step keeps nothing. A longer one writes the blocks that it replaces as well, and takes up to about twice as long. The exception is one that mostly erases written blocks, as from a new disk. That used to write almost nothing, so it takes three to five times as long, or about as long as sending those blocks would.
+
 ## Busy clients
 When a repair isn't gaining on the writes, the source slows that volume's writes. They may add one block to what the repair has left for every two that it sends, and a burst may add two batches more. Writes that stay within that aren't held. A piece of a write that doesn't waits until the repair has made room or the meeting has ended, but never for more than 1.5 s. It then goes ahead, and is refused only if its turn has ended meanwhile. Reads, operators' requests and other volumes aren't held.
 
@@ -96,16 +118,18 @@ When a repair isn't gaining on the writes, the source slows that volume's writes
 
 ## What's proved
 These are about the decision and about what a server stores. They take the other mirror's report and batches at their word, and assume that Stet's store keeps the rows that it's given.
-- **No loss without a choice.** No plan overwrites a copy whose latest write the source's history lacks, unless that copy alone was chosen to lose, and the source's history includes the winner that was named. No change to the store drops a copy's latest write from its history, unless the new history includes that winner. A choice names the current version, can't stand while the copy is active, outlasts a refused batch, and ends with the first that lands.
-- **No repair over a newer write.** An active copy takes no batch. Nor does one whose version or count of batches has moved since the meeting last saw it, and every write and every batch moves one of those. No batch is let in if its copy has been a source more times than the meeting saw, and a copy is counted as one before it reads a batch. That meetings keep that count rightly is only tested. The only batch that can take a copy back in time is one that an operator's choice allows.
-- **No half-repaired source.** A copy that lists missing blocks is never a plan's source, and is never active. No batch and no read comes from it. A block that's planned, or that the source says it rewrote, stays listed until a batch brings it.
+- **No loss without a choice.** No plan overwrites a copy whose latest write the source's history lacks, unless that copy alone was chosen to lose, and the source's history includes the winner that was named. No change to the store drops a copy's latest write from its history, unless the new history includes that winner, or is that of the copy's fallback. A choice names the current version, can't stand while the copy is active, outlasts a refused batch, and ends with the first that lands.
+- **No repair over a newer write.** An active copy takes no batch. Nor does one whose version or count of batches has moved since the meeting last saw it, and every write and every batch moves one of those. No batch is let in while a `REVERT` is on record as running, or if its copy has been a source or ended a `REVERT` more times than the meeting saw. A copy is counted as a source before it reads a batch. That meetings and `REVERT`s keep those records rightly is only tested. The only batch that can take a copy back in time is one that an operator's choice allows.
+- **No half-repaired source.** A copy that lists missing blocks is never a plan's source, and is never active. No batch and no read comes from it. A block that's planned, or that the source says it rewrote, stays listed through every batch that doesn't bring it.
 - **The right blocks.** A partial plan has exactly the blocks that the two reports list, and a full one has them all. The decision doesn't stop for an operator if a whole copy can replace a standby of its size without a loss. It finds nothing to copy exactly when the copies are of one size, each has the other's latest write, and neither lists a crash region or a missing block. Neither side begins a repair that leaves out a block of its own report.
-- **No block changes unnoticed.** In every change to the store, a block changes only if its volume is active and counts a write, which marks the block as changed, or is on standby and counts a batch. That mark stays until the volume's agreed version reaches it or the volume takes a batch. So does a crash region, unless the volume takes a write. Only a batch changes the list of missing blocks.
+- **No block changes unnoticed.** In every change to the store, a block changes only if its volume is active and counts a write, which marks the block as changed, or is on standby and counts a batch. A step of a `REVERT` counts as a batch here. That mark stays until the volume's agreed version reaches it or the volume takes a batch. So does a crash region of its own, unless the volume takes a write. Only a batch changes the list of missing blocks.
 - **The right bytes.** Each piece of a write puts its bytes in its own blocks and no others, and a read returns the stored bytes. A batch has the source's bytes, and the target saves each block in its place. If every block that differed was in the plan or among the batch's new writes, every block that still differs is listed as missing, so the copies are the same once none is.
+- **A whole copy to go back to.** In every change to the store, a copy gets a fallback exactly when it stops being whole, with the record and the bytes that it had. No change alters those while the fallback lasts, and that includes freeing an earlier one's room. A batch ends it only by making the copy whole. This is proved from an empty store on, and supposed of older data.
+- **Never a mix.** A step of a `REVERT`, and a `RELEASE`, are accepted exactly if they name the fallback's version. The last step leaves the copy whole, on standby and with no choice, and with the fallback's history, agreed version and every one of its blocks. An earlier step lists each block that it changes as missing. A `RELEASE` changes no block and no copy's record.
 - **A true report.** Its size, history, agreed version, missing blocks, choice and whether it's active are the stored ones. Gathering its `changed` and `writing`, and that the other mirror accepts it, are only tested.
 - **No slowing of other volumes.** The decision to hold a write always lets it through if its own volume has no repair on record.
 - **No meeting with itself.** A server meets no caller whose id it reads as its own. That its own calls carry that id is only tested.
-- **Turns and choices.** A server doesn't listen until it has ended every volume's turn. Only an operator's request can promote a copy or choose one to lose, and only a client's can write.
+- **Turns and choices.** A server doesn't listen until it has ended every volume's turn. Only an operator's request can promote a copy, choose one to lose, revert one or release its fallback, and only a client's can write.
 
 The rule that a history loses a write only by a choice is also checked after every change.
 
@@ -116,11 +140,13 @@ The rule that a history loses a write only by a choice is also checked after eve
 - That slowing holds no piece for over 2 s, ends with its meeting, loses no write, and spares the writes that a repair outruns.
 - That a repair ends, even with busy clients, or a source whose disk is full or fails to sync.
 - That overlapping meetings never leave both copies half-repaired, even if a batch is still being saved, or has failed to sync, when its copy becomes a source.
+- That a reverted copy's `changed` and `writing` are as described above, and that the next repair after a `REVERT`, finished or cut off, leaves both copies the same. The random stories revert and release too.
+- That a `REVERT` ends, and holds up under crashes, disk faults, and other requests at the same time. What `FALLBACK` answers, that a fallback's room is freed, and what a full disk refuses.
 - That a write's pieces add up to the write, and land only in the turn that it began in.
 - That reports, plans and batches read back from their text.
 - That confirmed writes and batches survive crashes, power cuts and disk faults, and that repairs resume. One and two servers are run under simulated faults.
 - The protocol, signing in, the other commands' roles, and that each command calls the right function.
-- The largest sizes, by test/run.py and the scripts in slow/. On four cores, a full 4 GiB volume crossed in 47 to 60 s, with each server under 200 MB.
+- The largest sizes, by test/run.py and the scripts in slow/. On four cores, a full 4 GiB volume crossed to a blank copy in 47 to 73 s, with each server under 200 MB. Measured by hand, crossing over a filled copy took 144 s and 240 MB, where it took 85 s and 190 MB with no fallback. Reverting 3.8 GiB of that took 111 s and 275 MB.
 
 ## The code
 | In src/ | Job |
@@ -128,9 +154,10 @@ The rule that a history loses a write only by a choice is also checked after eve
 | history, block_map, shape, report, batch | The values that mirrors exchange, and their text |
 | plan | The decision |
 | mirror | One copy's record, and the rules for changing it |
-| state, repair | The stored tables, and the two ends of a repair. Nothing here uses the network |
+| state, repair, fallback | The stored tables, the two ends of a repair, and the copy that's kept during one. Nothing here uses the network |
 | store_rules | What every change to those tables is proved to follow |
 | request, access, talk, live | A connection, and its commands |
 | meeting, peer | The conversation between mirrors |
-| direction | What keeps two repairs from going opposite ways |
+| direction | What keeps two repairs from going opposite ways, and a repair or a `RELEASE` from going against a `REVERT` |
+| sweeper | What frees the room of fallbacks that have ended |
 | pace | What slows writes for a repair |

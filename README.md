@@ -146,7 +146,7 @@ The rule that a history loses a write only by a choice is also checked after eve
 - That reports, plans and batches read back from their text.
 - That confirmed writes and batches survive crashes, power cuts and disk faults, and that repairs resume. One and two servers are run under simulated faults.
 - The protocol, signing in, the other commands' roles, and that each command calls the right function.
-- The largest sizes, by test/run.py and the scripts in slow/. On four cores, a full 4 GiB volume crossed to a blank copy in 47 to 73 s, with each server under 200 MB. Measured by hand, crossing over a filled copy took 144 s and 240 MB, where it took 85 s and 190 MB with no fallback. Reverting 3.8 GiB of that took 111 s and 275 MB.
+- The largest sizes, by the scripts in test/ and slow/. On four cores, a full 4 GiB volume crossed to a blank copy in 47 to 73 s, with each server under 200 MB. Measured by hand, crossing over a filled copy took 144 s and 240 MB, where it took 85 s and 190 MB with no fallback. Reverting 3.8 GiB of that took 111 s and 275 MB.
 
 ## The code
 | In src/ | Job |

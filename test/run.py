@@ -163,13 +163,6 @@ def repair_ends_while_busy_clients_write(east, west):
             assert west.read(volume, first, 4 * MIB) == east.read(volume, first, 4 * MIB)
 
 
-def meet(peer, volume, blocks, size, fields, plan):
-    peer.expect(
-        f"MEET {volume} blocks={blocks} block_size={size} active=true discards=false {fields} missing=-",
-        f"OK source=caller {plan}",
-    )
-
-
 def largest_volume_is_repaired_at_its_far_end(east, west):
     create(east, west, "huge", MAX_BLOCKS, MAX_BLOCK_SIZE)
     data = os.urandom(8 * MIB)
@@ -242,40 +235,6 @@ def small_machine_takes_the_largest_batch_of_zeros_from_any_caller(east, west):
         assert west.read(volume, written - 1, size) == bytes(size)
 
 
-def small_machine_keeps_and_reverts_more_than_it_could_hold(east, west):
-    size, first, count = MAX_BLOCK_SIZE, MAX_BLOCKS - 640, 640
-    data = os.urandom(4 * MIB)
-    west.operator.expect(f"CREATE kept {MAX_BLOCKS} {size}")
-    west.operator.expect("PROMOTE kept")
-    west.write("kept", first, data * (count // 8))
-    west.operator.expect("DEMOTE kept")
-    before = west.status("kept")
-    version = before["history"]
-    west.operator.expect(f"DISCARD kept {version} a:1")
-
-    peer = Connection(west.port, "peer")
-    fields = "history=a:1 agreed=a:1 changed=- writing=-"
-    meet(peer, "kept", MAX_BLOCKS, size, fields, f"copy=full blocks=0-{MAX_BLOCKS - 1}")
-    last = f"{MAX_BLOCKS - 4096}-{MAX_BLOCKS - 1}"
-    peer.expect(f"BATCH history=a:1 changed=- blocks={last} zeros={last}")
-    west.client.expect("FALLBACK kept", f"OK version={version} replaced=4096")
-
-    west.operator.expect(f"REVERT kept {version}")
-    assert west.status("kept") == before
-    assert all(west.read("kept", block, 4 * MIB) == data for block in range(first, MAX_BLOCKS, 8))
-
-
-def longest_plan_is_inherited_by_a_reverted_copy(east, west):
-    west.operator.expect(f"CREATE torn {MAX_BLOCKS} 512")
-    ranges = ",".join(str(block) for block in range(0, MAX_BLOCKS, 2))
-    peer = Connection(west.port, "peer")
-    fields = f"history=- agreed=blank:0 changed=- writing={ranges}"
-    meet(peer, "torn", MAX_BLOCKS, 512, fields, f"copy=partial blocks={ranges}")
-    peer.expect("BATCH history=- changed=- blocks=0 zeros=-", data=b"x" * 512)
-    west.operator.expect("REVERT torn blank:0")
-    assert west.status("torn")["writing"] == ranges and west.read("torn", 0, 512) == bytes(512)
-
-
 def run(*checks):
     with Server("east", PORT, PORT + 1) as east, Server("west", PORT + 1, PORT) as west:
         east.start()
@@ -298,8 +257,6 @@ if __name__ == "__main__":
         one_read_covers_the_most_blocks,
         longest_report_gets_its_plan,
         new_disk_gets_a_full_copy_of_the_largest_volume,
-        longest_plan_is_inherited_by_a_reverted_copy,
         small_machine_erases_more_discarded_blocks_than_it_could_hold,
         small_machine_takes_the_largest_batch_of_zeros_from_any_caller,
-        small_machine_keeps_and_reverts_more_than_it_could_hold,
     )

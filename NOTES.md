@@ -1,9 +1,7 @@
 # Notes
 
 ## Open questions about the spec
-1. **May a `REVERT` add to `writing` in one more case?** The ticket's one exception is a batch with the fallback's own version. A source that's *behind* the fallback, which takes a `DISCARD`, forgets its crash regions in the same way, and the next repair could then leave the copies different. Rule 16 outranks an unchanged `STATUS`, so that meeting's blocks are listed too, unless the next repair would be a full one anyway.
-2. **Is a batch whose zeros erase over 32 MiB "a repair of one batch"?** It's saved in several steps, and a crash between them leaves the copy half-repaired. So it keeps a fallback, which takes time and room that it didn't before.
-3. **Does "about twice as long" cover a repair that mostly erases?** Its old blocks have to be written to the fallback, where before almost nothing was written, so it takes three to five times as long. Avoiding that would need every read and write to look up where its block is.
+None.
 
 ## Rules that must always hold
 1. If both copies accepted writes since they last agreed, nothing is overwritten without an explicit choice.
@@ -11,7 +9,7 @@
 3. A half-repaired copy is never chosen as the source, or put to use, even by an operator. If its source is lost for good, it has to be reverted to its fallback, or repaired from a whole copy, such as a restored backup.
 4. When a repair finishes, the repaired copy has exactly what the source had when it sent the last batch.
 5. A write or a batch that was confirmed survives a crash, and a repair goes on from there, unless an operator reverts it.
-6. A block changes only by a counted write, a permitted batch or a `REVERT` on its own volume, and a written block stays in the map until the other copy has it or lists it as missing, or a repair overwrites this copy.
+6. A block changes only by a counted write or `TRIM`, a permitted batch or a `REVERT` on its own volume, and a written or freed block stays in the map until the other copy has it or lists it as missing, or a repair overwrites this copy.
 7. A report tells the truth about the stored copy, and the other mirror can read it.
 8. No turn outlasts a restart.
 9. Repairs between the two copies never leave both half-repaired.
@@ -24,6 +22,10 @@
 16. After a `REVERT`, finished or cut off, the next repair that finishes leaves both copies the same.
 17. A batch that leaves a whole copy half-repaired keeps a fallback, or is refused. The fallback stays the same until the copy is whole again, or an operator releases it.
 18. No batch lands while a `REVERT` runs, or afterward if its meeting began before that ended.
+19. After a `TRIM` is confirmed, its blocks read as zeros until they're written again, and no other block has changed.
+20. A repair that finishes after a `TRIM`, whole or cut off, leaves both copies the same.
+
+A `TRIM` is a write in all of these.
 
 ## Other rules
 - Only the source takes writes during a repair. An active copy is never repaired, and a half-repaired one takes no reads or writes.
@@ -49,4 +51,10 @@
 - A `REVERT` that's cut off lists the blocks that it has put back as missing, and isn't taken up again by itself.
 - The blocks that a `REVERT` adds to `writing` include any that such a batch listed as `changed`. They stay there until a later meeting's batch is confirmed, even if they're written again.
 - A `RELEASE` is logged too. It answers before the room is free.
+- A `REVERT` adds a meeting's blocks to `writing` for a source that was behind the fallback too, unless the next repair would be a full one anyway.
+- A batch that's saved in several steps keeps a fallback, even if it's the whole repair.
+- "About twice as long" doesn't cover a repair that mostly erases.
 - A batch that keeps a fallback, and whose zeros erase over 4 MiB, is saved in several steps. So a crash or a refusal can leave part of it, with the rest listed as missing.
+- A `TRIM` counts as a write even if it frees nothing, since the other copy may have data there. It then marks a block that's in `changed` already, or the first of its range if there's none.
+- A `TRIM` that's cut off adds nothing to `writing`, since each block that it has freed is in `changed`. It goes on if its client hangs up.
+- A block that was written with zeros isn't free, so a `TRIM` frees it and marks it as changed.

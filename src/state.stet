@@ -232,6 +232,53 @@ spec fn State.has_written(
   }
 }
 
+// ## Trims
+//
+// A trim records no region as a write does. Each piece marks the blocks that it frees, and a repair
+// would have to send the whole of a region, however little it held.
+
+// Frees the first piece of what's left of a trim that began in `turn`, and returns the rest.
+pub fn State.trim_piece(
+  edit self,
+  volume: Name,
+  turn: TurnId,
+  left: Region,
+  limit: BatchLimit,
+) -> Region? {
+  piece = @first_trim_piece(volume, left, limit)
+  marked = @blocks_marked_by_trim(volume, piece)
+  @update(volume, mirror => mirror.count_write(turn))
+  stamp = Stamp { write: @mirror(volume).history.latest().write }
+  for number in marked {
+    if piece.first <= number < piece.end { @blocks.remove((volume, number)) }
+    @stamps.put((volume, number), stamp)
+  }
+
+  if piece.end < left.end { Region { first: piece.end, end: left.end } } else { none }
+}
+
+// A piece has up to a batch of stored blocks, and any number of free ones.
+pub fn State.first_trim_piece(self, volume: Name, left: Region, limit: BatchLimit) -> Region {
+  most = @mirror(volume).shape.batch_blocks(limit)
+  stored = @blocks.all().from((volume, left.first)).before((volume, left.end))
+  Region { first: left.first, end: stored.limit(most + 1).keys().get(most)?.1 else left.end }
+}
+
+// These are the piece's stored blocks, or else one spare. Even a trim that frees nothing counts as
+// a write, or a repair could fill its blocks with the other copy's older data. And a report that
+// has a new write has to list a block.
+pub fn State.blocks_marked_by_trim(self, volume: Name, piece: Region) -> List<Int> {
+  stored = @blocks.all().from((volume, piece.first)).before((volume, piece.end)).keys()
+  if stored.is_empty() { [@spare_block(volume, piece)] } else { stored.map(key => key.1) }
+}
+
+// It's one that the map already has if possible, so that many such trims add one block in all.
+fn State.spare_block(self, volume: Name, piece: Region) -> Int {
+  since = @mirror(volume).agreed.write
+  in_map = @stamps.all_by(it => it.by_write).under(volume).from((volume, since + 1))
+  in_map.reversed().limit(1).keys().first()?.1 else piece.first
+}
+
 // ## Reports
 
 pub fn State.report(self, volume: Name) -> Report {

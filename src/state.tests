@@ -20,6 +20,13 @@ fn State.write(edit self, first: BlockNumber, bytes: [u8]) {
   @write_now("web", Region { first, end: first + bytes.size }, first, bytes)
 }
 
+// Frees two blocks at a time, in the copy's present turn.
+fn State.trim(edit self, first: BlockNumber, end: Int) {
+  turn = @mirror("web").turn else fail Refusal.standby
+  var left: Region? = Region { first, end }
+  while left is some(region) { left = @trim_piece("web", turn, region, 2) }
+}
+
 fn State.agree_now(edit self, version: Version) { @agree("web", version, @mirror("web").mark()) }
 
 fn State.contents(self) -> Text { @read_blocks("web", 0, 6).utf8_lossy().replace("\0", ".") }
@@ -27,6 +34,8 @@ fn State.contents(self) -> Text { @read_blocks("web", 0, 6).utf8_lossy().replace
 fn State.latest(self) -> Version { @mirror("web").history.latest() }
 
 fn State.missing(self) -> Text { block_map.text(@report("web").missing) }
+
+fn State.changed(self) -> Text { block_map.text(@report("web").changed) }
 
 fn State.report_reads_back(self) -> Bool {
   line = @report("web").line()
@@ -311,6 +320,68 @@ test "turns are ended a few at a time, until none is left" {
   expect volumes.filter(volume => state.report(volume).is_active) == ["e"]
   expect state.end_turns(3)
   expect not state.report("e").is_active
+}
+
+// ## Trims
+
+test "a trim frees and marks just the stored blocks of its range, a piece at a time" (
+  is_stored: [Bool; 6],
+) {
+  var state = new_copy()
+  state.promote("web", "a")
+  for block in 0..6 {
+    if is_stored[block] { state.write(block, "x") }
+  }
+
+  neighbors: List<Name> = ["we", "web2"]
+  for other in neighbors { state.add_crashed_volume(other) }
+  state.agree_now(state.latest())
+  before = copy state
+  first = each(0..6)
+  end = each(first + 1..7)
+  state.trim(first, end)
+
+  numbers = List.filled_by(6, block => Size(block))
+  freed = numbers.filter(block => is_stored[block] and first <= block < end)
+  for block in numbers {
+    expect state.blocks.has(("web", block)) == (is_stored[block] and not freed.has(block))
+  }
+
+  expect state.report("web").changed.list() == if freed.is_empty() { [Size(first)] } else { freed }
+  expect state.latest().write - before.latest().write == max(1, freed.size.ceil_div(2))
+  expect state.report("web").writing.is_empty() and state.report_reads_back()
+  for other in neighbors {
+    expect state.report(other).line() == before.report(other).line()
+    expect state.read_blocks(other, 3, 2) == "XY"
+  }
+}
+
+test "however many trims free nothing, they add one block to the map in all" {
+  var (east, _) = ahead_and_behind()
+  east.trim(0, 2)
+  is_synced = each(false, true)
+  if is_synced { east.agree_now(east.latest()) }
+  for block in [4, 5, 0, 1] {
+    // The map has a block for the latest write, even if the other copy has all the earlier ones.
+    var confirmed = copy east
+    confirmed.trim(block, block + 1)
+    confirmed.agree_now(east.latest())
+    expect confirmed.report_reads_back()
+    east.trim(block, block + 1)
+  }
+
+  expect east.changed() == (if is_synced { "4" } else { "0-3" }) and east.contents() == "..cd.."
+}
+
+test "the other copy's data doesn't fill a range that was trimmed while it was free" {
+  var (east, west) = ahead_and_behind()
+  link = meet(east, west)
+  delayed = east.next_batch(link.sender, 2)
+  west.promote("web", "b")
+  west.trim(0, 6)
+  west.demote("web")
+  expect west.take_batch(link.receiver, delayed) fails :stale
+  expect plan.decide(east.report("web"), west.report("web")) fails :conflict
 }
 
 // ## Fallbacks

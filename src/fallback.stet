@@ -28,8 +28,8 @@ data Inherited { blocks: BitSet }
 // A volume, its fallback's id and a block's number.
 type KeptKey = (Name, Int, Int)
 
-// What a block's rows were before a batch replaced them.
-data Kept { block: Block, stamp: Stamp? }
+// What a block's rows were before a batch replaced them. One that was trimmed has only a stamp.
+data Kept { block: Block?, stamp: Stamp? }
 
 // The block as it was when the copy was last whole, if it's whole now or has a fallback.
 spec fn State.whole_block(self, key: BlockKey) -> Block? {
@@ -79,12 +79,13 @@ fn State.keep_fallback(edit self, volume: Name, arrived: Batch, planned: BitSet)
   @fallbacks.put(volume, fallback)
 }
 
+spec fn State.has_a_row_for(self, key: BlockKey) -> Bool {
+  @blocks.row(key) is not none or @stamps.row(key) is not none
+}
+
 fn State.set_aside(edit self, volume: Name, id: Int, numbers: BitSet) {
   claim every key: KeptKey {
-    if key.0 == volume
-        and key.1 == id
-        and numbers.has(key.2)
-        and @blocks.row((volume, key.2)) is not none {
+    if key.0 == volume and key.1 == id and numbers.has(key.2) and @has_a_row_for((volume, key.2)) {
       @kept.row(key)?.block == @blocks.row((volume, key.2))
     } else {
       identical(@kept.row(key), (old @kept).row(key))
@@ -99,7 +100,7 @@ fn State.set_aside(edit self, volume: Name, id: Int, numbers: BitSet) {
           and key.1 == id
           and numbers.has(key.2)
           and key.2 < from
-          and @blocks.row((volume, key.2)) is not none {
+          and @has_a_row_for((volume, key.2)) {
         @kept.row(key)?.block == @blocks.row((volume, key.2))
       } else {
         identical(@kept.row(key), (old @kept).row(key))
@@ -107,8 +108,8 @@ fn State.set_aside(edit self, volume: Name, id: Int, numbers: BitSet) {
     }
 
     from = number + 1
-    block = @blocks.get((volume, number)) else continue
-    @kept.put((volume, id, number), Kept { block, stamp: @stamps.get((volume, number)) })
+    kept = Kept { block: @blocks.get((volume, number)), stamp: @stamps.get((volume, number)) }
+    if kept.block is not none or kept.stamp is not none { @kept.put((volume, id, number), kept) }
   }
 }
 
@@ -230,16 +231,17 @@ fn State.put_back(edit self, volume: Name, fallback: Fallback, limit: BatchLimit
 
     if room == 0 or room_for_bytes == 0 { break }
     key: BlockKey = (volume, number)
-    if @kept.get((volume, fallback.id(), number)) is some(Kept { block, stamp }) {
+    kept = @kept.get((volume, fallback.id(), number))
+    if kept?.block is some(block) {
       @blocks.put(key, block)
-      if stamp is some(written) { @stamps.put(key, written) }
-      @kept.remove((volume, fallback.id(), number))
       room_for_bytes -= 1
     } else if @blocks.has(key) {
       @blocks.remove(key)
       room_for_bytes -= 1
     }
 
+    if kept?.stamp is some(stamp) { @stamps.put(key, stamp) }
+    if kept is not none { @kept.remove((volume, fallback.id(), number)) }
     restored.add(number)
     room -= 1
     from = number + 1

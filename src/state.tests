@@ -395,6 +395,10 @@ fn synced_and_rewritten() -> (State, State) {
   (source, target)
 }
 
+fn State.kept_bytes(self) -> List<u8> {
+  @kept.all().map(row => row.value().block?.bytes else panic("no block")).join("".bytes)
+}
+
 test "only the stored blocks that were replaced take room, and the last batch sets none aside" {
   var (source, target) = synced_and_rewritten()
   expect target.kept.size() == 0
@@ -407,7 +411,7 @@ test "only the stored blocks that were replaced take room, and the last batch se
   link.send_two_blocks(edit source, edit target)
   expect target.missing() == "0" and target.fallback_summary("web")?.replaced == 6
   link.send_two_blocks(edit source, edit target)
-  expect target.kept.all().map(row => row.value().block.bytes).join("".bytes) == "abcd".bytes
+  expect target.kept_bytes() == "abcd".bytes
 }
 
 test "an ended fallback's blocks are freed a few at a time, and a later one's are spared" {
@@ -426,7 +430,7 @@ test "an ended fallback's blocks are freed a few at a time, and a later one's ar
     expect before - target.kept.size() <= limit
   }
 
-  expect target.kept.all().map(row => row.value().block.bytes).join("".bytes) == "UV".bytes
+  expect target.kept_bytes() == "UV".bytes
 }
 
 test "a copy that an older build left half-repaired gets no fallback for that repair" {
@@ -516,12 +520,35 @@ test "a reverted copy also keeps the crash regions of a source that's behind it"
   expect behind.contents() == "Xbcd.."
 }
 
+test "a reverted copy lists the blocks that it had trimmed, so that they still cross" {
+  var (east, west) = ahead_and_behind()
+  repair(edit east, edit west)
+  west.promote("web", "b")
+  west.trim(0, 3)
+  west.demote("web")
+  before = west.report("web").line()
+
+  var lost = copy east
+  lost.write(1, "XYZ")
+  begin_discarding(edit lost, edit west)
+  west.revert()
+  expect west.report("web").line() == before and west.contents() == "...d.."
+  expect west.blocks.size() == 1 and west.kept.size() == 0
+
+  east.demote("web")
+  repair(edit west, edit east)
+  expect east.contents() == "...d.."
+}
+
 // ## Long random stories, checked against a model
 //
 // The model knows nothing of turns, maps or marks. For each copy it keeps every write that the copy
 // should hold, in order.
 
-data ModelWrite { id: Int, block: Int }
+// A trim of a block that's free already marks a spare one in its place.
+data ModelWrite { id: Int, block: Int, is_trim: Bool = false, spare: Int? = none }
+
+fn ModelWrite.marked(self) -> Size { @spare else @block }
 
 type Machine {
   state: State,
@@ -544,15 +571,30 @@ fn Machine.is_whole(self) -> Bool { @state.mirror("web").is_whole() }
 
 fn Machine.holds_its_log(self) -> Bool {
   var expected = List.filled(6, u8(0))
-  for write in @log { expected[write.block] = letter(write.id) }
+  for write in @log {
+    expected[write.block] = if write.is_trim { 0 } else { letter(write.id) }
+  }
+
   @state.read_blocks("web", 0, 6) == expected
 }
 
 // A write's number is its place in the log, so the map is the blocks of the log's last writes.
 fn Machine.maps_its_log(self) -> Bool {
   own = @state.report("web")
-  blocks = @log[own.agreed.write..].map(write => Size(write.block))
+  blocks = @log[own.agreed.write..].map(write => write.marked())
   own.changed.list() == BitSet.of(blocks).list()
+}
+
+fn Machine.trim(edit self, id: Int, block: BlockNumber) {
+  is_free = @log.last_where(write => write.block == block)?.is_trim != false
+  latest_in_map = @log[@state.report("web").agreed.write..].last()?.marked()
+  @state.trim(block, block + 1)
+  @log.push(ModelWrite {
+    id,
+    block,
+    is_trim: true,
+    spare: if is_free { latest_in_map } else { none },
+  })
 }
 
 fn Machine.has_its_fallback(self) -> Bool {
@@ -681,7 +723,7 @@ fn Story.advance(edit self, which: Int) {
 
 fn Story.take_step(edit self, id: Int, at: Int, edit rng: random.Rng) {
   edit machine = @machines[at]
-  match rng.below(46) {
+  match rng.below(50) {
     0..=2 => {
       machine.state.promote("web", "turn{id}")
       machine.given_up_to = none
@@ -706,6 +748,7 @@ fn Story.take_step(edit self, id: Int, at: Int, edit rng: random.Rng) {
     19..=22 => @meet(at)
     23..=25 => machine.revert_a_little(is_cut_off: rng.below(4) == 0)
     26 => if rng.below(4) == 0 { machine.release() } else { machine.state.free_leftovers(1) }
+    27..=30 => machine.trim(id, rng.below(6))
     else => if not @meetings.is_empty() { @advance(rng.below(@meetings.size)) }
   }
 }
@@ -715,7 +758,7 @@ test "no story loses a write that wasn't given up, and the copies can always be 
 ) {
   blanks = List.filled(2, Machine { state: new_copy() })
   var story = Story { machines: copy blanks, backups: blanks }, rng = random.new(seed)
-  for id in 0..460 {
+  for id in 0..500 {
     story.take_step(id, rng.below(2), edit rng) catch Refusal(_) {}
     for machine in story.machines {
       if machine.is_whole() { expect machine.holds_its_log() and machine.maps_its_log() }
@@ -759,7 +802,7 @@ test "whatever becomes of the winner, the loser yields only to it or a later sta
 
   var rng = random.new(seed)
   story.give_up(1)
-  for id in 2..115 {
+  for id in 2..125 {
     story.take_step(id, 0, edit rng) catch Refusal(_) {}
   }
 }
@@ -788,7 +831,7 @@ test "however repairs are cut and reverted, the next that finishes leaves both c
   seed: Int,
 ) {
   var rng = random.new(seed), copies = [new_copy(), new_copy()]
-  for id in 0..60 {
+  for id in 0..66 {
     at = rng.below(2)
     copies.edit_two(at, 1 - at, (own, other) => {
       own.take_rough_step(edit other, id, edit rng) catch Refusal(_) {}
@@ -797,7 +840,7 @@ test "however repairs are cut and reverted, the next that finishes leaves both c
 }
 
 fn State.take_rough_step(edit self, edit other: State, id: Int, edit rng: random.Rng) {
-  match rng.below(10) {
+  match rng.below(11) {
     0..=1 => {
       // This copy takes over, so it's the source even if it only crashes.
       other.demote("web")
@@ -811,6 +854,14 @@ fn State.take_rough_step(edit self, edit other: State, id: Int, edit rng: random
     2 => @discard("web", @latest(), other.latest())
     3..=5 => if @fallback_summary("web") is some(summary) {
       _ = @revert_step("web", summary.version, 2)
+    }
+    6 => {
+      // The other copy may be active too, and a trim may be cut off after its first piece.
+      @promote("web", "turn{id}")
+      first = rng.below(6)
+      turn = @mirror("web").turn else panic("not active")
+      _ = @trim_piece("web", turn, Region { first, end: 6 }, 1 + rng.below(6))
+      if rng.below(2) == 0 { @demote("web") }
     }
     else => {
       chosen = plan.decide(@report("web"), other.report("web")) else {

@@ -138,7 +138,7 @@ spec fn State.has_valid_kept_blocks(self) -> Bool {
   every key: KeptKey {
     if @kept.row(key) is some(kept) {
       @mirrors.row(key.0) is some(mirror)
-        and kept.block.bytes.size == mirror.shape.block_size
+        and (if kept.block is some(block) { block.bytes.size == mirror.shape.block_size })
         and key.1 < mirror.batches_taken
         and if @fallbacks.row(key.0) is some(fallback) and fallback.id() == key.1 {
           fallback.replaced.has(key.2)

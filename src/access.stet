@@ -36,6 +36,7 @@ pub table may_run(role: Role, command: Command) -> Bool {
   :operator | :discard(_, _) or :keep     => true
   :operator | :revert(_) or :release(_)   => true
   :client   | :read(_, _) or :write(_, _) => true
+  :client   | :trim(_, _)                 => true
   :peer     | :meet(_, _)                 => true
   _         | _                           => false
 }

@@ -1,11 +1,11 @@
-// A client's reads and writes.
+// A client's reads, writes and trims.
 import server/listener
 import server/rules
 import server/store
 import ./pace
 import ./refusal { Refusal }
 import ./shape { BatchLimit, max_batch_bytes, Name, Region }
-import ./state { database }
+import ./state { change_records, database }
 
 pub fn serve_read(edit connection: listener.Connection, volume: Name, first: Size, size: Size) {
   if size > max_batch_bytes { fail Refusal.too_large }
@@ -43,6 +43,25 @@ pub fn serve_write(
     // The rest of the bytes mustn't be read as commands.
     while unread > 0 { unread -= connection.read_some(min(unread, 1 << 16)).size }
     fail reason
+  }
+
+  connection.send("OK\n")
+}
+
+// Each piece is a change of its own, so other requests go on between them.
+pub fn serve_trim(
+  edit connection: listener.Connection,
+  volume: Name,
+  first: Size,
+  size: Size,
+  limit: BatchLimit,
+) {
+  mirror = database.state().mirror(volume)
+  var left = mirror.shape.region(first, size)
+  turn = mirror.turn else fail Refusal.standby
+  connection.flush()  // Earlier replies shouldn't wait for a long one.
+  loop {
+    left = change_records((state, _) => state.trim_piece(volume, turn, left, limit)) else break
   }
 
   connection.send("OK\n")

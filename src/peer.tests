@@ -66,6 +66,10 @@ fn write(machine: Str, first: Int, bytes: Str) -> Text {
   ask(machine, "client", "WRITE web {first} {bytes.size}\n{bytes}")
 }
 
+fn trim(machine: Str, first: Int, size: Int) -> Text {
+  ask(machine, "client", "TRIM web {first} {size}")
+}
+
 fn contents(machine: Str, size: Int = 16) -> Text {
   ask(machine, "client", "READ web 0 {size}").replace("\0", ".")
 }
@@ -627,5 +631,88 @@ test "a full disk refuses even a batch of zeros that replaces blocks, but not a 
       expect operate("west", "REVERT web {base}") == "OK"
       expect contents("west", 32) == "base".repeat(8)
     }
+  })
+}
+
+// ## Trims
+
+// Both copies have "base" in the first six of eight blocks.
+fn with_six_blocks_synced(scenario: fn()) {
+  with_volume(8, 4, () => {
+    expect write("east", 0, "base".repeat(6)) == "OK"
+    expect operate("east", "SYNC web") == "OK sent=6 copy=partial"
+    scenario()
+  })
+}
+
+test "trimmed blocks read as zeros, and then do on the other copy too" {
+  with_six_blocks_synced(() => {
+    expect trim("east", 1, 8) == "OK" and contents("east") == "base........base"
+    expect operate("east", "STATUS web").contains(" changed=1-2 ")
+    expect operate("east", "SYNC web") == "OK sent=2 copy=partial"
+    expect contents("west") == "base........base"
+    expect trim("west", 0, 4) == "ERR standby" and contents("west") == "base........base"
+  })
+}
+
+test "a trim outlasts a restart, and its blocks that were never written don't cross" {
+  with_six_blocks_synced(() => {
+    expect trim("east", 4, 16) == "OK" and operate("east", "STATUS web").contains(" changed=4-5 ")
+    if each(false, true) { host("east").kill() } else { host("east").power_loss() }
+    host("east").start()
+    expect operate("east", "SYNC web") == "OK sent=2 copy=partial"
+    for machine in ["east", "west"] {
+      expect contents(machine, 32) == "base".repeat(4) + "....".repeat(4)
+    }
+  })
+}
+
+test "of a block's trims and writes, the last one crosses" {
+  with_six_blocks_synced(() => {
+    expect trim("east", 2, 4) == "OK" and write("east", 2, "anew") == "OK"
+    expect write("east", 3, "gone") == "OK" and trim("east", 3, 4) == "OK"
+    expect operate("east", "SYNC web") == "OK sent=2 copy=partial"
+    expect contents("west") == "basebaseanew...."
+  })
+}
+
+test "a block that's trimmed after it crossed is sent again" {
+  with_six_blocks_synced(() => {
+    expect write("east", 0, "east".repeat(6)) == "OK"
+    host("west").set_disk_fault(:slow(2s))
+    replies = tasks.all(
+      () => operate("east", "SYNC web"),
+      () => {
+        wait(1s)
+        trim("east", 0, 4)
+      },
+    )
+
+    expect replies == ("OK sent=7 copy=partial", "OK")
+    expect contents("west", 24) == "...." + "east".repeat(5)
+  })
+}
+
+test "a fallback has the blocks that a repair freed" {
+  with_six_blocks_synced(() => {
+    base = latest_version("west")
+    expect trim("east", 0, 24) == "OK"
+    cut_sync()
+    expect missing("west") == "2-5" and fallback("west") == "OK version={base} replaced=2"
+    expect operate("west", "REVERT web {base}") == "OK" and contents("west", 24) == "base".repeat(6)
+  })
+}
+
+test "whatever fails during a trim and a repair, the next repair leaves both copies the same" {
+  set_time_limit(120s)
+  with_six_blocks_synced(() => {
+    expect write("east", 0, "east".repeat(3)) == "OK"
+    (_, reply) =
+      simulate(() => tasks.all(() => operate("east", "SYNC web"), () => trim("east", 1, 28)))
+
+    wait(20s)  // A slow disk may still be saving what a broken connection sent.
+    if reply == "OK" { expect contents("east", 32) == "east" + "....".repeat(7) }
+    expect operate("east", "SYNC web").starts_with("OK")
+    expect contents("west", 32) == contents("east", 32) and contents("west", 4) == "east"
   })
 }

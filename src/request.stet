@@ -18,6 +18,7 @@ pub type Command =
   | release(Version)
   | read(first: Size, size: Size)
   | write(first: Size, size: Size)
+  | trim(first: Size, size: Size)
   | meet(caller: Report, caller_id: Text?)
 
 pub data Request { volume: Name, command: Command }
@@ -43,6 +44,7 @@ fn parse_command(verb: Str, arguments: [Str]) -> Command? {
     ("RELEASE", [version]) => :release(try history.parse_version(version))
     ("READ", [first, size]) => :read(try parse_size(first), try parse_size(size))
     ("WRITE", [first, size]) => :write(try parse_size(first), try parse_size(size))
+    ("TRIM", [first, size]) => :trim(try parse_size(first), try parse_size(size))
     ("MEET", _) => parse_meet(arguments)
     else => none
   }

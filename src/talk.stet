@@ -55,7 +55,7 @@ pub fn handle_connection(edit connection: listener.Connection, settings: Setting
 
 fn respond(edit connection: listener.Connection, settings: Settings, role: Role, line: [u8]) {
   // Only an operator chooses a copy to lose, reverts one or makes one active, and only a client
-  // writes.
+  // writes or trims.
   claim before Mirror.discard { role is :operator }
   claim before Mirror.promote { role is :operator }
   claim before Mirror.undo_blocks { role is :operator }
@@ -108,6 +108,7 @@ fn respond(edit connection: listener.Connection, settings: Settings, role: Role,
     }
     :read(first, size) => live.serve_read(edit connection, volume, first, size)
     :write(first, size) => live.serve_write(edit connection, volume, first, size, settings.batch)
+    :trim(first, size) => live.serve_trim(edit connection, volume, first, size, settings.batch)
     :meet(caller, caller_id) => {
       if caller_id == settings.server_id { fail Refusal.self_peer }
       meeting.answer(edit connection, volume, caller, settings.batch)

@@ -33,7 +33,7 @@ pub fn serve_write(
       at = region.end - unread / shape.block_size
       piece = connection.read_exact(min(unread, piece_size))
       unread -= piece.size
-      wait_for_repairs(edit connection, volume, shape.region(at, piece.size))
+      wait_for_repairs(edit connection, volume, [shape.region(at, piece.size)])
       database.change(
         rules.no_caller(),
         (state, _) => state.write_piece(volume, turn, region, at, piece),
@@ -61,13 +61,18 @@ pub fn serve_trim(
   turn = mirror.turn else fail Refusal.standby
   connection.flush()  // Earlier replies shouldn't wait for a long one.
   loop {
+    marked = store.read_state(database.state(), state => {
+      state.blocks_marked_by_trim(volume, state.first_trim_piece(volume, left, limit))
+    })
+
+    wait_for_repairs(edit connection, volume, marked.map(at => Region { first: at, end: at + 1 }))
     left = change_records((state, _) => state.trim_piece(volume, turn, left, limit)) else break
   }
 
   connection.send("OK\n")
 }
 
-fn wait_for_repairs(edit connection: listener.Connection, volume: Name, piece: Region) {
+fn wait_for_repairs(edit connection: listener.Connection, volume: Name, piece: [Region]) {
   if pace.try_admit(volume, piece) { return }
   connection.flush()  // Earlier replies shouldn't be held too.
   pace.hold(volume, piece)

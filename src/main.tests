@@ -748,6 +748,40 @@ test "writes that the repair outruns aren't held" {
   })
 }
 
+test "a trim is held as a write is, and lands only in its turn" {
+  with_server(() => {
+    expect send("operator", "CREATE web 64 2\nPROMOTE web") == "OK\nOK"
+    expect write(0, "aa".repeat(64)) == "OK"
+    expect send("peer", meet_request(blank_copy).replace("blocks=8", "blocks=64")).contains("BATCH")
+    for _ in 0..7 { expect send("peer", "OK").starts_with("BATCH") }
+
+    // Sixteen blocks have set out, which has made room for four to be sent again.
+    sign_in("client-2")
+    expect send("client", "TRIM web 0 12", 100ms) == ""
+    expect contents("client-2") == "........aaaaaaaa"
+    is_demoted = each(false, true)
+    if is_demoted { expect send("operator", "DEMOTE web", 100ms) == "OK" }
+    reply = write_bytes("client", "", 1.8s).bytes().utf8_lossy()
+    expect (reply, contents())
+      == if is_demoted {
+        ("ERR standby\n", "........aaaaaaaa")
+      } else {
+        ("OK\n", "............aaaa")
+      }
+  })
+}
+
+test "a trim isn't held for the blocks that were free already" {
+  with_server(() => {
+    expect send("operator", "CREATE web 64 2\nPROMOTE web") == "OK\nOK"
+    expect write(0, "aa".repeat(6)) == "OK" and write(63, "zz") == "OK"
+    expect send("peer", meet_request(blank_copy).replace("blocks=8", "blocks=64")).contains("BATCH")
+    expect send("client", "TRIM web 0 128", 100ms) == "OK"
+    for block in 6..63 { expect send("client", "TRIM web {block} 2", 100ms) == "OK" }
+    expect status("changed") == "0-5,63"
+  })
+}
+
 test "no write waits for a repair's last batch" {
   with_server(() => {
     create_active_volume()

@@ -2,6 +2,8 @@
 //
 // A repair's backlog is the blocks that it has yet to send. For every two blocks that it sends,
 // writes may add one. A piece that would add more waits for the repair to make room.
+//
+// A piece is given as the regions that it marks. A write's has one, and a trim's may have many.
 import bitset { BitSet }
 import tasks
 import ./shape { BatchLimit, Name, Region }
@@ -27,8 +29,9 @@ fn Pace.count_batch(edit self, sent: Size, take backlog: BitSet) {
   @backlog = backlog
 }
 
-fn Pace.has_room_for(self, piece: Region) -> Bool {
-  added = piece.end - piece.first - @backlog.count_in(piece.first, piece.end)
+fn Pace.has_room_for(self, piece: [Region]) -> Bool {
+  added =
+    piece.sum(region => region.end - region.first - @backlog.count_in(region.first, region.end))
   left = @backlog.count() + added
 
   // A backlog that fits in one batch ends the repair, whatever the budget.
@@ -64,14 +67,15 @@ fn Repairs.finish(edit self, key: tasks.Notify) {
 }
 
 // Adds the piece to the volume's backlogs if they all have room, or if it can't wait any longer.
-fn Repairs.admit(edit self, volume: Name, piece: Region, is_overdue: Bool) -> Bool {
+fn Repairs.admit(edit self, volume: Name, piece: [Region], is_overdue: Bool) -> Bool {
   // Only a repair of its own volume can hold a piece.
   claim if every _, pace in old @paces { pace.volume != volume } { result }
 
   has_room = @paces.all((_, pace) => pace.volume != volume or pace.has_room_for(piece))
   if not (has_room or is_overdue) { return false }
   for _, edit pace in @paces {
-    if pace.volume == volume { _ = pace.backlog.add_range(piece.first, piece.end) }
+    if pace.volume != volume { continue }
+    for region in piece { _ = pace.backlog.add_range(region.first, region.end) }
   }
 
   true
@@ -94,14 +98,14 @@ pub fn Pacer.count_batch(self, sent: Size, backlog: BitSet) {
   Paces.count_batch(@key, @volume, @batch_blocks, sent, backlog)
 }
 
-// ## For a write
+// ## For a write or a trim
 
 // Returns whether the piece may be saved at once. If not, call `hold` first.
-pub fn try_admit(volume: Name, piece: Region) -> Bool {
+pub fn try_admit(volume: Name, piece: [Region]) -> Bool {
   Paces.admit(volume, piece, is_overdue: false)
 }
 
-pub fn hold(volume: Name, piece: Region) {
+pub fn hold(volume: Name, piece: [Region]) {
   was_admitted = made_room.wait_until(max_hold, () => try_admit(volume, piece))
   if not was_admitted { _ = Paces.admit(volume, piece, is_overdue: true) }
 }

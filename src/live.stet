@@ -61,11 +61,10 @@ pub fn serve_trim(
   turn = mirror.turn else fail Refusal.standby
   connection.flush()  // Earlier replies shouldn't wait for a long one.
   loop {
-    marked = store.read_state(database.state(), state => {
-      state.blocks_marked_by_trim(volume, state.first_trim_piece(volume, left, limit))
-    })
-
-    wait_for_repairs(edit connection, volume, marked.map(at => Region { first: at, end: at + 1 }))
+    // The change plans it again, since a write may land in its range meanwhile.
+    piece = store.read_state(database.state(), state => state.plan_trim(volume, left, limit))
+    marked = piece.marked.map(number => Region { first: number, end: number + 1 })
+    wait_for_repairs(edit connection, volume, marked)
     left = change_records((state, _) => state.trim_piece(volume, turn, left, limit)) else break
   }
 

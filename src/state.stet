@@ -245,38 +245,41 @@ pub fn State.trim_piece(
   left: Region,
   limit: BatchLimit,
 ) -> Region? {
-  piece = @first_trim_piece(volume, left, limit)
-  marked = @blocks_marked_by_trim(volume, piece)
+  piece = @plan_trim(volume, left, limit)
   @update(volume, mirror => mirror.count_write(turn))
+  _ = @blocks.remove_range(:between((volume, left.first), (volume, piece.end)))
   stamp = Stamp { write: @mirror(volume).history.latest().write }
-  for number in marked {
-    if piece.first <= number < piece.end { @blocks.remove((volume, number)) }
-    @stamps.put((volume, number), stamp)
-  }
+  for number in piece.marked { @stamps.put((volume, number), stamp) }
 
   if piece.end < left.end { Region { first: piece.end, end: left.end } } else { none }
 }
 
-// A piece has up to a batch of stored blocks, and any number of free ones.
-pub fn State.first_trim_piece(self, volume: Name, left: Region, limit: BatchLimit) -> Region {
-  most = @mirror(volume).shape.batch_blocks(limit)
-  stored = @blocks.all().from((volume, left.first)).before((volume, left.end))
-  Region { first: left.first, end: stored.limit(most + 1).keys().get(most)?.1 else left.end }
-}
+// A piece has up to a batch of stored blocks, and any number of free ones. It marks the stored
+// ones.
+//
+// One that has none still counts as a write, or a repair could fill its blocks with the other
+// copy's older data. It marks a spare block, since a report that has a new write has to list one.
+pub data TrimPiece { end: Int, marked: List<Int> }
 
-// These are the piece's stored blocks, or else one spare. Even a trim that frees nothing counts as
-// a write, or a repair could fill its blocks with the other copy's older data. And a report that
-// has a new write has to list a block.
-pub fn State.blocks_marked_by_trim(self, volume: Name, piece: Region) -> List<Int> {
-  stored = @blocks.all().from((volume, piece.first)).before((volume, piece.end)).keys()
-  if stored.is_empty() { [@spare_block(volume, piece)] } else { stored.map(key => key.1) }
+pub fn State.plan_trim(self, volume: Name, left: Region, limit: BatchLimit) -> TrimPiece {
+  most = @mirror(volume).shape.batch_blocks(limit)
+  in_range = @blocks.all().from((volume, left.first)).before((volume, left.end))
+  keys = in_range.limit(most + 1).keys()
+  if keys.is_empty() {
+    return TrimPiece { end: left.end, marked: [@spare_block(volume, left)] }
+  }
+
+  TrimPiece {
+    end: keys.get(most)?.1 else left.end,
+    marked: keys.first_items(most).map(key => key.1),
+  }
 }
 
 // It's one that the map already has if possible, so that many such trims add one block in all.
-fn State.spare_block(self, volume: Name, piece: Region) -> Int {
+fn State.spare_block(self, volume: Name, region: Region) -> Int {
   since = @mirror(volume).agreed.write
   in_map = @stamps.all_by(it => it.by_write).under(volume).from((volume, since + 1))
-  in_map.reversed().limit(1).keys().first()?.1 else piece.first
+  in_map.reversed().limit(1).keys().first()?.1 else region.first
 }
 
 // ## Reports

@@ -1287,3 +1287,40 @@ test "a RELEASE lets a repair go on where there's no room for both" {
     expect send_large_blocks("a:2", 75, 100) == 100 and status("missing") == "-"
   })
 }
+
+// Writes 100 KB that can't be compressed to each block from `first` on, until one is refused.
+// Returns the block that it stopped at.
+fn write_large_blocks(first: Int, end: Int) -> Int {
+  sign_in("client")
+  var rng = random.new(first + end)
+  for number in first..end {
+    bytes = List.filled_by(100_000, _ => u8(rng.below(256)))
+    reply = write_bytes("client", concat(["WRITE web {number} 100000\n", bytes]), 10s)
+    if reply.bytes() != "OK\n" { return number }
+  }
+
+  end
+}
+
+test "a trim on a full disk makes room for other blocks" {
+  set_time_limit(120s)
+  with_server(() => {
+    expect send("operator", "CREATE web 400 100000\nPROMOTE web") == "OK\nOK"
+    expect write_large_blocks(0, 100) == 100
+    scenarios.main_host().edit_disk(disk => disk.free_bytes = 0)
+
+    // The store finds some room by itself at first, as it tidies its files.
+    var end = 100
+    loop {
+      wait(1m)
+      reached = write_large_blocks(end, 350)
+      if reached == end { break }
+      end = reached
+    }
+
+    sign_in("client")
+    expect end < 350 and trim(0, 100 * 100_000) == "OK"
+    wait(1m)
+    expect write_large_blocks(end, end + 50) == end + 50
+  })
+}

@@ -1,0 +1,85 @@
+#!/usr/bin/env python3
+"""Kills a server as it trims a filled 1 GiB volume, and then waits for the room to come back.
+
+Run this in an empty folder with 10 GB free, and set PROGRAM and PORT as for test/run.py.
+"""
+import contextlib
+import os
+import random
+import sys
+import time
+
+sys.path.insert(0, os.path.join(os.path.dirname(__file__), "..", "test"))
+from run import MIB, Connection, create, run, timed_write
+
+BLOCKS, SIZE = 262_144, 4096
+FIRSTS = range(0, BLOCKS, 1024)
+TRIM = f"TRIM vm 0 {BLOCKS * SIZE}"
+filled_sizes = {}
+
+
+def piece(first):
+    return random.Random(first).randbytes(4 * MIB)
+
+
+def folder_size(server):
+    total = 0
+    for folder, _, names in os.walk(server.name):
+        for name in names:
+            with contextlib.suppress(FileNotFoundError):  # The store may have just merged it.
+                total += os.path.getsize(os.path.join(folder, name))
+    return total
+
+
+def both_are_filled(east, west):
+    create(east, west, "vm", BLOCKS, SIZE)
+    for first in FIRSTS:
+        east.write("vm", first, piece(first))
+    east.operator.expect("SYNC vm", f"OK sent={BLOCKS} copy=partial")
+    filled_sizes.update({server: folder_size(server) for server in (east, west)})
+
+
+def trim_is_killed_while_another_volume_is_served(east, west):
+    create(east, west, "web", 8, 4)
+    trimmer = Connection(east.port, "client")
+    trimmer.send(TRIM)
+    while east.read("vm", BLOCKS // 3, SIZE) != bytes(SIZE):
+        assert timed_write(east.client, "web", 0, b"east") < 2
+    east.kill()
+    east.start()
+
+
+def freed_blocks_cross_and_no_others(east, west):
+    freed = 0
+    for first in FIRSTS:
+        was, now = piece(first), east.read("vm", first, 4 * MIB)
+        for at in range(0, 4 * MIB, SIZE):
+            assert now[at : at + SIZE] in (was[at : at + SIZE], bytes(SIZE))
+            freed += now[at : at + SIZE] == bytes(SIZE)
+    assert 0 < freed < BLOCKS
+    east.operator.expect("SYNC vm", f"OK sent={freed} copy=partial")
+    assert all(west.read("vm", first, 4 * MIB) == east.read("vm", first, 4 * MIB) for first in FIRSTS)
+
+
+def second_trim_frees_the_rest(east, west):
+    east.operator.expect("PROMOTE vm")
+    east.client.expect(TRIM)
+    east.operator.send("SYNC vm")
+    assert east.operator.reply().endswith("copy=partial")
+    assert all(server.read("vm", first, 4 * MIB) == bytes(4 * MIB) for server in (east, west) for first in FIRSTS)
+
+
+def room_comes_back(east, west):
+    deadline = time.monotonic() + 280
+    while any(2 * folder_size(server) >= size for server, size in filled_sizes.items()):
+        assert time.monotonic() < deadline
+        time.sleep(1)
+
+
+run(
+    both_are_filled,
+    trim_is_killed_while_another_volume_is_served,
+    freed_blocks_cross_and_no_others,
+    second_trim_frees_the_rest,
+    room_comes_back,
+)

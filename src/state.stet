@@ -245,13 +245,61 @@ pub fn State.trim_piece(
   left: Region,
   limit: BatchLimit,
 ) -> Region? {
+  // It's accepted exactly when a write would be, and moves the copy's mark as one does.
+  claim succeeds
+    == ((old @mirrors).row(volume) is some(was)
+      and was.turn == some(turn)
+      and was.history.latest().write < 1 << 62)
+  claim if succeeds {
+    (old @mirrors).row(volume) is some(was)
+      and @mirrors.row(volume) is some(now)
+      and now.history.latest().write > was.history.latest().write
+  }
+
+  // The rest is a shorter end of the range. All that comes before it is free, and no other block is
+  // touched.
+  claim if succeeds and result is some(rest) { left.first < rest.first and rest.end == left.end }
+  claim if succeeds {
+    end = result?.first else left.end
+    every key: BlockKey {
+      if key.0 == volume and left.first <= key.1 < end {
+        @blocks.row(key) is none
+      } else {
+        @blocks.row(key) == (old @blocks).row(key)
+      }
+    }
+  }
+
+  // If it marks a block that it didn't free, it marks no other.
+  claim if succeeds {
+    every spare: BlockKey {
+      if @is_stamped_anew(old self, spare) and @blocks.row(spare) == (old @blocks).row(spare) {
+        every key: BlockKey { key == spare or not @is_stamped_anew(old self, key) }
+      }
+    }
+  }
+
   piece = @plan_trim(volume, left, limit)
   @update(volume, mirror => mirror.count_write(turn))
   _ = @blocks.remove_range(:between((volume, left.first), (volume, piece.end)))
   stamp = Stamp { write: @mirror(volume).history.latest().write }
-  for number in piece.marked { @stamps.put((volume, number), stamp) }
+  for done, number in piece.marked {
+    invariant every key: BlockKey {
+      if key.0 == volume and piece.marked[..done].has(key.1) {
+        @stamps.row(key) == some(stamp)
+      } else {
+        @stamps.row(key) == (old @stamps).row(key)
+      }
+    }
+
+    @stamps.put((volume, number), stamp)
+  }
 
   if piece.end < left.end { Region { first: piece.end, end: left.end } } else { none }
+}
+
+spec fn State.is_stamped_anew(self, before: State, key: BlockKey) -> Bool {
+  @stamps.row(key) != before.stamps.row(key)
 }
 
 // A piece has up to a batch of stored blocks, and any number of free ones. It marks the stored
@@ -262,9 +310,31 @@ pub fn State.trim_piece(
 pub data TrimPiece { end: Int, marked: List<Int> }
 
 pub fn State.plan_trim(self, volume: Name, left: Region, limit: BatchLimit) -> TrimPiece {
+  claim succeeds == (@mirrors.row(volume) is not none)
+  claim if succeeds { left.first < result.end <= left.end }
+  claim if succeeds {
+    every number in left.first..result.end {
+      if @blocks.row((volume, number)) is not none { result.marked.has(number) }
+    }
+  }
+
+  claim if succeeds and result.marked.size > 1 {
+    every number in result.marked {
+      left.first <= number < result.end and @blocks.row((volume, number)) is not none
+    }
+  }
+
   most = @mirror(volume).shape.batch_blocks(limit)
   in_range = @blocks.all().from((volume, left.first)).before((volume, left.end))
   keys = in_range.limit(most + 1).keys()
+  prove every i in 0..keys.size {
+    keys[i].0 == volume and left.first <= keys[i].1 < left.end and @blocks.row(keys[i]) is not none
+  }
+
+  prove if keys.size > most {
+    every i in 0..most { keys[i].1 < keys[most].1 }
+  }
+
   if keys.is_empty() {
     return TrimPiece { end: left.end, marked: [@spare_block(volume, left)] }
   }

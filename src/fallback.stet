@@ -15,6 +15,9 @@ data Fallback {
 // Tells a volume's fallbacks apart, so that an earlier one's blocks are never taken for its own.
 fn Fallback.id(self) -> Int { @mirror.batches_taken }
 
+// Whether the copy had writes that the other wasn't known to have.
+fn Fallback.has_map(self) -> Bool { @mirror.history.latest() != @mirror.agreed }
+
 // A source forgets its crash regions once a batch is confirmed. That usually does no harm after a
 // REVERT, since the copy then lacks the version that the source agreed on, and is repaired in full.
 // This returns whether the two could still plan a partial repair, or find nothing to copy.
@@ -74,18 +77,22 @@ fn State.keep_fallback(edit self, volume: Name, arrived: Batch, planned: BitSet)
 
   var fresh = arrived.blocks
   fresh.remove_all(fallback.replaced)
-  @set_aside(volume, fallback.id(), fresh)
+  @set_aside(volume, fallback.id(), fresh, fallback.has_map())
   fallback.replaced.add_all(fresh)
   @fallbacks.put(volume, fallback)
 }
 
-spec fn State.has_a_row_for(self, key: BlockKey) -> Bool {
-  @blocks.row(key) is not none or @stamps.row(key) is not none
+spec fn State.has_row_to_keep(self, key: BlockKey, has_map: Bool) -> Bool {
+  @blocks.row(key) is not none or (has_map and @stamps.row(key) is not none)
 }
 
-fn State.set_aside(edit self, volume: Name, id: Int, numbers: BitSet) {
+// A free block's stamp only matters if the copy has a map, and looking for it takes time.
+fn State.set_aside(edit self, volume: Name, id: Int, numbers: BitSet, has_map: Bool) {
   claim every key: KeptKey {
-    if key.0 == volume and key.1 == id and numbers.has(key.2) and @has_a_row_for((volume, key.2)) {
+    if key.0 == volume
+        and key.1 == id
+        and numbers.has(key.2)
+        and @has_row_to_keep((volume, key.2), has_map) {
       @kept.row(key)?.block == @blocks.row((volume, key.2))
     } else {
       identical(@kept.row(key), (old @kept).row(key))
@@ -100,7 +107,7 @@ fn State.set_aside(edit self, volume: Name, id: Int, numbers: BitSet) {
           and key.1 == id
           and numbers.has(key.2)
           and key.2 < from
-          and @has_a_row_for((volume, key.2)) {
+          and @has_row_to_keep((volume, key.2), has_map) {
         @kept.row(key)?.block == @blocks.row((volume, key.2))
       } else {
         identical(@kept.row(key), (old @kept).row(key))
@@ -108,7 +115,9 @@ fn State.set_aside(edit self, volume: Name, id: Int, numbers: BitSet) {
     }
 
     from = number + 1
-    kept = Kept { block: @blocks.get((volume, number)), stamp: @stamps.get((volume, number)) }
+    block = @blocks.get((volume, number))
+    if block is none and not has_map { continue }
+    kept = Kept { block, stamp: @stamps.get((volume, number)) }
     if kept.block is not none or kept.stamp is not none { @kept.put((volume, id, number), kept) }
   }
 }

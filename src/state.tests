@@ -540,6 +540,21 @@ test "a reverted copy lists the blocks that it had trimmed, so that they still c
   expect east.contents() == "...d.."
 }
 
+test "trimmed blocks that the other copy has freed too take no room in a fallback" {
+  var (east, west) = ahead_and_behind()
+  east.trim(0, 6)
+  repair(edit east, edit west)
+  east.demote("web")
+  west.promote("web", "b")
+  west.write(0, "XYZ")
+  var link = meet(west, east)
+  link.send_two_blocks(edit west, edit east)
+  expect east.fallback_summary("web")?.replaced == 2 and east.kept.size() == 0
+
+  east.revert()
+  expect east.contents() == "......" and east.changed() == "-"
+}
+
 // ## Long random stories, checked against a model
 //
 // The model knows nothing of turns, maps or marks. For each copy it keeps every write that the copy

@@ -1,7 +1,7 @@
 # Notes
 
 ## Open questions about the spec
-None.
+1. **Is a `TRIM` that frees nothing a write?** It's counted as one, so that a repair can't fill its range with the other copy's data, against rule 19. The price is one spare block in the next `SYNC`, and a conflict if the other copy wrote too.
 
 ## Rules that must always hold
 1. If both copies accepted writes since they last agreed, nothing is overwritten without an explicit choice.
@@ -42,7 +42,7 @@ A `TRIM` is a write in all of these.
 - `SYNC` gets `ERR peer_failed` if the peer's plan leaves out a block that this copy reported, or if the peer answers `OK same` though this copy has crash regions or missing blocks.
 - A server that calls itself with a `PEER_TOKEN` that it doesn't accept gets no further than `AUTH`, so its `SYNC` says `ERR peer_failed`.
 - If two meetings repair a copy at once, the first batch to land wins, and the other meeting gets `ERR stale`. If two meetings plan opposite repairs, a copy that has become a source refuses the other plan as stale too. `SYNC` meets up to three times before it says so, and counts only its last meeting's blocks.
-- A full disk refuses writes and arriving batches, and other requests use the room that the store holds back. A source with no room at all, or whose disk fails to sync, still finishes a repair, though its own `SYNC` then says `ERR down`.
+- A full disk refuses a `WRITE` and arriving batches, and other requests, including a `TRIM`, use the room that the store holds back. A source with no room at all, or whose disk fails to sync, still finishes a repair, though its own `SYNC` then says `ERR down`.
 - Such a source begins no repair if the last batch or write that it tried to save on that volume was a batch that may have reached the disk. A restart could find it half-repaired.
 - Batches sweep the volume, so busy blocks don't hold up the others. A repair finishes once all that's left fits in one batch.
 - A write that's held for a repair gets `ERR standby` if its turn ends meanwhile. Requests behind it on the same connection wait for it, since replies come in order.

@@ -41,7 +41,7 @@ kill $(jobs -p)
 |-|-|
 | `--listen HOST:PORT` | Where clients and the other mirror connect |
 | `--peer HOST:PORT`, `PEER_TOKEN` | The mirror that `SYNC` calls, and the token to show it |
-| `--batch BLOCKS` | The most blocks to send at once, or to save in one step of a write or a `REVERT`. The default and the limit are 4,096, and a batch never holds over 4 MiB, not counting blocks that were never written |
+| `--batch BLOCKS` | The most blocks to send at once, or to save in one step of a write, a `TRIM` or a `REVERT`. The default and the limit are 4,096, and a batch never holds over 4 MiB, not counting blocks that are free |
 | `TOKENS` | `name:token` pairs. A name is a role, with or without a label, as in `operator-ann`. Make each real token from 16 random bytes |
 | `DATA` | The data folder, `data` by default |
 
@@ -55,6 +55,7 @@ A request is a line of words, and the first is `AUTH token`. The reply is `OK â€
 | any | `STATUS volume` | Returns this copy's report (below) |
 | client | `READ volume block size` | Returns `OK size`, and then that many bytes and a line break. The size is whole blocks, up to 4 MiB |
 | client | `WRITE volume block size`, and the bytes | Writes whole blocks to the active copy. A write that's longer than a batch is saved in pieces, so a crash or a refusal can leave part of it. It's refused if the turn ends before its last byte |
+| client | `TRIM volume block size` | Frees whole blocks of the active copy, up to the whole volume, and they then read as zeros. No bytes follow. It's refused as a `WRITE` would be, except on a full disk (below) |
 | operator | `CREATE volume blocks block_size` | Makes a copy of all zeros, on standby. Send it to both mirrors |
 | operator | `PROMOTE volume`, `DEMOTE volume` | Begins or ends a turn as the active copy. **A restart ends the turn too** |
 | operator | `SYNC volume` | Meets the peer, and waits for the repair. Returns `OK same`, or `OK sent=N` or `OK received=N` with `copy=partial` or `copy=full`. If it's cut off, send it again to resume |
@@ -63,6 +64,13 @@ A request is a line of words, and the first is `AUTH token`. The reply is `OK â€
 | any | `FALLBACK volume` | Returns `OK none`, or `OK version=V replaced=N`. V is the latest version of the whole copy that a half-repaired one can go back to, and N counts the different blocks that batches have brought since |
 | operator | `REVERT volume version` | Gives up what the repair brought, and makes the copy its fallback again, whole and on standby. `version` has to be V. The peer isn't called |
 | operator | `RELEASE volume version` | Drops the fallback, to make room for the repair. `version` has to be V. The copy stays half-repaired, and keeps no new fallback until it has been whole |
+
+## Freeing blocks
+A `TRIM` removes the blocks that are stored in its range, and passes over those that are free already. Only the ones that it frees join `changed`. They cross as `zeros`, and are freed on the other copy too. It's saved in pieces of up to a batch of stored blocks, so a crash or a refusal can leave part of it. Send it again to finish.
+
+- **It counts as a write even if it frees nothing,** since the other copy may have data there. So it can cause a conflict. Between two repairs, all such trims together add at most one spare block to `changed`, and during one, at most one for each batch.
+- **It works on a full disk,** where a `WRITE` gets `ERR down`, by using the room that the store holds back. If that's gone too, it gets `ERR down`. The store gives the freed room back in the background, usually within a minute or two. The other copy's comes back only once its repair has ended, since a fallback keeps those blocks until then.
+- **Time.** Freeing a stored block takes about as long as writing it did, which is 11 s for 1 GiB of 4 KiB blocks. Blocks of a few bytes take nearly three times as long to free as to write.
 
 ## How mirrors meet
 Any program with a peer's token can be the caller. It presents its report:
@@ -74,7 +82,7 @@ Any program with a peer's token can be the caller. It presents its report:
 | `discards` | The winner that a `DISCARD` named, or else `false` |
 | `history` | The last *version* of each turn that had a write, oldest first. A version is the turn's unique id and a write's number, which goes on rising from turn to turn. A new volume is at `blank:0` |
 | `agreed` | The latest version that the other copy is known to have reached |
-| `changed` | The blocks written since then, as ascending ranges, or `-` for none |
+| `changed` | The blocks written or freed since then, as ascending ranges, or `-` for none |
 | `writing` | The regions of writes that never finished |
 | `missing` | The blocks that a repair has yet to bring. A copy with any is half-repaired |
 
@@ -105,14 +113,14 @@ West then has the bytes that it had at `a:7`, and lacks whatever east wrote late
 - **Its report** is as before the repair, but with `discards=false`, so writes that the repair was discarding are back. If a batch came with the fallback's own version, `writing` also lists the blocks that its meeting planned, since the source may have forgotten those crash regions. So it does for a source that was behind the fallback, if it had reached the fallback's `agreed`.
 - **Later meetings** treat it as a restored backup, so the next repair may be a full one. A batch gets `ERR stale` while a `REVERT` runs, and afterward if its meeting began before that ended. So does a `RELEASE` while it runs.
 - **If a `REVERT` is cut off,** the copy is either reverted, or still half-repaired with the same fallback and perhaps a lower N. Send it again, or `SYNC` instead.
-- **There's no fallback** for a repair that a build from before this feature began, and such a build can't open the data while it holds one.
+- **There's no fallback** for a repair that a build from before this feature began, and such a build can't open the data while it holds one. A build from before `TRIM` can't while it holds one of a copy that had trimmed blocks.
 
 **Room.** A fallback takes the room of the written blocks that were replaced, and a batch is refused if there's none to keep them. Once it ends, the store gives that room back in the background, usually within a minute or two. `RELEASE` works on a full disk. A small `REVERT` does too, but for a large one **have 1.5 times N blocks free,** besides the room that the store holds back. With less it may stop with `ERR down`, and goes on from there when it's sent again.
 
 **Time.** A repair that's saved in one step keeps nothing. A longer one writes the blocks that it replaces as well, and takes up to about twice as long. The exception is one that mostly erases written blocks, as from a new disk. That used to write almost nothing, so it takes three to five times as long, or about as long as sending those blocks would.
 
 ## Busy clients
-When a repair isn't gaining on the writes, the source slows that volume's writes. They may add one block to what the repair has left for every two that it sends, and a burst may add two batches more. Writes that stay within that aren't held. A piece of a write that doesn't waits until the repair has made room or the meeting has ended, but never for more than 1.5 s. It then goes ahead, and is refused only if its turn has ended meanwhile. Reads, operators' requests and other volumes aren't held.
+When a repair isn't gaining on the writes, the source slows that volume's writes. They may add one block to what the repair has left for every two that it sends, and a burst may add two batches more. Writes that stay within that aren't held. A piece of a write that doesn't waits until the repair has made room or the meeting has ended, but never for more than 1.5 s. It then goes ahead, and is refused only if its turn has ended meanwhile. Reads, operators' requests and other volumes aren't held. A `TRIM` is held in the same way, by the blocks that it adds to `changed` and not by its range.
 
 **The limit.** Each client can still land one piece every 1.5 s, where a piece is its write or one batch, whichever is smaller. A repair ends if batches cross at twice that total, and fewer than a batch of such blocks land while one crosses. For four clients that write 1 MiB at a time, that takes about 5.4 MiB/s. A slower link or more clients can keep the standby half-repaired until they ease off.
 
@@ -124,12 +132,13 @@ These are about the decision and about what a server stores. They take the other
 - **The right blocks.** A partial plan has exactly the blocks that the two reports list, and a full one has them all. The decision doesn't stop for an operator if a whole copy can replace a standby of its size without a loss. It finds nothing to copy exactly when the copies are of one size, each has the other's latest write, and neither lists a crash region or a missing block. Neither side begins a repair that leaves out a block of its own report.
 - **No block changes unnoticed.** In every change to the store, a block changes only if its volume is active and counts a write, which marks the block as changed, or is on standby and counts a batch. A step of a `REVERT` counts as a batch here. That mark stays until the volume's agreed version reaches it or the volume takes a batch. So does a crash region of its own, unless the volume takes a write. Only a batch changes the list of missing blocks.
 - **The right bytes.** Each piece of a write puts its bytes in its own blocks and no others, and a read returns the stored bytes. A batch has the source's bytes, and the target saves each block in its place. If every block that differed was in the plan or among the batch's new writes, every block that still differs is listed as missing, so the copies are the same once none is.
+- **Trims.** A piece of a `TRIM` is accepted exactly if its turn is still running and a write number is left, and it counts as a write in all of the above. It frees every block from the start of its range to where the next piece begins, or else to the end, and changes no other. It marks just the blocks that it frees, or else a single spare one.
 - **A whole copy to go back to.** In every change to the store, a copy gets a fallback exactly when it stops being whole, with the record and the bytes that it had. No change alters those while the fallback lasts, and that includes freeing an earlier one's room. A batch ends it only by making the copy whole. This is proved from an empty store on, and supposed of older data.
 - **Never a mix.** A step of a `REVERT`, and a `RELEASE`, are accepted exactly if they name the fallback's version. The last step leaves the copy whole, on standby and with no choice, and with the fallback's history, agreed version and every one of its blocks. An earlier step lists each block that it changes as missing. A `RELEASE` changes no block and no copy's record.
 - **A true report.** Its size, history, agreed version, missing blocks, choice and whether it's active are the stored ones. Gathering its `changed` and `writing`, and that the other mirror accepts it, are only tested.
 - **No slowing of other volumes.** The decision to hold a write always lets it through if its own volume has no repair on record.
 - **No meeting with itself.** A server meets no caller whose id it reads as its own. That its own calls carry that id is only tested.
-- **Turns and choices.** A server doesn't listen until it has ended every volume's turn. Only an operator's request can promote a copy, choose one to lose, revert one or release its fallback, and only a client's can write.
+- **Turns and choices.** A server doesn't listen until it has ended every volume's turn. Only an operator's request can promote a copy, choose one to lose, revert one or release its fallback, and only a client's can write or trim.
 
 The rule that a history loses a write only by a choice is also checked after every change.
 
@@ -142,11 +151,12 @@ The rule that a history loses a write only by a choice is also checked after eve
 - That overlapping meetings never leave both copies half-repaired, even if a batch is still being saved, or has failed to sync, when its copy becomes a source.
 - That a reverted copy's `changed` and `writing` are as described above, and that the next repair after a `REVERT`, finished or cut off, leaves both copies the same. The random stories revert and release too.
 - That a `REVERT` ends, and holds up under crashes, disk faults, and other requests at the same time. What `FALLBACK` answers, that a fallback's room is freed, and what a full disk refuses.
-- That a write's pieces add up to the write, and land only in the turn that it began in.
+- That the pieces of a write or a `TRIM` add up to it, and land only in the turn that it began in.
+- That a repair after a `TRIM`, whole or cut off, leaves both copies the same, even if a `REVERT` came between. That trims which free nothing share one spare block, what a `TRIM` costs, that its room comes back, and that it works on a full disk, which was only simulated.
 - That reports, plans and batches read back from their text.
-- That confirmed writes and batches survive crashes, power cuts and disk faults, and that repairs resume. One and two servers are run under simulated faults.
+- That confirmed writes, trims and batches survive crashes, power cuts and disk faults, and that repairs resume. One and two servers are run under simulated faults.
 - The protocol, signing in, the other commands' roles, and that each command calls the right function.
-- The largest sizes, by the scripts in test/ and slow/. On four cores, a full 4 GiB volume crossed to a blank copy in 47 to 73 s, with each server under 200 MB. Measured by hand, crossing over a filled copy took 144 s and 240 MB, where it took 85 s and 190 MB with no fallback. Reverting 3.8 GiB of that took 111 s and 275 MB.
+- The largest sizes, by the scripts in test/ and slow/. On four cores, a full 4 GiB volume crossed to a blank copy in 47 to 73 s, with each server under 200 MB. Measured by hand, crossing over a filled copy took 144 s and 240 MB, where it took 85 s and 190 MB with no fallback. Reverting 3.8 GiB of that took 111 s and 275 MB. Trimming a full 4 GiB volume took 46 s and 180 MB, and the repair after it 91 s and 210 MB.
 
 ## The code
 | In src/ | Job |
@@ -160,4 +170,4 @@ The rule that a history loses a write only by a choice is also checked after eve
 | meeting, peer | The conversation between mirrors |
 | direction | What keeps two repairs from going opposite ways, and a repair or a `RELEASE` from going against a `REVERT` |
 | sweeper | What frees the room of fallbacks that have ended |
-| pace | What slows writes for a repair |
+| pace | What slows writes and trims for a repair |

@@ -132,7 +132,7 @@ These are about the decision and about what a server stores. They take the other
 - **The right blocks.** A partial plan has exactly the blocks that the two reports list, and a full one has them all. The decision doesn't stop for an operator if a whole copy can replace a standby of its size without a loss. It finds nothing to copy exactly when the copies are of one size, each has the other's latest write, and neither lists a crash region or a missing block. Neither side begins a repair that leaves out a block of its own report.
 - **No block changes unnoticed.** In every change to the store, a block changes only if its volume is active and counts a write, which marks the block as changed, or is on standby and counts a batch. A step of a `REVERT` counts as a batch here. That mark stays until the volume's agreed version reaches it or the volume takes a batch. So does a crash region of its own, unless the volume takes a write. Only a batch changes the list of missing blocks.
 - **The right bytes.** Each piece of a write puts its bytes in its own blocks and no others, and a read returns the stored bytes. A batch has the source's bytes, and the target saves each block in its place. If every block that differed was in the plan or among the batch's new writes, every block that still differs is listed as missing, so the copies are the same once none is.
-- **Trims.** A piece of a `TRIM` is accepted exactly if its turn is still running and a write number is left, and it counts as a write in all of the above. It frees every block from the start of its range to where the next piece begins, or else to the end, and changes no other. It marks just the blocks that it frees, or else a single spare one.
+- **Trims.** A piece of a `TRIM` is accepted exactly if its turn is still running and a write number is left, and the history counts it as a write. It frees every block from the start of its range to where the next piece begins, or else to the end, and changes no other. It marks each block that it frees, and no other unless it frees none, and then one at most.
 - **A whole copy to go back to.** In every change to the store, a copy gets a fallback exactly when it stops being whole, with the record and the bytes that it had. No change alters those while the fallback lasts, and that includes freeing an earlier one's room. A batch ends it only by making the copy whole. This is proved from an empty store on, and supposed of older data.
 - **Never a mix.** A step of a `REVERT`, and a `RELEASE`, are accepted exactly if they name the fallback's version. The last step leaves the copy whole, on standby and with no choice, and with the fallback's history, agreed version and every one of its blocks. An earlier step lists each block that it changes as missing. A `RELEASE` changes no block and no copy's record.
 - **A true report.** Its size, history, agreed version, missing blocks, choice and whether it's active are the stored ones. Gathering its `changed` and `writing`, and that the other mirror accepts it, are only tested.

@@ -270,6 +270,15 @@ pub fn State.trim_piece(
     }
   }
 
+  // Each block that it frees gets this write's number, so it crosses again if it already has.
+  claim if succeeds and @mirrors.row(volume) is some(now) {
+    every key: BlockKey {
+      if @blocks.row(key) != (old @blocks).row(key) {
+        @stamps.row(key)?.write == now.history.latest().write
+      }
+    }
+  }
+
   // If it marks a block that it didn't free, it marks no other.
   claim if succeeds {
     every spare: BlockKey {

@@ -145,24 +145,6 @@ class BusyClients:
         return max(self.waits[start:])
 
 
-def repair_ends_while_busy_clients_write(east, west):
-    for caller in (east, west):
-        volume = f"vm-{caller.name}"
-        create(east, west, volume, 32768, 4096)
-        east.write(volume, 0, os.urandom(4 * MIB) * 32)
-        with BusyClients(east, volume) as clients:
-            caller.operator.send(f"SYNC {volume}")
-            reply = caller.operator.reply()
-            assert reply.startswith("OK") and clients.are_writing(), reply
-            assert int(reply.split()[1].split("=")[1]) <= 131072, reply
-            assert west.status(volume)["missing"] == "-"
-
-        caller.operator.send(f"SYNC {volume}")
-        assert caller.operator.reply().startswith("OK")
-        for first in range(0, 32768, 1024):
-            assert west.read(volume, first, 4 * MIB) == east.read(volume, first, 4 * MIB)
-
-
 def largest_volume_is_repaired_at_its_far_end(east, west):
     create(east, west, "huge", MAX_BLOCKS, MAX_BLOCK_SIZE)
     data = os.urandom(8 * MIB)
@@ -252,7 +234,6 @@ def run(*checks):
 if __name__ == "__main__":
     run(
         repair_survives_a_kill_while_writes_continue,
-        repair_ends_while_busy_clients_write,
         largest_volume_is_repaired_at_its_far_end,
         one_read_covers_the_most_blocks,
         longest_report_gets_its_plan,

@@ -125,22 +125,43 @@ When a repair isn't gaining on the writes, the source slows that volume's writes
 **The limit.** Each client can still land one piece every 1.5 s, where a piece is its write or one batch, whichever is smaller. A repair ends if batches cross at twice that total, and fewer than a batch of such blocks land while one crosses. For four clients that write 1 MiB at a time, that takes about 5.4 MiB/s. A slower link or more clients can keep the standby half-repaired until they ease off.
 
 ## What's proved
-These are about the decision and about what a server stores. They take the other mirror's report and batches at their word, and assume that Stet's store keeps the rows that it's given.
-- **No loss without a choice.** No plan overwrites a copy whose latest write the source's history lacks, unless that copy alone was chosen to lose, and the source's history includes the winner that was named. No change to the store drops a copy's latest write from its history, unless the new history includes that winner, or is that of the copy's fallback. A choice names the current version, can't stand while the copy is active, outlasts a refused batch, and ends with the first that lands.
-- **No repair over a newer write.** An active copy takes no batch. Nor does one whose version or count of batches has moved since the meeting last saw it, and every write and every batch moves one of those. No batch is let in while a `REVERT` is on record as running, or if its copy has been a source or ended a `REVERT` more times than the meeting saw. A copy is counted as a source before it reads a batch. That meetings and `REVERT`s keep those records rightly is only tested. The only batch that can take a copy back in time is one that an operator's choice allows.
-- **No half-repaired source.** A copy that lists missing blocks is never a plan's source, and is never active. No batch and no read comes from it. A block that's planned, or that the source says it rewrote, stays listed through every batch that doesn't bring it.
-- **The right blocks.** A partial plan has exactly the blocks that the two reports list, and a full one has them all. The decision doesn't stop for an operator if a whole copy can replace a standby of its size without a loss. It finds nothing to copy exactly when the copies are of one size, each has the other's latest write, and neither lists a crash region or a missing block. Neither side begins a repair that leaves out a block of its own report.
-- **No block changes unnoticed.** In every change to the store, a block changes only if its volume is active and counts a write, which marks the block as changed, or is on standby and counts a batch. A step of a `REVERT` counts as a batch here. That mark stays until the volume's agreed version reaches it or the volume takes a batch. So does a crash region of its own, unless the volume takes a write. Only a batch changes the list of missing blocks.
-- **The right bytes.** Each piece of a write puts its bytes in its own blocks and no others, and a read returns the stored bytes. A batch has the source's bytes, and the target saves each block in its place. If every block that differed was in the plan or among the batch's new writes, every block that still differs is listed as missing, so the copies are the same once none is.
-- **Trims.** A piece of a `TRIM` is accepted exactly if its turn is still running and a write number is left, and the history counts it as a write. It frees every block from the start of its range to where the next piece begins, or else to the end, and changes no other. It marks each block that it frees, and no other unless it frees none, and then one at most.
-- **A whole copy to go back to.** In every change to the store, a copy gets a fallback exactly when it stops being whole, with the record and the bytes that it had. No change alters those while the fallback lasts, and that includes freeing an earlier one's room. A batch ends it only by making the copy whole. This is proved from an empty store on, and supposed of older data.
-- **Never a mix.** A step of a `REVERT`, and a `RELEASE`, are accepted exactly if they name the fallback's version. The last step leaves the copy whole, on standby and with no choice, and with the fallback's history, agreed version and every one of its blocks. An earlier step lists each block that it changes as missing. A `RELEASE` changes no block and no copy's record.
-- **A true report.** Its size, history, agreed version, missing blocks, choice and whether it's active are the stored ones. Gathering its `changed` and `writing`, and that the other mirror accepts it, are only tested.
-- **No slowing of other volumes.** The decision to hold a write always lets it through if its own volume has no repair on record.
-- **No meeting with itself.** A server meets no caller whose id it reads as its own. That its own calls carry that id is only tested.
-- **Turns and choices.** A server doesn't listen until it has ended every volume's turn. Only an operator's request can promote a copy, choose one to lose, revert one or release its fallback, and only a client's can write or trim.
+These rules are about the decision and about what a server stores, one step at a time. That a whole repair leaves both copies the same is only tested. They all share these limits:
+- They take the other mirror's report, plan and batches at their word. Mirrors compare histories and maps, and never bytes.
+- They assume that Stet's store keeps the rows that it's given. A step that they say is accepted can still get `ERR down` from a full or failing disk.
+- The rules about a batch's bytes and about fallbacks are proved for data that this build began, and assumed of older data.
 
-The rule that a history loses a write only by a choice is also checked after every change.
+**Choosing what to copy**
+- **No loss without a choice.** No plan overwrites a copy whose latest write the source lacks, unless that copy alone was chosen to lose, and the source's history includes the winner that was named.
+- **No history loses its latest write,** except to a history that includes that winner, or by going back to its fallback. This is also checked after every change to the store.
+- **A choice is used once.** It names the copy's current version, can't stand while the copy is active, outlasts a refused batch, and ends with the first batch that lands.
+- **No needless stop.** If a whole copy can replace a standby of its size without a loss, the decision doesn't stop for an operator.
+- **The right blocks.** A partial plan has exactly the blocks that the two reports list, and a full one has them all. Neither side begins a repair that leaves out a block of its own report.
+- **`OK same`** is decided exactly when the copies are of one size, each has the other's latest write, and neither lists a crash region or a missing block.
+- **A true report.** Its size, history, agreed version, missing blocks, choice and whether it's active are the stored ones. Its `changed` and `writing`, and that the other mirror accepts it, are only tested.
+- **No meeting with itself.** A server refuses a caller that presents the server's own id. That its own calls carry that id is only tested.
+
+**Repairs**
+- **No repair over a newer write.** An active copy takes no batch. Nor does one that has taken a write or another meeting's batch since this meeting last saw it. Only an operator's choice lets a batch take a copy back in time.
+- **No repair against another, or against a `REVERT`.** A batch is refused if the server has it on record that a `REVERT` is running, or that the copy has become a source or ended a `REVERT` since the meeting began. A source is put on record before it reads a batch. The rest of that record keeping is only tested.
+- **No half-repaired source.** A copy that lists missing blocks is never a plan's source, and is never active. No batch and no read comes from it.
+- **No missing block is forgotten.** A block that's planned, or that the source says it rewrote, stays listed through every batch that doesn't bring it. Only a batch or a `REVERT` changes that list.
+- **The right bytes.** A batch has the source's bytes, and the target saves each block in its place. If the plan and the batch's `changed` had every block that differed, then every block that still differs afterward is listed as missing.
+- **A repair holds only its own volume's writes.** All volumes still share one disk, so they can slow each other.
+
+**Reads, writes and trims**
+- **Reads and writes.** Each piece of a write puts its bytes in its own blocks and no others, and a read returns the stored bytes.
+- **Trims.** A piece of a `TRIM` is accepted exactly if its turn is still running and a write number is left, and it counts as a write. It frees every block of its part of the range, and changes no other. It marks just the blocks that it frees, or one at most if it frees none.
+- **No block changes unnoticed.** On an active copy, a block changes only by a write or a trim that the history counts, and is then marked as changed. On a standby, it changes only by a batch or a `REVERT`.
+- **Marks and crash regions stay** until the agreed version reaches them, or the copy takes a batch or is reverted. A write or a trim may also end a crash region. That those steps drop only the right ones is only tested.
+
+**Fallbacks**
+- **A whole copy to go back to.** A copy gets a fallback exactly when it stops being whole, with the history and the bytes that it had. Nothing alters those while the fallback lasts. A batch ends it only by making the copy whole. That nothing else ends it, but a finished `REVERT` or a `RELEASE`, is only tested.
+- **Never a mix.** A finished `REVERT` leaves the copy whole, on standby and with no choice, and with the fallback's history, agreed version and every one of its blocks. Until then, each block that it has changed is listed as missing.
+- **Only the fallback that was named.** A step of a `REVERT`, or a `RELEASE`, is accepted exactly if it names the fallback's version, though a `RELEASE` is refused while a `REVERT` runs. A `RELEASE` changes no block, and leaves the copy's history and missing blocks as they are.
+
+**Turns and roles**
+- A server doesn't listen until it has ended every volume's turn.
+- Only an operator's request can promote a copy, choose one to lose, revert one or release its fallback, and only a client's can write or trim.
 
 ## What's only tested
 - That a report or a batch gathers every marked block, that a report gathers every crash region, and that the two reports then list every block that differs. So it's only tested that a whole repair leaves the same bytes in both copies. Random stories of writes, conflicts, delayed batches and restored backups are checked against a model.

@@ -36,5 +36,5 @@ These are as README.md or NOTES.md describes, but could hurt a user.
 1. **A standby with a full disk can't take the large `TRIM` that would free it** (simulated). With `--batch 2` and six blocks synced, fill west's disk and send east `TRIM web 0 24`. `SYNC` gets `ERR peer_failed` at east and `ERR down` at west, and still does ten minutes later. The first batch has no room for a fallback, and `RELEASE` gets `ERR no_fallback`, since west is still whole. A trim that fits in one batch does cross. Mirrors with equal disks fill up together, so this is likely just when a trim is needed. Should an operator be able to waive a fallback beforehand?
 2. **A `TRIM` that frees nothing causes a conflict** if the other copy wrote, which is the open question in NOTES.md. A guest's nightly trim on an old active copy is enough to need a `DISCARD`.
 3. **A standby that misses 256 turns gets `ERR conflict`,** though it never took a write. The operator can't tell that from a real conflict by the reply.
-4. **Many trims at once delay other volumes.** While 500 volumes each trimmed 4 MiB, a 4-byte write to another waited up to 9 s, and with 100 volumes, 3.5 s. Nothing was refused, and as many large writes delayed it longer.
+4. **Many trims at once delay other volumes.** While 500 volumes each trimmed 4 MiB, a 4-byte write to another waited up to 9 s. With 100 trims of 12 MiB, it waited 3.5 s. Nothing was refused, and as many large writes delayed it longer.
 5. **A peer's token can overwrite any standby,** with no `DISCARD`, by presenting the history from its `STATUS` with one made-up turn added. If that takes one batch, there's no fallback either.

@@ -1,5 +1,31 @@
 # Reviews
 
+## 2027-01-08, a second look
+I read the code, and ran built servers where the review below didn't:
+- 928 rounds of three clients, `SYNC`s from both sides, `REVERT`s, `RELEASE`s and changes of turn all at once, most with a kill or a SIGTERM. No confirmed write was lost, and the copies always ended the same.
+- Slow links: one volume at 32 KB/s, and 40 that shared 10 Mbit/s, with either side calling.
+- Three earlier builds: meeting this one, upgrading in the middle of a repair, and going back.
+- Data files that were cut short, emptied, removed or had a bit flipped, a data folder that was in use or behind a link, and real write errors during a repair and a `REVERT`. None gave a wrong byte.
+- 60,000 crash regions, 4,000 large volumes in 256 MB, trims of ranges that had just been freed, and several large repairs at once.
+
+I found two bugs, and neither loses data. The code hasn't changed since the review below, so its findings are still open.
+
+### Bugs
+**1. After large trims, `SYNC` fails between healthy mirrors, and may be refused when it's sent again.** Use the default batch. For each of four volumes, send `CREATE v0 4096 524288` to both mirrors, promote east, fill it with random bytes and `SYNC` it. Then send `TRIM v0 0 2147483648` for each, and the four `SYNC`s to east at once, on separate connections.
+- **Right:** each is `OK sent=4096 copy=partial`. README.md says that `SYNC` "waits for the repair", and to send it again to resume if it's cut off. Nothing had stalled or failed, and west was freeing blocks throughout.
+- **Seen:** all four got `ERR peer_failed` after 60 s, in both of two runs, with west half-repaired. In one run, the next two `SYNC`s of every volume got `ERR stale`, and so did a third for two of them. In the other, two volumes got `ERR stale`, and all four were repaired after 103 s of retries.
+- It depends on the disk's speed. Here one such volume took 28 s and two took 49 s, so a disk under half as fast would probably fail with one.
+
+**2. A `WRITE` to a damaged block panics its connection, and gets no reply.** Send `CREATE v 40000 4096` and `PROMOTE v`, fill it with random bytes, wait 20 s and stop the server. Find block 10,000's bytes in a `.table` file in the data folder's store/, and flip one bit. Start the server, and send `PROMOTE v` and `WRITE v 10000 4096` with its bytes.
+- **Right:** `OK`, or else `ERR down`, which README.md gives for a failing disk. A `READ` or a `TRIM` of that block does get `ERR down`.
+- **Seen:** the connection is reset every time, and the log has `task stopped: Panic … damaged_row`. The server goes on running. To the client it looks like a network fault.
+
+### For the owner to decide
+1. **One damaged block stops a volume's repairs, though the other copy has it intact.** With the bit of bug 2 flipped on the standby, `SYNC` says `OK same`, so nothing warns of it before a failover. Writing that block again on east doesn't mend it, and `SYNC` then gets `ERR peer_failed`. After east rewrote the whole volume, west stuck at `missing=9216-39999`. With the bit flipped in a changed block of the source, `SYNC` gets `ERR down` and leaves a good standby half-repaired at the same place. A `REVERT` works, but the later blocks never cross. No command removes the bad block or its volume, so the way out is to restore or empty the data folder, with all its other volumes. Should a repair be able to replace a block that can't be read?
+2. **A `DISCARD` can be followed by the opposite copy.** East writes `good` and syncs. West takes over, writes `junk` there and is demoted. The operator sends west a `DISCARD` that names east's version, which is `OK`. East's `SYNC` is then `OK received=1`, both copies read `junk`, and there's no fallback. NOTES.md says that a choice is used only in a conflict, but this destroys the very copy that the operator named as the winner. Should that `DISCARD`, or that meeting, be refused?
+3. **Syncing many large volumes at once times out.** With 32 volumes of 1,048,576 changed one-byte blocks each, 22 of the standby's 32 `SYNC`s failed before a block had crossed. With 16 volumes, 5 failed. Retries do gain ground. One `STATUS` of such a volume takes 3 to 5 s, and 32 at once took up to 126 s. README.md doesn't say how many to sync at a time.
+4. **A mistyped `CREATE` is permanent.** After `CREATE x 8 4` on east and `CREATE x 80 4` on west, `SYNC x` gets `ERR other_shape` and another `CREATE` gets `ERR exists`. East's volume can't be mirrored unless west's whole data folder is replaced. Should a copy that's still blank be replaceable?
+
 ## 2027-01-08, after TRIM
 I read the code, and ran built servers on real sockets:
 - 774 random stories against a model, with writes, trims, cut meetings, writes during a meeting, discards, reverts, releases, kills and restored backups.

@@ -909,6 +909,48 @@ test "a write that comes after the caller's report isn't overwritten by that mee
   })
 }
 
+test "a caller that was chosen to lose refuses a plan that has it as the source" {
+  with_calling_server(() => {
+    list_block_3_as("changed")
+    expect send("operator", "DISCARD web {status("history")} blank:0") == "OK"
+    start_sync()
+    sign_in("operator-2")
+    if each(false, true) { expect send("operator-2", "KEEP web") == "OK" }
+    (report, since) = (send("client", "STATUS web"), checkpoint())
+    expect send("called", "OK source=caller copy=partial blocks=3") == ""
+    expect receive("operator") == "ERR conflict" and send("client", "STATUS web") == report
+    expect since.was_logged("volume web needs an operator: conflict")
+  })
+}
+
+test "a source that's chosen to lose during a repair sends no more, and its choice stands" {
+  with_server(() => {
+    create_active_volume()
+    expect write(0, "XXXXXX") == "OK" and meet(blank_copy).ends_with("blocks=0-1 zeros=-\nXXXX")
+    expect send("operator", "DEMOTE web\nDISCARD web {status("history")} blank:0") == "OK\nOK"
+    expect send("peer", "OK") == "ERR conflict" and status("discards") == "blank:0"
+  })
+}
+
+test "a meeting doesn't end a choice to give up a write that it never saw" {
+  with_calling_server(() => {
+    create_active_volume()
+    is_same = each(false, true)
+    if not is_same { expect write(0, "aa") == "OK" }
+    start_sync()
+    if not is_same {
+      expect send("called", "OK source=caller copy=partial blocks=0") != ""
+    }
+
+    sign_in("operator-2")
+    expect write(0, "XX") == "OK"
+    expect send("operator-2", "DEMOTE web\nDISCARD web {status("history", "client")} blank:0")
+      == "OK\nOK"
+    expect send("called", if is_same { "OK same" } else { "OK" }) == ""
+    expect receive("operator").starts_with("OK") and status("discards") == "blank:0"
+  })
+}
+
 test "a SYNC meets three times before it says that the plan is stale" {
   with_calling_server(() => {
     create_active_volume()

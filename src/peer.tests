@@ -716,3 +716,92 @@ test "whatever fails during a trim and a repair, the next repair leaves both cop
     expect contents("west", 32) == contents("east", 32) and contents("west", 4) == "east"
   })
 }
+
+// ## A choice to lose to a copy that's only behind
+
+// Both copies have "good" in the first six of eight blocks. The scenario is given that version.
+fn with_good_blocks(scenario: fn(Str)) {
+  with_volume(8, 4, () => {
+    expect write("east", 0, "good".repeat(6)) == "OK"
+    expect operate("east", "SYNC web") == "OK sent=6 copy=partial"
+    scenario(latest_version("east"))
+  })
+}
+
+// West writes "junk" to its first blocks in a turn of its own. Returns its version.
+fn west_takes_over(blocks: Int) -> Text {
+  expect operate("west", "PROMOTE web") == "OK" and write("west", 0, "junk".repeat(blocks)) == "OK"
+  expect operate("west", "DEMOTE web") == "OK"
+  latest_version("west")
+}
+
+test "a copy that's chosen to lose is overwritten by a winner that's behind it" {
+  with_good_blocks(good => {
+    if each(true, false) { expect operate("east", "DEMOTE web") == "OK" }
+    expect operate("west", "DISCARD web {west_takes_over(1)} {good}") == "OK"
+    (caller, verb) = each(("east", "sent"), ("west", "received"))
+    expect operate(caller, "SYNC web") == "OK {verb}=1 copy=partial"
+    for machine in ["east", "west"] { expect contents(machine, 4) == "good" }
+    expect operate("west", "STATUS web").contains(" discards=false history={good} ")
+    expect operate(caller, "SYNC web") == "OK same"
+  })
+}
+
+test "a chosen copy that's ahead stops for a winner that isn't there, or is chosen too" {
+  with_good_blocks(good => {
+    expect operate("east", "DEMOTE web") == "OK"
+    junk = west_takes_over(1)
+    expect operate("west", "DISCARD web {junk} nope:7") == "OK"
+    for machine in ["east", "west"] { expect operate(machine, "SYNC web") == "ERR conflict" }
+    expect contents("east", 4) == "good" and contents("west", 4) == "junk"
+    expect operate("west", "STATUS web").contains(" discards=nope:7 ")
+
+    expect operate("west", "DISCARD web {junk} {good}") == "OK"
+    expect operate("east", "DISCARD web {good} {junk}") == "OK"
+    for machine in ["east", "west"] { expect operate(machine, "SYNC web") == "ERR conflict" }
+
+    expect operate("west", "KEEP web") == "OK"
+    expect operate("east", "SYNC web") == "OK received=1 copy=partial"
+    for machine in ["east", "west"] { expect contents(machine, 4) == "junk" }
+  })
+}
+
+test "a cut repair from a winner that's behind can be resumed or reverted" {
+  with_good_blocks(good => {
+    expect operate("east", "DEMOTE web") == "OK"
+    junk = west_takes_over(6)
+    expect operate("west", "DISCARD web {junk} {good}") == "OK"
+    cut_sync()
+    expect missing("west") == "2-5" and fallback("west") == "OK version={junk} replaced=2"
+
+    if each(false, true) {
+      expect operate("west", "REVERT web {junk}") == "OK"
+      expect contents("west", 24) == "junk".repeat(6)
+      expect operate("west", "STATUS web").contains(" discards=false ")
+    } else {
+      expect operate("east", "SYNC web") == "OK sent=4 copy=partial"
+      for machine in ["east", "west"] { expect contents(machine, 24) == "good".repeat(6) }
+    }
+  })
+}
+
+test "a restored backup that's named as the winner replaces the later copy in full" {
+  with_good_blocks(good => {
+    host("east").send_sigterm()
+    backup = host("east").edit_disk(disk => copy disk.files)
+    host("east").start()
+    expect operate("east", "PROMOTE web") == "OK" and write("east", 0, "junk") == "OK"
+    expect operate("east", "SYNC web") == "OK sent=1 copy=partial"
+
+    host("east").kill()
+    host("east").edit_disk(disk => {
+      disk = system.FakeDisk.new()
+      disk.files = backup
+    })
+
+    host("east").start()
+    expect operate("west", "DISCARD web {latest_version("west")} {good}") == "OK"
+    expect operate("east", "SYNC web") == "OK sent=8 copy=full"
+    for machine in ["east", "west"] { expect contents(machine, 4) == "good" }
+  })
+}

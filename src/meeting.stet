@@ -106,6 +106,9 @@ fn send_batches(
   proved require own.is_covered_by(planned)
   claim before State.next_batch { direction.become_source(own.volume, _) returned _ }
 
+  // A meeting that began while this copy's choice stood never makes it the source.
+  claim before direction.become_source { own.report.yields_to is none }
+
   direction.become_source(own.volume, own.mark)
   var sender = database.state().begin_sending(own.volume, own.mark, planned), crossed = 0
   pacer = Pacer(own.volume, own.report.shape.batch_blocks(limit))

@@ -29,6 +29,10 @@ pub type Mirror {
   claim @turn is none or @yields_to is none
   // Nothing else makes that choice, or changes its winner.
   claim every method except [discard] { @yields_to is none or @yields_to == old @yields_to }
+  // Nor does anything else end it.
+  claim every method except [discard, keep, promote, take_batch, revert] {
+    @yields_to == old @yields_to
+  }
 
 // Older rows have a choice that names no winner, which is dropped.
 pub Mirror is store.Row { removed = ["discards"] }

@@ -17,6 +17,11 @@ pub fn decide(server: Report, caller: Report) -> Plan? fails Refusal {
     does_no_harm(source, target) and lists_what_may_differ(plan, source, target)
   }
 
+  // A copy that's chosen to lose is never the source.
+  claim if succeeds and result is some(plan) {
+    (if plan.source is :server { server.yields_to } else { caller.yields_to }) is none
+  }
+
   // A conflict stops, unless an operator has chosen exactly one copy to lose to the other.
   claim if not has_reached(server, caller) and not has_reached(caller, server) {
     fails or is_chosen_loss(server, caller) or is_chosen_loss(caller, server)
@@ -61,17 +66,16 @@ spec fn have_nothing_to_copy(a: Report, b: Report) -> Bool {
 spec fn does_no_harm(source: Report, target: Report) -> Bool {
   source.shape == target.shape
     and lacks_no_block(source)
+    and source.yields_to is none
     and not target.is_active
     and (has_reached(source, target) or is_chosen_loss(source, target))
 }
 
-// An operator chose the target to lose to this source, and copying the other way wouldn't have kept
-// every write.
+// An operator chose the target to lose to this source.
 spec fn is_chosen_loss(source: Report, target: Report) -> Bool {
   target.yields_to is some(winner)
     and source.history.includes(winner)
     and source.yields_to is none
-    and not (lacks_no_block(target) and has_reached(target, source))
 }
 
 spec fn lists_what_may_differ(plan: Plan, a: Report, b: Report) -> Bool {

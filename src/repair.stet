@@ -32,9 +32,9 @@ pub fn State.begin_sending(self, volume: Name, reported: Mark, planned: BitSet) 
 }
 
 pub fn State.next_batch(self, sender: Sender, limit: BatchLimit) -> Batch {
-  // No block ever leaves a half-repaired copy, whatever the plan said.
+  // No block ever leaves a copy that's half-repaired or chosen to lose, whatever the plan said.
   claim if succeeds {
-    @mirrors.row(sender.volume) is some(source) and source.is_whole()
+    @mirrors.row(sender.volume) is some(source) and source.is_whole() and source.yields_to is none
   }
 
   // It has this copy's history and bytes as they are now.

@@ -584,6 +584,11 @@ fn begins_with(log: [ModelWrite], start: [ModelWrite]) -> Bool {
 
 fn Machine.is_whole(self) -> Bool { @state.mirror("web").is_whole() }
 
+fn Machine.may_replace(self, target: Machine) -> Bool {
+  is_winner = target.given_up_to is some(chosen) and begins_with(@log, chosen)
+  @is_whole() and @given_up_to is none and (begins_with(@log, target.log) or is_winner)
+}
+
 fn Machine.holds_its_log(self) -> Bool {
   var expected = List.filled(6, u8(0))
   for write in @log {
@@ -680,7 +685,7 @@ fn Story.meet(edit self, server: Int) {
   ours = @machines[server]
   theirs = @machines[1 - server]
   decision = plan.decide(ours.state.report("web"), theirs.state.report("web")) catch :conflict {
-    expect not begins_with(ours.log, theirs.log) and not begins_with(theirs.log, ours.log)
+    expect not ours.may_replace(theirs) and not theirs.may_replace(ours)
     return
   }
 
@@ -690,7 +695,7 @@ fn Story.meet(edit self, server: Int) {
   }
 
   source = if chosen.source is :server { server } else { 1 - server }
-  expect @machines[source].is_whole()
+  expect @machines[source].may_replace(@machines[1 - source])
   marks = @machines.map(machine => machine.state.mirror("web").mark())
   receiver = Receiver("web", marks[1 - source], chosen.blocks)
   times_outdated = @machines[1 - source].direction.times_outdated
@@ -709,6 +714,7 @@ fn Story.advance(edit self, which: Int) {
     :idle(sender) => {
       source = @machines[meeting.source]
       meeting.transit = :read(sender, source.state.next_batch(sender, 2), source.log)
+      expect source.given_up_to is none
     }
     :read(sender, sent, log) => {
       edit target = @machines[1 - meeting.source]
@@ -787,14 +793,12 @@ test "no story loses a write that wasn't given up, and the copies can always be 
   story.meetings.clear()
   for edit machine in story.machines { machine.restart() }
   story.machines[winner].state.keep("web")
+  story.machines[winner].given_up_to = none
   story.give_up(1 - winner)
   story.meet(winner)
   while not story.meetings.is_empty() { story.advance(0) }
 
-  expect story.machines[0].log == story.machines[1].log
-  for machine in story.machines {
-    expect begins_with(machine.log, log) and machine.holds_its_log()
-  }
+  for machine in story.machines { expect machine.log == log and machine.holds_its_log() }
 }
 
 // A copy on standby that took one write, to the first block of that region.

@@ -1,7 +1,7 @@
 # Notes
 
 ## Open questions about the spec
-1. **Is a `TRIM` that frees nothing a write?** It's counted as one, so that a repair can't fill its range with the other copy's data, against rule 19. The price is one spare block in the next `SYNC`, and a conflict if the other copy wrote too.
+1. **Should a `DISCARD` stop a repair that its copy is already the source of?** It does, by rule 21, with `ERR conflict`. A batch that has set out still lands, and the other copy may be left half-repaired until a `REVERT`, or a `KEEP` and a `SYNC`.
 
 ## Rules that must always hold
 1. If both copies accepted writes since they last agreed, nothing is overwritten without an explicit choice.
@@ -24,6 +24,7 @@
 18. No batch lands while a `REVERT` runs, or afterward if its meeting began before that ended.
 19. After a `TRIM` is confirmed, its blocks read as zeros until they're written again, and no other block has changed.
 20. A repair that finishes after a `TRIM`, whole or cut off, leaves both copies the same.
+21. A copy that's chosen to lose never overwrites the other.
 
 A `TRIM` is a write in all of these.
 
@@ -33,7 +34,8 @@ A `TRIM` is a write in all of these.
 - Writes cross only when the mirrors meet, so a write is confirmed before the other copy has it.
 - A turn with no writes leaves no trace, so a promotion alone never causes a conflict. Writes on both copies do, even to different blocks.
 - A server doesn't ask its peer before a `PROMOTE`, since the peer may be down. Promoting an active copy, or demoting a standby, changes nothing.
-- A choice to discard is used only if neither copy can replace the other without a loss. It ends with a `PROMOTE`, or with any meeting that succeeds, and a refusal leaves it standing. If both copies are chosen, they still stop, whatever they name.
+- A choice to discard ends with a `PROMOTE`, with the first batch that lands on its copy, or with a meeting that leaves both copies at its version. A refusal leaves it standing. If both copies are chosen and aren't the same, they stop, whatever they name.
+- A meeting that a choice stops gets `ERR half_repaired` if either copy is half-repaired, and otherwise `ERR conflict`. A chosen copy's `SYNC` gets `ERR conflict` if the peer's plan has it as the source.
 - A choice that an older build saved has no winner, and is dropped.
 - A half-repaired copy that's ahead of the only whole one needs a `DISCARD` too, since it may hold writes that the whole one lacks.
 - If the histories are equal and there are crash regions, the source is the active copy, or else the one that didn't crash, or else the one that was called.

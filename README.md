@@ -59,7 +59,7 @@ A request is a line of words, and the first is `AUTH token`. The reply is `OK â€
 | operator | `CREATE volume blocks block_size` | Makes a copy of all zeros, on standby. Send it to both mirrors |
 | operator | `PROMOTE volume`, `DEMOTE volume` | Begins or ends a turn as the active copy. **A restart ends the turn too** |
 | operator | `SYNC volume` | Meets the peer, and waits for the repair. Returns `OK same`, or `OK sent=N` or `OK received=N` with `copy=partial` or `copy=full`. If it's cut off, send it again to resume |
-| operator | `DISCARD volume version winner` | Chooses this standby copy to lose a conflict, in place of any earlier choice. `version` has to be the last in its history, and `winner` is the other copy's, as you saw it. The peer isn't called. The choice yields only to a history that includes `winner`, so the winner may go on taking writes. **Every history includes `blank:0`,** so naming that lets any copy win |
+| operator | `DISCARD volume version winner` | Chooses this standby copy to lose, in place of any earlier choice. It's never the source while that stands, even if it's ahead. `version` has to be the last in its history, and `winner` is the other copy's, as you saw it. The peer isn't called. Its writes are given up only to a history that includes `winner`, so the winner may go on taking writes. **Every history includes `blank:0`,** so naming that lets any copy win |
 | operator | `KEEP volume` | Takes that choice back |
 | any | `FALLBACK volume` | Returns `OK none`, or `OK version=V replaced=N`. V is the latest version of the whole copy that a half-repaired one can go back to, and N counts the different blocks that batches have brought since |
 | operator | `REVERT volume version` | Gives up what the repair brought, and makes the copy its fallback again, whole and on standby. `version` has to be V. The peer isn't called |
@@ -90,7 +90,7 @@ A report is malformed if its history goes past `agreed` and it lists no block, o
 
 A caller may end the line with `server=` and an id. A mirror sends one that it makes at random each time it starts. If its own comes back, by whatever address or relay, the `MEET` and the `SYNC` get `ERR self_peer`, and nothing changes. A build from before this field can't read it, so until both mirrors are upgraded, send `SYNC` to the older one.
 
-The server answers `OK same`, an `ERR`, or a plan. The source is the whole copy whose history includes the other's latest version. The copy is partial, of the blocks that either report lists, if each history includes the other's agreed version. Otherwise it's full, as for a new disk or an old backup.
+The server answers `OK same`, an `ERR`, or a plan. The source is the copy that's whole, isn't chosen to lose, and has a history that includes the other's latest version or the winner that the other names. So it may be behind. If there's none, the meeting is refused and nothing changes. The copy is partial, of the blocks that either report lists, if each history includes the other's agreed version. Otherwise it's full, as for a new disk or an old backup.
 
     OK source=caller copy=partial blocks=1,3,6-7
 
@@ -132,9 +132,10 @@ These rules are about the decision and about what a server stores, one step at a
 
 **Choosing what to copy**
 - **No loss without a choice.** No plan overwrites a copy whose latest write the source lacks, unless that copy alone was chosen to lose, and the source's history includes the winner that was named.
+- **A chosen copy is never the source.** No plan that this server makes has one as its source. No batch is read from one, and a meeting that began while this copy was chosen doesn't make it the source, whatever plan the peer answers with.
 - **No history loses its latest write,** except to a history that includes that winner, or by going back to its fallback. This is also checked after every change to the store.
-- **A choice is used once.** It names the copy's current version, can't stand while the copy is active, outlasts a refused batch, and ends with the first batch that lands.
-- **No needless stop.** If a whole copy can replace a standby of its size without a loss, the decision doesn't stop for an operator.
+- **A choice is used once.** It names the copy's current version, can't stand while the copy is active, outlasts a refused batch, and ends with the first batch that lands. Otherwise only a `KEEP`, a `PROMOTE`, a `REVERT` or a meeting that ends at that very version drops it.
+- **No needless stop.** If a whole copy that isn't chosen can replace a standby of its size without a loss, or as its winner, the decision doesn't stop for an operator.
 - **The right blocks.** A partial plan has exactly the blocks that the two reports list, and a full one has them all. Neither side begins a repair that leaves out a block of its own report.
 - **`OK same`** is decided exactly when the copies are of one size, each has the other's latest write, and neither lists a crash region or a missing block.
 - **A true report.** Its size, history, agreed version, missing blocks, choice and whether it's active are the stored ones. Its `changed` and `writing`, and that the other mirror accepts it, are only tested.
@@ -165,7 +166,7 @@ These rules are about the decision and about what a server stores, one step at a
 
 ## What's only tested
 - That a report or a batch gathers every marked block, that a report gathers every crash region, and that the two reports then list every block that differs. So it's only tested that a whole repair leaves the same bytes in both copies. Random stories of writes, conflicts, delayed batches and restored backups are checked against a model.
-- That a source moves its agreed version only as far as the target confirms, that a write in the middle of a meeting still crosses, and that a meeting which succeeds ends a choice on both copies.
+- That a source moves its agreed version only as far as the target confirms, that a write in the middle of a meeting still crosses, and that `OK same` ends a choice on both copies.
 - That a meeting puts the proved steps together rightly, and that a batch which is saved in several steps has the same effect.
 - That slowing holds no piece for over 2 s, ends with its meeting, loses no write, and spares the writes that a repair outruns.
 - That a repair ends, even with busy clients, or a source whose disk is full or fails to sync.

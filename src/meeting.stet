@@ -38,7 +38,7 @@ spec fn OwnCopy.is_covered_by(self, planned: BitSet) -> Bool {
 }
 
 // Either of these ends a choice to discard.
-spec fn has_recorded_meeting() -> Bool { State.agree returned _ or State.take_batch returned _ }
+spec fn has_recorded_meeting() -> Bool { State.conclude returned _ or State.take_batch returned _ }
 
 // Answers a caller's MEET.
 pub fn answer(
@@ -50,22 +50,24 @@ pub fn answer(
   claim if succeeds { has_recorded_meeting() }
 
   // Without sending a batch, it never takes the caller to have a write that it didn't report.
-  claim before agree(_, version) {
+  claim before State.agree(_, _, version, _) {
     caller.history.includes(version) or State.next_batch returned _
   }
 
   own = OwnCopy(volume)
-  decision = plan.decide(own.report, caller) catch reason {
-    Log.line("volume {volume} needs an operator: {reason.name}")
-    fail reason
-  }
+  decision = plan.decide(own.report, caller) catch reason { stop_for_operator(volume, reason) }
 
   connection.send("OK {plan.line(decision)}\n")
-  Plan { source, blocks, .. } = decision else return agree(own, own.report.history.latest())
+  Plan { source, blocks, .. } = decision else return conclude(own, own.report.history.latest())
   _ = match source {
     :server => send_batches(edit connection, own, blocks, limit)
     :caller => receive_batches(edit connection, own, blocks)
   }
+}
+
+fn stop_for_operator(volume: Name, reason: Refusal) -> never {
+  Log.line("volume {volume} needs an operator: {reason.name}")
+  fail reason
 }
 
 pub type Outcome = same | sent(blocks: Int, scope: Scope) | received(blocks: Int, scope: Scope)
@@ -84,7 +86,7 @@ pub fn call(
   reply = read_message(edit connection, "OK")
   if reply == "same" {
     if not own.report.is_intact() { fail Refusal.malformed }
-    agree(own, own.report.history.latest())
+    conclude(own, own.report.history.latest())
     return :same
   }
 
@@ -109,6 +111,7 @@ fn send_batches(
   // A meeting that began while this copy's choice stood never makes it the source.
   claim before direction.become_source { own.report.yields_to is none }
 
+  if own.report.yields_to is not none { stop_for_operator(own.volume, :conflict) }
   direction.become_source(own.volume, own.mark)
   var sender = database.state().begin_sending(own.volume, own.mark, planned), crossed = 0
   pacer = Pacer(own.volume, own.report.shape.batch_blocks(limit))
@@ -122,7 +125,7 @@ fn send_batches(
     sender.confirm(next)
     crossed += next.blocks.count()
     if sender.pending.is_empty() {
-      agree(own, next.history.latest())
+      conclude(own, next.history.latest())
       return crossed
     }
 
@@ -178,6 +181,13 @@ fn save_part(own: OwnCopy, receiver: Receiver, part: Batch) -> Receiver {
 
 fn agree(own: OwnCopy, version: Version) {
   change_records((state, _) => state.agree(own.volume, version, own.mark))
+}
+
+fn conclude(own: OwnCopy, version: Version) {
+  change_records((state, _) => {
+    state.agree(own.volume, version, own.mark)
+    state.conclude(own.volume, version)
+  })
 }
 
 // Reads a line that has to begin with the word `expected`, and returns the rest of it. If the

@@ -18,7 +18,7 @@ pub type Mirror {
   // The blocks that a repair has yet to bring. All the others are as the history says.
   pub readonly missing: BitSet = BitSet.new(),
   pub readonly batches_taken: Int = 0,
-  // The winner that an operator chose to give up its writes to, should they conflict.
+  // The winner that an operator chose to give up its writes to.
   pub readonly yields_to: Version? = none,
 }
   // The other mirror wouldn't read its report otherwise.
@@ -30,7 +30,7 @@ pub type Mirror {
   // Nothing else makes that choice, or changes its winner.
   claim every method except [discard] { @yields_to is none or @yields_to == old @yields_to }
   // Nor does anything else end it.
-  claim every method except [discard, keep, promote, take_batch, revert] {
+  claim every method except [discard, keep, promote, take_batch, conclude, revert] {
     @yields_to == old @yields_to
   }
 
@@ -137,7 +137,14 @@ pub fn Mirror.take_batch(edit self, arrived: Batch, seen: Mark, planned: BitSet)
 // News of an older version is ignored, since this copy's map may not reach back that far.
 pub fn Mirror.agree(edit self, version: Version) {
   if @history.includes(version) and version.write > @agreed.write { @agreed = version }
-  @yields_to = none  // There was no conflict, and the choice wasn't meant for a later one.
+}
+
+// A meeting has left both copies at that version, so a choice that was made there has nothing to
+// give up. One that was made after a later write still stands.
+pub fn Mirror.conclude(edit self, version: Version) {
+  claim @yields_to == if version == @history.latest() { none } else { old @yields_to }
+
+  if version == @history.latest() { @yields_to = none }
 }
 
 // ## Going back to a fallback

@@ -73,9 +73,7 @@ spec fn does_no_harm(source: Report, target: Report) -> Bool {
 
 // An operator chose the target to lose to this source.
 spec fn is_chosen_loss(source: Report, target: Report) -> Bool {
-  target.yields_to is some(winner)
-    and source.history.includes(winner)
-    and source.yields_to is none
+  target.yields_to is some(winner) and source.history.includes(winner) and source.yields_to is none
 }
 
 spec fn lists_what_may_differ(plan: Plan, a: Report, b: Report) -> Bool {
@@ -99,7 +97,8 @@ fn are_same(a: Report, b: Report) -> Bool {
 
 // Whether `source` is fit to replace `target`, once that's on standby.
 fn can_replace(source: Report, target: Report) -> Bool {
-  source.is_whole() and source.has_writes_of(target)
+  is_winner = target.yields_to is some(winner) and source.history.includes(winner)
+  source.is_whole() and source.yields_to is none and (source.has_writes_of(target) or is_winner)
 }
 
 fn choose_source(server: Report, caller: Report) -> Side {
@@ -107,22 +106,13 @@ fn choose_source(server: Report, caller: Report) -> Side {
     (true, false) => :server
     (false, true) => :caller
     (true, true) => break_tie(server, caller)
-    (false, false) => operators_choice(server, caller)
+    _ if server.is_whole() and caller.is_whole() => fail Refusal.conflict
+    else => fail Refusal.half_repaired
   }
 
   target_is_active = if source is :server { caller.is_active } else { server.is_active }
   if target_is_active { fail Refusal.active }
   source
-}
-
-// Neither copy can replace the other without a loss.
-fn operators_choice(server: Report, caller: Report) -> Side {
-  match (server.yields_to, caller.yields_to) {
-    (none, some(winner)) if server.is_whole() and server.history.includes(winner) => :server
-    (some(winner), none) if caller.is_whole() and caller.history.includes(winner) => :caller
-    _ if server.is_whole() and caller.is_whole() => fail Refusal.conflict
-    else => fail Refusal.half_repaired
-  }
 }
 
 // Both copies have every confirmed write, and they may differ only where one was cut off.

@@ -82,12 +82,15 @@ test "a choice yields to any history that includes its winner" {
   expect outcome(forked, chosen) == "server partial 1,3,6"
 }
 
-test "against any other history, the answer is as with no choice" {
+test "against any other history, a choice only stops its copy from being the source" {
   loser = each(ahead, behind, "history=a:5 agreed=a:5 missing=3")
   other = each(ahead, behind, forked, "{forked} missing=3", "")
   chosen = "{loser} discards={each("b:6", "c:1", "blank:1")}"
-  expect outcome(chosen, other) == outcome(loser, other)
-  expect outcome(other, chosen) == outcome(other, loser)
+  (as_server, as_caller) = (outcome(loser, other), outcome(other, loser))
+  expect outcome(chosen, other)
+    == if as_server.starts_with("server") { "conflict" } else { as_server }
+  expect outcome(other, chosen)
+    == if as_caller.starts_with("caller") { "conflict" } else { as_caller }
 }
 
 test "two chosen copies in conflict stop, whatever they name" {
@@ -95,8 +98,18 @@ test "two chosen copies in conflict stop, whatever they name" {
   expect outcome("{ahead} discards={ours}", "{forked} discards={theirs}") == "conflict"
 }
 
-test "a choice gives up nothing if there's no conflict" {
-  expect outcome("{ahead} discards=a:2", behind) == "server partial 1,3"
+test "a choice gives up its writes to a winner that's only behind" {
+  expect outcome("{ahead} discards=a:2", behind) == "caller partial 1,3"
+  expect outcome("{behind} active=true", "{ahead} discards=a:2") == "server partial 1,3"
+  expect outcome("{ahead} discards=a:2", "{behind} missing=3") == "half_repaired"
+}
+
+test "between equals, a chosen copy is the target even if only the other crashed" {
+  (chosen, crashed) = ("{behind} discards=c:1", "{behind} writing=4-5")
+  expect outcome(chosen, crashed) == "caller partial 4-5"
+  expect outcome(crashed, chosen) == "server partial 4-5"
+  expect outcome(chosen, "{crashed} discards=c:1") == "conflict"
+  expect outcome(chosen, each(behind, chosen)) == "same"
 }
 
 test "a half-repaired copy can be given up, but no choice makes it the source" {

@@ -10,7 +10,7 @@ pub type Refusal =
   | too_large  // A read asks for more than a batch of bytes.
   | standby  // Only the active copy takes writes, and only in the turn that they began in.
   | other_shape  // The two copies differ in their number of blocks or in their block size.
-  | conflict  // Each copy has writes that the other lacks.
+  | conflict  // Each copy either lacks the other's writes, or is chosen to lose.
   | half_repaired  // A copy that's partway through a repair can't be used.
   | active  // The copy that would be overwritten is taking writes.
   | stale  // The copy has changed since the plan or the choice was made, or is being reverted.

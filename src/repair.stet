@@ -46,6 +46,7 @@ pub fn State.next_batch(self, sender: Sender, limit: BatchLimit) -> Batch {
 
   mirror = @whole_mirror(sender.volume)
   if mirror.batches_taken != sender.mark.batches_taken { fail Refusal.stale }
+  if mirror.yields_to is not none { fail Refusal.conflict }
 
   changed = @changed_since(sender.volume, sender.mark.version)
   var pending = sender.pending
@@ -117,6 +118,11 @@ pub fn State.agree(edit self, volume: Name, version: Version, reported: Mark) {
 
   // A meeting from before the REVERT didn't have these in its plan.
   if @mirror(volume).batches_taken == reported.batches_taken { @inherited.remove(volume) }
+}
+
+// Call this after `agree`, once a meeting has left both copies at that version.
+pub fn State.conclude(edit self, volume: Name, version: Version) {
+  @update(volume, mirror => mirror.conclude(version))
 }
 
 // What the target remembers during one meeting.

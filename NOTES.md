@@ -26,7 +26,7 @@
 20. A repair that finishes after a `TRIM`, whole or cut off, leaves both copies the same.
 21. A copy that's chosen to lose never overwrites the other.
 
-A `TRIM` is a write in all of these.
+A `TRIM` is a write in all of these. Rules 4, 16 and 20 have one limit: if a caller sends bytes that its history doesn't count, and the server is then restored from an earlier backup, those blocks can stay different.
 
 ## Other rules
 - Only the source takes writes during a repair. An active copy is never repaired, and a half-repaired one takes no reads or writes.

@@ -100,6 +100,14 @@ The source then sends batches, and the target answers each with `OK` once it's o
 
 A batch is read at one moment, and `history` is the source's at that moment. `changed` is what the source wrote since its report or its previous batch, and is added to the plan. The bytes of `blocks`, apart from `zeros`, follow the line directly. The target is untouched until the first batch, so a repair that fits in one never leaves it half-repaired, unless its zeros erase over 32 MiB. Those are saved in several steps.
 
+### Bytes that no write counts
+A repair leaves both copies the same, with one limit: mirrors compare histories and maps, and never bytes. A caller's crash region may hold torn bytes that its history doesn't count. If those cross with no new version, and the server is then restored from a backup from before that, nothing in either report shows it. They meet as `OK same`, or make a partial repair, and that block still differs.
+
+To avoid that, **a caller counts a write for such bytes as it sends them.** Its batch has a new version, and lists those blocks in `changed`. A backup from before it then gets a full copy. Two of these servers can't meet this limit between themselves, since each counts every byte that it stores.
+
+    MEET … history=a:1 agreed=a:1 changed=- writing=6 missing=-
+    BATCH history=a:2 changed=6 blocks=6 zeros=-
+
 ## If the source dies during a repair
 When a batch leaves a whole copy half-repaired, the server keeps that copy as its *fallback*. That stays the same through restarts and later meetings, until the copy is whole again. Nothing reverts by itself. With east gone for good, an operator sends this to west:
 
@@ -125,7 +133,7 @@ When a repair isn't gaining on the writes, the source slows that volume's writes
 **The limit.** Each client can still land one piece every 1.5 s, where a piece is its write or one batch, whichever is smaller. A repair ends if batches cross at twice that total, and fewer than a batch of such blocks land while one crosses. For four clients that write 1 MiB at a time, that takes about 5.4 MiB/s. A slower link or more clients can keep the standby half-repaired until they ease off.
 
 ## What's proved
-These rules are about the decision and about what a server stores, one step at a time. That a whole repair leaves both copies the same is only tested. They all share these limits:
+These rules are about the decision and about what a server stores, one step at a time. That a whole repair leaves both copies the same is only tested, and doesn't hold for [bytes that no write counts](#bytes-that-no-write-counts) once a backup is restored. They all share these limits:
 - They take the other mirror's report, plan and batches at their word. Mirrors compare histories and maps, and never bytes.
 - They assume that Stet's store keeps the rows that it's given. A step that they say is accepted can still get `ERR down` from a full or failing disk.
 - The rules about a batch's bytes and about fallbacks are proved for data that this build began, and assumed of older data.
@@ -165,7 +173,7 @@ These rules are about the decision and about what a server stores, one step at a
 - Only an operator's request can promote a copy, choose one to lose, revert one or release its fallback, and only a client's can write or trim.
 
 ## What's only tested
-- That a report or a batch gathers every marked block, that a report gathers every crash region, and that the two reports then list every block that differs. So it's only tested that a whole repair leaves the same bytes in both copies. Random stories of writes, conflicts, delayed batches and restored backups are checked against a model.
+- That a report or a batch gathers every marked block, that a report gathers every crash region, and that the two reports then list every block that differs. So it's only tested that a whole repair leaves the same bytes in both copies, within the limit on bytes that no write counts. Random stories of writes, conflicts, delayed batches and restored backups are checked against a model.
 - That a source moves its agreed version only as far as the target confirms, that a write in the middle of a meeting still crosses, and that `OK same` ends a choice on both copies.
 - That a meeting puts the proved steps together rightly, and that a batch which is saved in several steps has the same effect.
 - That slowing holds no piece for over 2 s, ends with its meeting, loses no write, and spares the writes that a repair outruns.

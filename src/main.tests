@@ -1,5 +1,6 @@
 // These tests run the real main on a simulated network, disk and clock.
 import random
+import system
 import tasks
 import server/scenarios {
   checkpoint, close, connect_to, count_files_containing, day, kill, listen_at, power_loss,
@@ -620,6 +621,40 @@ test "whatever fails, a confirmed batch is kept, and the repair can be finished"
     expect meet("history=a:1 agreed=a:1 changed=- writing=- missing=-").ends_with("blocks=2-3")
     expect send_batch("history=a:1 changed=- blocks=2-3", "ccdd") == "OK"
     expect contents() == "aabbccdd........"
+  })
+}
+
+test "a restored backup is told from a caller's torn block only if that was counted as a write" {
+  with_server(() => {
+    (version, changed, answer) =
+      each(("a:2", "6", "OK source=caller copy=full blocks=0-7"), ("a:1", "-", "OK same"))
+    start_of_report = "MEET web blocks=8 block_size=2 active=true discards=false"
+    expect send("operator", "CREATE web 8 2") == "OK"
+    expect send(
+      "peer",
+      "{start_of_report} history=a:1 agreed=blank:0 changed=6 writing=- missing=-",
+    ) == "OK source=caller copy=partial blocks=6"
+    expect send_batch("history=a:1 changed=- blocks=6", "aa") == "OK"
+
+    send_sigterm()
+    backup = scenarios.main_host().edit_disk(disk => copy disk.files)
+    start([])
+    sign_everyone_in()
+    expect send("peer", "{start_of_report} history=a:1 agreed=a:1 changed=- writing=6 missing=-")
+      == "OK source=caller copy=partial blocks=6"
+    expect send_batch("history={version} changed={changed} blocks=6", "XX") == "OK"
+
+    kill()
+    scenarios.main_host().edit_disk(disk => {
+      disk = system.FakeDisk.new()
+      disk.files = backup
+    })
+
+    start([])
+    sign_everyone_in()
+    maps = "changed=- writing=- missing=-"
+    expect send("peer", "{start_of_report} history={version} agreed={version} {maps}") == answer
+    expect contents() == "............aa.."
   })
 }
 

@@ -1401,3 +1401,42 @@ test "a trim on a full disk makes room for other blocks" {
     expect write_large_blocks(end, end + 50) == end + 50
   })
 }
+
+// ## Zeros that free a lot
+
+const trimmed_copy = "history=a:2 agreed=a:1 changed=0-24 writing=- missing=-"
+
+// This batch takes three steps to save, and leaves one block missing.
+const large_erasure = "BATCH history=a:2 changed=- blocks=0-23 zeros=0-23"
+
+fn large_meet_request(fields: Str) -> Text {
+  meet_request(fields).replace("blocks=8 block_size=2", "blocks=25 block_size=524288")
+}
+
+// Leaves a standby at a:1, with 25 blocks of 512 KiB stored.
+fn store_large_blocks() {
+  expect send("operator", "CREATE web 25 524288") == "OK"
+  expect send("peer", large_meet_request(written_copy.replace("0-3", "0-24"))).starts_with("OK")
+  for first in 0..25 by 5 {
+    fields = "history=a:1 changed=- blocks={first}-{first + 4}"
+    expect send_batch(fields, "x".repeat(5 << 19)) == "OK"
+  }
+}
+
+test "a caller's batch isn't stale because a cut meeting's zeros are still being saved" {
+  set_time_limit(120s)
+  with_server(() => {
+    store_large_blocks()
+    expect send("peer", large_meet_request(trimmed_copy)).starts_with("OK source=caller")
+    set_disk_fault(:slow(2s))
+    expect send("peer", large_erasure, 5s) == ""
+    close("peer")
+
+    sign_in("peer")
+    expect send("peer", large_meet_request(trimmed_copy), 1m)
+      == "OK source=caller copy=partial blocks=0-24"
+    wait(5s)
+    expect send("peer", "BATCH history=a:2 changed=- blocks=0-24 zeros=0-24", 1m) == "OK"
+    expect status("missing") == "-"
+  })
+}

@@ -10,17 +10,18 @@ with scenarios
 
 const token_ending = "-0123456789abcdef"
 
-// The server sends two blocks at a time.
-fn command_line(peer: Str) -> Text {
+// The server sends `batch_size` blocks at a time.
+fn command_line(peer: Str, batch_size: Int = 2) -> Text {
   tokens = ["operator", "client", "peer"].map(role => "{role}:{role}{token_ending}").join(",")
-  "TOKENS={tokens} PEER_TOKEN=peer{token_ending} --listen 0.0.0.0:8090 --peer {peer}:8090 --batch 2"
+  flags = "--listen 0.0.0.0:8090 --peer {peer}:8090 --batch {batch_size}"
+  "TOKENS={tokens} PEER_TOKEN=peer{token_ending} {flags}"
 }
 
 // Both have the volume "web", and east is active.
-fn with_volume(blocks: Int, block_size: Int, scenario: fn()) {
+fn with_volume(blocks: Int, block_size: Int, batch_size: Int = 2, scenario: fn()) {
   scenarios.run(program.main, autostart: false, () => {
     for (machine, other) in [("east", "west"), ("west", "east")] {
-      host(machine).start_service(command_line(other))
+      host(machine).start_service(command_line(other, batch_size))
       expect operate(machine, "CREATE web {blocks} {block_size}") == "OK"
     }
 
@@ -45,12 +46,12 @@ fn ask(machine: Str, role: Str, request: Str) -> Text {
   host(machine).run_function(() => {
     {
       socket = tasks.limit_waits(5s, () => net.connect("127.0.0.1", 8090))
-      var connection = listener.wrap_outgoing(socket.id(), 10m)
+      var connection = listener.wrap_outgoing(socket.id(), 1h)
       connection.send("AUTH {role}{token_ending}\n{request}\n")
       _ = connection.read_line(99)
       var reply = connection.read_line(1 << 16)
       if request.starts_with("READ") and reply.starts_with("OK") {
-        reply = connection.read_line(1 << 16)
+        reply = connection.read_line(1 << 20)
       }
 
       reply.utf8_lossy()
@@ -803,5 +804,39 @@ test "a restored backup that's named as the winner replaces the later copy in fu
     expect operate("west", "DISCARD web {latest_version("west")} {good}") == "OK"
     expect operate("east", "SYNC web") == "OK sent=8 copy=full"
     for machine in ["east", "west"] { expect contents(machine, 4) == "good" }
+  })
+}
+
+// ## Zeros that free a lot
+
+const large = 512 << 10
+
+// Both copies had that many large blocks, which east has trimmed. All but one cross in the first
+// batch. West saves that in steps of eight blocks, and each step syncs twice.
+fn with_large_trim(blocks: Int, scenario: fn()) {
+  with_volume(blocks, large, batch_size: blocks - 1, () => {
+    expect write("east", 0, "x".repeat(blocks * large)) == "OK"
+    expect operate("east", "SYNC web") == "OK sent={blocks} copy=partial"
+    expect trim("east", 0, blocks * large) == "OK"
+    scenario()
+  })
+}
+
+fn reads_zeros(machine: Str, blocks: Int) -> Bool {
+  zeros = "\0".repeat(large)
+  List
+    .filled_by(blocks, block => block)
+    .all(block => ask(machine, "client", "READ web {block} {large}") == zeros)
+}
+
+test "a repair doesn't time out while the target is freeing blocks" {
+  set_time_limit(120s)
+
+  // The first batch takes longer than the source waits: a minute if it called, and otherwise five.
+  (caller, verb, blocks) = each(("east", "sent", 17), ("west", "received", 57))
+  with_large_trim(blocks, () => {
+    host("west").set_disk_fault(:slow(25s))
+    expect operate(caller, "SYNC web") == "OK {verb}={blocks} copy=partial"
+    expect reads_zeros("west", blocks)
   })
 }

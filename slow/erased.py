@@ -1,0 +1,65 @@
+#!/usr/bin/env python3
+"""Trims four filled volumes of 2 GiB, and repairs them all at once, with and without a kill.
+
+Run this in an empty folder with 40 GB free, and set PROGRAM and PORT as for test/run.py.
+"""
+import os
+import sys
+import time
+
+sys.path.insert(0, os.path.join(os.path.dirname(__file__), "..", "test"))
+from run import MAX_BLOCK_SIZE, MIB, Connection, create, run
+
+VOLUMES = ["v0", "v1", "v2", "v3"]
+BLOCKS = 4096
+
+
+def all_are_created(east, west):
+    for volume in VOLUMES:
+        create(east, west, volume, BLOCKS, MAX_BLOCK_SIZE)
+
+
+def all_are_filled_and_trimmed(east, west):
+    for volume in VOLUMES:
+        for first in range(0, BLOCKS, 8):
+            east.write(volume, first, os.urandom(4 * MIB))
+        east.operator.expect(f"SYNC {volume}", f"OK sent={BLOCKS} copy=partial")
+    for volume in VOLUMES:
+        east.client.expect(f"TRIM {volume} 0 {BLOCKS * MAX_BLOCK_SIZE}")
+
+
+def begin_syncs(server):
+    operators = [Connection(server.port, "operator") for _ in VOLUMES]
+    for operator, volume in zip(operators, VOLUMES):
+        operator.send(f"SYNC {volume}")
+    return operators
+
+
+def all_cross_at_once(east, west):
+    replies = [operator.reply() for operator in begin_syncs(east)]
+    assert replies == [f"OK sent={BLOCKS} copy=partial"] * len(VOLUMES), replies
+
+
+def all_resume_after_a_kill(east, west):
+    operators = begin_syncs(east)
+    time.sleep(20)
+    east.kill()
+    east.start()
+    replies = [operator.reply() for operator in begin_syncs(east)]
+    assert all(reply.startswith("OK") for reply in replies), replies
+
+
+def standby_reads_zeros(east, west):
+    for volume in VOLUMES:
+        assert all(west.read(volume, first, 4 * MIB) == bytes(4 * MIB) for first in range(0, BLOCKS, 8))
+
+
+run(
+    all_are_created,
+    all_are_filled_and_trimmed,
+    all_cross_at_once,
+    standby_reads_zeros,
+    all_are_filled_and_trimmed,
+    all_resume_after_a_kill,
+    standby_reads_zeros,
+)

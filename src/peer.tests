@@ -811,13 +811,34 @@ test "a restored backup that's named as the winner replaces the later copy in fu
 
 const large = 512 << 10
 
-// Both copies had that many large blocks, which east has trimmed. All but one cross in the first
-// batch. West saves that in steps of eight blocks, and each step syncs twice.
-fn with_large_trim(blocks: Int, scenario: fn()) {
+// Why west has blocks that are free on east.
+type Erasure = trimmed | discarded | new_disk
+
+// A repair has to free that many large blocks on west. All but one cross in the first batch. West
+// saves that in steps of eight blocks, and each step syncs twice.
+fn with_large_erasure(blocks: Int, cause: Erasure, scenario: fn()) {
   with_volume(blocks, large, batch_size: blocks - 1, () => {
-    expect write("east", 0, "x".repeat(blocks * large)) == "OK"
-    expect operate("east", "SYNC web") == "OK sent={blocks} copy=partial"
-    expect trim("east", 0, blocks * large) == "OK"
+    writer = if cause is :discarded { "west" } else { "east" }
+    expect operate(writer, "PROMOTE web") == "OK"
+    expect write(writer, 0, "x".repeat(blocks * large)) == "OK"
+    if cause is not :discarded {
+      expect operate("east", "SYNC web") == "OK sent={blocks} copy=partial"
+    }
+
+    if cause is :new_disk {
+      host("east").kill()
+      host("east").edit_disk(disk => disk = system.FakeDisk.new())
+      host("east").start()
+      expect operate("east", "CREATE web {blocks} {large}") == "OK"
+    }
+
+    if cause is :trimmed {
+      expect trim("east", 0, blocks * large) == "OK"
+    } else {
+      expect operate("west", "DEMOTE web") == "OK"
+      expect operate("west", discard_request("west", "east")) == "OK"
+    }
+
     scenario()
   })
 }
@@ -834,9 +855,56 @@ test "a repair doesn't time out while the target is freeing blocks" {
 
   // The first batch takes longer than the source waits: a minute if it called, and otherwise five.
   (caller, verb, blocks) = each(("east", "sent", 17), ("west", "received", 57))
-  with_large_trim(blocks, () => {
+  with_large_erasure(blocks, :trimmed, () => {
     host("west").set_disk_fault(:slow(25s))
     expect operate(caller, "SYNC web") == "OK {verb}={blocks} copy=partial"
     expect reads_zeros("west", blocks)
+  })
+}
+
+type Cut = uncut | killed | silenced
+
+test "whatever its zeros free, and however a meeting was cut, a SYNC on a slow disk finishes" {
+  set_time_limit(120s)
+  (cause, cut, caller) = (each(Erasure.all), each(Cut.all), each("east", "west"))
+  with_large_erasure(17, cause, () => {
+    host("west").set_disk_fault(:slow(25s))
+    (_, reply) = tasks.all(
+      () => if cut is :uncut { "" } else { operate("east", "SYNC web") },
+      () => {
+        wait(5s)
+        if cut is :silenced { partition([host("east")]) }
+        if cut is not :uncut {
+          host("east").kill()
+          host("east").start()
+        }
+
+        if cut is :silenced { heal_network() }
+        operate(caller, "SYNC web")
+      },
+    )
+
+    verb = if caller == "east" { "sent" } else { "received" }
+    expect reply.starts_with("OK {verb}=") and reads_zeros("west", 17)
+  })
+}
+
+test "a target that stalls between two steps is given up a minute after the last" {
+  set_time_limit(120s)
+  with_large_erasure(25, :trimmed, () => {
+    host("west").set_disk_fault(:slow(10s))
+    began = Clock.monotonic()
+    (waited, _) = tasks.all(
+      () => {
+        expect operate("east", "SYNC web") == "ERR peer_failed"
+        Clock.monotonic() - began
+      },
+      () => {
+        wait(25s)
+        host("west").set_disk_fault(:slow(10m))
+      },
+    )
+
+    expect 80s <= waited < 81s
   })
 }

@@ -48,6 +48,7 @@ A `TRIM` is a write in all of these. Rules 4, 16 and 20 have one limit: if a cal
 - Such a source begins no repair if the last batch or write that it tried to save on that volume was a batch that may have reached the disk. A restart could find it half-repaired.
 - Batches sweep the volume, so busy blocks don't hold up the others. A repair finishes once all that's left fits in one batch.
 - A write that's held for a repair gets `ERR standby` if its turn ends meanwhile. Requests behind it on the same connection wait for it, since replies come in order.
+- A repair is getting on for as long as the target saves a step within each timeout. A step frees up to 32 MiB.
 - A stalled meeting can slow writes until it times out, which takes a minute at the caller, and up to five at the mirror that was called. Nothing is held once the last batch has been read.
 - A `REVERT` that's sent while another runs on that volume waits for it, and so gets `ERR no_fallback` if that one finishes. A `REVERT` goes on if its operator hangs up.
 - A `REVERT` that's cut off lists the blocks that it has put back as missing, and isn't taken up again by itself.
@@ -56,7 +57,7 @@ A `TRIM` is a write in all of these. Rules 4, 16 and 20 have one limit: if a cal
 - A `REVERT` adds a meeting's blocks to `writing` for a source that was behind the fallback too, unless the next repair would be a full one anyway.
 - A batch that's saved in several steps keeps a fallback, even if it's the whole repair.
 - "About twice as long" doesn't cover a repair that mostly erases.
-- A batch that keeps a fallback, and whose zeros erase over 4 MiB, is saved in several steps. So a crash or a refusal can leave part of it, with the rest listed as missing.
+- A batch that keeps a fallback, and whose zeros erase over 4 MiB, is saved in several steps. So a crash or a refusal can leave part of it, with the rest of its zeros listed as missing, even those that were free already.
 - A `TRIM` counts as a write even if it frees nothing, since the other copy may have data there. It then marks a block that's in `changed` already, or the first of its range if there's none.
 - A `TRIM` that's cut off adds nothing to `writing`, since each block that it has freed is in `changed`. It goes on if its client hangs up.
 - A block that was written with zeros isn't free, so a `TRIM` frees it and marks it as changed.

@@ -100,6 +100,10 @@ The source then sends batches, and the target answers each with `OK` once it's o
 
 A batch is read at one moment, and `history` is the source's at that moment. `changed` is what the source wrote since its report or its previous batch, and is added to the plan. The bytes of `blocks`, apart from `zeros`, follow the line directly. The target is untouched until the first batch, so a repair that fits in one never leaves it half-repaired, unless its zeros erase over 32 MiB. Those are saved in several steps.
 
+**Waiting.** A mirror gives up on a peer that's silent for a minute, or for five if it was the one called. A batch's zeros can take longer than that to save, so the target sends the line `WAIT` between their steps, and the source just goes on waiting. It's sent only to a peer that has said it can read it. A caller says so by an id that begins with `waits_`. A server that's the source says so to such a caller, by ending its plan with `waits=true`. Other callers, and older builds, hear nothing until the `OK`.
+
+A batch that has arrived is saved to its end, even if its connection breaks. A new meeting for that volume waits for it, with `WAIT` lines before the plan if its caller reads them, and then goes on from there.
+
 ### Bytes that no write counts
 A repair leaves both copies the same, with one limit: mirrors compare histories and maps, and never bytes. A caller's crash region may hold torn bytes that its history doesn't count. If those cross with no new version, and the server is then restored from a backup from before that, nothing in either report shows it. They meet as `OK same`, or make a partial repair, and that block still differs.
 
@@ -177,7 +181,7 @@ These rules are about the decision and about what a server stores, one step at a
 - That a source moves its agreed version only as far as the target confirms, that a write in the middle of a meeting still crosses, and that `OK same` ends a choice on both copies.
 - That a meeting puts the proved steps together rightly, and that a batch which is saved in several steps has the same effect.
 - That slowing holds no piece for over 2 s, ends with its meeting, loses no write, and spares the writes that a repair outruns.
-- That a repair ends, even with busy clients, or a source whose disk is full or fails to sync.
+- That a repair ends, even with busy clients, zeros that take minutes to save, a cut meeting that's still saving them, or a source whose disk is full or fails to sync.
 - That overlapping meetings never leave both copies half-repaired, even if a batch is still being saved, or has failed to sync, when its copy becomes a source.
 - That a reverted copy's `changed` and `writing` are as described above, and that the next repair after a `REVERT`, finished or cut off, leaves both copies the same. The random stories revert and release too.
 - That a `REVERT` ends, and holds up under crashes, disk faults, and other requests at the same time. What `FALLBACK` answers, that a fallback's room is freed, and what a full disk refuses.

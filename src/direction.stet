@@ -4,6 +4,8 @@
 // whole. So a source first outdates every plan that has it as the target, and sees what became of
 // the batches that it has already let in.
 //
+// It also has a new meeting wait for a batch that has arrived, which would outdate its plan.
+//
 // This is kept in memory, since the store refuses every change once a sync has failed. No meeting
 // outlasts a restart.
 import error
@@ -24,6 +26,10 @@ pub type Direction {
   reverts_running: Int = 0,
   batches_saving: Int = 0,
   releases_saving: Int = 0,
+  // The batches that meetings have read and not finished with. Each of their steps is saved as a
+  // batch of its own.
+  arrivals: Int = 0,
+  steps_ended: Int = 0,
   // Where the copy stood whenever a batch failed, but may still have reached the disk.
   doubts: List<Mark> = [],
 }
@@ -79,6 +85,7 @@ pub shared port Directions = ByVolume {
   end_release,
   admit_batch,
   end_batch,
+  count_arrivals,
 }
 
 pub type ByVolume { directions: Map<Name, Direction> = Map() }
@@ -125,7 +132,13 @@ fn ByVolume.admit_batch(edit self, volume: Name, seen: Int) fails Refusal {
 fn ByVolume.end_batch(edit self, volume: Name, doubt: Mark?) {
   edit direction = @directions.get_or_insert(volume, Direction())
   direction.batches_saving -= 1
+  direction.steps_ended += 1
   if doubt is some(mark) { direction.doubts.push_unique(mark) }
+  work_ended.wake_all()
+}
+
+fn ByVolume.count_arrivals(edit self, volume: Name, added: Int) {
+  @directions.get_or_insert(volume, Direction()).arrivals += added
   work_ended.wake_all()
 }
 
@@ -171,6 +184,25 @@ pub fn begin_release(volume: Name) -> Releasing {
   _ = database.state().mirror(volume)  // No record is kept for a volume that doesn't exist.
   Directions.begin_release(volume)
   Releasing { volume }
+}
+
+// New meetings wait until this is dropped. Its own may have been cut, which nothing here can tell.
+pub unique type Arrival { volume: Name } cleanup Directions.count_arrivals(volume, -1)
+
+pub fn Arrival.new(volume: Name) -> Arrival {
+  Directions.count_arrivals(volume, 1)
+  Arrival { volume }
+}
+
+// Returns once no batch that has arrived is left to save, and calls `on_step` after each step
+// meanwhile.
+pub fn wait_for_arrivals<E>(volume: Name, on_step: fn() fails E) {
+  loop {
+    seen = Directions.get(volume).steps_ended
+    wait_until(volume, direction => direction.arrivals == 0 or direction.steps_ended != seen)
+    if Directions.get(volume).arrivals == 0 { return }
+    on_step()
+  }
 }
 
 // A batch that's being saved. It's left in doubt unless it's settled.

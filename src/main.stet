@@ -3,7 +3,6 @@
 // Keeps one copy of each mirrored volume, in the folder that DATA names. TOKENS lists who may
 // connect, and PEER_TOKEN is what this server shows the other mirror.
 import cli
-import codec
 import net
 import settings
 import system
@@ -13,6 +12,7 @@ import server/saved_state
 import server/saved_state_disk
 import ./access
 import ./direction { Directions }
+import ./meeting
 import ./pace { Paces }
 import ./peer { Peer }
 import ./shape { BatchLimit, max_batch_blocks }
@@ -70,7 +70,7 @@ pub fn main() {
     batch: options.batch,
     peer: options.peer.map(address => Peer(address)),
     // This isn't saved, since a server that starts from a copy of the data is a different one.
-    server_id: codec.hex(Random.bytes(16)),
+    server_id: meeting.new_server_id(),
   }
 
   with saved_state.Store = saved_state_disk.open(database),

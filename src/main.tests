@@ -841,7 +841,8 @@ fn start_sync() {
   expect send("operator", "SYNC web") == ""
   expect receive("called") == "AUTH secret"
   (report, id) = send("called", "OK peer").cut_text(" server=")
-  expect report == send("client", "STATUS web").replace("OK", "MEET web") and id?.size == 32
+  expect report == send("client", "STATUS web").replace("OK", "MEET web")
+    and id?.strip_prefix("waits_")?.size == 32
 }
 
 // Returns what the server sends after that answer.
@@ -1438,5 +1439,43 @@ test "a caller's batch isn't stale because a cut meeting's zeros are still being
     wait(5s)
     expect send("peer", "BATCH history=a:2 changed=- blocks=0-24 zeros=0-24", 1m) == "OK"
     expect status("missing") == "-"
+  })
+}
+
+test "only a caller whose id says that it waits is sent WAIT, and told that it may send it" {
+  set_time_limit(120s)
+  with_server(() => {
+    (id, waits) = each(("", false), (" server=other", false), (" server=waits_1", true))
+    store_large_blocks()
+    expect send("peer", large_meet_request(trimmed_copy) + id)
+      == "OK source=caller copy=partial blocks=0-24"
+    expect send("peer", large_erasure) == if waits { "WAIT\nWAIT\nOK" } else { "OK" }
+    expect send("peer", "BATCH history=a:2 changed=- blocks=24 zeros=24") == "OK"
+
+    expect send("peer", large_meet_request(blank_copy) + id).cut('\n').0
+      == "OK source=server copy=full blocks=0-24" + if waits { " waits=true" } else { "" }
+  })
+}
+
+test "a caller sends WAIT only to a source whose plan says that it may" {
+  set_time_limit(120s)
+  with_calling_server(() => {
+    (suffix, reply) = each(("", "OK"), (" waits=true", "WAIT\nWAIT\nOK"))
+    store_large_blocks()
+    expect sync_and_answer("OK source=server copy=partial blocks=0-24{suffix}") == ""
+    expect send("called", large_erasure) == reply
+  })
+}
+
+test "a batch that has arrived is saved to its end, though its caller has gone" {
+  set_time_limit(120s)
+  with_server(() => {
+    store_large_blocks()
+    expect send("peer", large_meet_request(trimmed_copy) + " server=waits_1").starts_with("OK")
+    set_disk_fault(:slow(2s))
+    expect send("peer", large_erasure, 1s) == ""
+    close("peer")
+    wait(1m)
+    expect status("missing") == "24"
   })
 }

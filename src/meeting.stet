@@ -1,6 +1,10 @@
 // The conversation between two mirrors. The caller presents its report, and the server answers with
 // a plan. Then the source, whichever that is, sends batches, and the target confirms each one.
+//
+// A batch's zeros can take minutes to save, so a side that's still getting on says WAIT to one that
+// has said it can read that.
 import bitset { BitSet }
+import codec
 import error
 import server/listener
 import server/store
@@ -14,6 +18,13 @@ import ./refusal { Refusal }
 import ./report { Report }
 import ./shape { BatchLimit, max_batch_bytes, max_erased_bytes, Name }
 import ./state { change_records, database, Receiver, State }
+
+// A caller says that it reads WAIT in its id, since an older build would refuse another field. A
+// server that's the source says so to such a caller, at the end of its plan.
+const waiting_id_prefix = "waits_"
+const waiting_plan_suffix = " waits=true"
+
+pub fn new_server_id() -> Text { waiting_id_prefix + codec.hex(Random.bytes(16)) }
 
 // This server's copy, as it was when the meeting began.
 type OwnCopy { volume: Name, report: Report, mark: Mark, times_outdated: Int }
@@ -45,6 +56,7 @@ pub fn answer(
   edit connection: listener.Connection,
   volume: Name,
   caller: Report,
+  caller_id: Text?,
   limit: BatchLimit,
 ) {
   claim if succeeds { has_recorded_meeting() }
@@ -54,14 +66,17 @@ pub fn answer(
     caller.history.includes(version) or State.next_batch returned _
   }
 
+  peer_waits = caller_id?.starts_with(waiting_id_prefix) == true
+  direction.wait_for_arrivals(volume, () => ask_to_wait(edit connection, peer_waits))
   own = OwnCopy(volume)
   decision = plan.decide(own.report, caller) catch reason { stop_for_operator(volume, reason) }
 
-  connection.send("OK {plan.line(decision)}\n")
+  suffix = if peer_waits and decision?.source == :server { waiting_plan_suffix } else { "" }
+  connection.send("OK {plan.line(decision)}{suffix}\n")
   Plan { source, blocks, .. } = decision else return conclude(own, own.report.history.latest())
   _ = match source {
     :server => send_batches(edit connection, own, blocks, limit)
-    :caller => receive_batches(edit connection, own, blocks)
+    :caller => receive_batches(edit connection, own, blocks, peer_waits)
   }
 }
 
@@ -90,11 +105,13 @@ pub fn call(
     return :same
   }
 
-  Plan { source, scope, blocks } = plan.parse(reply, own.report.shape) else fail Refusal.malformed
+  peer_waits = reply.ends_with(waiting_plan_suffix)
+  Plan { source, scope, blocks } =
+    plan.parse(reply.trim_suffix(waiting_plan_suffix), own.report.shape) else fail Refusal.malformed
   if not blocks.has_all(own.report.suspect_blocks()) { fail Refusal.malformed }
   match source {
     :caller => :sent(send_batches(edit connection, own, blocks, limit), scope)
-    :server => :received(receive_batches(edit connection, own, blocks), scope)
+    :server => :received(receive_batches(edit connection, own, blocks, peer_waits), scope)
   }
 }
 
@@ -135,7 +152,12 @@ fn send_batches(
 }
 
 // Returns how many blocks crossed.
-fn receive_batches(edit connection: listener.Connection, own: OwnCopy, planned: BitSet) -> Int {
+fn receive_batches(
+  edit connection: listener.Connection,
+  own: OwnCopy,
+  planned: BitSet,
+  peer_waits: Bool,
+) -> Int {
   proved require own.is_covered_by(planned)
 
   shape = own.report.shape
@@ -144,39 +166,60 @@ fn receive_batches(edit connection: listener.Connection, own: OwnCopy, planned: 
     header = read_message(edit connection, "BATCH")
     var next = batch.parse_header(header, shape) else fail Refusal.malformed
     next.bytes = connection.read_exact(next.expected_size(shape))
-    parts = store.read_state(database.state(), state => {
-      state.split_batch(own.volume, next, max_erased_bytes / shape.block_size)
-    })
-
-    receiver = save_part(own, receiver, parts[0])
-    for erasure in parts[1..] { receiver = save_part(own, receiver, erasure) }
-
+    crossed += next.blocks.count()
+    save_batch(own, edit receiver, next, () => ask_to_wait(edit connection, peer_waits))
     connection.send("OK\n")
     connection.flush()
-    crossed += next.blocks.count()
     if receiver.pending.is_empty() { return crossed }
+  }
+}
+
+// A large erasure is saved in several steps, and `on_step` is called between them.
+fn save_batch(own: OwnCopy, edit receiver: Receiver, take arrived: Batch, on_step: fn()) {
+  claim if succeeds { State.take_batch returned _ }
+
+  arrival = direction.Arrival(own.volume)
+  var left = arrived
+  loop {
+    (part, rest) = own.split(left, max_erased_bytes)
+    save_part(own, edit receiver, part, on_step)
+    left = rest else return
+    on_step()
   }
 }
 
 // Setting a block aside takes as much memory as writing one, and far more than only erasing it. So
 // a part that keeps what it erases is split again.
-fn save_part(own: OwnCopy, receiver: Receiver, part: Batch) -> Receiver {
+fn save_part(own: OwnCopy, edit receiver: Receiver, take part: Batch, on_step: fn()) {
   claim if succeeds { State.take_batch returned _ }
 
   if not database.state().would_keep(receiver, part) {
-    return direction.take_batch(receiver, part, own.times_outdated)
+    receiver = direction.take_batch(receiver, part, own.times_outdated)
+    return
   }
 
-  pieces = store.read_state(database.state(), state => {
-    state.split_batch(own.volume, part, max_batch_bytes / own.report.shape.block_size)
-  })
-
-  var next = direction.take_batch(receiver, pieces[0], own.times_outdated)
-  for erasure in pieces[1..] {
-    next = direction.take_batch(next, erasure, own.times_outdated)
+  var left = part
+  loop {
+    (piece, rest) = own.split(left, max_batch_bytes)
+    receiver = direction.take_batch(receiver, piece, own.times_outdated)
+    left = rest else return
+    on_step()
   }
+}
 
-  next
+fn OwnCopy.split(self, arrived: Batch, max_bytes: Size) -> (Batch, Batch?) {
+  max_erased = max_bytes / @report.shape.block_size
+  store.read_state(database.state(), state => state.split_batch(@volume, arrived, max_erased))
+}
+
+// A batch that has arrived is saved even if its connection has broken, and the next reply finds
+// that out.
+fn ask_to_wait(edit connection: listener.Connection, peer_waits: Bool) {
+  if not peer_waits { return }
+  {
+    connection.send("WAIT\n")
+    connection.flush()
+  } catch listener.EndReason(_) {}
 }
 
 fn agree(own: OwnCopy, version: Version) {
@@ -193,7 +236,10 @@ fn conclude(own: OwnCopy, version: Version) {
 // Reads a line that has to begin with the word `expected`, and returns the rest of it. If the
 // other mirror sent a refusal instead, this fails with that.
 pub fn read_message(edit connection: listener.Connection, expected: Str) -> Text {
-  line = connection.read_line(report.max_line_size).into_text() else fail Refusal.malformed
+  var bytes = connection.read_line(report.max_line_size)
+  while bytes == "WAIT" { bytes = connection.read_line(report.max_line_size) }
+
+  line = bytes.into_text() else fail Refusal.malformed
   (word, rest) = line.cut(' ')
   if word == "ERR" { fail Refusal.from_name(rest else "") else Refusal.malformed }
   if word != expected { fail Refusal.malformed }

@@ -4,6 +4,7 @@ import settings
 import tasks
 import server/config
 import server/listener
+import ./direction
 import ./meeting
 import ./refusal { Refusal }
 import ./shape { BatchLimit, Name }
@@ -19,8 +20,8 @@ pub fn Peer.new(address: settings.Peer) -> Peer {
   Peer { address, token }
 }
 
-// A plan goes stale if a batch from another meeting lands first, such as one that a slow disk was
-// still saving when its connection broke. The mirrors then meet again, and go on from there.
+// A plan goes stale if a batch from another meeting lands first, such as one that was still on
+// its way when its connection broke. The mirrors then meet again, and go on from there.
 pub fn Peer.sync(self, volume: Name, limit: BatchLimit, own_id: Str) -> meeting.Outcome {
   for _ in 1..max_meetings {
     return @meet(volume, limit, own_id) catch Refusal(:stale) { continue }
@@ -30,6 +31,7 @@ pub fn Peer.sync(self, volume: Name, limit: BatchLimit, own_id: Str) -> meeting.
 }
 
 fn Peer.meet(self, volume: Name, limit: BatchLimit, own_id: Str) -> meeting.Outcome {
+  direction.wait_for_arrivals(volume, () => {})
   socket = tasks.limit_waits(
     connect_timeout,
     () => net.connect(@address.host, @address.port),

@@ -815,7 +815,7 @@ const large = 512 << 10
 type Erasure = trimmed | discarded | new_disk
 
 // A repair has to free that many large blocks on west. All but one cross in the first batch. West
-// saves that in steps of eight blocks, and each step syncs twice.
+// saves that in steps of eight blocks, and a step syncs up to six times.
 fn with_large_erasure(blocks: Int, cause: Erasure, scenario: fn()) {
   with_volume(blocks, large, batch_size: blocks - 1, () => {
     writer = if cause is :discarded { "west" } else { "east" }
@@ -854,11 +854,12 @@ test "a repair doesn't time out while the target is freeing blocks" {
   set_time_limit(120s)
 
   // The first batch takes longer than the source waits: a minute if it called, and otherwise five.
-  (caller, verb, blocks) = each(("east", "sent", 17), ("west", "received", 57))
+  (caller, verb, blocks, patience) = each(("east", "sent", 25, 1m), ("west", "received", 73, 5m))
   with_large_erasure(blocks, :trimmed, () => {
-    host("west").set_disk_fault(:slow(25s))
+    host("west").set_disk_fault(:slow(8s))
+    began = Clock.monotonic()
     expect operate(caller, "SYNC web") == "OK {verb}={blocks} copy=partial"
-    expect reads_zeros("west", blocks)
+    expect Clock.monotonic() - began > patience and reads_zeros("west", blocks)
   })
 }
 
@@ -867,8 +868,8 @@ type Cut = uncut | killed | silenced
 test "whatever its zeros free, and however a meeting was cut, a SYNC on a slow disk finishes" {
   set_time_limit(120s)
   (cause, cut, caller) = (each(Erasure.all), each(Cut.all), each("east", "west"))
-  with_large_erasure(17, cause, () => {
-    host("west").set_disk_fault(:slow(25s))
+  with_large_erasure(25, cause, () => {
+    host("west").set_disk_fault(:slow(8s))
     (_, reply) = tasks.all(
       () => if cut is :uncut { "" } else { operate("east", "SYNC web") },
       () => {
@@ -885,7 +886,7 @@ test "whatever its zeros free, and however a meeting was cut, a SYNC on a slow d
     )
 
     verb = if caller == "east" { "sent" } else { "received" }
-    expect reply.starts_with("OK {verb}=") and reads_zeros("west", 17)
+    expect reply.starts_with("OK {verb}=") and reads_zeros("west", 25)
   })
 }
 
@@ -893,18 +894,18 @@ test "a target that stalls between two steps is given up a minute after the last
   set_time_limit(120s)
   with_large_erasure(25, :trimmed, () => {
     host("west").set_disk_fault(:slow(10s))
-    began = Clock.monotonic()
-    (waited, _) = tasks.all(
+    (given_up, stalled) = tasks.all(
       () => {
         expect operate("east", "SYNC web") == "ERR peer_failed"
-        Clock.monotonic() - began
+        Clock.monotonic()
       },
       () => {
-        wait(25s)
+        while missing("west") == "-" { wait(500ms) }
         host("west").set_disk_fault(:slow(10m))
+        Clock.monotonic()
       },
     )
 
-    expect 80s <= waited < 81s
+    expect 59s < given_up - stalled < 61s
   })
 }

@@ -136,31 +136,36 @@ pub fn Receiver.new(volume: Name, reported: Mark, planned: BitSet) -> Receiver {
   Receiver { volume, mark: reported, pending: planned }
 }
 
-// Returns batches that together do what `arrived` does, and each erase at most `max_erased` stored
-// blocks. The first lists the others' blocks as changed, so they're missing until they're erased.
-pub fn State.split_batch(self, volume: Name, arrived: Batch, max_erased: Size) -> List<Batch> {
+// Returns a first part that erases at most `max_erased` stored blocks, and any zeros that are left.
+// The part lists those as changed, so they're missing until they're erased. It looks no further
+// than it has to, since finding a stored block reads it.
+pub fn State.split_batch(self, volume: Name, arrived: Batch, max_erased: Size) -> (Batch, Batch?) {
   require max_erased > 0
-  claim result.size > 0
 
-  var parts: List<Batch> = [arrived]
-  if arrived.zeros.count() <= max_erased { return parts }
+  if arrived.zeros.count() <= max_erased { return (arrived, none) }
 
-  erased = arrived.zeros.list().filter(number => @blocks.has((volume, number)))
-  for start in max_erased..erased.size by max_erased {
-    later = BitSet.of(erased[start..].first_items(max_erased))
-    parts[0].changed.add_all(later)
-    parts[0].blocks.remove_all(later)
-    parts[0].zeros.remove_all(later)
-    parts.push(Batch {
-      history: arrived.history,
-      changed: BitSet.new(),
-      blocks: later,
-      zeros: later,
-      bytes: [],
-    })
+  var later = arrived.zeros, erased = 0
+  for number in arrived.zeros.list() {
+    if @blocks.has((volume, number)) { erased += 1 }
+    if erased > max_erased { break }
+    later.remove(number)
   }
 
-  parts
+  if later.is_empty() { return (arrived, none) }
+
+  var part = arrived
+  part.changed.add_all(later)
+  part.blocks.remove_all(later)
+  part.zeros.remove_all(later)
+  rest = Batch {
+    history: arrived.history,
+    changed: BitSet.new(),
+    blocks: later,
+    zeros: later,
+    bytes: [],
+  }
+
+  (part, rest)
 }
 
 // Returns the receiver for the next batch.

@@ -133,21 +133,26 @@ test "a batch's parts do what it does, and each erases little and lists what's l
   target.discard("web", target.latest(), source.latest())
   var link = Link(source, target, BitSet.new().complement(6))
   max_erased = each(1, 2, 6)
-  parts = target.split_batch("web", source.next_batch(link.sender, 6), max_erased)
   numbers = List.filled_by(6, block => Size(block))
-  erasures = numbers.count(block => held[block] and not sent[block])
-  expect parts.size == max(1, erasures.ceil_div(max_erased))
-
-  for part in parts {
+  var left: Batch? = source.next_batch(link.sender, 6), parts = 0
+  while left is some(unsaved) {
+    (part, rest) = target.split_batch("web", unsaved, max_erased)
+    left = rest
+    parts += 1
     expect part.zeros.list().count(block => held[block]) <= max_erased
     link.receiver = target.take_batch(link.receiver, part)
     differing = numbers.filter(block => {
       target.blocks.get(("web", block)) != source.blocks.get(("web", block))
     })
 
-    expect target.report("web").missing.list() == differing
+    // It hasn't looked at the zeros after the first block that still differs.
+    unseen = numbers.filter(block => not sent[block] and block >= (differing.first() else 6))
+    expect target.report("web").missing.list() == unseen
+      and differing.all(block => unseen.has(block))
   }
 
+  erasures = numbers.count(block => held[block] and not sent[block])
+  expect parts == max(1, erasures.ceil_div(max_erased))
   expect target.contents() == source.contents()
 }
 

@@ -111,7 +111,7 @@ fn respond(edit connection: listener.Connection, settings: Settings, role: Role,
     :trim(first, size) => live.serve_trim(edit connection, volume, first, size, settings.batch)
     :meet(caller, caller_id) => {
       if caller_id == settings.server_id { fail Refusal.self_peer }
-      meeting.answer(edit connection, volume, caller, settings.batch)
+      meeting.answer(edit connection, volume, caller, caller_id, settings.batch)
     }
   }
 }

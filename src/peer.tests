@@ -1,5 +1,6 @@
 // These tests run two real servers, east and west, on simulated machines.
 import random
+import sim
 import system
 import server/scenarios { heal_network, host, partition, wait }
 import ./batch
@@ -907,5 +908,68 @@ test "a target that stalls between two steps is given up a minute after the last
     )
 
     expect 59s < given_up - stalled < 61s
+  })
+}
+
+// ## Damaged blocks
+
+// The store gives a block of this size a checksum of its own.
+const page = 8_192
+
+// Letters that the store can't compress, and that are on its disk only as that block.
+fn noise(seed: Int) -> Text {
+  var rng = random.new(seed)
+  List.filled_by(page, _ => u8('0' + rng.below(75))).utf8_lossy()
+}
+
+// Both copies have noise in each of eight blocks.
+fn with_noisy_blocks(scenario: fn()) {
+  sim.allow_panics(100)  // That's how the store ends a read of a damaged row.
+  with_volume(8, page, () => {
+    for block in 0..8 { expect write("east", block, noise(block)) == "OK" }
+    expect operate("east", "SYNC web") == "OK sent=8 copy=partial"
+    scenario()
+  })
+}
+
+// Flips a bit of those bytes in the machine's files, while its server is stopped.
+fn damage(machine: Str, bytes: Str) {
+  wait(2m)  // The store has moved them out of its log by then.
+  host(machine).send_sigterm()
+  flipped = host(machine).edit_disk(disk => {
+    var count = 0
+    for _, edit file in disk.files {
+      at = file.find_bytes(bytes.first_bytes(40)) else continue
+      file[at] ^= 1
+      count += 1
+    }
+
+    count
+  })
+
+  expect flipped == 1
+  host(machine).start()
+}
+
+const damage_line = "volume web's stored data is damaged"
+
+test "a write to a damaged block gets ERR down, and the log names the volume" {
+  with_noisy_blocks(() => {
+    damage("east", noise(3))
+    since = scenarios.checkpoint()
+    expect operate("east", "PROMOTE web") == "OK" and write("east", 3, noise(99)) == "ERR down"
+    expect since.was_logged(damage_line, host("east"))
+    expect operate("east", "STATUS web").starts_with("OK")
+  })
+}
+
+test "a standby that has to replace a damaged block says so, though OK same doesn't look" {
+  with_noisy_blocks(() => {
+    damage("west", noise(3))
+    since = scenarios.checkpoint()
+    expect operate("west", "SYNC web") == "OK same" and write("east", 3, noise(99)) == "OK"
+    (caller, reply) = each(("west", "ERR down"), ("east", "ERR peer_failed"))
+    expect operate(caller, "SYNC web") == reply and since.was_logged(damage_line, host("west"))
+    expect operate("west", "STATUS web").starts_with("OK")
   })
 }

@@ -449,7 +449,7 @@ fn open_meeting(socket: net.ConnId, report: Str) -> listener.Connection {
 }
 
 // Relays a repair from east, and hangs up just after east has had the confirmation of one batch.
-fn cut_sync() {
+fn cut_sync(block_size: Int = 4) {
   (east_report, west_report) = (operate("east", "STATUS web"), operate("west", "STATUS web"))
   host("relay").run_function(() => {
     to_east = tasks.limit_waits(5s, () => net.connect("east", 8090))
@@ -457,7 +457,7 @@ fn cut_sync() {
     var east = open_meeting(to_east.id(), west_report)
     var west = open_meeting(to_west.id(), east_report)
     header = meeting.read_message(edit east, "BATCH")
-    shape = Shape { blocks: 8, block_size: 4 }
+    shape = Shape { blocks: 8, block_size }
     size = batch.parse_header(header, shape)?.expected_size(shape) else panic("no batch")
     west.send(concat(["BATCH {header}\n", east.read_exact(size)]))
     expect west.read_line(99) == "OK"
@@ -971,5 +971,107 @@ test "a standby that has to replace a damaged block says so, though OK same does
     (caller, reply) = each(("west", "ERR down"), ("east", "ERR peer_failed"))
     expect operate(caller, "SYNC web") == reply and since.was_logged(damage_line, host("west"))
     expect operate("west", "STATUS web").starts_with("OK")
+  })
+}
+
+type Access = reading | writing | trimming | sending | receiving | erasing
+
+// Has east do that to blocks 2 to 5, in two pieces or batches, and returns its reply.
+fn access_east(access: Access) -> Text {
+  match access {
+    :reading => ask("east", "client", "READ web 2 {4 * page}").replace(noises(2, 6), "OK")
+    :writing => write("east", 2, noises(12, 16))
+    :trimming => trim("east", 2, 4 * page)
+    :sending | :receiving | :erasing => operate("east", "SYNC web")
+  }
+}
+
+fn noises(first: Int, end: Int) -> Text {
+  List.filled_by(end - first, i => noise(first + i)).join("")
+}
+
+test "whatever a request does to a damaged block, it gets ERR down, and no read gets a wrong byte" {
+  set_time_limit(120s)
+  (access, damaged) = (each(Access.all), each(2, 5, 7))
+  with_noisy_blocks(() => {
+    if access is :receiving | :erasing { expect operate("west", "PROMOTE web") == "OK" }
+
+    if access is :sending { expect write("east", 2, noises(12, 16)) == "OK" }
+    if access is :receiving { expect write("west", 2, noises(12, 16)) == "OK" }
+    if access is :erasing { expect trim("west", 2, 4 * page) == "OK" }
+    damage("east", noise(if access is :sending and damaged < 6 { 10 + damaged } else { damaged }))
+    if access is :writing | :trimming { expect operate("east", "PROMOTE web") == "OK" }
+
+    since = scenarios.checkpoint()
+    reply = access_east(access)
+    expect if damaged < 6 { reply == "ERR down" } else { reply.starts_with("OK") }
+    expect since.was_logged(damage_line, host("east")) == (damaged < 6)
+
+    // The first piece or batch has landed, unless the damage was in it.
+    is_half_repaired = access is :receiving | :erasing and damaged == 5
+    for block in 0..8 {
+      is_reached = 2 <= block < 6 and (damaged == 7 or (damaged == 5 and block < 4))
+      expect ask("east", "client", "READ web {block} {page}") == match access {
+        _ if is_half_repaired => "ERR half_repaired"
+        _ if block == damaged => "ERR down"
+        :sending if 2 <= block < 6 => noise(10 + block)
+        :writing | :receiving if is_reached => noise(10 + block)
+        :trimming | :erasing if is_reached => "\0".repeat(page)
+        else => noise(block)
+      }
+    }
+  })
+}
+
+test "a slow client's long write gets its reply, though its first piece met a damaged block" {
+  with_noisy_blocks(() => {
+    damage("east", noise(0))
+    expect operate("east", "PROMOTE web") == "OK"
+    host("east").run_function(() => {
+      socket = tasks.limit_waits(5s, () => net.connect("127.0.0.1", 8090))
+      var connection = listener.wrap_outgoing(socket.id(), 1m)
+      connection.send("AUTH client{token_ending}\nWRITE web 0 {8 * page}\n")
+      for block in 0..8 {
+        connection.send(noise(10 + block))
+        connection.flush()
+        wait(10s)
+      }
+
+      expect connection.read_line(99) == "OK client" and connection.read_line(99) == "ERR down"
+    })
+  })
+}
+
+test "a damaged block in a fallback refuses a REVERT, and stops neither the repair nor the server" {
+  with_noisy_blocks(() => {
+    base = latest_version("west")
+    expect write("east", 0, noises(10, 16)) == "OK"
+    cut_sync(page)
+    damage("west", noise(0))
+    for request in ["REVERT web {base}", "SYNC web"] {
+      since = scenarios.checkpoint()
+      expect operate("west", request)
+        == if request == "SYNC web" { "OK received=4 copy=partial" } else { "ERR down" }
+
+      // Once the repair has ended, that block's room is to be freed.
+      wait(1s)
+      expect since.was_logged(damage_line, host("west"))
+    }
+
+    wait(1m)
+    expect contents("west", 6 * page) == noises(10, 16)
+  })
+}
+
+test "a damaged copy is recovered from the other, into an empty folder" {
+  with_noisy_blocks(() => {
+    damage("east", noise(3))
+    expect operate("west", "PROMOTE web") == "OK"
+    host("east").kill()
+    host("east").edit_disk(disk => disk = system.FakeDisk.new())
+    host("east").start()
+    expect operate("east", "CREATE web 8 {page}") == "OK"
+    expect operate("east", "SYNC web") == "OK received=8 copy=full"
+    expect contents("east", 8 * page) == noises(0, 8)
   })
 }

@@ -25,6 +25,7 @@
 19. After a `TRIM` is confirmed, its blocks read as zeros until they're written again, and no other block has changed.
 20. A repair that finishes after a `TRIM`, whole or cut off, leaves both copies the same.
 21. A copy that's chosen to lose never overwrites the other.
+22. A request that meets a damaged block gets a reply, and never a wrong byte.
 
 A `TRIM` is a write in all of these. Rules 4, 16 and 20 have one limit: if a caller sends bytes that its history doesn't count, and the server is then restored from an earlier backup, those blocks can stay different.
 
@@ -61,3 +62,5 @@ A `TRIM` is a write in all of these. Rules 4, 16 and 20 have one limit: if a cal
 - A `TRIM` counts as a write even if it frees nothing, since the other copy may have data there. It then marks a block that's in `changed` already, or the first of its range if there's none.
 - A `TRIM` that's cut off adds nothing to `writing`, since each block that it has freed is in `changed`. It goes on if its client hangs up.
 - A block that was written with zeros isn't free, so a `TRIM` frees it and marks it as changed.
+- A `WRITE` that gets `ERR down` gets it once all of its bytes have been sent, as with any other refusal.
+- A `TRIM` reads a little ahead, so damage just past a piece can refuse it.

@@ -131,6 +131,18 @@ West then has the bytes that it had at `a:7`, and lacks whatever east wrote late
 
 **Time.** A repair that's saved in one step keeps nothing. A longer one writes the blocks that it replaces as well, and takes up to about twice as long. The exception is one that mostly erases written blocks, as from a new disk. That used to write almost nothing, so it takes three to five times as long, or about as long as sending those blocks would.
 
+## Damaged blocks
+A server finds that a block is damaged on its disk only when it reads, replaces or frees it. The request then gets `ERR down` and never a wrong byte, and the log says `volume NAME's stored data is damaged`. If the damage is at the other mirror, `SYNC` gets `ERR peer_failed`, and that mirror's log has the line. A long request may have saved its earlier pieces.
+
+- **Nothing mends it,** not even writing it again. Small blocks that are stored beside it are lost with it.
+- **It can stop that volume's repairs,** on either copy, and leave the standby half-repaired. In time it can stop all of that server's writes, and keep freed room from coming back, since the store can't merge a damaged file.
+- **`OK same` doesn't look for it.** To check a copy, `READ` all of it.
+
+**To recover from the other copy,** replace the damaged server's whole data folder:
+1. For each of its volumes, `DEMOTE` it there and `SYNC`, so that the other mirror has every write, and `PROMOTE` it on the other if it's needed.
+2. If the damage stops a `SYNC` from the damaged copy, `REVERT` the other if it's half-repaired, and `PROMOTE` it. Then `READ` every block that you can from the damaged copy, and `WRITE` it to the other. The rest keep the other's older bytes.
+3. Once the other mirror has a whole copy of every volume, stop the damaged server, move its data folder aside, and start it. `CREATE` each volume again and `SYNC` it, which is a full copy.
+
 ## Busy clients
 When a repair isn't gaining on the writes, the source slows that volume's writes. They may add one block to what the repair has left for every two that it sends, and a burst may add two batches more. Writes that stay within that aren't held. A piece of a write that doesn't waits until the repair has made room or the meeting has ended, but never for more than 1.5 s. It then goes ahead, and is refused only if its turn has ended meanwhile. Reads, operators' requests and other volumes aren't held. A `TRIM` is held in the same way, by the blocks that it adds to `changed` and not by its range.
 
@@ -189,6 +201,7 @@ These rules are about the decision and about what a server stores, one step at a
 - That a repair after a `TRIM`, whole or cut off, leaves both copies the same, even if a `REVERT` came between. That trims which free nothing share one spare block, what a `TRIM` costs, that its room comes back, and that it works on a full disk, which was only simulated.
 - That reports, plans and batches read back from their text.
 - That confirmed writes, trims and batches survive crashes, power cuts and disk faults, and that repairs resume. One and two servers are run under simulated faults.
+- That a request which meets a damaged block gets `ERR down` and no wrong byte, and the last step of recovering from one.
 - The protocol, signing in, the other commands' roles, and that each command calls the right function.
 - The largest sizes, by the scripts in test/ and slow/. On four cores, a full 4 GiB volume crossed to a blank copy in 47 to 73 s, with each server under 200 MB. Measured by hand, crossing over a filled copy took 144 s and 240 MB, where it took 85 s and 190 MB with no fallback. Reverting 3.8 GiB of that took 111 s and 275 MB. Trimming a full 4 GiB volume took 46 s and 180 MB, and the repair after it 91 s and 210 MB.
 

@@ -10,14 +10,13 @@
 // outlasts a restart.
 import error
 import tasks
-import server/rules
 import server/store
 import ./batch { Batch }
 import ./history { Version }
 import ./mirror { Mark }
 import ./refusal { Refusal }
 import ./shape { Name }
-import ./state { change_records, database, Receiver }
+import ./state { make_change, change_records, database, Receiver }
 
 // One copy's part in repairs since the server started.
 pub type Direction {
@@ -232,8 +231,8 @@ pub fn take_batch(receiver: Receiver, arrived: Batch, seen: Int) -> Receiver {
 
 fn save_batch(receiver: Receiver, arrived: Batch) -> Receiver {
   if store.read_state(database.state(), state => state.must_ask_for_room(receiver, arrived)) {
-    database.change(rules.no_caller(), (state, _) => state.ask_for_room(receiver.volume))
+    make_change((state, _) => state.ask_for_room(receiver.volume))
   }
 
-  database.change(rules.no_caller(), (state, _) => state.take_batch(receiver, arrived))
+  make_change((state, _) => state.take_batch(receiver, arrived))
 }

@@ -310,6 +310,9 @@ fn State.end_fallback(edit self, volume: Name) {
 
 pub fn State.has_leftovers(self) -> Bool { @leftovers.size() > 0 }
 
+// The volume whose blocks `free_leftovers` would remove.
+pub fn State.next_to_free(self) -> Name? { @leftovers.all().limit(1).keys().first()?.0 }
+
 // Removes up to a batch of the blocks that ended fallbacks left.
 pub fn State.free_leftovers(edit self, limit: BatchLimit) {
   claim if succeeds and (old self).is_valid() { @is_valid() and fallbacks_are_kept(old self, self) }

@@ -1,11 +1,10 @@
 // A client's reads, writes and trims.
 import server/listener
-import server/rules
 import server/store
 import ./pace
 import ./refusal { Refusal }
 import ./shape { BatchLimit, max_batch_bytes, Name, Region }
-import ./state { change_records, database }
+import ./state { make_change, change_records, database }
 
 pub fn serve_read(edit connection: listener.Connection, volume: Name, first: Size, size: Size) {
   if size > max_batch_bytes { fail Refusal.too_large }
@@ -34,15 +33,14 @@ pub fn serve_write(
       piece = connection.read_exact(min(unread, piece_size))
       unread -= piece.size
       wait_for_repairs(edit connection, volume, [shape.region(at, piece.size)])
-      database.change(
-        rules.no_caller(),
-        (state, _) => state.write_piece(volume, turn, region, at, piece),
-      )
+      make_change((state, _) => state.write_piece(volume, turn, region, at, piece))
     }
-  } catch Refusal(reason) {
-    // The rest of the bytes mustn't be read as commands.
+  } catch e {
+    if e is listener.EndReason(_) { fail e }
+
+    // The rest of the bytes mustn't be read as commands, and closing on them could lose the reply.
     while unread > 0 { unread -= connection.read_some(min(unread, 1 << 16)).size }
-    fail reason
+    fail e
   }
 
   connection.send("OK\n")

@@ -924,7 +924,6 @@ fn noise(seed: Int) -> Text {
 
 // Both copies have noise in each of eight blocks.
 fn with_noisy_blocks(scenario: fn()) {
-  sim.allow_panics(100)  // That's how the store ends a read of a damaged row.
   with_volume(8, page, () => {
     for block in 0..8 { expect write("east", block, noise(block)) == "OK" }
     expect operate("east", "SYNC web") == "OK sent=8 copy=partial"
@@ -948,6 +947,7 @@ fn damage(machine: Str, bytes: Str) {
   })
 
   expect flipped == 1
+  sim.allow_panics(20)  // That's how the store ends a read of a damaged row.
   host(machine).start()
 }
 
@@ -1007,10 +1007,12 @@ test "whatever a request does to a damaged block, it gets ERR down, and no read 
     expect if damaged < 6 { reply == "ERR down" } else { reply.starts_with("OK") }
     expect since.was_logged(damage_line, host("east")) == (damaged < 6)
 
-    // The first piece or batch has landed, unless the damage was in it.
+    // The first piece or batch has landed, unless the damage was in it. A trim reads a little
+    // ahead.
+    has_first = damaged == 5 and access is not :trimming
     is_half_repaired = access is :receiving | :erasing and damaged == 5
     for block in 0..8 {
-      is_reached = 2 <= block < 6 and (damaged == 7 or (damaged == 5 and block < 4))
+      is_reached = 2 <= block < 6 and (damaged == 7 or (has_first and block < 4))
       expect ask("east", "client", "READ web {block} {page}") == match access {
         _ if is_half_repaired => "ERR half_repaired"
         _ if block == damaged => "ERR down"
@@ -1066,7 +1068,7 @@ test "a damaged block in a fallback refuses a REVERT, and stops neither the repa
 test "a damaged copy is recovered from the other, into an empty folder" {
   with_noisy_blocks(() => {
     damage("east", noise(3))
-    expect operate("west", "PROMOTE web") == "OK"
+    expect contents("east", 8 * page) == "ERR down" and operate("west", "PROMOTE web") == "OK"
     host("east").kill()
     host("east").edit_disk(disk => disk = system.FakeDisk.new())
     host("east").start()

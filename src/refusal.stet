@@ -18,4 +18,4 @@ pub type Refusal =
   | no_peer  // The server was started without --peer.
   | self_peer  // The call to the other mirror came back to the server that made it.
   | peer_failed  // The call to the other mirror failed, perhaps partway. The log says why.
-  | down  // The server is overloaded or its disk failed. A change may still have been saved.
+  | down  // The server is overloaded, or its disk failed or is damaged. A change may be saved.

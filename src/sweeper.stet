@@ -1,7 +1,8 @@
 // Frees the room of fallbacks that have ended, in the background. It goes on after a restart.
+import error
 import tasks
 import ./shape { BatchLimit }
-import ./state { change_records, database }
+import ./state { change_records, database, log_if_damaged }
 
 const retry_delay = 10s
 
@@ -16,8 +17,11 @@ pub fn run(limit: BatchLimit) {
 }
 
 fn take_step(limit: BatchLimit) {
-  if database.state().has_leftovers() {
-    change_records((state, _) => state.free_leftovers(limit))
+  if database.state().next_to_free() is some(volume) {
+    change_records((state, _) => state.free_leftovers(limit)) catch error.Error(failure) {
+      log_if_damaged(volume, failure)
+      fail failure
+    }
   } else {
     news = database.watch(state => state.has_leftovers())
     _ = news.key.wait_until(forever, () => news.is_due())

@@ -3,7 +3,6 @@ import error
 import net
 import server/config
 import server/listener
-import server/rules
 import server/saved_state
 import server/store
 import ./access { Role }
@@ -17,7 +16,7 @@ import ./refusal { Refusal }
 import ./report
 import ./request { Request }
 import ./shape { BatchLimit, Name }
-import ./state { change_records, database, State }
+import ./state { make_change, change_records, database, log_if_damaged, State }
 
 pub data Settings { tokens: config.Tokens, batch: BatchLimit, peer: Peer?, server_id: Text }
 
@@ -46,6 +45,7 @@ pub fn handle_connection(edit connection: listener.Connection, settings: Setting
         listener.EndReason(reason) => fail reason
         error.Error(failure) => {
           Log.line("can't use the store: {failure}")
+          if request.parse(line) is some(failed) { log_if_damaged(failed.volume, failure) }
           return connection.send("ERR down\n")
         }
       }
@@ -63,6 +63,9 @@ fn respond(edit connection: listener.Connection, settings: Settings, role: Role,
   claim before State.release { role is :operator }
   claim before Mirror.count_write { role is :client }
   claim before Mirror.take_batch { role is not :client }
+
+  // A damaged row can't stop a request's task, and leave it with no reply.
+  claim never uses saved_state.Database.change except [make_change]
 
   // A server never meets a caller that has its own id.
   claim before meeting.answer {
@@ -136,7 +139,7 @@ fn revert(volume: Name, version: Version, limit: BatchLimit) {
   reverting = direction.begin_revert(volume, version)
   var is_first = true
   loop {
-    is_done = database.change(rules.no_caller(), (state, tx) => {
+    is_done = make_change((state, tx) => {
       if is_first {
         tx.log_after_commit("an operator chose to revert volume {volume} to version {version}")
       }

@@ -3,7 +3,6 @@
 
 Run this in an empty folder with 10 GB free, and set PROGRAM and PORT as for test/run.py.
 """
-import contextlib
 import os
 import random
 import sys
@@ -22,21 +21,12 @@ def piece(first):
     return random.Random(first).randbytes(4 * MIB)
 
 
-def folder_size(server):
-    total = 0
-    for folder, _, names in os.walk(server.name):
-        for name in names:
-            with contextlib.suppress(FileNotFoundError):  # The store may have just merged it.
-                total += os.path.getsize(os.path.join(folder, name))
-    return total
-
-
 def both_are_filled(east, west):
     create(east, west, "vm", BLOCKS, SIZE)
     for first in FIRSTS:
         east.write("vm", first, piece(first))
     east.operator.expect("SYNC vm", f"OK sent={BLOCKS} copy=partial")
-    filled_sizes.update({server: folder_size(server) for server in (east, west)})
+    filled_sizes.update({server: server.folder_size() for server in (east, west)})
 
 
 def trim_is_killed_while_another_volume_is_served(east, west):
@@ -71,7 +61,7 @@ def second_trim_frees_the_rest(east, west):
 
 def room_comes_back(east, west):
     deadline = time.monotonic() + 280
-    while any(2 * folder_size(server) >= size for server, size in filled_sizes.items()):
+    while any(2 * server.folder_size() >= size for server, size in filled_sizes.items()):
         assert time.monotonic() < deadline
         time.sleep(1)
 

@@ -1077,3 +1077,33 @@ test "a damaged copy is recovered from the other, into an empty folder" {
     expect contents("east", 8 * page) == noises(0, 8)
   })
 }
+
+// ## Room
+
+// The size of the machine's files in MiB, apart from the room that its store holds back.
+fn mib_used(machine: Str) -> Int {
+  host(machine).edit_disk(disk => {
+    var bytes = 0
+    for path, file in disk.files {
+      if not path.ends_with("room") { bytes += file.size }
+    }
+
+    bytes >> 20
+  })
+}
+
+// Writes large blocks that the store can't compress, two to a MiB.
+fn write_large(machine: Str, first: Int, blocks: Int) {
+  expect write(machine, first, noises(first, first + large / page).repeat(blocks)) == "OK"
+}
+
+test "a trim's room comes back with no restart and no further write" {
+  set_time_limit(120s)
+  with_volume(80, large, () => {
+    write_large("east", 0, 80)
+    wait(2m)
+    expect mib_used("east") == 40 and trim("east", 0, 16 * large) == "OK"
+    wait(2m)
+    expect mib_used("east") == 32 and operate("east", "STATUS web").contains("active=true")
+  })
+}

@@ -1,5 +1,6 @@
 #!/usr/bin/env python3
 """Runs two built servers on real sockets and a real disk. The test runner sets PROGRAM and PORT."""
+import contextlib
 import os
 import random
 import socket
@@ -66,6 +67,14 @@ class Server:
     def read(self, volume, first, size):
         self.client.expect(f"READ {volume} {first} {size}", f"OK {size}")
         return self.client.stream.read(size + 1)[:-1]
+
+    def folder_size(self):
+        total = 0
+        for folder, _, names in os.walk(self.name):
+            for name in names:
+                with contextlib.suppress(FileNotFoundError):  # The store may have just merged it.
+                    total += os.path.getsize(os.path.join(folder, name))
+        return total
 
     def status(self, volume):
         self.client.send(f"STATUS {volume}")

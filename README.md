@@ -69,7 +69,9 @@ A request is a line of words, and the first is `AUTH token`. The reply is `OK â€
 A `TRIM` removes the blocks that are stored in its range, and passes over those that are free already. Only the ones that it frees join `changed`. They cross as `zeros`, and are freed on the other copy too. It's saved in pieces of up to a batch of stored blocks, so a crash or a refusal can leave part of it. Send it again to finish.
 
 - **It counts as a write even if it frees nothing,** since the other copy may have data there. So it can cause a conflict. Between two repairs, all such trims together add at most one spare block to `changed`, and during one, at most one for each batch.
-- **It works on a full disk,** where a `WRITE` gets `ERR down`, by using the room that the store holds back. If that's gone too, it gets `ERR down`. The store gives the freed room back in the background, usually within a minute or two. The other copy's comes back only once its repair has ended, since a fallback keeps those blocks until then.
+- **It works on a full disk,** where a `WRITE` gets `ERR down`, by using the room that the store holds back. If that's gone too, it gets `ERR down`.
+- **The room comes back by itself,** while requests are served. Every 30 s, if 8 MiB or more has been freed, the server has its store rewrite the files that held it. That took 2 s in a folder of 1 GiB. It can mean rewriting every file, so the server then waits four times as long as it took before the next. The other copy's room comes back only once its repair has ended, since a fallback keeps those blocks until then.
+- **What stays in use** is under 8 MiB of freed blocks for the whole server, a mark of about 40 bytes for each block that was trimmed, and the room that the store holds back, which is up to 350 MB. Old bytes that a write replaced aren't counted as freed, and the store drops those as it merges its files.
 - **Time.** Freeing a stored block takes about as long as writing it did, which is 11 s for 1 GiB of 4 KiB blocks. Blocks of a few bytes take nearly three times as long to free as to write.
 
 ## How mirrors meet
@@ -127,7 +129,7 @@ West then has the bytes that it had at `a:7`, and lacks whatever east wrote late
 - **If a `REVERT` is cut off,** the copy is either reverted, or still half-repaired with the same fallback and perhaps a lower N. Send it again, or `SYNC` instead.
 - **There's no fallback** for a repair that a build from before this feature began, and such a build can't open the data while it holds one. A build from before `TRIM` can't while it holds one of a copy that had trimmed blocks.
 
-**Room.** A fallback takes the room of the written blocks that were replaced, and a batch is refused if there's none to keep them. Once it ends, the store gives that room back in the background, usually within a minute or two. `RELEASE` works on a full disk. A small `REVERT` does too, but for a large one **have 1.5 times N blocks free,** besides the room that the store holds back. With less it may stop with `ERR down`, and goes on from there when it's sent again.
+**Room.** A fallback takes the room of the written blocks that were replaced, and a batch is refused if there's none to keep them. Once it ends, that room comes back as a `TRIM`'s does. `RELEASE` works on a full disk. A small `REVERT` does too, but for a large one **have 1.5 times N blocks free,** besides the room that the store holds back. With less it may stop with `ERR down`, and goes on from there when it's sent again.
 
 **Time.** A repair that's saved in one step keeps nothing. A longer one writes the blocks that it replaces as well, and takes up to about twice as long. The exception is one that mostly erases written blocks, as from a new disk. That used to write almost nothing, so it takes three to five times as long, or about as long as sending those blocks would.
 
@@ -215,6 +217,6 @@ These rules are about the decision and about what a server stores, one step at a
 | store_rules | What every change to those tables is proved to follow |
 | request, access, talk, live | A connection, and its commands |
 | meeting, peer | The conversation between mirrors |
-| direction | What keeps two repairs from going opposite ways, and a repair or a `RELEASE` from going against a `REVERT` |
-| sweeper | What frees the room of fallbacks that have ended |
+| direction | What keeps two repairs from going opposite ways, and a repair or a `RELEASE` from going against a `REVERT`. It also has a new meeting wait for a batch that's being saved |
+| sweeper | What removes the fallbacks that have ended, and gives back the room of freed blocks |
 | pace | What slows writes and trims for a repair |

@@ -229,8 +229,9 @@ pub fn State.revert_step(edit self, volume: Name, version: Version, limit: Batch
 fn State.put_back(edit self, volume: Name, fallback: Fallback, limit: BatchLimit) -> BitSet {
   claim @has_put_back(old self, volume, fallback, result)
 
+  shape = fallback.mirror.shape
   var restored = BitSet.new(), from = 0
-  var room: Int = limit, room_for_bytes: Int = fallback.mirror.shape.batch_blocks(limit)
+  var room: Int = limit, room_for_bytes: Int = shape.batch_blocks(limit)
   while fallback.replaced.first_from(from) is some(number) {
     invariant from >= 0 and every done: Int {
       if restored.has(done) { done < from }
@@ -256,6 +257,7 @@ fn State.put_back(edit self, volume: Name, fallback: Fallback, limit: BatchLimit
     from = number + 1
   }
 
+  @count_freed(volume, shape, shape.batch_blocks(limit) - room_for_bytes)
   restored
 }
 
@@ -318,7 +320,8 @@ pub fn State.free_leftovers(edit self, limit: BatchLimit) {
   claim if succeeds and (old self).is_valid() { @is_valid() and fallbacks_are_kept(old self, self) }
 
   [((volume, id), Leftovers { from })] = @leftovers.all().limit(1).to_list() else return
-  most = @mirror(volume).shape.batch_blocks(limit)
+  shape = @mirror(volume).shape
+  most = shape.batch_blocks(limit)
   keys = @kept.all().under((volume, id)).from((volume, id, from)).limit(most).keys()
   for (_, _, number) in keys {
     invariant every key: KeptKey {
@@ -329,6 +332,7 @@ pub fn State.free_leftovers(edit self, limit: BatchLimit) {
     @kept.remove((volume, id, number))
   }
 
+  @count_freed(volume, shape, keys.size)
   if keys.size == most and keys.last() is some((_, _, last)) {
     @leftovers.put((volume, id), Leftovers { from: last + 1 })
   } else {

@@ -184,13 +184,16 @@ pub fn State.take_batch(edit self, receiver: Receiver, arrived: Batch) -> Receiv
   volume = receiver.volume
   var mirror = @mirror(volume)
   mirror.take_batch(arrived, receiver.mark, receiver.pending)
+  kept_before = @kept.size()
   if mirror.is_whole() {
     @end_fallback(volume)
   } else {
     @keep_fallback(volume, arrived, receiver.pending)
   }
 
-  @save_repair_blocks(volume, mirror.shape, arrived)
+  // A block that's set aside takes its room until the fallback has ended.
+  erased = @save_repair_blocks(volume, mirror.shape, arrived)
+  @count_freed(volume, mirror.shape, erased - (@kept.size() - kept_before))
   @mirrors.put(volume, mirror)
 
   // The plan had these regions, so now they're repaired or listed as missing.
@@ -199,7 +202,8 @@ pub fn State.take_batch(edit self, receiver: Receiver, arrived: Batch) -> Receiv
   Receiver { volume, mark: mirror.mark(), pending: mirror.missing }
 }
 
-fn State.save_repair_blocks(edit self, volume: Name, shape: Shape, arrived: Batch) {
+// Returns how many stored blocks it erased.
+fn State.save_repair_blocks(edit self, volume: Name, shape: Shape, arrived: Batch) -> Int {
   claim every key: BlockKey {
     if key.0 == volume and arrived.blocks.has(key.1) {
       arrived.gives(key.1, @blocks.row(key), shape.block_size) and @stamps.row(key) is none
@@ -208,7 +212,7 @@ fn State.save_repair_blocks(edit self, volume: Name, shape: Shape, arrived: Batc
     }
   }
 
-  var start = 0, from = 0
+  var start = 0, from = 0, erased = 0
   while arrived.blocks.first_from(from) is some(number) {
     invariant from >= 0
     invariant start == arrived.offset(from, shape.block_size)
@@ -224,12 +228,16 @@ fn State.save_repair_blocks(edit self, volume: Name, shape: Shape, arrived: Batc
     from = number + 1
     @stamps.remove((volume, number))
     if arrived.zeros.has(number) {
+      stored = @blocks.size()
       @blocks.remove((volume, number))
+      erased += stored - @blocks.size()
     } else {
       @blocks.put((volume, number), Block { bytes: arrived.bytes[start..start + shape.block_size] })
       start += shape.block_size
     }
   }
+
+  erased
 }
 
 // ## Both ends together

@@ -47,6 +47,9 @@ pub type State {
   kept: store.Table<KeptKey, Kept, store.OnDisk> = store.Table(),
   // The fallbacks, by volume and id, that have ended and may still have rows in `kept`.
   leftovers: store.Table<(Name, Int), Leftovers> = store.Table(),
+  // The room of the blocks that each volume has removed since the server started. It isn't saved,
+  // since the store gives back all such room soon after a start.
+  freed: store.Table<Name, Int, store.Unsaved> = store.Table(),
 }
 
 pub State is store.Tables
@@ -308,7 +311,8 @@ pub fn State.trim_piece(
 
   piece = @plan_trim(volume, left, limit)
   @update(volume, mirror => mirror.count_write(turn))
-  _ = @blocks.remove_range(:between((volume, left.first), (volume, piece.end)))
+  removed = @blocks.remove_range(:between((volume, left.first), (volume, piece.end)))
+  @count_freed(volume, @mirror(volume).shape, removed.size)
   stamp = Stamp { write: @mirror(volume).history.latest().write }
   for done, number in piece.marked {
     invariant every key: BlockKey {
@@ -378,6 +382,18 @@ fn State.spare_block(self, volume: Name, region: Region) -> Int {
   in_map = @stamps.all_by(it => it.by_write).under(volume).from((volume, since + 1))
   in_map.reversed().limit(1).keys().first()?.1 else region.first
 }
+
+// ## Room that has been freed
+
+// At most this much is stored with a block, besides its bytes.
+const row_overhead = 100
+
+fn State.count_freed(edit self, volume: Name, shape: Shape, blocks: Int) {
+  if blocks <= 0 { return }
+  @freed.put(volume, (@freed.get(volume) else 0) + blocks * (shape.block_size + row_overhead))
+}
+
+pub fn State.freed_bytes(self) -> Int { @freed.all().values().sum() }
 
 // ## Reports
 

@@ -21,6 +21,7 @@ def all_are_created(east, west):
 
 def all_are_filled_and_trimmed(east, west):
     for volume in VOLUMES:
+        east.connect()
         for first in range(0, BLOCKS, 8):
             east.write(volume, first, os.urandom(4 * MIB))
         east.operator.expect(f"SYNC {volume}", f"OK sent={BLOCKS} copy=partial")
@@ -50,6 +51,7 @@ def all_resume_after_a_kill(east, west):
 
 
 def standby_reads_zeros(east, west):
+    west.connect()  # A server closes a connection that's idle for five minutes.
     for volume in VOLUMES:
         assert all(west.read(volume, first, 4 * MIB) == bytes(4 * MIB) for first in range(0, BLOCKS, 8))
 

@@ -54,6 +54,9 @@ class Server:
             stdout=subprocess.PIPE,
         )
         assert self.process.stdout.readline().startswith(b"listening")
+        self.connect()
+
+    def connect(self):
         self.operator = Connection(self.port, "operator")
         self.client = Connection(self.port, "client")
 

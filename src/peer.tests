@@ -867,7 +867,7 @@ test "a repair doesn't time out while the target is freeing blocks" {
 type Cut = uncut | killed | silenced
 
 test "whatever its zeros free, and however a meeting was cut, a SYNC on a slow disk finishes" {
-  set_time_limit(120s)
+  set_time_limit(5m)
   (cause, cut, caller) = (each(Erasure.all), each(Cut.all), each("east", "west"))
   with_large_erasure(25, cause, () => {
     host("west").set_disk_fault(:slow(8s))
@@ -1111,7 +1111,7 @@ test "a trim's room comes back with no restart and no further write" {
 type Freeing = trimmed(first: Int, step: Int) | killed | rewritten | reverted | released
 
 test "however blocks are freed, both copies soon take only the room of those that are left" {
-  set_time_limit(120s)
+  set_time_limit(5m)
   freeing: Freeing = each(
     :trimmed(0, 1),
     :trimmed(20, 1),

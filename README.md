@@ -92,7 +92,7 @@ A report is malformed if its history goes past `agreed` and it lists no block, o
 
 A caller may end the line with `server=` and an id. A mirror sends one that it makes at random each time it starts. If its own comes back, by whatever address or relay, the `MEET` and the `SYNC` get `ERR self_peer`, and nothing changes. A build from before this field can't read it, so until both mirrors are upgraded, send `SYNC` to the older one.
 
-The server answers `OK same`, an `ERR`, or a plan. The source is the copy that's whole, isn't chosen to lose, and has a history that includes the other's latest version or the winner that the other names. So it may be behind. If there's none, the meeting is refused and nothing changes. The copy is partial, of the blocks that either report lists, if each history includes the other's agreed version. Otherwise it's full, as for a new disk or an old backup.
+The server answers `OK same`, an `ERR`, or a plan. The source is the copy that's whole, isn't chosen to lose, and has a history that includes the other's latest version or the winner that the other names. So it may be behind. If there's none, the meeting is refused and nothing changes. An older build may still make its own chosen copy the source, so upgrade that mirror before you send it a `DISCARD`. The copy is partial, of the blocks that either report lists, if each history includes the other's agreed version. Otherwise it's full, as for a new disk or an old backup.
 
     OK source=caller copy=partial blocks=1,3,6-7
 
@@ -160,7 +160,7 @@ These rules are about the decision and about what a server stores, one step at a
 - **No loss without a choice.** No plan overwrites a copy whose latest write the source lacks, unless that copy alone was chosen to lose, and the source's history includes the winner that was named.
 - **A chosen copy is never the source.** No plan that this server makes has one as its source. No batch is read from one, and a meeting that began while this copy was chosen doesn't make it the source, whatever plan the peer answers with.
 - **No history loses its latest write,** except to a history that includes that winner, or by going back to its fallback. This is also checked after every change to the store.
-- **A choice is used once.** It names the copy's current version, can't stand while the copy is active, outlasts a refused batch, and ends with the first batch that lands. Otherwise only a `KEEP`, a `PROMOTE`, a `REVERT` or a meeting that ends at that very version drops it.
+- **A choice is used once.** It names the copy's current version, can't stand while the copy is active, outlasts a refused batch, and ends with the first batch that lands. Recording how far the other copy has got doesn't end it, and nor does finishing a meeting at an earlier version.
 - **No needless stop.** If a whole copy that isn't chosen can replace a standby of its size without a loss, or as its winner, the decision doesn't stop for an operator.
 - **The right blocks.** A partial plan has exactly the blocks that the two reports list, and a full one has them all. Neither side begins a repair that leaves out a block of its own report.
 - **`OK same`** is decided exactly when the copies are of one size, each has the other's latest write, and neither lists a crash region or a missing block.
@@ -205,7 +205,7 @@ These rules are about the decision and about what a server stores, one step at a
 - That confirmed writes, trims and batches survive crashes, power cuts and disk faults, and that repairs resume. One and two servers are run under simulated faults.
 - That a request which meets a damaged block gets `ERR down` and no wrong byte, and the last step of recovering from one.
 - The protocol, signing in, the other commands' roles, and that each command calls the right function.
-- The largest sizes, by the scripts in test/ and slow/. On four cores, a full 4 GiB volume crossed to a blank copy in 47 to 73 s, with each server under 200 MB. Measured by hand, crossing over a filled copy took 144 s and 240 MB, where it took 85 s and 190 MB with no fallback. Reverting 3.8 GiB of that took 111 s and 275 MB. Trimming a full 4 GiB volume took 46 s and 180 MB, and the repair after it 91 s and 210 MB.
+- The largest sizes, by the scripts in test/ and slow/. On four cores, a full 4 GiB volume crossed to a blank copy in 47 to 73 s, with each server under 200 MB. Measured by hand, crossing over a filled copy took 144 s and 240 MB, where it took 85 s and 190 MB with no fallback. Reverting 3.8 GiB of that took 111 s and 275 MB. Trimming a full 4 GiB volume took 46 s and 180 MB, and the repair after it 91 s and 210 MB. Four trimmed volumes of 2 GiB crossed at once in 140 s.
 
 ## The code
 | In src/ | Job |

@@ -70,7 +70,7 @@ A `TRIM` removes the blocks that are stored in its range, and passes over those 
 
 - **It counts as a write even if it frees nothing,** since the other copy may have data there. So it can cause a conflict. Between two repairs, all such trims together add at most one spare block to `changed`, and during one, at most one for each batch.
 - **It works on a full disk,** where a `WRITE` gets `ERR down`, by using the room that the store holds back. If that's gone too, it gets `ERR down`.
-- **The room comes back by itself,** while requests are served. Every 30 s, if 8 MiB or more has been freed, the server has its store rewrite the files that held it. That took 2 s in a folder of 1 GiB. It can mean rewriting every file, so the server then waits four times as long as it took before the next. The other copy's room comes back only once its repair has ended, since a fallback keeps those blocks until then.
+- **The room comes back by itself,** while requests are served. Every 30 s, if 8 MiB or more has been freed, the server has its store rewrite the files that held it. That took 2 s in a folder of 1 GiB. It can mean rewriting every file, so the server then waits four times as long as it took before the next. After heavy writes all over 3 GiB, that was nearly seven minutes. The other copy's room comes back only once its repair has ended, since a fallback keeps those blocks until then.
 - **What stays in use** is under 8 MiB of freed blocks for the whole server, a mark of about 40 bytes for each block that was trimmed, and the room that the store holds back, which is up to 350 MB. Old bytes that a write replaced aren't counted as freed, and the store drops those as it merges its files.
 - **Time.** Freeing a stored block takes about as long as writing it did, which is 11 s for 1 GiB of 4 KiB blocks. Blocks of a few bytes take nearly three times as long to free as to write.
 

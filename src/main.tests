@@ -3,49 +3,18 @@ import random
 import system
 import tasks
 import server/scenarios {
-  checkpoint, close, connect_to, count_files_containing, day, kill, listen_at, power_loss,
-  run_command, send_sigterm, set_disk_fault, start, wait, write_bytes,
+  checkpoint, close, count_files_containing, day, kill, listen_at, power_loss, run_command,
+  send_sigterm, set_disk_fault, start, wait, write_bytes,
 }
 import ./block_map
+import ./scenes/helpers/common { token_ending }
+import ./scenes/helpers/one_server {
+  blank_copy, contents, crash_and_restart, create_active_volume, fill_disk, interrupt, Interruption,
+  list_block_3_as, meet, meet_request, receive, send, send_batch, sign_everyone_in, sign_in,
+  start_sync, status, sync_and_answer, trim, with_calling_server, with_server, write, written_copy,
+}
 
 with scenarios
-
-// Each role's token is its name and this ending.
-const token_ending = "-0123456789abcdef"
-
-const tokens: Text =
-  "TOKENS=operator-ann:operator{token_ending},client:client{token_ending},peer:peer{token_ending}"
-
-// The server saves and sends two blocks at a time.
-fn with_server(scenario: fn()) {
-  scenarios.run(main, settings: [tokens, "--listen", "127.0.0.1:8090", "--batch", "2"], () => {
-    sign_everyone_in()
-    scenario()
-  })
-}
-
-// Sends a request on the named connection, which stays open. Returns the reply, which is empty if
-// there wasn't one.
-fn send(connection: Str, request: Str, timeout: Duration = 10s) -> Text {
-  write_bytes(connection, "{request}\n", timeout).bytes().utf8_lossy().trim_end()
-}
-
-// Opens a new connection, whose name is a role with or without a label, as in "client-2".
-fn sign_in(connection: Str) {
-  role = connection.cut('-').0
-  connect_to(connection, 8090)
-  expect send(connection, "AUTH {role}{token_ending}") == "OK {role}"
-}
-
-fn sign_everyone_in() {
-  for role in ["operator", "client", "peer"] { sign_in(role) }
-}
-
-fn crash_and_restart() {
-  power_loss()
-  start([])
-  sign_everyone_in()
-}
 
 // ## Connections
 
@@ -122,27 +91,6 @@ test "a volume is created once, even by two operators at a time, and survives a 
 }
 
 // ## Live reads and writes
-
-// Makes the volume "web", of eight 2-byte blocks, and makes this copy the active one.
-fn create_active_volume() {
-  for request in ["CREATE web 8 2", "PROMOTE web"] { expect send("operator", request) == "OK" }
-}
-
-fn write(first: Int, bytes: Str) -> Text {
-  send("client", "WRITE web {first} {bytes.size}\n{bytes}")
-}
-
-// Returns the whole volume with a dot for each zero, or else the error.
-fn contents(connection: Str = "client") -> Text {
-  send(connection, "READ web 0 16").trim_prefix("OK 16\n").replace("\0", ".")
-}
-
-// Returns one field of the volume's status.
-fn status(field: Str, connection: Str = "operator") -> Text {
-  reply = send(connection, "STATUS web")
-  word = reply.words().first_where(word => word.starts_with("{field}=")) else return reply
-  word.trim_prefix("{field}=")
-}
 
 test "only the active copy takes writes, and a restart ends its turn" {
   with_server(() => {
@@ -262,8 +210,6 @@ test "the bytes of a write that's refused partway aren't run as commands" {
 
 // ## Trims
 
-fn trim(first: Int, size: Int) -> Text { send("client", "TRIM web {first} {size}") }
-
 test "a trim is refused as a write is, and no bytes are read after it" {
   with_server(() => {
     create_active_volume()
@@ -367,19 +313,6 @@ test "a trim works on a full disk, whether or not it frees anything" {
 }
 
 // ## Meetings, with the test as the caller
-
-const blank_copy = "history=- agreed=blank:0 changed=- writing=- missing=-"
-const written_copy = "history=a:1 agreed=blank:0 changed=0-3 writing=- missing=-"
-
-fn meet_request(fields: Str) -> Text {
-  "MEET web blocks=8 block_size=2 active=false discards=false {fields}"
-}
-
-fn meet(fields: Str, connection: Str = "peer") -> Text { send(connection, meet_request(fields)) }
-
-fn send_batch(fields: Str, bytes: Str, connection: Str = "peer") -> Text {
-  write_bytes(connection, "BATCH {fields} zeros=-\n{bytes}", 10s).bytes().utf8_lossy().trim_end()
-}
 
 test "a caller that's behind gets the changes, its crash region, and the writes made meanwhile" {
   with_server(() => {
@@ -501,19 +434,6 @@ test "a write isn't confirmed if its first piece was discarded while it stalled"
     expect send("client", "XXX") == "ERR standby"  // The line break was a byte too.
     expect contents() == "aabbccdd........"
   })
-}
-
-type Interruption = promote | demote | discard | repair
-
-fn interrupt(interruption: Interruption) {
-  match interruption {
-    :promote => _ = send("operator", "PROMOTE web")
-    :demote => _ = send("operator", "DEMOTE web")
-    :discard => _ = send("operator", "DISCARD web {status("history").replace("-", "blank:0")} a:1")
-    :repair => if meet(written_copy).starts_with("OK source=caller") {
-      expect send_batch("history=a:1 changed=- blocks=0-3", "aabbccdd") == "OK"
-    }
-  }
 }
 
 test "whatever interrupts a write, it lands only in the turn that it began in" (
@@ -826,48 +746,6 @@ test "no write waits for a repair's last batch" {
 }
 
 // ## Meetings, with the test as the mirror that's called
-
-fn with_calling_server(scenario: fn()) {
-  flags: List<Text> = ["--listen", "127.0.0.1:8090", "--batch", "2", "--peer", "127.0.0.1:9000"]
-  scenarios.run(main, settings: [tokens, "PEER_TOKEN=secret"] + flags, () => {
-    sign_everyone_in()
-    scenario()
-  })
-}
-
-// Sends a SYNC, and leaves the server waiting for the answer to its MEET.
-fn start_sync() {
-  listen_at("called", 9000)
-  expect send("operator", "SYNC web") == ""
-  expect receive("called") == "AUTH secret"
-  (report, id) = send("called", "OK peer").cut_text(" server=")
-  expect report == send("client", "STATUS web").replace("OK", "MEET web")
-    and id?.strip_prefix("waits_")?.size == 32
-}
-
-// Returns what the server sends after that answer.
-fn sync_and_answer(answer: Str) -> Text {
-  start_sync()
-  send("called", answer)
-}
-
-fn receive(connection: Str) -> Text {
-  write_bytes(connection, "", 1s).bytes().utf8_lossy().trim_end()
-}
-
-// Leaves the copy on standby, with block 3 in just this one of its maps.
-fn list_block_3_as(map: Str) {
-  create_active_volume()
-  if map == "changed" { expect write(3, "XX") == "OK" }
-  if map == "writing" { expect send("client", "WRITE web 1 6\nXXXX") == "" }
-  crash_and_restart()
-  if map == "missing" {
-    expect meet(written_copy).starts_with("OK source=caller")
-    expect send_batch("history=a:1 changed=- blocks=0-2", "aabbcc") == "OK"
-  }
-
-  expect status(map).ends_with("3")
-}
 
 test "the caller refuses a plan that leaves out a block of its own report" {
   with_calling_server(() => {
@@ -1300,14 +1178,6 @@ test "after a batch at its own version, a reverted copy lists the plan's blocks 
     expect send("peer", crashed.replace("writing=2-5", "writing=-"))
       == "OK source=caller copy=partial blocks=2-5"
   })
-}
-
-// Uses up the free space, and leaves the room that the store holds back.
-fn fill_disk() {
-  expect send("operator", "CREATE mail 1 2\nPROMOTE mail") == "OK\nOK"
-  scenarios.main_host().edit_disk(disk => disk.free_bytes = 0)
-  while send("client", "WRITE mail 0 2\nmm") == "OK" {}
-  sign_in("client")
 }
 
 test "whatever a batch would remove, a full disk refuses it if it has to keep a fallback" {

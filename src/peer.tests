@@ -3,122 +3,47 @@ import random
 import sim
 import system
 import server/scenarios { heal_network, host, partition, wait }
-import ./batch
-import ./main as program
-import ./shape { Shape }
+import ./scenes/helpers/common { token_ending }
+import ./scenes/helpers/two_servers {
+  ask, command_line, contents_of, cut_sync, discard_request, fallback_of, latest_version, operate,
+  status_of, trim_on, with_synced_mirrors, with_two_mirrors, with_volume, write_on,
+}
 
 with scenarios
-
-const token_ending = "-0123456789abcdef"
-
-// The server sends `batch_size` blocks at a time.
-fn command_line(peer: Str, batch_size: Int = 2) -> Text {
-  tokens = ["operator", "client", "peer"].map(role => "{role}:{role}{token_ending}").join(",")
-  flags = "--listen 0.0.0.0:8090 --peer {peer}:8090 --batch {batch_size}"
-  "TOKENS={tokens} PEER_TOKEN=peer{token_ending} {flags}"
-}
-
-// Both have the volume "web", and east is active.
-fn with_volume(blocks: Int, block_size: Int, batch_size: Int = 2, scenario: fn()) {
-  scenarios.run(program.main, autostart: false, () => {
-    for (machine, other) in [("east", "west"), ("west", "east")] {
-      host(machine).start_service(command_line(other, batch_size))
-      expect operate(machine, "CREATE web {blocks} {block_size}") == "OK"
-    }
-
-    expect operate("east", "PROMOTE web") == "OK"
-    scenario()
-  })
-}
-
-fn with_two_mirrors(scenario: fn()) { with_volume(8, 2, scenario) }
-
-// Both copies have "base" in each of eight blocks.
-fn with_synced_mirrors(scenario: fn()) {
-  with_volume(8, 4, () => {
-    expect write("east", 0, "base".repeat(8)) == "OK"
-    expect operate("east", "SYNC web") == "OK sent=8 copy=partial"
-    scenario()
-  })
-}
-
-// Sends one request from the server's own machine, and returns the last line of the reply.
-fn ask(machine: Str, role: Str, request: Str) -> Text {
-  host(machine).run_function(() => {
-    {
-      socket = tasks.limit_waits(5s, () => net.connect("127.0.0.1", 8090))
-      var connection = listener.wrap_outgoing(socket.id(), 1h)
-      connection.send("AUTH {role}{token_ending}\n{request}\n")
-      _ = connection.read_line(99)
-      var reply = connection.read_line(1 << 16)
-      if request.starts_with("READ") and reply.starts_with("OK") {
-        reply = connection.read_line(1 << 20)
-      }
-
-      reply.utf8_lossy()
-    } catch _ {
-      "no reply"
-    }
-  })
-}
-
-fn operate(machine: Str, request: Str) -> Text { ask(machine, "operator", request) }
-
-fn write(machine: Str, first: Int, bytes: Str) -> Text {
-  ask(machine, "client", "WRITE web {first} {bytes.size}\n{bytes}")
-}
-
-fn trim(machine: Str, first: Int, size: Int) -> Text {
-  ask(machine, "client", "TRIM web {first} {size}")
-}
-
-fn contents(machine: Str, size: Int = 16) -> Text {
-  ask(machine, "client", "READ web 0 {size}").replace("\0", ".")
-}
-
-fn latest_version(machine: Str) -> Text {
-  rest = operate(machine, "STATUS web").cut_text("history=").1 else panic("no history")
-  last = rest.cut(' ').0.split(',').last() else panic("no version")
-  if last == "-" { "blank:0" } else { last }
-}
-
-fn discard_request(loser: Str, winner: Str) -> Text {
-  "DISCARD web {latest_version(loser)} {latest_version(winner)}"
-}
 
 test "the copy that's ahead is the source, whichever one calls" {
   with_two_mirrors(() => {
     caller = each("east", "west")
-    expect write("east", 1, "aabbcc") == "OK"
+    expect write_on("east", 1, "aabbcc") == "OK"
     expect operate(caller, "SYNC web")
       == "OK {if caller == "east" { "sent" } else { "received" }}=3 copy=partial"
-    expect contents("west") == "..aabbcc........"
+    expect contents_of("west") == "..aabbcc........"
     expect operate(caller, "SYNC web") == "OK same"
 
-    expect operate("west", "PROMOTE web") == "OK" and write("west", 2, "XX") == "OK"
+    expect operate("west", "PROMOTE web") == "OK" and write_on("west", 2, "XX") == "OK"
     expect operate(caller, "SYNC web") == "ERR active"
     expect operate("east", "DEMOTE web") == "OK"
     expect operate(caller, "SYNC web").ends_with("=1 copy=partial")
-    expect contents("east") == "..aaXXcc........"
+    expect contents_of("east") == "..aaXXcc........"
   })
 }
 
 test "writes on both sides of an outage are left alone until an operator chooses" {
   with_two_mirrors(() => {
     partition([host("west")])
-    expect write("east", 0, "aa") == "OK"
+    expect write_on("east", 0, "aa") == "OK"
     expect operate("east", "SYNC web") == "ERR peer_failed"
-    expect operate("west", "PROMOTE web") == "OK" and write("west", 7, "XX") == "OK"
+    expect operate("west", "PROMOTE web") == "OK" and write_on("west", 7, "XX") == "OK"
 
     heal_network()
     for machine in ["east", "west"] { expect operate(machine, "DEMOTE web") == "OK" }
     for machine in ["east", "west"] { expect operate(machine, "SYNC web") == "ERR conflict" }
-    expect contents("east") == "aa.............." and contents("west") == "..............XX"
+    expect contents_of("east") == "aa.............." and contents_of("west") == "..............XX"
 
     // A choice doesn't cover a later write, and it can be taken back.
     choice = discard_request("west", "east")
     expect operate("west", choice) == "OK"
-    expect operate("west", "PROMOTE web") == "OK" and write("west", 6, "YY") == "OK"
+    expect operate("west", "PROMOTE web") == "OK" and write_on("west", 6, "YY") == "OK"
     expect operate("west", choice) == "ERR active"
     expect operate("west", "DEMOTE web") == "OK"
     expect operate("west", choice) == "ERR stale"
@@ -129,14 +54,14 @@ test "writes on both sides of an outage are left alone until an operator chooses
 
     expect operate("west", discard_request("west", "east")) == "OK"
     expect operate(each("east", "west"), "SYNC web").ends_with("=3 copy=partial")
-    for machine in ["east", "west"] { expect contents(machine) == "aa.............." }
+    for machine in ["east", "west"] { expect contents_of(machine) == "aa.............." }
   })
 }
 
 // Each copy takes a write, and west is left on standby.
 fn make_conflict() {
   expect operate("west", "PROMOTE web") == "OK"
-  expect write("east", 0, "east") == "OK" and write("west", 1, "west") == "OK"
+  expect write_on("east", 0, "east") == "OK" and write_on("west", 1, "west") == "OK"
   expect operate("west", "DEMOTE web") == "OK"
 }
 
@@ -151,9 +76,9 @@ test "a choice names its winner, outlasts a restart, and lets the winner go on w
     }
 
     expect operate("west", "STATUS web").contains(" discards={latest_version("east")} ")
-    expect write("east", 2, "more") == "OK"
+    expect write_on("east", 2, "more") == "OK"
     expect operate("east", "SYNC web") == "OK sent=3 copy=partial"
-    expect contents("west", 12) == "eastbasemore"
+    expect contents_of("west", 12) == "eastbasemore"
     expect operate("west", "STATUS web").contains(" discards=false ")
   })
 }
@@ -168,14 +93,14 @@ test "a copy that was chosen to lose doesn't lose to the winner's new disk" {
     host("east").edit_disk(disk => disk = system.FakeDisk.new())
     host("east").start()
     for request in ["CREATE web 8 4", "PROMOTE web"] { expect operate("east", request) == "OK" }
-    expect write("east", 7, "new!") == "OK"
+    expect write_on("east", 7, "new!") == "OK"
     for machine in ["east", "west"] { expect operate(machine, "SYNC web") == "ERR conflict" }
-    expect contents("west", 32) == "basewest" + "base".repeat(6)
+    expect contents_of("west", 32) == "basewest" + "base".repeat(6)
     expect operate("west", "STATUS web") == report
 
     expect operate("west", discard_request("west", "east")) == "OK"
     expect operate("east", "SYNC web") == "OK sent=8 copy=full"
-    expect contents("west", 32) == "....".repeat(7) + "new!"
+    expect contents_of("west", 32) == "....".repeat(7) + "new!"
   })
 }
 
@@ -196,16 +121,16 @@ test "a meeting that finds nothing to copy ends either copy's choice to discard"
 test "a copy that has forgotten the last agreed turn is in conflict, whichever one calls" {
   with_two_mirrors(() => {
     caller = each("east", "west")
-    expect write("east", 0, "aa") == "OK" and operate("east", "SYNC web").starts_with("OK")
+    expect write_on("east", 0, "aa") == "OK" and operate("east", "SYNC web").starts_with("OK")
     for _ in 0..256 {
       for request in ["DEMOTE web", "PROMOTE web"] { expect operate("east", request) == "OK" }
-      expect write("east", 1, "bb") == "OK"
+      expect write_on("east", 1, "bb") == "OK"
     }
 
     expect operate(caller, "SYNC web") == "ERR conflict"
     expect operate("west", discard_request("west", "east")) == "OK"
     expect operate(caller, "SYNC web").ends_with("=8 copy=full")
-    expect contents("west") == "aabb............"
+    expect contents_of("west") == "aabb............"
     expect operate(caller, "SYNC web") == "OK same"
   })
 }
@@ -215,7 +140,7 @@ test "a server whose peer is itself says so, and keeps its changed blocks" {
     host("east").kill()
     _ = host("east").start_command(command_line(each("east", "127.0.0.1")))
     wait(1s)
-    expect operate("east", "PROMOTE web") == "OK" and write("east", 2, "self") == "OK"
+    expect operate("east", "PROMOTE web") == "OK" and write_on("east", 2, "self") == "OK"
     report = operate("east", "STATUS web")
     expect operate("east", "SYNC web") == "ERR self_peer"
     expect operate("east", "STATUS web") == report and report.contains(" changed=2 ")
@@ -242,20 +167,20 @@ test "a server that starts from a copy of the other's data is a different server
 
 test "both mirrors can call at once while a client writes" {
   with_two_mirrors(() => {
-    expect write("east", 0, "aabbccdd") == "OK"
+    expect write_on("east", 0, "aabbccdd") == "OK"
     (from_east, from_west, written) = simulate(
       only: [],
       () => tasks.all(
         () => operate("east", "SYNC web"),
         () => operate("west", "SYNC web"),
-        () => write("east", 0, "XX"),
+        () => write_on("east", 0, "XX"),
       ),
     )
 
     expect written == "OK" and (from_east.starts_with("OK") or from_west.starts_with("OK"))
-    expect contents("west") is "aabbccdd........" | "XXbbccdd........"
+    expect contents_of("west") is "aabbccdd........" | "XXbbccdd........"
     expect operate("east", "SYNC web").starts_with("OK")
-    expect contents("west") == "XXbbccdd........"
+    expect contents_of("west") == "XXbbccdd........"
   })
 }
 
@@ -263,19 +188,19 @@ test "whatever fails during a repair, no mixture is ever read, and the next one 
   set_time_limit(120s)
   with_two_mirrors(() => {
     caller = each("east", "west")
-    expect write("east", 0, "aabbccdd") == "OK"
+    expect write_on("east", 0, "aabbccdd") == "OK"
     reply = simulate(() => operate(caller, "SYNC web"))
 
-    if reply.starts_with("OK") { expect contents("west") == "aabbccdd........" }
-    expect contents("west") is "................" | "ERR half_repaired" | "aabbccdd........"
+    if reply.starts_with("OK") { expect contents_of("west") == "aabbccdd........" }
+    expect contents_of("west") is "................" | "ERR half_repaired" | "aabbccdd........"
     expect operate(caller, "SYNC web").starts_with("OK")
-    for machine in ["east", "west"] { expect contents(machine) == "aabbccdd........" }
+    for machine in ["east", "west"] { expect contents_of(machine) == "aabbccdd........" }
   })
 }
 
 test "a repair finishes though a broken meeting's batch is still being saved" {
   with_two_mirrors(() => {
-    expect write("east", 0, "aabbccdd") == "OK"
+    expect write_on("east", 0, "aabbccdd") == "OK"
     host("west").set_disk_fault(:slow(3s))
     _ = tasks.all(
       () => operate("east", "SYNC web"),
@@ -287,15 +212,15 @@ test "a repair finishes though a broken meeting's batch is still being saved" {
     )
 
     expect operate("east", "SYNC web") == "OK sent=4 copy=partial"
-    expect contents("west") == "aabbccdd........"
+    expect contents_of("west") == "aabbccdd........"
   })
 }
 
 // Uses up east's free space.
 fn fill_east_disk() {
-  expect write("east", 0, "aabbccddeeff") == "OK"
+  expect write_on("east", 0, "aabbccddeeff") == "OK"
   host("east").edit_disk(disk => disk.free_bytes = 0)
-  while write("east", 0, "aa") == "OK" {}
+  while write_on("east", 0, "aa") == "OK" {}
 }
 
 test "a copy whose disk is full can still hand over to the other" {
@@ -303,7 +228,7 @@ test "a copy whose disk is full can still hand over to the other" {
     fill_east_disk()
     expect operate(each("east", "west"), "SYNC web").ends_with("=6 copy=partial")
     expect operate("east", "DEMOTE web") == "OK" and operate("west", "PROMOTE web") == "OK"
-    expect write("west", 7, "XX") == "OK" and contents("west") == "aabbccddeeff..XX"
+    expect write_on("west", 7, "XX") == "OK" and contents_of("west") == "aabbccddeeff..XX"
   })
 }
 
@@ -317,38 +242,38 @@ test "a full disk stops only the requests that bring blocks" {
 
     expect operate("east", "SYNC web") == "OK sent=6 copy=partial"
     for machine in ["east", "west"] { expect operate(machine, "SYNC web") == "OK same" }
-    expect contents("east") == "aabbccddeeff...."
+    expect contents_of("east") == "aabbccddeeff...."
   })
 }
 
 test "a source with no room at all still finishes a repair" {
   with_two_mirrors(() => {
-    expect write("east", 0, "aabbccddeeff") == "OK"
+    expect write_on("east", 0, "aabbccddeeff") == "OK"
     host("east").set_disk_fault(:full)
-    expect write("east", 7, "XX") == "ERR down"
+    expect write_on("east", 7, "XX") == "ERR down"
 
     (caller, reply) = each(("east", "ERR down"), ("west", "OK received=6 copy=partial"))
     expect operate(caller, "SYNC web") == reply
-    expect contents("west") == "aabbccddeeff...."
+    expect contents_of("west") == "aabbccddeeff...."
   })
 }
 
 test "a source whose syncs fail still hands over its writes" {
   with_synced_mirrors(() => {
-    for block in 0..6 { expect write("east", block, "east") == "OK" }
+    for block in 0..6 { expect write_on("east", block, "east") == "OK" }
     host("east").set_disk_fault(:error)
-    expect write("east", 7, "lost") == "ERR down"
+    expect write_on("east", 7, "lost") == "ERR down"
 
     (caller, reply) = each(("east", "ERR down"), ("west", "OK received=6 copy=partial"))
     expect operate(caller, "SYNC web") == reply
-    expect contents("west", 32) == "east".repeat(6) + "basebase"
+    expect contents_of("west", 32) == "east".repeat(6) + "basebase"
     expect operate("west", "PROMOTE web") == "OK"
   })
 }
 
 test "however and whenever a source's disk stops saving, the repair finishes" {
   with_two_mirrors(() => {
-    expect write("east", 0, "aabbccddeeff") == "OK"
+    expect write_on("east", 0, "aabbccddeeff") == "OK"
     expect operate("east", each("PROMOTE web", "DEMOTE web")) == "OK"
     host("east").set_disk_fault(each(:full, :error))
     is_noticed_first = each(false, true)
@@ -357,24 +282,24 @@ test "however and whenever a source's disk stops saving, the repair finishes" {
 
     (caller, reply) = each(("east", "ERR down"), ("west", "OK received=6 copy=partial"))
     expect operate(caller, "SYNC web") == reply
-    expect contents("west") == "aabbccddeeff...."
+    expect contents_of("west") == "aabbccddeeff...."
   })
 }
 
 test "a batch that once failed to sync doesn't stop a copy from handing over later writes" {
   with_two_mirrors(() => {
-    expect write("east", 0, "aabbcc") == "OK"
+    expect write_on("east", 0, "aabbcc") == "OK"
     host("west").set_disk_fault(:error)
     expect operate("west", "SYNC web") == "ERR down"
     host("west").set_disk_fault(:ok)
     expect operate("west", "SYNC web") == "OK received=3 copy=partial"
 
     expect operate("east", "DEMOTE web") == "OK" and operate("west", "PROMOTE web") == "OK"
-    expect write("west", 5, "XXYYZZ") == "OK"
+    expect write_on("west", 5, "XXYYZZ") == "OK"
     host("west").set_disk_fault(:error)
-    expect write("west", 0, "--") == "ERR down"
+    expect write_on("west", 0, "--") == "ERR down"
     expect operate("east", "SYNC web") == "OK received=3 copy=partial"
-    expect contents("east") == "aabbcc....XXYYZZ"
+    expect contents_of("east") == "aabbcc....XXYYZZ"
   })
 }
 
@@ -399,7 +324,7 @@ fn Load.write_until_synced(self, seed: Int, pause: Duration) {
   for done in 0..1_000 {
     if Synced.is_set() { return }
     first = if @is_random { rng.below(places) } else { done * @blocks % places }
-    expect write("east", first, (done % 100).zero_pad(2).repeat(@blocks)) == "OK"
+    expect write_on("east", first, (done % 100).zero_pad(2).repeat(@blocks)) == "OK"
     wait(pause)
   }
 
@@ -413,7 +338,7 @@ test "however clients write, a repair ends while they do, and every write is tak
 ) with Synced = Flag {} {
   set_time_limit(120s)
   with_volume(32, 2, () => {
-    expect write("east", 0, "aa".repeat(32)) == "OK"
+    expect write_on("east", 0, "aa".repeat(32)) == "OK"
 
     // README.md gives the limit, which is two batches for each client in 1.5 s.
     batch_time = if is_at_limit { 740ms / load.clients } else { 30ms }
@@ -433,64 +358,32 @@ test "however clients write, a repair ends while they do, and every write is tak
     expect reply.split_in(ascii_set(" =")).get(2)?.to_int() is some(crossed) and crossed <= 4 * 32
     expect operate("west", "STATUS web").ends_with("missing=-")
     expect operate("east", "SYNC web").starts_with("OK")
-    expect contents("west", 64) == contents("east", 64)
+    expect contents_of("west", 64) == contents_of("east", 64)
   })
 }
 
 // ## Fallbacks
 
-// Presents the other machine's report, and returns once a repair is planned.
-fn open_meeting(socket: net.ConnId, report: Str) -> listener.Connection {
-  var connection = listener.wrap_outgoing(socket, 1m)
-  connection.send("AUTH peer{token_ending}\nMEET web {report.trim_prefix("OK ")}\n")
-  _ = connection.read_line(99)
-  expect connection.read_line(999).starts_with("OK source=")
-  connection
-}
-
-// Relays a repair from east, and hangs up just after east has had the confirmation of one batch.
-fn cut_sync(block_size: Int = 4) {
-  (east_report, west_report) = (operate("east", "STATUS web"), operate("west", "STATUS web"))
-  host("relay").run_function(() => {
-    to_east = tasks.limit_waits(5s, () => net.connect("east", 8090))
-    to_west = tasks.limit_waits(5s, () => net.connect("west", 8090))
-    var east = open_meeting(to_east.id(), west_report)
-    var west = open_meeting(to_west.id(), east_report)
-    header = meeting.read_message(edit east, "BATCH")
-    shape = Shape { blocks: 8, block_size }
-    size = batch.parse_header(header, shape)?.expected_size(shape) else panic("no batch")
-    west.send(concat(["BATCH {header}\n", east.read_exact(size)]))
-    expect west.read_line(99) == "OK"
-    east.send("OK\n")
-    _ = meeting.read_message(edit east, "BATCH")
-  })
-}
-
 // Returns the version that west had before.
 fn cut_repair() -> Text {
   version = latest_version("west")
-  expect write("east", 0, "east".repeat(6)) == "OK"
+  expect write_on("east", 0, "east".repeat(6)) == "OK"
   cut_sync()
-  expect missing("west") == "2-5"
+  expect status_of("west", "missing") == "2-5"
   version
 }
 
-fn missing(machine: Str) -> Text {
-  operate(machine, "STATUS web").cut_text("missing=").1 else panic("no report")
-}
-
-fn fallback(machine: Str) -> Text { ask(machine, "client", "FALLBACK web") }
-
 test "a cut repair leaves a fallback, which outlasts a restart and doesn't make the copy usable" {
   with_synced_mirrors(() => {
-    expect fallback("west") == "OK none"
+    expect fallback_of("west") == "OK none"
     base = cut_repair()
-    expect fallback("west") == "OK version={base} replaced=2"
+    expect fallback_of("west") == "OK version={base} replaced=2"
 
     if each(false, true) { host("west").kill() } else { host("west").power_loss() }
     host("west").start()
-    expect fallback("west") == "OK version={base} replaced=2" and fallback("east") == "OK none"
-    expect contents("west") == "ERR half_repaired"
+    expect fallback_of("west") == "OK version={base} replaced=2"
+      and fallback_of("east") == "OK none"
+    expect contents_of("west") == "ERR half_repaired"
     expect operate("west", "PROMOTE web") == "ERR half_repaired"
     expect operate("west", "FALLBACK nope") == "ERR no_volume"
   })
@@ -499,18 +392,19 @@ test "a cut repair leaves a fallback, which outlasts a restart and doesn't make 
 test "a fallback lasts through later meetings, and ends once the copy is whole" {
   with_synced_mirrors(() => {
     base = cut_repair()
-    expect write("east", 0, "more") == "OK"
+    expect write_on("east", 0, "more") == "OK"
     cut_sync()
-    expect missing("west") == "3-5" and fallback("west") == "OK version={base} replaced=3"
+    expect status_of("west", "missing") == "3-5"
+      and fallback_of("west") == "OK version={base} replaced=3"
 
     if each(false, true) {
       expect operate("west", "REVERT web {base}") == "OK"
-      expect contents("west", 32) == "base".repeat(8)
+      expect contents_of("west", 32) == "base".repeat(8)
     } else {
       expect operate("east", "SYNC web") == "OK sent=3 copy=partial"
     }
 
-    expect fallback("west") == "OK none"
+    expect fallback_of("west") == "OK none"
     expect operate("west", "REVERT web {base}") == "ERR no_fallback"
   })
 }
@@ -518,9 +412,9 @@ test "a fallback lasts through later meetings, and ends once the copy is whole" 
 test "a new copy's fallback is blank" {
   with_volume(8, 4, () => {
     _ = cut_repair()
-    expect fallback("west") == "OK version=blank:0 replaced=2"
+    expect fallback_of("west") == "OK version=blank:0 replaced=2"
     expect operate("west", "REVERT web blank:0") == "OK"
-      and contents("west", 32) == "....".repeat(8)
+      and contents_of("west", 32) == "....".repeat(8)
   })
 }
 
@@ -536,15 +430,16 @@ test "a reverted copy is as it was before the repair, and the next one is a full
     since = scenarios.checkpoint()
     expect operate("west", "REVERT web") == "ERR malformed"
     expect operate("west", "REVERT nope {base}") == "ERR no_volume"
-    expect operate("west", "REVERT web blank:0") == "ERR stale" and missing("west") == "2-5"
+    expect operate("west", "REVERT web blank:0") == "ERR stale"
+      and status_of("west", "missing") == "2-5"
     expect not since.was_logged("chose to revert", host("west"))
 
     expect operate("west", "REVERT web {base}") == "OK"
     expect since.was_logged("an operator chose to revert volume", host("west"))
-    expect contents("west", 32) == "base".repeat(8) and operate("west", "STATUS web") == report
+    expect contents_of("west", 32) == "base".repeat(8) and operate("west", "STATUS web") == report
 
     expect operate("east", "SYNC web") == "OK sent=8 copy=full"
-    expect contents("west", 32) == "east".repeat(6) + "basebase"
+    expect contents_of("west", 32) == "east".repeat(6) + "basebase"
   })
 }
 
@@ -553,32 +448,32 @@ test "a reverted copy takes over from a dead source, and is in conflict with it 
     base = cut_repair()
     host("east").kill()
     for request in ["REVERT web {base}", "PROMOTE web"] { expect operate("west", request) == "OK" }
-    expect write("west", 7, "west") == "OK"
+    expect write_on("west", 7, "west") == "OK"
 
     host("east").start()
     for machine in ["east", "west"] { expect operate(machine, "SYNC web") == "ERR conflict" }
-    expect contents("east", 32) == "east".repeat(6) + "basebase"
-    expect contents("west", 32) == "base".repeat(7) + "west"
+    expect contents_of("east", 32) == "east".repeat(6) + "basebase"
+    expect contents_of("west", 32) == "base".repeat(7) + "west"
   })
 }
 
 test "reverting brings back the writes that a repair was discarding, and not the choice" {
   with_synced_mirrors(() => {
     base = latest_version("west")
-    expect write("east", 0, "east".repeat(6)) == "OK"
-    expect operate("west", "PROMOTE web") == "OK" and write("west", 1, "westwest") == "OK"
+    expect write_on("east", 0, "east".repeat(6)) == "OK"
+    expect operate("west", "PROMOTE web") == "OK" and write_on("west", 1, "westwest") == "OK"
     expect operate("west", "DEMOTE web") == "OK"
     (own, report) = (latest_version("west"), operate("west", "STATUS web"))
     expect operate("west", discard_request("west", "east")) == "OK"
     cut_sync()
-    expect fallback("west") == "OK version={own} replaced=2"
+    expect fallback_of("west") == "OK version={own} replaced=2"
 
     if each(false, true) {
       expect operate("west", discard_request("west", "east")) == "OK"
     }
 
     expect operate("west", "REVERT web {own}") == "OK"
-    expect contents("west") == "basewestwestbase" and operate("west", "STATUS web") == report
+    expect contents_of("west") == "basewestwestbase" and operate("west", "STATUS web") == report
     expect report.contains(" discards=false ") and report.contains(" agreed={base} changed=1-2 ")
     expect operate("east", "SYNC web") == "ERR conflict"
   })
@@ -589,19 +484,19 @@ test "a released copy stays half-repaired, and keeps no fallback until it has be
     base = cut_repair()
     expect operate("west", "RELEASE nope {base}") == "ERR no_volume"
     expect operate("west", "RELEASE web blank:0") == "ERR stale"
-    expect fallback("west") == "OK version={base} replaced=2"
-    expect operate("west", "RELEASE web {base}") == "OK" and missing("west") == "2-5"
+    expect fallback_of("west") == "OK version={base} replaced=2"
+    expect operate("west", "RELEASE web {base}") == "OK" and status_of("west", "missing") == "2-5"
     for verb in ["REVERT", "RELEASE"] {
       expect operate("west", "{verb} web {base}") == "ERR no_fallback"
     }
 
     cut_sync()
-    expect fallback("west") == "OK none"
+    expect fallback_of("west") == "OK none"
     expect operate("east", "SYNC web") == "OK sent=2 copy=partial"
     later = cut_repair()
-    expect fallback("west") == "OK version={later} replaced=2"
+    expect fallback_of("west") == "OK version={later} replaced=2"
     expect operate("west", "REVERT web {later}") == "OK"
-    expect contents("west", 32) == "east".repeat(6) + "basebase"
+    expect contents_of("west", 32) == "east".repeat(6) + "basebase"
   })
 }
 
@@ -612,10 +507,10 @@ test "a full disk refuses even a batch of zeros that replaces blocks, but not a 
     host("east").edit_disk(disk => disk = system.FakeDisk.new())
     host("east").start()
     for request in ["CREATE web 8 4", "PROMOTE web"] { expect operate("east", request) == "OK" }
-    expect write("east", 7, "new!") == "OK"
+    expect write_on("east", 7, "new!") == "OK"
     expect operate("west", discard_request("west", "east")) == "OK"
     cut_sync()
-    expect missing("west") == "2-7"
+    expect status_of("west", "missing") == "2-7"
 
     for request in ["CREATE mail 1 2", "PROMOTE mail"] { expect operate("west", request) == "OK" }
     host("west").edit_disk(disk => disk.free_bytes = 0)
@@ -625,13 +520,13 @@ test "a full disk refuses even a batch of zeros that replaces blocks, but not a 
     }
 
     expect operate("east", "SYNC web") == "ERR peer_failed"
-    expect fallback("west") == "OK version={base} replaced=2"
+    expect fallback_of("west") == "OK version={base} replaced=2"
 
     if each(false, true) {
-      expect operate("west", "RELEASE web {base}") == "OK" and fallback("west") == "OK none"
+      expect operate("west", "RELEASE web {base}") == "OK" and fallback_of("west") == "OK none"
     } else {
       expect operate("west", "REVERT web {base}") == "OK"
-      expect contents("west", 32) == "base".repeat(8)
+      expect contents_of("west", 32) == "base".repeat(8)
     }
   })
 }
@@ -641,7 +536,7 @@ test "a full disk refuses even a batch of zeros that replaces blocks, but not a 
 // Both copies have "base" in the first six of eight blocks.
 fn with_six_blocks_synced(scenario: fn()) {
   with_volume(8, 4, () => {
-    expect write("east", 0, "base".repeat(6)) == "OK"
+    expect write_on("east", 0, "base".repeat(6)) == "OK"
     expect operate("east", "SYNC web") == "OK sent=6 copy=partial"
     scenario()
   })
@@ -649,73 +544,76 @@ fn with_six_blocks_synced(scenario: fn()) {
 
 test "trimmed blocks read as zeros, and then do on the other copy too" {
   with_six_blocks_synced(() => {
-    expect trim("east", 1, 8) == "OK" and contents("east") == "base........base"
+    expect trim_on("east", 1, 8) == "OK" and contents_of("east") == "base........base"
     expect operate("east", "STATUS web").contains(" changed=1-2 ")
     expect operate("east", "SYNC web") == "OK sent=2 copy=partial"
-    expect contents("west") == "base........base"
-    expect trim("west", 0, 4) == "ERR standby" and contents("west") == "base........base"
+    expect contents_of("west") == "base........base"
+    expect trim_on("west", 0, 4) == "ERR standby" and contents_of("west") == "base........base"
   })
 }
 
 test "a trim outlasts a restart, and its blocks that were never written don't cross" {
   with_six_blocks_synced(() => {
-    expect trim("east", 4, 16) == "OK" and operate("east", "STATUS web").contains(" changed=4-5 ")
+    expect trim_on("east", 4, 16) == "OK"
+      and operate("east", "STATUS web").contains(" changed=4-5 ")
     if each(false, true) { host("east").kill() } else { host("east").power_loss() }
     host("east").start()
     expect operate("east", "SYNC web") == "OK sent=2 copy=partial"
     for machine in ["east", "west"] {
-      expect contents(machine, 32) == "base".repeat(4) + "....".repeat(4)
+      expect contents_of(machine, 32) == "base".repeat(4) + "....".repeat(4)
     }
   })
 }
 
 test "of a block's trims and writes, the last one crosses" {
   with_six_blocks_synced(() => {
-    expect trim("east", 2, 4) == "OK" and write("east", 2, "anew") == "OK"
-    expect write("east", 3, "gone") == "OK" and trim("east", 3, 4) == "OK"
+    expect trim_on("east", 2, 4) == "OK" and write_on("east", 2, "anew") == "OK"
+    expect write_on("east", 3, "gone") == "OK" and trim_on("east", 3, 4) == "OK"
     expect operate("east", "SYNC web") == "OK sent=2 copy=partial"
-    expect contents("west") == "basebaseanew...."
+    expect contents_of("west") == "basebaseanew...."
   })
 }
 
 test "a block that's trimmed after it crossed is sent again" {
   with_six_blocks_synced(() => {
-    expect write("east", 0, "east".repeat(6)) == "OK"
+    expect write_on("east", 0, "east".repeat(6)) == "OK"
     host("west").set_disk_fault(:slow(2s))
     replies = tasks.all(
       () => operate("east", "SYNC web"),
       () => {
         wait(1s)
-        trim("east", 0, 4)
+        trim_on("east", 0, 4)
       },
     )
 
     expect replies == ("OK sent=7 copy=partial", "OK")
-    expect contents("west", 24) == "...." + "east".repeat(5)
+    expect contents_of("west", 24) == "...." + "east".repeat(5)
   })
 }
 
 test "a fallback has the blocks that a repair freed" {
   with_six_blocks_synced(() => {
     base = latest_version("west")
-    expect trim("east", 0, 24) == "OK"
+    expect trim_on("east", 0, 24) == "OK"
     cut_sync()
-    expect missing("west") == "2-5" and fallback("west") == "OK version={base} replaced=2"
-    expect operate("west", "REVERT web {base}") == "OK" and contents("west", 24) == "base".repeat(6)
+    expect status_of("west", "missing") == "2-5"
+      and fallback_of("west") == "OK version={base} replaced=2"
+    expect operate("west", "REVERT web {base}") == "OK"
+      and contents_of("west", 24) == "base".repeat(6)
   })
 }
 
 test "whatever fails during a trim and a repair, the next repair leaves both copies the same" {
   set_time_limit(120s)
   with_six_blocks_synced(() => {
-    expect write("east", 0, "east".repeat(3)) == "OK"
+    expect write_on("east", 0, "east".repeat(3)) == "OK"
     (_, reply) =
-      simulate(() => tasks.all(() => operate("east", "SYNC web"), () => trim("east", 1, 28)))
+      simulate(() => tasks.all(() => operate("east", "SYNC web"), () => trim_on("east", 1, 28)))
 
     wait(20s)  // A slow disk may still be saving what a broken connection sent.
-    if reply == "OK" { expect contents("east", 32) == "east" + "....".repeat(7) }
+    if reply == "OK" { expect contents_of("east", 32) == "east" + "....".repeat(7) }
     expect operate("east", "SYNC web").starts_with("OK")
-    expect contents("west", 32) == contents("east", 32) and contents("west", 4) == "east"
+    expect contents_of("west", 32) == contents_of("east", 32) and contents_of("west", 4) == "east"
   })
 }
 
@@ -724,7 +622,7 @@ test "whatever fails during a trim and a repair, the next repair leaves both cop
 // Both copies have "good" in the first six of eight blocks. The scenario is given that version.
 fn with_good_blocks(scenario: fn(Str)) {
   with_volume(8, 4, () => {
-    expect write("east", 0, "good".repeat(6)) == "OK"
+    expect write_on("east", 0, "good".repeat(6)) == "OK"
     expect operate("east", "SYNC web") == "OK sent=6 copy=partial"
     scenario(latest_version("east"))
   })
@@ -732,7 +630,8 @@ fn with_good_blocks(scenario: fn(Str)) {
 
 // West writes "junk" to its first blocks in a turn of its own. Returns its version.
 fn west_takes_over(blocks: Int) -> Text {
-  expect operate("west", "PROMOTE web") == "OK" and write("west", 0, "junk".repeat(blocks)) == "OK"
+  expect operate("west", "PROMOTE web") == "OK"
+    and write_on("west", 0, "junk".repeat(blocks)) == "OK"
   expect operate("west", "DEMOTE web") == "OK"
   latest_version("west")
 }
@@ -743,7 +642,7 @@ test "a copy that's chosen to lose is overwritten by a winner that's behind it" 
     expect operate("west", "DISCARD web {west_takes_over(1)} {good}") == "OK"
     (caller, verb) = each(("east", "sent"), ("west", "received"))
     expect operate(caller, "SYNC web") == "OK {verb}=1 copy=partial"
-    for machine in ["east", "west"] { expect contents(machine, 4) == "good" }
+    for machine in ["east", "west"] { expect contents_of(machine, 4) == "good" }
     expect operate("west", "STATUS web").contains(" discards=false history={good} ")
     expect operate(caller, "SYNC web") == "OK same"
   })
@@ -755,7 +654,7 @@ test "a chosen copy that's ahead stops for a winner that isn't there, or is chos
     junk = west_takes_over(1)
     expect operate("west", "DISCARD web {junk} nope:7") == "OK"
     for machine in ["east", "west"] { expect operate(machine, "SYNC web") == "ERR conflict" }
-    expect contents("east", 4) == "good" and contents("west", 4) == "junk"
+    expect contents_of("east", 4) == "good" and contents_of("west", 4) == "junk"
     expect operate("west", "STATUS web").contains(" discards=nope:7 ")
 
     expect operate("west", "DISCARD web {junk} {good}") == "OK"
@@ -764,7 +663,7 @@ test "a chosen copy that's ahead stops for a winner that isn't there, or is chos
 
     expect operate("west", "KEEP web") == "OK"
     expect operate("east", "SYNC web") == "OK received=1 copy=partial"
-    for machine in ["east", "west"] { expect contents(machine, 4) == "junk" }
+    for machine in ["east", "west"] { expect contents_of(machine, 4) == "junk" }
   })
 }
 
@@ -774,15 +673,16 @@ test "a cut repair from a winner that's behind can be resumed or reverted" {
     junk = west_takes_over(6)
     expect operate("west", "DISCARD web {junk} {good}") == "OK"
     cut_sync()
-    expect missing("west") == "2-5" and fallback("west") == "OK version={junk} replaced=2"
+    expect status_of("west", "missing") == "2-5"
+      and fallback_of("west") == "OK version={junk} replaced=2"
 
     if each(false, true) {
       expect operate("west", "REVERT web {junk}") == "OK"
-      expect contents("west", 24) == "junk".repeat(6)
+      expect contents_of("west", 24) == "junk".repeat(6)
       expect operate("west", "STATUS web").contains(" discards=false ")
     } else {
       expect operate("east", "SYNC web") == "OK sent=4 copy=partial"
-      for machine in ["east", "west"] { expect contents(machine, 24) == "good".repeat(6) }
+      for machine in ["east", "west"] { expect contents_of(machine, 24) == "good".repeat(6) }
     }
   })
 }
@@ -792,7 +692,7 @@ test "a restored backup that's named as the winner replaces the later copy in fu
     host("east").send_sigterm()
     backup = host("east").edit_disk(disk => copy disk.files)
     host("east").start()
-    expect operate("east", "PROMOTE web") == "OK" and write("east", 0, "junk") == "OK"
+    expect operate("east", "PROMOTE web") == "OK" and write_on("east", 0, "junk") == "OK"
     expect operate("east", "SYNC web") == "OK sent=1 copy=partial"
 
     host("east").kill()
@@ -804,7 +704,7 @@ test "a restored backup that's named as the winner replaces the later copy in fu
     host("east").start()
     expect operate("west", "DISCARD web {latest_version("west")} {good}") == "OK"
     expect operate("east", "SYNC web") == "OK sent=8 copy=full"
-    for machine in ["east", "west"] { expect contents(machine, 4) == "good" }
+    for machine in ["east", "west"] { expect contents_of(machine, 4) == "good" }
   })
 }
 
@@ -821,7 +721,7 @@ fn with_large_erasure(blocks: Int, cause: Erasure, scenario: fn()) {
   with_volume(blocks, large, batch_size: blocks - 1, () => {
     writer = if cause is :discarded { "west" } else { "east" }
     expect operate(writer, "PROMOTE web") == "OK"
-    expect write(writer, 0, "x".repeat(blocks * large)) == "OK"
+    expect write_on(writer, 0, "x".repeat(blocks * large)) == "OK"
     if cause is not :discarded {
       expect operate("east", "SYNC web") == "OK sent={blocks} copy=partial"
     }
@@ -834,7 +734,7 @@ fn with_large_erasure(blocks: Int, cause: Erasure, scenario: fn()) {
     }
 
     if cause is :trimmed {
-      expect trim("east", 0, blocks * large) == "OK"
+      expect trim_on("east", 0, blocks * large) == "OK"
     } else {
       expect operate("west", "DEMOTE web") == "OK"
       expect operate("west", discard_request("west", "east")) == "OK"
@@ -901,7 +801,7 @@ test "a target that stalls between two steps is given up a minute after the last
         Clock.monotonic()
       },
       () => {
-        while missing("west") == "-" { wait(500ms) }
+        while status_of("west", "missing") == "-" { wait(500ms) }
         host("west").set_disk_fault(:slow(10m))
         Clock.monotonic()
       },
@@ -925,7 +825,7 @@ fn noise(seed: Int) -> Text {
 // Both copies have noise in each of eight blocks.
 fn with_noisy_blocks(scenario: fn()) {
   with_volume(8, page, () => {
-    for block in 0..8 { expect write("east", block, noise(block)) == "OK" }
+    for block in 0..8 { expect write_on("east", block, noise(block)) == "OK" }
     expect operate("east", "SYNC web") == "OK sent=8 copy=partial"
     scenario()
   })
@@ -957,7 +857,7 @@ test "a write to a damaged block gets ERR down, and the log names the volume" {
   with_noisy_blocks(() => {
     damage("east", noise(3))
     since = scenarios.checkpoint()
-    expect operate("east", "PROMOTE web") == "OK" and write("east", 3, noise(99)) == "ERR down"
+    expect operate("east", "PROMOTE web") == "OK" and write_on("east", 3, noise(99)) == "ERR down"
     expect since.was_logged(damage_line, host("east"))
     expect operate("east", "STATUS web").starts_with("OK")
   })
@@ -967,7 +867,7 @@ test "a standby that has to replace a damaged block says so, though OK same does
   with_noisy_blocks(() => {
     damage("west", noise(3))
     since = scenarios.checkpoint()
-    expect operate("west", "SYNC web") == "OK same" and write("east", 3, noise(99)) == "OK"
+    expect operate("west", "SYNC web") == "OK same" and write_on("east", 3, noise(99)) == "OK"
     (caller, reply) = each(("west", "ERR down"), ("east", "ERR peer_failed"))
     expect operate(caller, "SYNC web") == reply and since.was_logged(damage_line, host("west"))
     expect operate("west", "STATUS web").starts_with("OK")
@@ -980,8 +880,8 @@ type Access = reading | writing | trimming | sending | receiving | erasing
 fn access_east(access: Access) -> Text {
   match access {
     :reading => ask("east", "client", "READ web 2 {4 * page}").replace(noises(2, 6), "OK")
-    :writing => write("east", 2, noises(12, 16))
-    :trimming => trim("east", 2, 4 * page)
+    :writing => write_on("east", 2, noises(12, 16))
+    :trimming => trim_on("east", 2, 4 * page)
     :sending | :receiving | :erasing => operate("east", "SYNC web")
   }
 }
@@ -996,9 +896,9 @@ test "whatever a request does to a damaged block, it gets ERR down, and no read 
   with_noisy_blocks(() => {
     if access is :receiving | :erasing { expect operate("west", "PROMOTE web") == "OK" }
 
-    if access is :sending { expect write("east", 2, noises(12, 16)) == "OK" }
-    if access is :receiving { expect write("west", 2, noises(12, 16)) == "OK" }
-    if access is :erasing { expect trim("west", 2, 4 * page) == "OK" }
+    if access is :sending { expect write_on("east", 2, noises(12, 16)) == "OK" }
+    if access is :receiving { expect write_on("west", 2, noises(12, 16)) == "OK" }
+    if access is :erasing { expect trim_on("west", 2, 4 * page) == "OK" }
     damage("east", noise(if access is :sending and damaged < 6 { 10 + damaged } else { damaged }))
     if access is :writing | :trimming { expect operate("east", "PROMOTE web") == "OK" }
 
@@ -1047,7 +947,7 @@ test "a slow client's long write gets its reply, though its first piece met a da
 test "a damaged block in a fallback refuses a REVERT, and stops neither the repair nor the server" {
   with_noisy_blocks(() => {
     base = latest_version("west")
-    expect write("east", 0, noises(10, 16)) == "OK"
+    expect write_on("east", 0, noises(10, 16)) == "OK"
     cut_sync(page)
     damage("west", noise(0))
     for request in ["REVERT web {base}", "SYNC web"] {
@@ -1061,20 +961,20 @@ test "a damaged block in a fallback refuses a REVERT, and stops neither the repa
     }
 
     wait(1m)
-    expect contents("west", 6 * page) == noises(10, 16)
+    expect contents_of("west", 6 * page) == noises(10, 16)
   })
 }
 
 test "a damaged copy is recovered from the other, into an empty folder" {
   with_noisy_blocks(() => {
     damage("east", noise(3))
-    expect contents("east", 8 * page) == "ERR down" and operate("west", "PROMOTE web") == "OK"
+    expect contents_of("east", 8 * page) == "ERR down" and operate("west", "PROMOTE web") == "OK"
     host("east").kill()
     host("east").edit_disk(disk => disk = system.FakeDisk.new())
     host("east").start()
     expect operate("east", "CREATE web 8 {page}") == "OK"
     expect operate("east", "SYNC web") == "OK received=8 copy=full"
-    expect contents("east", 8 * page) == noises(0, 8)
+    expect contents_of("east", 8 * page) == noises(0, 8)
   })
 }
 
@@ -1094,7 +994,7 @@ fn mib_used(machine: Str) -> Int {
 
 // Writes large blocks that the store can't compress, two to a MiB.
 fn write_large(machine: Str, first: Int, blocks: Int) {
-  expect write(machine, first, noises(first, first + large / page).repeat(blocks)) == "OK"
+  expect write_on(machine, first, noises(first, first + large / page).repeat(blocks)) == "OK"
 }
 
 test "a trim's room comes back with no restart and no further write" {
@@ -1102,7 +1002,7 @@ test "a trim's room comes back with no restart and no further write" {
   with_volume(80, large, () => {
     write_large("east", 0, 80)
     wait(2m)
-    expect mib_used("east") == 40 and trim("east", 0, 16 * large) == "OK"
+    expect mib_used("east") == 40 and trim_on("east", 0, 16 * large) == "OK"
     wait(2m)
     expect mib_used("east") == 32 and operate("east", "STATUS web").contains("active=true")
   })
@@ -1131,10 +1031,10 @@ test "however blocks are freed, both copies soon take only the room of those tha
 
     match freeing {
       :trimmed(first, step) => for i in 0..16 {
-        expect trim("east", first + i * step, large) == "OK"
+        expect trim_on("east", first + i * step, large) == "OK"
       }
       :killed => {
-        expect trim("east", 0, 16 * large) == "OK"
+        expect trim_on("east", 0, 16 * large) == "OK"
         host("east").kill()
         host("east").start()
       }
@@ -1164,7 +1064,7 @@ fn cut_sync_after(blocks: Int) {
   _ = tasks.all(
     () => operate("east", "SYNC web"),
     () => {
-      while (fallback("west").cut_last('=').1?.to_int() else 0) < blocks { wait(500ms) }
+      while (fallback_of("west").cut_last('=').1?.to_int() else 0) < blocks { wait(500ms) }
       host("east").kill()
     },
   )

@@ -1,13 +1,12 @@
 // These tests run the real main on a simulated network, disk and clock.
 import random
-import system
 import tasks
 import server/scenarios {
-  checkpoint, close, count_files_containing, day, kill, listen_at, power_loss, run_command,
-  send_sigterm, set_disk_fault, start, wait, write_bytes,
+  checkpoint, close, count_files_containing, day, kill, listen_at, main_host, power_loss,
+  run_command, send_sigterm, set_disk_fault, start, wait, write_bytes,
 }
 import ./block_map
-import ./scenes/helpers/common { token_ending }
+import ./scenes/helpers/common { back_up, replace_disk, take_free_space, token_ending }
 import ./scenes/helpers/one_server {
   blank_copy, contents, crash_and_restart, create_active_volume, fill_disk, interrupt, Interruption,
   list_block_3_as, meet, meet_request, receive, send, send_batch, sign_everyone_in, sign_in,
@@ -300,11 +299,7 @@ test "a trim works on a full disk, whether or not it frees anything" {
   with_server(() => {
     create_active_volume()
     expect write(0, "aabbccdd") == "OK"
-    if each(false, true) {
-      fill_disk()
-    } else {
-      scenarios.main_host().edit_disk(disk => disk.free_bytes = 0)
-    }
+    if each(false, true) { fill_disk() } else { take_free_space(main_host()) }
 
     expect trim(6, 4) == "OK" and trim(1, 6) == "OK"
     crash_and_restart()
@@ -556,21 +551,13 @@ test "a restored backup is told from a caller's torn block only if that was coun
     ) == "OK source=caller copy=partial blocks=6"
     expect send_batch("history=a:1 changed=- blocks=6", "aa") == "OK"
 
-    send_sigterm()
-    backup = scenarios.main_host().edit_disk(disk => copy disk.files)
-    start([])
+    backup = back_up(main_host())
     sign_everyone_in()
     expect send("peer", "{start_of_report} history=a:1 agreed=a:1 changed=- writing=6 missing=-")
       == "OK source=caller copy=partial blocks=6"
     expect send_batch("history={version} changed={changed} blocks=6", "XX") == "OK"
 
-    kill()
-    scenarios.main_host().edit_disk(disk => {
-      disk = system.FakeDisk.new()
-      disk.files = backup
-    })
-
-    start([])
+    replace_disk(main_host(), backup)
     sign_everyone_in()
     maps = "changed=- writing=- missing=-"
     expect send("peer", "{start_of_report} history={version} agreed={version} {maps}") == answer
@@ -1197,71 +1184,71 @@ test "whatever a batch would remove, a full disk refuses it if it has to keep a 
 test "a RELEASE works though it's the first change to find the disk full" {
   with_server(() => {
     _ = replace_six_blocks()
-    scenarios.main_host().edit_disk(disk => disk.free_bytes = 0)
+    take_free_space(main_host())
     expect send("operator", "RELEASE web a:1") == "OK"
     crash_and_restart()
     expect send("operator", "FALLBACK web") == "OK none" and status("missing") == "6-7"
   })
 }
 
-// Sends 100 KB that can't be compressed, in place of each block from `first` on, until one is
+// Sends a header and 100 KB that can't be compressed for each block from `first` on, until one is
 // refused. Returns the block that it stopped at.
-fn send_large_blocks(history: Str, first: Int, end: Int) -> Int {
-  sign_in("peer")
-  request = meet_request("history={history} agreed=blank:0 changed={first}-99 writing=- missing=-")
-  expect send("peer", request.replace("blocks=8 block_size=2", "blocks=100 block_size=100000"))
-    .starts_with("OK source=caller")
-  var rng = random.new(first + end)
-  for number in first..end {
-    header = "BATCH history={history} changed=- blocks={number} zeros=-\n"
-    bytes = List.filled_by(100_000, _ => u8(rng.below(256)))
-    if write_bytes("peer", concat([header, bytes]), 10s).bytes() != "OK\n" { return number }
-  }
-
-  end
-}
-
-test "a RELEASE lets a repair go on where there's no room for both" {
-  set_time_limit(120s)
-  with_server(() => {
-    expect send("operator", "CREATE web 100 100000") == "OK"
-    expect send_large_blocks("a:1", 0, 100) == 100 and send_large_blocks("a:2", 0, 75) == 75
-    wait(1m)
-    fill_disk()
-    expect send_large_blocks("a:2", 75, 100) == 75
-
-    expect send("operator", "RELEASE web a:1") == "OK"
-    wait(1m)
-    expect send_large_blocks("a:2", 75, 100) == 100 and status("missing") == "-"
-  })
-}
-
-// Writes 100 KB that can't be compressed to each block from `first` on, until one is refused.
-// Returns the block that it stopped at.
-fn write_large_blocks(first: Int, end: Int) -> Int {
-  sign_in("client")
+fn send_until_refused(connection: Str, first: Int, end: Int, header: fn(Int) -> Text) -> Int {
   var rng = random.new(first + end)
   for number in first..end {
     bytes = List.filled_by(100_000, _ => u8(rng.below(256)))
-    reply = write_bytes("client", concat(["WRITE web {number} 100000\n", bytes]), 10s)
+    reply = write_bytes(connection, concat([header(number), "\n", bytes]), 10s)
     if reply.bytes() != "OK\n" { return number }
   }
 
   end
 }
 
+fn repair_until_refused(history: Str, first: Int, end: Int) -> Int {
+  sign_in("peer")
+  request = meet_request("history={history} agreed=blank:0 changed={first}-99 writing=- missing=-")
+  expect send("peer", request.replace("blocks=8 block_size=2", "blocks=100 block_size=100000"))
+    .starts_with("OK source=caller")
+  send_until_refused(
+    "peer",
+    first,
+    end,
+    n => "BATCH history={history} changed=- blocks={n} zeros=-",
+  )
+}
+
+fn write_until_refused(first: Int, end: Int) -> Int {
+  sign_in("client")
+  send_until_refused("client", first, end, n => "WRITE web {n} 100000")
+}
+
+test "a RELEASE lets a repair go on where there's no room for both" {
+  set_time_limit(120s)
+  with_server(() => {
+    expect send("operator", "CREATE web 100 100000") == "OK"
+    expect repair_until_refused("a:1", 0, 100) == 100 and repair_until_refused("a:2", 0, 75) == 75
+    wait(1m)
+    fill_disk()
+    expect repair_until_refused("a:2", 75, 100) == 75
+
+    expect send("operator", "RELEASE web a:1") == "OK"
+    wait(1m)
+    expect repair_until_refused("a:2", 75, 100) == 100 and status("missing") == "-"
+  })
+}
+
 test "a trim on a full disk makes room for other blocks" {
   set_time_limit(120s)
   with_server(() => {
     expect send("operator", "CREATE web 400 100000\nPROMOTE web") == "OK\nOK"
-    expect write_large_blocks(0, 100) == 100
-    scenarios.main_host().edit_disk(disk => disk.free_bytes = 0)
+    expect write_until_refused(0, 100) == 100
+    take_free_space(main_host())
 
     // The store finds some room by itself at first, as it tidies its files.
     var end = 100
     loop {
       wait(1m)
-      reached = write_large_blocks(end, 350)
+      reached = write_until_refused(end, 350)
       if reached == end { break }
       end = reached
     }
@@ -1269,7 +1256,7 @@ test "a trim on a full disk makes room for other blocks" {
     sign_in("client")
     expect end < 350 and trim(0, 100 * 100_000) == "OK"
     wait(1m)
-    expect write_large_blocks(end, end + 50) == end + 50
+    expect write_until_refused(end, end + 50) == end + 50
   })
 }
 

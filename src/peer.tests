@@ -1,9 +1,8 @@
 // These tests run two real servers, east and west, on simulated machines.
 import random
 import sim
-import system
-import server/scenarios { heal_network, host, partition, wait }
-import ./scenes/helpers/common { token_ending }
+import server/scenarios { checkpoint, heal_network, host, partition, wait }
+import ./scenes/helpers/common { back_up, replace_disk, take_free_space, token_ending }
 import ./scenes/helpers/two_servers {
   ask, command_line, contents_of, cut_sync, discard_request, fallback_of, latest_version, operate,
   status_of, trim_on, with_synced_mirrors, with_two_mirrors, with_volume, write_on,
@@ -89,9 +88,7 @@ test "a copy that was chosen to lose doesn't lose to the winner's new disk" {
     expect operate("west", discard_request("west", "east")) == "OK"
     report = operate("west", "STATUS web")
 
-    host("east").kill()
-    host("east").edit_disk(disk => disk = system.FakeDisk.new())
-    host("east").start()
+    replace_disk(host("east"))
     for request in ["CREATE web 8 4", "PROMOTE web"] { expect operate("east", request) == "OK" }
     expect write_on("east", 7, "new!") == "OK"
     for machine in ["east", "west"] { expect operate(machine, "SYNC web") == "ERR conflict" }
@@ -153,14 +150,7 @@ test "a server whose peer is itself says so, and keeps its changed blocks" {
 
 test "a server that starts from a copy of the other's data is a different server" {
   with_synced_mirrors(() => {
-    for machine in ["east", "west"] { host(machine).send_sigterm() }
-    files = host("east").edit_disk(disk => copy disk.files)
-    host("west").edit_disk(disk => {
-      disk = system.FakeDisk.new()
-      disk.files = files
-    })
-
-    for machine in ["east", "west"] { host(machine).start() }
+    replace_disk(host("west"), back_up(host("east")))
     for machine in ["east", "west"] { expect operate(machine, "SYNC web") == "OK same" }
   })
 }
@@ -219,7 +209,7 @@ test "a repair finishes though a broken meeting's batch is still being saved" {
 // Uses up east's free space.
 fn fill_east_disk() {
   expect write_on("east", 0, "aabbccddeeff") == "OK"
-  host("east").edit_disk(disk => disk.free_bytes = 0)
+  take_free_space(host("east"))
   while write_on("east", 0, "aa") == "OK" {}
 }
 
@@ -427,7 +417,7 @@ test "a reverted copy is as it was before the repair, and the next one is a full
       host("west").start()
     }
 
-    since = scenarios.checkpoint()
+    since = checkpoint()
     expect operate("west", "REVERT web") == "ERR malformed"
     expect operate("west", "REVERT nope {base}") == "ERR no_volume"
     expect operate("west", "REVERT web blank:0") == "ERR stale"
@@ -503,9 +493,7 @@ test "a released copy stays half-repaired, and keeps no fallback until it has be
 test "a full disk refuses even a batch of zeros that replaces blocks, but not a RELEASE" {
   with_synced_mirrors(() => {
     base = latest_version("west")
-    host("east").kill()
-    host("east").edit_disk(disk => disk = system.FakeDisk.new())
-    host("east").start()
+    replace_disk(host("east"))
     for request in ["CREATE web 8 4", "PROMOTE web"] { expect operate("east", request) == "OK" }
     expect write_on("east", 7, "new!") == "OK"
     expect operate("west", discard_request("west", "east")) == "OK"
@@ -513,7 +501,7 @@ test "a full disk refuses even a batch of zeros that replaces blocks, but not a 
     expect status_of("west", "missing") == "2-7"
 
     for request in ["CREATE mail 1 2", "PROMOTE mail"] { expect operate("west", request) == "OK" }
-    host("west").edit_disk(disk => disk.free_bytes = 0)
+    take_free_space(host("west"))
     is_noticed_first = each(false, true)
     if is_noticed_first {
       expect ask("west", "client", "WRITE mail 0 2\nmm") == "ERR down"
@@ -533,17 +521,8 @@ test "a full disk refuses even a batch of zeros that replaces blocks, but not a 
 
 // ## Trims
 
-// Both copies have "base" in the first six of eight blocks.
-fn with_six_blocks_synced(scenario: fn()) {
-  with_volume(8, 4, () => {
-    expect write_on("east", 0, "base".repeat(6)) == "OK"
-    expect operate("east", "SYNC web") == "OK sent=6 copy=partial"
-    scenario()
-  })
-}
-
 test "trimmed blocks read as zeros, and then do on the other copy too" {
-  with_six_blocks_synced(() => {
+  with_synced_mirrors(written: 6, () => {
     expect trim_on("east", 1, 8) == "OK" and contents_of("east") == "base........base"
     expect operate("east", "STATUS web").contains(" changed=1-2 ")
     expect operate("east", "SYNC web") == "OK sent=2 copy=partial"
@@ -553,7 +532,7 @@ test "trimmed blocks read as zeros, and then do on the other copy too" {
 }
 
 test "a trim outlasts a restart, and its blocks that were never written don't cross" {
-  with_six_blocks_synced(() => {
+  with_synced_mirrors(written: 6, () => {
     expect trim_on("east", 4, 16) == "OK"
       and operate("east", "STATUS web").contains(" changed=4-5 ")
     if each(false, true) { host("east").kill() } else { host("east").power_loss() }
@@ -566,7 +545,7 @@ test "a trim outlasts a restart, and its blocks that were never written don't cr
 }
 
 test "of a block's trims and writes, the last one crosses" {
-  with_six_blocks_synced(() => {
+  with_synced_mirrors(written: 6, () => {
     expect trim_on("east", 2, 4) == "OK" and write_on("east", 2, "anew") == "OK"
     expect write_on("east", 3, "gone") == "OK" and trim_on("east", 3, 4) == "OK"
     expect operate("east", "SYNC web") == "OK sent=2 copy=partial"
@@ -575,7 +554,7 @@ test "of a block's trims and writes, the last one crosses" {
 }
 
 test "a block that's trimmed after it crossed is sent again" {
-  with_six_blocks_synced(() => {
+  with_synced_mirrors(written: 6, () => {
     expect write_on("east", 0, "east".repeat(6)) == "OK"
     host("west").set_disk_fault(:slow(2s))
     replies = tasks.all(
@@ -592,7 +571,7 @@ test "a block that's trimmed after it crossed is sent again" {
 }
 
 test "a fallback has the blocks that a repair freed" {
-  with_six_blocks_synced(() => {
+  with_synced_mirrors(written: 6, () => {
     base = latest_version("west")
     expect trim_on("east", 0, 24) == "OK"
     cut_sync()
@@ -605,7 +584,7 @@ test "a fallback has the blocks that a repair freed" {
 
 test "whatever fails during a trim and a repair, the next repair leaves both copies the same" {
   set_time_limit(120s)
-  with_six_blocks_synced(() => {
+  with_synced_mirrors(written: 6, () => {
     expect write_on("east", 0, "east".repeat(3)) == "OK"
     (_, reply) =
       simulate(() => tasks.all(() => operate("east", "SYNC web"), () => trim_on("east", 1, 28)))
@@ -619,15 +598,6 @@ test "whatever fails during a trim and a repair, the next repair leaves both cop
 
 // ## A choice to lose to a copy that's only behind
 
-// Both copies have "good" in the first six of eight blocks. The scenario is given that version.
-fn with_good_blocks(scenario: fn(Str)) {
-  with_volume(8, 4, () => {
-    expect write_on("east", 0, "good".repeat(6)) == "OK"
-    expect operate("east", "SYNC web") == "OK sent=6 copy=partial"
-    scenario(latest_version("east"))
-  })
-}
-
 // West writes "junk" to its first blocks in a turn of its own. Returns its version.
 fn west_takes_over(blocks: Int) -> Text {
   expect operate("west", "PROMOTE web") == "OK"
@@ -637,28 +607,30 @@ fn west_takes_over(blocks: Int) -> Text {
 }
 
 test "a copy that's chosen to lose is overwritten by a winner that's behind it" {
-  with_good_blocks(good => {
+  with_synced_mirrors(written: 6, () => {
+    base = latest_version("east")
     if each(true, false) { expect operate("east", "DEMOTE web") == "OK" }
-    expect operate("west", "DISCARD web {west_takes_over(1)} {good}") == "OK"
+    expect operate("west", "DISCARD web {west_takes_over(1)} {base}") == "OK"
     (caller, verb) = each(("east", "sent"), ("west", "received"))
     expect operate(caller, "SYNC web") == "OK {verb}=1 copy=partial"
-    for machine in ["east", "west"] { expect contents_of(machine, 4) == "good" }
-    expect operate("west", "STATUS web").contains(" discards=false history={good} ")
+    for machine in ["east", "west"] { expect contents_of(machine, 4) == "base" }
+    expect operate("west", "STATUS web").contains(" discards=false history={base} ")
     expect operate(caller, "SYNC web") == "OK same"
   })
 }
 
 test "a chosen copy that's ahead stops for a winner that isn't there, or is chosen too" {
-  with_good_blocks(good => {
+  with_synced_mirrors(written: 6, () => {
+    base = latest_version("east")
     expect operate("east", "DEMOTE web") == "OK"
     junk = west_takes_over(1)
     expect operate("west", "DISCARD web {junk} nope:7") == "OK"
     for machine in ["east", "west"] { expect operate(machine, "SYNC web") == "ERR conflict" }
-    expect contents_of("east", 4) == "good" and contents_of("west", 4) == "junk"
+    expect contents_of("east", 4) == "base" and contents_of("west", 4) == "junk"
     expect operate("west", "STATUS web").contains(" discards=nope:7 ")
 
-    expect operate("west", "DISCARD web {junk} {good}") == "OK"
-    expect operate("east", "DISCARD web {good} {junk}") == "OK"
+    expect operate("west", "DISCARD web {junk} {base}") == "OK"
+    expect operate("east", "DISCARD web {base} {junk}") == "OK"
     for machine in ["east", "west"] { expect operate(machine, "SYNC web") == "ERR conflict" }
 
     expect operate("west", "KEEP web") == "OK"
@@ -668,10 +640,11 @@ test "a chosen copy that's ahead stops for a winner that isn't there, or is chos
 }
 
 test "a cut repair from a winner that's behind can be resumed or reverted" {
-  with_good_blocks(good => {
+  with_synced_mirrors(written: 6, () => {
+    base = latest_version("east")
     expect operate("east", "DEMOTE web") == "OK"
     junk = west_takes_over(6)
-    expect operate("west", "DISCARD web {junk} {good}") == "OK"
+    expect operate("west", "DISCARD web {junk} {base}") == "OK"
     cut_sync()
     expect status_of("west", "missing") == "2-5"
       and fallback_of("west") == "OK version={junk} replaced=2"
@@ -682,29 +655,22 @@ test "a cut repair from a winner that's behind can be resumed or reverted" {
       expect operate("west", "STATUS web").contains(" discards=false ")
     } else {
       expect operate("east", "SYNC web") == "OK sent=4 copy=partial"
-      for machine in ["east", "west"] { expect contents_of(machine, 24) == "good".repeat(6) }
+      for machine in ["east", "west"] { expect contents_of(machine, 24) == "base".repeat(6) }
     }
   })
 }
 
 test "a restored backup that's named as the winner replaces the later copy in full" {
-  with_good_blocks(good => {
-    host("east").send_sigterm()
-    backup = host("east").edit_disk(disk => copy disk.files)
-    host("east").start()
+  with_synced_mirrors(written: 6, () => {
+    base = latest_version("east")
+    backup = back_up(host("east"))
     expect operate("east", "PROMOTE web") == "OK" and write_on("east", 0, "junk") == "OK"
     expect operate("east", "SYNC web") == "OK sent=1 copy=partial"
 
-    host("east").kill()
-    host("east").edit_disk(disk => {
-      disk = system.FakeDisk.new()
-      disk.files = backup
-    })
-
-    host("east").start()
-    expect operate("west", "DISCARD web {latest_version("west")} {good}") == "OK"
+    replace_disk(host("east"), backup)
+    expect operate("west", "DISCARD web {latest_version("west")} {base}") == "OK"
     expect operate("east", "SYNC web") == "OK sent=8 copy=full"
-    for machine in ["east", "west"] { expect contents_of(machine, 4) == "good" }
+    for machine in ["east", "west"] { expect contents_of(machine, 4) == "base" }
   })
 }
 
@@ -727,9 +693,7 @@ fn with_large_erasure(blocks: Int, cause: Erasure, scenario: fn()) {
     }
 
     if cause is :new_disk {
-      host("east").kill()
-      host("east").edit_disk(disk => disk = system.FakeDisk.new())
-      host("east").start()
+      replace_disk(host("east"))
       expect operate("east", "CREATE web {blocks} {large}") == "OK"
     }
 
@@ -856,7 +820,7 @@ const damage_line = "volume web's stored data is damaged"
 test "a write to a damaged block gets ERR down, and the log names the volume" {
   with_noisy_blocks(() => {
     damage("east", noise(3))
-    since = scenarios.checkpoint()
+    since = checkpoint()
     expect operate("east", "PROMOTE web") == "OK" and write_on("east", 3, noise(99)) == "ERR down"
     expect since.was_logged(damage_line, host("east"))
     expect operate("east", "STATUS web").starts_with("OK")
@@ -866,7 +830,7 @@ test "a write to a damaged block gets ERR down, and the log names the volume" {
 test "a standby that has to replace a damaged block says so, though OK same doesn't look" {
   with_noisy_blocks(() => {
     damage("west", noise(3))
-    since = scenarios.checkpoint()
+    since = checkpoint()
     expect operate("west", "SYNC web") == "OK same" and write_on("east", 3, noise(99)) == "OK"
     (caller, reply) = each(("west", "ERR down"), ("east", "ERR peer_failed"))
     expect operate(caller, "SYNC web") == reply and since.was_logged(damage_line, host("west"))
@@ -902,7 +866,7 @@ test "whatever a request does to a damaged block, it gets ERR down, and no read 
     damage("east", noise(if access is :sending and damaged < 6 { 10 + damaged } else { damaged }))
     if access is :writing | :trimming { expect operate("east", "PROMOTE web") == "OK" }
 
-    since = scenarios.checkpoint()
+    since = checkpoint()
     reply = access_east(access)
     expect if damaged < 6 { reply == "ERR down" } else { reply.starts_with("OK") }
     expect since.was_logged(damage_line, host("east")) == (damaged < 6)
@@ -951,7 +915,7 @@ test "a damaged block in a fallback refuses a REVERT, and stops neither the repa
     cut_sync(page)
     damage("west", noise(0))
     for request in ["REVERT web {base}", "SYNC web"] {
-      since = scenarios.checkpoint()
+      since = checkpoint()
       expect operate("west", request)
         == if request == "SYNC web" { "OK received=4 copy=partial" } else { "ERR down" }
 
@@ -969,9 +933,7 @@ test "a damaged copy is recovered from the other, into an empty folder" {
   with_noisy_blocks(() => {
     damage("east", noise(3))
     expect contents_of("east", 8 * page) == "ERR down" and operate("west", "PROMOTE web") == "OK"
-    host("east").kill()
-    host("east").edit_disk(disk => disk = system.FakeDisk.new())
-    host("east").start()
+    replace_disk(host("east"))
     expect operate("east", "CREATE web 8 {page}") == "OK"
     expect operate("east", "SYNC web") == "OK received=8 copy=full"
     expect contents_of("east", 8 * page) == noises(0, 8)

@@ -1,4 +1,6 @@
 // What the tests of one server and of two both use.
+import system
+import server/scenarios { TestHost }
 
 // Each role's token is its name and this ending.
 pub const token_ending = "-0123456789abcdef"
@@ -11,3 +13,27 @@ pub fn field_of(reply: Str, field: Str) -> Text {
   word = reply.words().first_where(word => word.starts_with("{field}=")) else return reply
   word.trim_prefix("{field}=")
 }
+
+pub type Files = Map<Text, List<u8>>
+
+// Stops the machine's server for long enough to copy its files.
+pub fn back_up(machine: TestHost) -> Files {
+  machine.send_sigterm()
+  files = machine.edit_disk(disk => copy disk.files)
+  machine.start()
+  files
+}
+
+// Kills the machine's server, and starts it on a new disk that has just those files.
+pub fn replace_disk(machine: TestHost, files: Files = Map()) {
+  machine.kill()
+  machine.edit_disk(disk => {
+    disk = system.FakeDisk.new()
+    disk.files = files
+  })
+
+  machine.start()
+}
+
+// Only the room that the store holds back is left, though the store hasn't found that out yet.
+pub fn take_free_space(machine: TestHost) { machine.edit_disk(disk => disk.free_bytes = 0) }

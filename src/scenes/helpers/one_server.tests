@@ -1,8 +1,8 @@
 // Runs the real main on a simulated network, disk and clock. The test plays its clients, its
 // operators and the other mirror.
-import server/scenarios { connect_to, listen_at, power_loss, start, write_bytes }
+import server/scenarios { connect_to, listen_at, main_host, power_loss, start, write_bytes }
 import /src/main as program
-import ./common { field_of, token_ending, tokens }
+import ./common { field_of, take_free_space, token_ending, tokens }
 
 // ## Connections
 
@@ -58,7 +58,7 @@ pub fn crash_and_restart() {
 // Uses up the free space, and leaves the room that the store holds back.
 pub fn fill_disk() {
   expect send("operator", "CREATE mail 1 2\nPROMOTE mail") == "OK\nOK"
-  scenarios.main_host().edit_disk(disk => disk.free_bytes = 0)
+  take_free_space(main_host())
   while send("client", "WRITE mail 0 2\nmm") == "OK" {}
   sign_in("client")
 }

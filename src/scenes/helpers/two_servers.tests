@@ -84,11 +84,11 @@ pub fn with_volume(blocks: Int, block_size: Int, batch_size: Int = 2, scenario: 
 
 pub fn with_two_mirrors(scenario: fn()) { with_volume(8, 2, scenario) }
 
-// Both copies have "base" in each of eight blocks.
-pub fn with_synced_mirrors(scenario: fn()) {
+// Both copies have "base" in the first `written` of eight blocks.
+pub fn with_synced_mirrors(written: Int = 8, scenario: fn()) {
   with_volume(8, 4, () => {
-    expect write_on("east", 0, "base".repeat(8)) == "OK"
-    expect operate("east", "SYNC web") == "OK sent=8 copy=partial"
+    expect write_on("east", 0, "base".repeat(written)) == "OK"
+    expect operate("east", "SYNC web") == "OK sent={written} copy=partial"
     scenario()
   })
 }

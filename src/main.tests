@@ -8,8 +8,8 @@ import server/scenarios {
 import ./block_map
 import ./scenes/helpers/common { back_up, replace_disk, take_free_space, token_ending }
 import ./scenes/helpers/one_server {
-  blank_copy, contents, crash_and_restart, create_active_volume, fill_disk, interrupt, Interruption,
-  list_block_3_as, meet, meet_request, receive, send, send_batch, sign_everyone_in, sign_in,
+  blank_copy, Caller, contents, crash_and_restart, create_active_volume, fill_disk, interrupt,
+  Interruption, list_block_3_as, meet, receive, send, send_batch, sign_everyone_in, sign_in,
   start_sync, status, sync_and_answer, trim, with_calling_server, with_server, write, written_copy,
 }
 
@@ -40,7 +40,7 @@ test "each role may run only its own commands" {
       ("READ web 0 2", "client"),
       ("WRITE web 0 2\nab", "client"),
       ("TRIM web 0 2", "client"),
-      (meet_request(blank_copy), "peer"),
+      (blank_copy.request(), "peer"),
     ]
     for (request, owner) in owners {
       for role in ["operator", "client", "peer"] {
@@ -314,7 +314,7 @@ test "a caller that's behind gets the changes, its crash region, and the writes 
     create_active_volume()
     expect write(1, "aabb") == "OK"
     turn = status("history").cut(':').0
-    expect meet(blank_copy.replace("writing=-", "writing=7"))
+    expect meet(Caller { writing: "7" })
       == "OK source=server copy=partial blocks=1-2,7\n"
         + "BATCH history={turn}:1 changed=- blocks=1-2 zeros=-\naabb"
 
@@ -369,7 +369,7 @@ test "a repair resumes after a power failure, and until it ends the copy can't b
     expect send("operator", "PROMOTE web") == "ERR half_repaired"
     expect meet(blank_copy) == "ERR half_repaired"
 
-    repaired = "history=a:1 agreed=a:1 changed=- writing=- missing=-"
+    repaired = Caller { history: "a:1", agreed: "a:1" }
     expect meet(repaired) == "OK source=caller copy=partial blocks=2-3"
     expect send_batch("history=a:1 changed=- blocks=2-3", "ccdd") == "OK"
     expect contents() == "aabbccdd........"
@@ -398,14 +398,14 @@ test "a choice yields only to its winner, in the plan and again in the batch" {
     expect send("operator", "DEMOTE web\nDISCARD web {status("history")} a:5") == "OK\nOK"
     report = send("operator", "STATUS web")
 
-    maps = "agreed=blank:0 changed=0 writing=- missing=-"
-    expect meet("history=a:4 {maps}") == "ERR conflict"
-    expect meet("history=a:5 {maps}") == "OK source=caller copy=full blocks=0-7"
+    winner = Caller { history: "a:5", changed: "0" }
+    expect meet(Caller { ..winner, history: "a:4" }) == "ERR conflict"
+    expect meet(winner) == "OK source=caller copy=full blocks=0-7"
     expect send("peer", "BATCH history=a:4 changed=- blocks=0-7 zeros=0-7") == "ERR conflict"
     expect send("operator", "STATUS web") == report and contents() == "aaXX............"
 
-    old_form = meet_request("history=a:5 {maps}").replace("discards=false", "discards=true")
-    expect send("peer", old_form) == "ERR malformed"
+    old_form = Caller { ..winner, discards: "true" }
+    expect meet(old_form) == "ERR malformed"
   })
 }
 
@@ -413,7 +413,7 @@ test "a caller whose map has a write that its history lacks isn't overwritten" {
   with_server(() => {
     create_active_volume()
     expect write(0, "XX") == "OK"
-    expect meet(blank_copy.replace("changed=-", "changed=3")) == "ERR malformed"
+    expect meet(Caller { changed: "3" }) == "ERR malformed"
   })
 }
 
@@ -475,17 +475,17 @@ test "a batch that's malformed or cut short leaves the copy untouched" {
     expect send_batch(fields, "aabb") == reply
 
     close("peer")
-    expect send("operator", "STATUS web").ends_with(blank_copy)
+    expect send("operator", "STATUS web") == "OK {blank_copy.report()}"
     expect contents() == "................"
   })
 }
 
 test "a write is refused if the other mirror couldn't read its number" {
   with_server(() => {
-    history = "history=a:{(1 << 62) - 1}"
+    history = "a:{(1 << 62) - 1}"
     expect send("operator", "CREATE web 8 2") == "OK"
-    expect meet(written_copy.replace("history=a:1", history)).starts_with("OK source=caller")
-    expect send_batch("{history} changed=- blocks=0-3", "aabbccdd") == "OK"
+    expect meet(Caller { ..written_copy, history }).starts_with("OK source=caller")
+    expect send_batch("history={history} changed=- blocks=0-3", "aabbccdd") == "OK"
 
     expect send("operator", "PROMOTE web") == "OK"
     expect write(0, "XX") == "OK"
@@ -533,7 +533,7 @@ test "whatever fails, a confirmed batch is kept, and the repair can be finished"
       return
     }
 
-    expect meet("history=a:1 agreed=a:1 changed=- writing=- missing=-").ends_with("blocks=2-3")
+    expect meet(Caller { history: "a:1", agreed: "a:1" }).ends_with("blocks=2-3")
     expect send_batch("history=a:1 changed=- blocks=2-3", "ccdd") == "OK"
     expect contents() == "aabbccdd........"
   })
@@ -543,24 +543,20 @@ test "a restored backup is told from a caller's torn block only if that was coun
   with_server(() => {
     (version, changed, answer) =
       each(("a:2", "6", "OK source=caller copy=full blocks=0-7"), ("a:1", "-", "OK same"))
-    start_of_report = "MEET web blocks=8 block_size=2 active=true discards=false"
     expect send("operator", "CREATE web 8 2") == "OK"
-    expect send(
-      "peer",
-      "{start_of_report} history=a:1 agreed=blank:0 changed=6 writing=- missing=-",
-    ) == "OK source=caller copy=partial blocks=6"
+    expect meet(Caller { active: true, history: "a:1", changed: "6" })
+      == "OK source=caller copy=partial blocks=6"
     expect send_batch("history=a:1 changed=- blocks=6", "aa") == "OK"
 
     backup = back_up(main_host())
     sign_everyone_in()
-    expect send("peer", "{start_of_report} history=a:1 agreed=a:1 changed=- writing=6 missing=-")
+    expect meet(Caller { active: true, history: "a:1", agreed: "a:1", writing: "6" })
       == "OK source=caller copy=partial blocks=6"
     expect send_batch("history={version} changed={changed} blocks=6", "XX") == "OK"
 
     replace_disk(main_host(), backup)
     sign_everyone_in()
-    maps = "changed=- writing=- missing=-"
-    expect send("peer", "{start_of_report} history={version} agreed={version} {maps}") == answer
+    expect meet(Caller { active: true, history: version, agreed: version }) == answer
     expect contents() == "............aa.."
   })
 }
@@ -574,7 +570,7 @@ fn write_at_once(first: Int, bytes: Str, connection: Str = "client") -> Text {
 
 // Leaves the caller with the first of four batches.
 fn begin_long_repair(connection: Str = "peer") {
-  expect meet(blank_copy.replace("writing=-", "writing=0-7"), connection).contains("BATCH")
+  expect meet(Caller { writing: "0-7" }, connection).contains("BATCH")
 }
 
 // Writes each batch's blocks again as it crosses, until that's held. Returns the first of them.
@@ -677,7 +673,7 @@ test "writes that the repair outruns aren't held" {
   with_server(() => {
     expect send("operator", "CREATE web 64 2\nPROMOTE web") == "OK\nOK"
     expect write(0, "aa".repeat(64)) == "OK"
-    var sent = send("peer", meet_request(blank_copy).replace("blocks=8", "blocks=64"))
+    var sent = meet(Caller { blocks: 64 })
 
     // Either the same blocks after every batch, or each time one that has just crossed.
     is_one_region = each(false, true)
@@ -694,7 +690,7 @@ test "a trim is held as a write is, and lands only in its turn" {
   with_server(() => {
     expect send("operator", "CREATE web 64 2\nPROMOTE web") == "OK\nOK"
     expect write(0, "aa".repeat(64)) == "OK"
-    expect send("peer", meet_request(blank_copy).replace("blocks=8", "blocks=64")).contains("BATCH")
+    expect meet(Caller { blocks: 64 }).contains("BATCH")
     for _ in 0..7 { expect send("peer", "OK").starts_with("BATCH") }
 
     // Sixteen blocks have set out, which has made room for four to be sent again.
@@ -717,7 +713,7 @@ test "a trim isn't held for the blocks that were free already" {
   with_server(() => {
     expect send("operator", "CREATE web 64 2\nPROMOTE web") == "OK\nOK"
     expect write(0, "aa".repeat(6)) == "OK" and write(63, "zz") == "OK"
-    expect send("peer", meet_request(blank_copy).replace("blocks=8", "blocks=64")).contains("BATCH")
+    expect meet(Caller { blocks: 64 }).contains("BATCH")
     expect send("client", "TRIM web 0 128", 100ms) == "OK"
     for block in 6..63 { expect send("client", "TRIM web {block} 2", 100ms) == "OK" }
     expect status("changed") == "0-5,63"
@@ -873,9 +869,9 @@ test "two crashed copies that call each other at once don't both end up half-rep
     crash_and_restart()
 
     // The other copy came from a backup of this one, so each is the source when it's called.
-    history = "history={status("history")}"
+    history = status("history")
     start_sync()
-    expect meet("{history} agreed=blank:0 changed=1-2 writing=1-5 missing=-")
+    expect meet(Caller { history, changed: "1-2", writing: "1-5" })
       .starts_with("OK source=server copy=partial blocks=1-5\nBATCH")
 
     // The store rolls back after a failed sync, and mustn't forget that this copy is a source.
@@ -889,7 +885,7 @@ test "two crashed copies that call each other at once don't both end up half-rep
     }
 
     expect send("called", "OK source=server copy=partial blocks=1-5") == ""
-    expect send_batch("{history} changed=- blocks=1-2", "aabb", "called") == ""
+    expect send_batch("history={history} changed=- blocks=1-2", "aabb", "called") == ""
     expect contents() == "..aabb.........."
   })
 }
@@ -900,13 +896,12 @@ fn plan_opposite_repairs() -> [(Text, Text); 2] {
   create_active_volume()
   expect send("client", "WRITE web 1 10\naabb") == ""
   crash_and_restart()
-  history = "history={status("history")}"
+  history = status("history")
 
   start_sync()
-  expect meet("{history} agreed=blank:0 changed=1-2 writing=- missing=-")
-    == "OK source=caller copy=partial blocks=1-5"
+  expect meet(Caller { history, changed: "1-2" }) == "OK source=caller copy=partial blocks=1-5"
   [
-    ("peer", "BATCH {history} changed=- blocks=1-2 zeros=-\naabb"),
+    ("peer", "BATCH history={history} changed=- blocks=1-2 zeros=-\naabb"),
     ("called", "OK source=caller copy=partial blocks=1-5\n"),
   ]
 }
@@ -959,11 +954,11 @@ test "a source whose syncs fail refuses only while its disk may hold a batch tha
 test "a fallback's blocks leave the disk once the repair has ended, even across a restart" {
   with_server(() => {
     (old_block, new_block) = ("an-older-block-1", "a-newer-block-22")
-    meeting = meet_request(written_copy).replace("block_size=2", "block_size=16")
+    caller = Caller { ..written_copy, block_size: 16 }
     expect send("operator", "CREATE web 8 16") == "OK"
-    expect send("peer", meeting).starts_with("OK source=caller")
+    expect meet(caller).starts_with("OK source=caller")
     expect send_batch("history=a:1 changed=- blocks=0-3", old_block.repeat(4)) == "OK"
-    expect send("peer", meeting.replace("a:1", "a:2")).starts_with("OK source=caller")
+    expect meet(Caller { ..caller, history: "a:2" }).starts_with("OK source=caller")
     expect send_batch("history=a:2 changed=4 blocks=0-3", new_block.repeat(4)) == "OK"
 
     is_finished = each(false, true)
@@ -984,7 +979,7 @@ test "a fallback's blocks leave the disk once the repair has ended, even across 
   })
 }
 
-const rewritten_copy = "history=a:2 agreed=a:1 changed=0-7 writing=- missing=-"
+const rewritten_copy: Caller = Caller { history: "a:2", agreed: "a:1", changed: "0-7" }
 
 // Leaves the copy half-repaired, with a fallback at a:1 whose six replaced blocks take three steps
 // to put back. Returns the report that it had when it was whole.
@@ -1001,7 +996,7 @@ fn replace_six_blocks() -> Text {
 // Sends all that the plan asks for.
 fn finish_repair() {
   sign_in("peer")
-  plan = meet("history=a:2 agreed=a:2 changed=- writing=- missing=-")
+  plan = meet(Caller { history: "a:2", agreed: "a:2" })
   blocks = plan.cut_text("blocks=").1 else panic("no plan")
   count = block_map.parse(blocks, 8)?.count() else panic("no blocks")
   expect send_batch("history=a:2 changed=- blocks={blocks}", "XX".repeat(count)) == "OK"
@@ -1150,20 +1145,18 @@ test "of two REVERTs and a repair's last batch at once, exactly one makes the co
 test "after a batch at its own version, a reverted copy lists the plan's blocks as crash regions" {
   with_server(() => {
     expect send("operator", "CREATE web 8 2") == "OK"
-    expect meet(written_copy.replace("0-3", "0-7")).starts_with("OK source=caller")
+    expect meet(Caller { history: "a:1", changed: "0-7" }).starts_with("OK source=caller")
     expect send_batch("history=a:1 changed=- blocks=0-7", "aa".repeat(8)) == "OK"
 
-    crashed = meet_request("history=a:1 agreed=a:1 changed=- writing=2-5 missing=-")
-      .replace("active=false", "active=true")
-    expect send("peer", crashed) == "OK source=caller copy=partial blocks=2-5"
+    crashed = Caller { active: true, history: "a:1", agreed: "a:1", writing: "2-5" }
+    expect meet(crashed) == "OK source=caller copy=partial blocks=2-5"
     expect send("peer", "BATCH history=a:1 changed=- blocks=2-3 zeros=2-3") == "OK"
     expect send("operator", "REVERT web a:1") == "OK" and contents() == "aa".repeat(8)
     expect send("operator", "STATUS web").ends_with("writing=2-5 missing=-")
     expect send("peer", "BATCH history=a:1 changed=- blocks=4-5 zeros=4-5") == "ERR stale"
 
     if each(false, true) { crash_and_restart() }
-    expect send("peer", crashed.replace("writing=2-5", "writing=-"))
-      == "OK source=caller copy=partial blocks=2-5"
+    expect meet(Caller { ..crashed, writing: "-" }) == "OK source=caller copy=partial blocks=2-5"
   })
 }
 
@@ -1171,7 +1164,7 @@ test "whatever a batch would remove, a full disk refuses it if it has to keep a 
   with_server(() => {
     list_block_3_as(each("changed", "writing"))
     own = status("history")
-    expect meet("history={own},b:9 agreed={own} changed=0-7 writing=- missing=-").starts_with("OK")
+    expect meet(Caller { history: "{own},b:9", agreed: own, changed: "0-7" }).starts_with("OK")
     before = contents()
     fill_disk()
 
@@ -1206,9 +1199,8 @@ fn send_until_refused(connection: Str, first: Int, end: Int, header: fn(Int) -> 
 
 fn repair_until_refused(history: Str, first: Int, end: Int) -> Int {
   sign_in("peer")
-  request = meet_request("history={history} agreed=blank:0 changed={first}-99 writing=- missing=-")
-  expect send("peer", request.replace("blocks=8 block_size=2", "blocks=100 block_size=100000"))
-    .starts_with("OK source=caller")
+  caller = Caller { blocks: 100, block_size: 100_000, history, changed: "{first}-99" }
+  expect meet(caller).starts_with("OK source=caller")
   send_until_refused(
     "peer",
     first,
@@ -1262,19 +1254,16 @@ test "a trim on a full disk makes room for other blocks" {
 
 // ## Zeros that free a lot
 
-const trimmed_copy = "history=a:2 agreed=a:1 changed=0-24 writing=- missing=-"
+const large_copy: Caller = Caller { blocks: 25, block_size: 512 << 10 }
+const trimmed_copy: Caller = Caller { ..large_copy, history: "a:2", agreed: "a:1", changed: "0-24" }
 
 // This batch takes three steps to save, and leaves one block missing.
 const large_erasure = "BATCH history=a:2 changed=- blocks=0-23 zeros=0-23"
 
-fn large_meet_request(fields: Str) -> Text {
-  meet_request(fields).replace("blocks=8 block_size=2", "blocks=25 block_size=524288")
-}
-
 // Leaves a standby at a:1, with 25 blocks of 512 KiB stored.
 fn store_large_blocks() {
   expect send("operator", "CREATE web 25 524288") == "OK"
-  expect send("peer", large_meet_request(written_copy.replace("0-3", "0-24"))).starts_with("OK")
+  expect meet(Caller { ..large_copy, history: "a:1", changed: "0-24" }).starts_with("OK")
   for first in 0..25 by 5 {
     fields = "history=a:1 changed=- blocks={first}-{first + 4}"
     expect send_batch(fields, "x".repeat(5 << 19)) == "OK"
@@ -1285,14 +1274,13 @@ test "a caller's batch isn't stale because a cut meeting's zeros are still being
   set_time_limit(120s)
   with_server(() => {
     store_large_blocks()
-    expect send("peer", large_meet_request(trimmed_copy)).starts_with("OK source=caller")
+    expect meet(trimmed_copy).starts_with("OK source=caller")
     set_disk_fault(:slow(2s))
     expect send("peer", large_erasure, 5s) == ""
     close("peer")
 
     sign_in("peer")
-    expect send("peer", large_meet_request(trimmed_copy), 1m)
-      == "OK source=caller copy=partial blocks=0-24"
+    expect meet(trimmed_copy, timeout: 1m) == "OK source=caller copy=partial blocks=0-24"
     wait(5s)
     expect send("peer", "BATCH history=a:2 changed=- blocks=0-24 zeros=0-24", 1m) == "OK"
     expect status("missing") == "-"
@@ -1302,14 +1290,14 @@ test "a caller's batch isn't stale because a cut meeting's zeros are still being
 test "only a caller whose id says that it waits is sent WAIT, and told that it may send it" {
   set_time_limit(120s)
   with_server(() => {
-    (id, waits) = each(("", false), (" server=other", false), (" server=waits_1", true))
+    id: Text? = each(none, some("other"), some("waits_1"))
+    waits = id == "waits_1"
     store_large_blocks()
-    expect send("peer", large_meet_request(trimmed_copy) + id)
-      == "OK source=caller copy=partial blocks=0-24"
+    expect meet(Caller { ..trimmed_copy, id }) == "OK source=caller copy=partial blocks=0-24"
     expect send("peer", large_erasure) == if waits { "WAIT\nWAIT\nOK" } else { "OK" }
     expect send("peer", "BATCH history=a:2 changed=- blocks=24 zeros=24") == "OK"
 
-    expect send("peer", large_meet_request(blank_copy) + id).cut('\n').0
+    expect meet(Caller { ..large_copy, id }).cut('\n').0
       == "OK source=server copy=full blocks=0-24" + if waits { " waits=true" } else { "" }
   })
 }
@@ -1328,7 +1316,7 @@ test "a batch that has arrived is saved to its end, though its caller has gone" 
   set_time_limit(120s)
   with_server(() => {
     store_large_blocks()
-    expect send("peer", large_meet_request(trimmed_copy) + " server=waits_1").starts_with("OK")
+    expect meet(Caller { ..trimmed_copy, id: "waits_1" }).starts_with("OK")
     set_disk_fault(:slow(2s))
     expect send("peer", large_erasure, 1s) == ""
     close("peer")

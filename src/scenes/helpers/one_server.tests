@@ -88,15 +88,34 @@ pub fn status(field: Str, connection: Str = "operator") -> Text {
 
 // ## Meetings, with the test as the caller
 
-pub const blank_copy = "history=- agreed=blank:0 changed=- writing=- missing=-"
-pub const written_copy = "history=a:1 agreed=blank:0 changed=0-3 writing=- missing=-"
-
-pub fn meet_request(fields: Str) -> Text {
-  "MEET web blocks=8 block_size=2 active=false discards=false {fields}"
+// The report that the test presents. By default it's that of a new copy on standby.
+pub data Caller {
+  blocks: Int = 8,
+  block_size: Int = 2,
+  active: Bool = false,
+  discards: Text = "false",
+  history: Text = "-",
+  agreed: Text = "blank:0",
+  changed: Text = "-",
+  writing: Text = "-",
+  missing: Text = "-",
+  id: Text? = none,
 }
 
-pub fn meet(fields: Str, connection: Str = "peer") -> Text {
-  send(connection, meet_request(fields))
+pub const blank_copy: Caller = Caller {}
+pub const written_copy: Caller = Caller { history: "a:1", changed: "0-3" }
+
+pub fn Caller.report(self) -> Text {
+  "blocks={@blocks} block_size={@block_size} active={@active} discards={@discards} "
+    + "history={@history} agreed={@agreed} changed={@changed} writing={@writing} missing={@missing}"
+}
+
+pub fn Caller.request(self) -> Text {
+  "MEET web {@report()}" + if @id is some(id) { " server={id}" } else { "" }
+}
+
+pub fn meet(caller: Caller, connection: Str = "peer", timeout: Duration = 10s) -> Text {
+  send(connection, caller.request(), timeout)
 }
 
 pub fn send_batch(fields: Str, bytes: Str, connection: Str = "peer") -> Text {
@@ -111,7 +130,7 @@ pub fn start_sync() {
   expect send("operator", "SYNC web") == ""
   expect receive("called") == "AUTH secret"
   (report, id) = send("called", "OK peer").cut_text(" server=")
-  expect report == send("client", "STATUS web").replace("OK", "MEET web")
+  expect report == "MEET web {send("client", "STATUS web").trim_prefix("OK ")}"
     and id?.strip_prefix("waits_")?.size == 32
 }
 

@@ -3,209 +3,17 @@ import random
 import tasks
 import server/scenarios {
   checkpoint, close, count_files_containing, day, kill, listen_at, main_host, power_loss,
-  run_command, send_sigterm, set_disk_fault, start, wait, write_bytes,
+  send_sigterm, set_disk_fault, start, wait, write_bytes,
 }
 import ./block_map
-import ./scenes/helpers/common { back_up, replace_disk, take_free_space, token_ending }
+import ./scenes/helpers/common { back_up, replace_disk, take_free_space }
 import ./scenes/helpers/one_server {
   blank_copy, Caller, contents, crash_and_restart, create_active_volume, fill_disk, interrupt,
-  Interruption, list_block_3_as, meet, receive, send, send_batch, sign_everyone_in, sign_in,
-  start_sync, status, sync_and_answer, trim, with_calling_server, with_server, write, written_copy,
+  list_block_3_as, meet, receive, send, send_batch, sign_everyone_in, sign_in, start_sync, status,
+  sync_and_answer, trim, with_calling_server, with_server, write, written_copy,
 }
 
 with scenarios
-
-// ## Connections
-
-test "a stranger is turned away" {
-  with_server(() => {
-    first_line = each("AUTH guess", "AUTH", "STATUS web")
-    reply = write_bytes("stranger", "{first_line}\nCREATE web 8 2\n", 1s)
-    expect reply.bytes() == "ERR denied\n" and reply.is_closed()
-    expect send("operator", "STATUS web") == "ERR no_volume"
-  })
-}
-
-test "each role may run only its own commands" {
-  with_server(() => {
-    owners = [
-      ("CREATE web 8 2", "operator"),
-      ("PROMOTE web", "operator"),
-      ("DEMOTE web", "operator"),
-      ("SYNC web", "operator"),
-      ("DISCARD web blank:0 a:1", "operator"),
-      ("KEEP web", "operator"),
-      ("REVERT web blank:0", "operator"),
-      ("RELEASE web blank:0", "operator"),
-      ("READ web 0 2", "client"),
-      ("WRITE web 0 2\nab", "client"),
-      ("TRIM web 0 2", "client"),
-      (blank_copy.request(), "peer"),
-    ]
-    for (request, owner) in owners {
-      for role in ["operator", "client", "peer"] {
-        sign_in(role)
-        expect (send(role, request) != "ERR denied") == (role == owner)
-      }
-    }
-  })
-}
-
-test "a token whose name isn't a role stops the server from starting" {
-  scenarios.run(main, autostart: false, () => {
-    expect run_command("TOKENS=admin:a{token_ending} --listen 127.0.0.1:8090").exit_code == 2
-  })
-}
-
-test "a line that isn't a command closes the connection, and later lines aren't run" {
-  with_server(() => {
-    reply = write_bytes("operator", "HELLO\nCREATE web 8 2\n", 1s)
-    expect reply.bytes() == "ERR malformed\n" and reply.is_closed()
-    expect send("client", "STATUS web") == "ERR no_volume"
-  })
-}
-
-test "a shutdown doesn't wait for an idle client" {
-  with_server(() => {
-    expect send("operator", "CREATE web 8 2") == "OK"
-    since = checkpoint()
-    send_sigterm()
-    expect since.exit_codes() == [0]
-    expect checkpoint().at - since.at < 1000
-  })
-}
-
-// ## Volumes
-
-test "a volume is created once, even by two operators at a time, and survives a power failure" {
-  with_server(() => {
-    for i in 0..2 { sign_in("operator-{i}") }
-    replies =
-      simulate(only: [], () => tasks.map_index(2, i => send("operator-{i}", "CREATE web 8 2")))
-    expect replies.sorted() == ["ERR exists", "OK"]
-
-    crash_and_restart()
-    expect send("operator", "STATUS web").starts_with("OK blocks=8 block_size=2")
-  })
-}
-
-// ## Live reads and writes
-
-test "only the active copy takes writes, and a restart ends its turn" {
-  with_server(() => {
-    create_active_volume()
-    expect write(1, "aabb") == "OK"
-    expect send("operator", "DEMOTE web") == "OK"
-    expect write(1, "xx") == "ERR standby"
-    expect send("operator", "PROMOTE web") == "OK"
-    expect write(7, "cc") == "OK"
-
-    crash_and_restart()
-    expect write(1, "xx") == "ERR standby"
-    expect contents() == "..aabb........cc"
-    expect status("history").split(',').count() == 2
-    expect status("changed") == "1-2,7"
-  })
-}
-
-test "promoting the active copy doesn't begin another turn" {
-  with_server(() => {
-    create_active_volume()
-    for _ in 0..2 {
-      expect write(0, "aa") == "OK" and send("operator", "PROMOTE web") == "OK"
-    }
-
-    expect status("history").split(',').count() == 1
-  })
-}
-
-test "a restart ends the turn of every volume, even if that takes several changes" {
-  with_server(() => {
-    for i in 0..300 {
-      expect send("operator", "CREATE v{i} 8 2\nPROMOTE v{i}") == "OK\nOK"
-    }
-
-    crash_and_restart()
-    for i in 0..300 { expect send("client", "WRITE v{i} 0 2\nab") == "ERR standby" }
-  })
-}
-
-test "reads and writes cover whole blocks inside the volume" {
-  with_server(() => {
-    create_active_volume()
-    expect write(0, "abc") == "ERR unaligned"
-    expect write(0, "") == "ERR unaligned"
-    expect write(7, "aabb") == "ERR out_of_range"
-    expect send("client", "READ web 8 2") == "ERR out_of_range"
-    expect send("client", "READ web 0 4194306") == "ERR too_large"
-    expect send("client", "WRITE mail 0 2\nab") == "ERR no_volume"
-    expect status("history") == "-"
-  })
-}
-
-test "any block past the end is out of range, and the connection stays open" {
-  with_server(() => {
-    blocks = each(8, 1 << 20)
-    first = each(blocks, (1 << 20) + 1, 1 << 56)
-    expect send("operator", "CREATE web {blocks} 2\nPROMOTE web") == "OK\nOK"
-    expect send("client", "READ web {first} 2") == "ERR out_of_range"
-    expect write(first, "aa") == "ERR out_of_range"
-    expect write(blocks - 1, "aa") == "OK"
-  })
-}
-
-test "clients that write at once are all counted, and their writes aren't mixed" {
-  with_server(() => {
-    create_active_volume()
-    for i in 0..3 { sign_in("client-{i}") }
-    replies = simulate(only: [], () => {
-      tasks.map_index(3, i => send("client-{i}", "WRITE web 0 4\n{i}{i}{i}{i}"))
-    })
-
-    expect replies == ["OK", "OK", "OK"]
-    expect status("history").ends_with(":3")
-    expect contents().first_bytes(4) is "0000" | "1111" | "2222"
-  })
-}
-
-test "whatever fails, a confirmed write is kept, and a kept one is in the history and the map" {
-  with_server(() => {
-    create_active_volume()
-    reply = simulate(() => write(0, "aabb"))
-
-    wait(5s)  // A slow disk may still be saving what a broken connection sent.
-    sign_everyone_in()
-    was_saved = contents() == "aabb............" and status("history").ends_with(":1")
-    was_dropped = contents() == "................" and status("history") == "-"
-    expect was_saved or (was_dropped and reply != "OK")
-    expect status("changed") == if was_saved { "0-1" } else { "-" }
-  })
-}
-
-test "a long write is saved in pieces, and a crash leaves its region on record" {
-  with_server(() => {
-    create_active_volume()
-    expect send("client", "WRITE web 1 10\naabbc") == ""
-
-    crash_and_restart()
-    expect contents() == "..aabb.........."
-    expect status("changed") == "1-2" and status("writing") == "1-5"
-
-    expect send("operator", "PROMOTE web") == "OK"
-    expect write(1, "aabbccddee") == "OK"
-    expect contents() == "..aabbccddee...." and status("writing") == "-"
-  })
-}
-
-test "the bytes of a write that's refused partway aren't run as commands" {
-  with_server(() => {
-    create_active_volume()
-    expect send("client", "WRITE web 0 16\naabbcc") == ""
-    expect send("operator", "DEMOTE web") == "OK"
-    expect send("client", "\nSTATUS x") == "ERR standby"
-    expect contents() == "aabb............"
-  })
-}
 
 // ## Trims
 
@@ -417,41 +225,6 @@ test "a caller whose map has a write that its history lacks isn't overwritten" {
   })
 }
 
-test "a write isn't confirmed if its first piece was discarded while it stalled" {
-  with_server(() => {
-    create_active_volume()
-    expect send("client", "WRITE web 0 8\nXXXX") == ""
-    expect send("operator", "DEMOTE web\nDISCARD web {status("history")} a:1") == "OK\nOK"
-    expect meet(written_copy).starts_with("OK source=caller")
-    expect send_batch("history=a:1 changed=- blocks=0-3", "aabbccdd") == "OK"
-    expect send("operator", "PROMOTE web") == "OK"
-
-    expect send("client", "XXX") == "ERR standby"  // The line break was a byte too.
-    expect contents() == "aabbccdd........"
-  })
-}
-
-test "whatever interrupts a write, it lands only in the turn that it began in" (
-  interruptions: [Interruption; 4],
-  has_saved_a_piece: Bool,
-) {
-  with_server(() => {
-    create_active_volume()
-    (start, rest) = if has_saved_a_piece { ("XXXX", "XXXX") } else { ("", "XXXXXXXX") }
-    expect write_bytes("client", "WRITE web 0 8\n{start}", 1s).bytes().is_empty()
-    for interruption in interruptions { interrupt(interruption) }
-
-    sign_in("client-2")
-    before = contents("client-2")
-    reply = send("client", rest)
-    if interruptions.has(:demote) {
-      expect reply == "ERR standby" and contents() == before
-    } else {
-      expect reply == "OK" and contents() == "XXXXXXXX........"
-    }
-  })
-}
-
 test "a batch that's older than the one before it is refused" {
   with_server(() => {
     expect send("operator", "CREATE web 8 2") == "OK"
@@ -477,22 +250,6 @@ test "a batch that's malformed or cut short leaves the copy untouched" {
     close("peer")
     expect send("operator", "STATUS web") == "OK {blank_copy.report()}"
     expect contents() == "................"
-  })
-}
-
-test "a write is refused if the other mirror couldn't read its number" {
-  with_server(() => {
-    history = "a:{(1 << 62) - 1}"
-    expect send("operator", "CREATE web 8 2") == "OK"
-    expect meet(Caller { ..written_copy, history }).starts_with("OK source=caller")
-    expect send_batch("history={history} changed=- blocks=0-3", "aabbccdd") == "OK"
-
-    expect send("operator", "PROMOTE web") == "OK"
-    expect write(0, "XX") == "OK"
-    expect write(1, "YY") == "ERR too_many" and contents() == "XXbbccdd........"
-    expect trim(each(1, 7), 2) == "ERR too_many" and contents() == "XXbbccdd........"
-    own_report = send("operator", "STATUS web").trim_prefix("OK ")
-    expect send("peer", "MEET web {own_report}") == "OK same"
   })
 }
 

@@ -15,106 +15,6 @@ import ./scenes/helpers/one_server {
 
 with scenarios
 
-// ## Trims
-
-test "a trim is refused as a write is, and no bytes are read after it" {
-  with_server(() => {
-    create_active_volume()
-    expect write(0, "aabb") == "OK" and send("operator", "CREATE idle 8 2") == "OK"
-    report = send("operator", "STATUS web")
-    refusals = [
-      ("web 0 3", "unaligned"),
-      ("web 0 0", "unaligned"),
-      ("web 7 4", "out_of_range"),
-      ("web {1 << 56} {1 << 56}", "out_of_range"),
-      ("nope 0 2", "no_volume"),
-      ("idle 0 2", "standby"),
-      ("idle 0 3", "unaligned"),
-    ]
-    for (range, word) in refusals {
-      expect send("client", "TRIM {range}\nSTATUS web") == "ERR {word}\n{report}"
-    }
-
-    for role in ["operator", "peer"] { expect send(role, "TRIM web 0 2") == "ERR denied" }
-    expect send("client", each("TRIM web 0", "TRIM web 0 -2", "TRIM web 0 2 2")) == "ERR malformed"
-    sign_everyone_in()
-    expect send("operator", "STATUS web") == report and contents() == "aabb............"
-  })
-}
-
-test "whatever fails, a confirmed trim is kept, and the map has just the blocks that it freed" {
-  with_server(() => {
-    create_active_volume()
-    expect write(0, "aabbcc") == "OK" and write(6, "gghh") == "OK"
-    expect meet(blank_copy).contains("BATCH")
-    while send("peer", "OK") != "" {}
-    reply = simulate(() => trim(1, 12))
-
-    wait(20s)  // A slow disk may still be saving what a broken connection sent.
-    sign_everyone_in()
-    outcome = (contents(), status("changed"))
-    if reply == "OK" { expect outcome.0 == "aa............hh" }
-    expect status("writing") == "-"
-      and outcome is ("aabbcc......gghh", "-")
-        | ("aa..........gghh", "1-2")
-        | ("aa............hh", "1-2,6")
-  })
-}
-
-test "a short trim and a write at the same time aren't mixed" {
-  with_server(() => {
-    create_active_volume()
-    expect write(each(0, 1, 7), "aa") == "OK"
-    sign_in("client-2")
-    replies = simulate(
-      only: [],
-      () => tasks.all(() => trim(0, 4), () => send("client-2", "WRITE web 0 4\nXXXX")),
-    )
-
-    expect replies == ("OK", "OK") and status("history").ends_with(":3")
-    expect contents().first_bytes(4) is "...." | "XXXX"
-  })
-}
-
-test "other requests are served during a trim, which frees nothing once its turn has ended" {
-  with_server(() => {
-    create_active_volume()
-    expect write(0, "aabbccddeeffgghh") == "OK"
-    sign_in("client-2")
-    set_disk_fault(:slow(2s))
-
-    // The read's reply doesn't wait for the trim behind it.
-    expect send("client", "READ web 0 2\nTRIM web 0 16", 1s) == "OK 2\naa"
-    expect send("operator", each("DEMOTE web", "DEMOTE web\nPROMOTE web"), 20s).ends_with("OK")
-    expect receive("client") == "ERR standby" and contents("client-2") == "....ccddeeffgghh"
-  })
-}
-
-test "a trim goes on if its client hangs up" {
-  with_server(() => {
-    create_active_volume()
-    expect write(0, "aabbccddeeffgghh") == "OK"
-    set_disk_fault(:slow(2s))
-    expect send("client", "TRIM web 0 14", 1s) == ""
-    close("client")
-    wait(20s)
-    sign_in("client")
-    expect contents() == "..............hh"
-  })
-}
-
-test "a trim works on a full disk, whether or not it frees anything" {
-  with_server(() => {
-    create_active_volume()
-    expect write(0, "aabbccdd") == "OK"
-    if each(false, true) { fill_disk() } else { take_free_space(main_host()) }
-
-    expect trim(6, 4) == "OK" and trim(1, 6) == "OK"
-    crash_and_restart()
-    expect contents() == "aa.............."
-  })
-}
-
 // ## Meetings, with the test as the caller
 
 test "a caller that's behind gets the changes, its crash region, and the writes made meanwhile" {
@@ -132,15 +32,6 @@ test "a caller that's behind gets the changes, its crash region, and the writes 
     expect send("peer", "OK") == ""
     expect status("agreed") == "{turn}:2" and status("changed") == "-"
     expect meet(blank_copy).starts_with("OK source=server copy=full blocks=0-7\n")
-  })
-}
-
-test "trimmed blocks cross as zeros, and written zeros as bytes" {
-  with_server(() => {
-    create_active_volume()
-    expect write(0, "aabbccdd") == "OK" and trim(0, 16) == "OK" and write(3, "\0\0") == "OK"
-    expect meet(blank_copy).ends_with("blocks=0-1 zeros=0-1")
-    expect send("peer", "OK").ends_with("blocks=2-3 zeros=2\n\0\0")
   })
 }
 

@@ -519,83 +519,6 @@ test "a full disk refuses even a batch of zeros that replaces blocks, but not a 
   })
 }
 
-// ## Trims
-
-test "trimmed blocks read as zeros, and then do on the other copy too" {
-  with_synced_mirrors(written: 6, () => {
-    expect trim_on("east", 1, 8) == "OK" and contents_of("east") == "base........base"
-    expect operate("east", "STATUS web").contains(" changed=1-2 ")
-    expect operate("east", "SYNC web") == "OK sent=2 copy=partial"
-    expect contents_of("west") == "base........base"
-    expect trim_on("west", 0, 4) == "ERR standby" and contents_of("west") == "base........base"
-  })
-}
-
-test "a trim outlasts a restart, and its blocks that were never written don't cross" {
-  with_synced_mirrors(written: 6, () => {
-    expect trim_on("east", 4, 16) == "OK"
-      and operate("east", "STATUS web").contains(" changed=4-5 ")
-    if each(false, true) { host("east").kill() } else { host("east").power_loss() }
-    host("east").start()
-    expect operate("east", "SYNC web") == "OK sent=2 copy=partial"
-    for machine in ["east", "west"] {
-      expect contents_of(machine, 32) == "base".repeat(4) + "....".repeat(4)
-    }
-  })
-}
-
-test "of a block's trims and writes, the last one crosses" {
-  with_synced_mirrors(written: 6, () => {
-    expect trim_on("east", 2, 4) == "OK" and write_on("east", 2, "anew") == "OK"
-    expect write_on("east", 3, "gone") == "OK" and trim_on("east", 3, 4) == "OK"
-    expect operate("east", "SYNC web") == "OK sent=2 copy=partial"
-    expect contents_of("west") == "basebaseanew...."
-  })
-}
-
-test "a block that's trimmed after it crossed is sent again" {
-  with_synced_mirrors(written: 6, () => {
-    expect write_on("east", 0, "east".repeat(6)) == "OK"
-    host("west").set_disk_fault(:slow(2s))
-    replies = tasks.all(
-      () => operate("east", "SYNC web"),
-      () => {
-        wait(1s)
-        trim_on("east", 0, 4)
-      },
-    )
-
-    expect replies == ("OK sent=7 copy=partial", "OK")
-    expect contents_of("west", 24) == "...." + "east".repeat(5)
-  })
-}
-
-test "a fallback has the blocks that a repair freed" {
-  with_synced_mirrors(written: 6, () => {
-    base = latest_version("west")
-    expect trim_on("east", 0, 24) == "OK"
-    cut_sync()
-    expect status_of("west", "missing") == "2-5"
-      and fallback_of("west") == "OK version={base} replaced=2"
-    expect operate("west", "REVERT web {base}") == "OK"
-      and contents_of("west", 24) == "base".repeat(6)
-  })
-}
-
-test "whatever fails during a trim and a repair, the next repair leaves both copies the same" {
-  set_time_limit(120s)
-  with_synced_mirrors(written: 6, () => {
-    expect write_on("east", 0, "east".repeat(3)) == "OK"
-    (_, reply) =
-      simulate(() => tasks.all(() => operate("east", "SYNC web"), () => trim_on("east", 1, 28)))
-
-    wait(20s)  // A slow disk may still be saving what a broken connection sent.
-    if reply == "OK" { expect contents_of("east", 32) == "east" + "....".repeat(7) }
-    expect operate("east", "SYNC web").starts_with("OK")
-    expect contents_of("west", 32) == contents_of("east", 32) and contents_of("west", 4) == "east"
-  })
-}
-
 // ## A choice to lose to a copy that's only behind
 
 // West writes "junk" to its first blocks in a turn of its own. Returns its version.

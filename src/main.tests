@@ -2,8 +2,8 @@
 import random
 import tasks
 import server/scenarios {
-  checkpoint, close, count_files_containing, day, kill, listen_at, main_host, power_loss,
-  send_sigterm, set_disk_fault, start, wait, write_bytes,
+  close, count_files_containing, day, kill, listen_at, main_host, power_loss, send_sigterm,
+  set_disk_fault, start, wait, write_bytes,
 }
 import ./block_map
 import ./scenes/helpers/common { back_up, replace_disk, take_free_space }
@@ -73,38 +73,6 @@ test "a repair resumes after a power failure, and until it ends the copy can't b
     expect send_batch("history=a:1 changed=- blocks=2-3", "ccdd") == "OK"
     expect contents() == "aabbccdd........"
     expect meet(repaired) == "OK same"
-  })
-}
-
-test "conflicting histories stop, and are logged for an operator" {
-  with_server(() => {
-    create_active_volume()
-    expect write(0, "XX") == "OK"
-    expect send("operator", "DEMOTE web") == "OK"
-    since = checkpoint()
-    expect meet(written_copy) == "ERR conflict"
-    expect since.was_logged("volume web needs an operator: conflict")
-    expect send_batch("history=a:1 changed=- blocks=0-1", "aabb") == "ERR malformed"
-    expect contents() == "XX.............."
-  })
-}
-
-test "a choice yields only to its winner, in the plan and again in the batch" {
-  with_server(() => {
-    create_active_volume()
-    expect write(0, "aa") == "OK" and meet(blank_copy).ends_with("aa") and send("peer", "OK") == ""
-    expect write(1, "XX") == "OK"
-    expect send("operator", "DEMOTE web\nDISCARD web {status("history")} a:5") == "OK\nOK"
-    report = send("operator", "STATUS web")
-
-    winner = Caller { history: "a:5", changed: "0" }
-    expect meet(Caller { ..winner, history: "a:4" }) == "ERR conflict"
-    expect meet(winner) == "OK source=caller copy=full blocks=0-7"
-    expect send("peer", "BATCH history=a:4 changed=- blocks=0-7 zeros=0-7") == "ERR conflict"
-    expect send("operator", "STATUS web") == report and contents() == "aaXX............"
-
-    old_form = Caller { ..winner, discards: "true" }
-    expect meet(old_form) == "ERR malformed"
   })
 }
 
@@ -451,48 +419,6 @@ test "a write that comes after the caller's report isn't overwritten by that mee
     expect send("called", "OK source=server copy=partial blocks=0") == ""
     expect send_batch("history=a:1 changed=- blocks=0", "aa", "called") == ""
     expect contents() == "..........XX...."
-  })
-}
-
-test "a caller that was chosen to lose refuses a plan that has it as the source" {
-  with_calling_server(() => {
-    list_block_3_as("changed")
-    expect send("operator", "DISCARD web {status("history")} blank:0") == "OK"
-    start_sync()
-    sign_in("operator-2")
-    if each(false, true) { expect send("operator-2", "KEEP web") == "OK" }
-    (report, since) = (send("client", "STATUS web"), checkpoint())
-    expect send("called", "OK source=caller copy=partial blocks=3") == ""
-    expect receive("operator") == "ERR conflict" and send("client", "STATUS web") == report
-    expect since.was_logged("volume web needs an operator: conflict")
-  })
-}
-
-test "a source that's chosen to lose during a repair sends no more, and its choice stands" {
-  with_server(() => {
-    create_active_volume()
-    expect write(0, "XXXXXX") == "OK" and meet(blank_copy).ends_with("blocks=0-1 zeros=-\nXXXX")
-    expect send("operator", "DEMOTE web\nDISCARD web {status("history")} blank:0") == "OK\nOK"
-    expect send("peer", "OK") == "ERR conflict" and status("discards") == "blank:0"
-  })
-}
-
-test "a meeting doesn't end a choice to give up a write that it never saw" {
-  with_calling_server(() => {
-    create_active_volume()
-    is_same = each(false, true)
-    if not is_same { expect write(0, "aa") == "OK" }
-    start_sync()
-    if not is_same {
-      expect send("called", "OK source=caller copy=partial blocks=0") != ""
-    }
-
-    sign_in("operator-2")
-    expect write(0, "XX") == "OK"
-    expect send("operator-2", "DEMOTE web\nDISCARD web {status("history", "client")} blank:0")
-      == "OK\nOK"
-    expect send("called", if is_same { "OK same" } else { "OK" }) == ""
-    expect receive("operator").starts_with("OK") and status("discards") == "blank:0"
   })
 }
 

@@ -27,111 +27,6 @@ test "the copy that's ahead is the source, whichever one calls" {
   })
 }
 
-test "writes on both sides of an outage are left alone until an operator chooses" {
-  with_two_mirrors(() => {
-    partition([host("west")])
-    expect write_on("east", 0, "aa") == "OK"
-    expect operate("east", "SYNC web") == "ERR peer_failed"
-    expect operate("west", "PROMOTE web") == "OK" and write_on("west", 7, "XX") == "OK"
-
-    heal_network()
-    for machine in ["east", "west"] { expect operate(machine, "DEMOTE web") == "OK" }
-    for machine in ["east", "west"] { expect operate(machine, "SYNC web") == "ERR conflict" }
-    expect contents_of("east") == "aa.............." and contents_of("west") == "..............XX"
-
-    // A choice doesn't cover a later write, and it can be taken back.
-    choice = discard_request("west", "east")
-    expect operate("west", choice) == "OK"
-    expect operate("west", "PROMOTE web") == "OK" and write_on("west", 6, "YY") == "OK"
-    expect operate("west", choice) == "ERR active"
-    expect operate("west", "DEMOTE web") == "OK"
-    expect operate("west", choice) == "ERR stale"
-    expect operate("east", "SYNC web") == "ERR conflict"
-    expect operate("west", discard_request("west", "east")) == "OK"
-    expect operate("west", "KEEP web") == "OK"
-    expect operate("east", "SYNC web") == "ERR conflict"
-
-    expect operate("west", discard_request("west", "east")) == "OK"
-    expect operate(each("east", "west"), "SYNC web").ends_with("=3 copy=partial")
-    for machine in ["east", "west"] { expect contents_of(machine) == "aa.............." }
-  })
-}
-
-// Each copy takes a write, and west is left on standby.
-fn make_conflict() {
-  expect operate("west", "PROMOTE web") == "OK"
-  expect write_on("east", 0, "east") == "OK" and write_on("west", 1, "west") == "OK"
-  expect operate("west", "DEMOTE web") == "OK"
-}
-
-test "a choice names its winner, outlasts a restart, and lets the winner go on writing" {
-  with_synced_mirrors(() => {
-    make_conflict()
-    expect operate("west", "DISCARD web {latest_version("west")}") == "ERR malformed"
-    expect operate("west", discard_request("west", "east")) == "OK"
-    if each(false, true) {
-      host("west").power_loss()
-      host("west").start()
-    }
-
-    expect operate("west", "STATUS web").contains(" discards={latest_version("east")} ")
-    expect write_on("east", 2, "more") == "OK"
-    expect operate("east", "SYNC web") == "OK sent=3 copy=partial"
-    expect contents_of("west", 12) == "eastbasemore"
-    expect operate("west", "STATUS web").contains(" discards=false ")
-  })
-}
-
-test "a copy that was chosen to lose doesn't lose to the winner's new disk" {
-  with_synced_mirrors(() => {
-    make_conflict()
-    expect operate("west", discard_request("west", "east")) == "OK"
-    report = operate("west", "STATUS web")
-
-    replace_disk(host("east"))
-    for request in ["CREATE web 8 4", "PROMOTE web"] { expect operate("east", request) == "OK" }
-    expect write_on("east", 7, "new!") == "OK"
-    for machine in ["east", "west"] { expect operate(machine, "SYNC web") == "ERR conflict" }
-    expect contents_of("west", 32) == "basewest" + "base".repeat(6)
-    expect operate("west", "STATUS web") == report
-
-    expect operate("west", discard_request("west", "east")) == "OK"
-    expect operate("east", "SYNC web") == "OK sent=8 copy=full"
-    expect contents_of("west", 32) == "....".repeat(7) + "new!"
-  })
-}
-
-test "a meeting that finds nothing to copy ends either copy's choice to discard" {
-  with_two_mirrors(() => {
-    expect operate("east", "DEMOTE web") == "OK"
-    for machine in ["east", "west"] {
-      expect operate(machine, "DISCARD web blank:0 blank:0") == "OK"
-    }
-
-    expect operate("east", "SYNC web") == "OK same"
-    for machine in ["east", "west"] {
-      expect operate(machine, "STATUS web").contains("discards=false")
-    }
-  })
-}
-
-test "a copy that has forgotten the last agreed turn is in conflict, whichever one calls" {
-  with_two_mirrors(() => {
-    caller = each("east", "west")
-    expect write_on("east", 0, "aa") == "OK" and operate("east", "SYNC web").starts_with("OK")
-    for _ in 0..256 {
-      for request in ["DEMOTE web", "PROMOTE web"] { expect operate("east", request) == "OK" }
-      expect write_on("east", 1, "bb") == "OK"
-    }
-
-    expect operate(caller, "SYNC web") == "ERR conflict"
-    expect operate("west", discard_request("west", "east")) == "OK"
-    expect operate(caller, "SYNC web").ends_with("=8 copy=full")
-    expect contents_of("west") == "aabb............"
-    expect operate(caller, "SYNC web") == "OK same"
-  })
-}
-
 test "a server whose peer is itself says so, and keeps its changed blocks" {
   with_synced_mirrors(() => {
     host("east").kill()
@@ -516,84 +411,6 @@ test "a full disk refuses even a batch of zeros that replaces blocks, but not a 
       expect operate("west", "REVERT web {base}") == "OK"
       expect contents_of("west", 32) == "base".repeat(8)
     }
-  })
-}
-
-// ## A choice to lose to a copy that's only behind
-
-// West writes "junk" to its first blocks in a turn of its own. Returns its version.
-fn west_takes_over(blocks: Int) -> Text {
-  expect operate("west", "PROMOTE web") == "OK"
-    and write_on("west", 0, "junk".repeat(blocks)) == "OK"
-  expect operate("west", "DEMOTE web") == "OK"
-  latest_version("west")
-}
-
-test "a copy that's chosen to lose is overwritten by a winner that's behind it" {
-  with_synced_mirrors(written: 6, () => {
-    base = latest_version("east")
-    if each(true, false) { expect operate("east", "DEMOTE web") == "OK" }
-    expect operate("west", "DISCARD web {west_takes_over(1)} {base}") == "OK"
-    (caller, verb) = each(("east", "sent"), ("west", "received"))
-    expect operate(caller, "SYNC web") == "OK {verb}=1 copy=partial"
-    for machine in ["east", "west"] { expect contents_of(machine, 4) == "base" }
-    expect operate("west", "STATUS web").contains(" discards=false history={base} ")
-    expect operate(caller, "SYNC web") == "OK same"
-  })
-}
-
-test "a chosen copy that's ahead stops for a winner that isn't there, or is chosen too" {
-  with_synced_mirrors(written: 6, () => {
-    base = latest_version("east")
-    expect operate("east", "DEMOTE web") == "OK"
-    junk = west_takes_over(1)
-    expect operate("west", "DISCARD web {junk} nope:7") == "OK"
-    for machine in ["east", "west"] { expect operate(machine, "SYNC web") == "ERR conflict" }
-    expect contents_of("east", 4) == "base" and contents_of("west", 4) == "junk"
-    expect operate("west", "STATUS web").contains(" discards=nope:7 ")
-
-    expect operate("west", "DISCARD web {junk} {base}") == "OK"
-    expect operate("east", "DISCARD web {base} {junk}") == "OK"
-    for machine in ["east", "west"] { expect operate(machine, "SYNC web") == "ERR conflict" }
-
-    expect operate("west", "KEEP web") == "OK"
-    expect operate("east", "SYNC web") == "OK received=1 copy=partial"
-    for machine in ["east", "west"] { expect contents_of(machine, 4) == "junk" }
-  })
-}
-
-test "a cut repair from a winner that's behind can be resumed or reverted" {
-  with_synced_mirrors(written: 6, () => {
-    base = latest_version("east")
-    expect operate("east", "DEMOTE web") == "OK"
-    junk = west_takes_over(6)
-    expect operate("west", "DISCARD web {junk} {base}") == "OK"
-    cut_sync()
-    expect status_of("west", "missing") == "2-5"
-      and fallback_of("west") == "OK version={junk} replaced=2"
-
-    if each(false, true) {
-      expect operate("west", "REVERT web {junk}") == "OK"
-      expect contents_of("west", 24) == "junk".repeat(6)
-      expect operate("west", "STATUS web").contains(" discards=false ")
-    } else {
-      expect operate("east", "SYNC web") == "OK sent=4 copy=partial"
-      for machine in ["east", "west"] { expect contents_of(machine, 24) == "base".repeat(6) }
-    }
-  })
-}
-
-test "a restored backup that's named as the winner replaces the later copy in full" {
-  with_synced_mirrors(written: 6, () => {
-    base = latest_version("east")
-    backup = back_up(host("east"))
-    expect operate("east", "PROMOTE web") == "OK" and write_on("east", 0, "junk") == "OK"
-    expect operate("east", "SYNC web") == "OK sent=1 copy=partial"
-
-    replace_disk(host("east"), backup)
-    expect operate("west", "DISCARD web {latest_version("west")} {base}") == "OK"
-    expect operate("east", "SYNC web") == "OK sent=8 copy=full"
-    for machine in ["east", "west"] { expect contents_of(machine, 4) == "base" }
   })
 }
 

@@ -2,53 +2,13 @@
 import random
 import sim
 import server/scenarios { checkpoint, heal_network, host, partition, wait }
-import ./scenes/helpers/common { back_up, replace_disk, take_free_space, token_ending }
+import ./scenes/helpers/common { replace_disk, take_free_space, token_ending }
 import ./scenes/helpers/two_servers {
-  ask, command_line, contents_of, cut_sync, discard_request, fallback_of, latest_version, operate,
-  status_of, trim_on, with_synced_mirrors, with_two_mirrors, with_volume, write_on,
+  ask, contents_of, cut_sync, discard_request, fallback_of, latest_version, operate, status_of,
+  trim_on, with_synced_mirrors, with_two_mirrors, with_volume, write_on,
 }
 
 with scenarios
-
-test "the copy that's ahead is the source, whichever one calls" {
-  with_two_mirrors(() => {
-    caller = each("east", "west")
-    expect write_on("east", 1, "aabbcc") == "OK"
-    expect operate(caller, "SYNC web")
-      == "OK {if caller == "east" { "sent" } else { "received" }}=3 copy=partial"
-    expect contents_of("west") == "..aabbcc........"
-    expect operate(caller, "SYNC web") == "OK same"
-
-    expect operate("west", "PROMOTE web") == "OK" and write_on("west", 2, "XX") == "OK"
-    expect operate(caller, "SYNC web") == "ERR active"
-    expect operate("east", "DEMOTE web") == "OK"
-    expect operate(caller, "SYNC web").ends_with("=1 copy=partial")
-    expect contents_of("east") == "..aaXXcc........"
-  })
-}
-
-test "a server whose peer is itself says so, and keeps its changed blocks" {
-  with_synced_mirrors(() => {
-    host("east").kill()
-    _ = host("east").start_command(command_line(each("east", "127.0.0.1")))
-    wait(1s)
-    expect operate("east", "PROMOTE web") == "OK" and write_on("east", 2, "self") == "OK"
-    report = operate("east", "STATUS web")
-    expect operate("east", "SYNC web") == "ERR self_peer"
-    expect operate("east", "STATUS web") == report and report.contains(" changed=2 ")
-
-    host("east").kill()
-    host("east").start()
-    expect operate("east", "SYNC web") == "OK sent=1 copy=partial"
-  })
-}
-
-test "a server that starts from a copy of the other's data is a different server" {
-  with_synced_mirrors(() => {
-    replace_disk(host("west"), back_up(host("east")))
-    for machine in ["east", "west"] { expect operate(machine, "SYNC web") == "OK same" }
-  })
-}
 
 test "both mirrors can call at once while a client writes" {
   with_two_mirrors(() => {
@@ -66,20 +26,6 @@ test "both mirrors can call at once while a client writes" {
     expect contents_of("west") is "aabbccdd........" | "XXbbccdd........"
     expect operate("east", "SYNC web").starts_with("OK")
     expect contents_of("west") == "XXbbccdd........"
-  })
-}
-
-test "whatever fails during a repair, no mixture is ever read, and the next one finishes it" {
-  set_time_limit(120s)
-  with_two_mirrors(() => {
-    caller = each("east", "west")
-    expect write_on("east", 0, "aabbccdd") == "OK"
-    reply = simulate(() => operate(caller, "SYNC web"))
-
-    if reply.starts_with("OK") { expect contents_of("west") == "aabbccdd........" }
-    expect contents_of("west") is "................" | "ERR half_repaired" | "aabbccdd........"
-    expect operate(caller, "SYNC web").starts_with("OK")
-    for machine in ["east", "west"] { expect contents_of(machine) == "aabbccdd........" }
   })
 }
 

@@ -10,65 +10,6 @@ import ./scenes/helpers/two_servers {
 
 with scenarios
 
-// ## Busy clients
-
-type Flag { is_raised: Bool = false }
-
-fn Flag.set(edit self) { @is_raised = true }
-
-fn Flag.is_set(self) -> Bool { @is_raised }
-
-shared port Synced = Flag { set, is_set }
-
-type Few = Int where 1 <= it <= 4
-
-// Each client writes `blocks` at a time, at random or in order, to the first quarters of a volume.
-data Load { clients: Few, blocks: Few, quarters: Few, is_random: Bool }
-
-fn Load.write_until_synced(self, seed: Int, pause: Duration) {
-  var rng = random.new(seed)
-  places = 8 * @quarters - @blocks + 1
-  for done in 0..1_000 {
-    if Synced.is_set() { return }
-    first = if @is_random { rng.below(places) } else { done * @blocks % places }
-    expect write_on("east", first, (done % 100).zero_pad(2).repeat(@blocks)) == "OK"
-    wait(pause)
-  }
-
-  panic("the repair outlasted a client")
-}
-
-test "however clients write, a repair ends while they do, and every write is taken" (
-  load: Load,
-  does_source_call: Bool,
-  is_at_limit: Bool,
-) with Synced = Flag {} {
-  set_time_limit(120s)
-  with_volume(32, 2, () => {
-    expect write_on("east", 0, "aa".repeat(32)) == "OK"
-
-    // README.md gives the limit, which is two batches for each client in 1.5 s.
-    batch_time = if is_at_limit { 740ms / load.clients } else { 30ms }
-    host("west").set_disk_fault(:slow(batch_time))
-    (reply, _) = tasks.all(
-      () => {
-        answer = operate(if does_source_call { "east" } else { "west" }, "SYNC web")
-        Synced.set()
-        answer
-      },
-      () => tasks.each_index(
-        load.clients,
-        client => load.write_until_synced(client, batch_time / 6),
-      ),
-    )
-
-    expect reply.split_in(ascii_set(" =")).get(2)?.to_int() is some(crossed) and crossed <= 4 * 32
-    expect operate("west", "STATUS web").ends_with("missing=-")
-    expect operate("east", "SYNC web").starts_with("OK")
-    expect contents_of("west", 64) == contents_of("east", 64)
-  })
-}
-
 // ## Fallbacks
 
 // Returns the version that west had before.

@@ -1,15 +1,13 @@
 // These tests run the real main on a simulated network, disk and clock.
 import random
-import tasks
 import server/scenarios {
   close, count_files_containing, day, main_host, power_loss, send_sigterm, set_disk_fault, start,
   wait, write_bytes,
 }
-import ./block_map
 import ./scenes/helpers/common { take_free_space }
 import ./scenes/helpers/one_server {
-  Caller, contents, crash_and_restart, fill_disk, list_block_3_as, meet, receive, send, send_batch,
-  sign_everyone_in, sign_in, status, sync_and_answer, trim, with_calling_server, with_server,
+  Caller, contents, crash_and_restart, fill_disk, list_block_3_as, meet, replace_six_blocks, send,
+  send_batch, sign_in, status, sync_and_answer, trim, with_calling_server, with_server,
   written_copy,
 }
 
@@ -42,187 +40,6 @@ test "a fallback's blocks leave the disk once the repair has ended, even across 
     // The store has rewritten its files by then.
     wait(day)
     expect (count_files_containing(old_block) == 0) == is_finished
-  })
-}
-
-const rewritten_copy: Caller = Caller { history: "a:2", agreed: "a:1", changed: "0-7" }
-
-// Leaves the copy half-repaired, with a fallback at a:1 whose six replaced blocks take three steps
-// to put back. Returns the report that it had when it was whole.
-fn replace_six_blocks() -> Text {
-  expect send("operator", "CREATE web 8 2") == "OK"
-  expect meet(written_copy).starts_with("OK source=caller")
-  expect send_batch("history=a:1 changed=- blocks=0-3", "aabbccdd") == "OK"
-  report = send("operator", "STATUS web")
-  expect meet(rewritten_copy) == "OK source=caller copy=partial blocks=0-7"
-  expect send_batch("history=a:2 changed=- blocks=0-5", "X".repeat(12)) == "OK"
-  report
-}
-
-// Sends all that the plan asks for.
-fn finish_repair() {
-  sign_in("peer")
-  plan = meet(Caller { history: "a:2", agreed: "a:2" })
-  blocks = plan.cut_text("blocks=").1 else panic("no plan")
-  count = block_map.parse(blocks, 8)?.count() else panic("no blocks")
-  expect send_batch("history=a:2 changed=- blocks={blocks}", "XX".repeat(count)) == "OK"
-}
-
-test "whatever cuts a REVERT off, another one or a repair makes the copy whole" {
-  set_time_limit(120s)
-  with_server(() => {
-    report = replace_six_blocks()
-    is_reverted_again = each(false, true)
-    reply = simulate(() => send("operator", "REVERT web a:1"))
-
-    wait(20s)  // A slow disk may still be saving what a broken connection sent.
-    sign_everyone_in()
-    if status("missing") == "-" {
-      expect send("operator", "FALLBACK web") == "OK none"
-    } else {
-      expect reply != "OK" and contents() == "ERR half_repaired"
-      expect send("operator", "FALLBACK web").starts_with("OK version=a:1 ")
-      if is_reverted_again { expect send("operator", "REVERT web a:1") == "OK" }
-    }
-
-    if is_reverted_again {
-      expect contents() == "aabbccdd........" and send("operator", "STATUS web") == report
-    }
-
-    finish_repair()
-    expect contents() == "X".repeat(16)
-  })
-}
-
-// Returns once the first of its three steps is saved.
-fn begin_slow_revert() {
-  sign_in("operator-slow")
-  set_disk_fault(:slow(2s))
-  expect send("operator-slow", "REVERT web a:1", 3s) == ""
-  expect send("operator", "FALLBACK web") == "OK version=a:1 replaced=4"
-}
-
-test "a batch is stale during a REVERT, and later if its meeting began before that ended" {
-  with_server(() => {
-    _ = replace_six_blocks()
-    for caller in ["peer-during", "peer-after"] { sign_in(caller) }
-    begin_slow_revert()
-    for caller in ["peer-during", "peer-after"] {
-      expect meet(rewritten_copy, caller).starts_with("OK")
-    }
-
-    expect send_batch("history=a:2 changed=- blocks=0-7", "X".repeat(16), "peer-during")
-      == "ERR stale"
-
-    // If it's cut off here, the copy still stands where that meeting saw it.
-    is_cut_off = each(false, true)
-    set_disk_fault(if is_cut_off { :error } else { :ok })
-    wait(10s)
-    expect receive("operator-slow") == if is_cut_off { "ERR down" } else { "OK" }
-    set_disk_fault(:ok, optional: true)
-    for caller in ["peer", "peer-after"] {
-      expect send_batch("history=a:2 changed=- blocks=6-7", "XXXX", caller) == "ERR stale"
-    }
-
-    finish_repair()
-    expect contents() == "X".repeat(16)
-  })
-}
-
-test "a RELEASE is stale while a REVERT runs, and works once that's cut off" {
-  with_server(() => {
-    _ = replace_six_blocks()
-    begin_slow_revert()
-    expect send("operator", "RELEASE web a:1") == "ERR stale"
-    set_disk_fault(:error)
-    wait(10s)
-    set_disk_fault(:ok)
-    expect receive("operator-slow") == "ERR down" and send("operator", "RELEASE web a:1") == "OK"
-
-    finish_repair()
-    expect contents() == "X".repeat(16)
-  })
-}
-
-test "of a REVERT and a RELEASE at once, one does all its work and the other none" {
-  with_server(() => {
-    _ = replace_six_blocks()
-    sign_in("operator-2")
-    replies = simulate(
-      only: [],
-      () => tasks.all(
-        () => send("operator", "REVERT web a:1"),
-        () => send("operator-2", "RELEASE web a:1"),
-      ),
-    )
-
-    if replies.0 == "OK" {
-      expect replies.1 is "ERR stale" | "ERR no_fallback" and contents() == "aabbccdd........"
-    } else {
-      expect replies == ("ERR no_fallback", "OK") and status("missing") == "6-7"
-    }
-  })
-}
-
-test "a REVERT that's refused outdates no meeting" {
-  with_server(() => {
-    _ = replace_six_blocks()
-    expect send("operator", "REVERT web a:2") == "ERR stale"
-    expect send_batch("history=a:2 changed=- blocks=6-7", "XXXX") == "OK"
-  })
-}
-
-test "other volumes are served during a REVERT, which goes on if its operator hangs up" {
-  with_server(() => {
-    _ = replace_six_blocks()
-    expect send("operator", "CREATE mail 8 2\nPROMOTE mail") == "OK\nOK"
-    begin_slow_revert()
-    close("operator-slow")
-    expect send("client", "WRITE mail 0 2\nmm") == "OK"
-    expect contents() == "ERR half_repaired"
-    wait(10s)
-    expect contents() == "aabbccdd........"
-  })
-}
-
-test "of two REVERTs and a repair's last batch at once, exactly one makes the copy whole" {
-  with_server(() => {
-    _ = replace_six_blocks()
-    sign_in("operator-2")
-    replies = simulate(
-      only: [],
-      () => tasks.all(
-        () => send("operator", "REVERT web a:1"),
-        () => send("operator-2", "REVERT web a:1"),
-        () => send_batch("history=a:2 changed=- blocks=6-7", "XXXX"),
-      ),
-    )
-
-    if replies.2 == "OK" {
-      expect replies.0 == "ERR no_fallback" and replies.1 == "ERR no_fallback"
-      expect contents() == "X".repeat(16)
-    } else {
-      expect [replies.0, replies.1].sorted() == ["ERR no_fallback", "OK"]
-      expect replies.2 == "ERR stale" and contents() == "aabbccdd........"
-    }
-  })
-}
-
-test "after a batch at its own version, a reverted copy lists the plan's blocks as crash regions" {
-  with_server(() => {
-    expect send("operator", "CREATE web 8 2") == "OK"
-    expect meet(Caller { history: "a:1", changed: "0-7" }).starts_with("OK source=caller")
-    expect send_batch("history=a:1 changed=- blocks=0-7", "aa".repeat(8)) == "OK"
-
-    crashed = Caller { active: true, history: "a:1", agreed: "a:1", writing: "2-5" }
-    expect meet(crashed) == "OK source=caller copy=partial blocks=2-5"
-    expect send("peer", "BATCH history=a:1 changed=- blocks=2-3 zeros=2-3") == "OK"
-    expect send("operator", "REVERT web a:1") == "OK" and contents() == "aa".repeat(8)
-    expect send("operator", "STATUS web").ends_with("writing=2-5 missing=-")
-    expect send("peer", "BATCH history=a:1 changed=- blocks=4-5 zeros=4-5") == "ERR stale"
-
-    if each(false, true) { crash_and_restart() }
-    expect meet(Caller { ..crashed, writing: "-" }) == "OK source=caller copy=partial blocks=2-5"
   })
 }
 

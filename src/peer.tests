@@ -4,22 +4,13 @@ import sim
 import server/scenarios { checkpoint, heal_network, host, partition, wait }
 import ./scenes/helpers/common { replace_disk, take_free_space, token_ending }
 import ./scenes/helpers/two_servers {
-  ask, contents_of, cut_sync, discard_request, fallback_of, latest_version, operate, status_of,
-  trim_on, with_synced_mirrors, with_volume, write_on,
+  ask, contents_of, cut_repair, cut_sync, discard_request, fallback_of, latest_version, operate,
+  status_of, trim_on, with_synced_mirrors, with_volume, write_on,
 }
 
 with scenarios
 
 // ## Fallbacks
-
-// Returns the version that west had before.
-fn cut_repair() -> Text {
-  version = latest_version("west")
-  expect write_on("east", 0, "east".repeat(6)) == "OK"
-  cut_sync()
-  expect status_of("west", "missing") == "2-5"
-  version
-}
 
 test "a cut repair leaves a fallback, which outlasts a restart and doesn't make the copy usable" {
   with_synced_mirrors(() => {
@@ -63,67 +54,6 @@ test "a new copy's fallback is blank" {
     expect fallback_of("west") == "OK version=blank:0 replaced=2"
     expect operate("west", "REVERT web blank:0") == "OK"
       and contents_of("west", 32) == "....".repeat(8)
-  })
-}
-
-test "a reverted copy is as it was before the repair, and the next one is a full one" {
-  with_synced_mirrors(() => {
-    report = operate("west", "STATUS web")
-    base = cut_repair()
-    if each(false, true) {
-      host("west").kill()
-      host("west").start()
-    }
-
-    since = checkpoint()
-    expect operate("west", "REVERT web") == "ERR malformed"
-    expect operate("west", "REVERT nope {base}") == "ERR no_volume"
-    expect operate("west", "REVERT web blank:0") == "ERR stale"
-      and status_of("west", "missing") == "2-5"
-    expect not since.was_logged("chose to revert", host("west"))
-
-    expect operate("west", "REVERT web {base}") == "OK"
-    expect since.was_logged("an operator chose to revert volume", host("west"))
-    expect contents_of("west", 32) == "base".repeat(8) and operate("west", "STATUS web") == report
-
-    expect operate("east", "SYNC web") == "OK sent=8 copy=full"
-    expect contents_of("west", 32) == "east".repeat(6) + "basebase"
-  })
-}
-
-test "a reverted copy takes over from a dead source, and is in conflict with it later" {
-  with_synced_mirrors(() => {
-    base = cut_repair()
-    host("east").kill()
-    for request in ["REVERT web {base}", "PROMOTE web"] { expect operate("west", request) == "OK" }
-    expect write_on("west", 7, "west") == "OK"
-
-    host("east").start()
-    for machine in ["east", "west"] { expect operate(machine, "SYNC web") == "ERR conflict" }
-    expect contents_of("east", 32) == "east".repeat(6) + "basebase"
-    expect contents_of("west", 32) == "base".repeat(7) + "west"
-  })
-}
-
-test "reverting brings back the writes that a repair was discarding, and not the choice" {
-  with_synced_mirrors(() => {
-    base = latest_version("west")
-    expect write_on("east", 0, "east".repeat(6)) == "OK"
-    expect operate("west", "PROMOTE web") == "OK" and write_on("west", 1, "westwest") == "OK"
-    expect operate("west", "DEMOTE web") == "OK"
-    (own, report) = (latest_version("west"), operate("west", "STATUS web"))
-    expect operate("west", discard_request("west", "east")) == "OK"
-    cut_sync()
-    expect fallback_of("west") == "OK version={own} replaced=2"
-
-    if each(false, true) {
-      expect operate("west", discard_request("west", "east")) == "OK"
-    }
-
-    expect operate("west", "REVERT web {own}") == "OK"
-    expect contents_of("west") == "basewestwestbase" and operate("west", "STATUS web") == report
-    expect report.contains(" discards=false ") and report.contains(" agreed={base} changed=1-2 ")
-    expect operate("east", "SYNC web") == "ERR conflict"
   })
 }
 

@@ -168,3 +168,17 @@ pub fn interrupt(interruption: Interruption) {
     }
   }
 }
+
+pub const rewritten_copy: Caller = Caller { history: "a:2", agreed: "a:1", changed: "0-7" }
+
+// Leaves the copy half-repaired, with a fallback at a:1 whose six replaced blocks take three steps
+// to put back. Returns the report that it had when it was whole.
+pub fn replace_six_blocks() -> Text {
+  expect send("operator", "CREATE web 8 2") == "OK"
+  expect meet(written_copy).starts_with("OK source=caller")
+  expect send_batch("history=a:1 changed=- blocks=0-3", "aabbccdd") == "OK"
+  report = send("operator", "STATUS web")
+  expect meet(rewritten_copy) == "OK source=caller copy=partial blocks=0-7"
+  expect send_batch("history=a:2 changed=- blocks=0-5", "X".repeat(12)) == "OK"
+  report
+}

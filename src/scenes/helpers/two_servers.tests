@@ -121,3 +121,12 @@ pub fn cut_sync(block_size: Int = 4) {
     _ = meeting.read_message(edit east, "BATCH")
   })
 }
+
+// Returns the version that west had before.
+pub fn cut_repair() -> Text {
+  version = latest_version("west")
+  expect write_on("east", 0, "east".repeat(6)) == "OK"
+  cut_sync()
+  expect status_of("west", "missing") == "2-5"
+  version
+}

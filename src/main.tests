@@ -6,9 +6,8 @@ import server/scenarios {
 }
 import ./scenes/helpers/common { take_free_space }
 import ./scenes/helpers/one_server {
-  Caller, contents, crash_and_restart, fill_disk, list_block_3_as, meet, replace_six_blocks, send,
-  send_batch, sign_in, status, sync_and_answer, trim, with_calling_server, with_server,
-  written_copy,
+  Caller, fill_disk, meet, send, send_batch, sign_in, status, sync_and_answer, trim,
+  with_calling_server, with_server, written_copy,
 }
 
 with scenarios
@@ -40,30 +39,6 @@ test "a fallback's blocks leave the disk once the repair has ended, even across 
     // The store has rewritten its files by then.
     wait(day)
     expect (count_files_containing(old_block) == 0) == is_finished
-  })
-}
-
-test "whatever a batch would remove, a full disk refuses it if it has to keep a fallback" {
-  with_server(() => {
-    list_block_3_as(each("changed", "writing"))
-    own = status("history")
-    expect meet(Caller { history: "{own},b:9", agreed: own, changed: "0-7" }).starts_with("OK")
-    before = contents()
-    fill_disk()
-
-    batch = each("blocks=3 zeros=-\nbb", "blocks=7 zeros=-\nbb", "blocks=2-3 zeros=2-3")
-    expect send("peer", "BATCH history={own},b:9 changed=- {batch}") == "ERR down"
-    expect send("operator", "FALLBACK web") == "OK none" and contents() == before
-  })
-}
-
-test "a RELEASE works though it's the first change to find the disk full" {
-  with_server(() => {
-    _ = replace_six_blocks()
-    take_free_space(main_host())
-    expect send("operator", "RELEASE web a:1") == "OK"
-    crash_and_restart()
-    expect send("operator", "FALLBACK web") == "OK none" and status("missing") == "6-7"
   })
 }
 

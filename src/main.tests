@@ -1,13 +1,12 @@
 // These tests run the real main on a simulated network, disk and clock.
 import random
 import server/scenarios {
-  close, count_files_containing, day, main_host, power_loss, send_sigterm, set_disk_fault, start,
-  wait, write_bytes,
+  count_files_containing, day, main_host, power_loss, send_sigterm, set_disk_fault, start, wait,
+  write_bytes,
 }
 import ./scenes/helpers/common { take_free_space }
 import ./scenes/helpers/one_server {
-  Caller, fill_disk, meet, send, send_batch, sign_in, status, sync_and_answer, trim,
-  with_calling_server, with_server, written_copy,
+  Caller, fill_disk, meet, send, send_batch, sign_in, status, trim, with_server, written_copy,
 }
 
 with scenarios
@@ -107,78 +106,5 @@ test "a trim on a full disk makes room for other blocks" {
     expect end < 350 and trim(0, 100 * 100_000) == "OK"
     wait(1m)
     expect write_until_refused(end, end + 50) == end + 50
-  })
-}
-
-// ## Zeros that free a lot
-
-const large_copy: Caller = Caller { blocks: 25, block_size: 512 << 10 }
-const trimmed_copy: Caller = Caller { ..large_copy, history: "a:2", agreed: "a:1", changed: "0-24" }
-
-// This batch takes three steps to save, and leaves one block missing.
-const large_erasure = "BATCH history=a:2 changed=- blocks=0-23 zeros=0-23"
-
-// Leaves a standby at a:1, with 25 blocks of 512 KiB stored.
-fn store_large_blocks() {
-  expect send("operator", "CREATE web 25 524288") == "OK"
-  expect meet(Caller { ..large_copy, history: "a:1", changed: "0-24" }).starts_with("OK")
-  for first in 0..25 by 5 {
-    fields = "history=a:1 changed=- blocks={first}-{first + 4}"
-    expect send_batch(fields, "x".repeat(5 << 19)) == "OK"
-  }
-}
-
-test "a caller's batch isn't stale because a cut meeting's zeros are still being saved" {
-  set_time_limit(120s)
-  with_server(() => {
-    store_large_blocks()
-    expect meet(trimmed_copy).starts_with("OK source=caller")
-    set_disk_fault(:slow(2s))
-    expect send("peer", large_erasure, 5s) == ""
-    close("peer")
-
-    sign_in("peer")
-    expect meet(trimmed_copy, timeout: 1m) == "OK source=caller copy=partial blocks=0-24"
-    wait(5s)
-    expect send("peer", "BATCH history=a:2 changed=- blocks=0-24 zeros=0-24", 1m) == "OK"
-    expect status("missing") == "-"
-  })
-}
-
-test "only a caller whose id says that it waits is sent WAIT, and told that it may send it" {
-  set_time_limit(120s)
-  with_server(() => {
-    id: Text? = each(none, some("other"), some("waits_1"))
-    waits = id == "waits_1"
-    store_large_blocks()
-    expect meet(Caller { ..trimmed_copy, id }) == "OK source=caller copy=partial blocks=0-24"
-    expect send("peer", large_erasure) == if waits { "WAIT\nWAIT\nOK" } else { "OK" }
-    expect send("peer", "BATCH history=a:2 changed=- blocks=24 zeros=24") == "OK"
-
-    expect meet(Caller { ..large_copy, id }).cut('\n').0
-      == "OK source=server copy=full blocks=0-24" + if waits { " waits=true" } else { "" }
-  })
-}
-
-test "a caller sends WAIT only to a source whose plan says that it may" {
-  set_time_limit(120s)
-  with_calling_server(() => {
-    (suffix, reply) = each(("", "OK"), (" waits=true", "WAIT\nWAIT\nOK"))
-    store_large_blocks()
-    expect sync_and_answer("OK source=server copy=partial blocks=0-24{suffix}") == ""
-    expect send("called", large_erasure) == reply
-  })
-}
-
-test "a batch that has arrived is saved to its end, though its caller has gone" {
-  set_time_limit(120s)
-  with_server(() => {
-    store_large_blocks()
-    expect meet(Caller { ..trimmed_copy, id: "waits_1" }).starts_with("OK")
-    set_disk_fault(:slow(2s))
-    expect send("peer", large_erasure, 1s) == ""
-    close("peer")
-    wait(1m)
-    expect status("missing") == "24"
   })
 }

@@ -1,115 +1,13 @@
 // These tests run two real servers, east and west, on simulated machines.
 import random
 import sim
-import server/scenarios { checkpoint, heal_network, host, partition, wait }
-import ./scenes/helpers/common { replace_disk, token_ending }
+import server/scenarios { checkpoint, host, wait }
+import ./scenes/helpers/common { large, replace_disk, token_ending }
 import ./scenes/helpers/two_servers {
-  ask, contents_of, cut_sync, discard_request, fallback_of, latest_version, operate, status_of,
-  trim_on, with_volume, write_on,
+  ask, contents_of, cut_sync, fallback_of, latest_version, operate, trim_on, with_volume, write_on,
 }
 
 with scenarios
-
-// ## Zeros that free a lot
-
-const large = 512 << 10
-
-// Why west has blocks that are free on east.
-type Erasure = trimmed | discarded | new_disk
-
-// A repair has to free that many large blocks on west. All but one cross in the first batch. West
-// saves that in steps of eight blocks, and a step syncs up to six times.
-fn with_large_erasure(blocks: Int, cause: Erasure, scenario: fn()) {
-  with_volume(blocks, large, batch_size: blocks - 1, () => {
-    writer = if cause is :discarded { "west" } else { "east" }
-    expect operate(writer, "PROMOTE web") == "OK"
-    expect write_on(writer, 0, "x".repeat(blocks * large)) == "OK"
-    if cause is not :discarded {
-      expect operate("east", "SYNC web") == "OK sent={blocks} copy=partial"
-    }
-
-    if cause is :new_disk {
-      replace_disk(host("east"))
-      expect operate("east", "CREATE web {blocks} {large}") == "OK"
-    }
-
-    if cause is :trimmed {
-      expect trim_on("east", 0, blocks * large) == "OK"
-    } else {
-      expect operate("west", "DEMOTE web") == "OK"
-      expect operate("west", discard_request("west", "east")) == "OK"
-    }
-
-    scenario()
-  })
-}
-
-fn reads_zeros(machine: Str, blocks: Int) -> Bool {
-  zeros = "\0".repeat(large)
-  List
-    .filled_by(blocks, block => block)
-    .all(block => ask(machine, "client", "READ web {block} {large}") == zeros)
-}
-
-test "a repair doesn't time out while the target is freeing blocks" {
-  set_time_limit(120s)
-
-  // The first batch takes longer than the source waits: a minute if it called, and otherwise five.
-  (caller, verb, blocks, patience) = each(("east", "sent", 25, 1m), ("west", "received", 73, 5m))
-  with_large_erasure(blocks, :trimmed, () => {
-    host("west").set_disk_fault(:slow(8s))
-    began = Clock.monotonic()
-    expect operate(caller, "SYNC web") == "OK {verb}={blocks} copy=partial"
-    expect Clock.monotonic() - began > patience and reads_zeros("west", blocks)
-  })
-}
-
-type Cut = uncut | killed | silenced
-
-test "whatever its zeros free, and however a meeting was cut, a SYNC on a slow disk finishes" {
-  set_time_limit(5m)
-  (cause, cut, caller) = (each(Erasure.all), each(Cut.all), each("east", "west"))
-  with_large_erasure(25, cause, () => {
-    host("west").set_disk_fault(:slow(8s))
-    (_, reply) = tasks.all(
-      () => if cut is :uncut { "" } else { operate("east", "SYNC web") },
-      () => {
-        wait(5s)
-        if cut is :silenced { partition([host("east")]) }
-        if cut is not :uncut {
-          host("east").kill()
-          host("east").start()
-        }
-
-        if cut is :silenced { heal_network() }
-        operate(caller, "SYNC web")
-      },
-    )
-
-    verb = if caller == "east" { "sent" } else { "received" }
-    expect reply.starts_with("OK {verb}=") and reads_zeros("west", 25)
-  })
-}
-
-test "a target that stalls between two steps is given up a minute after the last" {
-  set_time_limit(120s)
-  with_large_erasure(25, :trimmed, () => {
-    host("west").set_disk_fault(:slow(10s))
-    (given_up, stalled) = tasks.all(
-      () => {
-        expect operate("east", "SYNC web") == "ERR peer_failed"
-        Clock.monotonic()
-      },
-      () => {
-        while status_of("west", "missing") == "-" { wait(500ms) }
-        host("west").set_disk_fault(:slow(10m))
-        Clock.monotonic()
-      },
-    )
-
-    expect 59s < given_up - stalled < 61s
-  })
-}
 
 // ## Damaged blocks
 

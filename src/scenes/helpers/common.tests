@@ -37,3 +37,6 @@ pub fn replace_disk(machine: TestHost, files: Files = Map()) {
 
 // Only the room that the store holds back is left, though the store hasn't found that out yet.
 pub fn take_free_space(machine: TestHost) { machine.edit_disk(disk => disk.free_bytes = 0) }
+
+// The size of the largest block.
+pub const large = 512 << 10

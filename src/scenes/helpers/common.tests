@@ -1,4 +1,5 @@
 // What the tests of one server and of two both use.
+import random
 import system
 import server/scenarios { TestHost }
 
@@ -40,3 +41,16 @@ pub fn take_free_space(machine: TestHost) { machine.edit_disk(disk => disk.free_
 
 // The size of the largest block.
 pub const large = 512 << 10
+
+// The store gives a block of this size a checksum of its own.
+pub const page = 8_192
+
+// Letters that the store can't compress, and that are on its disk only as that block.
+pub fn noise(seed: Int) -> Text {
+  var rng = random.new(seed)
+  List.filled_by(page, _ => u8('0' + rng.below(75))).utf8_lossy()
+}
+
+pub fn noises(first: Int, end: Int) -> Text {
+  List.filled_by(end - first, i => noise(first + i)).join("")
+}

@@ -1,5 +1,6 @@
 // Conflicts, and an operator's choice of the copy that loses.
-import server/scenarios { checkpoint, heal_network, host, partition }
+import tasks
+import server/scenarios { checkpoint, heal_network, host, partition, wait }
 import ./helpers/common { back_up, replace_disk }
 import ./helpers/one_server {
   blank_copy, Caller, contents, create_active_volume, list_block_3_as, meet, receive, send,
@@ -239,6 +240,34 @@ test "a source that's chosen to lose during a repair sends no more, and its choi
     expect write(0, "XXXXXX") == "OK" and meet(blank_copy).ends_with("blocks=0-1 zeros=-\nXXXX")
     expect send("operator", "DEMOTE web\nDISCARD web {status("history")} blank:0") == "OK\nOK"
     expect send("peer", "OK") == "ERR conflict" and status("discards") == "blank:0"
+  })
+}
+
+test "a repair that a DISCARD stopped can be finished after a KEEP, or undone after a REVERT" {
+  with_synced_mirrors(written: 6, () => {
+    base = latest_version("east")
+    expect write_on("east", 0, "east".repeat(6)) == "OK"
+    host("west").set_disk_fault(:slow(2s))
+    (reply, _) = tasks.all(
+      () => operate("east", "SYNC web"),
+      () => {
+        wait(1s)  // West hasn't confirmed the first batch yet.
+        for request in ["DEMOTE web", discard_request("east", "west")] {
+          expect operate("east", request) == "OK"
+        }
+      },
+    )
+
+    expect reply == "ERR conflict"
+    expect status_of("west", "missing") == "2-5" and status_of("east", "discards") == base
+    expect operate("east", "SYNC web") == "ERR half_repaired"
+
+    (machine, request, outcome, bytes) = each(
+      ("east", "KEEP web", "OK sent=4 copy=partial", "east"),
+      ("west", "REVERT web {base}", "OK received=8 copy=full", "base"),
+    )
+    expect operate(machine, request) == "OK" and operate("east", "SYNC web") == outcome
+    for reader in ["east", "west"] { expect contents_of(reader, 24) == bytes.repeat(6) }
   })
 }
 

@@ -1,8 +1,9 @@
 // Starting and stopping a server, signing in, and who may do what.
-import server/scenarios { checkpoint, run_command, send_sigterm, write_bytes }
+import server/scenarios { checkpoint, host, run_command, send_sigterm, wait, write_bytes }
 import /src/main as program
-import ./helpers/common { token_ending }
-import ./helpers/one_server { blank_copy, send, sign_in, with_server }
+import ./helpers/common { token_ending, tokens }
+import ./helpers/one_server { blank_copy, create_active_volume, send, sign_in, with_server }
+import ./helpers/two_servers { command_line, operate, with_two_mirrors }
 
 with scenarios
 
@@ -43,6 +44,33 @@ test "each role may run only its own commands" {
 test "a token whose name isn't a role stops the server from starting" {
   scenarios.run(program.main, autostart: false, () => {
     expect run_command("TOKENS=admin:a{token_ending} --listen 127.0.0.1:8090").exit_code == 2
+  })
+}
+
+test "a peer with no token, or a batch that's out of range, stops the server from starting" {
+  scenarios.run(program.main, autostart: false, () => {
+    flag = each("--peer 127.0.0.1:9000", "--batch 0", "--batch 4097")
+    expect run_command("{tokens} --listen 127.0.0.1:8090 {flag}").exit_code == 2
+  })
+}
+
+test "a server doesn't start on a data folder that another is using" {
+  with_server(() => { expect run_command("--listen 127.0.0.1:8091").exit_code == 3 })
+}
+
+test "a server with no peer starts, and refuses a SYNC" {
+  with_server(() => {
+    create_active_volume()
+    expect send("operator", "SYNC web") == "ERR no_peer"
+  })
+}
+
+test "a SYNC fails if the other mirror takes its token for a client's" {
+  with_two_mirrors(() => {
+    host("east").kill()
+    _ = host("east").start_command(command_line("west", token_role: "client"))
+    wait(1s)
+    expect operate("east", "SYNC web") == "ERR peer_failed"
   })
 }
 

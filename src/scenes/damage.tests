@@ -160,3 +160,28 @@ test "a damaged copy is recovered from the other, into an empty folder" {
     expect contents_of("east", 8 * page) == noises(0, 8)
   })
 }
+
+test "a source whose damage stops its repair hands over every other block by reads and writes" {
+  with_noisy_blocks(() => {
+    base = latest_version("west")
+    expect write_on("east", 0, noises(10, 18)) == "OK"
+    damage("east", noise(15))
+    expect operate("east", "SYNC web") == "ERR down"
+    for request in ["REVERT web {base}", "PROMOTE web"] { expect operate("west", request) == "OK" }
+    for block in 0..8 {
+      bytes = ask("east", "client", "READ web {block} {page}")
+      if block == 5 {
+        expect bytes == "ERR down"
+      } else {
+        expect write_on("west", block, bytes) == "OK"
+      }
+    }
+
+    replace_disk(host("east"))
+    expect operate("east", "CREATE web 8 {page}") == "OK"
+    expect operate("east", "SYNC web") == "OK received=8 copy=full"
+    for machine in ["east", "west"] {
+      expect contents_of(machine, 8 * page) == noises(10, 15) + noise(5) + noises(16, 18)
+    }
+  })
+}

@@ -4,7 +4,7 @@ import server/scenarios { close, heal_network, host, partition, set_disk_fault, 
 import ./helpers/common { large, replace_disk }
 import ./helpers/one_server {
   Caller, meet, send, send_batch, sign_in, status, sync_and_answer, with_calling_server,
-  with_server,
+  with_server, write,
 }
 import ./helpers/two_servers {
   ask, discard_request, operate, status_of, trim_on, with_volume, write_on,
@@ -59,6 +59,20 @@ test "only a caller whose id says that it waits is sent WAIT, and told that it m
 
     expect meet(Caller { ..large_copy, id }).cut('\n').0
       == "OK source=server copy=full blocks=0-24" + if waits { " waits=true" } else { "" }
+  })
+}
+
+test "a source goes on waiting through a caller's WAIT lines" {
+  with_server(() => {
+    expect send("operator", "CREATE web 8 4\nPROMOTE web") == "OK\nOK"
+    expect write(0, "east".repeat(3)) == "OK"
+    version = status("history")
+    expect meet(Caller { block_size: 4, id: "waits_1" })
+      == "OK source=server copy=partial blocks=0-2 waits=true\n"
+        + "BATCH history={version} changed=- blocks=0-1 zeros=-\neasteast"
+    expect send("peer", "WAIT\nWAIT\nOK")
+      == "BATCH history={version} changed=- blocks=2 zeros=-\neast"
+    expect send("peer", "OK") == "" and status("agreed") == version and status("changed") == "-"
   })
 }
 

@@ -199,3 +199,12 @@ test "whatever fails during a trim and a repair, the next repair leaves both cop
     expect contents_of("west", 32) == contents_of("east", 32) and contents_of("west", 4) == "east"
   })
 }
+
+test "a standby whose disk is full takes a trim only if it fits in one batch" {
+  with_synced_mirrors(written: 6, () => {
+    take_free_space(host("west"))
+    (size, reply) = each((8, "OK sent=2 copy=partial"), (24, "ERR peer_failed"))
+    expect trim_on("east", 0, size) == "OK" and operate("east", "SYNC web") == reply
+    expect status_of("west", "missing") == "-"
+  })
+}

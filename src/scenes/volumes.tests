@@ -4,6 +4,7 @@ import server/scenarios
 import ./helpers/one_server {
   contents, crash_and_restart, create_active_volume, send, sign_in, status, with_server, write,
 }
+import ./helpers/two_servers { operate, with_two_mirrors }
 
 with scenarios
 
@@ -16,6 +17,17 @@ test "a volume is created once, even by two operators at a time, and survives a 
 
     crash_and_restart()
     expect send("operator", "STATUS web").starts_with("OK blocks=8 block_size=2")
+  })
+}
+
+test "a volume that the other mirror lacks, or has in another size, can't be repaired" {
+  with_two_mirrors(() => {
+    expect operate("east", "CREATE mail 8 4") == "OK"
+    for machine in ["east", "west"] { expect operate(machine, "SYNC mail") == "ERR no_volume" }
+
+    expect operate("west", "CREATE mail 80 4") == "OK"
+    for machine in ["east", "west"] { expect operate(machine, "SYNC mail") == "ERR other_shape" }
+    expect operate("west", "CREATE mail 8 4") == "ERR exists"
   })
 }
 

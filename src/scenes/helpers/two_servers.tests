@@ -64,9 +64,9 @@ pub fn discard_request(loser: Str, winner: Str) -> Text {
 // ## The servers
 
 // The server sends `batch_size` blocks at a time.
-pub fn command_line(peer: Str, batch_size: Int = 2) -> Text {
+pub fn command_line(peer: Str, batch_size: Int = 2, token_role: Str = "peer") -> Text {
   flags = "--listen 0.0.0.0:8090 --peer {peer}:8090 --batch {batch_size}"
-  "{tokens} PEER_TOKEN=peer{token_ending} {flags}"
+  "{tokens} PEER_TOKEN={token_role}{token_ending} {flags}"
 }
 
 // Both have the volume "web", and east is active.

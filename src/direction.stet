@@ -12,11 +12,12 @@ import error
 import tasks
 import server/store
 import ./batch { Batch }
+import ./changes { change_even_if_full, make_change }
 import ./history { Version }
 import ./mirror { Mark }
 import ./refusal { Refusal }
 import ./shape { Name }
-import ./state { make_change, change_records, database, Receiver }
+import ./state { database, Receiver }
 
 // One copy's part in repairs since the server started.
 pub type Direction {
@@ -159,7 +160,7 @@ pub fn become_source(volume: Name, mark: Mark) {
 
   // The store takes a change only once it has kept or dropped the earlier ones for good.
   if Directions.get(volume).doubts.has(mark) {
-    change_records((_, _) => {})
+    change_even_if_full((_, _) => {})
   }
 }
 

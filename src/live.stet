@@ -1,10 +1,11 @@
 // A client's reads, writes and trims.
 import server/listener
 import server/store
+import ./changes { change_even_if_full, make_change }
 import ./pace
 import ./refusal { Refusal }
 import ./shape { BatchLimit, max_batch_bytes, Name, Region }
-import ./state { make_change, change_records, database }
+import ./state { database }
 
 pub fn serve_read(edit connection: listener.Connection, volume: Name, first: Size, size: Size) {
   if size > max_batch_bytes { fail Refusal.too_large }
@@ -63,7 +64,7 @@ pub fn serve_trim(
     piece = store.read_state(database.state(), state => state.plan_trim(volume, left, limit))
     marked = piece.marked.map(number => Region { first: number, end: number + 1 })
     wait_for_repairs(edit connection, volume, marked)
-    left = change_records((state, _) => state.trim_piece(volume, turn, left, limit)) else break
+    left = change_even_if_full((state, _) => state.trim_piece(volume, turn, left, limit)) else break
   }
 
   connection.send("OK\n")

@@ -11,12 +11,13 @@ import server/listener
 import server/saved_state
 import server/saved_state_disk
 import ./access
+import ./changes { change_even_if_full }
 import ./direction { Directions }
 import ./meeting
 import ./pace { Paces }
 import ./peer { Peer }
 import ./shape { BatchLimit, max_batch_blocks }
-import ./state { change_records, database }
+import ./state { database }
 import ./sweeper
 import ./talk
 import ./mirror
@@ -40,7 +41,9 @@ data Options is cli.Cli {
 
 fn end_all_turns() {
   var is_done = false
-  while not is_done { is_done = change_records((state, _) => state.end_turns()) }
+  while not is_done {
+    is_done = change_even_if_full((state, _) => state.end_turns())
+  }
 }
 
 fn serve(address: net.Address, talk_settings: talk.Settings) {

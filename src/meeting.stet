@@ -9,6 +9,7 @@ import error
 import server/listener
 import server/store
 import ./batch { Batch }
+import ./changes { change_even_if_full }
 import ./direction
 import ./history { Version }
 import ./mirror { Mark }
@@ -17,7 +18,7 @@ import ./plan { Plan, Scope }
 import ./refusal { Refusal }
 import ./report { Report }
 import ./shape { BatchLimit, max_batch_bytes, max_erased_bytes, Name }
-import ./state { change_records, database, Receiver, State }
+import ./state { database, Receiver, State }
 
 // A caller says that it reads WAIT in its id, since an older build would refuse another field. A
 // server that's the source says so to such a caller, at the end of its plan.
@@ -223,11 +224,11 @@ fn ask_to_wait(edit connection: listener.Connection, peer_waits: Bool) {
 }
 
 fn agree(own: OwnCopy, version: Version) {
-  change_records((state, _) => state.agree(own.volume, version, own.mark))
+  change_even_if_full((state, _) => state.agree(own.volume, version, own.mark))
 }
 
 fn conclude(own: OwnCopy, version: Version) {
-  change_records((state, _) => {
+  change_even_if_full((state, _) => {
     state.agree(own.volume, version, own.mark)
     state.conclude(own.volume, version)
   })

@@ -2,9 +2,6 @@
 part fallback, repair, store_rules
 
 import bitset { BitSet }
-import error
-import tasks
-import server/rules
 import server/saved_state
 import server/store
 import ./batch { Batch }
@@ -55,31 +52,6 @@ pub type State {
 pub State is store.Tables
 
 pub const database = saved_state.Database<State>.new()
-
-// Makes a change. The store reads a row before it replaces one, and stops the task if that's
-// damaged. So the change has a task of its own, and the request fails as it would in a read.
-pub fn make_change<T: Copy + Owned>(change: saved_state.Edit<State, T, Refusal>) -> T {
-  tasks.isolated(() => database.change(rules.no_caller(), change)) catch tasks.StopReport(stop) {
-    if stop.code != "damaged_row" {
-      fail error.outcome_unknown("a change was stopped", :unknown, :app)
-    }
-
-    fail error.new_with_cause(500, "a row that a change needs is damaged", :damaged)
-  }
-}
-
-pub fn log_if_damaged(volume: Name, failure: error.Error) {
-  if failure.cause is :damaged { Log.line("volume {volume}'s stored data is damaged") }
-}
-
-// Makes a change that adds no blocks. It may use the room that the store holds back, so that a copy
-// whose disk is full can still hand over to the other.
-pub fn change_records<T: Copy + Owned>(change: saved_state.Edit<State, T, Refusal>) -> T {
-  make_change((state, tx) => {
-    tx.allow_when_full()
-    change(edit state, edit tx)
-  })
-}
 
 // ## Volumes
 

@@ -2,8 +2,10 @@
 // removed blocks. Both happen in the background, and go on after a restart.
 import error
 import tasks
+import ./changes { change_even_if_full }
+import ./damage { log_if_damaged }
 import ./shape { BatchLimit }
-import ./state { change_records, database, log_if_damaged }
+import ./state { database }
 
 const retry_delay = 10s
 
@@ -23,7 +25,7 @@ fn free_leftovers(limit: BatchLimit) {
 
 fn take_step(limit: BatchLimit) {
   if database.state().next_to_free() is some(volume) {
-    change_records((state, _) => state.free_leftovers(limit)) catch error.Error(failure) {
+    change_even_if_full((state, _) => state.free_leftovers(limit)) catch error.Error(failure) {
       log_if_damaged(volume, failure)
       fail failure
     }

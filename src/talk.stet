@@ -6,6 +6,8 @@ import server/listener
 import server/saved_state
 import server/store
 import ./access { Role }
+import ./changes { change_even_if_full, make_change }
+import ./damage { log_if_damaged }
 import ./direction
 import ./history { Version }
 import ./live
@@ -16,7 +18,7 @@ import ./refusal { Refusal }
 import ./report
 import ./request { Request }
 import ./shape { BatchLimit, Name }
-import ./state { make_change, change_records, database, log_if_damaged, State }
+import ./state { database, State }
 
 pub data Settings { tokens: config.Tokens, batch: BatchLimit, peer: Peer?, server_id: Text }
 
@@ -120,7 +122,7 @@ fn respond(edit connection: listener.Connection, settings: Settings, role: Role,
 }
 
 fn save(edit connection: listener.Connection, change: saved_state.Edit<State, (), Refusal>) {
-  change_records(change)
+  change_even_if_full(change)
   connection.send("OK\n")
 }
 

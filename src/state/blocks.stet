@@ -1,4 +1,4 @@
-// A client's reads and writes.
+// Reading, writing and erasing a volume's blocks.
 part of state
 
 spec fn State.block_bytes(self, volume: Name, number: Int, shape: Shape) -> [u8] {
@@ -99,4 +99,13 @@ spec fn State.has_written(
       @blocks.row(key) == before.blocks.row(key) and @stamps.row(key) == before.stamps.row(key)
     }
   }
+}
+
+// Returns whether the block was stored. Asking `has` first would read it twice.
+fn State.erase_block(edit self, key: BlockKey) -> Bool {
+  claim @blocks.row(key) is none and @blocks.differs_only_at(old @blocks, key)
+
+  stored = @blocks.size()
+  @blocks.remove(key)
+  @blocks.size() < stored
 }

@@ -56,8 +56,8 @@ pub fn State.fallback_summary(self, volume: Name) -> FallbackSummary? {
 // ## Keeping it
 
 // Call this before saving a batch that leaves the copy half-repaired. One that already was, and has
-// no fallback, doesn't get one.
-fn State.keep_fallback(edit self, volume: Name, arrived: Batch, planned: BitSet) {
+// no fallback, doesn't get one. Returns how many rows it set aside.
+fn State.keep_fallback(edit self, volume: Name, arrived: Batch, planned: BitSet) -> Int {
   mirror = @mirror(volume)
   var fallback = if mirror.is_whole() {
     writing = @writing.all().under(volume).to_list()
@@ -67,7 +67,7 @@ fn State.keep_fallback(edit self, volume: Name, arrived: Batch, planned: BitSet)
       inherited: @inherited.get(volume)?.blocks else BitSet.new(),
     }
   } else {
-    @fallbacks.get(volume) else return
+    @fallbacks.get(volume) else return 0
   }
 
   if fallback.must_inherit_from(arrived.history) {
@@ -77,17 +77,19 @@ fn State.keep_fallback(edit self, volume: Name, arrived: Batch, planned: BitSet)
 
   var fresh = arrived.blocks
   fresh.remove_all(fallback.replaced)
-  @set_aside(volume, fallback.id(), fresh, fallback.has_map())
+  rows = @set_aside(volume, fallback.id(), fresh, fallback.has_map())
   fallback.replaced.add_all(fresh)
   @fallbacks.put(volume, fallback)
+  rows
 }
 
 spec fn State.has_row_to_keep(self, key: BlockKey, has_map: Bool) -> Bool {
   @blocks.row(key) is not none or (has_map and @stamps.row(key) is not none)
 }
 
-// A free block's stamp only matters if the copy has a map, and looking for it takes time.
-fn State.set_aside(edit self, volume: Name, id: Int, numbers: BitSet, has_map: Bool) {
+// Returns how many rows it kept. A free block's stamp only matters if the copy has a map, and
+// looking for it takes time.
+fn State.set_aside(edit self, volume: Name, id: Int, numbers: BitSet, has_map: Bool) -> Int {
   claim every key: KeptKey {
     if key.0 == volume
         and key.1 == id
@@ -99,7 +101,7 @@ fn State.set_aside(edit self, volume: Name, id: Int, numbers: BitSet, has_map: B
     }
   }
 
-  var from = 0
+  var from = 0, rows = 0
   while numbers.first_from(from) is some(number) {
     invariant from >= 0
     invariant every key: KeptKey {
@@ -118,8 +120,12 @@ fn State.set_aside(edit self, volume: Name, id: Int, numbers: BitSet, has_map: B
     block = @blocks.get((volume, number))
     if block is none and not has_map { continue }
     kept = Kept { block, stamp: @stamps.get((volume, number)) }
-    if kept.block is not none or kept.stamp is not none { @kept.put((volume, id, number), kept) }
+    if kept.block is none and kept.stamp is none { continue }
+    @kept.put((volume, id, number), kept)
+    rows += 1
   }
+
+  rows
 }
 
 // Whether that batch would leave the copy half-repaired, and with a fallback.
@@ -230,8 +236,9 @@ fn State.put_back(edit self, volume: Name, fallback: Fallback, limit: BatchLimit
   claim @has_put_back(old self, volume, fallback, result)
 
   shape = fallback.mirror.shape
-  var restored = BitSet.new(), from = 0
-  var room: Int = limit, room_for_bytes: Int = shape.batch_blocks(limit)
+  max_removed = shape.batch_blocks(limit)
+  var restored = BitSet.new(), from = 0, removed = 0
+  var room: Int = limit
   while fallback.replaced.first_from(from) is some(number) {
     invariant from >= 0 and every done: Int {
       if restored.has(done) { done < from }
@@ -239,15 +246,14 @@ fn State.put_back(edit self, volume: Name, fallback: Fallback, limit: BatchLimit
 
     invariant @has_put_back(old self, volume, fallback, restored)
 
-    if room == 0 or room_for_bytes == 0 { break }
+    if room == 0 or removed == max_removed { break }
     key: BlockKey = (volume, number)
     kept = @kept.get((volume, fallback.id(), number))
     if kept?.block is some(block) {
       @blocks.put(key, block)
-      room_for_bytes -= 1
-    } else if @blocks.has(key) {
-      @blocks.remove(key)
-      room_for_bytes -= 1
+      removed += 1  // Its row in `kept` goes below.
+    } else if @erase_block(key) {
+      removed += 1
     }
 
     if kept?.stamp is some(stamp) { @stamps.put(key, stamp) }
@@ -257,7 +263,7 @@ fn State.put_back(edit self, volume: Name, fallback: Fallback, limit: BatchLimit
     from = number + 1
   }
 
-  @count_freed(volume, shape, shape.batch_blocks(limit) - room_for_bytes)
+  @count_freed(volume, shape, removed)
   restored
 }
 

@@ -184,16 +184,16 @@ pub fn State.take_batch(edit self, receiver: Receiver, arrived: Batch) -> Receiv
   volume = receiver.volume
   var mirror = @mirror(volume)
   mirror.take_batch(arrived, receiver.mark, receiver.pending)
-  kept_before = @kept.size()
+  var set_aside = 0
   if mirror.is_whole() {
     @end_fallback(volume)
   } else {
-    @keep_fallback(volume, arrived, receiver.pending)
+    set_aside = @keep_fallback(volume, arrived, receiver.pending)
   }
 
   // A block that's set aside takes its room until the fallback has ended.
   erased = @save_repair_blocks(volume, mirror.shape, arrived)
-  @count_freed(volume, mirror.shape, erased - (@kept.size() - kept_before))
+  @count_freed(volume, mirror.shape, erased - set_aside)
   @mirrors.put(volume, mirror)
 
   // The plan had these regions, so now they're repaired or listed as missing.
@@ -228,9 +228,7 @@ fn State.save_repair_blocks(edit self, volume: Name, shape: Shape, arrived: Batc
     from = number + 1
     @stamps.remove((volume, number))
     if arrived.zeros.has(number) {
-      stored = @blocks.size()
-      @blocks.remove((volume, number))
-      erased += stored - @blocks.size()
+      if @erase_block((volume, number)) { erased += 1 }
     } else {
       @blocks.put((volume, number), Block { bytes: arrived.bytes[start..start + shape.block_size] })
       start += shape.block_size

@@ -228,10 +228,7 @@ fn agree(own: OwnCopy, version: Version) {
 }
 
 fn conclude(own: OwnCopy, version: Version) {
-  change_even_if_full((state, _) => {
-    state.agree(own.volume, version, own.mark)
-    state.conclude(own.volume, version)
-  })
+  change_even_if_full((state, _) => state.conclude(own.volume, version, own.mark))
 }
 
 // Reads a line that has to begin with the word `expected`, and returns the rest of it. If the

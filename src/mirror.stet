@@ -17,7 +17,8 @@ pub type Mirror {
   pub readonly turn: TurnId? = none,
   // The blocks that a repair has yet to bring. All the others are as the history says.
   pub readonly missing: BitSet = BitSet.new(),
-  pub readonly batches_taken: Int = 0,
+  // This rises with each step of a repair or a REVERT, and never goes back.
+  pub readonly generation: Int = 0,
   // The winner that an operator chose to give up its writes to.
   pub readonly yields_to: Version? = none,
 }
@@ -35,7 +36,10 @@ pub type Mirror {
   }
 
 // Older rows have a choice that names no winner, which is dropped.
-pub Mirror is store.Row { removed = ["discards"] }
+pub Mirror is store.Row {
+  generation as "batches_taken"
+  removed = ["discards"]
+}
 
 pub fn Mirror.new(shape: Shape) -> Mirror { Mirror { shape } }
 
@@ -43,12 +47,10 @@ pub fn Mirror.is_active(self) -> Bool { @turn is not none }
 
 pub fn Mirror.is_whole(self) -> Bool { block_map.is_empty(@missing) }
 
-// Where a copy stood at one moment. Each write and each batch gives it a mark that it never had.
-pub data Mark { version: Version, batches_taken: Int }
+// Where a copy stood at one moment. Each write and each step gives it a mark that it never had.
+pub data Mark { version: Version, generation: Int }
 
-pub fn Mirror.mark(self) -> Mark {
-  Mark { version: @history.latest(), batches_taken: @batches_taken }
-}
+pub fn Mirror.mark(self) -> Mark { Mark { version: @history.latest(), generation: @generation } }
 
 // ## Live writes
 
@@ -95,7 +97,7 @@ pub fn Mirror.keep(edit self) { @yields_to = none }
 pub spec fn Mirror.may_take(self, source: History, seen: Mark) -> Bool {
   @turn is none
     and seen.version == @history.latest()
-    and seen.batches_taken == @batches_taken
+    and seen.generation == @generation
     and (source.includes(@history.latest())
       or (@yields_to is some(winner) and source.includes(winner)))
 }
@@ -113,7 +115,7 @@ pub fn Mirror.take_batch(edit self, arrived: Batch, seen: Mark, planned: BitSet)
   }
 
   // No other batch that was planned before this one landed can follow it.
-  claim if succeeds { @batches_taken > seen.batches_taken }
+  claim if succeeds { @generation > seen.generation }
 
   // A choice is used once, and a refusal leaves it standing.
   claim if succeeds { @yields_to is none } else { @yields_to == old @yields_to }
@@ -130,7 +132,7 @@ pub fn Mirror.take_batch(edit self, arrived: Batch, seen: Mark, planned: BitSet)
   @missing.add_all(planned)
   @missing.add_all(arrived.changed)
   @missing.remove_all(arrived.blocks)
-  @batches_taken += 1
+  @generation += 1
   @yields_to = none
 }
 
@@ -149,14 +151,14 @@ pub fn Mirror.conclude(edit self, version: Version) {
 
 // ## Going back to a fallback
 //
-// Each step counts as a batch, so the copy never returns to a mark that it once had.
+// Each step begins a generation, so the copy never returns to a mark that it once had.
 
 // Those blocks have their old bytes again, so a repair would have to bring them once more.
 pub fn Mirror.undo_blocks(edit self, blocks: BitSet) {
   require not @is_active()
 
   @missing.add_all(blocks)
-  @batches_taken += 1
+  @generation += 1
 }
 
 // Call this once every block is as it was for that earlier record.
@@ -166,6 +168,6 @@ pub fn Mirror.revert(edit self, earlier: Mirror) {
   @history = earlier.history
   @agreed = earlier.agreed
   @missing = BitSet.new()
-  @batches_taken += 1
+  @generation += 1
   @yields_to = none
 }

@@ -10,5 +10,5 @@ test "an old row still reads, without its choice" {
   var saved = List<u8>()
   bytes.write_row(row, edit saved)
   mirror = bytes.read_row<Mirror>(saved) else panic("the row wasn't read")
-  expect mirror.shape == row.shape and mirror.batches_taken == 3 and mirror.yields_to is none
+  expect mirror.shape == row.shape and mirror.generation == 3 and mirror.yields_to is none
 }

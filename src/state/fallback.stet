@@ -12,8 +12,9 @@ data Fallback {
   inherited: BitSet = BitSet.new(),
 }
 
-// Tells a volume's fallbacks apart, so that an earlier one's blocks are never taken for its own.
-fn Fallback.id(self) -> Int { @mirror.batches_taken }
+// A fallback is known by the generation that it keeps. No two of a volume's keep the same one, so
+// an earlier one's blocks are never taken for its own.
+fn Fallback.id(self) -> Int { @mirror.generation }
 
 // Whether the copy had writes that the other wasn't known to have.
 fn Fallback.has_map(self) -> Bool { @mirror.history.latest() != @mirror.agreed }

@@ -27,7 +27,7 @@ pub type Sender {
 }
 
 pub fn State.begin_sending(self, volume: Name, reported: Mark, planned: BitSet) -> Sender {
-  if @mirror(volume).batches_taken != reported.batches_taken { fail Refusal.stale }
+  if @mirror(volume).generation != reported.generation { fail Refusal.stale }
   Sender { volume, mark: reported, pending: planned }
 }
 
@@ -45,7 +45,7 @@ pub fn State.next_batch(self, sender: Sender, limit: BatchLimit) -> Batch {
   }
 
   mirror = @whole_mirror(sender.volume)
-  if mirror.batches_taken != sender.mark.batches_taken { fail Refusal.stale }
+  if mirror.generation != sender.mark.generation { fail Refusal.stale }
   if mirror.yields_to is not none { fail Refusal.conflict }
 
   changed = @changed_since(sender.volume, sender.mark.version)
@@ -117,11 +117,12 @@ pub fn State.agree(edit self, volume: Name, version: Version, reported: Mark) {
   }
 
   // A meeting from before the REVERT didn't have these in its plan.
-  if @mirror(volume).batches_taken == reported.batches_taken { @inherited.remove(volume) }
+  if @mirror(volume).generation == reported.generation { @inherited.remove(volume) }
 }
 
-// Call this after `agree`, once a meeting has left both copies at that version.
-pub fn State.conclude(edit self, volume: Name, version: Version) {
+// Records that a meeting has left both copies at that version, which also ends a choice made there.
+pub fn State.conclude(edit self, volume: Name, version: Version, reported: Mark) {
+  @agree(volume, version, reported)
   @update(volume, mirror => mirror.conclude(version))
 }
 

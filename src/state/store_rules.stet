@@ -36,13 +36,13 @@ spec fn counted_write(before: State, after: State, volume: Name) -> Bool {
     and now.history.latest().write > now.agreed.write
 }
 
-// The volume was on standby, and has counted a batch or a step of a REVERT. The rule about
-// histories says which it may.
-spec fn took_batch(before: State, after: State, volume: Name) -> Bool {
+// The volume was on standby, and has taken a step of a repair or a REVERT. The rule about histories
+// says which it may.
+spec fn took_step(before: State, after: State, volume: Name) -> Bool {
   before.mirrors.row(volume) is some(was)
     and after.mirrors.row(volume) is some(now)
     and was.turn is none
-    and now.batches_taken > was.batches_taken
+    and now.generation > was.generation
 }
 
 // Whether the other copy is known to have the write that left this stamp.
@@ -58,14 +58,14 @@ spec fn blocks_change_by_writes_or_batches(before: State, after: State) -> Bool 
   every key: BlockKey {
     after.blocks.row(key) == before.blocks.row(key)
       or (counted_write(before, after, key.0) and after.is_in_map(key))
-      or took_batch(before, after, key.0)
+      or took_step(before, after, key.0)
   }
 }
 
 spec fn maps_lose_no_block(before: State, after: State) -> Bool {
   every key: BlockKey {
     if before.stamps.row(key) is some(stamp) {
-      after.is_in_map(key) or after.has_agreed_on(key.0, stamp) or took_batch(before, after, key.0)
+      after.is_in_map(key) or after.has_agreed_on(key.0, stamp) or took_step(before, after, key.0)
     }
   }
 }
@@ -75,7 +75,7 @@ spec fn crash_regions_are_kept(before: State, after: State) -> Bool {
     if before.writing.row(key) is some(stamp) and after.writing.row(key) is none {
       counted_write(before, after, key.0)
         or after.has_agreed_on(key.0, stamp)
-        or took_batch(before, after, key.0)
+        or took_step(before, after, key.0)
     }
   }
 }
@@ -83,7 +83,7 @@ spec fn crash_regions_are_kept(before: State, after: State) -> Bool {
 spec fn missing_blocks_are_kept(before: State, after: State) -> Bool {
   every volume: Name {
     if before.mirrors.row(volume) is some(was) and after.mirrors.row(volume) is some(now) {
-      identical(now.missing, was.missing) or took_batch(before, after, volume)
+      identical(now.missing, was.missing) or took_step(before, after, volume)
     }
   }
 }
@@ -128,7 +128,7 @@ spec fn State.has_valid_fallbacks(self) -> Bool {
     if @fallbacks.row(volume) is some(fallback) {
       @mirrors.row(volume) is some(mirror)
         and not mirror.is_whole()
-        and fallback.id() < mirror.batches_taken
+        and fallback.id() < mirror.generation
     }
   }
 }
@@ -139,7 +139,7 @@ spec fn State.has_valid_kept_blocks(self) -> Bool {
     if @kept.row(key) is some(kept) {
       @mirrors.row(key.0) is some(mirror)
         and (if kept.block is some(block) { block.bytes.size == mirror.shape.block_size })
-        and key.1 < mirror.batches_taken
+        and key.1 < mirror.generation
         and if @fallbacks.row(key.0) is some(fallback) and fallback.id() == key.1 {
           fallback.replaced.has(key.2)
         }
@@ -152,7 +152,7 @@ spec fn State.has_valid_leftovers(self) -> Bool {
   every key: (Name, Int) {
     if @leftovers.row(key) is not none {
       @mirrors.row(key.0) is some(mirror)
-        and key.1 < mirror.batches_taken
+        and key.1 < mirror.generation
         and @fallbacks.row(key.0)?.id() != key.1
     }
   }

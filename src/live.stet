@@ -4,7 +4,7 @@ import server/store
 import ./changes { change_even_if_full, make_change }
 import ./pace
 import ./refusal { Refusal }
-import ./shape { BatchLimit, max_batch_bytes, Name, Region }
+import ./shape { BatchLimit, max_batch_bytes, Name }
 import ./state { database }
 
 pub fn serve_read(edit connection: listener.Connection, volume: Name, first: Size, size: Size) {
@@ -33,7 +33,7 @@ pub fn serve_write(
       at = region.end - unread / shape.block_size
       piece = connection.read_exact(min(unread, piece_size))
       unread -= piece.size
-      wait_for_repairs(edit connection, volume, [shape.region(at, piece.size)])
+      wait_for_repairs(edit connection, volume, :write(shape.region(at, piece.size)))
       make_change((state, _) => state.write_piece(volume, turn, region, at, piece))
     }
   } catch e {
@@ -62,15 +62,14 @@ pub fn serve_trim(
   loop {
     // The change plans it again, since a write may land in its range meanwhile.
     piece = store.read_state(database.state(), state => state.plan_trim(volume, left, limit))
-    marked = piece.marked.map(number => Region { first: number, end: number + 1 })
-    wait_for_repairs(edit connection, volume, marked)
+    wait_for_repairs(edit connection, volume, :trim(piece.marked))
     left = change_even_if_full((state, _) => state.trim_piece(volume, turn, left, limit)) else break
   }
 
   connection.send("OK\n")
 }
 
-fn wait_for_repairs(edit connection: listener.Connection, volume: Name, piece: [Region]) {
+fn wait_for_repairs(edit connection: listener.Connection, volume: Name, piece: pace.Piece) {
   if pace.try_admit(volume, piece) { return }
   connection.flush()  // Earlier replies shouldn't be held too.
   pace.hold(volume, piece)

@@ -2,8 +2,6 @@
 //
 // A repair's backlog is the blocks that it has yet to send. For every two blocks that it sends,
 // writes may add one. A piece that would add more waits for the repair to make room.
-//
-// A piece is given as the regions that it marks. A write's has one, and a trim's may have many.
 import bitset { BitSet }
 import tasks
 import ./shape { BatchLimit, Name, Region }
@@ -14,6 +12,23 @@ const max_hold = 1.5s
 // How far writes may fall behind that pace, or run ahead of it, before the rest is forgotten. So a
 // short burst isn't held, and neither a quiet spell nor a stall counts for long afterward.
 const leeway_batches = 2
+
+// The blocks that one piece marks as changed. A trim's may be scattered.
+pub type Piece = write(Region) | trim(blocks: List<Int>)
+
+fn Piece.count_outside(self, backlog: BitSet) -> Int {
+  match self {
+    :write(region) => region.end - region.first - backlog.count_in(region.first, region.end)
+    :trim(blocks) => blocks.count(block => not backlog.has(block))
+  }
+}
+
+fn Piece.add_to(self, edit backlog: BitSet) {
+  match self {
+    :write(region) => _ = backlog.add_range(region.first, region.end)
+    :trim(blocks) => for block in blocks { backlog.add(block) }
+  }
+}
 
 type Pace {
   volume: Name,
@@ -29,10 +44,8 @@ fn Pace.count_batch(edit self, sent: Size, take backlog: BitSet) {
   @backlog = backlog
 }
 
-fn Pace.has_room_for(self, piece: [Region]) -> Bool {
-  added =
-    piece.sum(region => region.end - region.first - @backlog.count_in(region.first, region.end))
-  left = @backlog.count() + added
+fn Pace.has_room_for(self, piece: Piece) -> Bool {
+  left = @backlog.count() + piece.count_outside(@backlog)
 
   // A backlog that fits in one batch ends the repair, whatever the budget.
   left <= @batch_blocks or 2 * left <= @budget
@@ -67,15 +80,14 @@ fn Repairs.finish(edit self, key: tasks.Notify) {
 }
 
 // Adds the piece to the volume's backlogs if they all have room, or if it can't wait any longer.
-fn Repairs.admit(edit self, volume: Name, piece: [Region], is_overdue: Bool) -> Bool {
+fn Repairs.admit(edit self, volume: Name, piece: Piece, is_overdue: Bool) -> Bool {
   // Only a repair of its own volume can hold a piece.
   claim if every _, pace in old @paces { pace.volume != volume } { result }
 
   has_room = @paces.all((_, pace) => pace.volume != volume or pace.has_room_for(piece))
   if not (has_room or is_overdue) { return false }
   for _, edit pace in @paces {
-    if pace.volume != volume { continue }
-    for region in piece { _ = pace.backlog.add_range(region.first, region.end) }
+    if pace.volume == volume { piece.add_to(edit pace.backlog) }
   }
 
   true
@@ -101,11 +113,11 @@ pub fn Pacer.count_batch(self, sent: Size, backlog: BitSet) {
 // ## For a write or a trim
 
 // Returns whether the piece may be saved at once. If not, call `hold` first.
-pub fn try_admit(volume: Name, piece: [Region]) -> Bool {
+pub fn try_admit(volume: Name, piece: Piece) -> Bool {
   Paces.admit(volume, piece, is_overdue: false)
 }
 
-pub fn hold(volume: Name, piece: [Region]) {
+pub fn hold(volume: Name, piece: Piece) {
   was_admitted = made_room.wait_until(max_hold, () => try_admit(volume, piece))
   if not was_admitted { _ = Paces.admit(volume, piece, is_overdue: true) }
 }

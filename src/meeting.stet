@@ -1,8 +1,5 @@
 // The conversation between two mirrors. The caller presents its report, and the server answers with
 // a plan. Then the source, whichever that is, sends batches, and the target confirms each one.
-//
-// A batch's zeros can take minutes to save, so a side that's still getting on says WAIT to one that
-// has said it can read that.
 import bitset { BitSet }
 import codec
 import error
@@ -19,13 +16,6 @@ import ./refusal { Refusal }
 import ./report { Report }
 import ./shape { BatchLimit, max_batch_bytes, max_erased_bytes, Name }
 import ./state { database, Receiver, State }
-
-// A caller says that it reads WAIT in its id, since an older build would refuse another field. A
-// server that's the source says so to such a caller, at the end of its plan.
-const waiting_id_prefix = "waits_"
-const waiting_plan_suffix = " waits=true"
-
-pub fn new_server_id() -> Text { waiting_id_prefix + codec.hex(Random.bytes(16)) }
 
 // This server's copy, as it was when the meeting began.
 type OwnCopy { volume: Name, report: Report, mark: Mark, times_outdated: Int }
@@ -67,17 +57,18 @@ pub fn answer(
     caller.history.includes(version) or State.next_batch returned _
   }
 
-  peer_waits = caller_id?.starts_with(waiting_id_prefix) == true
-  direction.wait_for_arrivals(volume, () => ask_to_wait(edit connection, peer_waits))
+  caller_waits = says_it_waits(caller_id)
+  direction.wait_for_arrivals(volume, () => ask_to_wait(edit connection, caller_waits))
   own = OwnCopy(volume)
-  decision = plan.decide(own.report, caller) catch reason { stop_for_operator(volume, reason) }
+  var decision = plan.decide(own.report, caller) catch reason { stop_for_operator(volume, reason) }
 
-  suffix = if peer_waits and decision?.source == :server { waiting_plan_suffix } else { "" }
-  connection.send("OK {plan.line(decision)}{suffix}\n")
-  Plan { source, blocks, .. } = decision else return conclude(own, own.report.history.latest())
-  _ = match source {
-    :server => send_batches(edit connection, own, blocks, limit)
-    :caller => receive_batches(edit connection, own, blocks, peer_waits)
+  // This server always waits, but only a caller that does too can read a plan that says so.
+  if edit decision is some(chosen) { chosen.source_waits = caller_waits }
+  connection.send("OK {plan.line(decision)}\n")
+  chosen = decision else return conclude(own, own.report.history.latest())
+  _ = match chosen.source {
+    :server => send_batches(edit connection, own, chosen.blocks, limit)
+    :caller => receive_batches(edit connection, own, chosen)
   }
 }
 
@@ -106,13 +97,11 @@ pub fn call(
     return :same
   }
 
-  peer_waits = reply.ends_with(waiting_plan_suffix)
-  Plan { source, scope, blocks } =
-    plan.parse(reply.trim_suffix(waiting_plan_suffix), own.report.shape) else fail Refusal.malformed
-  if not blocks.has_all(own.report.suspect_blocks()) { fail Refusal.malformed }
-  match source {
-    :caller => :sent(send_batches(edit connection, own, blocks, limit), scope)
-    :server => :received(receive_batches(edit connection, own, blocks, peer_waits), scope)
+  chosen = plan.parse(reply, own.report.shape) else fail Refusal.malformed
+  if not chosen.blocks.has_all(own.report.suspect_blocks()) { fail Refusal.malformed }
+  match chosen.source {
+    :caller => :sent(send_batches(edit connection, own, chosen.blocks, limit), chosen.scope)
+    :server => :received(receive_batches(edit connection, own, chosen), chosen.scope)
   }
 }
 
@@ -153,22 +142,17 @@ fn send_batches(
 }
 
 // Returns how many blocks crossed.
-fn receive_batches(
-  edit connection: listener.Connection,
-  own: OwnCopy,
-  planned: BitSet,
-  peer_waits: Bool,
-) -> Int {
-  proved require own.is_covered_by(planned)
+fn receive_batches(edit connection: listener.Connection, own: OwnCopy, chosen: Plan) -> Int {
+  proved require own.is_covered_by(chosen.blocks)
 
   shape = own.report.shape
-  var receiver = Receiver(own.volume, own.mark, planned), crossed = 0
+  var receiver = Receiver(own.volume, own.mark, chosen.blocks), crossed = 0
   loop {
     header = read_message(edit connection, "BATCH")
     var next = batch.parse_header(header, shape) else fail Refusal.malformed
     next.bytes = connection.read_exact(next.expected_size(shape))
     crossed += next.blocks.count()
-    save_batch(own, edit receiver, next, () => ask_to_wait(edit connection, peer_waits))
+    save_batch(own, edit receiver, next, () => ask_to_wait(edit connection, chosen.source_waits))
     connection.send("OK\n")
     connection.flush()
     if receiver.pending.is_empty() { return crossed }
@@ -213,16 +197,6 @@ fn OwnCopy.split(self, arrived: Batch, max_bytes: Size) -> (Batch, Batch?) {
   store.read_state(database.state(), state => state.split_batch(@volume, arrived, max_erased))
 }
 
-// A batch that has arrived is saved even if its connection has broken, and the next reply finds
-// that out.
-fn ask_to_wait(edit connection: listener.Connection, peer_waits: Bool) {
-  if not peer_waits { return }
-  {
-    connection.send("WAIT\n")
-    connection.flush()
-  } catch listener.EndReason(_) {}
-}
-
 fn agree(own: OwnCopy, version: Version) {
   change_even_if_full((state, _) => state.agree(own.volume, version, own.mark))
 }
@@ -242,4 +216,26 @@ pub fn read_message(edit connection: listener.Connection, expected: Str) -> Text
   if word == "ERR" { fail Refusal.from_name(rest else "") else Refusal.malformed }
   if word != expected { fail Refusal.malformed }
   rest else ""
+}
+
+// ## WAIT
+//
+// A batch's zeros can take minutes to save, so the target sends WAIT between steps, if the other
+// side has said that it can read that.
+
+// A caller says so in its id, since an older build would refuse another field.
+const waiting_id_prefix = "waits_"
+
+pub fn new_server_id() -> Text { waiting_id_prefix + codec.hex(Random.bytes(16)) }
+
+fn says_it_waits(caller_id: Text?) -> Bool { caller_id?.starts_with(waiting_id_prefix) == true }
+
+// A batch that has arrived is saved even if its connection has broken, and the next reply finds
+// that out.
+fn ask_to_wait(edit connection: listener.Connection, peer_waits: Bool) {
+  if not peer_waits { return }
+  {
+    connection.send("WAIT\n")
+    connection.flush()
+  } catch listener.EndReason(_) {}
 }

@@ -7,7 +7,13 @@ import ./shape { Shape }
 
 pub type Side = server | caller
 pub type Scope = partial | full
-pub data Plan { source: Side, scope: Scope, blocks: BitSet }
+
+pub data Plan {
+  source: Side,
+  scope: Scope,
+  blocks: BitSet,
+  source_waits: Bool = false,  // whether the target may send WAIT while it saves a batch
+}
 
 // Returns none if there's nothing to copy, and fails if an operator has to step in.
 pub fn decide(server: Report, caller: Report) -> Plan? fails Refusal {
@@ -129,17 +135,22 @@ fn maps_reach_back(a: Report, b: Report) -> Bool {
 
 // ## As text
 
+// Only a server adds this, since a caller that's the source has said so in its id.
+const waits_field = " waits=true"
+
 pub fn line(decision: Plan?) -> Text {
   plan = decision else return "same"
-  "source={plan.source.name} copy={plan.scope.name} blocks={block_map.text(plan.blocks)}"
+  waits = if plan.source is :server and plan.source_waits { waits_field } else { "" }
+  "source={plan.source.name} copy={plan.scope.name} blocks={block_map.text(plan.blocks)}{waits}"
 }
 
 // Reads any line but "same".
 pub fn parse(text: Str, shape: Shape) -> Plan? {
-  [source, scope, blocks] = text.words().list() else return none
+  [source, scope, blocks] = text.trim_suffix(waits_field).words().list() else return none
   Plan {
     source: try Side.from_name(try source.strip_prefix("source=")),
     scope: try Scope.from_name(try scope.strip_prefix("copy=")),
     blocks: try block_map.parse(try blocks.strip_prefix("blocks="), shape.blocks),
+    source_waits: text.ends_with(waits_field),
   }
 }

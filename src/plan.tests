@@ -144,3 +144,10 @@ test "a plan reads back, unless it lacks a field or goes past the volume's end" 
   expect line(parse(text, shape)) == text
   expect parse(each(text.replace("6-7", "6-8"), text.replace("copy=partial", "")), shape) is none
 }
+
+test "a plan says that its source waits only if that's the server" {
+  source = each(Side.all)
+  text = line(Plan { source, scope: :full, blocks: BitSet.of([0]), source_waits: true })
+  expect text.ends_with("blocks=0 waits=true") == (source is :server)
+  expect parse(text, Shape { blocks: 1, block_size: 2 })?.source_waits == (source is :server)
+}

@@ -4,13 +4,12 @@
 // whole. So a source first outdates every plan that has it as the target, and sees what became of
 // the batches that it has already let in.
 //
-// It also has a new meeting wait for a batch that has arrived, which would outdate its plan.
-//
 // This is kept in memory, since the store refuses every change once a sync has failed. No meeting
 // outlasts a restart.
 import error
 import tasks
 import server/store
+import ./arrivals
 import ./batch { Batch }
 import ./changes { change_even_if_full, make_change }
 import ./history { Version }
@@ -26,10 +25,6 @@ pub type Direction {
   reverts_running: Int = 0,
   batches_saving: Int = 0,
   releases_saving: Int = 0,
-  // The batches that meetings have read and not finished with. Each of their steps is saved as a
-  // batch of its own.
-  arrivals: Int = 0,
-  steps_ended: Int = 0,
   // Where the copy stood whenever a batch failed, but may still have reached the disk.
   doubts: List<Mark> = [],
 }
@@ -85,7 +80,6 @@ pub shared port Directions = ByVolume {
   end_release,
   admit_batch,
   end_batch,
-  count_arrivals,
 }
 
 pub type ByVolume { directions: Map<Name, Direction> = Map() }
@@ -132,13 +126,7 @@ fn ByVolume.admit_batch(edit self, volume: Name, seen: Int) fails Refusal {
 fn ByVolume.end_batch(edit self, volume: Name, doubt: Mark?) {
   edit direction = @directions.get_or_insert(volume, Direction())
   direction.batches_saving -= 1
-  direction.steps_ended += 1
   if doubt is some(mark) { direction.doubts.push_unique(mark) }
-  work_ended.wake_all()
-}
-
-fn ByVolume.count_arrivals(edit self, volume: Name, added: Int) {
-  @directions.get_or_insert(volume, Direction()).arrivals += added
   work_ended.wake_all()
 }
 
@@ -186,25 +174,6 @@ pub fn begin_release(volume: Name) -> Releasing {
   Releasing { volume }
 }
 
-// New meetings wait until this is dropped. Its own may have been cut, which nothing here can tell.
-pub unique type Arrival { volume: Name } cleanup Directions.count_arrivals(volume, -1)
-
-pub fn Arrival.new(volume: Name) -> Arrival {
-  Directions.count_arrivals(volume, 1)
-  Arrival { volume }
-}
-
-// Returns once no batch that has arrived is left to save, and calls `on_step` after each step
-// meanwhile.
-pub fn wait_for_arrivals<E>(volume: Name, on_step: fn() fails E) {
-  loop {
-    seen = Directions.get(volume).steps_ended
-    wait_until(volume, direction => direction.arrivals == 0 or direction.steps_ended != seen)
-    if Directions.get(volume).arrivals == 0 { return }
-    on_step()
-  }
-}
-
 // A batch that's being saved. It's left in doubt unless it's settled.
 unique type Saving { volume: Name, mark: Mark } cleanup Directions.end_batch(volume, mark)
 
@@ -220,6 +189,7 @@ pub fn take_batch(receiver: Receiver, arrived: Batch, seen: Int) -> Receiver {
 
   Directions.admit_batch(receiver.volume, seen)
   saving = Saving { volume: receiver.volume, mark: receiver.mark }
+  running = arrivals.RunningStep(receiver.volume)
   next = save_batch(receiver, arrived) catch e {
     is_in_doubt = e is error.Error(failure) and not failure.had_no_effect()
     if not is_in_doubt { saving.settle() }

@@ -11,6 +11,7 @@ import server/listener
 import server/saved_state
 import server/saved_state_disk
 import ./access
+import ./arrivals { Arrivals }
 import ./changes { change_even_if_full }
 import ./direction { Directions }
 import ./meeting
@@ -77,6 +78,7 @@ pub fn main() {
   }
 
   with saved_state.Store = saved_state_disk.open(database),
+      Arrivals = arrivals.new(),
       Directions = direction.new(),
       Paces = pace.new() {
     database.upkeep().run(() => serve(options.listen, talk_settings))

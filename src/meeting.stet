@@ -5,6 +5,7 @@ import codec
 import error
 import server/listener
 import server/store
+import ./arrivals
 import ./batch { Batch }
 import ./changes { change_even_if_full }
 import ./direction
@@ -58,7 +59,7 @@ pub fn answer(
   }
 
   caller_waits = says_it_waits(caller_id)
-  direction.wait_for_arrivals(volume, () => ask_to_wait(edit connection, caller_waits))
+  arrivals.wait_until_saved(volume, () => ask_to_wait(edit connection, caller_waits))
   own = OwnCopy(volume)
   var decision = plan.decide(own.report, caller) catch reason { stop_for_operator(volume, reason) }
 
@@ -163,7 +164,7 @@ fn receive_batches(edit connection: listener.Connection, own: OwnCopy, chosen: P
 fn save_batch(own: OwnCopy, edit receiver: Receiver, take arrived: Batch, on_step: fn()) {
   claim if succeeds { State.take_batch returned _ }
 
-  arrival = direction.Arrival(own.volume)
+  unsaved = arrivals.UnsavedBatch(own.volume)
   var left = arrived
   loop {
     (part, rest) = own.split(left, max_erased_bytes)

@@ -4,7 +4,7 @@ import settings
 import tasks
 import server/config
 import server/listener
-import ./direction
+import ./arrivals
 import ./meeting
 import ./refusal { Refusal }
 import ./shape { BatchLimit, Name }
@@ -31,7 +31,7 @@ pub fn Peer.sync(self, volume: Name, limit: BatchLimit, own_id: Str) -> meeting.
 }
 
 fn Peer.meet(self, volume: Name, limit: BatchLimit, own_id: Str) -> meeting.Outcome {
-  direction.wait_for_arrivals(volume, () => {})
+  arrivals.wait_until_saved(volume, () => {})
   socket = tasks.limit_waits(
     connect_timeout,
     () => net.connect(@address.host, @address.port),

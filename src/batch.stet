@@ -1,4 +1,4 @@
-// One step of a repair. All of a batch is read from the source at one moment.
+// The blocks that cross at once in a repair. All of a batch is read from the source at one moment.
 import bitset { BitSet }
 import ./block_map
 import ./history { History }

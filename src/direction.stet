@@ -6,24 +6,20 @@
 //
 // This is kept in memory, since the store refuses every change once a sync has failed. No meeting
 // outlasts a restart.
-import error
 import tasks
-import server/store
-import ./arrivals
-import ./batch { Batch }
-import ./changes { change_even_if_full, make_change }
+import ./changes { change_even_if_full }
 import ./history { Version }
 import ./mirror { Mark }
 import ./refusal { Refusal }
 import ./shape { Name }
-import ./state { database, Receiver }
+import ./state { database }
 
 // One copy's part in repairs since the server started.
 pub type Direction {
   // How many times it has become a source or ended a REVERT. Each outdates the plans before it.
   pub readonly times_outdated: Int = 0,
   reverts_running: Int = 0,
-  batches_saving: Int = 0,
+  steps_saving: Int = 0,
   releases_saving: Int = 0,
   // Where the copy stood whenever a batch failed, but may still have reached the disk.
   doubts: List<Mark> = [],
@@ -60,11 +56,11 @@ pub fn Direction.begin_release(edit self) {
 }
 
 // `seen` is its `times_outdated` when the batch's meeting began.
-pub fn Direction.admit_batch(edit self, seen: Int) {
+pub fn Direction.admit_step(edit self, seen: Int) {
   claim succeeds == (seen == old @times_outdated and old @reverts_running == 0)
 
   if seen != @times_outdated or @reverts_running != 0 { fail Refusal.stale }
-  @batches_saving += 1
+  @steps_saving += 1
 }
 
 // ## Shared by all meetings
@@ -78,8 +74,8 @@ pub shared port Directions = ByVolume {
   end_revert,
   begin_release,
   end_release,
-  admit_batch,
-  end_batch,
+  admit_step,
+  end_step,
 }
 
 pub type ByVolume { directions: Map<Name, Direction> = Map() }
@@ -116,16 +112,16 @@ fn ByVolume.end_release(edit self, volume: Name) {
   work_ended.wake_all()
 }
 
-fn ByVolume.admit_batch(edit self, volume: Name, seen: Int) fails Refusal {
+fn ByVolume.admit_step(edit self, volume: Name, seen: Int) fails Refusal {
   claim succeeds
     == (seen == old @get(volume).times_outdated and old @get(volume).reverts_running == 0)
 
-  @directions.get_or_insert(volume, Direction()).admit_batch(seen)
+  @directions.get_or_insert(volume, Direction()).admit_step(seen)
 }
 
-fn ByVolume.end_batch(edit self, volume: Name, doubt: Mark?) {
+fn ByVolume.end_step(edit self, volume: Name, doubt: Mark?) {
   edit direction = @directions.get_or_insert(volume, Direction())
-  direction.batches_saving -= 1
+  direction.steps_saving -= 1
   if doubt is some(mark) { direction.doubts.push_unique(mark) }
   work_ended.wake_all()
 }
@@ -144,7 +140,7 @@ pub fn become_source(volume: Name, mark: Mark) {
   claim Directions.count_source(volume) called
 
   Directions.count_source(volume)
-  wait_until(volume, direction => direction.batches_saving == 0)
+  wait_until(volume, direction => direction.steps_saving == 0)
 
   // The store takes a change only once it has kept or dropped the earlier ones for good.
   if Directions.get(volume).doubts.has(mark) {
@@ -161,7 +157,7 @@ pub fn begin_revert(volume: Name, version: Version) -> Reverting {
   database.state().check_fallback(volume, version)
   Directions.begin_revert(volume)
   reverting = Reverting { volume }
-  wait_until(volume, direction => direction.batches_saving == 0 and direction.releases_saving == 0)
+  wait_until(volume, direction => direction.steps_saving == 0 and direction.releases_saving == 0)
   reverting
 }
 
@@ -174,36 +170,16 @@ pub fn begin_release(volume: Name) -> Releasing {
   Releasing { volume }
 }
 
-// A batch that's being saved. It's left in doubt unless it's settled.
-unique type Saving { volume: Name, mark: Mark } cleanup Directions.end_batch(volume, mark)
+// A step that's being saved. It's left in doubt unless it's settled.
+pub unique type Saving { volume: Name, mark: Mark } cleanup Directions.end_step(volume, mark)
 
-fn Saving.settle(take self) {
-  Directions.end_batch(@volume, none)
+// Fails if the copy is being reverted, or has outdated its plans more than `seen` times.
+pub fn begin_step(volume: Name, mark: Mark, seen: Int) -> Saving {
+  Directions.admit_step(volume, seen)
+  Saving { volume, mark }
+}
+
+pub fn Saving.settle(take self) {
+  Directions.end_step(@volume, none)
   @cancel_cleanup()
-}
-
-// Saves a batch, unless the copy is being reverted, or has outdated its plans more than `seen`
-// times.
-pub fn take_batch(receiver: Receiver, arrived: Batch, seen: Int) -> Receiver {
-  claim before state.State.take_batch { Directions.admit_batch(receiver.volume, seen) returned _ }
-
-  Directions.admit_batch(receiver.volume, seen)
-  saving = Saving { volume: receiver.volume, mark: receiver.mark }
-  running = arrivals.RunningStep(receiver.volume)
-  next = save_batch(receiver, arrived) catch e {
-    is_in_doubt = e is error.Error(failure) and not failure.had_no_effect()
-    if not is_in_doubt { saving.settle() }
-    fail e
-  }
-
-  saving.settle()
-  next
-}
-
-fn save_batch(receiver: Receiver, arrived: Batch) -> Receiver {
-  if store.read_state(database.state(), state => state.must_ask_for_room(receiver, arrived)) {
-    make_change((state, _) => state.ask_for_room(receiver.volume))
-  }
-
-  make_change((state, _) => state.take_batch(receiver, arrived))
 }

@@ -14,6 +14,7 @@ import ./access
 import ./arrivals { Arrivals }
 import ./changes { change_even_if_full }
 import ./direction { Directions }
+import ./intake
 import ./meeting
 import ./pace { Paces }
 import ./peer { Peer }
@@ -32,7 +33,7 @@ claim never uses state.State.release except [talk.respond]
 claim never uses mirror.Mirror.count_write except [talk.respond]
 
 // No batch gets past the check that its copy hasn't become a source, or been reverted.
-claim never uses mirror.Mirror.take_batch except [direction.take_batch]
+claim never uses mirror.Mirror.record_repair except [intake.save_step]
 
 data Options is cli.Cli {
   listen: net.Address,                   // where clients and the other mirror connect

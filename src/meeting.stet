@@ -6,16 +6,17 @@ import error
 import server/listener
 import server/store
 import ./arrivals
-import ./batch { Batch }
+import ./batch
 import ./changes { change_even_if_full }
 import ./direction
 import ./history { Version }
+import ./intake { Intake }
 import ./mirror { Mark }
 import ./pace { Pacer }
 import ./plan { Plan, Scope }
 import ./refusal { Refusal }
 import ./report { Report }
-import ./shape { BatchLimit, max_batch_bytes, max_erased_bytes, Name }
+import ./shape { BatchLimit, max_batch_bytes, Name }
 import ./state { database, Receiver, State }
 
 // This server's copy, as it was when the meeting began.
@@ -41,7 +42,7 @@ spec fn OwnCopy.is_covered_by(self, planned: BitSet) -> Bool {
 }
 
 // Either of these ends a choice to discard.
-spec fn has_recorded_meeting() -> Bool { State.conclude returned _ or State.take_batch returned _ }
+spec fn has_recorded_meeting() -> Bool { State.conclude returned _ or State.repair_step returned _ }
 
 // Answers a caller's MEET.
 pub fn answer(
@@ -147,55 +148,18 @@ fn receive_batches(edit connection: listener.Connection, own: OwnCopy, chosen: P
   proved require own.is_covered_by(chosen.blocks)
 
   shape = own.report.shape
-  var receiver = Receiver(own.volume, own.mark, chosen.blocks), crossed = 0
+  receiver = Receiver(own.volume, own.mark, chosen.blocks)
+  var intake = Intake { receiver, shape, times_outdated: own.times_outdated }, crossed = 0
   loop {
     header = read_message(edit connection, "BATCH")
     var next = batch.parse_header(header, shape) else fail Refusal.malformed
     next.bytes = connection.read_exact(next.expected_size(shape))
     crossed += next.blocks.count()
-    save_batch(own, edit receiver, next, () => ask_to_wait(edit connection, chosen.source_waits))
+    intake.save_batch(next, () => ask_to_wait(edit connection, chosen.source_waits))
     connection.send("OK\n")
     connection.flush()
-    if receiver.pending.is_empty() { return crossed }
+    if intake.receiver.pending.is_empty() { return crossed }
   }
-}
-
-// A large erasure is saved in several steps, and `on_step` is called between them.
-fn save_batch(own: OwnCopy, edit receiver: Receiver, take arrived: Batch, on_step: fn()) {
-  claim if succeeds { State.take_batch returned _ }
-
-  unsaved = arrivals.UnsavedBatch(own.volume)
-  var left = arrived
-  loop {
-    (part, rest) = own.split(left, max_erased_bytes)
-    save_part(own, edit receiver, part, on_step)
-    left = rest else return
-    on_step()
-  }
-}
-
-// Setting a block aside takes as much memory as writing one, and far more than only erasing it. So
-// a part that keeps what it erases is split again.
-fn save_part(own: OwnCopy, edit receiver: Receiver, take part: Batch, on_step: fn()) {
-  claim if succeeds { State.take_batch returned _ }
-
-  if not database.state().would_keep(receiver, part) {
-    receiver = direction.take_batch(receiver, part, own.times_outdated)
-    return
-  }
-
-  var left = part
-  loop {
-    (piece, rest) = own.split(left, max_batch_bytes)
-    receiver = direction.take_batch(receiver, piece, own.times_outdated)
-    left = rest else return
-    on_step()
-  }
-}
-
-fn OwnCopy.split(self, arrived: Batch, max_bytes: Size) -> (Batch, Batch?) {
-  max_erased = max_bytes / @report.shape.block_size
-  store.read_state(database.state(), state => state.split_batch(@volume, arrived, max_erased))
 }
 
 fn agree(own: OwnCopy, version: Version) {

@@ -31,7 +31,7 @@ pub type Mirror {
   // Nothing else makes that choice, or changes its winner.
   claim every method except [discard] { @yields_to is none or @yields_to == old @yields_to }
   // Nor does anything else end it.
-  claim every method except [discard, keep, promote, take_batch, conclude, revert] {
+  claim every method except [discard, keep, promote, record_repair, conclude, revert] {
     @yields_to == old @yields_to
   }
 
@@ -102,7 +102,8 @@ pub spec fn Mirror.may_take(self, source: History, seen: Mark) -> Bool {
       or (@yields_to is some(winner) and source.includes(winner)))
 }
 
-pub fn Mirror.take_batch(edit self, arrived: Batch, seen: Mark, planned: BitSet) {
+// Records one step of a repair. `seen` is where the copy stood when its meeting last saw it.
+pub fn Mirror.record_repair(edit self, arrived: Batch, seen: Mark, planned: BitSet) {
   claim succeeds == (old self).may_take(arrived.history, seen)
 
   // A block is missing from when it's known to differ until a batch brings it.

@@ -117,7 +117,7 @@ test "whichever blocks are busy, one pass sends them all, and one more batch can
   if is_busy.count(busy => busy) <= 2 { expect target.contents() == source.contents() }
 }
 
-test "a batch's parts do what it does, and each erases little and lists what's left" (
+test "a batch's steps do what it does, and each erases little and lists what's left" (
   sent: [Bool; 6],
   held: [Bool; 6],
 ) {
@@ -134,13 +134,13 @@ test "a batch's parts do what it does, and each erases little and lists what's l
   var link = Link(source, target, BitSet.new().complement(6))
   max_erased = each(1, 2, 6)
   numbers = List.filled_by(6, block => Size(block))
-  var left: Batch? = source.next_batch(link.sender, 6), parts = 0
+  var left: Batch? = source.next_batch(link.sender, 6), steps = 0
   while left is some(unsaved) {
-    (part, rest) = target.split_batch("web", unsaved, max_erased)
+    (step, rest) = target.split_batch("web", unsaved, max_erased)
     left = rest
-    parts += 1
-    expect part.zeros.list().count(block => held[block]) <= max_erased
-    link.receiver = target.take_batch(link.receiver, part)
+    steps += 1
+    expect step.zeros.list().count(block => held[block]) <= max_erased
+    link.receiver = target.repair_step(link.receiver, step)
     differing = numbers.filter(block => {
       target.blocks.get(("web", block)) != source.blocks.get(("web", block))
     })
@@ -152,7 +152,7 @@ test "a batch's parts do what it does, and each erases little and lists what's l
   }
 
   erasures = numbers.count(block => held[block] and not sent[block])
-  expect parts == max(1, erasures.ceil_div(max_erased))
+  expect steps == max(1, erasures.ceil_div(max_erased))
   expect target.contents() == source.contents()
 }
 
@@ -175,7 +175,7 @@ test "a delayed batch doesn't replace a newer write that came in another meeting
   source.write(0, "X")
   var fast = meet(source, target)
   for _ in 0..2 { fast.send_two_blocks(edit source, edit target) }
-  expect target.take_batch(slow.receiver, delayed) fails :stale
+  expect target.repair_step(slow.receiver, delayed) fails :stale
   expect target.contents() == "Xbcd.."
 }
 
@@ -185,10 +185,10 @@ test "a delayed batch doesn't replace a write that the target took meanwhile" {
   delayed = source.next_batch(link.sender, 2)
 
   target.promote("web", "b")
-  expect target.take_batch(link.receiver, delayed) fails :active
+  expect target.repair_step(link.receiver, delayed) fails :active
   target.write(0, "X")
   target.demote("web")
-  expect target.take_batch(link.receiver, delayed) fails :stale
+  expect target.repair_step(link.receiver, delayed) fails :stale
   expect target.contents() == "X....."
 }
 
@@ -207,7 +207,7 @@ test "a delayed batch doesn't land once the choice to discard is taken back or r
     target.discard("web", target.latest(), Version { turn: "c", write: 1 })
   }
 
-  expect target.take_batch(link.receiver, delayed) fails :conflict
+  expect target.repair_step(link.receiver, delayed) fails :conflict
   expect target.contents() == "X....."
 }
 
@@ -385,7 +385,7 @@ test "the other copy's data doesn't fill a range that was trimmed while it was f
   west.promote("web", "b")
   west.trim(0, 6)
   west.demote("web")
-  expect west.take_batch(link.receiver, delayed) fails :stale
+  expect west.repair_step(link.receiver, delayed) fails :stale
   expect plan.decide(east.report("web"), west.report("web")) fails :conflict
 }
 
@@ -723,9 +723,9 @@ fn Story.advance(edit self, which: Int) {
     }
     :read(sender, sent, log) => {
       edit target = @machines[1 - meeting.source]
-      target.direction.admit_batch(meeting.times_outdated)
+      target.direction.admit_step(meeting.times_outdated)
       (before, planned) = (copy target, copy meeting.receiver.pending)
-      meeting.receiver = target.state.take_batch(meeting.receiver, sent)
+      meeting.receiver = target.state.repair_step(meeting.receiver, sent)
       target.model_fallback(before, log, planned)
       expect begins_with(log, target.log)
         or (target.given_up_to is some(chosen) and begins_with(log, chosen))

@@ -64,7 +64,7 @@ fn respond(edit connection: listener.Connection, settings: Settings, role: Role,
   claim before Mirror.revert { role is :operator }
   claim before State.release { role is :operator }
   claim before Mirror.count_write { role is :client }
-  claim before Mirror.take_batch { role is not :client }
+  claim before Mirror.record_repair { role is not :client }
 
   // A damaged row can't stop a request's task, and leave it with no reply.
   claim never uses saved_state.Database.change except [make_change]

@@ -136,12 +136,12 @@ pub fn State.would_keep(self, receiver: Receiver, arrived: Batch) -> Bool {
 }
 
 // Whether the batch has to follow a change that calls `ask_for_room`. This refuses what
-// `take_batch` would.
+// `repair_step` would.
 pub fn State.must_ask_for_room(self, receiver: Receiver, arrived: Batch) -> Bool {
   if not @would_keep(receiver, arrived) { return false }
   volume = receiver.volume
   var mirror = @mirror(volume)
-  mirror.take_batch(arrived, receiver.mark, receiver.pending)
+  mirror.record_repair(arrived, receiver.mark, receiver.pending)
 
   // With what it sets aside, this one could be larger than any batch. The store can't shorten its
   // log during an unbroken run of those, which grew it to 16 GB in a repair of 4 GiB.

@@ -129,7 +129,7 @@ pub fn State.conclude(edit self, volume: Name, version: Version, reported: Mark)
 // What the target remembers during one meeting.
 pub type Receiver {
   pub readonly volume: Name,
-  pub readonly mark: Mark,  // where this copy stood at its report, or after its last batch
+  pub readonly mark: Mark,  // where this copy stood at its report, or after its last step
   pub readonly pending: BitSet,
 }
 
@@ -137,8 +137,8 @@ pub fn Receiver.new(volume: Name, reported: Mark, planned: BitSet) -> Receiver {
   Receiver { volume, mark: reported, pending: planned }
 }
 
-// Returns a first part that erases at most `max_erased` stored blocks, and any zeros that are left.
-// The part lists those as changed, so they're missing until they're erased. It looks no further
+// Returns a first step that erases at most `max_erased` stored blocks, and any zeros that are left.
+// The step lists those as changed, so they're missing until they're erased. It looks no further
 // than it has to, since finding a stored block reads it.
 pub fn State.split_batch(self, volume: Name, arrived: Batch, max_erased: Size) -> (Batch, Batch?) {
   require max_erased > 0
@@ -154,10 +154,10 @@ pub fn State.split_batch(self, volume: Name, arrived: Batch, max_erased: Size) -
 
   if later.is_empty() { return (arrived, none) }
 
-  var part = arrived
-  part.changed.add_all(later)
-  part.blocks.remove_all(later)
-  part.zeros.remove_all(later)
+  var step = arrived
+  step.changed.add_all(later)
+  step.blocks.remove_all(later)
+  step.zeros.remove_all(later)
   rest = Batch {
     history: arrived.history,
     changed: BitSet.new(),
@@ -166,11 +166,11 @@ pub fn State.split_batch(self, volume: Name, arrived: Batch, max_erased: Size) -
     bytes: [],
   }
 
-  (part, rest)
+  (step, rest)
 }
 
-// Returns the receiver for the next batch.
-pub fn State.take_batch(edit self, receiver: Receiver, arrived: Batch) -> Receiver {
+// Saves a batch, or a step that `split_batch` cut from one. Returns the receiver for the next.
+pub fn State.repair_step(edit self, receiver: Receiver, arrived: Batch) -> Receiver {
   claim succeeds
     == ((old @mirrors).row(receiver.volume) is some(target)
       and target.may_take(arrived.history, receiver.mark))
@@ -184,7 +184,7 @@ pub fn State.take_batch(edit self, receiver: Receiver, arrived: Batch) -> Receiv
 
   volume = receiver.volume
   var mirror = @mirror(volume)
-  mirror.take_batch(arrived, receiver.mark, receiver.pending)
+  mirror.record_repair(arrived, receiver.mark, receiver.pending)
   var set_aside = 0
   if mirror.is_whole() {
     @end_fallback(volume)
@@ -241,7 +241,8 @@ fn State.save_repair_blocks(edit self, volume: Name, shape: Shape, arrived: Batc
 
 // ## Both ends together
 
-// One step of a repair, as a meeting takes it but for the network. Only proofs and tests call this.
+// One batch of a repair, as a meeting sends it but for the network. Only proofs and tests call
+// this.
 pub fn send_one_batch(
   source: State,
   edit sender: Sender,
@@ -283,7 +284,7 @@ pub fn send_one_batch(
   }
 
   next = source.next_batch(sender, limit)
-  receiver = target.take_batch(receiver, next)
+  receiver = target.repair_step(receiver, next)
   sender.confirm(next)
   next
 }

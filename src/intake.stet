@@ -57,10 +57,7 @@ fn save_step(receiver: Receiver, step: Batch, seen: Int) -> Receiver {
   saving = direction.begin_step(receiver.volume, receiver.mark, seen)
   running = arrivals.RunningStep(receiver.volume)
   next = {
-    if store.read_state(database.state(), state => state.must_ask_for_room(receiver, step)) {
-      make_change((state, _) => state.ask_for_room(receiver.volume))
-    }
-
+    if database.state().would_keep(receiver, step) { prepare_to_keep(receiver, step) }
     make_change((state, _) => state.repair_step(receiver, step))
   } catch e {
     is_in_doubt = e is error.Error(failure) and not failure.had_no_effect()
@@ -70,4 +67,26 @@ fn save_step(receiver: Receiver, step: Batch, seen: Int) -> Receiver {
 
   saving.settle()
   next
+}
+
+// ## Before a step that keeps a fallback
+
+// The store has two weak spots with such a step, and a small write just before it covers either.
+fn prepare_to_keep(receiver: Receiver, step: Batch) {
+  // A step that's refused anyway gets its own reason, and not ERR down from a full disk.
+  database.state().mirror(receiver.volume).check_repair(step.history, receiver.mark)
+  if could_swell_log(step) or could_fill_reserve(receiver, step) {
+    make_change((state, _) => state.probe_disk(receiver.volume))
+  }
+}
+
+// With what it sets aside, the step could be larger than any batch. The store can't shorten its log
+// during an unbroken run of those, which grew it to 16 GB in a repair of 4 GiB. A small write
+// breaks the run.
+fn could_swell_log(step: Batch) -> Bool { 2 * step.bytes.size > max_batch_bytes }
+
+// On a full disk, the step could put its fallback in the room that the store holds back, which a
+// RELEASE needs. A small write is refused there, and so stops it.
+fn could_fill_reserve(receiver: Receiver, step: Batch) -> Bool {
+  store.read_state(database.state(), state => state.may_remove_rows(receiver.volume, step))
 }

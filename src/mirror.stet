@@ -102,6 +102,15 @@ pub spec fn Mirror.may_take(self, source: History, seen: Mark) -> Bool {
       or (@yields_to is some(winner) and source.includes(winner)))
 }
 
+pub fn Mirror.check_repair(self, source: History, seen: Mark) {
+  claim succeeds == @may_take(source, seen)
+
+  if @is_active() { fail Refusal.active }
+  if @mark() != seen { fail Refusal.stale }
+  is_from_winner = @yields_to is some(winner) and source.includes(winner)
+  if not source.includes(@history.latest()) and not is_from_winner { fail Refusal.conflict }
+}
+
 // Records one step of a repair. `seen` is where the copy stood when its meeting last saw it.
 pub fn Mirror.record_repair(edit self, arrived: Batch, seen: Mark, planned: BitSet) {
   claim succeeds == (old self).may_take(arrived.history, seen)
@@ -121,13 +130,7 @@ pub fn Mirror.record_repair(edit self, arrived: Batch, seen: Mark, planned: BitS
   // A choice is used once, and a refusal leaves it standing.
   claim if succeeds { @yields_to is none } else { @yields_to == old @yields_to }
 
-  if @is_active() { fail Refusal.active }
-  if @mark() != seen { fail Refusal.stale }
-  is_from_winner = @yields_to is some(winner) and arrived.history.includes(winner)
-  if not arrived.history.includes(@history.latest()) and not is_from_winner {
-    fail Refusal.conflict
-  }
-
+  @check_repair(arrived.history, seen)
   @history = arrived.history
   @agreed = arrived.history.latest()
   @missing.add_all(planned)

@@ -3,7 +3,7 @@ import server/scenarios { host, main_host }
 import ./helpers/common { replace_disk, take_free_space }
 import ./helpers/one_server {
   Caller, contents, crash_and_restart, fill_disk, list_block_3_as, meet, replace_six_blocks, send,
-  status, with_server,
+  status, with_server, write, written_copy,
 }
 import ./helpers/two_servers {
   ask, contents_of, cut_repair, cut_sync, discard_request, fallback_of, latest_version, operate,
@@ -91,6 +91,17 @@ test "whatever a batch would remove, a full disk refuses it if it has to keep a 
     batch = each("blocks=3 zeros=-\nbb", "blocks=7 zeros=-\nbb", "blocks=2-3 zeros=2-3")
     expect send("peer", "BATCH history={own},b:9 changed=- {batch}") == "ERR down"
     expect send("operator", "FALLBACK web") == "OK none" and contents() == before
+  })
+}
+
+test "a batch that's stale is told so, though a full disk would refuse it too" {
+  with_server(() => {
+    expect send("operator", "CREATE web 8 2") == "OK"
+    expect meet(written_copy).starts_with("OK source=caller")
+    expect send("operator", "PROMOTE web") == "OK" and write(0, "XX") == "OK"
+    expect send("operator", "DEMOTE web") == "OK"
+    fill_disk()
+    expect send("peer", "BATCH history=a:1 changed=- blocks=0-1 zeros=0-1") == "ERR stale"
   })
 }
 

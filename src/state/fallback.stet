@@ -56,7 +56,7 @@ pub fn State.fallback_summary(self, volume: Name) -> FallbackSummary? {
 
 // ## Keeping it
 
-// Call this before saving a batch that leaves the copy half-repaired. One that already was, and has
+// Call this before saving a step that leaves the copy half-repaired. One that already was, and has
 // no fallback, doesn't get one. Returns how many rows it set aside.
 fn State.keep_fallback(edit self, volume: Name, arrived: Batch, planned: BitSet) -> Int {
   mirror = @mirror(volume)
@@ -129,34 +129,11 @@ fn State.set_aside(edit self, volume: Name, id: Int, numbers: BitSet, has_map: B
   rows
 }
 
-// Whether that batch would leave the copy half-repaired, and with a fallback.
+// Whether that step would leave the copy half-repaired, and with a fallback.
 pub fn State.would_keep(self, receiver: Receiver, arrived: Batch) -> Bool {
   is_last = arrived.blocks.has_all(receiver.pending) and arrived.blocks.has_all(arrived.changed)
   not is_last and (@mirror(receiver.volume).is_whole() or @fallbacks.has(receiver.volume))
 }
-
-// Whether the batch has to follow a change that calls `ask_for_room`. This refuses what
-// `repair_step` would.
-pub fn State.must_ask_for_room(self, receiver: Receiver, arrived: Batch) -> Bool {
-  if not @would_keep(receiver, arrived) { return false }
-  volume = receiver.volume
-  var mirror = @mirror(volume)
-  mirror.record_repair(arrived, receiver.mark, receiver.pending)
-
-  // With what it sets aside, this one could be larger than any batch. The store can't shorten its
-  // log during an unbroken run of those, which grew it to 16 GB in a repair of 4 GiB.
-  if 2 * arrived.bytes.size > max_batch_bytes { return true }
-
-  // On a full disk, the store lets any change that removes a row use the room that it holds back.
-  // A fallback mustn't fill that, since a RELEASE needs it.
-  not arrived.zeros.is_empty()
-    or @writing.count_under(volume) > 0
-    or @inherited.has(volume)
-    or arrived.blocks.list().any(number => @stamps.has((volume, number)))
-}
-
-// Saves a row as it is, which a full disk refuses.
-pub fn State.ask_for_room(edit self, volume: Name) { @mirrors.put(volume, @mirror(volume)) }
 
 // ## Going back to it
 

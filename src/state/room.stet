@@ -1,5 +1,9 @@
-// Counts the room that changes have freed, so that the sweeper knows when to have it given back.
+// Room on the disk.
 part of state
+
+// ## What has been freed
+//
+// The sweeper reads this count to know when to have the store give room back.
 
 // At most this much is stored with a block, besides its bytes.
 const row_overhead = 100
@@ -11,3 +15,18 @@ fn State.count_freed(edit self, volume: Name, shape: Shape, rows: Int) {
 }
 
 pub fn State.freed_bytes(self) -> Int { @freed.all().values().sum() }
+
+// ## A full disk
+
+// Whether `repair_step` may remove a row. On a full disk, the store lets any such change use the
+// room that it holds back.
+pub fn State.may_remove_rows(self, volume: Name, step: Batch) -> Bool {
+  not step.zeros.is_empty()
+    or @writing.count_under(volume) > 0
+    or @inherited.has(volume)
+    or step.blocks.list().any(number => @stamps.has((volume, number)))
+}
+
+// A small write that alters nothing. The store has no call that says whether its disk is full, and
+// it accepts a change that writes no row.
+pub fn State.probe_disk(edit self, volume: Name) { @mirrors.put(volume, @mirror(volume)) }

@@ -6,22 +6,22 @@ import ./shape { Name }
 
 const progress_made = tasks.Notify.new()
 
-data Progress { unsaved_batches: Int = 0, steps_ended: Int = 0 }
+pub data Progress { unsaved_batches: Int = 0, steps_ended: Int = 0 }
 
-pub shared port Arrivals = ByVolume { get, count_batches, end_step }
+pub shared port Arrivals = ByVolume
 
-pub type ByVolume { volumes: Map<Name, Progress> = Map() }
+pub port type ByVolume { volumes: Map<Name, Progress> = Map() }
 
 pub fn new() -> ByVolume { ByVolume {} }
 
-fn ByVolume.get(self, volume: Name) -> Progress { @volumes.get(volume) else Progress {} }
+pub fn ByVolume.get(self, volume: Name) -> Progress { @volumes.get(volume) else Progress {} }
 
-fn ByVolume.count_batches(edit self, volume: Name, added: Int) {
+pub fn ByVolume.count_batches(edit self, volume: Name, added: Int) {
   @volumes.get_or_insert(volume, Progress {}).unsaved_batches += added
   progress_made.wake_all()
 }
 
-fn ByVolume.end_step(edit self, volume: Name) {
+pub fn ByVolume.end_step(edit self, volume: Name) {
   @volumes.get_or_insert(volume, Progress {}).steps_ended += 1
   progress_made.wake_all()
 }

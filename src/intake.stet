@@ -8,6 +8,7 @@ import ./arrivals
 import ./batch { Batch }
 import ./changes { make_change }
 import ./direction
+import ./gate { Gates }
 import ./shape { max_batch_bytes, max_erased_bytes, Shape }
 import ./state { database, Receiver, State }
 
@@ -50,11 +51,9 @@ fn Intake.save_in_steps(edit self, take arrived: Batch, max_bytes: Size, between
 
 // Returns the receiver for the next step.
 fn save_step(receiver: Receiver, step: Batch, seen: Int) -> Receiver {
-  claim before State.repair_step {
-    direction.Directions.admit_step(receiver.volume, seen) returned _
-  }
+  claim before State.repair_step { Gates.begin_step(receiver.volume, seen) returned _ }
 
-  saving = direction.begin_step(receiver.volume, receiver.mark, seen)
+  saving = direction.Saving(receiver.volume, receiver.mark, seen)
   running = arrivals.RunningStep(receiver.volume)
   next = {
     if database.state().would_keep(receiver, step) { prepare_to_keep(receiver, step) }

@@ -13,7 +13,7 @@ import server/saved_state_disk
 import ./access
 import ./arrivals { Arrivals }
 import ./changes { change_even_if_full }
-import ./direction { Directions }
+import ./gate { Gates }
 import ./intake
 import ./meeting
 import ./pace { Paces }
@@ -80,7 +80,7 @@ pub fn main() {
 
   with saved_state.Store = saved_state_disk.open(database),
       Arrivals = arrivals.new(),
-      Directions = direction.new(),
+      Gates = gate.new(),
       Paces = pace.new() {
     database.upkeep().run(() => serve(options.listen, talk_settings))
   }

@@ -9,6 +9,7 @@ import ./arrivals
 import ./batch
 import ./changes { change_even_if_full }
 import ./direction
+import ./gate { Gates }
 import ./history { Version }
 import ./intake { Intake }
 import ./mirror { Mark }
@@ -24,7 +25,7 @@ type OwnCopy { volume: Name, report: Report, mark: Mark, times_outdated: Int }
   claim @mark.version == @report.history.latest()
 
 fn OwnCopy.new(volume: Name) -> OwnCopy {
-  times_outdated = direction.times_outdated(volume)
+  times_outdated = Gates.get(volume).times_outdated
   store.read_state(database.state(), state => {
     OwnCopy {
       volume,

@@ -1,6 +1,6 @@
 // These tests repair one State from another, with no network or disk.
 import random
-import ./direction { Direction }
+import ./gate
 import ./plan
 
 // Six blocks of one byte.
@@ -572,7 +572,7 @@ fn ModelWrite.marked(self) -> Size { @spare else @block }
 
 type Machine {
   state: State,
-  direction: Direction = Direction(),
+  gates: gate.ByVolume = gate.new(),
   log: List<ModelWrite> = [],
   given_up_to: List<ModelWrite>? = none,  // the log that an operator preferred to this one
   last_whole: ModelCopy? = none,          // what it was before a repair, unless that was released
@@ -630,10 +630,10 @@ fn Machine.has_its_fallback(self) -> Bool {
 fn Machine.revert_a_little(edit self, is_cut_off: Bool) {
   was = copy @last_whole else return
   version = @state.fallback_summary("web")?.version else panic("no fallback")
-  if not @is_reverting { @direction.begin_revert() }
+  if not @is_reverting { @gates.begin_revert("web") }
   is_done = @state.revert_step("web", version, 1)
   @is_reverting = not (is_done or is_cut_off)
-  if not @is_reverting { @direction.end_revert() }
+  if not @is_reverting { @gates.end_revert("web") }
   if not is_done { return }
 
   expect @state.report("web").line() == Report { ..was.report, yields_to: none }.line()
@@ -664,7 +664,7 @@ fn Machine.model_fallback(edit self, before: Machine, source: [ModelWrite], plan
 
 fn Machine.restart(edit self) {
   expect @state.end_turns()
-  @direction = Direction()
+  @gates = gate.new()
   @is_reverting = false
 }
 
@@ -703,7 +703,7 @@ fn Story.meet(edit self, server: Int) {
   expect @machines[source].may_replace(@machines[1 - source])
   marks = @machines.map(machine => machine.state.mirror("web").mark())
   receiver = Receiver("web", marks[1 - source], chosen.blocks)
-  times_outdated = @machines[1 - source].direction.times_outdated
+  times_outdated = @machines[1 - source].gates.get("web").times_outdated
   @meetings.push(Meeting { source, receiver, times_outdated, transit: :planned(marks[source]) })
 }
 
@@ -713,7 +713,7 @@ fn Story.advance(edit self, which: Int) {
   match copy meeting.transit {
     :planned(reported) => {
       edit source = @machines[meeting.source]
-      source.direction.count_source()
+      source.gates.outdate_plans("web")
       meeting.transit = :idle(source.state.begin_sending("web", reported, meeting.receiver.pending))
     }
     :idle(sender) => {
@@ -723,7 +723,7 @@ fn Story.advance(edit self, which: Int) {
     }
     :read(sender, sent, log) => {
       edit target = @machines[1 - meeting.source]
-      target.direction.admit_step(meeting.times_outdated)
+      target.gates.begin_step("web", meeting.times_outdated)
       (before, planned) = (copy target, copy meeting.receiver.pending)
       meeting.receiver = target.state.repair_step(meeting.receiver, sent)
       target.model_fallback(before, log, planned)

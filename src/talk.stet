@@ -8,8 +8,6 @@ import server/store
 import ./access { Role }
 import ./changes { change_even_if_full, make_change }
 import ./damage { log_if_damaged }
-import ./direction
-import ./history { Version }
 import ./live
 import ./meeting
 import ./mirror { Mirror }
@@ -17,6 +15,7 @@ import ./peer { Peer }
 import ./refusal { Refusal }
 import ./report
 import ./request { Request }
+import ./revert { release, revert }
 import ./shape { BatchLimit, Name }
 import ./state { database, State }
 
@@ -105,11 +104,8 @@ fn respond(edit connection: listener.Connection, settings: Settings, role: Role,
       connection.send("OK\n")
     }
     :release(version) => {
-      releasing = direction.begin_release(volume)
-      save(edit connection, (state, tx) => {
-        state.release(volume, version)
-        tx.log_after_commit("an operator released volume {volume}'s fallback at version {version}")
-      })
+      release(volume, version)
+      connection.send("OK\n")
     }
     :read(first, size) => live.serve_read(edit connection, volume, first, size)
     :write(first, size) => live.serve_write(edit connection, volume, first, size, settings.batch)
@@ -134,24 +130,6 @@ fn sync(edit connection: listener.Connection, volume: Name, settings: Settings) 
     :sent(blocks, scope) => "OK sent={blocks} copy={scope.name}\n"
     :received(blocks, scope) => "OK received={blocks} copy={scope.name}\n"
   })
-}
-
-// Each step is a change of its own, so other volumes' changes go on between them.
-fn revert(volume: Name, version: Version, limit: BatchLimit) {
-  reverting = direction.begin_revert(volume, version)
-  var is_first = true
-  loop {
-    is_done = make_change((state, tx) => {
-      if is_first {
-        tx.log_after_commit("an operator chose to revert volume {volume} to version {version}")
-      }
-
-      state.revert_step(volume, version, limit)
-    })
-
-    if is_done { return }
-    is_first = false
-  }
 }
 
 pub fn send_goodbye(socket: net.Conn, reason: listener.EndReason) {

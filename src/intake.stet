@@ -31,6 +31,7 @@ pub fn Intake.save_batch(edit self, take arrived: Batch, between_steps: fn()) {
 
 // No step erases more than `max_bytes`. One that would keep those for a fallback is cut smaller.
 fn Intake.save_in_steps(edit self, take arrived: Batch, max_bytes: Size, between_steps: fn()) {
+  decreases max_bytes
   claim if succeeds { State.repair_step returned _ }
 
   (volume, max_erased) = (copy @receiver.volume, max_bytes / @shape.block_size)

@@ -122,6 +122,8 @@ pub fn State.agree(edit self, volume: Name, version: Version, reported: Mark) {
 
 // Records that a meeting has left both copies at that version, which also ends a choice made there.
 pub fn State.conclude(edit self, volume: Name, version: Version, reported: Mark) {
+  claim before State.agree(_, _, agreed, _) { agreed == version }
+
   @agree(volume, version, reported)
   @update(volume, mirror => mirror.conclude(version))
 }

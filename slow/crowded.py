@@ -1,13 +1,13 @@
 #!/usr/bin/env python3
 """Restarts a server that has the most volumes, each of them active and with the longest history.
 
-Run this in an empty folder, and set PROGRAM and PORT as for test/run.py.
+Run this in an empty folder, and set PROGRAM and PORT as test/servers.py says.
 """
 import os
 import sys
 
 sys.path.insert(0, os.path.join(os.path.dirname(__file__), "..", "test"))
-from run import LONGEST_HISTORY, Connection, run
+from servers import LONGEST_HISTORY, Connection, run
 
 MAX_VOLUMES = 10_000
 
@@ -17,11 +17,8 @@ def restart_ends_the_most_turns_with_the_longest_histories(east, west):
     volumes = [f"v{number}" for number in range(MAX_VOLUMES)]
     for volume in volumes:
         west.operator.expect(f"CREATE {volume} 1 1")
-        peer.expect(
-            f"MEET {volume} blocks=1 block_size=1 active=false discards=false"
-            f" history={LONGEST_HISTORY} agreed=blank:0 changed=0 writing=- missing=-",
-            "OK source=caller copy=partial blocks=0",
-        )
+        report = dict(blocks=1, block_size=1, history=LONGEST_HISTORY, changed="0")
+        peer.meet(volume, "OK source=caller copy=partial blocks=0", **report)
         peer.expect(f"BATCH history={LONGEST_HISTORY} changed=- blocks=0 zeros=0")
         west.operator.expect(f"PROMOTE {volume}")
     west.operator.expect("CREATE one-more 1 1", "ERR too_many")

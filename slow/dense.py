@@ -1,13 +1,13 @@
 #!/usr/bin/env python3
 """Writes every block of a 4 GiB volume, and repairs the other copy from it.
 
-Run this in an empty folder with 25 GB free, and set PROGRAM and PORT as for test/run.py.
+Run this in an empty folder with 25 GB free, and set PROGRAM and PORT as test/servers.py says.
 """
 import os
 import sys
 
 sys.path.insert(0, os.path.join(os.path.dirname(__file__), "..", "test"))
-from run import MAX_BLOCKS, MIB, create, run
+from servers import MAX_BLOCKS, MIB, create, run
 
 PATTERN = os.urandom(4 * MIB)
 

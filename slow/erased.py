@@ -1,14 +1,14 @@
 #!/usr/bin/env python3
 """Trims four filled volumes of 2 GiB, and repairs them all at once, with and without a kill.
 
-Run this in an empty folder with 40 GB free, and set PROGRAM and PORT as for test/run.py.
+Run this in an empty folder with 40 GB free, and set PROGRAM and PORT as test/servers.py says.
 """
 import os
 import sys
 import time
 
 sys.path.insert(0, os.path.join(os.path.dirname(__file__), "..", "test"))
-from run import MAX_BLOCK_SIZE, MIB, Connection, create, run
+from servers import MAX_BLOCK_SIZE, MIB, Connection, create, run
 
 VOLUMES = ["v0", "v1", "v2", "v3"]
 BLOCKS = 4096

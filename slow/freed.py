@@ -1,7 +1,7 @@
 #!/usr/bin/env python3
 """Trims parts of a volume that holds 1 GiB, and waits for their room with no restart or write.
 
-Run this in an empty folder with 5 GB free, and set PROGRAM and PORT as for test/run.py.
+Run this in an empty folder with 5 GB free, and set PROGRAM and PORT as test/servers.py says.
 """
 import os
 import random
@@ -9,7 +9,7 @@ import sys
 import time
 
 sys.path.insert(0, os.path.join(os.path.dirname(__file__), "..", "test"))
-from run import MIB, create, run
+from servers import MIB, create, run, wait_for_room
 
 SIZE, FIRSTS = 4096, range(0, 262_144, 1024)
 trimmed = set()
@@ -27,12 +27,10 @@ def half_is_written(east, west):
 
 
 def trim_and_wait(server, firsts, least_mib):
-    before, deadline = server.folder_size(), time.monotonic() + 280
-    server.client.expect(f"TRIM v {firsts[0]} {len(firsts) * 4 * MIB}")
+    before = server.folder_size()
+    took = server.client.timed(f"TRIM v {firsts[0]} {len(firsts) * 4 * MIB}")
     trimmed.update(firsts)
-    while before - server.folder_size() < least_mib * MIB:
-        assert time.monotonic() < deadline
-        time.sleep(1)
+    wait_for_room({server: before - least_mib * MIB}, 280 - took)
 
 
 def room_at_the_start_comes_back(east, west):

@@ -1,14 +1,14 @@
 #!/usr/bin/env python3
 """Kills the source of a 1 GiB repair, and then the target partway through its REVERT.
 
-Run this in an empty folder with 15 GB free, and set PROGRAM and PORT as for test/run.py.
+Run this in an empty folder with 15 GB free, and set PROGRAM and PORT as test/servers.py says.
 """
 import os
 import sys
 import time
 
 sys.path.insert(0, os.path.join(os.path.dirname(__file__), "..", "test"))
-from run import MIB, create, run, timed_write
+from servers import MIB, create, run
 
 BLOCKS = 262_144
 PATTERNS = {name: os.urandom(4 * MIB) for name in ("old", "new")}
@@ -67,7 +67,7 @@ def revert_brings_them_back_while_another_volume_is_served(east, west):
     kill_source_after_three_quarters(east, west)
     west.operator.send(f"REVERT vm {before['history']}")
     while fallback(west)[0]:
-        assert timed_write(west.client, "web", 0, b"west") < 2
+        assert west.client.timed("WRITE web 0 4", b"west") < 2
     assert west.operator.reply() == "OK"
     assert west.status("vm") == before and holds(west, "old")
 

@@ -1,15 +1,14 @@
 #!/usr/bin/env python3
 """Kills a server as it trims a filled 1 GiB volume, and then waits for the room to come back.
 
-Run this in an empty folder with 10 GB free, and set PROGRAM and PORT as for test/run.py.
+Run this in an empty folder with 10 GB free, and set PROGRAM and PORT as test/servers.py says.
 """
 import os
 import random
 import sys
-import time
 
 sys.path.insert(0, os.path.join(os.path.dirname(__file__), "..", "test"))
-from run import MIB, Connection, create, run, timed_write
+from servers import MIB, Connection, create, run, wait_for_room
 
 BLOCKS, SIZE = 262_144, 4096
 FIRSTS = range(0, BLOCKS, 1024)
@@ -34,7 +33,7 @@ def trim_is_killed_while_another_volume_is_served(east, west):
     trimmer = Connection(east.port, "client")
     trimmer.send(TRIM)
     while east.read("vm", BLOCKS // 3, SIZE) != bytes(SIZE):
-        assert timed_write(east.client, "web", 0, b"east") < 2
+        assert east.client.timed("WRITE web 0 4", b"east") < 2
     east.kill()
     east.start()
 
@@ -60,10 +59,7 @@ def second_trim_frees_the_rest(east, west):
 
 
 def room_comes_back(east, west):
-    deadline = time.monotonic() + 280
-    while any(2 * server.folder_size() >= size for server, size in filled_sizes.items()):
-        assert time.monotonic() < deadline
-        time.sleep(1)
+    wait_for_room({server: (size - 1) // 2 for server, size in filled_sizes.items()}, 280)
 
 
 run(

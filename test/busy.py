@@ -2,7 +2,7 @@
 """Repairs a volume on built servers while clients keep writing. The test runner sets PROGRAM and PORT."""
 import os
 
-from run import MIB, BusyClients, create, run
+from servers import MIB, BusyClients, create, run
 
 
 def repair_ends_while_busy_clients_write(east, west):

@@ -2,22 +2,15 @@
 """Keeps and reverts the largest fallbacks on a built server. The test runner sets PROGRAM and PORT."""
 import os
 
-from run import MAX_BLOCK_SIZE, MAX_BLOCKS, MIB, Connection, run
-
-
-def meet(peer, volume, blocks, size, fields, plan):
-    peer.expect(
-        f"MEET {volume} blocks={blocks} block_size={size} active=true discards=false {fields} missing=-",
-        f"OK source=caller {plan}",
-    )
+from servers import MAX_BLOCK_SIZE, MAX_BLOCKS, MIB, Connection, run
 
 
 def longest_plan_is_inherited_by_a_reverted_copy(east, west):
     west.operator.expect(f"CREATE torn {MAX_BLOCKS} 512")
     ranges = ",".join(str(block) for block in range(0, MAX_BLOCKS, 2))
     peer = Connection(west.port, "peer")
-    fields = f"history=- agreed=blank:0 changed=- writing={ranges}"
-    meet(peer, "torn", MAX_BLOCKS, 512, fields, f"copy=partial blocks={ranges}")
+    report = dict(blocks=MAX_BLOCKS, block_size=512, active="true", writing=ranges)
+    peer.meet("torn", f"OK source=caller copy=partial blocks={ranges}", **report)
     peer.expect("BATCH history=- changed=- blocks=0 zeros=-", data=b"x" * 512)
     west.operator.expect("REVERT torn blank:0")
     assert west.status("torn")["writing"] == ranges and west.read("torn", 0, 512) == bytes(512)
@@ -37,8 +30,8 @@ def small_machine_keeps_and_reverts_more_than_it_could_hold(east, west):
     west.operator.expect(f"DISCARD kept {version} a:1")
 
     peer = Connection(west.port, "peer")
-    fields = "history=a:1 agreed=a:1 changed=- writing=-"
-    meet(peer, "kept", MAX_BLOCKS, size, fields, f"copy=full blocks=0-{MAX_BLOCKS - 1}")
+    report = dict(blocks=MAX_BLOCKS, block_size=size, active="true", history="a:1", agreed="a:1")
+    peer.meet("kept", f"OK source=caller copy=full blocks=0-{MAX_BLOCKS - 1}", **report)
     last = f"{MAX_BLOCKS - 4096}-{MAX_BLOCKS - 1}"
     peer.expect(f"BATCH history=a:1 changed=- blocks={last} zeros={last}")
     west.client.expect("FALLBACK kept", f"OK version={version} replaced=4096")

@@ -1,15 +1,8 @@
 #!/usr/bin/env python3
 """Trims the largest ranges on built servers. The test runner sets PROGRAM and PORT."""
 import os
-import time
 
-from run import MAX_BLOCK_SIZE, MAX_BLOCKS, MIB, create, run
-
-
-def timed_trim(server, volume, first, size):
-    began = time.monotonic()
-    server.client.expect(f"TRIM {volume} {first} {size}")
-    return time.monotonic() - began
+from servers import MAX_BLOCK_SIZE, MAX_BLOCKS, MIB, create, run
 
 
 def sparse_volume_costs_only_its_data(east, west):
@@ -19,13 +12,13 @@ def sparse_volume_costs_only_its_data(east, west):
         east.write("vm", block, os.urandom(4096))
     east.operator.expect("SYNC vm", "OK sent=1000 copy=partial")
 
-    assert timed_trim(east, "vm", 0, MAX_BLOCKS * 4096) < 2
+    assert east.client.timed(f"TRIM vm 0 {MAX_BLOCKS * 4096}") < 2
     east.operator.expect("SYNC vm", "OK sent=1000 copy=partial")
     assert all(server.read("vm", block, 4096) == bytes(4096) for server in (east, west) for block in written)
 
 
 def next_night_sends_one_spare_block(east, west):
-    assert timed_trim(east, "vm", 0, MAX_BLOCKS * 4096) < 2
+    assert east.client.timed(f"TRIM vm 0 {MAX_BLOCKS * 4096}") < 2
     for block in range(0, 1_000_000, 2500):
         east.client.expect(f"TRIM vm {block} {2000 * 4096}")
     east.operator.expect("SYNC vm", "OK sent=1 copy=partial")
@@ -42,7 +35,7 @@ def small_machines_free_more_than_they_could_hold(east, west):
     east.operator.expect("SYNC huge", f"OK sent={count} copy=partial")
 
     east.client.expect(f"TRIM huge 0 {(MAX_BLOCKS - 1) * size}")
-    assert timed_trim(east, "huge", 0, (MAX_BLOCKS - 1) * size) < 2
+    assert east.client.timed(f"TRIM huge 0 {(MAX_BLOCKS - 1) * size}") < 2
     east.operator.expect("SYNC huge", f"OK sent={count - 1} copy=partial")
     for server in (east, west):
         assert server.read("huge", first, 4 * MIB) == bytes(4 * MIB)

@@ -23,8 +23,7 @@ def restart_ends_the_most_turns_with_the_longest_histories(east, west):
         west.operator.expect(f"PROMOTE {volume}")
     west.operator.expect("CREATE one-more 1 1", "ERR too_many")
 
-    west.kill()
-    west.start()
+    west.restart()
     assert all(west.status(volume)["active"] == "false" for volume in volumes)
 
 

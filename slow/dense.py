@@ -7,7 +7,7 @@ import os
 import sys
 
 sys.path.insert(0, os.path.join(os.path.dirname(__file__), "..", "test"))
-from servers import MAX_BLOCKS, MIB, create, run
+from servers import MAX_BLOCKS, MIB, create, run, stage
 
 PATTERN = os.urandom(4 * MIB)
 
@@ -16,26 +16,24 @@ def piece(first):
     return first.to_bytes(4, "big") + PATTERN[4:]
 
 
-def one_write_fills_the_volume(east, west):
+def filled_volume_crosses_whole(east, west):
     create(east, west, "dense", MAX_BLOCKS, 4096)
-    east.client.send(f"WRITE dense 0 {MAX_BLOCKS * 4096}")
-    for first in range(0, MAX_BLOCKS, 1024):
-        east.client.stream.write(piece(first))
-    east.client.stream.flush()
-    assert east.client.reply() == "OK"
+    with stage("one write fills the volume"):
+        east.client.send(f"WRITE dense 0 {MAX_BLOCKS * 4096}")
+        for first in range(0, MAX_BLOCKS, 1024):
+            east.client.stream.write(piece(first))
+        east.client.stream.flush()
+        assert east.client.reply() == "OK"
+
+    with stage("the map has every block"):
+        assert east.status("dense")["changed"] == f"0-{MAX_BLOCKS - 1}"
+
+    with stage("every block crosses"):
+        east.operator.expect("SYNC dense", f"OK sent={MAX_BLOCKS} copy=partial")
+
+    with stage("the repaired copy reads back"):
+        for first in range(0, MAX_BLOCKS, 1024):
+            assert west.read("dense", first, 4 * MIB) == piece(first)
 
 
-def map_has_every_block(east, west):
-    assert east.status("dense")["changed"] == f"0-{MAX_BLOCKS - 1}"
-
-
-def every_block_crosses(east, west):
-    east.operator.expect("SYNC dense", f"OK sent={MAX_BLOCKS} copy=partial")
-
-
-def repaired_copy_reads_back(east, west):
-    for first in range(0, MAX_BLOCKS, 1024):
-        assert west.read("dense", first, 4 * MIB) == piece(first)
-
-
-run(one_write_fills_the_volume, map_has_every_block, every_block_crosses, repaired_copy_reads_back)
+run(filled_volume_crosses_whole)

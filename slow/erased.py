@@ -8,18 +8,15 @@ import sys
 import time
 
 sys.path.insert(0, os.path.join(os.path.dirname(__file__), "..", "test"))
-from servers import MAX_BLOCK_SIZE, MIB, Connection, create, run
+from servers import MAX_BLOCK_SIZE, MIB, Connection, create, run, stage
 
 VOLUMES = ["v0", "v1", "v2", "v3"]
 BLOCKS = 4096
 
 
-def all_are_created(east, west):
+def fill_and_trim(east, west):
     for volume in VOLUMES:
         create(east, west, volume, BLOCKS, MAX_BLOCK_SIZE)
-
-
-def all_are_filled_and_trimmed(east, west):
     for volume in VOLUMES:
         east.connect()
         for first in range(0, BLOCKS, 8):
@@ -36,32 +33,28 @@ def begin_syncs(server):
     return operators
 
 
+def expect_zeros(server):
+    server.connect()  # A server closes a connection that's idle for five minutes.
+    for volume in VOLUMES:
+        assert all(server.read(volume, first, 4 * MIB) == bytes(4 * MIB) for first in range(0, BLOCKS, 8))
+
+
 def all_cross_at_once(east, west):
-    replies = [operator.reply() for operator in begin_syncs(east)]
+    fill_and_trim(east, west)
+    with stage("the zeros cross"):
+        replies = [operator.reply() for operator in begin_syncs(east)]
     assert replies == [f"OK sent={BLOCKS} copy=partial"] * len(VOLUMES), replies
+    expect_zeros(west)
 
 
 def all_resume_after_a_kill(east, west):
+    fill_and_trim(east, west)
     operators = begin_syncs(east)
     time.sleep(20)
-    east.kill()
-    east.start()
+    east.restart()
     replies = [operator.reply() for operator in begin_syncs(east)]
     assert all(reply.startswith("OK") for reply in replies), replies
+    expect_zeros(west)
 
 
-def standby_reads_zeros(east, west):
-    west.connect()  # A server closes a connection that's idle for five minutes.
-    for volume in VOLUMES:
-        assert all(west.read(volume, first, 4 * MIB) == bytes(4 * MIB) for first in range(0, BLOCKS, 8))
-
-
-run(
-    all_are_created,
-    all_are_filled_and_trimmed,
-    all_cross_at_once,
-    standby_reads_zeros,
-    all_are_filled_and_trimmed,
-    all_resume_after_a_kill,
-    standby_reads_zeros,
-)
+run(all_cross_at_once, all_resume_after_a_kill)

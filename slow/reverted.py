@@ -8,7 +8,7 @@ import sys
 import time
 
 sys.path.insert(0, os.path.join(os.path.dirname(__file__), "..", "test"))
-from servers import MIB, create, run
+from servers import MIB, create, run, stage
 
 BLOCKS = 262_144
 PATTERNS = {name: os.urandom(4 * MIB) for name in ("old", "new")}
@@ -41,27 +41,25 @@ def kill_source_after_three_quarters(east, west):
     east.operator.send("SYNC vm")
     while fallback(west)[1] < BLOCKS * 3 // 4:
         time.sleep(0.05)
-    east.kill()
-    east.start()
+    east.restart()
 
 
 def kill_during_revert(west, version):
     west.operator.send(f"REVERT vm {version}")
     while fallback(west)[1] > BLOCKS // 2:
         time.sleep(0.05)
-    west.kill()
-    west.start()
+    west.restart()
     assert fallback(west)[0] == version and west.status("vm")["missing"] != "-"
 
 
-def both_have_the_old_bytes(east, west):
+def sync_old_bytes_and_write_new(east, west):
     create(east, west, "vm", BLOCKS, 4096)
     fill(east, "old")
     east.operator.expect("SYNC vm", f"OK sent={BLOCKS} copy=partial")
     fill(east, "new")
 
 
-def revert_brings_them_back_while_another_volume_is_served(east, west):
+def revert_while_another_volume_is_served(east, west):
     create(west, east, "web", 8, 4)
     before = west.status("vm")
     kill_source_after_three_quarters(east, west)
@@ -72,7 +70,7 @@ def revert_brings_them_back_while_another_volume_is_served(east, west):
     assert west.status("vm") == before and holds(west, "old")
 
 
-def second_revert_finishes_one_that_was_killed(east, west):
+def finish_a_killed_revert_with_another(east, west):
     before = west.status("vm")
     kill_source_after_three_quarters(east, west)
     kill_during_revert(west, before["history"])
@@ -80,7 +78,7 @@ def second_revert_finishes_one_that_was_killed(east, west):
     assert west.status("vm") == before and holds(west, "old")
 
 
-def repair_finishes_instead(east, west):
+def finish_a_killed_revert_with_a_repair(east, west):
     version = west.status("vm")["history"]
     kill_source_after_three_quarters(east, west)
     kill_during_revert(west, version)
@@ -89,9 +87,15 @@ def repair_finishes_instead(east, west):
     assert fallback(west) == (None, 0) and holds(west, "new")
 
 
-run(
-    both_have_the_old_bytes,
-    revert_brings_them_back_while_another_volume_is_served,
-    second_revert_finishes_one_that_was_killed,
-    repair_finishes_instead,
-)
+def copy_is_made_whole_after_each_of_three_cut_repairs(east, west):
+    """Each REVERT leaves west with the old bytes, so the next repair has them to replace again."""
+    sync_old_bytes_and_write_new(east, west)
+    with stage("a REVERT"):
+        revert_while_another_volume_is_served(east, west)
+    with stage("a killed REVERT, and another"):
+        finish_a_killed_revert_with_another(east, west)
+    with stage("a killed REVERT, and a repair"):
+        finish_a_killed_revert_with_a_repair(east, west)
+
+
+run(copy_is_made_whole_after_each_of_three_cut_repairs)

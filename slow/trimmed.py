@@ -8,37 +8,34 @@ import random
 import sys
 
 sys.path.insert(0, os.path.join(os.path.dirname(__file__), "..", "test"))
-from servers import MIB, Connection, create, run, wait_for_room
+from servers import MIB, Connection, create, run, stage, wait_for_room
 
 BLOCKS, SIZE = 262_144, 4096
 FIRSTS = range(0, BLOCKS, 1024)
 TRIM = f"TRIM vm 0 {BLOCKS * SIZE}"
-filled_sizes = {}
 
 
 def piece(first):
     return random.Random(first).randbytes(4 * MIB)
 
 
-def both_are_filled(east, west):
+def fill_both(east, west):
     create(east, west, "vm", BLOCKS, SIZE)
     for first in FIRSTS:
         east.write("vm", first, piece(first))
     east.operator.expect("SYNC vm", f"OK sent={BLOCKS} copy=partial")
-    filled_sizes.update({server: server.folder_size() for server in (east, west)})
 
 
-def trim_is_killed_while_another_volume_is_served(east, west):
+def kill_a_trim_while_another_volume_is_served(east, west):
     create(east, west, "web", 8, 4)
     trimmer = Connection(east.port, "client")
     trimmer.send(TRIM)
     while east.read("vm", BLOCKS // 3, SIZE) != bytes(SIZE):
         assert east.client.timed("WRITE web 0 4", b"east") < 2
-    east.kill()
-    east.start()
+    east.restart()
 
 
-def freed_blocks_cross_and_no_others(east, west):
+def sync_just_the_freed_blocks(east, west):
     freed = 0
     for first in FIRSTS:
         was, now = piece(first), east.read("vm", first, 4 * MIB)
@@ -50,7 +47,7 @@ def freed_blocks_cross_and_no_others(east, west):
     assert all(west.read("vm", first, 4 * MIB) == east.read("vm", first, 4 * MIB) for first in FIRSTS)
 
 
-def second_trim_frees_the_rest(east, west):
+def trim_and_sync_the_rest(east, west):
     east.operator.expect("PROMOTE vm")
     east.client.expect(TRIM)
     east.operator.send("SYNC vm")
@@ -58,14 +55,14 @@ def second_trim_frees_the_rest(east, west):
     assert all(server.read("vm", first, 4 * MIB) == bytes(4 * MIB) for server in (east, west) for first in FIRSTS)
 
 
-def room_comes_back(east, west):
-    wait_for_room({server: (size - 1) // 2 for server, size in filled_sizes.items()}, 280)
+def killed_trim_is_finished_and_its_room_comes_back(east, west):
+    fill_both(east, west)
+    under_half = {server: (server.folder_size() - 1) // 2 for server in (east, west)}
+    kill_a_trim_while_another_volume_is_served(east, west)
+    sync_just_the_freed_blocks(east, west)
+    trim_and_sync_the_rest(east, west)
+    with stage("the room comes back"):
+        wait_for_room(under_half, 280)
 
 
-run(
-    both_are_filled,
-    trim_is_killed_while_another_volume_is_served,
-    freed_blocks_cross_and_no_others,
-    second_trim_frees_the_rest,
-    room_comes_back,
-)
+run(killed_trim_is_finished_and_its_room_comes_back)

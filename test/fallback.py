@@ -17,8 +17,7 @@ def longest_plan_is_inherited_by_a_reverted_copy(east, west):
 
 
 def small_machine_keeps_and_reverts_more_than_it_could_hold(east, west):
-    west.kill()
-    west.start(STET_MEMORY="256M")
+    west.restart(STET_MEMORY="256M")
     size, first, count = MAX_BLOCK_SIZE, MAX_BLOCKS - 640, 640
     data = os.urandom(4 * MIB)
     west.operator.expect(f"CREATE kept {MAX_BLOCKS} {size}")

@@ -20,8 +20,7 @@ def repair_survives_a_kill_while_writes_continue(east, west):
     west.operator.send("SYNC web")
     while west.status("web")["history"] == "-":
         scribble()
-    west.kill()
-    west.start()
+    west.restart()
 
     east.operator.send("SYNC web")
     for _ in range(200):
@@ -32,11 +31,17 @@ def repair_survives_a_kill_while_writes_continue(east, west):
     assert b"".join(west.read("web", first, 4 * MIB) for first in range(0, blocks, 1024)) == image
 
 
-def largest_volume_is_repaired_at_its_far_end(east, west):
+def repair_far_end_of_largest_volume(east, west):
+    """Makes the volume "huge", and returns the bytes of its last 16 blocks."""
     create(east, west, "huge", MAX_BLOCKS, MAX_BLOCK_SIZE)
     data = os.urandom(8 * MIB)
     east.write("huge", MAX_BLOCKS - 16, data)
     west.operator.expect("SYNC huge", "OK received=16 copy=partial")
+    return data
+
+
+def largest_volume_is_repaired_at_its_far_end(east, west):
+    data = repair_far_end_of_largest_volume(east, west)
     assert west.read("huge", MAX_BLOCKS - 8, 4 * MIB) == data[4 * MIB :]
 
 
@@ -56,9 +61,8 @@ def longest_report_gets_its_plan(east, west):
 
 
 def new_disk_gets_a_full_copy_of_the_largest_volume(east, west):
-    west.kill()
-    west.name = "new-disk"
-    west.start()
+    repair_far_end_of_largest_volume(east, west)
+    west.replace_disk()
     west.operator.expect(f"CREATE huge {MAX_BLOCKS} {MAX_BLOCK_SIZE}")
     west.operator.expect("SYNC huge", f"OK received={MAX_BLOCKS} copy=full")
     first = MAX_BLOCKS - 20
@@ -66,8 +70,7 @@ def new_disk_gets_a_full_copy_of_the_largest_volume(east, west):
 
 
 def small_machine_erases_more_discarded_blocks_than_it_could_hold(east, west):
-    west.kill()
-    west.start(STET_MEMORY="256M")
+    west.restart(STET_MEMORY="256M")
     create(east, west, "lost", 1024, MAX_BLOCK_SIZE)
     east.write("lost", 1023, os.urandom(MAX_BLOCK_SIZE))
     west.operator.expect("PROMOTE lost")
@@ -79,6 +82,7 @@ def small_machine_erases_more_discarded_blocks_than_it_could_hold(east, west):
 
 
 def small_machine_takes_the_largest_batch_of_zeros_from_any_caller(east, west):
+    west.restart(STET_MEMORY="256M")
     for size in (64 << 10, 300_000):
         volume, written = f"lost-{size}", 256 * MIB // size
         west.operator.expect(f"CREATE {volume} 4096 {size}")

@@ -7,6 +7,7 @@ import os
 import random
 import socket
 import subprocess
+import tempfile
 import time
 from concurrent.futures import ThreadPoolExecutor
 
@@ -62,6 +63,7 @@ class Server:
     def __init__(self, name, port, peer_port):
         self.name, self.port, self.peer_port = name, port, peer_port
         self.process = None
+        self.folder = tempfile.TemporaryDirectory(prefix=f"{name}-", dir=".")
 
     def __enter__(self):
         return self
@@ -69,12 +71,13 @@ class Server:
     def __exit__(self, *_):
         if self.process:
             self.kill()
+        self.folder.cleanup()
 
     def start(self, **settings):
         tokens = ",".join(f"{role}:{token}" for role, token in TOKENS.items())
         self.process = subprocess.Popen(
             [PROGRAM, "--listen", f"127.0.0.1:{self.port}", "--peer", f"127.0.0.1:{self.peer_port}"],
-            env=dict(os.environ, DATA=self.name, TOKENS=tokens, PEER_TOKEN=TOKENS["peer"], **settings),
+            env=dict(os.environ, DATA=self.folder.name, TOKENS=tokens, PEER_TOKEN=TOKENS["peer"], **settings),
             stdout=subprocess.PIPE,
         )
         assert self.process.stdout.readline().startswith(b"listening")
@@ -88,6 +91,16 @@ class Server:
         self.process.kill()
         self.process.wait()
 
+    def restart(self, **settings):
+        self.kill()
+        self.start(**settings)
+
+    def replace_disk(self):
+        self.kill()
+        self.folder.cleanup()
+        os.mkdir(self.folder.name)
+        self.start()
+
     def write(self, volume, first, data):
         self.client.expect(f"WRITE {volume} {first} {len(data)}", data=data)
 
@@ -97,7 +110,7 @@ class Server:
 
     def folder_size(self):
         total = 0
-        for folder, _, names in os.walk(self.name):
+        for folder, _, names in os.walk(self.folder.name):
             for name in names:
                 with contextlib.suppress(FileNotFoundError):  # The store may have just merged it.
                     total += os.path.getsize(os.path.join(folder, name))
@@ -157,15 +170,23 @@ class BusyClients:
         return max(self.waits[start:])
 
 
-def run(*checks):
-    with Server("east", PORT, PORT + 1) as east, Server("west", PORT + 1, PORT) as west:
-        east.start()
-        west.start()
-        for check in checks:
-            began = time.monotonic()
-            check(east, west)
-            print(f"{check.__name__}: {time.monotonic() - began:.1f} s", flush=True)
+@contextlib.contextmanager
+def stage(name):
+    """Prints how long the code inside took."""
+    began = time.monotonic()
+    yield
+    print(f"{name}: {time.monotonic() - began:.1f} s", flush=True)
 
-        for server in (east, west):
-            server.process.terminate()
-            assert server.process.wait(30) == 0
+
+def run(*checks):
+    """Gives each check two new servers, which have to stop cleanly afterward."""
+    for check in checks:
+        with Server("east", PORT, PORT + 1) as east, Server("west", PORT + 1, PORT) as west:
+            east.start()
+            west.start()
+            with stage(check.__name__):
+                check(east, west)
+
+            for server in (east, west):
+                server.process.terminate()
+                assert server.process.wait(30) == 0

@@ -5,7 +5,7 @@ import os
 from servers import MAX_BLOCK_SIZE, MAX_BLOCKS, MIB, create, run
 
 
-def sparse_volume_costs_only_its_data(east, west):
+def sparse_volume_costs_only_its_data_and_then_one_spare_block(east, west):
     create(east, west, "vm", MAX_BLOCKS, 4096)
     written = range(0, 1_000_000, 1000)
     for block in written:
@@ -16,8 +16,7 @@ def sparse_volume_costs_only_its_data(east, west):
     east.operator.expect("SYNC vm", "OK sent=1000 copy=partial")
     assert all(server.read("vm", block, 4096) == bytes(4096) for server in (east, west) for block in written)
 
-
-def next_night_sends_one_spare_block(east, west):
+    # The next night's trims find nothing to free.
     assert east.client.timed(f"TRIM vm 0 {MAX_BLOCKS * 4096}") < 2
     for block in range(0, 1_000_000, 2500):
         east.client.expect(f"TRIM vm {block} {2000 * 4096}")
@@ -26,8 +25,7 @@ def next_night_sends_one_spare_block(east, west):
 
 def small_machines_free_more_than_they_could_hold(east, west):
     for server in (east, west):
-        server.kill()
-        server.start(STET_MEMORY="256M")
+        server.restart(STET_MEMORY="256M")
     size, first, count = MAX_BLOCK_SIZE, MAX_BLOCKS - 640, 640
     create(east, west, "huge", MAX_BLOCKS, size)
     data = os.urandom(4 * MIB)
@@ -43,7 +41,6 @@ def small_machines_free_more_than_they_could_hold(east, west):
 
 
 run(
-    sparse_volume_costs_only_its_data,
-    next_night_sends_one_spare_block,
+    sparse_volume_costs_only_its_data_and_then_one_spare_block,
     small_machines_free_more_than_they_could_hold,
 )

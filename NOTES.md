@@ -26,7 +26,6 @@ A `TRIM` counts as a write in all of these.
 - Writes on both copies are a conflict, even if they went to different blocks. A turn with no writes leaves no trace, so a promotion alone never causes one.
 - A crash region alone is no conflict, though it's copied. Only what a copy's history counts is an accepted write, so a caller has to count a write before it confirms it.
 - If the histories are equal and there are crash regions, the source is the active copy, or else the one that didn't crash, or else the one that was called.
-- A history keeps its latest 256 turns. A copy that's further behind than that counts as being in conflict, and a winner that's as old has to be named again.
 - Write numbers stop at 2^62, which only a caller's made-up history could reach.
 
 ### Choosing a copy to lose
@@ -35,7 +34,6 @@ A `TRIM` counts as a write in all of these.
 - A meeting that a choice stops gets `ERR half_repaired` if either copy is half-repaired, and otherwise `ERR conflict`. A chosen copy's `SYNC` gets `ERR conflict` if the peer's plan has it as the source.
 - A `DISCARD` stops a repair that its copy is sending, with `ERR conflict`. A batch that has set out still lands, so the other copy may be left half-repaired until a `REVERT`, or a `KEEP` and a `SYNC`.
 - A half-repaired copy that's ahead of the only whole one needs a `DISCARD` too, since it may hold writes that the whole one lacks.
-- A choice that an older build saved has no winner, and is dropped.
 
 ### Meetings
 - `SYNC` gets `ERR peer_failed` if the peer's plan leaves out a block that this copy reported, or if the peer answers `OK same` though this copy has crash regions or missing blocks.

@@ -65,6 +65,8 @@ pub fn State.next_batch(self, sender: Sender, limit: BatchLimit) -> Batch {
   var from: Int = sender.next_start(pending, mirror.shape.batch_blocks(limit))
   while pending.first_from(from) is some(number) {
     invariant if @has_blocks_of_size(sender.volume, size) { next.stops_before(from, size) }
+
+    // Each block that the batch has so far is as this copy stores it.
     invariant if @has_blocks_of_size(sender.volume, size) { @matches(sender.volume, next, size) }
 
     // Blocks of zeros take no bytes, so a full copy passes quickly over what was never written.
